@@ -1,0 +1,117 @@
+// A balloon's outline, and the room that it leaves for a column.
+
+// Lengths are whole numbers of a unit that the caller chooses. x grows to the right, and y grows
+// downward. A range includes its start and not its end.
+pub type Coordinate = Int where -2_147_483_648 <= it <= 2_147_483_647
+pub type Length = Int where 0 <= it <= 2_147_483_647
+
+// A vertical stretch that's inside the balloon. There's no room if `bottom` isn't below `top`.
+pub data Room { top: Coordinate, bottom: Coordinate }
+
+pub fn Room.height(self) -> Int { max(@bottom - @top, 0) }
+
+const unlimited = Room { top: -2_147_483_648, bottom: 2_147_483_647 }
+
+fn shared_room(a: Room, b: Room) -> Room {
+  Room { top: max(a.top, b.top), bottom: min(a.bottom, b.bottom) }
+}
+
+// An outline that has been traced. Any number of dialogues can be fitted into it.
+pub type Balloon {
+  pub readonly left: Coordinate,
+  pub readonly right: Coordinate,
+
+  // A segment tree. Its second half has the room in each slice, from left to right, and each entry
+  // i before that has the room that 2i and 2i + 1 share. Entry 0 isn't used.
+  rooms: List<Room>,
+} where left <= right and rooms.size == 2 * (right - left)
+
+// Traces the outline that lies from `left` to `right`. `room_at(x)` gives the room in the slice
+// from x to x + 1, and is called once for each slice, so that even a thin dent is seen.
+export fn Balloon.trace(
+  left: Coordinate,
+  right: Coordinate,
+  room_at: fn(Coordinate) -> Room,
+) -> Balloon {
+  require left <= right, "the balloon's left edge is to the right of its right edge"
+
+  width = right - left
+  var rooms = List.filled(2 * width, unlimited)
+  for i in 0..width { rooms[width + i] = room_at(left + i) }
+  for i in reverse 1..width { rooms[i] = shared_room(rooms[2 * i], rooms[2 * i + 1]) }
+  Balloon { left, right, rooms }
+}
+
+// Returns what the caller reported for the slice from x to x + 1.
+pub fn Balloon.slice(self, x: Int) -> Room {
+  require @left <= x < @right
+
+  @rooms[@right - @left + x - @left]
+}
+
+// Returns the room that all the slices from `left` to `right` share.
+fn Balloon.room_across(self, left: Int, right: Int) -> Room {
+  require @left <= left < right <= @right
+
+  width = @right - @left
+  var room = unlimited, low = width + left - @left, high = width + right - @left
+  while low < high {
+    if low % 2 == 1 { room = shared_room(room, @rooms[low]) }
+    if high % 2 == 1 { room = shared_room(room, @rooms[high - 1]) }
+    (low, high) = ((low + 1) / 2, high / 2)
+  }
+
+  room
+}
+
+// Returns the room for a column from `left` to `right` that keeps `margin` clear on every side,
+// or none if there isn't any.
+pub fn Balloon.room_for_column(self, left: Int, right: Int, margin: Length) -> Room? {
+  require left < right
+
+  if left < @left + margin or right > @right - margin { return none }
+  room = @room_across(left - margin, right + margin)
+  if room.height() <= 2 * margin { return none }
+  Room { top: room.top + margin, bottom: room.bottom - margin }
+}
+
+// Where a balloon's area is centered, and the size of the rectangle that's spread as widely.
+pub data Body { x: F64, y: F64, width: F64, height: F64 }
+
+// Returns none if the balloon has no area. A tail or a spike has little, so it hardly moves the
+// center, as it would move that of a bounding box.
+pub fn Balloon.body(self) -> Body? {
+  var area = 0.0, x_sum = 0.0, y_sum = 0.0
+  for x in @left..@right {
+    room = @slice(x)
+    height = F64(room.height())
+    area += height
+    x_sum += height * middle(x, x + 1)
+    y_sum += height * middle(room.top, room.bottom)
+  }
+
+  if area == 0.0 { return none }
+  center_x = x_sum / area
+  center_y = y_sum / area
+
+  // A rectangle's variance along a side is a twelfth of that side's square.
+  var width_sum = 0.0, height_sum = 0.0
+  for x in @left..@right {
+    room = @slice(x)
+    height = F64(room.height())
+    width_sum += height * (12.0 * square(middle(x, x + 1) - center_x) + 1.0)
+    height_sum += height
+      * (12.0 * square(middle(room.top, room.bottom) - center_y) + square(height))
+  }
+
+  Body {
+    x: center_x,
+    y: center_y,
+    width: (width_sum / area).sqrt(),
+    height: (height_sum / area).sqrt(),
+  }
+}
+
+pub fn middle(from: Int, to: Int) -> F64 { (F64(from) + F64(to)) / 2.0 }
+
+pub fn square(x: F64) -> F64 { x * x }
