@@ -1,0 +1,10 @@
+// Why a dialogue can't be lettered.
+pub type Refusal =
+  // The words have no characters.
+  | no_text
+  // The word at this index has a guide and no text.
+  | guide_without_text(Size)
+  // The dialogue opens with a character that may not begin a column.
+  | forbidden_opening
+  // The dialogue closes with a character that may not end a column.
+  | forbidden_closing

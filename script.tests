@@ -1,0 +1,52 @@
+import ./samples { words_of }
+
+// Shows a phrase break as /, and any other place where a column may end as a dot.
+fn show_breaks(marked: Str, style: Style = Style.usual(10, 20, 1, 0)) -> Text {
+  var shown = ""
+  for piece in cut_into_pieces(words_of(marked), style) {
+    shown.add(piece.characters.join(""))
+    shown.add(match piece.break_after {
+      :forbidden => ""
+      :inside_phrase => "."
+      :between_phrases => "/"
+    })
+  }
+
+  shown
+}
+
+test "a column may end between characters, but not inside a word that has a guide" {
+  expect show_breaks("今日=きょう は/ 晴れ") == "今日.は/晴.れ/"
+}
+
+test "punctuation and small kana stay with their neighbors" {
+  expect show_breaks("あ「ちょっと」ね。え") == "あ.「ちょっ.と」.ね。.え/"
+}
+
+test "a mark doesn't allow a break that the publisher forbids" {
+  expect show_breaks("え/ っ「/ あ」") == "えっ.「あ」/"
+}
+
+test "the publisher's own lists replace the usual ones" {
+  style = Style { ..Style.usual(10, 20, 1, 0), never_first: "い", never_last: "う" }
+  expect show_breaks("あいうえっ", style) == "あい.うえ.っ/"
+}
+
+test "a style may keep phrases whole" {
+  style = Style { ..Style.usual(10, 20, 1, 0), may_split_phrases: false }
+  expect show_breaks("今日=きょう は/ 晴れ", style) == "今日は/晴れ/"
+}
+
+test "a mark or a selector stays on its character, and doesn't disguise it" {
+  expect show_breaks("か\u{3099}葛\u{e0100}‼\u{fe0f}𠮷") == "か\u{3099}.葛\u{e0100}‼\u{fe0f}.𠮷/"
+}
+
+test "an empty word can mark a phrase break" { expect show_breaks("/ あ / い") == "あ/い/" }
+
+test "dialogue that no balloon could take is refused" {
+  expect show_breaks("") fails :no_text
+  expect show_breaks("/") fails :no_text
+  expect show_breaks("あ =い") fails :guide_without_text(1)
+  expect show_breaks("！？") fails :forbidden_opening
+  expect show_breaks("あ「") fails :forbidden_closing
+}

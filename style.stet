@@ -1,0 +1,63 @@
+// The publisher's house style.
+
+import ./balloon { Length }
+
+pub type TypeSize = Int where 1 <= it <= 2_147_483_647
+pub type Percent = Int where 0 <= it <= 2_147_483_647
+
+pub data Style {
+  // The sizes that are tried go down from `max_size` by `size_step`, and end with `min_size`.
+  min_size: TypeSize,
+  max_size: TypeSize,
+  size_step: TypeSize,
+
+  // How far every glyph stays from the outline, across and down.
+  margin: Length,
+
+  // The size of the guides, as a percentage of the type size.
+  guide_percent: Percent = 50,
+
+  // The space between columns, on top of what the guides take, as a percentage of the type size.
+  gap_percent: Percent = 20,
+
+  // The characters that may not begin a column, and those that may not end one.
+  never_first: Str = usual_never_first,
+  never_last: Str = usual_never_last,
+
+  // Whether a column may end where no phrase break is marked.
+  may_split_phrases: Bool = true,
+
+  // The most layouts to return.
+  max_choices: Count = 3,
+} where min_size <= max_size
+
+pub type Count = Int where it >= 1
+
+// Ellipses and dashes aren't here, since dialogue often opens with them.
+const usual_never_first =
+  "、。，．・：；？！‼⁇⁈⁉）〕］\u{ff5d}〉》」』】〙〗\u{301f}’”ー〜～ゝゞヽヾ々〻"
+    + "ぁぃぅぇぉっゃゅょゎゕゖァィゥェォッャュョヮヵヶ,.:;?!)]\} \u{3000}"
+
+const usual_never_last = "（〔［\u{ff5b}〈《「『【〘〖\u{301d}‘“([\{"
+
+// Returns a style for the caller to adjust. It has half-size guides, forbids what Japanese
+// publishers usually do, and asks for three choices.
+export fn Style.usual(
+  min_size: TypeSize,
+  max_size: TypeSize,
+  size_step: TypeSize,
+  margin: Length,
+) -> Style {
+  require min_size <= max_size, "the minimum size is larger than the maximum"
+
+  Style { min_size, max_size, size_step, margin }
+}
+
+pub fn Style.may_begin_with(self, character: Str) -> Bool { not is_listed(character, @never_first) }
+
+pub fn Style.may_end_with(self, character: Str) -> Bool { not is_listed(character, @never_last) }
+
+// A character is known by its first code point, so a variation selector doesn't disguise it.
+fn is_listed(character: Str, list: Str) -> Bool {
+  character.chars.first() is some(base) and list.chars.has(base)
+}
