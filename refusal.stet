@@ -8,3 +8,5 @@ pub type Refusal =
   | forbidden_opening
   // The dialogue closes with a character that may not end a column.
   | forbidden_closing
+  // The caller had no size for this character.
+  | missing_glyph(Text)

@@ -1,6 +1,8 @@
 // What the tests share.
 
-import ./script { Word }
+import ./galley { Galley, GlyphSize, Role, set_galley }
+import ./script { Word, cut_into_pieces }
+import ./style { Style }
 
 // Reads words such as "今日=きょう は/ 晴れ", where = gives a guide and / marks a phrase break.
 pub fn words_of(marked: Str) -> List<Word> {
@@ -11,4 +13,15 @@ pub fn words_of(marked: Str) -> List<Word> {
   }
 
   words
+}
+
+// A font of square glyphs, in which ASCII is half as wide and there's no snowman.
+pub fn square_font(text: Str, size: Int, _role: Role) -> GlyphSize? {
+  if text == "☃" { return none }
+  GlyphSize { width: if text.is_ascii() { size / 2 } else { size }, height: size }
+}
+
+pub fn galley_of(marked: Str, size: Int = 20) -> Galley {
+  style = Style.usual(1, 100, 1, 0)
+  set_galley(cut_into_pieces(words_of(marked), style), size, style, square_font)
 }
