@@ -25,6 +25,9 @@ pub data Block {
   top: Int,
   bottom: Int,
   break_after: Break,
+
+  // How many of the blocks up to and including this one have a guide.
+  guides_so_far: Int,
 }
 
 pub data Galley {
@@ -46,6 +49,10 @@ pub fn Galley.height_of(self, from: Int, to: Int) -> Int {
   @blocks[to - 1].bottom - @blocks[from].top
 }
 
+pub fn Galley.has_guide(self, from: Int, to: Int) -> Bool {
+  not @blocks[from].guide.is_empty() or @blocks[to - 1].guides_so_far > @blocks[from].guides_so_far
+}
+
 pub fn Galley.height(self) -> Int { @height_of(0, @blocks.size) }
 
 // Returns how wide `count` columns are, without the first one's guides.
@@ -60,7 +67,7 @@ pub fn set_galley(
   guide_size = max(size * style.guide_percent / 100, 1)
 
   // Text of no width still needs a place in the balloon, so its band is never empty.
-  var blocks = List<Block>(), text_width = 1, guide_width = 0, top = 0
+  var blocks = List<Block>(), text_width = 1, guide_width = 0, top = 0, guides_so_far = 0
   for piece in pieces {
     var glyphs = glyphs_of(piece.characters, piece.word, text => measure(text, size, :text))
     var guide = glyphs_of(piece.guide, piece.word, text => measure(text, guide_size, :guide))
@@ -71,8 +78,10 @@ pub fn set_galley(
     height = max(total_height(glyphs), total_height(guide))
     spread(edit glyphs, top, height)
     spread(edit guide, top, height)
-    blocks.push(Block { glyphs, guide, top, bottom: top + height, break_after: piece.break_after })
-    top += height
+    if not guide.is_empty() { guides_so_far += 1 }
+    bottom = top + height
+    blocks.push(Block { glyphs, guide, top, bottom, break_after: piece.break_after, guides_so_far })
+    top = bottom
   }
 
   for edit block in blocks {

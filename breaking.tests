@@ -1,0 +1,50 @@
+import ./samples { galley_of }
+
+fn slot_of(plain: Int, with_guides: Int) -> Slot {
+  Slot {
+    left: 0,
+    plain: Room { top: 0, bottom: plain },
+    with_guides: Room { top: 0, bottom: with_guides },
+  }
+}
+
+// The slots' heights are in characters.
+fn cuts_for(marked: Str, heights: [Int], budget: F64 = 100.0) -> List<List<Int>> {
+  slots = heights.map(height => slot_of(20 * height, 20 * height))
+  best_breakings(galley_of(marked), slots, budget).map(breaking => breaking.cuts)
+}
+
+test "columns follow the shape of the room" {
+  expect cuts_for("あいうえおかきく", [4, 8, 4])[0] == [0, 2, 6, 8]
+}
+
+test "a phrase break beats a better shape" {
+  expect cuts_for("あい/ うえおかきく", [8, 8])[0] == [0, 2, 8]
+}
+
+test "a phrase is split if nothing else fits" {
+  expect cuts_for("あい/ うえおかきく", [4, 4]) == [[0, 4, 8]]
+}
+
+test "a forbidden break isn't used even if nothing else fits" {
+  expect cuts_for("あいうえっかきく", [4, 4]).is_empty()
+}
+
+test "the runners-up come in order, as far as the budget goes" {
+  expect cuts_for("あ/ いう/ えおかきく", [8, 8]) == [[0, 3, 8], [0, 1, 8], [0, 4, 8]]
+  expect cuts_for("あ/ いう/ えおかきく", [8, 8], 1.5) == [[0, 3, 8], [0, 1, 8]]
+}
+
+test "no column is left empty" { expect cuts_for("あい", [4, 4, 4]).is_empty() }
+
+test "a guided word goes where there's room for its guide" {
+  galley = galley_of("あ/ 空=そら/ い")
+  expect best_breakings(galley, [slot_of(60, 0), slot_of(60, 60)], 100.0).map(way => way.cuts)
+    == [[0, 1, 3]]
+  expect best_breakings(galley, [slot_of(60, 60), slot_of(60, 0)], 100.0).map(way => way.cuts)
+    == [[0, 2, 3]]
+}
+
+test "a column stops short if filling it would strand the next word" {
+  expect cuts_for("あい 東京都=とうきょうと", [2, 1, 3]) == [[0, 1, 2, 3]]
+}
