@@ -5,6 +5,9 @@ import ./script { Break }
 
 const split_phrase_cost = 2.0
 const shape_weight = 2.0
+const offset_weight = 10.0
+const uneven_tops_cost = 0.4
+const drop_weight = 0.4
 
 pub fn of_break(kind: Break) -> F64 {
   if kind is :inside_phrase { split_phrase_cost } else { 0.0 }
@@ -15,3 +18,12 @@ pub fn of_break(kind: Break) -> F64 {
 pub fn of_column_shape(text_share: F64, room_share: F64, count: Int) -> F64 {
   shape_weight * F64(count) * square(text_share - room_share)
 }
+
+// For columns whose tops differ by `drop`. Even a small step looks like a slip, so it isn't free.
+pub fn of_uneven_tops(drop: Int, size: Int) -> F64 {
+  if drop == 0 { 0.0 } else { uneven_tops_cost + drop_weight * F64(drop) / F64(size) }
+}
+
+// For text whose center is `offset` from that of a balloon that's `extent` across in that
+// direction.
+pub fn of_offset(offset: F64, extent: F64) -> F64 { offset_weight * offset.abs() / extent }

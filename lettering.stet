@@ -1,4 +1,4 @@
 // Fits Japanese dialogue into a speech balloon, in columns that run from right to left.
 
 import ./balloon
-import ./breaking
+import ./layout
