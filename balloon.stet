@@ -76,15 +76,17 @@ pub fn Balloon.room_for_column(self, left: Int, right: Int, margin: Length) -> R
 }
 
 // Where a balloon's area is centered, and the size of the rectangle that's spread as widely.
-pub data Body { x: F64, y: F64, width: F64, height: F64 }
+// `tallest` is the most room in any slice.
+pub data Body { x: F64, y: F64, width: F64, height: F64, tallest: Int }
 
 // Returns none if the balloon has no area. A tail or a spike has little, so it hardly moves the
 // center, as it would move that of a bounding box.
 pub fn Balloon.body(self) -> Body? {
-  var area = 0.0, x_sum = 0.0, y_sum = 0.0
+  var area = 0.0, x_sum = 0.0, y_sum = 0.0, tallest = 0
   for x in @left..@right {
     room = @slice(x)
     height = F64(room.height())
+    tallest = max(tallest, room.height())
     area += height
     x_sum += height * middle(x, x + 1)
     y_sum += height * middle(room.top, room.bottom)
@@ -109,6 +111,7 @@ pub fn Balloon.body(self) -> Body? {
     y: center_y,
     width: (width_sum / area).sqrt(),
     height: (height_sum / area).sqrt(),
+    tallest,
   }
 }
 

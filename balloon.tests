@@ -47,7 +47,7 @@ test "a column's room agrees with a scan of the slices" (
 
 test "a rectangle's body is the rectangle" {
   balloon = Balloon.trace(10, 50, _ => Room { top: -30, bottom: 70 })
-  expect balloon.body() == Body { x: 30.0, y: 20.0, width: 40.0, height: 100.0 }
+  expect balloon.body() == Body { x: 30.0, y: 20.0, width: 40.0, height: 100.0, tallest: 100 }
 }
 
 test "a long, thin tail hardly moves the center" {

@@ -1,6 +1,6 @@
 import ./samples { galley_of }
 
-const body = Body { x: 0.0, y: 100.0, width: 200.0, height: 200.0 }
+const body = Body { x: 0.0, y: 100.0, width: 200.0, height: 200.0, tallest: 200 }
 
 fn slot_at(left: Int, top: Int, bottom: Int) -> Slot {
   Slot { left, plain: Room { top, bottom }, with_guides: Room { top, bottom } }

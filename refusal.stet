@@ -10,3 +10,5 @@ pub type Refusal =
   | forbidden_closing
   // The caller had no size for this character.
   | missing_glyph(Text)
+  // There's no room for the dialogue, even at the minimum size.
+  | does_not_fit

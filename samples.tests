@@ -1,5 +1,6 @@
 // What the tests share.
 
+import ./balloon { Balloon, Room }
 import ./galley { Galley, GlyphSize, Role, set_galley }
 import ./script { Word, cut_into_pieces }
 import ./style { Style }
@@ -24,4 +25,21 @@ pub fn square_font(text: Str, size: Int, _role: Role) -> GlyphSize? {
 pub fn galley_of(marked: Str, size: Int = 20) -> Galley {
   style = Style.usual(1, 100, 1, 0)
   set_galley(cut_into_pieces(words_of(marked), style), size, style, square_font)
+}
+
+// These balloons are centered on the origin.
+pub fn box(width: Int, height: Int) -> Balloon {
+  Balloon.trace(-width / 2, width - width / 2, _ => Room {
+    top: -height / 2,
+    bottom: height - height / 2,
+  })
+}
+
+pub fn oval(width: Int, height: Int) -> Balloon {
+  Balloon.trace(-width / 2, width / 2, x => {
+    across = F64(2 * x + 1) / F64(width)
+    reach = (F64(height / 2) * (1.0 - across * across).sqrt()).to_int()
+      else panic("x is outside the oval")
+    Room { top: -reach, bottom: reach }
+  })
 }

@@ -7,10 +7,10 @@ import ./style { Style }
 // A stretch of dialogue, in UTF-8. Only text that has a guide needs a Word to itself, so the rest
 // of a phrase can be one Word.
 pub data Word {
-  text: Str,
+  text: Text,
 
   // The pronunciation to set beside the text, or "" if there's none.
-  guide: Str = "",
+  guide: Text = "",
 
   // Marks a phrase break after the text.
   ends_phrase: Bool = false,

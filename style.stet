@@ -21,8 +21,8 @@ pub data Style {
   gap_percent: Percent = 20,
 
   // The characters that may not begin a column, and those that may not end one.
-  never_first: Str = usual_never_first,
-  never_last: Str = usual_never_last,
+  never_first: Text = usual_never_first,
+  never_last: Text = usual_never_last,
 
   // Whether a column may end where no phrase break is marked.
   may_split_phrases: Bool = true,

@@ -1,0 +1,76 @@
+import ./balloon { Room }
+import ./samples { box, oval, square_font, words_of }
+
+const usual = Style.usual(20, 40, 2, 5)
+const speech = "今日=きょう は/ 本当=ほんとう に/ いい/ 天気=てんき ですね。"
+
+fn fit_marked(marked: Str, balloon: Balloon, style: Style = usual) -> List<Layout> {
+  fit(words_of(marked), balloon, style, square_font)
+}
+
+fn Layout.show(self) -> Text {
+  "{@size} " + @columns.map(column => column.glyphs.map(glyph => glyph.text).join("")).join("|")
+}
+
+test "a short line takes the largest size, at the center" {
+  [layout] = fit_marked("はい", oval(200, 300)) else panic("expected one choice")
+  expect layout.show() == "40 はい"
+  expect layout.columns[0].glyphs.map(glyph => (glyph.left, glyph.top)) == [(-20, -40), (-20, 0)]
+}
+
+test "the choices break at different phrases" {
+  expect fit_marked(speech, oval(300, 400)).map(layout => layout.show()) == [
+    "40 今日は本当にいい|天気ですね。",
+    "40 今日は本当に|いい天気ですね。",
+    "40 今日は|本当にいい|天気ですね。",
+  ]
+}
+
+test "asking for fewer choices gives the best of them" {
+  one = fit_marked(speech, oval(300, 400), Style { ..usual, max_choices: 1 })
+  expect one == fit_marked(speech, oval(300, 400))[..1]
+}
+
+test "a wide balloon gets more columns than a tall one" {
+  expect fit_marked(speech, oval(500, 300))[0].columns.size == 3
+  expect fit_marked(speech, oval(200, 600))[0].columns.size == 2
+}
+
+test "type shrinks a little to keep a phrase whole" {
+  expect fit_marked("ありがとう", box(130, 180))[0].show() == "34 ありがとう"
+}
+
+test "a phrase that can't stay whole is split, unless the style forbids it" {
+  layout = fit_marked("ありがとう", box(60, 80))[0]
+  expect layout.columns.size == 2 and layout.split_phrases == 1
+  expect fit_marked("ありがとう", box(60, 80), Style {
+    ..usual,
+    may_split_phrases: false,
+  }) fails :does_not_fit
+}
+
+test "an exact fit at the minimum size is found, and one unit less is refused" {
+  expect fit_marked("あいう", box(30, 70))[0].show() == "20 あいう"
+  expect fit_marked("あいう", box(29, 70)) fails :does_not_fit
+  expect fit_marked("あいう", box(30, 69)) fails :does_not_fit
+}
+
+test "a guide needs room too" {
+  expect fit_marked("空=そら", box(40, 30))[0].show() == "20 空"
+  expect fit_marked("空=そら", box(39, 30)) fails :does_not_fit
+}
+
+test "the minimum size is tried even if the steps pass over it" {
+  expect fit_marked("あいう", box(30, 70), Style { ..usual, size_step: 15 })[0].size == 20
+}
+
+test "the only place that fits is found, wherever it is" {
+  left = each(0..12)
+  balloon =
+    Balloon.trace(0, 300, x => Room { top: 0, bottom: if left <= x < left + 30 { 70 } else { 25 } })
+  expect fit_marked("あいう", balloon)[0].columns[0].glyphs[0].left == left + 5
+}
+
+test "a balloon with no room is refused" {
+  expect fit_marked("あ", each(box(0, 0), box(100, 0), box(100, 10))) fails :does_not_fit
+}

@@ -1,0 +1,130 @@
+// Tries sizes, column counts and positions, and keeps the best layouts.
+
+import ./balloon { Balloon, Body, middle }
+import ./breaking { Slot, best_breakings }
+import ./cost
+import ./galley { Galley, GlyphSize, Role, set_galley }
+import ./layout { Layout, hang, place, start_to_center }
+import ./refusal { Refusal }
+import ./script { Piece }
+import ./style { Style }
+
+data Choice { cuts: List<Int>, cost: F64, layout: Layout }
+
+// `choices` has the cheapest first, and no two of them break the text at the same places.
+type Search { balloon: read Balloon, body: Body, style: Style, choices: List<Choice> = [] }
+
+// Returns the best layouts, best first, or an empty list if nothing fits.
+pub fn best_layouts(
+  pieces: [Piece],
+  balloon: Balloon,
+  style: Style,
+  measure: fn(Str, Int, Role) -> GlyphSize?,
+) -> List<Layout> fails Refusal {
+  body = balloon.body() else return []
+  var search = Search { balloon, body, style }, size = style.max_size
+  while cost.of_size(size, style.max_size) < search.budget() {
+    galley = set_galley(pieces, size, style, measure)
+    search.try_galley(galley, max(galley.text_width / 4, 1))
+    if size == style.min_size {
+      // A tight fit can lie between two steps, so every position is tried before giving up.
+      if search.choices.is_empty() { search.try_galley(galley, 1) }
+      break
+    }
+
+    size = max(size - style.size_step, style.min_size)
+  }
+
+  search.choices.map(choice => choice.layout)
+}
+
+// A layout has to cost less than this to be kept. It only falls, and no flaw has a negative cost,
+// so a trial can be dropped as soon as its flaws add up to this.
+fn Search.budget(self) -> F64 {
+  best = @choices.first() else return F64.infinity()
+  limit = best.cost + cost.tolerance
+  if @choices.size < @style.max_choices {
+    limit
+  } else {
+    min(limit, @choices[@choices.size - 1].cost)
+  }
+}
+
+fn Search.try_galley(edit self, galley: Galley, step: Int) {
+  width = @balloon.right - @balloon.left - 2 * @style.margin
+  tallest = @body.tallest - 2 * @style.margin
+  if tallest <= 0 { return }
+
+  for count in max(galley.height().ceil_div(tallest), 1)..=galley.blocks.size {
+    if galley.width_of(count) > width { break }
+    @try_count(galley, count, step)
+  }
+}
+
+// Slides `count` columns outward from the center, by `step` at a time.
+fn Search.try_count(edit self, galley: Galley, count: Int, step: Int) {
+  width = galley.width_of(count)
+  mean_height = F64(max(galley.height(), 1)) / F64(count)
+  fixed_cost =
+    cost.of_size(galley.size, @style.max_size) + cost.of_proportions(F64(width), mean_height, @body)
+
+  leftmost = @balloon.left + @style.margin
+  rightmost = @balloon.right - @style.margin - width
+  centered = start_to_center(width, @body.x).clamp(leftmost, rightmost)
+  var distance = 0
+  while distance <= max(centered - leftmost, rightmost - centered) {
+    if centered - distance >= leftmost {
+      @try_position(galley, count, centered - distance, fixed_cost)
+    }
+
+    if distance > 0 and centered + distance <= rightmost {
+      @try_position(galley, count, centered + distance, fixed_cost)
+    }
+
+    distance += step
+  }
+}
+
+// Tries `count` columns of which the last begins at `left`.
+fn Search.try_position(edit self, galley: Galley, count: Int, left: Int, fixed_cost: F64) {
+  offset = middle(left, left + galley.width_of(count)) - @body.x
+  spent = fixed_cost + cost.of_offset(offset, @body.width)
+  if spent >= @budget() { return }
+
+  slots = @slots_at(galley, count, left) else return
+  for breaking in best_breakings(galley, slots, @budget() - spent) {
+    hanging = hang(galley, slots, breaking.cuts, @body)
+    total = spent + breaking.cost + hanging.cost
+    if total < @budget() {
+      layout = place(galley, slots, breaking.cuts, hanging.tops)
+      @offer(Choice { cuts: breaking.cuts, cost: total, layout })
+    }
+  }
+}
+
+// Returns the slots from right to left, or none if one of them has no room.
+fn Search.slots_at(self, galley: Galley, count: Int, last_left: Int) -> List<Slot>? {
+  var slots = List<Slot>()
+  for i in reverse 0..count {
+    left = last_left + i * galley.pitch
+    right = left + galley.text_width
+    slots.push(Slot {
+      left,
+      plain: try @balloon.room_for_column(left, right, @style.margin),
+      with_guides: @balloon.room_for_column(left, right + galley.guide_width, @style.margin),
+    })
+  }
+
+  slots
+}
+
+fn Search.offer(edit self, take choice: Choice) {
+  if @choices.any(other => other.cuts == choice.cuts and other.cost <= choice.cost) { return }
+  @choices.retain(other => other.cuts != choice.cuts)
+  rank = @choices.count(other => other.cost <= choice.cost)
+  @choices.insert(rank, choice)
+
+  limit = @choices[0].cost + cost.tolerance
+  @choices.retain(other => other.cost < limit)
+  @choices.truncate(@style.max_choices)
+}
