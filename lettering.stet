@@ -4,6 +4,7 @@ import ./balloon { Balloon }
 import ./galley { GlyphSize, Role }
 import ./layout { Layout }
 import ./refusal { Refusal }
+import ./rules { is_sound }
 import ./script { Word, cut_into_pieces }
 import ./search { best_layouts }
 import ./style { Style }
@@ -19,7 +20,15 @@ export fn fit(
   style: Style,
   measure: fn(Str, Int, Role) -> GlyphSize?,
 ) -> List<Layout> fails Refusal {
+  claim if succeeds {
+    not result.is_empty() and every layout in result { is_sound(layout, words, balloon, style) }
+  }
+
   layouts = best_layouts(cut_into_pieces(words, style), balloon, style, measure)
   if layouts.is_empty() { fail :does_not_fit }
+  if not layouts.all(layout => is_sound(layout, words, balloon, style)) {
+    panic("the search made a layout that breaks a rule")
+  }
+
   layouts
 }

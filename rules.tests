@@ -1,0 +1,108 @@
+// Each test spoils a sound layout in one way.
+
+import ./balloon { Room }
+import ./samples { words_of }
+
+const house = Style { ..Style.usual(20, 40, 1, 5), never_first: "っ", never_last: "「" }
+
+fn glyph(text: Str, word: Size, left: Int, top: Int) -> Glyph {
+  Glyph { text, word, left, top, width: 20, height: 20 }
+}
+
+fn guide(text: Str, left: Int, top: Int) -> Glyph {
+  Glyph { text, word: 1, left, top, width: 10, height: 10 }
+}
+
+fn sample() -> Layout {
+  first = Column { glyphs: [glyph("あ", 0, 60, 5), glyph("い", 0, 60, 25)], guides: [] }
+  second = Column {
+    glyphs: [glyph("今", 1, 5, 5), glyph("日", 1, 5, 25), glyph("は", 2, 5, 45)],
+    guides: [guide("き", 25, 6), guide("ょ", 25, 20), guide("う", 25, 33)],
+  }
+
+  Layout { size: 20, guide_size: 10, columns: [first, second], split_phrases: 0 }
+}
+
+// The balloon has a dent that comes down to 1 at `dent`.
+fn passes(layout: Layout, style: Style = house, dent: Int = -1) -> Bool {
+  balloon = Balloon.trace(0, 100, x => Room { top: if x == dent { 1 } else { 0 }, bottom: 100 })
+  is_sound(layout, words_of("あい/ 今日=きょう は"), balloon, style)
+}
+
+fn passes_after(spoil: fn(edit List<Column>)) -> Bool {
+  var layout = sample()
+  spoil(edit layout.columns)
+  passes(layout)
+}
+
+expect passes(sample())
+
+test "a size out of range is caught" {
+  expect not passes(Layout { ..sample(), size: each(19, 41) })
+}
+
+test "a lost, repeated or changed character is caught" {
+  expect not passes_after(columns => { _ = columns[0].glyphs.pop() })
+  expect not passes_after(columns => columns[0].glyphs.push(glyph("い", 0, 60, 45)))
+  expect not passes_after(columns => { columns[0].glyphs[0].text = "お" })
+  expect not passes_after(columns => { columns[1].glyphs[2].word = 3 })
+  expect not passes_after(columns => { columns[1].guides.remove(1) })
+}
+
+test "glyphs that overlap or are out of order are caught" {
+  expect not passes_after(columns => { columns[0].glyphs[1].top = 24 })
+  expect not passes_after(columns => { columns[0].glyphs[0].top = 60 })
+  expect not passes_after(columns => { columns[1].guides[1].top = 15 })
+  expect not passes_after(columns => { columns[1].glyphs[2].left = 70 })
+  expect not passes_after(columns => { columns[0].glyphs[0].left = 34 })
+  expect not passes_after(columns => columns.push(Column { glyphs: [], guides: [] }))
+}
+
+test "a glyph in the margin is caught on each side" {
+  expect not passes_after(columns => { columns[0].glyphs[0].top = 4 })
+  expect not passes_after(columns => { columns[0].glyphs[1].top = 76 })
+  expect not passes_after(columns => { columns[0].glyphs[0].left = 76 })
+  expect not passes_after(columns => { columns[1].glyphs[2].left = 4 })
+}
+
+test "a dent is caught just when it's within the margin of a glyph" {
+  expect passes(sample(), dent: 54) and passes(sample(), dent: 85)
+  expect not passes(sample(), dent: 55) and not passes(sample(), dent: 84)
+}
+
+test "a guide in the margin is caught" {
+  var layout = sample()
+  layout.columns[1].guides[0].top = 5
+  layout.columns[1].guides[2].top = 35
+  expect passes(layout) and not passes(layout, dent: 39)
+}
+
+test "a forbidden character at either end of any column is caught" {
+  expect not passes(sample(), Style { ..house, never_first: each("あ", "っ今") })
+  expect not passes(sample(), Style { ..house, never_last: each("い", "「は") })
+  expect passes(sample(), Style { ..house, never_first: "い日は", never_last: "あ今日" })
+}
+
+test "a guide that strays from its word is caught" {
+  expect not passes_after(columns => { columns[1].guides[0].left = 24 })
+  expect not passes_after(columns => { columns[1].guides[0].left = 26 })
+  expect not passes_after(columns => { columns[1].guides[0].top = 9 })
+  expect not passes_after(columns => {
+    columns[0].guides = columns[1].guides.map(guide => Glyph { ..guide, left: 80 })
+    columns[1].guides.clear()
+  })
+}
+
+test "a centered guide that reaches the next word is caught" {
+  expect not passes_after(columns => {
+    for edit glyph in columns[1].glyphs { glyph.top += 10 }
+    columns[1].guides = [guide("き", 25, 14), guide("ょ", 25, 30), guide("う", 25, 46)]
+  })
+}
+
+test "a guided word that's split between columns is caught" {
+  expect not passes_after(columns => {
+    columns[0].glyphs.push(glyph("今", 1, 60, 45))
+    columns[1].glyphs = [glyph("日", 1, 5, 15), glyph("は", 2, 5, 45)]
+  })
+}
