@@ -69,7 +69,7 @@ fn hang_from(line: Int, travels: [Travel], size: Int, body: Body) -> Hanging {
 
 // Returns where something of this length starts if it's centered on `center`.
 pub fn start_to_center(length: Int, center: F64) -> Int {
-  (center - F64(length) / 2.0).floor().to_int()
+  (center - F64(length) / 2.0).round().to_int()
     else panic("a balloon's center is within its outline")
 }
 

@@ -1,0 +1,30 @@
+#!/bin/sh
+# Builds the library for C, and tests it through its callers. It runs in the package's folder.
+set -eu
+
+stet build --lib c lettering.stet -o dist/c
+
+compile() {
+  cc -O2 -Wall -Wextra -Werror -iquote dist/c "hosts/c/$1.c" hosts/c/tool.c dist/c/lettering_rt.c \
+    dist/c/liblettering.a -pthread -lm -o "dist/$1"
+}
+
+# Takes the exit code and the output that `letter` should give, and then its arguments.
+expect_letter() {
+  wanted="$1 $2"
+  shift 2
+  code=0
+  output=$(dist/letter "$@" 2>&1) || code=$?
+  [ "$code $output" = "$wanted" ] && return
+  printf 'letter %s\nwanted: %s\ngot: %s\n' "$*" "$wanted" "$code $output"
+  exit 1
+}
+
+compile letter
+svg=dist/test.svg
+
+expect_letter 0 "size 40: はい" oval 200 300 $svg はい
+grep -q "<text x='100.0' y='110' font-size='40'><!\[CDATA\[は\]\]>" $svg
+expect_letter 1 "The text doesn't fit at the minimum size." oval 50 80 $svg ありがとう
+expect_letter 1 "The first character may not begin a column." oval 200 300 $svg ！？
+expect_letter 1 "Word 2 has a guide and no text." oval 200 300 $svg あ =い
