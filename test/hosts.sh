@@ -20,6 +20,9 @@ expect_letter() {
   exit 1
 }
 
+compile test
+dist/test
+
 compile letter
 svg=dist/test.svg
 
