@@ -55,8 +55,14 @@ fn Search.try_galley(edit self, galley: Galley, step: Int) {
   tallest = @body.tallest - 2 * @style.margin
   if tallest <= 0 { return }
 
+  marks = galley.blocks.count(block => block.break_after is :between_phrases)
   for count in max(galley.height().ceil_div(tallest), 1)..=galley.blocks.size {
     if galley.width_of(count) > width { break }
+
+    // Each column for which there's no mark has to split a phrase, and more columns only split
+    // more.
+    least_splitting = F64(max(count - marks, 0)) * cost.of_break(:inside_phrase)
+    if cost.of_size(galley.size, @style.max_size) + least_splitting >= @budget() { break }
     @try_count(galley, count, step)
   }
 }

@@ -31,3 +31,8 @@ grep -q "<text x='100.0' y='110' font-size='40'><!\[CDATA\[は\]\]>" $svg
 expect_letter 1 "The text doesn't fit at the minimum size." oval 50 80 $svg ありがとう
 expect_letter 1 "The first character may not begin a column." oval 200 300 $svg ！？
 expect_letter 1 "Word 2 has a guide and no text." oval 200 300 $svg あ =い
+
+# A thousand characters with no marks have the most ways to break.
+long=$(yes あいうえおかきくけこ | head -n 100 | tr -d '\n')
+timeout 60 dist/letter oval 1300 1500 $svg "$long" >dist/long.txt
+[ "$(head -n 1 dist/long.txt | tr -d 'a-z0-9:| ')" = "$long" ]
