@@ -30,18 +30,17 @@ data Travel { height: Int, highest: Int, lowest: Int } where highest <= lowest
 // either the line moves or some columns leave it, whichever looks better.
 pub fn hang(galley: Galley, slots: [Slot], cuts: [Int], body: Body) -> Hanging {
   var travels = List<Travel>()
-  var longest = 0, highest = Int.min_value(), lowest = Int.max_value()
+  var highest = Int.min_value(), lowest = Int.max_value()
   for i, slot in slots {
     room =
       slot.room_for(galley, cuts[i], cuts[i + 1]) else panic("a column was chosen that doesn't fit")
     height = galley.height_of(cuts[i], cuts[i + 1])
     travels.push(Travel { height, highest: room.top, lowest: room.bottom - height })
-    longest = max(longest, height)
     highest = max(highest, room.top)
     lowest = min(lowest, room.bottom - height)
   }
 
-  line = start_to_center(longest, body.y)
+  line = nearest(body.y - apparent_middle(travels.map(_ => 0), travels))
   centered = hang_from(line, travels, galley.size, body)
   if highest > lowest { return centered }
 
@@ -50,27 +49,28 @@ pub fn hang(galley: Galley, slots: [Slot], cuts: [Int], body: Body) -> Hanging {
 }
 
 fn hang_from(line: Int, travels: [Travel], size: Int, body: Body) -> Hanging {
-  var tops = List<Int>()
-  var first_top = Int.max_value(), last_top = Int.min_value(), bottom = Int.min_value()
-  for travel in travels {
-    top = line.clamp(travel.highest, travel.lowest)
-    tops.push(top)
-    first_top = min(first_top, top)
-    last_top = max(last_top, top)
-    bottom = max(bottom, top + travel.height)
-  }
-
-  offset = middle(first_top, bottom) - body.y
-  Hanging {
-    tops,
-    cost: cost.of_uneven_tops(last_top - first_top, size) + cost.of_offset(offset, body.height),
-  }
+  tops = travels.map(travel => line.clamp(travel.highest, travel.lowest))
+  drop = (tops.max() else line) - (tops.min() else line)
+  offset = apparent_middle(tops, travels) - body.y
+  Hanging { tops, cost: cost.of_uneven_tops(drop, size) + cost.of_offset(offset, body.height) }
 }
 
-// Returns where something of this length starts if it's centered on `center`.
-pub fn start_to_center(length: Int, center: F64) -> Int {
-  (center - F64(length) / 2.0).round().to_int()
-    else panic("a balloon's center is within its outline")
+// Columns with ragged bottoms look top-heavy if their bounding box is centered, and low if their
+// ink is. This is halfway between the two.
+fn apparent_middle(tops: [Int], travels: [Travel]) -> F64 {
+  var top = Int.max_value(), bottom = Int.min_value(), ink = 0.0, moment = 0.0
+  for i, travel in travels {
+    top = min(top, tops[i])
+    bottom = max(bottom, tops[i] + travel.height)
+    ink += F64(travel.height)
+    moment += F64(travel.height) * middle(tops[i], tops[i] + travel.height)
+  }
+
+  if ink == 0.0 { middle(top, bottom) } else { (middle(top, bottom) + moment / ink) / 2.0 }
+}
+
+pub fn nearest(position: F64) -> Int {
+  position.round().to_int() else panic("a position near a balloon is finite")
 }
 
 pub fn place(galley: Galley, slots: [Slot], cuts: [Int], tops: [Int]) -> Layout {

@@ -11,16 +11,16 @@ fn tops_in(first: Slot, second: Slot) -> List<Int> {
   hang(galley_of("あいうえおかき"), [first, second], [0, 2, 7], body).tops
 }
 
-test "columns hang from the line that centers the longest" {
-  expect tops_in(slot_at(0, 0, 200), slot_at(0, 0, 200)) == [50, 50]
+test "ragged columns hang a little below the line that would center the longest" {
+  expect tops_in(slot_at(0, 0, 200), slot_at(0, 0, 200)) == [54, 54]
 }
 
 test "the line moves a little to keep the tops even" {
-  expect tops_in(slot_at(0, 54, 200), slot_at(0, 0, 200)) == [54, 54]
+  expect tops_in(slot_at(0, 58, 200), slot_at(0, 0, 200)) == [58, 58]
 }
 
 test "a column drops if moving the line would push the text far off center" {
-  expect tops_in(slot_at(0, 90, 200), slot_at(0, 0, 200)) == [90, 50]
+  expect tops_in(slot_at(0, 90, 200), slot_at(0, 0, 200)) == [90, 54]
 }
 
 test "columns that share no line each come as near as they can" {

@@ -20,10 +20,22 @@ test "a short line takes the largest size, at the center" {
 
 test "the choices break at different phrases" {
   expect fit_marked(speech, oval(300, 400)).map(layout => layout.show()) == [
-    "40 今日は本当にいい|天気ですね。",
-    "40 今日は本当に|いい天気ですね。",
     "40 今日は|本当にいい|天気ですね。",
+    "40 今日は本当に|いい天気ですね。",
+    "40 今日は本当にいい|天気ですね。",
   ]
+}
+
+test "each choice is centered, to within half a character" {
+  width = each(260, 300, 360, 500)
+  for layout in fit_marked(speech, oval(width, each(320, 400, 600))) {
+    glyphs = layout.columns.flat_map(column => column.glyphs)
+    right = glyphs[0].right()
+    left = glyphs[glyphs.size - 1].left
+    top = glyphs.map(glyph => glyph.top).min() else panic("no glyphs")
+    bottom = glyphs.map(glyph => glyph.bottom()).max() else panic("no glyphs")
+    expect (left + right).abs() <= layout.size and (top + bottom).abs() <= layout.size
+  }
 }
 
 test "asking for fewer choices gives the best of them" {

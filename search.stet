@@ -4,7 +4,7 @@ import ./balloon { Balloon, Body, middle }
 import ./breaking { Slot, best_breakings }
 import ./cost
 import ./galley { Galley, GlyphSize, Role, set_galley }
-import ./layout { Layout, hang, place, start_to_center }
+import ./layout { Layout, hang, nearest, place }
 import ./refusal { Refusal }
 import ./script { Piece }
 import ./style { Style }
@@ -76,7 +76,7 @@ fn Search.try_count(edit self, galley: Galley, count: Int, step: Int) {
 
   leftmost = @balloon.left + @style.margin
   rightmost = @balloon.right - @style.margin - width
-  centered = start_to_center(width, @body.x).clamp(leftmost, rightmost)
+  centered = nearest(@body.x - F64(width) / 2.0).clamp(leftmost, rightmost)
   var distance = 0
   while distance <= max(centered - leftmost, rightmost - centered) {
     if centered - distance >= leftmost {
