@@ -25,6 +25,7 @@ pub type Balloon {
   // i before that has the room that 2i and 2i + 1 share. Entry 0 isn't used.
   rooms: List<Room>,
 } where left <= right and rooms.size == 2 * (right - left)
+  claim every i in 1..@right - @left { @rooms[i] == shared_room(@rooms[2 * i], @rooms[2 * i + 1]) }
 
 // Traces the outline that lies from `left` to `right`. `room_at(x)` gives the room in the slice
 // from x to x + 1, and is called once for each slice, so that even a thin dent is seen.
@@ -38,7 +39,12 @@ export fn Balloon.trace(
   width = right - left
   var rooms = List.filled(2 * width, unlimited)
   for i in 0..width { rooms[width + i] = room_at(left + i) }
-  for i in reverse 1..width { rooms[i] = shared_room(rooms[2 * i], rooms[2 * i + 1]) }
+  for i in reverse 1..width {
+    invariant every j in i..width { rooms[j] == shared_room(rooms[2 * j], rooms[2 * j + 1]) }
+
+    rooms[i] = shared_room(rooms[2 * i], rooms[2 * i + 1])
+  }
+
   Balloon { left, right, rooms }
 }
 
@@ -49,25 +55,72 @@ pub fn Balloon.slice(self, x: Int) -> Room {
   @rooms[@right - @left + x - @left]
 }
 
+// Whether the entries of the tree from `low` to `high` all have room from `top` to `bottom`.
+spec fn all_hold(rooms: [Room], low: Int, high: Int, top: Int, bottom: Int) -> Bool {
+  every i in max(low, 0)..min(high, rooms.size) { holds(rooms[i], top, bottom) }
+}
+
+spec fn holds(room: Room, top: Int, bottom: Int) -> Bool {
+  room.top <= top and bottom <= room.bottom
+}
+
+proof fn parents_agree(balloon: Balloon, low: Int, high: Int, top: Int, bottom: Int) {
+  require 1 <= low, high <= balloon.right - balloon.left
+  claim all_hold(balloon.rooms, low, high, top, bottom)
+    == all_hold(balloon.rooms, 2 * low, 2 * high, top, bottom)
+  decreases max(high - low, 0)
+
+  if low < high { parents_agree(balloon, low + 1, high, top, bottom) }
+}
+
 // Returns the room that all the slices from `left` to `right` share.
 fn Balloon.room_across(self, left: Int, right: Int) -> Room {
   require @left <= left < right <= @right
+  spec first = @right - @left + left - @left
+  spec end = first + right - left
+  claim every top: Coordinate, bottom: Coordinate {
+    holds(result, top, bottom) == all_hold(@rooms, first, end, top, bottom)
+  }
 
   width = @right - @left
   var room = unlimited, low = width + left - @left, high = width + right - @left
   while low < high {
+    invariant 1 <= low and high <= 2 * width
+    invariant every top: Coordinate, bottom: Coordinate {
+      (holds(room, top, bottom) and all_hold(@rooms, low, high, top, bottom))
+        == all_hold(@rooms, first, end, top, bottom)
+    }
+
     if low % 2 == 1 { room = shared_room(room, @rooms[low]) }
     if high % 2 == 1 { room = shared_room(room, @rooms[high - 1]) }
     (low, high) = ((low + 1) / 2, high / 2)
+    prove every top: Coordinate, bottom: Coordinate {
+      all_hold(@rooms, low, high, top, bottom) == all_hold(@rooms, 2 * low, 2 * high, top, bottom)
+    } by {
+      parents_agree(self, low, high, top, bottom)
+    }
   }
 
   room
+}
+
+// Whether this box is inside every slice that it crosses.
+spec fn Balloon.contains(self, left: Int, right: Int, top: Int, bottom: Int) -> Bool {
+  @left <= left and right <= @right and every x in left..right { holds(@slice(x), top, bottom) }
 }
 
 // Returns the room for a column from `left` to `right` that keeps `margin` clear on every side,
 // or none if there isn't any.
 pub fn Balloon.room_for_column(self, left: Int, right: Int, margin: Length) -> Room? {
   require left < right
+
+  // Any box in the room is clear of the margin, and any box that's clear of it is in the room.
+  claim every top: Int, bottom: Int {
+    if top < bottom {
+      (result is some(room) and holds(room, top, bottom))
+        == @contains(left - margin, right + margin, top - margin, bottom + margin)
+    }
+  }
 
   if left < @left + margin or right > @right - margin { return none }
   room = @room_across(left - margin, right + margin)
