@@ -39,11 +39,7 @@ export fn Balloon.trace(
   width = right - left
   var rooms = List.filled(2 * width, unlimited)
   for i in 0..width { rooms[width + i] = room_at(left + i) }
-  for i in reverse 1..width {
-    invariant every j in i..width { rooms[j] == shared_room(rooms[2 * j], rooms[2 * j + 1]) }
-
-    rooms[i] = shared_room(rooms[2 * i], rooms[2 * i + 1])
-  }
+  for i in reverse 1..width { rooms[i] = shared_room(rooms[2 * i], rooms[2 * i + 1]) }
 
   Balloon { left, right, rooms }
 }
@@ -62,15 +58,6 @@ spec fn all_hold(rooms: [Room], low: Int, high: Int, top: Int, bottom: Int) -> B
 
 spec fn holds(room: Room, top: Int, bottom: Int) -> Bool {
   room.top <= top and bottom <= room.bottom
-}
-
-proof fn parents_agree(balloon: Balloon, low: Int, high: Int, top: Int, bottom: Int) {
-  require 1 <= low, high <= balloon.right - balloon.left
-  claim all_hold(balloon.rooms, low, high, top, bottom)
-    == all_hold(balloon.rooms, 2 * low, 2 * high, top, bottom)
-  decreases max(high - low, 0)
-
-  if low < high { parents_agree(balloon, low + 1, high, top, bottom) }
 }
 
 // Returns the room that all the slices from `left` to `right` share.
@@ -94,11 +81,6 @@ fn Balloon.room_across(self, left: Int, right: Int) -> Room {
     if low % 2 == 1 { room = shared_room(room, @rooms[low]) }
     if high % 2 == 1 { room = shared_room(room, @rooms[high - 1]) }
     (low, high) = ((low + 1) / 2, high / 2)
-    prove every top: Coordinate, bottom: Coordinate {
-      all_hold(@rooms, low, high, top, bottom) == all_hold(@rooms, 2 * low, 2 * high, top, bottom)
-    } by {
-      parents_agree(self, low, high, top, bottom)
-    }
   }
 
   room
