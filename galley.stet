@@ -58,6 +58,10 @@ pub fn Galley.height(self) -> Int { @height_of(0, @blocks.size) }
 // Returns how wide `count` columns are, without the first one's guides.
 pub fn Galley.width_of(self, count: Int) -> Int { (count - 1) * @pitch + @text_width }
 
+pub fn Galley.most_columns_in(self, width: Int) -> Int {
+  if width < @text_width { 0 } else { min((width - @text_width) / @pitch + 1, @blocks.size) }
+}
+
 pub fn set_galley(
   pieces: [Piece],
   size: Int,
@@ -113,7 +117,7 @@ fn spread(edit glyphs: [Glyph], top: Int, height: Int) {
   count = glyphs.size
   var used = 0
   for i in 0..count {
-    glyphs[i].top = top + used + spare * (2 * i + 1) / (2 * count)
+    glyphs[i].top = top + used + Int(i128(spare) * (2 * i + 1) / (2 * count))
     used += glyphs[i].height
   }
 }

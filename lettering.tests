@@ -86,3 +86,41 @@ test "the only place that fits is found, wherever it is" {
 test "a balloon with no room is refused" {
   expect fit_marked("あ", each(box(0, 0), box(100, 0), box(100, 10))) fails :does_not_fit
 }
+
+const largest = 2_147_483_647
+
+// Has the most room that coordinates allow, at their right-hand limit.
+fn tallest_balloon() -> Balloon {
+  Balloon.trace(largest - 50, largest, _ => Room { top: -largest - 1, bottom: largest })
+}
+
+test "the largest sizes and gaps don't overflow" {
+  style = Style {
+    ..Style.usual(largest, largest, 1, 0),
+    gap_percent: largest,
+    guide_percent: largest,
+  }
+
+  glyph_size = GlyphSize { width: 10, height: largest }
+  expect fit(
+    words_of("あ 空=そら"),
+    tallest_balloon(),
+    style,
+    (_, _, _) => glyph_size,
+  ) fails :does_not_fit
+  expect fit(
+    words_of("あ".repeat(600)),
+    tallest_balloon(),
+    style,
+    (_, _, _) => glyph_size,
+  ) fails :does_not_fit
+  expect fit(words_of("あい"), tallest_balloon(), style, (_, _, _) => glyph_size)[0].columns.size
+    == 1
+}
+
+test "a huge word with a huge number of guide characters doesn't overflow" {
+  words = [Word { text: "a".repeat(50_000), guide: "b".repeat(50_000) }]
+  expect fit(words, tallest_balloon(), Style.usual(20, 20, 1, 0), (_, _, role) => {
+    GlyphSize { width: 10, height: if role is :text { largest } else { 1 } }
+  }) fails :does_not_fit
+}

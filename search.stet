@@ -56,9 +56,7 @@ fn Search.try_galley(edit self, galley: Galley, step: Int) {
   if tallest <= 0 { return }
 
   marks = galley.blocks.count(block => block.break_after is :between_phrases)
-  for count in max(galley.height().ceil_div(tallest), 1)..=galley.blocks.size {
-    if galley.width_of(count) > width { break }
-
+  for count in max(galley.height().ceil_div(tallest), 1)..=galley.most_columns_in(width) {
     // Each column for which there's no mark has to split a phrase, and more columns only split
     // more.
     least_splitting = F64(max(count - marks, 0)) * cost.of_break(:inside_phrase)
