@@ -152,6 +152,17 @@ test "allowing larger sizes never gets dialogue refused" (seed: u64) {
   }
 }
 
+fn unmarked_breaks(layout: Layout, words: [Word]) -> Int {
+  var count = 0
+  for i in 1..layout.columns.size {
+    before = layout.columns[i - 1].glyphs
+    word = before[before.size - 1].word
+    if word == layout.columns[i].glyphs[0].word or not words[word].ends_phrase { count += 1 }
+  }
+
+  count
+}
+
 test "the choices differ, and no glyph covers another or has the wrong box" (seed: u64) {
   var rng = random.new(seed)
   for _ in 0..40 {
@@ -161,6 +172,7 @@ test "the choices differ, and no glyph covers another or has the wrong box" (see
     expect layouts.size <= 3 and Set.of(breaks).size == layouts.size
 
     for layout in layouts {
+      expect layout.split_phrases == unmarked_breaks(layout, world.words)
       expect world.style.may_split_phrases or layout.split_phrases == 0
 
       sized = layout.columns.flat_map(column => {
