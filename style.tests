@@ -1,0 +1,66 @@
+// The usual lists are spelled out here by kind, and by code point, so that neither a lost character
+// nor a look-alike gets by.
+
+const usual = Style.usual(10, 20, 1, 0)
+
+const small_hiragana = [
+  0x3041, 0x3043, 0x3045, 0x3047, 0x3049, 0x3063, 0x3083, 0x3085, 0x3087, 0x308e, 0x3095, 0x3096,
+]
+
+const hiragana_to_katakana = 0x60
+const ascii_to_full_width = 0xfee0
+
+// Each kind of bracket or quotation mark, as the one that opens and the one that closes.
+fn brackets() -> List<(Int, Int)> {
+  ascii: List<(Int, Int)> = [(0x28, 0x29), (0x5b, 0x5d), (0x7b, 0x7d)]
+  japanese = [0x3008, 0x300a, 0x300c, 0x300e, 0x3010, 0x3014, 0x3016, 0x3018]
+  quotes: List<(Int, Int)> = [(0x2018, 0x2019), (0x201c, 0x201d), (0x301d, 0x301f)]
+  ascii
+    + ascii.map(((open, close)) => (open + ascii_to_full_width, close + ascii_to_full_width))
+    + japanese.map(open => (open, open + 1))
+    + quotes
+}
+
+fn marks_that_follow() -> List<Int> {
+  ascii_stops = "!,.:;?".chars.map(c => Int(c))
+  japanese_stops = [0x3001, 0x3002, 0x30fb]
+  doubled_stops = [0x203c, 0x2047, 0x2048, 0x2049]
+  long_vowels = [0x301c, 0x30fc, 0xff5e]
+  repeats = [0x3005, 0x303b, 0x309d, 0x309e, 0x30fd, 0x30fe]
+  spaces = [0x20, 0x3000]
+
+  var marks = ascii_stops + ascii_stops.map(stop => stop + ascii_to_full_width)
+  marks.extend(japanese_stops)
+  marks.extend(doubled_stops)
+  marks.extend(long_vowels)
+  marks.extend(repeats)
+  marks.extend(spaces)
+  marks
+}
+
+// Tries every code point below the supplementary planes.
+fn code_points_where(is_wanted: fn(Str) -> Bool) -> List<Int> {
+  var found = List<Int>()
+  for code in 0..0x1_0000 {
+    if Char.of(u32(code)) is some(c) and is_wanted("{c}") { found.push(code) }
+  }
+
+  found
+}
+
+test "usually, just small kana, closing brackets and marks that follow may not begin a column" {
+  small_kana = small_hiragana.flat_map(kana => [kana, kana + hiragana_to_katakana])
+  wanted = small_kana + brackets().map(pair => pair.1) + marks_that_follow()
+  expect code_points_where(character => not usual.may_begin_with(character)) == wanted.sorted()
+}
+
+test "usually, just opening brackets may not end a column" {
+  expect code_points_where(character => not usual.may_end_with(character))
+    == brackets().map(pair => pair.0).sorted()
+}
+
+test "the usual style has the caller's sizes and margin, half-size guides and three choices" {
+  style = Style.usual(11, 23, 3, 5)
+  expect (style.min_size, style.max_size, style.size_step, style.margin) == (11, 23, 3, 5)
+  expect style.guide_percent == 50 and style.max_choices == 3 and style.may_split_phrases
+}
