@@ -1,0 +1,146 @@
+// Tests that the choices are centered on the balloon's area, in balloons whose area isn't centered
+// in their bounding box. The center is found here by adding up unit squares.
+
+import random
+import ./balloon { Balloon, Room }
+import ./galley { Glyph }
+import ./layout { Layout }
+import ./lettering { fit }
+import ./samples { square_font, words_of }
+import ./style { Style }
+
+const house = Style.usual(8, 12, 2, 2)
+
+const dialogues: List<Text> = [
+  "はい",
+  "志=こころざし だ",
+  "まさか、/ きみが/ やったの？",
+  "今日=きょう は/ 本当=ほんとう に/ いい/ 天気=てんき ですね。",
+]
+
+data Outline { left: Int, slices: List<Room> }
+
+data Point { x: F64, y: F64 }
+
+fn Outline.choices(self, dialogue: Str) -> List<Layout> {
+  balloon = Balloon.trace(@left, @left + @slices.size, x => @slices[x - @left])
+  fit(words_of(dialogue), balloon, house, square_font)
+}
+
+fn Outline.center(self) -> Point {
+  var squares = 0, x_sum = 0, y_sum = 0
+  for i, slice in @slices {
+    for y in slice.top..slice.bottom {
+      squares += 1
+      x_sum += @left + i
+      y_sum += y
+    }
+  }
+
+  Point { x: F64(x_sum) / F64(squares) + 0.5, y: F64(y_sum) / F64(squares) + 0.5 }
+}
+
+// Returns a body of these slices, anywhere on the page, with a long, thin tail to one side. A
+// spike goes up or down from the body too.
+fn with_tail(edit rng: random.Rng, body: [Room]) -> Outline {
+  var slices = copy body
+  edit spike = slices[rng.below(slices.size)]
+  if rng.below(2) == 0 { spike.top -= 150 } else { spike.bottom += 150 }
+
+  tail_top = rng.below(60) - 30
+  slices.grow_by(40 + rng.below(100), Room { top: tail_top, bottom: tail_top + 1 + rng.below(5) })
+  if rng.below(2) == 0 { slices.reverse() }
+
+  down = rng.below(2000) - 1000
+  Outline {
+    left: rng.below(2000) - 1000,
+    slices: slices.map(slice => Room { top: slice.top + down, bottom: slice.bottom + down }),
+  }
+}
+
+// The guides don't count in centering.
+fn characters(layout: Layout) -> List<Glyph> { layout.columns.flat_map(column => column.glyphs) }
+
+fn center_of_box(glyphs: [Glyph]) -> Point {
+  var left = glyphs[0].left, right = left, top = glyphs[0].top, bottom = top
+  for glyph in glyphs {
+    left = min(left, glyph.left)
+    right = max(right, glyph.left + glyph.width)
+    top = min(top, glyph.top)
+    bottom = max(bottom, glyph.top + glyph.height)
+  }
+
+  Point { x: F64(left + right) / 2.0, y: F64(top + bottom) / 2.0 }
+}
+
+fn middle_of_ink(glyphs: [Glyph]) -> F64 {
+  F64(glyphs.sum(glyph => 2 * glyph.top + glyph.height)) / F64(2 * glyphs.size)
+}
+
+test "where there's room, each choice is centered across the area to the nearest unit" (seed: u64) {
+  var rng = random.new(seed)
+  body = List.filled(120 + rng.below(80), Room { top: -90, bottom: 90 + rng.below(40) })
+  outline = with_tail(edit rng, body)
+  center = outline.center()
+  for dialogue in dialogues {
+    for layout in outline.choices(dialogue) {
+      expect (center_of_box(characters(layout)).x - center.x).abs() <= 0.501
+    }
+  }
+}
+
+test "where there's room, the area's center is halfway between the text's box and its ink" (
+  seed: u64,
+) {
+  var rng = random.new(seed)
+  body = List.filled(120 + rng.below(80), Room { top: -120, bottom: 120 + rng.below(40) })
+  outline = with_tail(edit rng, body)
+  center = outline.center()
+  for layout in outline.choices("ええ、/ それは/ ぜんぶわたしが/ やりました。") {
+    glyphs = characters(layout)
+    expect ((center_of_box(glyphs).y + middle_of_ink(glyphs)) / 2.0 - center.y).abs() <= 0.501
+  }
+}
+
+// An egg is an oval that's fuller at one end, and it may lean.
+fn random_egg(edit rng: random.Rng) -> List<Room> {
+  width = 120 + rng.below(80)
+  height = F64(180 + rng.below(80))
+  fullness = 0.4 * rng.float()
+  lean = 0.4 * rng.float() - 0.2
+  List.filled_by(width, x => {
+    across = F64(2 * x + 1) / F64(width) - 1.0
+    reach = (1.0 - across * across).sqrt() * (1.0 + fullness * across)
+    Room {
+      top: ((lean * across - reach) * height / 2.0).to_int() else panic("x is outside the egg"),
+      bottom: ((lean * across + reach) * height / 2.0).to_int() else panic("x is outside the egg"),
+    }
+  })
+}
+
+test "in a lopsided balloon, each choice is centered to within half a character" (seed: u64) {
+  var rng = random.new(seed)
+  egg = random_egg(edit rng)
+  outline = with_tail(edit rng, egg)
+  center = outline.center()
+  for dialogue in dialogues {
+    for layout in outline.choices(dialogue) {
+      box = center_of_box(characters(layout))
+      expect (box.x - center.x).abs() <= F64(layout.size) / 2.0
+      expect (box.y - center.y).abs() <= F64(layout.size) / 2.0
+    }
+  }
+}
+
+test "text that a dent keeps from the center goes on the nearer side, close to the dent" {
+  dent = each(92..99) + each(0, 9)
+  outline = Outline {
+    left: 0,
+    slices: List.filled_by(200, x => Room { top: 0, bottom: if x == dent { 5 } else { 100 } }),
+  }
+
+  layout = outline.choices("はい")[0]
+  glyph = layout.columns[0].glyphs[0]
+  gap = if dent < 100 { glyph.left - (dent + 1) } else { dent - (glyph.left + glyph.width) }
+  expect house.margin <= gap < house.margin + layout.size / 4
+}
