@@ -3,40 +3,74 @@
 
 import random
 import ./balloon { Balloon, Room }
-import ./galley { GlyphSize }
+import ./galley { Glyph, GlyphSize, Role }
 import ./layout { Layout }
 import ./lettering { fit }
+import ./refusal { Refusal }
 import ./script { Word }
 import ./style { Style }
 
-const alphabet: List<Text> = ["あ", "い", "空", "海", "A", "っ", "「"]
+// Some have a voicing mark or a selector, and one is outside the basic plane.
+const alphabet: List<Text> = [
+  "あ",
+  "い",
+  "空",
+  "𠮷",
+  "A",
+  "か\u{3099}",
+  "葛\u{e0100}",
+  "っ",
+  "‼\u{fe0f}",
+  "「",
+  "〈\u{fe00}",
+]
 
-// `stretch` has how much wider and taller than the type size each character is.
-data World { words: List<Word>, slices: List<Room>, style: Style, stretch: Map<Text, (Int, Int)> }
+const never_first: List<Text> = ["っ", "‼\u{fe0f}"]
+const never_last: List<Text> = ["「", "〈\u{fe00}"]
 
-fn random_text(edit rng: random.Rng, size: Int) -> Text {
-  var text = ""
-  for _ in 0..size { text.add(alphabet[rng.below(alphabet.size)]) }
-  text
+// A Word whose characters are known, so that the model needn't find them.
+data Spelling { text: List<Text>, guide: List<Text>, ends_phrase: Bool }
+
+// `stretch` has how much wider and taller than the type size each character is, in each role. The
+// font lacks one that it leaves out.
+data World {
+  words: List<Spelling>,
+  left: Int,
+  slices: List<Room>,
+  style: Style,
+  stretch: Map<(Text, Role), (Int, Int)>,
 }
 
-fn random_world(edit rng: random.Rng) -> World {
-  var words = List<Word>()
+fn random_text(edit rng: random.Rng, size: Int) -> List<Text> {
+  List.filled_by(size, _ => alphabet[rng.below(alphabet.size)])
+}
+
+fn random_words(edit rng: random.Rng) -> List<Spelling> {
+  var words = List<Spelling>()
   for _ in 0..1 + rng.below(4) {
-    text = random_text(edit rng, 1 + rng.below(3))
+    size = if rng.below(20) == 0 { 0 } else { 1 + rng.below(3) }
     guide_size = if rng.below(3) == 0 { 1 + rng.below(5) } else { 0 }
-    words.push(Word {
-      text,
+    words.push(Spelling {
+      text: random_text(edit rng, size),
       guide: random_text(edit rng, guide_size),
       ends_phrase: rng.below(2) == 0,
     })
   }
 
+  words
+}
+
+// Returns a place near the origin, on either side of it, or near a limit of the coordinates.
+fn random_origin(edit rng: random.Rng) -> Int {
+  [0, rng.below(400) - 300, -2_147_483_648, 2_147_483_000][rng.below(4)]
+}
+
+fn random_world(edit rng: random.Rng) -> World {
   var slices = List<Room>()
+  top = random_origin(edit rng)
   for _ in 0..1 + rng.below(10) {
-    top = rng.below(12)
-    bottom = rng.below(70)
-    slices.grow_by(1 + rng.below(30), Room { top, bottom })
+    room = Room { top: top + rng.below(12), bottom: top + rng.below(70) }
+    slices.grow_by(1 + rng.below(30), room)
   }
 
   min_size = 1 + rng.below(12)
@@ -45,57 +79,87 @@ fn random_world(edit rng: random.Rng) -> World {
     max_size: min_size + rng.below(8),
     size_step: 1 + rng.below(3),
     margin: rng.below(3),
+    guide_percent: rng.below(130),
     gap_percent: rng.below(40),
-    never_first: "っ",
-    never_last: "「",
+    never_first: "っ‼",
+    never_last: "「〈",
     may_split_phrases: rng.below(3) > 0,
+    max_choices: 1 + rng.below(4),
   }
 
-  var stretch = Map<Text, (Int, Int)>()
-  for character in alphabet { stretch[character] = (rng.below(4) - 2, rng.below(4) - 2) }
-  World { words, slices, style, stretch }
+  var stretch = Map<(Text, Role), (Int, Int)>()
+  for character in alphabet {
+    for role in Role.all {
+      if rng.below(100) > 0 {
+        stretch[(character, role)] = (rng.below(4) - 2, rng.below(4) - 2)
+      }
+    }
+  }
+
+  World { words: random_words(edit rng), left: random_origin(edit rng), slices, style, stretch }
 }
 
-fn World.measure(self, character: Str, size: Int) -> GlyphSize {
-  (wider, taller) = @stretch.get(character) else panic("{character} isn't in the alphabet")
+fn World.measure(self, character: Str, size: Int, role: Role) -> GlyphSize? {
+  (wider, taller) = try @stretch.get((Text(character), role))
   GlyphSize { width: max(size + wider, 0), height: max(size + taller, 0) }
 }
 
-// Returns an empty list if the dialogue is refused.
-fn World.layouts(self) -> List<Layout> {
-  balloon = Balloon.trace(0, @slices.size, x => @slices[x])
-  fit(@words, balloon, @style, (character, size, _) => @measure(character, size)) catch _ { [] }
+fn World.guide_size(self, size: Int) -> Int { max(size * @style.guide_percent / 100, 1) }
+
+fn World.layouts(self) -> List<Layout> fails Refusal {
+  words = @words.map(word => {
+    Word { text: word.text.join(""), guide: word.guide.join(""), ends_phrase: word.ends_phrase }
+  })
+
+  balloon = Balloon.trace(@left, @left + @slices.size, x => @slices[x - @left])
+  fit(words, balloon, @style, (character, size, role) => @measure(character, size, role))
+}
+
+fn World.refusal(self) -> Refusal? {
+  _ = @layouts() catch refusal { return refusal }
+  none
 }
 
 // What the model never splits.
-data Unit { text: Text, height: Int, is_guided: Bool, ends_phrase: Bool }
+data Unit { text: List<Text>, height: Int, is_guided: Bool, ends_phrase: Bool }
 
 data Model { world: World, units: List<Unit>, text_width: Int, guide_width: Int }
 
-fn model_at_minimum(world: World) -> Model {
+fn World.boxes(self, text: [Text], size: Int, role: Role) -> List<GlyphSize> fails Refusal {
+  text.map(character => @measure(character, size, role) else fail Refusal.missing_glyph(character))
+}
+
+fn model_at_minimum(world: World) -> Model fails Refusal {
   size = world.style.min_size
   var units = List<Unit>(), text_width = 1, guide_width = 0
   for word in world.words {
-    boxes = word.text.chars.map(c => world.measure("{c}", size))
-    guide_boxes = word.guide.chars.map(c => world.measure("{c}", max(size / 2, 1)))
+    boxes = world.boxes(word.text, size, :text)
+    guide_boxes = world.boxes(word.guide, world.guide_size(size), :guide)
     for box in boxes { text_width = max(text_width, box.width) }
     for box in guide_boxes { guide_width = max(guide_width, box.width) }
 
     if word.guide.is_empty() {
-      for i, c in word.text.char_list() {
-        ends_phrase = word.ends_phrase and i == boxes.size - 1
-        units.push(Unit { text: "{c}", height: boxes[i].height, is_guided: false, ends_phrase })
+      for i, character in word.text {
+        units.push(Unit {
+          text: [character],
+          height: boxes[i].height,
+          is_guided: false,
+          ends_phrase: false,
+        })
       }
     } else {
       height = max(boxes.sum(box => box.height), guide_boxes.sum(box => box.height))
-      units.push(Unit { text: word.text, height, is_guided: true, ends_phrase: word.ends_phrase })
+      units.push(Unit { text: word.text, height, is_guided: true, ends_phrase: false })
     }
+
+    if word.ends_phrase and not units.is_empty() { units[units.size - 1].ends_phrase = true }
   }
 
   Model { world, units, text_width, guide_width }
 }
 
-// Whether the units from `first` on can go in a column at `left` and those that follow it.
+// Whether the units from `first` on can go in a column at `left` and those that follow it. Here
+// `left` counts from the balloon's left edge.
 fn Model.fits_from(self, first: Int, left: Int) -> Bool {
   if first == @units.size { return true }
   style = @world.style
@@ -111,13 +175,14 @@ fn Model.fits_from(self, first: Int, left: Int) -> Bool {
 }
 
 fn Model.column_fits(self, units: [Unit], left: Int) -> Bool {
-  if units[0].text.starts_with("っ") or units[units.size - 1].text.ends_with("「") { return false }
+  last = units[units.size - 1].text
+  if never_first.has(units[0].text[0]) or never_last.has(last[last.size - 1]) { return false }
 
   margin = @world.style.margin
   right = left + @text_width + if units.any(unit => unit.is_guided) { @guide_width } else { 0 }
   if left - margin < 0 or right + margin > @world.slices.size { return false }
 
-  var top = 0, bottom = 1000
+  var top = @world.slices[left].top, bottom = @world.slices[left].bottom
   for slice in @world.slices[left - margin..right + margin] {
     top = max(top, slice.top)
     bottom = min(bottom, slice.bottom)
@@ -126,63 +191,127 @@ fn Model.column_fits(self, units: [Unit], left: Int) -> Bool {
   max(units.sum(unit => unit.height), 1) + 2 * margin <= bottom - top
 }
 
-fn fits_at_minimum(world: World) -> Bool {
-  model = model_at_minimum(world)
-  any left in 0..world.slices.size { model.fits_from(0, left) }
-}
-
-test "at one size, dialogue is refused just when the model can't fit it" (seed: u64) {
-  var rng = random.new(seed), fitted = 0
-  for _ in 0..60 {
-    var world = random_world(edit rng)
-    world.style.max_size = world.style.min_size
-    fits = fits_at_minimum(world)
-    expect world.layouts().is_empty() == not fits
-    if fits { fitted += 1 }
+// Returns why the dialogue can't be lettered at the minimum size, or none if it can.
+fn refusal_at_minimum(world: World) -> Refusal? {
+  if world.words.find_where(word => word.text.is_empty() and not word.guide.is_empty())
+      is some(index) {
+    return :guide_without_text(index)
   }
 
-  expect 0 < fitted < 60
+  text = world.words.flat_map(word => word.text)
+  if text.is_empty() { return :no_text }
+  if never_first.has(text[0]) { return :forbidden_opening }
+  if never_last.has(text[text.size - 1]) { return :forbidden_closing }
+  if world.slices.all(slice => slice.bottom <= slice.top) { return :does_not_fit }
+
+  model = model_at_minimum(world) catch refusal { return refusal }
+  if any left in 0..world.slices.size { model.fits_from(0, left) } { none } else { :does_not_fit }
+}
+
+fn world_that_fits(edit rng: random.Rng) -> World {
+  loop {
+    world = random_world(edit rng)
+    if refusal_at_minimum(world) is none { return world }
+  }
+}
+
+test "at one size, dialogue is refused just when the model refuses it, and for its reason" (
+  seed: u64,
+) {
+  var rng = random.new(seed), fitted = 0
+  for _ in 0..120 {
+    var world = random_world(edit rng)
+    world.style.max_size = world.style.min_size
+    refusal = refusal_at_minimum(world)
+    expect world.refusal() == refusal
+    if refusal is none { fitted += 1 }
+  }
+
+  expect 0 < fitted < 120
 }
 
 test "allowing larger sizes never gets dialogue refused" (seed: u64) {
   var rng = random.new(seed)
-  for _ in 0..40 {
-    world = random_world(edit rng)
-    if fits_at_minimum(world) { expect not world.layouts().is_empty() }
-  }
+  for _ in 0..20 { expect world_that_fits(edit rng).refusal() is none }
 }
 
-fn unmarked_breaks(layout: Layout, words: [Word]) -> Int {
+// Few random balloons are a tight fit, so this takes a unit at a time from one side.
+test "in a shrinking balloon, dialogue is refused just when it stops fitting" (seed: u64) {
+  var rng = random.new(seed), world = world_that_fits(edit rng)
+  world.style.max_size = world.style.min_size
+  side = rng.below(3)
+  while refusal_at_minimum(world) is none {
+    expect world.refusal() is none
+    match side {
+      0 => { _ = world.slices.pop() }
+      1 => {
+        world.slices.remove(0)
+        world.left += 1
+      }
+      else => for edit slice in world.slices { slice.top += 1 }
+    }
+  }
+
+  expect world.refusal() == :does_not_fit
+}
+
+fn unmarked_breaks(layout: Layout, words: [Spelling]) -> Int {
   var count = 0
   for i in 1..layout.columns.size {
     before = layout.columns[i - 1].glyphs
-    word = before[before.size - 1].word
-    if word == layout.columns[i].glyphs[0].word or not words[word].ends_phrase { count += 1 }
+    between = words[before[before.size - 1].word..layout.columns[i].glyphs[0].word]
+    if not between.any(word => word.ends_phrase) { count += 1 }
   }
 
   count
 }
 
-test "the choices differ, and no glyph covers another or has the wrong box" (seed: u64) {
+// Reads the outline that was traced, and not the library's copy of it.
+fn World.has_inside(self, glyph: Glyph) -> Bool {
+  margin = @style.margin
+  every x in glyph.left - margin..glyph.left + glyph.width + margin {
+    @slices.get(x - @left) is some(slice)
+      and slice.top <= glyph.top - margin
+      and glyph.top + glyph.height + margin <= slice.bottom
+  }
+}
+
+test "the choices differ, and have each character whole, in one of the style's sizes" (seed: u64) {
   var rng = random.new(seed)
-  for _ in 0..40 {
-    world = random_world(edit rng)
+  for _ in 0..20 {
+    world = world_that_fits(edit rng)
+    style = world.style
     layouts = world.layouts()
     breaks = layouts.map(layout => layout.columns.map(column => column.glyphs.size))
-    expect layouts.size <= 3 and Set.of(breaks).size == layouts.size
+    expect layouts.size <= style.max_choices and Set.of(breaks).size == layouts.size
 
     for layout in layouts {
       expect layout.split_phrases == unmarked_breaks(layout, world.words)
-      expect world.style.may_split_phrases or layout.split_phrases == 0
+      expect style.may_split_phrases or layout.split_phrases == 0
+      expect layout.size == style.min_size or (style.max_size - layout.size) % style.size_step == 0
+      expect layout.guide_size == world.guide_size(layout.size)
+      expect layout.columns.flat_map(column => column.glyphs.map(glyph => glyph.text))
+        == world.words.flat_map(word => word.text)
+      expect layout.columns.flat_map(column => column.guides.map(guide => guide.text))
+        == world.words.flat_map(word => word.guide)
+    }
+  }
+}
 
+test "no glyph covers another, leaves the outline or has the wrong box" (seed: u64) {
+  var rng = random.new(seed)
+  for _ in 0..20 {
+    world = world_that_fits(edit rng)
+    for layout in world.layouts() {
       sized = layout.columns.flat_map(column => {
-        column.glyphs.map(glyph => (glyph, layout.size))
-          + column.guides.map(guide => (guide, layout.guide_size))
+        column.glyphs.map(glyph => (glyph, layout.size, Role.text))
+          + column.guides.map(guide => (guide, layout.guide_size, Role.guide))
       })
 
-      for i, (a, size) in sized {
-        expect GlyphSize { width: a.width, height: a.height } == world.measure(a.text, size)
-        for (b, _) in sized[..i] {
+      for i, (a, size, role) in sized {
+        expect world.has_inside(a)
+        expect world.measure(a.text, size, role) == GlyphSize { width: a.width, height: a.height }
+        for (b, _, _) in sized[..i] {
           expect a.left + a.width <= b.left
             or b.left + b.width <= a.left
             or a.top + a.height <= b.top
