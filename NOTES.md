@@ -21,4 +21,5 @@
 - Columns hang from one line, and one leaves that line only if the outline is in its way.
 - Text is centered on the balloon's area, so a tail hardly moves it. Guides don't count in centering.
 - Choices differ in where they break. One that's much worse than the best is left out, so there may be fewer than were asked for.
+- A size at which the font lacks a character is passed over. The dialogue is refused for that only if it's the minimum size, and no larger one fits.
 - "Fits" means under these rules, at some whole-unit position. If an odd font or outline lets text fit only at a size above the minimum, that layout may be returned.

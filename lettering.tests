@@ -124,3 +124,22 @@ test "a huge word with a huge number of guide characters doesn't overflow" {
     GlyphSize { width: 10, height: if role is :text { largest } else { 1 } }
   }) fails :does_not_fit
 }
+
+// A bitmap font may have a character in only some sizes.
+fn fit_with_sky_in(sizes: [Int], balloon: Balloon) -> List<Layout> {
+  fit(words_of("青空"), balloon, usual, (text, size, role) => {
+    if text == "空" and not sizes.has(size) { none } else { square_font(text, size, role) }
+  })
+}
+
+test "a size at which the font lacks a character is passed over" {
+  expect fit_with_sky_in([20], box(200, 200))[0].show() == "20 青空"
+  expect fit_with_sky_in([38], box(200, 200))[0].show() == "38 青空"
+  expect fit_with_sky_in([22], box(32, 54))[0].show() == "22 青空"
+}
+
+test "if nothing fits, the refusal is the one for the minimum size" {
+  expect fit_with_sky_in([], box(200, 200)) fails :missing_glyph("空")
+  expect fit_with_sky_in([40], box(30, 50)) fails :missing_glyph("空")
+  expect fit_with_sky_in([20], box(30, 49)) fails :does_not_fit
+}

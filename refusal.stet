@@ -8,7 +8,7 @@ pub type Refusal =
   | forbidden_opening
   // The dialogue closes with a character that may not end a column.
   | forbidden_closing
-  // The caller had no size for this character.
+  // The caller had no box for this character at the minimum size, and no larger size would do.
   | missing_glyph(Text)
   // There's no room for the dialogue, even at the minimum size.
   | does_not_fit

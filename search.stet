@@ -24,14 +24,12 @@ pub fn best_layouts(
   body = balloon.body() else return []
   var search = Search { balloon, body, style }, size = style.max_size
   while cost.of_size(size, style.max_size) < search.budget() {
-    galley = set_galley(pieces, size, style, measure)
-    search.try_galley(galley, max(galley.text_width / 4, 1))
-    if size == style.min_size {
-      // A tight fit can lie between two steps, so every position is tried before giving up.
-      if search.choices.is_empty() { search.try_galley(galley, 1) }
-      break
+    search.try_size(pieces, size, measure) catch refusal {
+      // A font may lack a character at only some sizes, so it's the last size that decides.
+      if size == style.min_size and search.choices.is_empty() { fail refusal }
     }
 
+    if size == style.min_size { break }
     size = max(size - style.size_step, style.min_size)
   }
 
@@ -48,6 +46,15 @@ fn Search.budget(self) -> F64 {
   } else {
     min(limit, @choices[@choices.size - 1].cost)
   }
+}
+
+fn Search.try_size(edit self, pieces: [Piece], size: Int, measure: fn(Str, Int, Role) -> GlyphSize?)
+    fails Refusal {
+  galley = set_galley(pieces, size, @style, measure)
+  @try_galley(galley, max(galley.text_width / 4, 1))
+
+  // A tight fit can lie between two steps, so every position is tried before giving up.
+  if size == @style.min_size and @choices.is_empty() { @try_galley(galley, 1) }
 }
 
 fn Search.try_galley(edit self, galley: Galley, step: Int) {
