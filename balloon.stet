@@ -36,6 +36,10 @@ export fn Balloon.trace(
 ) -> Balloon {
   require left <= right, "the balloon's left edge is to the right of its right edge"
 
+  // The balloon holds just what was reported. This is for a `room_at` that keeps no state.
+  claim result.left == left and result.right == right
+  claim every x in left..right { result.slice(x) == room_at(x) }
+
   width = right - left
   var rooms = List.filled(2 * width, unlimited)
   for i in 0..width { rooms[width + i] = room_at(left + i) }
