@@ -91,7 +91,7 @@ fn Balloon.room_across(self, left: Int, right: Int) -> Room {
 }
 
 // Whether this box is inside every slice that it crosses.
-spec fn Balloon.contains(self, left: Int, right: Int, top: Int, bottom: Int) -> Bool {
+pub spec fn Balloon.contains(self, left: Int, right: Int, top: Int, bottom: Int) -> Bool {
   @left <= left and right <= @right and every x in left..right { holds(@slice(x), top, bottom) }
 }
 

@@ -3,6 +3,7 @@
 import ./balloon { Balloon }
 import ./galley { GlyphSize, Role }
 import ./layout { Layout }
+import ./meaning { keeps_rules }
 import ./refusal { Refusal }
 import ./rules { is_sound }
 import ./script { Word, cut_into_pieces }
@@ -21,7 +22,7 @@ export fn fit(
   measure: fn(Str, Int, Role) -> GlyphSize?,
 ) -> List<Layout> fails Refusal {
   claim if succeeds {
-    not result.is_empty() and every layout in result { is_sound(layout, words, balloon, style) }
+    not result.is_empty() and every layout in result { keeps_rules(layout, words, balloon, style) }
   }
 
   layouts = best_layouts(cut_into_pieces(words, style), balloon, style, measure)

@@ -1,13 +1,16 @@
-// What every layout has to satisfy (NOTES.md). These look only at what the caller gave and what it
-// gets back, and use none of the search's code, so that one slip can't be in both.
+// Checks that a layout keeps the rules. Each part is proved to answer as meaning.stet does. It
+// looks only at what the caller gave and what it gets back, and uses none of the search's code.
 
 import ./balloon { Balloon }
 import ./galley { Glyph }
 import ./layout { Column, Layout }
-import ./script { Word }
+import ./meaning
+import ./script { Word, characters_of }
 import ./style { Style }
 
 pub fn is_sound(layout: Layout, words: [Word], balloon: Balloon, style: Style) -> Bool {
+  claim result == meaning.keeps_rules(layout, words, balloon, style)
+
   style.min_size <= layout.size <= style.max_size
     and has_every_character(layout, words)
     and is_in_reading_order(layout)
@@ -16,45 +19,62 @@ pub fn is_sound(layout: Layout, words: [Word], balloon: Balloon, style: Style) -
     and keeps_guides_beside_words(layout)
 }
 
-// The glyphs spell out the words, and the guides their guides.
+// The glyphs spell out the words, and the guides their guides, a whole character to each.
 fn has_every_character(layout: Layout, words: [Word]) -> Bool {
-  var text = List<(Int, u8)>(), guides = List<(Int, u8)>()
+  claim result == meaning.has_every_character(layout.columns, words)
+
+  var text = List<(Int, Text)>(), guides = List<(Int, Text)>()
   for index, word in words {
-    for byte in word.text.bytes { text.push((index, byte)) }
-    for byte in word.guide.bytes { guides.push((index, byte)) }
+    invariant text == meaning.text_of(words, index), guides == meaning.guides_of(words, index)
+
+    text.extend(characters_of(word.text).map(character => (index, character)))
+    guides.extend(characters_of(word.guide).map(character => (index, character)))
   }
 
-  bytes_by_word(layout.columns.flat_map(column => column.glyphs)) == text
-    and bytes_by_word(layout.columns.flat_map(column => column.guides)) == guides
+  spelling(layout.columns.flat_map(column => column.glyphs)) == text
+    and spelling(layout.columns.flat_map(column => column.guides)) == guides
 }
 
-fn bytes_by_word(glyphs: [Glyph]) -> List<(Int, u8)> {
-  var bytes = List<(Int, u8)>()
-  for glyph in glyphs {
-    for byte in glyph.text.bytes { bytes.push((glyph.word, byte)) }
-  }
+fn spelling(glyphs: [Glyph]) -> List<(Int, Text)> {
+  claim result == meaning.spelling(glyphs)
 
-  bytes
+  glyphs.map(glyph => (Int(glyph.word), glyph.text))
 }
 
 fn is_in_reading_order(layout: Layout) -> Bool {
+  claim result == meaning.is_in_reading_order(layout.columns)
+
   columns = layout.columns
-  columns.all(column => runs_down(column.glyphs) and runs_down(column.guides))
-    and every i in 1..columns.size {
-      is_left_of(columns[i].glyphs, columns[i - 1].glyphs)
-        and is_left_of(columns[i].guides, columns[i - 1].glyphs)
-    }
+  columns.all(column => is_in_order(column)) and every i in 1..columns.size {
+    is_left_of(columns[i].glyphs, columns[i - 1].glyphs)
+      and is_left_of(columns[i].guides, columns[i - 1].glyphs)
+  }
+}
+
+fn is_in_order(column: Column) -> Bool {
+  claim result == meaning.is_in_order(column)
+
+  not column.glyphs.is_empty()
+    and runs_down(column.glyphs)
+    and runs_down(column.guides)
+    and is_left_of(column.glyphs, column.guides)
 }
 
 fn runs_down(glyphs: [Glyph]) -> Bool {
+  claim result == meaning.runs_down(glyphs)
+
   every i in 1..glyphs.size { glyphs[i - 1].bottom() <= glyphs[i].top }
 }
 
 fn is_left_of(these: [Glyph], those: [Glyph]) -> Bool {
+  claim result == meaning.is_left_of(these, those)
+
   these.all(this => those.all(that => this.right() <= that.left))
 }
 
 fn keeps_margin(layout: Layout, balloon: Balloon, margin: Int) -> Bool {
+  claim result == meaning.keeps_margin(layout.columns, balloon, margin)
+
   layout.columns.all(column => {
     column.glyphs.all(glyph => is_inside(glyph, balloon, margin))
       and column.guides.all(guide => is_inside(guide, balloon, margin))
@@ -72,6 +92,8 @@ fn is_inside(glyph: Glyph, balloon: Balloon, margin: Int) -> Bool {
 }
 
 fn avoids_forbidden_ends(layout: Layout, style: Style) -> Bool {
+  claim result == meaning.avoids_forbidden_ends(layout.columns, style)
+
   layout.columns.all(column => {
     column.glyphs.first() is some(first)
       and not is_one_of(first, style.never_first)
@@ -81,25 +103,34 @@ fn avoids_forbidden_ends(layout: Layout, style: Style) -> Bool {
 }
 
 fn is_one_of(glyph: Glyph, list: Str) -> Bool {
+  claim result == meaning.is_one_of(glyph.text, list)
+
   list.chars.any(listed => glyph.text.starts_with("{listed}"))
 }
 
 fn keeps_guides_beside_words(layout: Layout) -> Bool {
+  claim result == meaning.keeps_guides_beside_words(layout.columns)
+
   glyphs = layout.columns.flat_map(column => column.glyphs)
   guides = layout.columns.flat_map(column => column.guides)
   reach = max(widest(glyphs), 1) + widest(guides)
-  layout.columns.all(column => {
-    is_left_of(column.glyphs, column.guides)
-      and column.guides.all(guide => is_beside_its_word(guide, column, reach))
-  })
-    and every i in 1..layout.columns.size {
-      not splits_guided_word(layout.columns[i - 1], layout.columns[i])
-    }
+  layout.columns.all(column => has_guides_beside_words(column, reach))
+    and keeps_guided_words_whole(layout.columns)
 }
 
-fn widest(glyphs: [Glyph]) -> Int { glyphs.map(glyph => glyph.width).max() else 0 }
+fn widest(glyphs: [Glyph]) -> Int {
+  claim result == meaning.widest(glyphs)
+
+  glyphs.map(glyph => glyph.width).max() else 0
+}
 
 // `reach` is the most that a character and a guide may span together.
+fn has_guides_beside_words(column: Column, reach: Int) -> Bool {
+  claim result == meaning.are_beside(column.guides, column.glyphs, reach)
+
+  column.guides.all(guide => is_beside_its_word(guide, column, reach))
+}
+
 fn is_beside_its_word(guide: Glyph, column: Column, reach: Int) -> Bool {
   column.glyphs.all(glyph => {
     if glyph.word == guide.word {
@@ -117,14 +148,20 @@ fn is_level(a: Glyph, b: Glyph) -> Bool { a.top < b.bottom() and b.top < a.botto
 
 // Returns none if the word isn't among these glyphs.
 fn twice_middle(glyphs: [Glyph], word: Int) -> Int? {
+  claim result == meaning.twice_middle(glyphs, word)
+
   first = try glyphs.first_where(glyph => glyph.word == word)
   last = try glyphs.last_where(glyph => glyph.word == word)
   first.top + last.bottom()
 }
 
-fn splits_guided_word(before: Column, after: Column) -> Bool {
-  before.glyphs.last() is some(last)
-    and after.glyphs.first() is some(first)
-    and last.word == first.word
-    and (before.guides + after.guides).any(guide => guide.word == last.word)
+fn keeps_guided_words_whole(columns: [Column]) -> Bool {
+  claim result == meaning.keeps_guided_words_whole(columns)
+
+  every i in 0..columns.size {
+    every j in 0..columns.size {
+      i == j
+        or columns[i].guides.all(guide => columns[j].glyphs.all(glyph => glyph.word != guide.word))
+    }
+  }
 }

@@ -49,6 +49,32 @@ test "a lost, repeated or changed character is caught" {
   expect not passes_after(columns => { columns[1].guides.remove(1) })
 }
 
+// Whether one column of these glyphs passes for this word.
+fn passes_as(marked: Str, glyphs: [Text], guides: [Text] = []) -> Bool {
+  column = Column {
+    glyphs: List.filled_by(glyphs.size, i => glyph(glyphs[i], 0, 5, 5 + 20 * i)),
+    guides: List.filled_by(guides.size, i => {
+      Glyph { ..guide(guides[i], 25, 15 - 5 * guides.size + 10 * i), word: 0 }
+    }),
+  }
+
+  balloon = Balloon.trace(0, 100, _ => Room { top: 0, bottom: 100 })
+  is_sound(Layout { ..sample(), columns: [column] }, words_of(marked), balloon, house)
+}
+
+test "a character that's cut from its voicing mark or its selector is caught" {
+  expect passes_as("か\u{3099}", ["か\u{3099}"]) and not passes_as("か\u{3099}", ["か", "\u{3099}"])
+  expect passes_as("葛\u{e0100}", ["葛\u{e0100}"])
+    and not passes_as("葛\u{e0100}", ["葛", "\u{e0100}"])
+  expect passes_as("蛾=か\u{3099}", ["蛾"], ["か\u{3099}"])
+  expect not passes_as("蛾=か\u{3099}", ["蛾"], ["か", "\u{3099}"])
+}
+
+test "a glyph that has two characters, or none, is caught" {
+  expect passes_as("あい", ["あ", "い"])
+  expect not passes_as("あい", ["あい"]) and not passes_as("あい", ["あ", "", "い"])
+}
+
 test "glyphs that overlap or are out of order are caught" {
   expect not passes_after(columns => { columns[0].glyphs[1].top = 24 })
   expect not passes_after(columns => { columns[0].glyphs[0].top = 60 })

@@ -60,8 +60,21 @@ pub fn cut_into_pieces(words: [Word], style: Style) -> List<Piece> fails Refusal
   pieces
 }
 
-fn characters_of(text: Str) -> List<Text> {
-  unicode.graphemes(text).map(character => Text(character))
+pub fn characters_of(text: Str) -> List<Text> {
+  // Nothing is lost or added. It's Unicode's rules that say where each character ends.
+  claim result.join("") == text
+  claim result.is_empty() == text.is_empty()
+
+  var characters = List<Text>(), rest = text
+  while not rest.is_empty() {
+    invariant characters.join("") + rest == text
+
+    size = unicode.first_graphemes(rest, 1).size
+    characters.push(rest[..size])
+    rest = rest[size..]
+  }
+
+  characters
 }
 
 // The publisher's rules come before the letterer's marks.

@@ -1,0 +1,164 @@
+// What rules 1 to 5 of NOTES.md mean, in terms of what the caller gave and what it gets back. This
+// is only for claims, and never runs.
+
+import ./balloon { Balloon }
+import ./galley { Glyph }
+import ./layout { Column, Layout }
+import ./script { Word, characters_of }
+import ./style { Style }
+
+pub spec fn keeps_rules(layout: Layout, words: [Word], balloon: Balloon, style: Style) -> Bool {
+  style.min_size <= layout.size <= style.max_size
+    and has_every_character(layout.columns, words)
+    and is_well_placed(layout.columns, balloon, style)
+}
+
+pub spec fn is_well_placed(columns: [Column], balloon: Balloon, style: Style) -> Bool {
+  is_in_reading_order(columns)
+    and keeps_margin(columns, balloon, style.margin)
+    and avoids_forbidden_ends(columns, style)
+    and keeps_guides_beside_words(columns)
+}
+
+pub spec fn glyphs_in(columns: [Column]) -> [Glyph] { columns.flat_map(column => column.glyphs) }
+
+pub spec fn guides_in(columns: [Column]) -> [Glyph] { columns.flat_map(column => column.guides) }
+
+// Rule 1. The glyphs are the words' characters, one each and in order, and so are the guides.
+pub spec fn has_every_character(columns: [Column], words: [Word]) -> Bool {
+  spelling(glyphs_in(columns)) == text_of(words, words.size)
+    and spelling(guides_in(columns)) == guides_of(words, words.size)
+}
+
+// These list characters, each with the index of its word. `count` is how many words to list.
+pub spec fn spelling(glyphs: [Glyph]) -> [(Int, Text)] {
+  glyphs.map(glyph => (glyph.word, glyph.text))
+}
+
+pub spec fn text_of(words: [Word], count: Int) -> [(Int, Text)] {
+  require 0 <= count <= words.size
+
+  range_list(0, count).flat_map(i => tagged(i, characters_of(words[i].text)))
+}
+
+pub spec fn guides_of(words: [Word], count: Int) -> [(Int, Text)] {
+  require 0 <= count <= words.size
+
+  range_list(0, count).flat_map(i => tagged(i, characters_of(words[i].guide)))
+}
+
+pub spec fn tagged(word: Int, characters: [Text]) -> [(Int, Text)] {
+  characters.map(character => (word, character))
+}
+
+// Rule 1. Each column runs down, with its guides on its right, and is wholly to the left of every
+// column before it. So no two boxes overlap.
+pub spec fn is_in_reading_order(columns: [Column]) -> Bool {
+  (every column in columns { is_in_order(column) }) and every j in 0..columns.size {
+    every i in 0..j { follows(columns[j], columns[i]) }
+  }
+}
+
+pub spec fn is_in_order(column: Column) -> Bool {
+  not column.glyphs.is_empty()
+    and runs_down(column.glyphs)
+    and runs_down(column.guides)
+    and is_left_of(column.glyphs, column.guides)
+}
+
+pub spec fn follows(later: Column, earlier: Column) -> Bool {
+  is_left_of(later.glyphs, earlier.glyphs) and is_left_of(later.guides, earlier.glyphs)
+}
+
+pub spec fn runs_down(glyphs: [Glyph]) -> Bool {
+  every j in 0..glyphs.size {
+    every i in 0..j { glyphs[i].top + glyphs[i].height <= glyphs[j].top }
+  }
+}
+
+pub spec fn is_left_of(these: [Glyph], those: [Glyph]) -> Bool {
+  every this in these {
+    every that in those { this.left + this.width <= that.left }
+  }
+}
+
+// Rule 2. Each box, grown by the margin on every side, is inside the outline.
+pub spec fn keeps_margin(columns: [Column], balloon: Balloon, margin: Int) -> Bool {
+  every column in columns {
+    are_inside(column.glyphs, balloon, margin) and are_inside(column.guides, balloon, margin)
+  }
+}
+
+pub spec fn are_inside(glyphs: [Glyph], balloon: Balloon, margin: Int) -> Bool {
+  every glyph in glyphs {
+    balloon.contains(
+      glyph.left - margin,
+      glyph.left + glyph.width + margin,
+      glyph.top - margin,
+      glyph.top + glyph.height + margin,
+    )
+  }
+}
+
+// Rule 3.
+pub spec fn avoids_forbidden_ends(columns: [Column], style: Style) -> Bool {
+  every column in columns {
+    column.glyphs.first() is some(first)
+      and not is_one_of(first.text, style.never_first)
+      and column.glyphs.last() is some(last)
+      and not is_one_of(last.text, style.never_last)
+  }
+}
+
+pub spec fn is_one_of(character: Str, list: Str) -> Bool {
+  any listed in list.chars { character.chars.first() == listed }
+}
+
+// Rule 4. A guide and a character of its word span no more than the widest of each would.
+pub spec fn keeps_guides_beside_words(columns: [Column]) -> Bool {
+  reach = max(widest(glyphs_in(columns)), 1) + widest(guides_in(columns))
+  (every column in columns { are_beside(column.guides, column.glyphs, reach) })
+    and keeps_guided_words_whole(columns)
+}
+
+pub spec fn widest(glyphs: [Glyph]) -> Int { glyphs.map(glyph => glyph.width).max() else 0 }
+
+pub spec fn are_beside(guides: [Glyph], glyphs: [Glyph], reach: Int) -> Bool {
+  every guide in guides {
+    is_centered(guides, glyphs, guide.word) and every glyph in glyphs {
+      if glyph.word == guide.word {
+        guide.left + guide.width - glyph.left <= reach
+      } else {
+        guide.top + guide.height <= glyph.top or glyph.top + glyph.height <= guide.top
+      }
+    }
+  }
+}
+
+// The word is among these glyphs, and its guide is centered on it to within half a unit.
+pub spec fn is_centered(guides: [Glyph], glyphs: [Glyph], word: Int) -> Bool {
+  twice_middle(glyphs, word) is some(of_word)
+    and twice_middle(guides, word) is some(of_guide)
+    and -1 <= of_word - of_guide <= 1
+}
+
+pub spec fn twice_middle(glyphs: [Glyph], word: Int) -> Int? {
+  first = try glyphs.find_where(glyph => glyph.word == word)
+  last = try glyphs.find_last_where(glyph => glyph.word == word)
+  glyphs[first].top + glyphs[last].top + glyphs[last].height
+}
+
+// No part of a word is in another column than any part of its guide.
+pub spec fn keeps_guided_words_whole(columns: [Column]) -> Bool {
+  every i in 0..columns.size {
+    every j in 0..columns.size {
+      i == j or share_no_word(columns[i].guides, columns[j].glyphs)
+    }
+  }
+}
+
+pub spec fn share_no_word(these: [Glyph], those: [Glyph]) -> Bool {
+  every this in these {
+    every that in those { this.word != that.word }
+  }
+}
