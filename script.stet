@@ -1,6 +1,7 @@
 // The dialogue, cut into the pieces that have to stay together in a column.
 
 import unicode
+import ./meaning { guides_of, is_one_of, tagged, text_of }
 import ./refusal { Refusal }
 import ./style { Style }
 
@@ -24,40 +25,135 @@ pub type Break = forbidden | inside_phrase | between_phrases
 pub data Piece { word: Size, characters: List<Text>, guide: List<Text>, break_after: Break }
   where not characters.is_empty()
 
+// The pieces have the words' characters and guides, in order.
+pub spec fn spell(pieces: [Piece], words: [Word], count: Int) -> Bool {
+  require 0 <= count <= words.size
+
+  pieces.flat_map(piece => tagged(piece.word, piece.characters)) == text_of(words, count)
+    and pieces.flat_map(piece => tagged(piece.word, piece.guide)) == guides_of(words, count)
+}
+
+// No other piece has any of a word that has a guide.
+pub spec fn has_guided_words_whole(pieces: [Piece]) -> Bool {
+  every i in 0..pieces.size {
+    every j in 0..pieces.size {
+      i == j or pieces[i].guide.is_empty() or pieces[i].word != pieces[j].word
+    }
+  }
+}
+
+// A column may begin with the first piece and end with the last, and no break that's allowed puts a
+// forbidden character at the end of one.
+pub spec fn has_safe_breaks(pieces: [Piece], style: Style) -> Bool {
+  not pieces.is_empty()
+    and pieces[pieces.size - 1].break_after is not :forbidden
+    and every i, piece in pieces {
+      (if i == 0 or pieces[i - 1].break_after is not :forbidden {
+        not is_one_of(piece.characters[0], style.never_first)
+      })
+        and if piece.break_after is not :forbidden {
+          not is_one_of(piece.characters[piece.characters.size - 1], style.never_last)
+        }
+    }
+}
+
 // Returns the dialogue's pieces, in order. There's at least one, and a column may end after the
 // last.
 pub fn cut_into_pieces(words: [Word], style: Style) -> List<Piece> fails Refusal {
-  var pieces = List<Piece>()
-  for index, word in words {
-    if word.guide.is_empty() {
-      for character in characters_of(word.text) {
-        pieces.push(Piece {
-          word: index,
-          characters: [character],
-          guide: [],
-          break_after: :inside_phrase,
-        })
-      }
-    } else {
-      characters = characters_of(word.text)
-      if characters.is_empty() { fail :guide_without_text(index) }
-      guide = characters_of(word.guide)
-      pieces.push(Piece { word: index, characters, guide, break_after: :inside_phrase })
-    }
+  claim if succeeds { spell(result, words, words.size) }
+  claim if succeeds { has_guided_words_whole(result) }
+  claim if succeeds { has_safe_breaks(result, style) }
 
-    if word.ends_phrase and edit pieces.last() is some(last) { last.break_after = :between_phrases }
-  }
-
+  var pieces = pieces_of(words)
   if pieces.is_empty() { fail :no_text }
   if not pieces[0].may_begin_column(style) { fail :forbidden_opening }
   if not pieces[pieces.size - 1].may_end_column(style) { fail :forbidden_closing }
 
+  spec marked = pieces
   pieces[pieces.size - 1].break_after = :between_phrases
   for i in 1..pieces.size {
+    invariant differ_only_in_breaks(pieces, marked)
+    invariant pieces[pieces.size - 1].break_after is :between_phrases
+    invariant every k in 1..i {
+      if pieces[k - 1].break_after is not :forbidden {
+        not is_one_of(marked[k].characters[0], style.never_first)
+          and not is_one_of(
+            marked[k - 1].characters[marked[k - 1].characters.size - 1],
+            style.never_last,
+          )
+      }
+    }
+
     if not may_break(pieces[i - 1], pieces[i], style) { pieces[i - 1].break_after = :forbidden }
   }
 
+  proof breaks_spell_nothing(pieces, marked)
   pieces
+}
+
+// Returns the pieces with the letterer's marks, and no break forbidden yet.
+fn pieces_of(words: [Word]) -> List<Piece> fails Refusal {
+  claim if succeeds { spell(result, words, words.size) }
+  claim if succeeds { has_guided_words_whole(result) }
+
+  var pieces = List<Piece>()
+  for index, word in words {
+    invariant spell(pieces, words, index)
+    invariant has_guided_words_whole(pieces)
+    invariant every piece in pieces { piece.word < index }
+
+    pieces.extend(pieces_of_word(word, index))
+    spec unmarked = pieces
+    if word.ends_phrase and edit pieces.last() is some(last) { last.break_after = :between_phrases }
+    proof breaks_spell_nothing(pieces, unmarked)
+  }
+
+  pieces
+}
+
+fn pieces_of_word(word: Word, index: Size) -> List<Piece> fails Refusal {
+  claim if succeeds {
+    result.flat_map(piece => tagged(piece.word, piece.characters))
+      == tagged(index, characters_of(word.text))
+  }
+
+  claim if succeeds {
+    result.flat_map(piece => tagged(piece.word, piece.guide))
+      == tagged(index, characters_of(word.guide))
+  }
+
+  claim if succeeds {
+    every piece in result {
+      piece.word == index and (result.size == 1 or piece.guide.is_empty())
+    }
+  }
+
+  characters = characters_of(word.text)
+  guide = characters_of(word.guide)
+  if guide.is_empty() {
+    return characters.map(character => {
+      Piece { word: index, characters: [character], guide: [], break_after: :inside_phrase }
+    })
+  }
+
+  if characters.is_empty() { fail :guide_without_text(index) }
+  [Piece { word: index, characters, guide, break_after: :inside_phrase }]
+}
+
+spec fn differ_only_in_breaks(these: [Piece], those: [Piece]) -> Bool {
+  these.size == those.size and every i, this in these {
+    this.word == those[i].word
+      and this.characters == those[i].characters
+      and this.guide == those[i].guide
+  }
+}
+
+proof fn breaks_spell_nothing(these: [Piece], those: [Piece]) {
+  require differ_only_in_breaks(these, those)
+  claim these.flat_map(piece => tagged(piece.word, piece.characters))
+    == those.flat_map(piece => tagged(piece.word, piece.characters))
+  claim these.flat_map(piece => tagged(piece.word, piece.guide))
+    == those.flat_map(piece => tagged(piece.word, piece.guide))
 }
 
 pub fn characters_of(text: Str) -> List<Text> {
