@@ -1,6 +1,9 @@
 // The dialogue set at one size, as a single strip that hasn't been cut into columns.
 
+part proofs/galley
+
 import ./balloon { Length }
+import ./meaning { are_measured, runs_down }
 import ./refusal { Refusal }
 import ./script { Break, Piece }
 import ./style { Style }
@@ -20,6 +23,7 @@ pub fn Glyph.bottom(self) -> Int { @top + @height }
 
 // A piece that has been set. Its glyphs are placed from the column's left and the strip's top.
 pub data Block {
+  word: Size,
   glyphs: List<Glyph>,
   guide: List<Glyph>,
   top: Int,
@@ -30,19 +34,25 @@ pub data Block {
   guides_so_far: Int,
 }
 
-pub data Galley {
-  size: Int,
-  guide_size: Int,
+pub type Galley {
+  pub readonly size: Int,
+  pub readonly guide_size: Int,
 
   // Each column has a band for its text, and one to the right of that for its guides.
-  text_width: Int,
-  guide_width: Int,
+  pub readonly text_width: Int,
+  pub readonly guide_width: Int,
 
   // The distance from one column to the next. It leaves room for guides beside every column if any
   // has them, since uneven columns would look like a mistake.
-  pitch: Int,
-  blocks: List<Block>,
+  pub readonly pitch: Int,
+  pub readonly blocks: List<Block>,
 } where text_width >= 1 and guide_width >= 0 and pitch >= text_width + guide_width
+  claim form_a_strip(@blocks)
+  claim fill_bands(@blocks, @text_width, @guide_width)
+  claim every block in @blocks {
+    are_between(block.glyphs, 0, @text_width)
+      and are_between(block.guide, @text_width, @text_width + @guide_width)
+  }
 
 // Returns the height of a column that holds the blocks from `from` to `to`.
 pub fn Galley.height_of(self, from: Int, to: Int) -> Int {
@@ -68,44 +78,98 @@ pub fn set_galley(
   style: Style,
   measure: fn(Str, Int, Role) -> GlyphSize?,
 ) -> Galley fails Refusal {
+  claim if succeeds { result.size == size and are_set_from(result.blocks, pieces) }
+  claim if succeeds {
+    have_measured_boxes(result.blocks, size, result.guide_size, measure)
+  }
+
   guide_size = max(size * style.guide_percent / 100, 1)
 
   // Text of no width still needs a place in the balloon, so its band is never empty.
   var blocks = List<Block>(), text_width = 1, guide_width = 0, top = 0, guides_so_far = 0
-  for piece in pieces {
-    var glyphs = glyphs_of(piece.characters, piece.word, text => measure(text, size, :text))
-    var guide = glyphs_of(piece.guide, piece.word, text => measure(text, guide_size, :guide))
-    for glyph in glyphs { text_width = max(text_width, glyph.width) }
-    for glyph in guide { guide_width = max(guide_width, glyph.width) }
+  for done, piece in pieces {
+    invariant are_set_from(blocks, pieces[..done]), form_a_strip(blocks)
+    invariant have_measured_boxes(blocks, size, guide_size, measure)
+    invariant fill_bands(blocks, text_width, guide_width), text_width >= 1, guide_width >= 0
+    invariant top == if done == 0 { 0 } else { blocks[done - 1].bottom }
+    invariant guides_so_far == if done == 0 { 0 } else { blocks[done - 1].guides_so_far }
+
+    var glyphs = glyphs_of(piece.characters, piece.word, size, :text, measure)
+    var guide = glyphs_of(piece.guide, piece.word, guide_size, :guide, measure)
 
     // The shorter of a word and its guide is spread to match the longer, so neither overhangs.
     height = max(total_height(glyphs), total_height(guide))
     spread(edit glyphs, top, height)
     spread(edit guide, top, height)
+    text_width = widened(text_width, glyphs)
+    guide_width = widened(guide_width, guide)
     if not guide.is_empty() { guides_so_far += 1 }
     bottom = top + height
-    blocks.push(Block { glyphs, guide, top, bottom, break_after: piece.break_after, guides_so_far })
+    block = Block {
+      word: piece.word,
+      glyphs,
+      guide,
+      top,
+      bottom,
+      break_after: piece.break_after,
+      guides_so_far,
+    }
+
+    prove block.is_stacked()
+    blocks.push(block)
     top = bottom
   }
 
-  for edit block in blocks {
-    center(edit block.glyphs, 0, text_width)
-    center(edit block.guide, text_width, guide_width)
+  spec uncentered = blocks
+  for i in 0..blocks.size {
+    invariant blocks.size == uncentered.size
+    invariant every k in i..blocks.size { blocks[k] == uncentered[k] }
+    invariant every k in 0..i { blocks[k].is_slid_from(uncentered[k]) }
+    invariant every k in 0..i {
+      are_between(blocks[k].glyphs, 0, text_width)
+        and are_between(blocks[k].guide, text_width, text_width + guide_width)
+    }
+
+    center(edit blocks[i].glyphs, 0, text_width)
+    center(edit blocks[i].guide, text_width, guide_width)
   }
 
+  proof sliding_keeps_the_strip(blocks, uncentered)
+  proof sliding_keeps_the_bands(blocks, uncentered, text_width, guide_width)
   pitch = text_width + guide_width + size * style.gap_percent / 100
   Galley { size, guide_size, text_width, guide_width, pitch, blocks }
 }
 
-fn glyphs_of(characters: [Text], word: Size, measure: fn(Str) -> GlyphSize?) -> List<Glyph>
-    fails Refusal {
+fn glyphs_of(
+  characters: [Text],
+  word: Size,
+  size: Int,
+  role: Role,
+  measure: fn(Str, Int, Role) -> GlyphSize?,
+) -> List<Glyph> fails Refusal {
+  claim if succeeds {
+    have_texts(result, characters) and every glyph in result { glyph.word == word }
+  }
+
+  claim if succeeds { are_measured(result, size, role, measure) }
+
   var glyphs = List<Glyph>()
   for text in characters {
-    box = measure(text) else fail :missing_glyph(text)
+    box = measure(text, size, role) else fail :missing_glyph(text)
     glyphs.push(Glyph { text, word, left: 0, top: 0, width: box.width, height: box.height })
   }
 
   glyphs
+}
+
+// Returns the width of a band once it has these glyphs too.
+fn widened(width: Int, glyphs: [Glyph]) -> Int {
+  claim result >= width and are_no_wider(glyphs, result)
+  claim result == width or has_width(glyphs, result)
+
+  var widest = width
+  for glyph in glyphs { widest = max(widest, glyph.width) }
+  widest
 }
 
 fn total_height(glyphs: [Glyph]) -> Int { glyphs.sum(glyph => glyph.height) }
@@ -113,15 +177,131 @@ fn total_height(glyphs: [Glyph]) -> Int { glyphs.sum(glyph => glyph.height) }
 // Stacks glyphs so that they fill `height`. Each gets an equal share of the spare room, with half
 // of it above and half below.
 fn spread(edit glyphs: [Glyph], top: Int, height: Int) {
+  proved require glyphs.sum(glyph => glyph.height) <= height
+  claim are_alike(glyphs, old glyphs) and are_stacked(glyphs, top, top + height)
+  claim if not glyphs.is_empty() { 0 <= 2 * top + height - twice_middle_of(glyphs) <= 1 }
+
   spare = height - total_height(glyphs)
   count = glyphs.size
   var used = 0
   for i in 0..count {
+    invariant are_alike(glyphs, old glyphs)
+    invariant used == (old glyphs)[..i].sum(glyph => glyph.height)
+    invariant if i > 0 { glyphs[0].top == top + share(spare, 0, count) }
+    invariant if i > 0 {
+      glyphs[i - 1].top + glyphs[i - 1].height == top + used + share(spare, i - 1, count)
+    }
+
+    invariant if i > 0 {
+      are_stacked(glyphs[..i], top, top + used + share(spare, i - 1, count))
+    }
+
+    proof shares_grow(spare, i, count)
     glyphs[i].top = top + used + Int(i128(spare) * (2 * i + 1) / (2 * count))
     used += glyphs[i].height
   }
+
+  proof if count > 0 { outer_shares_match(spare, count) }
 }
 
 fn center(edit glyphs: [Glyph], left: Int, width: Int) {
+  proved require are_no_wider(glyphs, width)
+  claim are_slid_from(glyphs, old glyphs) and are_between(glyphs, left, left + width)
+
   for edit glyph in glyphs { glyph.left = left + (width - glyph.width) / 2 }
+}
+
+// The rest is only for claims.
+
+// Each block is stacked, starts where the one before it ends, and counts its guide.
+pub spec fn form_a_strip(blocks: [Block]) -> Bool {
+  every i, block in blocks {
+    block.is_stacked()
+      and block.top <= block.bottom
+      and block.top == (if i == 0 { 0 } else { blocks[i - 1].bottom })
+      and block.guides_so_far
+        == (if i == 0 { 0 } else { blocks[i - 1].guides_so_far })
+          + (if block.guide.is_empty() { 0 } else { 1 })
+  }
+}
+
+// The block's glyphs and guide are each stacked between its top and its bottom, and centered on one
+// another.
+pub spec fn Block.is_stacked(self) -> Bool {
+  not @glyphs.is_empty()
+    and are_stacked(@glyphs, @top, @bottom)
+    and are_stacked(@guide, @top, @bottom)
+    and (every glyph in @glyphs { glyph.word == @word })
+    and (every guide in @guide { guide.word == @word })
+    and if not @guide.is_empty() {
+      -1 <= twice_middle_of(@glyphs) - twice_middle_of(@guide) <= 1
+    }
+}
+
+pub spec fn are_stacked(glyphs: [Glyph], top: Int, bottom: Int) -> Bool {
+  runs_down(glyphs)
+    and every glyph in glyphs { top <= glyph.top and glyph.top + glyph.height <= bottom }
+}
+
+pub spec fn twice_middle_of(glyphs: [Glyph]) -> Int {
+  require not glyphs.is_empty()
+
+  glyphs[0].top + glyphs[glyphs.size - 1].top + glyphs[glyphs.size - 1].height
+}
+
+// Each band is just wide enough for its widest glyph.
+pub spec fn fill_bands(blocks: [Block], text_width: Int, guide_width: Int) -> Bool {
+  (every block in blocks {
+    are_no_wider(block.glyphs, text_width) and are_no_wider(block.guide, guide_width)
+  })
+    and (text_width == 1 or any block in blocks { has_width(block.glyphs, text_width) })
+    and (guide_width == 0 or any block in blocks { has_width(block.guide, guide_width) })
+}
+
+pub spec fn are_no_wider(glyphs: [Glyph], width: Int) -> Bool {
+  every glyph in glyphs { glyph.width <= width }
+}
+
+pub spec fn has_width(glyphs: [Glyph], width: Int) -> Bool {
+  any glyph in glyphs { glyph.width == width }
+}
+
+pub spec fn are_between(glyphs: [Glyph], left: Int, right: Int) -> Bool {
+  every glyph in glyphs { left <= glyph.left and glyph.left + glyph.width <= right }
+}
+
+// These are the same glyphs as those, wherever they've been put.
+pub spec fn are_alike(these: [Glyph], those: [Glyph]) -> Bool {
+  these.size == those.size and every i, this in these {
+    this.text == those[i].text
+      and this.word == those[i].word
+      and this.width == those[i].width
+      and this.height == those[i].height
+  }
+}
+
+// There's a block for each piece, with its characters and its break.
+pub spec fn are_set_from(blocks: [Block], pieces: [Piece]) -> Bool {
+  blocks.size == pieces.size and every i, block in blocks {
+    block.word == pieces[i].word
+      and block.break_after == pieces[i].break_after
+      and have_texts(block.glyphs, pieces[i].characters)
+      and have_texts(block.guide, pieces[i].guide)
+  }
+}
+
+pub spec fn have_texts(glyphs: [Glyph], characters: [Text]) -> Bool {
+  glyphs.size == characters.size and every i, glyph in glyphs { glyph.text == characters[i] }
+}
+
+pub spec fn have_measured_boxes(
+  blocks: [Block],
+  size: Int,
+  guide_size: Int,
+  measure: fn(Str, Int, Role) -> GlyphSize?,
+) -> Bool {
+  every block in blocks {
+    are_measured(block.glyphs, size, :text, measure)
+      and are_measured(block.guide, guide_size, :guide, measure)
+  }
 }

@@ -2,7 +2,7 @@
 // is only for claims, and never runs.
 
 import ./balloon { Balloon }
-import ./galley { Glyph }
+import ./galley { Glyph, GlyphSize, Role }
 import ./layout { Column, Layout }
 import ./script { Word, characters_of }
 import ./style { Style }
@@ -160,5 +160,19 @@ pub spec fn keeps_guided_words_whole(columns: [Column]) -> Bool {
 pub spec fn share_no_word(these: [Glyph], those: [Glyph]) -> Bool {
   every this in these {
     every that in those { this.word != that.word }
+  }
+}
+
+// Each glyph has the box that the font gives for its character. The rules above go by those boxes.
+pub spec fn are_measured(
+  glyphs: [Glyph],
+  size: Int,
+  role: Role,
+  measure: fn(Str, Int, Role) -> GlyphSize?,
+) -> Bool {
+  every glyph in glyphs {
+    measure(glyph.text, size, role) is some(box)
+      and glyph.width == box.width
+      and glyph.height == box.height
   }
 }

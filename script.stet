@@ -1,5 +1,7 @@
 // The dialogue, cut into the pieces that have to stay together in a column.
 
+part proofs/script
+
 import unicode
 import ./meaning { guides_of, is_one_of, tagged, text_of }
 import ./refusal { Refusal }
@@ -24,38 +26,6 @@ pub type Break = forbidden | inside_phrase | between_phrases
 // so it includes any voicing mark or variation selector.
 pub data Piece { word: Size, characters: List<Text>, guide: List<Text>, break_after: Break }
   where not characters.is_empty()
-
-// The pieces have the words' characters and guides, in order.
-pub spec fn spell(pieces: [Piece], words: [Word], count: Int) -> Bool {
-  require 0 <= count <= words.size
-
-  pieces.flat_map(piece => tagged(piece.word, piece.characters)) == text_of(words, count)
-    and pieces.flat_map(piece => tagged(piece.word, piece.guide)) == guides_of(words, count)
-}
-
-// No other piece has any of a word that has a guide.
-pub spec fn has_guided_words_whole(pieces: [Piece]) -> Bool {
-  every i in 0..pieces.size {
-    every j in 0..pieces.size {
-      i == j or pieces[i].guide.is_empty() or pieces[i].word != pieces[j].word
-    }
-  }
-}
-
-// A column may begin with the first piece and end with the last, and no break that's allowed puts a
-// forbidden character at the end of one.
-pub spec fn has_safe_breaks(pieces: [Piece], style: Style) -> Bool {
-  not pieces.is_empty()
-    and pieces[pieces.size - 1].break_after is not :forbidden
-    and every i, piece in pieces {
-      (if i == 0 or pieces[i - 1].break_after is not :forbidden {
-        not is_one_of(piece.characters[0], style.never_first)
-      })
-        and if piece.break_after is not :forbidden {
-          not is_one_of(piece.characters[piece.characters.size - 1], style.never_last)
-        }
-    }
-}
 
 // Returns the dialogue's pieces, in order. There's at least one, and a column may end after the
 // last.
@@ -140,22 +110,6 @@ fn pieces_of_word(word: Word, index: Size) -> List<Piece> fails Refusal {
   [Piece { word: index, characters, guide, break_after: :inside_phrase }]
 }
 
-spec fn differ_only_in_breaks(these: [Piece], those: [Piece]) -> Bool {
-  these.size == those.size and every i, this in these {
-    this.word == those[i].word
-      and this.characters == those[i].characters
-      and this.guide == those[i].guide
-  }
-}
-
-proof fn breaks_spell_nothing(these: [Piece], those: [Piece]) {
-  require differ_only_in_breaks(these, those)
-  claim these.flat_map(piece => tagged(piece.word, piece.characters))
-    == those.flat_map(piece => tagged(piece.word, piece.characters))
-  claim these.flat_map(piece => tagged(piece.word, piece.guide))
-    == those.flat_map(piece => tagged(piece.word, piece.guide))
-}
-
 pub fn characters_of(text: Str) -> List<Text> {
   // Nothing is lost or added. It's Unicode's rules that say where each character ends.
   claim result.join("") == text
@@ -184,4 +138,38 @@ fn Piece.may_begin_column(self, style: Style) -> Bool { style.may_begin_with(@ch
 
 fn Piece.may_end_column(self, style: Style) -> Bool {
   style.may_end_with(@characters[@characters.size - 1])
+}
+
+// The rest is only for claims.
+
+// The pieces have the words' characters and guides, in order.
+pub spec fn spell(pieces: [Piece], words: [Word], count: Int) -> Bool {
+  require 0 <= count <= words.size
+
+  pieces.flat_map(piece => tagged(piece.word, piece.characters)) == text_of(words, count)
+    and pieces.flat_map(piece => tagged(piece.word, piece.guide)) == guides_of(words, count)
+}
+
+// No other piece has any of a word that has a guide.
+pub spec fn has_guided_words_whole(pieces: [Piece]) -> Bool {
+  every i in 0..pieces.size {
+    every j in 0..pieces.size {
+      i == j or pieces[i].guide.is_empty() or pieces[i].word != pieces[j].word
+    }
+  }
+}
+
+// A column may begin with the first piece and end with the last, and no break that's allowed puts a
+// forbidden character at the end of one.
+pub spec fn has_safe_breaks(pieces: [Piece], style: Style) -> Bool {
+  not pieces.is_empty()
+    and pieces[pieces.size - 1].break_after is not :forbidden
+    and every i, piece in pieces {
+      (if i == 0 or pieces[i - 1].break_after is not :forbidden {
+        not is_one_of(piece.characters[0], style.never_first)
+      })
+        and if piece.break_after is not :forbidden {
+          not is_one_of(piece.characters[piece.characters.size - 1], style.never_last)
+        }
+    }
 }

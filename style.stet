@@ -1,7 +1,6 @@
 // The publisher's house style.
 
 import ./balloon { Length }
-import ./meaning { is_one_of }
 
 pub type TypeSize = Int where 1 <= it <= 2_147_483_647
 pub type Percent = Int where 0 <= it <= 2_147_483_647
@@ -60,7 +59,5 @@ pub fn Style.may_end_with(self, character: Str) -> Bool { not is_listed(characte
 
 // A character is known by its first code point, so a variation selector doesn't disguise it.
 fn is_listed(character: Str, list: Str) -> Bool {
-  claim result == is_one_of(character, list)
-
   character.chars.first() is some(base) and list.chars.any(listed => listed == base)
 }
