@@ -10,6 +10,8 @@ pub data Slot { left: Int, plain: Room, with_guides: Room? }
 // Returns the room that this slot has for the blocks from `from` to `to`, or none if they don't
 // fit.
 pub fn Slot.room_for(self, galley: Galley, from: Int, to: Int) -> Room? {
+  claim if from < to { result == @room_that_fits(galley, from, to) }
+
   room = if galley.has_guide(from, to) { try @with_guides } else { @plain }
   if galley.height_of(from, to) <= room.height() { room } else { none }
 }
@@ -27,11 +29,16 @@ const paths_per_end = 3
 // Returns the cheapest few ways to put something in each slot, of those that cost less than
 // `budget`. It finds one whenever there is one.
 pub fn best_breakings(galley: Galley, slots: [Slot], budget: F64) -> List<Breaking> {
+  claim every breaking in result { fills(breaking.cuts, galley, slots) }
+
   total_room = slots.sum(slot => slot.plain.height())
   if total_room < galley.height() { return [] }
 
   var layers: List<List<Path>> = [[Path { end: 0, cost: 0.0, previous: 0 }]], room_left = total_room
-  for slot in slots {
+  for done, slot in slots {
+    invariant layers.size == done + 1 and are_linked(layers, galley, slots)
+    invariant are_in_order(layers[done])
+
     room_left -= slot.plain.height()
     room_share = F64(slot.plain.height()) / F64(total_room)
     stage = Stage { slot, room_left, room_share, count: slots.size, budget }
@@ -42,6 +49,8 @@ pub fn best_breakings(galley: Galley, slots: [Slot], budget: F64) -> List<Breaki
 
   var breakings = List<Breaking>()
   for index, path in layers[slots.size] {
+    invariant every breaking in breakings { fills(breaking.cuts, galley, slots) }
+
     if path.end == galley.blocks.size {
       breakings.push(Breaking { cuts: cuts_of(layers, index), cost: path.cost })
     }
@@ -56,13 +65,21 @@ data Stage { slot: Slot, room_left: Int, room_share: F64, count: Int, budget: F6
 // Adds a column to each path in every way that fits, and keeps the best few for each end. Both
 // lists are in order of their ends, and then of their costs.
 fn Stage.extend(self, galley: Galley, paths: [Path]) -> List<Path> {
+  proved require are_in_order(paths)
+  claim are_in_order(result) and all_extend(result, paths, galley, @slot)
+
   var extended = List<Path>(), best = List<Path>()
   for end in paths[0].end + 1..=galley.blocks.size {
+    invariant all_extend(extended, paths, galley, @slot)
+    invariant are_in_order(extended) and every path in extended { path.end < end }
+
     last = galley.blocks[end - 1]
     if last.break_after is :forbidden or galley.height() - last.bottom > @room_left { continue }
 
     best.clear()
     for previous in reverse 0..paths.partition_point(path => path.end < end) {
+      invariant all_extend(best, paths, galley, @slot) and every path in best { path.end == end }
+
       path = paths[previous]
 
       // A column that starts any earlier is no shorter, and has no more room.
@@ -84,6 +101,10 @@ fn Stage.extend(self, galley: Galley, paths: [Path]) -> List<Path> {
 }
 
 fn keep_if_cheap(edit best: List<Path>, path: Path) {
+  claim every kept in best {
+    identical(kept, path) or any other in old best { identical(kept, other) }
+  }
+
   rank = best.count(other => other.cost <= path.cost)
   if rank < paths_per_end {
     best.insert(rank, path)
@@ -93,11 +114,86 @@ fn keep_if_cheap(edit best: List<Path>, path: Path) {
 
 // Follows the path at `index` in the last layer back to the start.
 fn cuts_of(layers: [List<Path>], index: Int) -> List<Int> {
-  var cuts = List<Int>(), at = index
-  for _, paths in reverse layers {
-    cuts.push(paths[at].end)
-    at = paths[at].previous
+  claim result.size == layers.size
+  claim if layers.last() is some(paths) {
+    paths.get(index) is some(path) and path.end == result[layers.size - 1]
   }
 
-  cuts.reversed()
+  claim every i in 0..layers.size { has_step(layers, result, i) }
+
+  var cuts = List.filled(layers.size, 0), at = index
+  for i in reverse 0..layers.size {
+    invariant cuts.size == layers.size
+    invariant if i == layers.size {
+      at == index
+    } else {
+      layers[layers.size - 1].get(index) is some(path) and path.end == cuts[layers.size - 1]
+    }
+
+    invariant if i < layers.size {
+      any path in layers[i] { path.end == cuts[i] and path.previous == at }
+    }
+
+    invariant every k in i + 1..layers.size { has_step(layers, cuts, k) }
+
+    cuts[i] = layers[i][at].end
+    at = layers[i][at].previous
+  }
+
+  cuts
+}
+
+// The rest is only for claims.
+
+// The cuts share out all of the blocks, and each slot takes its share.
+pub spec fn fills(cuts: [Int], galley: Galley, slots: [Slot]) -> Bool {
+  cuts.size == slots.size + 1
+    and cuts[0] == 0
+    and cuts[slots.size] == galley.blocks.size
+    and every i, slot in slots { slot.takes(galley, cuts[i], cuts[i + 1]) }
+}
+
+// There are some blocks from `from` to `to`, they fit, and a column may end after them.
+pub spec fn Slot.takes(self, galley: Galley, from: Int, to: Int) -> Bool {
+  @room_that_fits(galley, from, to) is not none
+    and 0 < to <= galley.blocks.size
+    and galley.blocks[to - 1].break_after is not :forbidden
+}
+
+pub spec fn Slot.room_that_fits(self, galley: Galley, from: Int, to: Int) -> Room? {
+  if not 0 <= from < to <= galley.blocks.size { return none }
+  room = if galley.is_guided(from, to) { try @with_guides } else { @plain }
+  height = galley.blocks[to - 1].bottom - galley.blocks[from].top
+  if height <= max(room.bottom - room.top, 0) { room } else { none }
+}
+
+spec fn are_in_order(paths: [Path]) -> Bool {
+  every j in 0..paths.size {
+    every i in 0..j { paths[i].end <= paths[j].end }
+  }
+}
+
+// Each of `extended` is one of `paths` with a column added in this slot.
+spec fn all_extend(extended: [Path], paths: [Path], galley: Galley, slot: Slot) -> Bool {
+  every path in extended {
+    0 <= path.previous < paths.size and slot.takes(galley, paths[path.previous].end, path.end)
+  }
+}
+
+spec fn are_linked(layers: [List<Path>], galley: Galley, slots: [Slot]) -> Bool {
+  1 <= layers.size <= slots.size + 1
+    and (every path in layers[0] { path.end == 0 })
+    and every i in 1..layers.size { all_extend(layers[i], layers[i - 1], galley, slots[i - 1]) }
+}
+
+// Layer i has a path that ends at `cuts[i]`, and extends one that ends at the cut before.
+spec fn has_step(layers: [List<Path>], cuts: [Int], i: Int) -> Bool {
+  require 0 <= i < layers.size == cuts.size
+
+  any path in layers[i] {
+    path.end == cuts[i]
+      and (i == 0
+        or (0 <= path.previous < layers[i - 1].size
+          and layers[i - 1][path.previous].end == cuts[i - 1]))
+  }
 }

@@ -60,6 +60,9 @@ pub fn Galley.height_of(self, from: Int, to: Int) -> Int {
 }
 
 pub fn Galley.has_guide(self, from: Int, to: Int) -> Bool {
+  claim if from < to { result == @is_guided(from, to) }
+
+  proof if 0 <= from < to <= @blocks.size { guides_add_up(self, from, to) }
   not @blocks[from].guide.is_empty() or @blocks[to - 1].guides_so_far > @blocks[from].guides_so_far
 }
 
@@ -212,6 +215,10 @@ fn center(edit glyphs: [Glyph], left: Int, width: Int) {
 }
 
 // The rest is only for claims.
+
+pub spec fn Galley.is_guided(self, from: Int, to: Int) -> Bool {
+  any i in max(from, 0)..min(to, @blocks.size) { not @blocks[i].guide.is_empty() }
+}
 
 // Each block is stacked, starts where the one before it ends, and counts its guide.
 pub spec fn form_a_strip(blocks: [Block]) -> Bool {

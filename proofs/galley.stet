@@ -47,3 +47,13 @@ proof fn outer_shares_match(spare: Int, count: Int) {
   claim 0 <= share(spare, 0, count)
   claim spare - 1 <= share(spare, 0, count) + share(spare, count - 1, count) <= spare
 }
+
+proof fn guides_add_up(galley: Galley, from: Int, to: Int) {
+  require 0 <= from < to <= galley.blocks.size
+  decreases to
+  claim galley.blocks[to - 1].guides_so_far >= galley.blocks[from].guides_so_far
+  claim (galley.blocks[to - 1].guides_so_far > galley.blocks[from].guides_so_far)
+    == galley.is_guided(from + 1, to)
+
+  if from + 1 < to { guides_add_up(galley, from, to - 1) }
+}
