@@ -1,9 +1,9 @@
 // Gives each glyph its position, once the columns' places and ends are known.
 
 import ./balloon { Body, Room, middle }
-import ./breaking { Slot }
+import ./breaking { Slot, fills }
 import ./cost
-import ./galley { Galley, Glyph }
+import ./galley { Galley, Glyph, are_alike, glyphs_in, guides_in }
 
 // A column's characters and their guides, each from top to bottom.
 pub data Column { glyphs: List<Glyph>, guides: List<Glyph> }
@@ -29,9 +29,20 @@ data Travel { height: Int, highest: Int, lowest: Int } where highest <= lowest
 // Hangs the columns from one line. If the line that would center them isn't open to them all,
 // either the line moves or some columns leave it, whichever looks better.
 pub fn hang(galley: Galley, slots: [Slot], cuts: [Int], body: Body) -> Hanging {
+  proved require fills(cuts, galley, slots)
+  claim hang_inside(result.tops, galley, slots, cuts)
+
   var travels = List<Travel>()
   var highest = Int.min_value(), lowest = Int.max_value()
   for i, slot in slots {
+    invariant travels.size == i
+    invariant every k, travel in travels {
+      slots[k].room_that_fits(galley, cuts[k], cuts[k + 1]) is some(room)
+        and travel.highest == room.top
+        and travel.lowest
+          == room.bottom - (galley.blocks[cuts[k + 1] - 1].bottom - galley.blocks[cuts[k]].top)
+    }
+
     room =
       slot.room_for(galley, cuts[i], cuts[i + 1]) else panic("a column was chosen that doesn't fit")
     height = galley.height_of(cuts[i], cuts[i + 1])
@@ -49,6 +60,9 @@ pub fn hang(galley: Galley, slots: [Slot], cuts: [Int], body: Body) -> Hanging {
 }
 
 fn hang_from(line: Int, travels: [Travel], size: Int, body: Body) -> Hanging {
+  claim result.tops.size == travels.size
+  claim every i, travel in travels { travel.highest <= result.tops[i] <= travel.lowest }
+
   tops = travels.map(travel => line.clamp(travel.highest, travel.lowest))
   drop = (tops.max() else line) - (tops.min() else line)
   offset = apparent_middle(tops, travels) - body.y
@@ -74,13 +88,22 @@ pub fn nearest(position: F64) -> Int {
 }
 
 pub fn place(galley: Galley, slots: [Slot], cuts: [Int], tops: [Int]) -> Layout {
+  proved require fills(cuts, galley, slots) and tops.size == slots.size
+  claim result.size == galley.size and result.guide_size == galley.guide_size
+  claim are_placed(result.columns, galley, slots, cuts, tops)
+
   var columns = List<Column>(), split_phrases = 0
   for i, slot in slots {
+    invariant columns.size == i
+    invariant every k, column in columns {
+      column.holds(galley, cuts[k], cuts[k + 1], slots[k].left, tops[k])
+    }
+
     blocks = galley.blocks[cuts[i]..cuts[i + 1]]
     down = tops[i] - blocks[0].top
     columns.push(Column {
-      glyphs: blocks.flat_map(block => moved(block.glyphs, slot.left, down)),
-      guides: blocks.flat_map(block => moved(block.guide, slot.left, down)),
+      glyphs: moved(blocks.flat_map(block => block.glyphs), slot.left, down),
+      guides: moved(blocks.flat_map(block => block.guide), slot.left, down),
     })
 
     if blocks[blocks.size - 1].break_after is :inside_phrase { split_phrases += 1 }
@@ -90,5 +113,46 @@ pub fn place(galley: Galley, slots: [Slot], cuts: [Int], tops: [Int]) -> Layout 
 }
 
 fn moved(glyphs: [Glyph], across: Int, down: Int) -> List<Glyph> {
+  claim are_moved(result, glyphs, across, down)
+
   glyphs.map(glyph => Glyph { ..glyph, left: glyph.left + across, top: glyph.top + down })
+}
+
+// The rest is only for claims.
+
+// Each column, hung from its top, is inside the room that its slot has for it.
+pub spec fn hang_inside(tops: [Int], galley: Galley, slots: [Slot], cuts: [Int]) -> Bool {
+  tops.size == slots.size and cuts.size == slots.size + 1 and every i, slot in slots {
+    slot.room_that_fits(galley, cuts[i], cuts[i + 1]) is some(room)
+      and room.top <= tops[i]
+      and tops[i] + galley.blocks[cuts[i + 1] - 1].bottom - galley.blocks[cuts[i]].top
+        <= room.bottom
+  }
+}
+
+pub spec fn are_placed(
+  columns: [Column],
+  galley: Galley,
+  slots: [Slot],
+  cuts: [Int],
+  tops: [Int],
+) -> Bool {
+  columns.size == slots.size == tops.size
+    and cuts.size == slots.size + 1
+    and every i, column in columns {
+      column.holds(galley, cuts[i], cuts[i + 1], slots[i].left, tops[i])
+    }
+}
+
+// The column is the blocks from `from` to `to`, with its corner at `left` and `top`.
+pub spec fn Column.holds(self, galley: Galley, from: Int, to: Int, left: Int, top: Int) -> Bool {
+  0 <= from < to <= galley.blocks.size
+    and are_moved(@glyphs, glyphs_in(galley.blocks[from..to]), left, top - galley.blocks[from].top)
+    and are_moved(@guides, guides_in(galley.blocks[from..to]), left, top - galley.blocks[from].top)
+}
+
+pub spec fn are_moved(these: [Glyph], those: [Glyph], across: Int, down: Int) -> Bool {
+  are_alike(these, those) and every i, this in these {
+    this.left == those[i].left + across and this.top == those[i].top + down
+  }
 }
