@@ -100,6 +100,11 @@ pub spec fn Balloon.contains(self, left: Int, right: Int, top: Int, bottom: Int)
 pub fn Balloon.room_for_column(self, left: Int, right: Int, margin: Length) -> Room? {
   require left < right
 
+  claim if result is some(room) {
+    room.top < room.bottom
+      and @contains(left - margin, right + margin, room.top - margin, room.bottom + margin)
+  }
+
   // Any box in the room is clear of the margin, and any box that's clear of it is in the room.
   claim every top: Int, bottom: Int {
     if top < bottom {

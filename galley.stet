@@ -216,9 +216,9 @@ fn center(edit glyphs: [Glyph], left: Int, width: Int) {
 
 // The rest is only for claims.
 
-pub spec fn glyphs_in(blocks: [Block]) -> [Glyph] { blocks.flat_map(block => block.glyphs) }
+pub spec fn strip_glyphs(blocks: [Block]) -> [Glyph] { blocks.flat_map(block => block.glyphs) }
 
-pub spec fn guides_in(blocks: [Block]) -> [Glyph] { blocks.flat_map(block => block.guide) }
+pub spec fn strip_guides(blocks: [Block]) -> [Glyph] { blocks.flat_map(block => block.guide) }
 
 pub spec fn Galley.is_guided(self, from: Int, to: Int) -> Bool {
   any i in max(from, 0)..min(to, @blocks.size) { not @blocks[i].guide.is_empty() }

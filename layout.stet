@@ -3,7 +3,7 @@
 import ./balloon { Body, Room, middle }
 import ./breaking { Slot, fills }
 import ./cost
-import ./galley { Galley, Glyph, are_alike, glyphs_in, guides_in }
+import ./galley { Galley, Glyph, are_alike, strip_glyphs, strip_guides }
 
 // A column's characters and their guides, each from top to bottom.
 pub data Column { glyphs: List<Glyph>, guides: List<Glyph> }
@@ -147,8 +147,18 @@ pub spec fn are_placed(
 // The column is the blocks from `from` to `to`, with its corner at `left` and `top`.
 pub spec fn Column.holds(self, galley: Galley, from: Int, to: Int, left: Int, top: Int) -> Bool {
   0 <= from < to <= galley.blocks.size
-    and are_moved(@glyphs, glyphs_in(galley.blocks[from..to]), left, top - galley.blocks[from].top)
-    and are_moved(@guides, guides_in(galley.blocks[from..to]), left, top - galley.blocks[from].top)
+    and are_moved(
+      @glyphs,
+      strip_glyphs(galley.blocks[from..to]),
+      left,
+      top - galley.blocks[from].top,
+    )
+    and are_moved(
+      @guides,
+      strip_guides(galley.blocks[from..to]),
+      left,
+      top - galley.blocks[from].top,
+    )
 }
 
 pub spec fn are_moved(these: [Glyph], those: [Glyph], across: Int, down: Int) -> Bool {

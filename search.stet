@@ -1,10 +1,12 @@
 // Tries sizes, column counts and positions, and keeps the best layouts.
 
-import ./balloon { Balloon, Body, middle }
-import ./breaking { Slot, best_breakings }
+part proofs/search
+
+import ./balloon { Balloon, Body, Room, middle }
+import ./breaking { Slot, best_breakings, fills }
 import ./cost
 import ./galley { Galley, GlyphSize, Role, set_galley }
-import ./layout { Layout, hang, nearest, place }
+import ./layout { Layout, are_placed, hang, hang_inside, nearest, place }
 import ./refusal { Refusal }
 import ./script { Piece }
 import ./style { Style }
@@ -58,12 +60,16 @@ fn Search.try_size(edit self, pieces: [Piece], size: Int, measure: fn(Str, Int, 
 }
 
 fn Search.try_galley(edit self, galley: Galley, step: Int) {
+  claim @gains_only_from(galley, old @choices)
+
   width = @balloon.right - @balloon.left - 2 * @style.margin
   tallest = @body.tallest - 2 * @style.margin
   if tallest <= 0 { return }
 
   marks = galley.blocks.count(block => block.break_after is :between_phrases)
   for count in max(galley.height().ceil_div(tallest), 1)..=galley.most_columns_in(width) {
+    invariant @gains_only_from(galley, old @choices)
+
     // Each column for which there's no mark has to split a phrase, and more columns only split
     // more.
     least_splitting = F64(max(count - marks, 0)) * cost.of_break(:inside_phrase)
@@ -74,6 +80,8 @@ fn Search.try_galley(edit self, galley: Galley, step: Int) {
 
 // Slides `count` columns outward from the center, by `step` at a time.
 fn Search.try_count(edit self, galley: Galley, count: Int, step: Int) {
+  claim @gains_only_from(galley, old @choices)
+
   width = galley.width_of(count)
   mean_height = F64(max(galley.height(), 1)) / F64(count)
   fixed_cost =
@@ -84,6 +92,8 @@ fn Search.try_count(edit self, galley: Galley, count: Int, step: Int) {
   centered = nearest(@body.x - F64(width) / 2.0).clamp(leftmost, rightmost)
   var distance = 0
   while distance <= max(centered - leftmost, rightmost - centered) {
+    invariant @gains_only_from(galley, old @choices)
+
     if centered - distance >= leftmost {
       @try_position(galley, count, centered - distance, fixed_cost)
     }
@@ -98,16 +108,23 @@ fn Search.try_count(edit self, galley: Galley, count: Int, step: Int) {
 
 // Tries `count` columns of which the last begins at `left`.
 fn Search.try_position(edit self, galley: Galley, count: Int, left: Int, fixed_cost: F64) {
+  claim @gains_only_from(galley, old @choices)
+
   offset = middle(left, left + galley.width_of(count)) - @body.x
   spent = fixed_cost + cost.of_offset(offset, @body.width)
   if spent >= @budget() { return }
 
   slots = @slots_at(galley, count, left) else return
   for breaking in best_breakings(galley, slots, @budget() - spent) {
+    invariant @gains_only_from(galley, old @choices)
+
     hanging = hang(galley, slots, breaking.cuts, @body)
     total = spent + breaking.cost + hanging.cost
     if total < @budget() {
       layout = place(galley, slots, breaking.cuts, hanging.tops)
+      proof name_the_plan(
+        layout, galley, slots, breaking.cuts, hanging.tops, @balloon, @style.margin,
+      )
       @offer(Choice { cuts: breaking.cuts, cost: total, layout })
     }
   }
@@ -115,8 +132,13 @@ fn Search.try_position(edit self, galley: Galley, count: Int, left: Int, fixed_c
 
 // Returns the slots from right to left, or none if one of them has no room.
 fn Search.slots_at(self, galley: Galley, count: Int, last_left: Int) -> List<Slot>? {
+  claim if result is some(slots) { are_slots_in(slots, galley, @balloon, @style.margin) }
+
   var slots = List<Slot>()
   for i in reverse 0..count {
+    invariant are_slots_in(slots, galley, @balloon, @style.margin)
+    invariant every slot in slots { slot.left >= last_left + i * galley.pitch }
+
     left = last_left + i * galley.pitch
     right = left + galley.text_width
     slots.push(Slot {
@@ -130,6 +152,10 @@ fn Search.slots_at(self, galley: Galley, count: Int, last_left: Int) -> List<Slo
 }
 
 fn Search.offer(edit self, take choice: Choice) {
+  claim every kept in @choices {
+    kept.layout == choice.layout or has_layout(old @choices, kept.layout)
+  }
+
   if @choices.any(other => other.cuts == choice.cuts and other.cost <= choice.cost) { return }
   @choices.retain(other => other.cuts != choice.cuts)
   rank = @choices.count(other => other.cost <= choice.cost)
@@ -138,4 +164,61 @@ fn Search.offer(edit self, take choice: Choice) {
   limit = @choices[0].cost + cost.tolerance
   @choices.retain(other => other.cost < limit)
   @choices.truncate(@style.max_choices)
+}
+
+// The rest is only for claims.
+
+// Each choice was already among those `before`, or else was cut from this galley.
+spec fn Search.gains_only_from(self, galley: Galley, before: [Choice]) -> Bool {
+  every choice in @choices {
+    has_layout(before, choice.layout) or is_cut_from(choice.layout, galley, @balloon, @style.margin)
+  }
+}
+
+spec fn has_layout(choices: [Choice], layout: Layout) -> Bool {
+  any choice in choices { choice.layout == layout }
+}
+
+spec fn is_cut_from(layout: Layout, galley: Galley, balloon: Balloon, margin: Int) -> Bool {
+  opaque
+  layout.size == galley.size
+    and layout.guide_size == galley.guide_size
+    and any slots: List<Slot>, cuts: List<Int>, tops: List<Int> {
+      follows_plan(layout, galley, slots, cuts, tops, balloon, margin)
+    }
+}
+
+spec fn follows_plan(
+  layout: Layout,
+  galley: Galley,
+  slots: [Slot],
+  cuts: [Int],
+  tops: [Int],
+  balloon: Balloon,
+  margin: Int,
+) -> Bool {
+  are_slots_in(slots, galley, balloon, margin)
+    and fills(cuts, galley, slots)
+    and hang_inside(tops, galley, slots, cuts)
+    and are_placed(layout.columns, galley, slots, cuts, tops)
+}
+
+// The slots go from right to left without overlapping, and their rooms keep the margin.
+spec fn are_slots_in(slots: [Slot], galley: Galley, balloon: Balloon, margin: Int) -> Bool {
+  width = galley.text_width + galley.guide_width
+  every j, slot in slots {
+    is_clear(slot.plain, slot.left, galley.text_width, balloon, margin)
+      and (if slot.with_guides is some(room) { is_clear(room, slot.left, width, balloon, margin) })
+      and every i in 0..j { slot.left + width <= slots[i].left }
+  }
+}
+
+spec fn is_clear(room: Room, left: Int, width: Int, balloon: Balloon, margin: Int) -> Bool {
+  room.top < room.bottom
+    and balloon.contains(
+      left - margin,
+      left + width + margin,
+      room.top - margin,
+      room.bottom + margin,
+    )
 }
