@@ -3,10 +3,10 @@
 import ./balloon { Balloon }
 import ./galley { GlyphSize, Role }
 import ./layout { Layout }
-import ./meaning { keeps_rules }
+import ./meaning { has_measured_boxes, keeps_rules }
 import ./refusal { Refusal }
 import ./rules { is_sound }
-import ./script { Word, cut_into_pieces }
+import ./script { Word }
 import ./search { best_layouts }
 import ./style { Style }
 
@@ -25,7 +25,14 @@ export fn fit(
     not result.is_empty() and every layout in result { keeps_rules(layout, words, balloon, style) }
   }
 
-  layouts = best_layouts(cut_into_pieces(words, style), balloon, style, measure)
+  claim if succeeds {
+    every layout in result { has_measured_boxes(layout, measure) }
+  }
+
+  // So the check below never stops a call.
+  claim is_sound never returned false
+
+  layouts = best_layouts(words, balloon, style, measure)
   if layouts.is_empty() { fail :does_not_fit }
   if not layouts.all(layout => is_sound(layout, words, balloon, style)) {
     panic("the search made a layout that breaks a rule")

@@ -121,7 +121,13 @@ pub spec fn keeps_guides_beside_words(columns: [Column]) -> Bool {
     and keeps_guided_words_whole(columns)
 }
 
-pub spec fn widest(glyphs: [Glyph]) -> Int { glyphs.map(glyph => glyph.width).max() else 0 }
+pub spec fn widest(glyphs: [Glyph]) -> Int {
+  claim result >= 0 and every glyph in glyphs { glyph.width <= result }
+  claim result == 0 or any glyph in glyphs { glyph.width == result }
+
+  last = glyphs.last() else return 0
+  max(widest(glyphs[..glyphs.size - 1]), Int(last.width))
+}
 
 pub spec fn are_beside(guides: [Glyph], glyphs: [Glyph], reach: Int) -> Bool {
   every guide in guides {
@@ -164,6 +170,11 @@ pub spec fn share_no_word(these: [Glyph], those: [Glyph]) -> Bool {
 }
 
 // Each glyph has the box that the font gives for its character. The rules above go by those boxes.
+pub spec fn has_measured_boxes(layout: Layout, measure: fn(Str, Int, Role) -> GlyphSize?) -> Bool {
+  are_measured(glyphs_in(layout.columns), layout.size, :text, measure)
+    and are_measured(guides_in(layout.columns), layout.guide_size, :guide, measure)
+}
+
 pub spec fn are_measured(
   glyphs: [Glyph],
   size: Int,

@@ -7,8 +7,10 @@ import ./breaking { Slot, best_breakings, fills }
 import ./cost
 import ./galley { Galley, GlyphSize, Role, set_galley }
 import ./layout { Layout, are_placed, hang, hang_inside, nearest, place }
+import ./meaning { has_measured_boxes, keeps_rules }
+import ./proofs/soundness { cut_keeps_boxes, cut_keeps_rules }
 import ./refusal { Refusal }
-import ./script { Piece }
+import ./script { Word, cut_into_pieces }
 import ./style { Style }
 
 data Choice { cuts: List<Int>, cost: F64, layout: Layout }
@@ -18,15 +20,44 @@ type Search { balloon: read Balloon, body: Body, style: Style, choices: List<Cho
 
 // Returns the best layouts, best first, or an empty list if nothing fits.
 pub fn best_layouts(
-  pieces: [Piece],
+  words: [Word],
   balloon: Balloon,
   style: Style,
   measure: fn(Str, Int, Role) -> GlyphSize?,
 ) -> List<Layout> fails Refusal {
+  claim if succeeds {
+    every layout in result { keeps_rules(layout, words, balloon, style) }
+  }
+
+  claim if succeeds {
+    every layout in result { has_measured_boxes(layout, measure) }
+  }
+
+  pieces = cut_into_pieces(words, style)
   body = balloon.body() else return []
   var search = Search { balloon, body, style }, size = style.max_size
   while cost.of_size(size, style.max_size) < search.budget() {
-    search.try_size(pieces, size, measure) catch refusal {
+    invariant style.min_size <= size <= style.max_size
+    invariant every choice in search.choices { keeps_rules(choice.layout, words, balloon, style) }
+    invariant every choice in search.choices { has_measured_boxes(choice.layout, measure) }
+
+    {
+      galley = set_galley(pieces, size, style, measure)
+      search.try_size(galley)
+      prove every choice in search.choices {
+        keeps_rules(choice.layout, words, balloon, style)
+      } by {
+        if is_cut_from(choice.layout, galley, balloon, style.margin) {
+          cut_keeps_rules(choice.layout, galley, pieces, words, balloon, style)
+        }
+      }
+
+      prove every choice in search.choices { has_measured_boxes(choice.layout, measure) } by {
+        if is_cut_from(choice.layout, galley, balloon, style.margin) {
+          cut_keeps_boxes(choice.layout, galley, balloon, style.margin, measure)
+        }
+      }
+    } catch refusal {
       // A font may lack a character at only some sizes, so it's the last size that decides.
       if size == style.min_size and search.choices.is_empty() { fail refusal }
     }
@@ -50,13 +81,13 @@ fn Search.budget(self) -> F64 {
   }
 }
 
-fn Search.try_size(edit self, pieces: [Piece], size: Int, measure: fn(Str, Int, Role) -> GlyphSize?)
-    fails Refusal {
-  galley = set_galley(pieces, size, @style, measure)
+fn Search.try_size(edit self, galley: Galley) {
+  claim @gains_only_from(galley, old @choices)
+
   @try_galley(galley, max(galley.text_width / 4, 1))
 
   // A tight fit can lie between two steps, so every position is tried before giving up.
-  if size == @style.min_size and @choices.is_empty() { @try_galley(galley, 1) }
+  if galley.size == @style.min_size and @choices.is_empty() { @try_galley(galley, 1) }
 }
 
 fn Search.try_galley(edit self, galley: Galley, step: Int) {
@@ -179,7 +210,7 @@ spec fn has_layout(choices: [Choice], layout: Layout) -> Bool {
   any choice in choices { choice.layout == layout }
 }
 
-spec fn is_cut_from(layout: Layout, galley: Galley, balloon: Balloon, margin: Int) -> Bool {
+pub spec fn is_cut_from(layout: Layout, galley: Galley, balloon: Balloon, margin: Int) -> Bool {
   opaque
   layout.size == galley.size
     and layout.guide_size == galley.guide_size
@@ -188,7 +219,7 @@ spec fn is_cut_from(layout: Layout, galley: Galley, balloon: Balloon, margin: In
     }
 }
 
-spec fn follows_plan(
+pub spec fn follows_plan(
   layout: Layout,
   galley: Galley,
   slots: [Slot],
@@ -204,7 +235,7 @@ spec fn follows_plan(
 }
 
 // The slots go from right to left without overlapping, and their rooms keep the margin.
-spec fn are_slots_in(slots: [Slot], galley: Galley, balloon: Balloon, margin: Int) -> Bool {
+pub spec fn are_slots_in(slots: [Slot], galley: Galley, balloon: Balloon, margin: Int) -> Bool {
   width = galley.text_width + galley.guide_width
   every j, slot in slots {
     is_clear(slot.plain, slot.left, galley.text_width, balloon, margin)
@@ -213,7 +244,7 @@ spec fn are_slots_in(slots: [Slot], galley: Galley, balloon: Balloon, margin: In
   }
 }
 
-spec fn is_clear(room: Room, left: Int, width: Int, balloon: Balloon, margin: Int) -> Bool {
+pub spec fn is_clear(room: Room, left: Int, width: Int, balloon: Balloon, margin: Int) -> Bool {
   room.top < room.bottom
     and balloon.contains(
       left - margin,

@@ -1,0 +1,289 @@
+// Lemmas about a column: what's true of a run of a galley's blocks, wherever it's moved to.
+
+import /galley {
+  Block, Galley, Glyph, are_alike, are_between, are_stacked, strip_glyphs, strip_guides,
+  twice_middle_of,
+}
+import /layout { Column, are_moved }
+import /meaning { are_beside, is_centered, is_in_order, runs_down, share_no_word, twice_middle }
+
+// No other block has any of a word that has a guide.
+pub spec fn has_own_words(blocks: [Block]) -> Bool {
+  every i in 0..blocks.size {
+    every j in 0..blocks.size {
+      i == j or blocks[i].guide.is_empty() or blocks[i].word != blocks[j].word
+    }
+  }
+}
+
+// The glyphs and guides are all from the blocks from `from` to `to`, to judge by their words.
+pub spec fn has_words_of(
+  glyphs: [Glyph],
+  guides: [Glyph],
+  blocks: [Block],
+  from: Int,
+  to: Int,
+) -> Bool {
+  0 <= from <= to <= blocks.size
+    and (every glyph in glyphs {
+      any i in from..to { glyph.word == blocks[i].word }
+    })
+    and every guide in guides {
+      any i in from..to {
+        guide.word == blocks[i].word and not blocks[i].guide.is_empty()
+      }
+    }
+}
+
+pub proof fn column_is_in_its_box(
+  column: Column,
+  galley: Galley,
+  from: Int,
+  to: Int,
+  left: Int,
+  top: Int,
+) {
+  require column.holds(galley, from, to, left, top)
+
+  spec bottom = top + galley.blocks[to - 1].bottom - galley.blocks[from].top
+  spec right = left + galley.text_width
+  claim are_stacked(column.glyphs, top, bottom) and are_stacked(column.guides, top, bottom)
+  claim are_between(column.glyphs, left, right)
+  claim are_between(column.guides, right, right + galley.guide_width)
+
+  run_is_stacked(galley, from, to)
+  run_is_in_its_bands(galley, from, to)
+}
+
+pub proof fn column_has_its_blocks(
+  column: Column,
+  galley: Galley,
+  from: Int,
+  to: Int,
+  left: Int,
+  top: Int,
+) {
+  require column.holds(galley, from, to, left, top)
+  claim has_words_of(column.glyphs, column.guides, galley.blocks, from, to)
+  claim column.glyphs.first() is some(first)
+    and galley.blocks[from].glyphs.first() is some(set)
+    and first.text == set.text
+  claim column.glyphs.last() is some(last)
+    and galley.blocks[to - 1].glyphs.last() is some(set)
+    and last.text == set.text
+
+  run_has_its_words(galley, from, to)
+  run_has_its_ends(galley, from, to)
+}
+
+pub proof fn column_has_guides_beside(
+  column: Column,
+  galley: Galley,
+  from: Int,
+  to: Int,
+  left: Int,
+  top: Int,
+) {
+  require column.holds(galley, from, to, left, top), has_own_words(galley.blocks)
+  claim are_beside(column.guides, column.glyphs, galley.text_width + galley.guide_width)
+
+  glyphs = strip_glyphs(galley.blocks[from..to])
+  guides = strip_guides(galley.blocks[from..to])
+  run_has_guides_beside(galley, from, to)
+  moving_keeps_guides_beside(
+    column,
+    glyphs,
+    guides,
+    left,
+    top - galley.blocks[from].top,
+    galley.text_width + galley.guide_width,
+  )
+}
+
+pub proof fn runs_join(blocks: [Block], from: Int, middle: Int, to: Int) {
+  require 0 <= from <= middle <= to <= blocks.size
+  claim strip_glyphs(blocks[from..to])
+    == strip_glyphs(blocks[from..middle]) + strip_glyphs(blocks[middle..to])
+  claim strip_guides(blocks[from..to])
+    == strip_guides(blocks[from..middle]) + strip_guides(blocks[middle..to])
+
+  prove blocks[from..to] == blocks[from..middle] + blocks[middle..to]
+}
+
+proof fn run_grows(blocks: [Block], from: Int, to: Int) {
+  require 0 <= from < to <= blocks.size
+  claim strip_glyphs(blocks[from..to]) == strip_glyphs(blocks[from..to - 1]) + blocks[to - 1].glyphs
+  claim strip_guides(blocks[from..to]) == strip_guides(blocks[from..to - 1]) + blocks[to - 1].guide
+
+  runs_join(blocks, from, to - 1, to)
+}
+
+proof fn run_is_stacked(galley: Galley, from: Int, to: Int) {
+  require 0 <= from < to <= galley.blocks.size
+  decreases to
+
+  spec top = galley.blocks[from].top
+  spec bottom = galley.blocks[to - 1].bottom
+  claim top <= bottom
+  claim are_stacked(strip_glyphs(galley.blocks[from..to]), top, bottom)
+  claim are_stacked(strip_guides(galley.blocks[from..to]), top, bottom)
+
+  run_grows(galley.blocks, from, to)
+  last = galley.blocks[to - 1]
+  if from < to - 1 {
+    run_is_stacked(galley, from, to - 1)
+    stacks_join(strip_glyphs(galley.blocks[from..to - 1]), last.glyphs, top, last.top, bottom)
+    stacks_join(strip_guides(galley.blocks[from..to - 1]), last.guide, top, last.top, bottom)
+  }
+}
+
+proof fn stacks_join(above: [Glyph], below: [Glyph], top: Int, middle: Int, bottom: Int) {
+  require top <= middle <= bottom,
+    are_stacked(above, top, middle),
+    are_stacked(below, middle, bottom)
+  claim are_stacked(above + below, top, bottom)
+}
+
+proof fn run_is_in_its_bands(galley: Galley, from: Int, to: Int) {
+  require 0 <= from <= to <= galley.blocks.size
+  decreases to
+  claim are_between(strip_glyphs(galley.blocks[from..to]), 0, galley.text_width)
+  claim are_between(
+    strip_guides(galley.blocks[from..to]),
+    galley.text_width,
+    galley.text_width + galley.guide_width,
+  )
+
+  if from < to {
+    run_grows(galley.blocks, from, to)
+    run_is_in_its_bands(galley, from, to - 1)
+  }
+}
+
+proof fn run_has_its_words(galley: Galley, from: Int, to: Int) {
+  require 0 <= from <= to <= galley.blocks.size
+  decreases to
+
+  spec run = galley.blocks[from..to]
+  claim has_words_of(strip_glyphs(run), strip_guides(run), galley.blocks, from, to)
+
+  if from < to {
+    run_grows(galley.blocks, from, to)
+    run_has_its_words(galley, from, to - 1)
+  }
+}
+
+proof fn run_has_its_ends(galley: Galley, from: Int, to: Int) {
+  require 0 <= from < to <= galley.blocks.size
+
+  spec glyphs = strip_glyphs(galley.blocks[from..to])
+  claim not glyphs.is_empty()
+  claim glyphs.first() == galley.blocks[from].glyphs.first()
+  claim glyphs.last() == galley.blocks[to - 1].glyphs.last()
+
+  run_grows(galley.blocks, from, to)
+  run_grows(galley.blocks, from, from + 1)
+  runs_join(galley.blocks, from, from + 1, to)
+}
+
+proof fn run_has_guides_beside(galley: Galley, from: Int, to: Int) {
+  require 0 <= from < to <= galley.blocks.size, has_own_words(galley.blocks)
+  decreases to
+
+  spec reach = galley.text_width + galley.guide_width
+  claim are_beside(
+    strip_guides(galley.blocks[from..to]),
+    strip_glyphs(galley.blocks[from..to]),
+    reach,
+  )
+
+  last = galley.blocks[to - 1]
+  run_grows(galley.blocks, from, to)
+  block_has_guide_beside(last, galley.text_width, galley.guide_width)
+  if from < to - 1 {
+    glyphs = strip_glyphs(galley.blocks[from..to - 1])
+    guides = strip_guides(galley.blocks[from..to - 1])
+    run_has_guides_beside(galley, from, to - 1)
+    run_is_stacked(galley, from, to - 1)
+    run_has_its_words(galley, from, to - 1)
+    prove share_no_word(guides, last.glyphs) and share_no_word(guides, last.guide)
+    prove share_no_word(last.guide, glyphs)
+    joining_keeps_guides_beside(glyphs, guides, last, galley.blocks[from].top, reach)
+  }
+}
+
+proof fn block_has_guide_beside(block: Block, text_width: Int, guide_width: Int) {
+  require block.is_stacked(), are_between(block.glyphs, 0, text_width)
+  require are_between(block.guide, text_width, text_width + guide_width)
+  claim are_beside(block.guide, block.glyphs, text_width + guide_width)
+
+  middle_of_one_word(block.glyphs, block.word)
+  if not block.guide.is_empty() { middle_of_one_word(block.guide, block.word) }
+}
+
+proof fn joining_keeps_guides_beside(
+  glyphs: [Glyph],
+  guides: [Glyph],
+  last: Block,
+  top: Int,
+  reach: Int,
+) {
+  require are_beside(guides, glyphs, reach), are_beside(last.guide, last.glyphs, reach)
+  require are_stacked(glyphs, top, last.top), are_stacked(guides, top, last.top)
+  require are_stacked(last.glyphs, last.top, last.bottom),
+    are_stacked(last.guide, last.top, last.bottom)
+  require share_no_word(guides, last.glyphs),
+    share_no_word(guides, last.guide),
+    share_no_word(last.guide, glyphs)
+  claim are_beside(guides + last.guide, glyphs + last.glyphs, reach)
+
+  prove every guide in guides + last.guide {
+    is_centered(guides + last.guide, glyphs + last.glyphs, guide.word)
+  } by {
+    middle_in_one_part(glyphs, last.glyphs, guide.word)
+    middle_in_one_part(guides, last.guide, guide.word)
+  }
+}
+
+proof fn moving_keeps_guides_beside(
+  column: Column,
+  glyphs: [Glyph],
+  guides: [Glyph],
+  across: Int,
+  down: Int,
+  reach: Int,
+) {
+  require are_moved(column.glyphs, glyphs, across, down),
+    are_moved(column.guides, guides, across, down)
+  require are_beside(guides, glyphs, reach)
+  claim are_beside(column.guides, column.glyphs, reach)
+
+  prove every i in 0..guides.size {
+    is_centered(column.guides, column.glyphs, column.guides[i].word)
+  } by {
+    middle_moves(column.glyphs, glyphs, across, down, guides[i].word)
+    middle_moves(column.guides, guides, across, down, guides[i].word)
+  }
+}
+
+proof fn middle_of_one_word(glyphs: [Glyph], word: Int) {
+  require not glyphs.is_empty(), every glyph in glyphs { glyph.word == word }
+  claim twice_middle(glyphs, word) == twice_middle_of(glyphs)
+}
+
+proof fn middle_in_one_part(above: [Glyph], below: [Glyph], word: Int) {
+  claim if every glyph in below { glyph.word != word } {
+    twice_middle(above + below, word) == twice_middle(above, word)
+  }
+
+  claim if every glyph in above { glyph.word != word } {
+    twice_middle(above + below, word) == twice_middle(below, word)
+  }
+}
+
+proof fn middle_moves(these: [Glyph], those: [Glyph], across: Int, down: Int, word: Int) {
+  require are_moved(these, those, across, down)
+  claim if twice_middle(those, word) is some(middle) {
+    twice_middle(these, word) == middle + 2 * down
+  }
+}

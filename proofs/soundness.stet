@@ -1,0 +1,318 @@
+// The proof that a layout which is cut from the dialogue's galley keeps rules 1 to 5.
+
+import /balloon { Balloon, Room }
+import /breaking { Slot }
+import /galley {
+  Block, Galley, Glyph, GlyphSize, Role, are_alike, are_between, are_set_from, are_stacked,
+  has_width, have_measured_boxes, have_texts, strip_glyphs, strip_guides,
+}
+import /layout { Column, Layout, are_placed }
+import /meaning {
+  are_beside, are_inside, are_measured, avoids_forbidden_ends, follows, glyphs_in, guides_in,
+  has_every_character, has_measured_boxes, is_in_order, is_in_reading_order, is_one_of,
+  keeps_guided_words_whole, keeps_guides_beside_words, keeps_margin, keeps_rules, share_no_word,
+  spelling, tagged, widest,
+}
+import /script { Piece, Word, has_guided_words_whole, has_safe_breaks, spell }
+import /search { follows_plan, is_clear, is_cut_from }
+import /style { Style }
+import ./columns {
+  column_has_guides_beside, column_has_its_blocks, column_is_in_its_box, has_own_words,
+  has_words_of, runs_join,
+}
+
+pub proof fn cut_keeps_rules(
+  layout: Layout,
+  galley: Galley,
+  pieces: [Piece],
+  words: [Word],
+  balloon: Balloon,
+  style: Style,
+) {
+  require spell(pieces, words, words.size),
+    has_guided_words_whole(pieces),
+    has_safe_breaks(pieces, style)
+  require are_set_from(galley.blocks, pieces), style.min_size <= galley.size <= style.max_size
+  require is_cut_from(layout, galley, balloon, style.margin)
+  claim keeps_rules(layout, words, balloon, style)
+
+  cut_has_the_glyphs(layout, galley, balloon, style.margin)
+  blocks_spell_the_pieces(galley.blocks, pieces)
+  alike_spell_the_same(glyphs_in(layout.columns), strip_glyphs(galley.blocks))
+  alike_spell_the_same(guides_in(layout.columns), strip_guides(galley.blocks))
+  prove has_every_character(layout.columns, words)
+
+  bands_are_no_wider(layout.columns, galley)
+  prove has_own_words(galley.blocks)
+  prove every slots: List<Slot>, cuts: List<Int>, tops: List<Int> {
+    if follows_plan(layout, galley, slots, cuts, tops, balloon, style.margin) {
+      keeps_rules(layout, words, balloon, style)
+    }
+  } by {
+    plan_is_in_reading_order(layout, galley, slots, cuts, tops, balloon, style.margin)
+    plan_keeps_margin(layout, galley, slots, cuts, tops, balloon, style.margin)
+    plan_avoids_forbidden_ends(layout, galley, slots, cuts, tops, balloon, pieces, style)
+    plan_keeps_guides_beside_words(layout, galley, slots, cuts, tops, balloon, style.margin)
+  }
+
+  unfold is_cut_from(layout, galley, balloon, style.margin)
+}
+
+pub proof fn cut_keeps_boxes(
+  layout: Layout,
+  galley: Galley,
+  balloon: Balloon,
+  margin: Int,
+  measure: fn(Str, Int, Role) -> GlyphSize?,
+) {
+  require is_cut_from(layout, galley, balloon, margin)
+  claim if have_measured_boxes(galley.blocks, galley.size, galley.guide_size, measure) {
+    has_measured_boxes(layout, measure)
+  }
+
+  cut_has_the_glyphs(layout, galley, balloon, margin)
+}
+
+proof fn cut_has_the_glyphs(layout: Layout, galley: Galley, balloon: Balloon, margin: Int) {
+  require is_cut_from(layout, galley, balloon, margin)
+
+  spec has_them = are_alike(glyphs_in(layout.columns), strip_glyphs(galley.blocks))
+    and are_alike(guides_in(layout.columns), strip_guides(galley.blocks))
+  claim layout.size == galley.size and layout.guide_size == galley.guide_size
+  claim has_them
+
+  prove every slots: List<Slot>, cuts: List<Int>, tops: List<Int> {
+    if follows_plan(layout, galley, slots, cuts, tops, balloon, margin) { has_them }
+  } by {
+    columns_have_the_glyphs(layout.columns, galley, slots, cuts, tops, slots.size)
+    prove layout.columns[..slots.size] == layout.columns
+    prove galley.blocks[..cuts[slots.size]] == galley.blocks
+  }
+
+  unfold is_cut_from(layout, galley, balloon, margin)
+}
+
+// The first `count` columns have the glyphs of the blocks before their last cut.
+proof fn columns_have_the_glyphs(
+  columns: [Column],
+  galley: Galley,
+  slots: [Slot],
+  cuts: [Int],
+  tops: [Int],
+  count: Int,
+) {
+  require are_placed(columns, galley, slots, cuts, tops), cuts[0] == 0, 0 <= count <= columns.size
+  decreases count
+  claim 0 <= cuts[count] <= galley.blocks.size
+  claim are_alike(glyphs_in(columns[..count]), strip_glyphs(galley.blocks[..cuts[count]]))
+  claim are_alike(guides_in(columns[..count]), strip_guides(galley.blocks[..cuts[count]]))
+
+  if count > 0 {
+    last = columns[count - 1]
+    from = cuts[count - 1]
+    run = galley.blocks[from..cuts[count]]
+    columns_have_the_glyphs(columns, galley, slots, cuts, tops, count - 1)
+    runs_join(galley.blocks, 0, from, cuts[count])
+    prove columns[..count] == columns[..count - 1] + [last]
+    alike_join(
+      glyphs_in(columns[..count - 1]),
+      strip_glyphs(galley.blocks[..from]),
+      last.glyphs,
+      strip_glyphs(run),
+    )
+    alike_join(
+      guides_in(columns[..count - 1]),
+      strip_guides(galley.blocks[..from]),
+      last.guides,
+      strip_guides(run),
+    )
+  }
+}
+
+proof fn alike_join(a: [Glyph], like_a: [Glyph], b: [Glyph], like_b: [Glyph]) {
+  require are_alike(a, like_a), are_alike(b, like_b)
+  claim are_alike(a + b, like_a + like_b)
+}
+
+proof fn alike_spell_the_same(these: [Glyph], those: [Glyph]) {
+  require are_alike(these, those)
+  claim spelling(these) == spelling(those)
+}
+
+proof fn blocks_spell_the_pieces(blocks: [Block], pieces: [Piece]) {
+  require are_set_from(blocks, pieces), every block in blocks { block.is_stacked() }
+  decreases blocks.size
+  claim spelling(strip_glyphs(blocks))
+    == pieces.flat_map(piece => tagged(piece.word, piece.characters))
+  claim spelling(strip_guides(blocks)) == pieces.flat_map(piece => tagged(piece.word, piece.guide))
+
+  if not blocks.is_empty() {
+    last = blocks.size - 1
+    blocks_spell_the_pieces(blocks[..last], pieces[..last])
+    prove blocks == blocks[..last] + [blocks[last]]
+    prove pieces == pieces[..last] + [pieces[last]]
+    prove spelling(blocks[last].glyphs) == tagged(pieces[last].word, pieces[last].characters)
+    prove spelling(blocks[last].guide) == tagged(pieces[last].word, pieces[last].guide)
+  }
+}
+
+// The bands are no wider than the layout's widest glyph and guide.
+proof fn bands_are_no_wider(columns: [Column], galley: Galley) {
+  require are_alike(glyphs_in(columns), strip_glyphs(galley.blocks))
+  require are_alike(guides_in(columns), strip_guides(galley.blocks))
+  claim galley.text_width <= max(widest(glyphs_in(columns)), 1)
+  claim galley.guide_width <= widest(guides_in(columns))
+
+  strip_has_width(galley.blocks, galley.text_width)
+  strip_has_width(galley.blocks, galley.guide_width)
+  widest_is_no_less(glyphs_in(columns), strip_glyphs(galley.blocks), galley.text_width)
+  widest_is_no_less(guides_in(columns), strip_guides(galley.blocks), galley.guide_width)
+}
+
+proof fn strip_has_width(blocks: [Block], width: Int) {
+  decreases blocks.size
+  claim if any block in blocks { has_width(block.glyphs, width) } {
+    has_width(strip_glyphs(blocks), width)
+  }
+
+  claim if any block in blocks { has_width(block.guide, width) } {
+    has_width(strip_guides(blocks), width)
+  }
+
+  if not blocks.is_empty() {
+    last = blocks.size - 1
+    strip_has_width(blocks[..last], width)
+    prove blocks == blocks[..last] + [blocks[last]]
+  }
+}
+
+proof fn widest_is_no_less(these: [Glyph], those: [Glyph], width: Int) {
+  require are_alike(these, those)
+  claim widest(these) >= 0 and if has_width(those, width) { widest(these) >= width }
+}
+
+proof fn plan_is_in_reading_order(
+  layout: Layout,
+  galley: Galley,
+  slots: [Slot],
+  cuts: [Int],
+  tops: [Int],
+  balloon: Balloon,
+  margin: Int,
+) {
+  require follows_plan(layout, galley, slots, cuts, tops, balloon, margin)
+  claim is_in_reading_order(layout.columns)
+
+  prove every i, column in layout.columns {
+    right = slots[i].left + galley.text_width
+    is_in_order(column)
+      and are_between(column.glyphs, slots[i].left, right)
+      and are_between(column.guides, right, right + galley.guide_width)
+  } by {
+    column_is_in_its_box(column, galley, cuts[i], cuts[i + 1], slots[i].left, tops[i])
+    column_has_its_blocks(column, galley, cuts[i], cuts[i + 1], slots[i].left, tops[i])
+  }
+}
+
+proof fn plan_keeps_margin(
+  layout: Layout,
+  galley: Galley,
+  slots: [Slot],
+  cuts: [Int],
+  tops: [Int],
+  balloon: Balloon,
+  margin: Int,
+) {
+  require follows_plan(layout, galley, slots, cuts, tops, balloon, margin)
+  claim keeps_margin(layout.columns, balloon, margin)
+
+  prove every i, column in layout.columns {
+    are_inside(column.glyphs, balloon, margin) and are_inside(column.guides, balloon, margin)
+  } by {
+    column_is_in_its_box(column, galley, cuts[i], cuts[i + 1], slots[i].left, tops[i])
+    column_has_its_blocks(column, galley, cuts[i], cuts[i + 1], slots[i].left, tops[i])
+    if slots[i].room_that_fits(galley, cuts[i], cuts[i + 1]) is some(room) {
+      width = galley.text_width
+        + if galley.is_guided(cuts[i], cuts[i + 1]) { galley.guide_width } else { 0 }
+      room_holds_glyphs(column.glyphs, room, slots[i].left, width, balloon, margin)
+      room_holds_glyphs(column.guides, room, slots[i].left, width, balloon, margin)
+    }
+  }
+}
+
+proof fn room_holds_glyphs(
+  glyphs: [Glyph],
+  room: Room,
+  left: Int,
+  width: Int,
+  balloon: Balloon,
+  margin: Int,
+) {
+  require is_clear(room, left, width, balloon, margin)
+  require are_between(glyphs, left, left + width), are_stacked(glyphs, room.top, room.bottom)
+  claim are_inside(glyphs, balloon, margin)
+}
+
+proof fn plan_avoids_forbidden_ends(
+  layout: Layout,
+  galley: Galley,
+  slots: [Slot],
+  cuts: [Int],
+  tops: [Int],
+  balloon: Balloon,
+  pieces: [Piece],
+  style: Style,
+) {
+  require follows_plan(layout, galley, slots, cuts, tops, balloon, style.margin)
+  require are_set_from(galley.blocks, pieces), has_safe_breaks(pieces, style)
+  claim avoids_forbidden_ends(layout.columns, style)
+
+  prove every i, column in layout.columns {
+    column.glyphs.first() is some(first)
+      and not is_one_of(first.text, style.never_first)
+      and column.glyphs.last() is some(last)
+      and not is_one_of(last.text, style.never_last)
+  } by {
+    column_has_its_blocks(column, galley, cuts[i], cuts[i + 1], slots[i].left, tops[i])
+    prove i == 0 or slots[i - 1].takes(galley, cuts[i - 1], cuts[i])
+  }
+}
+
+proof fn plan_keeps_guides_beside_words(
+  layout: Layout,
+  galley: Galley,
+  slots: [Slot],
+  cuts: [Int],
+  tops: [Int],
+  balloon: Balloon,
+  margin: Int,
+) {
+  require follows_plan(layout, galley, slots, cuts, tops, balloon, margin),
+    has_own_words(galley.blocks)
+
+  spec reach = max(widest(glyphs_in(layout.columns)), 1) + widest(guides_in(layout.columns))
+
+  require galley.text_width + galley.guide_width <= reach
+
+  claim keeps_guides_beside_words(layout.columns)
+
+  prove every i, column in layout.columns { are_beside(column.guides, column.glyphs, reach) } by {
+    column_has_guides_beside(column, galley, cuts[i], cuts[i + 1], slots[i].left, tops[i])
+  }
+
+  prove every i, column in layout.columns {
+    has_words_of(column.glyphs, column.guides, galley.blocks, cuts[i], cuts[i + 1])
+  } by {
+    column_has_its_blocks(column, galley, cuts[i], cuts[i + 1], slots[i].left, tops[i])
+  }
+
+  cuts_rise(cuts)
+  prove keeps_guided_words_whole(layout.columns)
+}
+
+proof fn cuts_rise(cuts: [Int]) {
+  require every i in 0..cuts.size - 1 { cuts[i] < cuts[i + 1] }
+  claim every j in 0..cuts.size {
+    every i in 0..=j { cuts[i] <= cuts[j] }
+  }
+}
