@@ -136,7 +136,7 @@ pub fn Balloon.body(self) -> Body? {
     y_sum += height * middle(room.top, room.bottom)
   }
 
-  if area == 0.0 { return none }
+  if tallest == 0 { return none }
   center_x = x_sum / area
   center_y = y_sum / area
 

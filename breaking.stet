@@ -1,7 +1,7 @@
 // Decides where each column ends, once the columns have their places.
 
 import ./balloon { Room }
-import ./cost
+import ./cost { Budget }
 import ./galley { Galley }
 
 // A place for a column. One that has guides is wider, so it may have less room, or none.
@@ -28,7 +28,7 @@ const paths_per_end = 3
 
 // Returns the cheapest few ways to put something in each slot, of those that cost less than
 // `budget`. It finds one whenever there is one.
-pub fn best_breakings(galley: Galley, slots: [Slot], budget: F64) -> List<Breaking> {
+pub fn best_breakings(galley: Galley, slots: [Slot], budget: Budget) -> List<Breaking> {
   claim every breaking in result { fills(breaking.cuts, galley, slots) }
 
   total_room = slots.sum(slot => slot.plain.height())
@@ -60,7 +60,7 @@ pub fn best_breakings(galley: Galley, slots: [Slot], budget: F64) -> List<Breaki
 }
 
 // The filling of one slot out of `count`. `room_left` is what the slots after it have.
-data Stage { slot: Slot, room_left: Int, room_share: F64, count: Int, budget: F64 }
+data Stage { slot: Slot, room_left: Int, room_share: F64, count: Int, budget: Budget }
 
 // Adds a column to each path in every way that fits, and keeps the best few for each end. Both
 // lists are in order of their ends, and then of their costs.
@@ -89,7 +89,7 @@ fn Stage.extend(self, galley: Galley, paths: [Path]) -> List<Path> {
       total = path.cost
         + cost.of_break(last.break_after)
         + cost.of_column_shape(text_share, @room_share, @count)
-      if total < @budget {
+      if cost.is_within(total, @budget) {
         keep_if_cheap(edit best, Path { end, cost: total, previous })
       }
     }

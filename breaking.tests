@@ -48,3 +48,9 @@ test "a guided word goes where there's room for its guide" {
 test "a column stops short if filling it would strand the next word" {
   expect cuts_for("あい 東京都=とうきょうと", [2, 1, 3]) == [[0, 1, 2, 3]]
 }
+
+test "with no budget, a way is found whatever it costs" {
+  stage = Stage { slot: slot_of(60, 60), room_left: 0, room_share: 1.0, count: 1, budget: none }
+  start = Path { end: 0, cost: each(F64.infinity(), 0.0 / 0.0), previous: 0 }
+  expect stage.extend(galley_of("あいう"), [start]).map(path => path.end) == [3]
+}

@@ -15,6 +15,15 @@ const offset_weight = 10.0
 const uneven_tops_cost = 0.4
 const drop_weight = 0.4
 
+// What a layout has to cost less than, or none until there's a layout to beat. So no weight here,
+// however large, can get a dialogue refused.
+pub type Budget = F64?
+
+pub fn is_within(cost: F64, budget: Budget) -> Bool {
+  limit = budget else return true
+  cost < limit
+}
+
 pub fn of_break(kind: Break) -> F64 {
   if kind is :inside_phrase { split_phrase_cost } else { 0.0 }
 }

@@ -4,7 +4,7 @@ part proofs/search
 
 import ./balloon { Balloon, Body, Room, middle }
 import ./breaking { Slot, best_breakings, fills }
-import ./cost
+import ./cost { Budget }
 import ./galley { Galley, GlyphSize, Role, set_galley }
 import ./layout { Layout, are_placed, hang, hang_inside, nearest, place }
 import ./meaning { has_measured_boxes, keeps_rules }
@@ -36,7 +36,7 @@ pub fn best_layouts(
   pieces = cut_into_pieces(words, style)
   body = balloon.body() else return []
   var search = Search { balloon, body, style }, size = style.max_size
-  while cost.of_size(size, style.max_size) < search.budget() {
+  while search.can_afford(cost.of_size(size, style.max_size)) {
     invariant style.min_size <= size <= style.max_size
     invariant every choice in search.choices { keeps_rules(choice.layout, words, balloon, style) }
     invariant every choice in search.choices { has_measured_boxes(choice.layout, measure) }
@@ -71,8 +71,8 @@ pub fn best_layouts(
 
 // A layout has to cost less than this to be kept. It only falls, and no flaw has a negative cost,
 // so a trial can be dropped as soon as its flaws add up to this.
-fn Search.budget(self) -> F64 {
-  best = @choices.first() else return F64.infinity()
+fn Search.budget(self) -> Budget {
+  best = try @choices.first()
   limit = best.cost + cost.tolerance
   if @choices.size < @style.max_choices {
     limit
@@ -80,6 +80,8 @@ fn Search.budget(self) -> F64 {
     min(limit, @choices[@choices.size - 1].cost)
   }
 }
+
+fn Search.can_afford(self, total: F64) -> Bool { cost.is_within(total, @budget()) }
 
 fn Search.try_size(edit self, galley: Galley) {
   claim @gains_only_from(galley, old @choices)
@@ -104,7 +106,7 @@ fn Search.try_galley(edit self, galley: Galley, step: Int) {
     // Each column for which there's no mark has to split a phrase, and more columns only split
     // more.
     least_splitting = F64(max(count - marks, 0)) * cost.of_break(:inside_phrase)
-    if cost.of_size(galley.size, @style.max_size) + least_splitting >= @budget() { break }
+    if not @can_afford(cost.of_size(galley.size, @style.max_size) + least_splitting) { break }
     @try_count(galley, count, step)
   }
 }
@@ -143,15 +145,15 @@ fn Search.try_position(edit self, galley: Galley, count: Int, left: Int, fixed_c
 
   offset = middle(left, left + galley.width_of(count)) - @body.x
   spent = fixed_cost + cost.of_offset(offset, @body.width)
-  if spent >= @budget() { return }
+  if not @can_afford(spent) { return }
 
   slots = @slots_at(galley, count, left) else return
-  for breaking in best_breakings(galley, slots, @budget() - spent) {
+  for breaking in best_breakings(galley, slots, @budget().map(limit => limit - spent)) {
     invariant @gains_only_from(galley, old @choices)
 
     hanging = hang(galley, slots, breaking.cuts, @body)
     total = spent + breaking.cost + hanging.cost
-    if total < @budget() {
+    if @can_afford(total) {
       layout = place(galley, slots, breaking.cuts, hanging.tops)
       proof name_the_plan(
         layout, galley, slots, breaking.cuts, hanging.tops, @balloon, @style.margin,
@@ -193,8 +195,8 @@ fn Search.offer(edit self, take choice: Choice) {
   @choices.insert(rank, choice)
 
   limit = @choices[0].cost + cost.tolerance
-  @choices.retain(other => other.cost < limit)
-  @choices.truncate(@style.max_choices)
+  worth_offering = 1 + @choices[1..].count(other => other.cost < limit)
+  @choices.truncate(min(worth_offering, @style.max_choices))
 }
 
 // The rest is only for claims.
