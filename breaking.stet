@@ -1,8 +1,10 @@
 // Decides where each column ends, once the columns have their places.
 
+part proofs/breaking
+
 import ./balloon { Room }
 import ./cost { Budget }
-import ./galley { Galley }
+import ./galley { Galley, height_from, tops_go_down }
 
 // A place for a column. One that has guides is wider, so it may have less room, or none.
 pub data Slot { left: Int, plain: Room, with_guides: Room? }
@@ -30,19 +32,32 @@ const paths_per_end = 3
 // `budget`. It finds one whenever there is one.
 pub fn best_breakings(galley: Galley, slots: [Slot], budget: Budget) -> List<Breaking> {
   claim every breaking in result { fills(breaking.cuts, galley, slots) }
+  spec must_find = budget is none and can_finish(galley, slots, 0, 0)
+  claim if must_find { not result.is_empty() }
 
+  proof if must_find { finishing_needs_room(galley, slots, 0, 0) }
   total_room = slots.sum(slot => slot.plain.height())
+  prove total_room == room_in(slots)
   if total_room < galley.height() { return [] }
 
   var layers: List<List<Path>> = [[Path { end: 0, cost: 0.0, previous: 0 }]], room_left = total_room
   for done, slot in slots {
     invariant layers.size == done + 1 and are_linked(layers, galley, slots)
     invariant are_in_order(layers[done])
+    invariant room_left == room_in(slots[done..])
+    invariant if must_find {
+      any path in layers[done] { can_finish(galley, slots, done, path.end) }
+    }
 
     room_left -= slot.plain.height()
+    prove room_left == room_in(slots[done + 1..])
     room_share = F64(slot.plain.height()) / F64(total_room)
     stage = Stage { slot, room_left, room_share, count: slots.size, budget }
     paths = stage.extend(galley, layers[layers.size - 1])
+    proof if must_find {
+      some_path_goes_on(stage, galley, slots, done, layers[done], paths)
+    }
+
     if paths.is_empty() { return [] }
     layers.push(paths)
   }
@@ -50,6 +65,8 @@ pub fn best_breakings(galley: Galley, slots: [Slot], budget: Budget) -> List<Bre
   var breakings = List<Breaking>()
   for index, path in layers[slots.size] {
     invariant every breaking in breakings { fills(breaking.cuts, galley, slots) }
+    invariant not breakings.is_empty()
+      or not has_end(layers[slots.size][..index], galley.blocks.size)
 
     if path.end == galley.blocks.size {
       breakings.push(Breaking { cuts: cuts_of(layers, index), cost: path.cost })
@@ -67,11 +84,17 @@ data Stage { slot: Slot, room_left: Int, room_share: F64, count: Int, budget: Bu
 fn Stage.extend(self, galley: Galley, paths: [Path]) -> List<Path> {
   proved require are_in_order(paths)
   claim are_in_order(result) and all_extend(result, paths, galley, @slot)
+  claim every end in 1..=galley.blocks.size {
+    if @must_reach(end, galley, paths) { has_end(result, end) }
+  }
 
   var extended = List<Path>(), best = List<Path>()
   for end in paths[0].end + 1..=galley.blocks.size {
     invariant all_extend(extended, paths, galley, @slot)
     invariant are_in_order(extended) and every path in extended { path.end < end }
+    invariant every before in 1..end {
+      if @must_reach(before, galley, paths) { has_end(extended, before) }
+    }
 
     last = galley.blocks[end - 1]
     if last.break_after is :forbidden or galley.height() - last.bottom > @room_left { continue }
@@ -79,8 +102,18 @@ fn Stage.extend(self, galley: Galley, paths: [Path]) -> List<Path> {
     best.clear()
     for previous in reverse 0..paths.partition_point(path => path.end < end) {
       invariant all_extend(best, paths, galley, @slot) and every path in best { path.end == end }
+      invariant if best.is_empty() and @budget is none {
+        every k in previous..paths.size { paths[k].end >= end }
+      }
 
       path = paths[previous]
+      prove every k in 0..=previous {
+        if @slot.is_narrowed_by_guides() and @slot.takes(galley, paths[k].end, end) {
+          @slot.takes(galley, path.end, end)
+        }
+      } by {
+        shorter_column_fits(@slot, galley, paths[k].end, path.end, end)
+      }
 
       // A column that starts any earlier is no shorter, and has no more room.
       if @slot.room_for(galley, path.end, end) is none { break }
@@ -94,13 +127,18 @@ fn Stage.extend(self, galley: Galley, paths: [Path]) -> List<Path> {
       }
     }
 
+    prove if @must_reach(end, galley, paths) { not best.is_empty() and best[0].end == end }
+    spec earlier = extended
     extended.extend(best)
+    prove if not best.is_empty() { extended[earlier.size].end == end }
+    prove every i, path in earlier { extended[i].end == path.end }
   }
 
   extended
 }
 
 fn keep_if_cheap(edit best: List<Path>, path: Path) {
+  claim not best.is_empty()
   claim every kept in best {
     identical(kept, path) or any other in old best { identical(kept, other) }
   }
@@ -153,6 +191,26 @@ pub spec fn fills(cuts: [Int], galley: Galley, slots: [Slot]) -> Bool {
     and every i, slot in slots { slot.takes(galley, cuts[i], cuts[i + 1]) }
 }
 
+// The blocks from `from` on can fill the slots from `first` on.
+pub spec fn can_finish(galley: Galley, slots: [Slot], first: Int, from: Int) -> Bool {
+  require 0 <= first <= slots.size
+  decreases slots.size - first
+
+  if first == slots.size { return from == galley.blocks.size }
+  slots[first].is_narrowed_by_guides() and any to in from + 1..=galley.blocks.size {
+    slots[first].takes(galley, from, to) and can_finish(galley, slots, first + 1, to)
+  }
+}
+
+// Guides never give a column more room.
+pub spec fn Slot.is_narrowed_by_guides(self) -> Bool {
+  if @with_guides is some(room) {
+    room.bottom - room.top <= @plain.bottom - @plain.top
+  } else {
+    true
+  }
+}
+
 // There are some blocks from `from` to `to`, they fit, and a column may end after them.
 pub spec fn Slot.takes(self, galley: Galley, from: Int, to: Int) -> Bool {
   @room_that_fits(galley, from, to) is not none
@@ -165,35 +223,4 @@ pub spec fn Slot.room_that_fits(self, galley: Galley, from: Int, to: Int) -> Roo
   room = if galley.is_guided(from, to) { try @with_guides } else { @plain }
   height = galley.blocks[to - 1].bottom - galley.blocks[from].top
   if height <= max(room.bottom - room.top, 0) { room } else { none }
-}
-
-spec fn are_in_order(paths: [Path]) -> Bool {
-  every j in 0..paths.size {
-    every i in 0..j { paths[i].end <= paths[j].end }
-  }
-}
-
-// Each of `extended` is one of `paths` with a column added in this slot.
-spec fn all_extend(extended: [Path], paths: [Path], galley: Galley, slot: Slot) -> Bool {
-  every path in extended {
-    0 <= path.previous < paths.size and slot.takes(galley, paths[path.previous].end, path.end)
-  }
-}
-
-spec fn are_linked(layers: [List<Path>], galley: Galley, slots: [Slot]) -> Bool {
-  1 <= layers.size <= slots.size + 1
-    and (every path in layers[0] { path.end == 0 })
-    and every i in 1..layers.size { all_extend(layers[i], layers[i - 1], galley, slots[i - 1]) }
-}
-
-// Layer i has a path that ends at `cuts[i]`, and extends one that ends at the cut before.
-spec fn has_step(layers: [List<Path>], cuts: [Int], i: Int) -> Bool {
-  require 0 <= i < layers.size == cuts.size
-
-  any path in layers[i] {
-    path.end == cuts[i]
-      and (i == 0
-        or (0 <= path.previous < layers[i - 1].size
-          and layers[i - 1][path.previous].end == cuts[i - 1]))
-  }
 }

@@ -220,6 +220,15 @@ pub spec fn strip_glyphs(blocks: [Block]) -> [Glyph] { blocks.flat_map(block => 
 
 pub spec fn strip_guides(blocks: [Block]) -> [Glyph] { blocks.flat_map(block => block.guide) }
 
+// The height of the blocks from `from` on.
+pub spec fn height_from(galley: Galley, from: Int) -> Int {
+  if 0 <= from < galley.blocks.size {
+    galley.blocks[galley.blocks.size - 1].bottom - galley.blocks[from].top
+  } else {
+    0
+  }
+}
+
 pub spec fn Galley.is_guided(self, from: Int, to: Int) -> Bool {
   any i in max(from, 0)..min(to, @blocks.size) { not @blocks[i].guide.is_empty() }
 }

@@ -57,3 +57,11 @@ proof fn guides_add_up(galley: Galley, from: Int, to: Int) {
 
   if from + 1 < to { guides_add_up(galley, from, to - 1) }
 }
+
+pub proof fn tops_go_down(galley: Galley, from: Int, to: Int) {
+  require 0 <= from <= to < galley.blocks.size
+  decreases to
+  claim galley.blocks[from].top <= galley.blocks[to].top
+
+  if from < to { tops_go_down(galley, from, to - 1) }
+}
