@@ -95,6 +95,16 @@ pub spec fn Balloon.contains(self, left: Int, right: Int, top: Int, bottom: Int)
   @left <= left and right <= @right and every x in left..right { holds(@slice(x), top, bottom) }
 }
 
+// Any box in the room is clear of the margin, and any box that's clear of it is in the room.
+pub spec fn Balloon.leaves(self, found: Room?, left: Int, right: Int, margin: Int) -> Bool {
+  every top: Int, bottom: Int {
+    if top < bottom {
+      (found is some(room) and holds(room, top, bottom))
+        == @contains(left - margin, right + margin, top - margin, bottom + margin)
+    }
+  }
+}
+
 // Returns the room for a column from `left` to `right` that keeps `margin` clear on every side,
 // or none if there isn't any.
 pub fn Balloon.room_for_column(self, left: Int, right: Int, margin: Length) -> Room? {
@@ -105,13 +115,7 @@ pub fn Balloon.room_for_column(self, left: Int, right: Int, margin: Length) -> R
       and @contains(left - margin, right + margin, room.top - margin, room.bottom + margin)
   }
 
-  // Any box in the room is clear of the margin, and any box that's clear of it is in the room.
-  claim every top: Int, bottom: Int {
-    if top < bottom {
-      (result is some(room) and holds(room, top, bottom))
-        == @contains(left - margin, right + margin, top - margin, bottom + margin)
-    }
-  }
+  claim @leaves(result, left, right, margin)
 
   if left < @left + margin or right > @right - margin { return none }
   room = @room_across(left - margin, right + margin)
@@ -123,9 +127,15 @@ pub fn Balloon.room_for_column(self, left: Int, right: Int, margin: Length) -> R
 // `tallest` is the most room in any slice.
 pub data Body { x: F64, y: F64, width: F64, height: F64, tallest: Int }
 
+pub spec fn Balloon.is_no_taller_than(self, height: Int) -> Bool {
+  every x in @left..@right { @slice(x).bottom - @slice(x).top <= height }
+}
+
 // Returns none if the balloon has no area. A tail or a spike has little, so it hardly moves the
 // center, as it would move that of a bounding box.
 pub fn Balloon.body(self) -> Body? {
+  claim @is_no_taller_than(result?.tallest else 0)
+
   var area = 0.0, x_sum = 0.0, y_sum = 0.0, tallest = 0
   for x in @left..@right {
     room = @slice(x)

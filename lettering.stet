@@ -1,12 +1,12 @@
 // Fits Japanese dialogue into a speech balloon, in columns that run from right to left.
 
 import ./balloon { Balloon }
-import ./galley { GlyphSize, Role }
+import ./galley { GlyphSize, Role, set_galley }
 import ./layout { Layout }
-import ./meaning { has_measured_boxes, keeps_rules }
+import ./meaning { fits, has_measured_boxes, keeps_rules }
 import ./refusal { Refusal }
 import ./rules { is_sound }
-import ./script { Word }
+import ./script { Word, cut_into_pieces }
 import ./search { best_layouts }
 import ./style { Style }
 
@@ -31,6 +31,12 @@ export fn fit(
 
   // So the check below never stops a call.
   claim is_sound never returned false
+
+  // Dialogue that fits at the minimum size isn't refused.
+  claim if cut_into_pieces(words, style) returns pieces
+      and set_galley(pieces, style.min_size, style, measure) returns galley {
+    if fits(galley, balloon, style.margin) { succeeds }
+  }
 
   layouts = best_layouts(words, balloon, style, measure)
   if layouts.is_empty() { fail :does_not_fit }

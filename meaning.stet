@@ -1,8 +1,8 @@
-// What rules 1 to 5 of NOTES.md mean, in terms of what the caller gave and what it gets back. This
+// What the rules of NOTES.md mean, in terms of what the caller gave and what it gets back. This
 // is only for claims, and never runs.
 
-import ./balloon { Balloon }
-import ./galley { Glyph, GlyphSize, Role }
+import ./balloon { Balloon, Coordinate }
+import ./galley { Galley, Glyph, GlyphSize, Role }
 import ./layout { Column, Layout }
 import ./script { Word, characters_of }
 import ./style { Style }
@@ -185,5 +185,48 @@ pub spec fn are_measured(
     measure(glyph.text, size, role) is some(box)
       and glyph.width == box.width
       and glyph.height == box.height
+  }
+}
+
+// Rule 6. The galley can be cut into some number of evenly spaced columns that keep the margin.
+pub spec fn fits(galley: Galley, balloon: Balloon, margin: Int) -> Bool {
+  any count in 1..=galley.blocks.size {
+    any left in balloon.left..balloon.right { fits_from(galley, 0, count, left, balloon, margin) }
+  }
+}
+
+// The blocks from `from` on make `count` columns, of which the last begins at `left`.
+pub spec fn fits_from(
+  galley: Galley,
+  from: Int,
+  count: Int,
+  left: Int,
+  balloon: Balloon,
+  margin: Int,
+) -> Bool {
+  decreases count
+
+  if count <= 0 { return from == galley.blocks.size }
+  any to in from + 1..=galley.blocks.size {
+    column_fits(galley, from, to, left + (count - 1) * galley.pitch, balloon, margin)
+      and fits_from(galley, to, count - 1, left, balloon, margin)
+  }
+}
+
+// A column may end after these blocks, and there's some height at which they keep the margin. Even
+// a column of no height needs a unit of room.
+pub spec fn column_fits(
+  galley: Galley,
+  from: Int,
+  to: Int,
+  left: Int,
+  balloon: Balloon,
+  margin: Int,
+) -> Bool {
+  if not 0 <= from < to <= galley.blocks.size { return false }
+  right = left + galley.text_width + if galley.is_guided(from, to) { galley.guide_width } else { 0 }
+  height = max(galley.blocks[to - 1].bottom - galley.blocks[from].top, 1)
+  galley.blocks[to - 1].break_after is not :forbidden and any top: Coordinate {
+    balloon.contains(left - margin, right + margin, top - margin, top + height + margin)
   }
 }

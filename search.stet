@@ -3,11 +3,15 @@
 part proofs/search
 
 import ./balloon { Balloon, Body, Room, middle }
-import ./breaking { Slot, best_breakings, fills }
+import ./breaking { Slot, best_breakings, can_finish, fills }
 import ./cost { Budget }
-import ./galley { Galley, GlyphSize, Role, set_galley }
+import ./galley { Galley, GlyphSize, Role, height_from, set_galley }
 import ./layout { Layout, are_placed, hang, hang_inside, nearest, place }
-import ./meaning { has_measured_boxes, keeps_rules }
+import ./meaning { fits, fits_from, has_measured_boxes, keeps_rules }
+import ./proofs/fitting {
+  fit_has_limits, fit_has_slots, have_all_the_room, is_within_limits, nothing_fits_without_room,
+  slots_can_be_filled,
+}
 import ./proofs/soundness { cut_keeps_boxes, cut_keeps_rules }
 import ./refusal { Refusal }
 import ./script { Word, cut_into_pieces }
@@ -17,6 +21,7 @@ data Choice { cuts: List<Int>, cost: F64, layout: Layout }
 
 // `choices` has the cheapest first, and no two of them break the text at the same places.
 type Search { balloon: read Balloon, body: Body, style: Style, choices: List<Choice> = [] }
+  claim @balloon.is_no_taller_than(@body.tallest)
 
 // Returns the best layouts, best first, or an empty list if nothing fits.
 pub fn best_layouts(
@@ -33,7 +38,13 @@ pub fn best_layouts(
     every layout in result { has_measured_boxes(layout, measure) }
   }
 
+  claim if cut_into_pieces(words, style) returns pieces
+      and set_galley(pieces, style.min_size, style, measure) returns galley {
+    if fits(galley, balloon, style.margin) { succeeds and not result.is_empty() }
+  }
+
   pieces = cut_into_pieces(words, style)
+  proof if balloon.is_no_taller_than(0) { nothing_fits_without_room(balloon, style.margin) }
   body = balloon.body() else return []
   var search = Search { balloon, body, style }, size = style.max_size
   while search.can_afford(cost.of_size(size, style.max_size)) {
@@ -85,6 +96,9 @@ fn Search.can_afford(self, total: F64) -> Bool { cost.is_within(total, @budget()
 
 fn Search.try_size(edit self, galley: Galley) {
   claim @gains_only_from(galley, old @choices)
+  claim if galley.size == @style.min_size and fits(galley, @balloon, @style.margin) {
+    not @choices.is_empty()
+  }
 
   @try_galley(galley, max(galley.text_width / 4, 1))
 
@@ -94,6 +108,24 @@ fn Search.try_size(edit self, galley: Galley) {
 
 fn Search.try_galley(edit self, galley: Galley, step: Int) {
   claim @gains_only_from(galley, old @choices)
+  claim if step == 1 and fits(galley, @balloon, @style.margin) { not @choices.is_empty() }
+
+  prove every count in 1..=galley.blocks.size {
+    if @has_place_for(galley, count) {
+      galley.text_width + (count - 1) * galley.pitch
+          <= @balloon.right - @balloon.left - 2 * @style.margin
+        and @body.tallest > 2 * @style.margin
+        and height_from(galley, 0) <= count * (@body.tallest - 2 * @style.margin)
+    }
+  } by {
+    prove every left in @balloon.left..@balloon.right {
+      if fits_from(galley, 0, count, left, @balloon, @style.margin) {
+        is_within_limits(galley, 0, count, left, @balloon, @style.margin, @body.tallest)
+      }
+    } by {
+      fit_has_limits(galley, 0, count, left, @balloon, @style.margin, @body.tallest)
+    }
+  }
 
   width = @balloon.right - @balloon.left - 2 * @style.margin
   tallest = @body.tallest - 2 * @style.margin
@@ -102,6 +134,9 @@ fn Search.try_galley(edit self, galley: Galley, step: Int) {
   marks = galley.blocks.count(block => block.break_after is :between_phrases)
   for count in max(galley.height().ceil_div(tallest), 1)..=galley.most_columns_in(width) {
     invariant @gains_only_from(galley, old @choices)
+    invariant if step == 1 and @choices.is_empty() {
+      every fewer in 1..min(count, galley.blocks.size + 1) { not @has_place_for(galley, fewer) }
+    }
 
     // Each column for which there's no mark has to split a phrase, and more columns only split
     // more.
@@ -114,6 +149,15 @@ fn Search.try_galley(edit self, galley: Galley, step: Int) {
 // Slides `count` columns outward from the center, by `step` at a time.
 fn Search.try_count(edit self, galley: Galley, count: Int, step: Int) {
   claim @gains_only_from(galley, old @choices)
+  claim if step == 1 and count >= 1 and @has_place_for(galley, count) { not @choices.is_empty() }
+
+  prove every left in @balloon.left..@balloon.right {
+    if count >= 1 and fits_from(galley, 0, count, left, @balloon, @style.margin) {
+      is_within_limits(galley, 0, count, left, @balloon, @style.margin, @body.tallest)
+    }
+  } by {
+    fit_has_limits(galley, 0, count, left, @balloon, @style.margin, @body.tallest)
+  }
 
   width = galley.width_of(count)
   mean_height = F64(max(galley.height(), 1)) / F64(count)
@@ -126,6 +170,13 @@ fn Search.try_count(edit self, galley: Galley, count: Int, step: Int) {
   var distance = 0
   while distance <= max(centered - leftmost, rightmost - centered) {
     invariant @gains_only_from(galley, old @choices)
+    invariant if step == 1 and count >= 1 and @choices.is_empty() {
+      distance >= 0 and every left in leftmost..=rightmost {
+        if centered - distance < left < centered + distance {
+          not fits_from(galley, 0, count, left, @balloon, @style.margin)
+        }
+      }
+    }
 
     if centered - distance >= leftmost {
       @try_position(galley, count, centered - distance, fixed_cost)
@@ -142,6 +193,9 @@ fn Search.try_count(edit self, galley: Galley, count: Int, step: Int) {
 // Tries `count` columns of which the last begins at `left`.
 fn Search.try_position(edit self, galley: Galley, count: Int, left: Int, fixed_cost: F64) {
   claim @gains_only_from(galley, old @choices)
+  claim if count >= 1 and fits_from(galley, 0, count, left, @balloon, @style.margin) {
+    not @choices.is_empty()
+  }
 
   offset = middle(left, left + galley.width_of(count)) - @body.x
   spent = fixed_cost + cost.of_offset(offset, @body.width)
@@ -166,11 +220,20 @@ fn Search.try_position(edit self, galley: Galley, count: Int, left: Int, fixed_c
 // Returns the slots from right to left, or none if one of them has no room.
 fn Search.slots_at(self, galley: Galley, count: Int, last_left: Int) -> List<Slot>? {
   claim if result is some(slots) { are_slots_in(slots, galley, @balloon, @style.margin) }
+  claim if count >= 1 and fits_from(galley, 0, count, last_left, @balloon, @style.margin) {
+    result is some(slots) and can_finish(galley, slots, 0, 0)
+  }
 
   var slots = List<Slot>()
   for i in reverse 0..count {
     invariant are_slots_in(slots, galley, @balloon, @style.margin)
     invariant every slot in slots { slot.left >= last_left + i * galley.pitch }
+    invariant if count >= 1 { slots.size == count - i }
+    invariant have_all_the_room(slots, galley, count, last_left, @balloon, @style.margin)
+
+    proof if fits_from(galley, 0, count, last_left, @balloon, @style.margin) {
+      fit_has_slots(galley, 0, count, last_left, @balloon, @style.margin, i)
+    }
 
     left = last_left + i * galley.pitch
     right = left + galley.text_width
@@ -181,10 +244,15 @@ fn Search.slots_at(self, galley: Galley, count: Int, last_left: Int) -> List<Slo
     })
   }
 
+  proof if count >= 1 and fits_from(galley, 0, count, last_left, @balloon, @style.margin) {
+    slots_can_be_filled(galley, slots, 0, 0, last_left, @balloon, @style.margin)
+  }
+
   slots
 }
 
 fn Search.offer(edit self, take choice: Choice) {
+  claim not @choices.is_empty()
   claim every kept in @choices {
     kept.layout == choice.layout or has_layout(old @choices, kept.layout)
   }
@@ -201,10 +269,17 @@ fn Search.offer(edit self, take choice: Choice) {
 
 // The rest is only for claims.
 
-// Each choice was already among those `before`, or else was cut from this galley.
+// Each choice was already among those `before`, or else was cut from this galley. If there
+// were any before, there still are.
 spec fn Search.gains_only_from(self, galley: Galley, before: [Choice]) -> Bool {
-  every choice in @choices {
+  (before.is_empty() or not @choices.is_empty()) and every choice in @choices {
     has_layout(before, choice.layout) or is_cut_from(choice.layout, galley, @balloon, @style.margin)
+  }
+}
+
+spec fn Search.has_place_for(self, galley: Galley, count: Int) -> Bool {
+  any left in @balloon.left..@balloon.right {
+    fits_from(galley, 0, count, left, @balloon, @style.margin)
   }
 }
 

@@ -1,0 +1,209 @@
+// Lemmas for rule 6: if a galley fits, then it does so among the places that the search tries.
+
+import /balloon { Balloon, Coordinate, Length, Room }
+import /breaking { Slot, can_finish }
+import /galley { Galley, height_from }
+import /meaning { column_fits, fits, fits_from }
+
+// The columns are between the margins, and none is taller than the tallest slice allows.
+pub spec fn is_within_limits(
+  galley: Galley,
+  from: Int,
+  count: Int,
+  left: Int,
+  balloon: Balloon,
+  margin: Int,
+  tallest: Int,
+) -> Bool {
+  balloon.left + margin <= left
+    and left + (count - 1) * galley.pitch + galley.text_width + margin <= balloon.right
+    and tallest > 2 * margin
+    and height_from(galley, from) <= count * (tallest - 2 * margin)
+}
+
+pub proof fn fit_has_limits(
+  galley: Galley,
+  from: Int,
+  count: Int,
+  left: Int,
+  balloon: Balloon,
+  margin: Length,
+  tallest: Int,
+) {
+  require count >= 1,
+    fits_from(galley, from, count, left, balloon, margin),
+    balloon.is_no_taller_than(tallest)
+  decreases count
+  claim is_within_limits(galley, from, count, left, balloon, margin, tallest)
+
+  first_left = left + (count - 1) * galley.pitch
+  prove every to in from + 1..=galley.blocks.size {
+    if column_fits(galley, from, to, first_left, balloon, margin)
+        and fits_from(galley, to, count - 1, left, balloon, margin) {
+      is_within_limits(galley, from, count, left, balloon, margin, tallest)
+    }
+  } by {
+    column_has_limits(galley, from, to, first_left, balloon, margin, tallest)
+    if count > 1 {
+      fit_has_limits(galley, to, count - 1, left, balloon, margin, tallest)
+    }
+  }
+}
+
+pub proof fn nothing_fits_without_room(balloon: Balloon, margin: Length) {
+  require balloon.is_no_taller_than(0)
+  claim every galley: Galley { not fits(galley, balloon, margin) }
+
+  prove every galley: Galley, count: Int, left: Int {
+    count < 1 or not fits_from(galley, 0, count, left, balloon, margin)
+  } by {
+    fit_has_limits(galley, 0, count, left, balloon, margin, 0)
+  }
+}
+
+proof fn column_has_limits(
+  galley: Galley,
+  from: Int,
+  to: Int,
+  left: Int,
+  balloon: Balloon,
+  margin: Length,
+  tallest: Int,
+) {
+  require column_fits(galley, from, to, left, balloon, margin), balloon.is_no_taller_than(tallest)
+  claim balloon.left + margin <= left and left + galley.text_width + margin <= balloon.right
+  claim max(height_from(galley, from) - height_from(galley, to), 1) + 2 * margin <= tallest
+
+  prove balloon.slice(left).bottom - balloon.slice(left).top <= tallest
+}
+
+// The column that's `i` from the last has some room.
+pub proof fn fit_has_slots(
+  galley: Galley,
+  from: Int,
+  count: Int,
+  left: Int,
+  balloon: Balloon,
+  margin: Length,
+  i: Int,
+) {
+  require 0 <= i < count, fits_from(galley, from, count, left, balloon, margin)
+  decreases count
+  claim has_room(left + i * galley.pitch, galley.text_width, balloon, margin)
+
+  prove every to in from + 1..=galley.blocks.size {
+    if column_fits(galley, from, to, left + (count - 1) * galley.pitch, balloon, margin)
+        and fits_from(galley, to, count - 1, left, balloon, margin) {
+      has_room(left + i * galley.pitch, galley.text_width, balloon, margin)
+    }
+  } by {
+    if i < count - 1 {
+      fit_has_slots(galley, to, count - 1, left, balloon, margin, i)
+    } else {
+      column_has_room(galley, from, to, left + i * galley.pitch, balloon, margin)
+    }
+  }
+}
+
+pub spec fn has_room(left: Int, width: Int, balloon: Balloon, margin: Int) -> Bool {
+  any top: Coordinate {
+    balloon.contains(left - margin, left + width + margin, top - margin, top + 1 + margin)
+  }
+}
+
+proof fn column_has_room(
+  galley: Galley,
+  from: Int,
+  to: Int,
+  left: Int,
+  balloon: Balloon,
+  margin: Length,
+) {
+  require column_fits(galley, from, to, left, balloon, margin)
+  claim has_room(left, galley.text_width, balloon, margin)
+}
+
+// These are the first of `count` slots, of which the last begins at `left`.
+pub spec fn have_all_the_room(
+  slots: [Slot],
+  galley: Galley,
+  count: Int,
+  left: Int,
+  balloon: Balloon,
+  margin: Int,
+) -> Bool {
+  every i, slot in slots {
+    slot.left == left + (count - 1 - i) * galley.pitch
+      and has_all_the_room(slot, galley, balloon, margin)
+  }
+}
+
+pub spec fn has_all_the_room(slot: Slot, galley: Galley, balloon: Balloon, margin: Int) -> Bool {
+  right = slot.left + galley.text_width
+  slot.plain.top < slot.plain.bottom
+    and balloon.leaves(slot.plain, slot.left, right, margin)
+    and balloon.leaves(slot.with_guides, slot.left, right + galley.guide_width, margin)
+}
+
+pub proof fn slots_can_be_filled(
+  galley: Galley,
+  slots: [Slot],
+  first: Int,
+  from: Int,
+  left: Int,
+  balloon: Balloon,
+  margin: Length,
+) {
+  require 0 <= first <= slots.size,
+    have_all_the_room(slots, galley, slots.size, left, balloon, margin)
+  require fits_from(galley, from, slots.size - first, left, balloon, margin)
+  decreases slots.size - first
+  claim can_finish(galley, slots, first, from)
+
+  if first < slots.size {
+    guides_narrow_a_slot(slots[first], galley, balloon, margin)
+    prove every to in from + 1..=galley.blocks.size {
+      if column_fits(galley, from, to, slots[first].left, balloon, margin)
+          and fits_from(galley, to, slots.size - first - 1, left, balloon, margin) {
+        slots[first].takes(galley, from, to) and can_finish(galley, slots, first + 1, to)
+      }
+    } by {
+      slot_takes_what_fits(slots[first], galley, from, to, balloon, margin)
+      slots_can_be_filled(galley, slots, first + 1, to, left, balloon, margin)
+    }
+  }
+}
+
+proof fn guides_narrow_a_slot(slot: Slot, galley: Galley, balloon: Balloon, margin: Length) {
+  require has_all_the_room(slot, galley, balloon, margin)
+  claim slot.is_narrowed_by_guides()
+
+  if slot.with_guides is some(room) and room.top < room.bottom {
+    right = slot.left + galley.text_width
+    prove balloon.contains(
+      slot.left - margin,
+      right + galley.guide_width + margin,
+      room.top - margin,
+      room.bottom + margin,
+    )
+    prove balloon.contains(
+      slot.left - margin,
+      right + margin,
+      room.top - margin,
+      room.bottom + margin,
+    )
+  }
+}
+
+proof fn slot_takes_what_fits(
+  slot: Slot,
+  galley: Galley,
+  from: Int,
+  to: Int,
+  balloon: Balloon,
+  margin: Length,
+) {
+  require has_all_the_room(slot, galley, balloon, margin),
+    column_fits(galley, from, to, slot.left, balloon, margin)
+  claim slot.takes(galley, from, to)
+}
