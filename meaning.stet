@@ -4,6 +4,7 @@
 import ./balloon { Balloon, Coordinate }
 import ./galley { Galley, Glyph, GlyphSize, Role }
 import ./layout { Column, Layout }
+import ./refusal { Refusal }
 import ./script { Word, characters_of }
 import ./style { Style }
 
@@ -229,4 +230,20 @@ pub spec fn column_fits(
   galley.blocks[to - 1].break_after is not :forbidden and any top: Coordinate {
     balloon.contains(left - margin, right + margin, top - margin, top + height + margin)
   }
+}
+
+// What the refusal says is wrong with the words is so.
+pub spec fn is_fault_in(refusal: Refusal, words: [Word], style: Style) -> Bool {
+  text = text_of(words, words.size)
+  match refusal {
+    :no_text => text.is_empty()
+    :guide_without_text(index) => is_guide_without_text(words, index)
+    :forbidden_opening => text.first() is some((_, first)) and is_one_of(first, style.never_first)
+    :forbidden_closing => text.last() is some((_, last)) and is_one_of(last, style.never_last)
+    :missing_glyph(_) | :does_not_fit => false
+  }
+}
+
+pub spec fn is_guide_without_text(words: [Word], index: Int) -> Bool {
+  words.get(index) is some(word) and word.text.is_empty() and not word.guide.is_empty()
 }

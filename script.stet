@@ -3,7 +3,7 @@
 part proofs/script
 
 import unicode
-import ./meaning { guides_of, is_one_of, tagged, text_of }
+import ./meaning { guides_of, is_fault_in, is_guide_without_text, is_one_of, tagged, text_of }
 import ./refusal { Refusal }
 import ./style { Style }
 
@@ -33,8 +33,14 @@ pub fn cut_into_pieces(words: [Word], style: Style) -> List<Piece> fails Refusal
   claim if succeeds { spell(result, words, words.size) }
   claim if succeeds { has_guided_words_whole(result) }
   claim if succeeds { has_safe_breaks(result, style) }
+  claim if succeeds {
+    are_no_longer_than_needed(result) and forbid_only_for_cause(result, words, style)
+  }
+
+  claim if fails refusal { is_fault_in(refusal, words, style) }
 
   var pieces = pieces_of(words)
+  proof ends_of_the_text(pieces)
   if pieces.is_empty() { fail :no_text }
   if not pieces[0].may_begin_column(style) { fail :forbidden_opening }
   if not pieces[pieces.size - 1].may_end_column(style) { fail :forbidden_closing }
@@ -44,6 +50,13 @@ pub fn cut_into_pieces(words: [Word], style: Style) -> List<Piece> fails Refusal
   for i in 1..pieces.size {
     invariant differ_only_in_breaks(pieces, marked)
     invariant pieces[pieces.size - 1].break_after is :between_phrases
+    invariant every k in i..pieces.size { pieces[k - 1].break_after == marked[k - 1].break_after }
+    invariant every k in 1..i {
+      if pieces[k - 1].break_after is :forbidden {
+        is_forbidden_between(marked[k - 1], marked[k], words, style)
+      }
+    }
+
     invariant every k in 1..i {
       if pieces[k - 1].break_after is not :forbidden {
         not is_one_of(marked[k].characters[0], style.never_first)
@@ -65,12 +78,20 @@ pub fn cut_into_pieces(words: [Word], style: Style) -> List<Piece> fails Refusal
 fn pieces_of(words: [Word]) -> List<Piece> fails Refusal {
   claim if succeeds { spell(result, words, words.size) }
   claim if succeeds { has_guided_words_whole(result) }
+  claim if succeeds {
+    are_no_longer_than_needed(result) and have_the_marks(result, words, words.size)
+  }
+
+  claim if fails refusal {
+    refusal is :guide_without_text(index) and is_guide_without_text(words, index)
+  }
 
   var pieces = List<Piece>()
   for index, word in words {
     invariant spell(pieces, words, index)
     invariant has_guided_words_whole(pieces)
     invariant every piece in pieces { piece.word < index }
+    invariant are_no_longer_than_needed(pieces) and have_the_marks(pieces, words, index)
 
     pieces.extend(pieces_of_word(word, index))
     spec unmarked = pieces
@@ -96,6 +117,15 @@ fn pieces_of_word(word: Word, index: Size) -> List<Piece> fails Refusal {
     every piece in result {
       piece.word == index and (result.size == 1 or piece.guide.is_empty())
     }
+  }
+
+  claim if succeeds {
+    are_no_longer_than_needed(result)
+      and every piece in result { piece.break_after is :inside_phrase }
+  }
+
+  claim if fails refusal {
+    refusal == :guide_without_text(index) and word.text.is_empty() and not word.guide.is_empty()
   }
 
   characters = characters_of(word.text)
@@ -172,4 +202,28 @@ pub spec fn has_safe_breaks(pieces: [Piece], style: Style) -> Bool {
           not is_one_of(piece.characters[piece.characters.size - 1], style.never_last)
         }
     }
+}
+
+// Only a guide holds several characters together.
+spec fn are_no_longer_than_needed(pieces: [Piece]) -> Bool {
+  every piece in pieces { piece.characters.size == 1 or not piece.guide.is_empty() }
+}
+
+spec fn forbid_only_for_cause(pieces: [Piece], words: [Word], style: Style) -> Bool {
+  every i in 1..pieces.size {
+    if pieces[i - 1].break_after is :forbidden {
+      is_forbidden_between(pieces[i - 1], pieces[i], words, style)
+    }
+  }
+}
+
+spec fn is_forbidden_between(before: Piece, after: Piece, words: [Word], style: Style) -> Bool {
+  is_one_of(before.characters[before.characters.size - 1], style.never_last)
+    or is_one_of(after.characters[0], style.never_first)
+    or not (style.may_split_phrases or has_mark(words, before.word, after.word))
+}
+
+// One of the words from `from` to `to` ends a phrase.
+spec fn has_mark(words: [Word], from: Int, to: Int) -> Bool {
+  any i in max(from, 0)..min(to, words.size) { words[i].ends_phrase }
 }

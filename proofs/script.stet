@@ -17,3 +17,26 @@ proof fn breaks_spell_nothing(these: [Piece], those: [Piece]) {
   claim these.flat_map(piece => tagged(piece.word, piece.guide))
     == those.flat_map(piece => tagged(piece.word, piece.guide))
 }
+
+// Each piece has a phrase break after it just if one of the first `count` words marks one there.
+spec fn have_the_marks(pieces: [Piece], words: [Word], count: Int) -> Bool {
+  every i, piece in pieces {
+    next = if i + 1 < pieces.size { Int(pieces[i + 1].word) } else { count }
+    piece.break_after
+      == if has_mark(words, piece.word, next) { :between_phrases } else { :inside_phrase }
+  }
+}
+
+proof fn ends_of_the_text(pieces: [Piece]) {
+  spec text = pieces.flat_map(piece => tagged(piece.word, piece.characters))
+  claim text.is_empty() == pieces.is_empty()
+  claim if pieces.first() is some(piece) { text[0].1 == piece.characters[0] }
+  claim if pieces.last() is some(piece) {
+    text[text.size - 1].1 == piece.characters[piece.characters.size - 1]
+  }
+
+  if not pieces.is_empty() {
+    prove pieces == [pieces[0]] + pieces[1..]
+    prove pieces == pieces[..pieces.size - 1] + [pieces[pieces.size - 1]]
+  }
+}
