@@ -3,7 +3,7 @@
 part proofs/galley
 
 import ./balloon { Length }
-import ./meaning { are_measured, runs_down }
+import ./meaning { are_measured, guide_size_for, runs_down }
 import ./refusal { Refusal }
 import ./script { Break, Piece }
 import ./style { Style }
@@ -86,6 +86,25 @@ pub fn set_galley(
     have_measured_boxes(result.blocks, size, result.guide_size, measure)
   }
 
+  // Nothing takes more room than it has to, so what fits isn't judged by a padded galley.
+  claim if succeeds {
+    every block in result.blocks { block.is_tight() }
+  }
+
+  claim if succeeds { result.guide_size == guide_size_for(size, style) }
+  claim if succeeds {
+    result.pitch == result.text_width + result.guide_width + size * style.gap_percent / 100
+  }
+
+  claim if fails refusal { refusal is :missing_glyph(_) }
+  claim if fails :missing_glyph(character) {
+    any piece in pieces {
+      (piece.characters.has(character) and measure(character, size, :text) is none)
+        or (piece.guide.has(character)
+          and measure(character, guide_size_for(size, style), :guide) is none)
+    }
+  }
+
   guide_size = max(size * style.guide_percent / 100, 1)
 
   // Text of no width still needs a place in the balloon, so its band is never empty.
@@ -93,6 +112,7 @@ pub fn set_galley(
   for done, piece in pieces {
     invariant are_set_from(blocks, pieces[..done]), form_a_strip(blocks)
     invariant have_measured_boxes(blocks, size, guide_size, measure)
+    invariant every block in blocks { block.is_tight() }
     invariant fill_bands(blocks, text_width, guide_width), text_width >= 1, guide_width >= 0
     invariant top == if done == 0 { 0 } else { blocks[done - 1].bottom }
     invariant guides_so_far == if done == 0 { 0 } else { blocks[done - 1].guides_so_far }
@@ -101,6 +121,7 @@ pub fn set_galley(
     var guide = glyphs_of(piece.guide, piece.word, guide_size, :guide, measure)
 
     // The shorter of a word and its guide is spread to match the longer, so neither overhangs.
+    spec (measured_glyphs, measured_guide) = (glyphs, guide)
     height = max(total_height(glyphs), total_height(guide))
     spread(edit glyphs, top, height)
     spread(edit guide, top, height)
@@ -119,6 +140,11 @@ pub fn set_galley(
     }
 
     prove block.is_stacked()
+    prove block.is_tight() by {
+      alike_are_as_tall(block.glyphs, measured_glyphs)
+      alike_are_as_tall(block.guide, measured_guide)
+    }
+
     blocks.push(block)
     top = bottom
   }
@@ -135,6 +161,11 @@ pub fn set_galley(
 
     center(edit blocks[i].glyphs, 0, text_width)
     center(edit blocks[i].guide, text_width, guide_width)
+  }
+
+  prove every i, block in blocks { block.is_tight() } by {
+    alike_are_as_tall(block.glyphs, uncentered[i].glyphs)
+    alike_are_as_tall(block.guide, uncentered[i].guide)
   }
 
   proof sliding_keeps_the_strip(blocks, uncentered)
@@ -155,6 +186,8 @@ fn glyphs_of(
   }
 
   claim if succeeds { are_measured(result, size, role, measure) }
+  claim if fails refusal { refusal is :missing_glyph(_) }
+  claim if fails :missing_glyph(text) { characters.has(text) and measure(text, size, role) is none }
 
   var glyphs = List<Glyph>()
   for text in characters {
@@ -256,6 +289,11 @@ pub spec fn Block.is_stacked(self) -> Bool {
     and if not @guide.is_empty() {
       -1 <= twice_middle_of(@glyphs) - twice_middle_of(@guide) <= 1
     }
+}
+
+// The block is as tall as the longer of its word and its guide.
+spec fn Block.is_tight(self) -> Bool {
+  @bottom - @top == max(@glyphs.sum(glyph => glyph.height), @guide.sum(glyph => glyph.height))
 }
 
 pub spec fn are_stacked(glyphs: [Glyph], top: Int, bottom: Int) -> Bool {

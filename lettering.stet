@@ -3,7 +3,7 @@
 import ./balloon { Balloon }
 import ./galley { GlyphSize, Role, set_galley }
 import ./layout { Layout }
-import ./meaning { fits, has_measured_boxes, keeps_rules }
+import ./meaning { fits, has_measured_boxes, is_fault_in, is_lacking, keeps_rules }
 import ./refusal { Refusal }
 import ./rules { is_sound }
 import ./script { Word, cut_into_pieces }
@@ -37,6 +37,13 @@ export fn fit(
       and set_galley(pieces, style.min_size, style, measure) returns galley {
     if fits(galley, balloon, style.margin) { succeeds }
   }
+
+  // Each other reason for a refusal is true.
+  claim if fails refusal {
+    refusal is :does_not_fit | :missing_glyph(_) or is_fault_in(refusal, words, style)
+  }
+
+  claim if fails :missing_glyph(character) { is_lacking(character, style, measure) }
 
   layouts = best_layouts(words, balloon, style, measure)
   if layouts.is_empty() { fail :does_not_fit }

@@ -247,3 +247,17 @@ pub spec fn is_fault_in(refusal: Refusal, words: [Word], style: Style) -> Bool {
 pub spec fn is_guide_without_text(words: [Word], index: Int) -> Bool {
   words.get(index) is some(word) and word.text.is_empty() and not word.guide.is_empty()
 }
+
+// The font has no box for this character at the minimum size, as text or else as a guide.
+pub spec fn is_lacking(
+  character: Str,
+  style: Style,
+  measure: fn(Str, Int, Role) -> GlyphSize?,
+) -> Bool {
+  measure(character, style.min_size, :text) is none
+    or measure(character, guide_size_for(style.min_size, style), :guide) is none
+}
+
+pub spec fn guide_size_for(size: Int, style: Style) -> Int {
+  max(size * style.guide_percent / 100, 1)
+}

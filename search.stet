@@ -7,7 +7,7 @@ import ./breaking { Slot, best_breakings, can_finish, fills }
 import ./cost { Budget }
 import ./galley { Galley, GlyphSize, Role, height_from, set_galley }
 import ./layout { Layout, are_placed, hang, hang_inside, nearest, place }
-import ./meaning { fits, fits_from, has_measured_boxes, keeps_rules }
+import ./meaning { fits, fits_from, has_measured_boxes, is_fault_in, is_lacking, keeps_rules }
 import ./proofs/fitting {
   fit_has_limits, fit_has_slots, have_all_the_room, is_within_limits, nothing_fits_without_room,
   slots_can_be_filled,
@@ -42,6 +42,12 @@ pub fn best_layouts(
       and set_galley(pieces, style.min_size, style, measure) returns galley {
     if fits(galley, balloon, style.margin) { succeeds and not result.is_empty() }
   }
+
+  claim if fails refusal {
+    refusal is :missing_glyph(_) or is_fault_in(refusal, words, style)
+  }
+
+  claim if fails :missing_glyph(character) { is_lacking(character, style, measure) }
 
   pieces = cut_into_pieces(words, style)
   proof if balloon.is_no_taller_than(0) { nothing_fits_without_room(balloon, style.margin) }

@@ -65,3 +65,8 @@ pub proof fn tops_go_down(galley: Galley, from: Int, to: Int) {
 
   if from < to { tops_go_down(galley, from, to - 1) }
 }
+
+proof fn alike_are_as_tall(these: [Glyph], those: [Glyph]) {
+  require are_alike(these, those)
+  claim these.sum(glyph => glyph.height) == those.sum(glyph => glyph.height)
+}
