@@ -32,10 +32,16 @@ export fn fit(
   // So the check below never stops a call.
   claim is_sound never returned false
 
-  // Dialogue that fits at the minimum size isn't refused.
+  // Dialogue that fits at the minimum size isn't refused, and only that is lettered at that size.
   claim if cut_into_pieces(words, style) returns pieces
       and set_galley(pieces, style.min_size, style, measure) returns galley {
-    if fits(galley, balloon, style.margin) { succeeds }
+    if fits(galley, balloon, style.margin) {
+      succeeds
+    } else {
+      if succeeds {
+        every layout in result { layout.size > style.min_size }
+      }
+    }
   }
 
   // Each other reason for a refusal is true.

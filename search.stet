@@ -9,8 +9,8 @@ import ./galley { Galley, GlyphSize, Role, height_from, set_galley }
 import ./layout { Layout, are_placed, hang, hang_inside, nearest, place }
 import ./meaning { fits, fits_from, has_measured_boxes, is_fault_in, is_lacking, keeps_rules }
 import ./proofs/fitting {
-  fit_has_limits, fit_has_slots, have_all_the_room, is_within_limits, nothing_fits_without_room,
-  slots_can_be_filled,
+  cut_fits, fit_has_limits, fit_has_slots, have_all_the_room, is_within_limits,
+  nothing_fits_without_room, slots_can_be_filled,
 }
 import ./proofs/soundness { cut_keeps_boxes, cut_keeps_rules }
 import ./refusal { Refusal }
@@ -41,6 +41,11 @@ pub fn best_layouts(
   claim if cut_into_pieces(words, style) returns pieces
       and set_galley(pieces, style.min_size, style, measure) returns galley {
     if fits(galley, balloon, style.margin) { succeeds and not result.is_empty() }
+      and if succeeds {
+        every layout in result {
+          layout.size > style.min_size or fits(galley, balloon, style.margin)
+        }
+      }
   }
 
   claim if fails refusal {
@@ -55,6 +60,7 @@ pub fn best_layouts(
   var search = Search { balloon, body, style }, size = style.max_size
   while search.can_afford(cost.of_size(size, style.max_size)) {
     invariant style.min_size <= size <= style.max_size
+    invariant every choice in search.choices { choice.layout.size > style.min_size }
     invariant every choice in search.choices { keeps_rules(choice.layout, words, balloon, style) }
     invariant every choice in search.choices { has_measured_boxes(choice.layout, measure) }
 
@@ -72,6 +78,14 @@ pub fn best_layouts(
       prove every choice in search.choices { has_measured_boxes(choice.layout, measure) } by {
         if is_cut_from(choice.layout, galley, balloon, style.margin) {
           cut_keeps_boxes(choice.layout, galley, balloon, style.margin, measure)
+        }
+      }
+
+      prove every choice in search.choices {
+        choice.layout.size > style.min_size or fits(galley, balloon, style.margin)
+      } by {
+        if is_cut_from(choice.layout, galley, balloon, style.margin) {
+          cut_fits(choice.layout, galley, balloon, style.margin)
         }
       }
     } catch refusal {
@@ -234,6 +248,7 @@ fn Search.slots_at(self, galley: Galley, count: Int, last_left: Int) -> List<Slo
   for i in reverse 0..count {
     invariant are_slots_in(slots, galley, @balloon, @style.margin)
     invariant every slot in slots { slot.left >= last_left + i * galley.pitch }
+    invariant if slots.last() is some(slot) { slot.left == last_left + i * galley.pitch }
     invariant if count >= 1 { slots.size == count - i }
     invariant have_all_the_room(slots, galley, count, last_left, @balloon, @style.margin)
 
@@ -317,12 +332,13 @@ pub spec fn follows_plan(
     and are_placed(layout.columns, galley, slots, cuts, tops)
 }
 
-// The slots go from right to left without overlapping, and their rooms keep the margin.
+// The slots go from right to left, evenly spaced, and their rooms keep the margin.
 pub spec fn are_slots_in(slots: [Slot], galley: Galley, balloon: Balloon, margin: Int) -> Bool {
   width = galley.text_width + galley.guide_width
   every j, slot in slots {
     is_clear(slot.plain, slot.left, galley.text_width, balloon, margin)
       and (if slot.with_guides is some(room) { is_clear(room, slot.left, width, balloon, margin) })
+      and (j == 0 or slots[j - 1].left == slot.left + galley.pitch)
       and every i in 0..j { slot.left + width <= slots[i].left }
   }
 }

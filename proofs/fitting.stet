@@ -1,9 +1,12 @@
 // Lemmas for rule 6: if a galley fits, then it does so among the places that the search tries.
+// And if the search has cut a layout from a galley, then that galley fits.
 
 import /balloon { Balloon, Coordinate, Length, Room }
 import /breaking { Slot, can_finish }
 import /galley { Galley, height_from }
 import /meaning { column_fits, fits, fits_from }
+import /layout { Layout }
+import /search { are_slots_in, follows_plan, is_cut_from }
 
 // The columns are between the margins, and none is taller than the tallest slice allows.
 pub spec fn is_within_limits(
@@ -206,4 +209,73 @@ proof fn slot_takes_what_fits(
   require has_all_the_room(slot, galley, balloon, margin),
     column_fits(galley, from, to, slot.left, balloon, margin)
   claim slot.takes(galley, from, to)
+}
+
+pub proof fn cut_fits(layout: Layout, galley: Galley, balloon: Balloon, margin: Length) {
+  require is_cut_from(layout, galley, balloon, margin), not galley.blocks.is_empty()
+  claim fits(galley, balloon, margin)
+
+  prove every slots: List<Slot>, cuts: List<Int>, tops: List<Int> {
+    if follows_plan(layout, galley, slots, cuts, tops, balloon, margin) {
+      fits(galley, balloon, margin)
+    }
+  } by {
+    prove slots.size > 0
+    plan_fits(layout, galley, slots, cuts, tops, balloon, margin, 0)
+    prove balloon.left <= slots[slots.size - 1].left < balloon.right
+  }
+
+  unfold is_cut_from(layout, galley, balloon, margin)
+}
+
+proof fn plan_fits(
+  layout: Layout,
+  galley: Galley,
+  slots: [Slot],
+  cuts: [Int],
+  tops: [Int],
+  balloon: Balloon,
+  margin: Length,
+  first: Int,
+) {
+  require follows_plan(layout, galley, slots, cuts, tops, balloon, margin), 0 <= first < slots.size
+  decreases slots.size - first
+
+  spec count = slots.size - first
+  spec left = slots[slots.size - 1].left
+  claim slots[first].left == left + (count - 1) * galley.pitch
+  claim cuts[first] + count <= galley.blocks.size
+  claim fits_from(galley, cuts[first], count, left, balloon, margin)
+
+  if count > 1 {
+    plan_fits(layout, galley, slots, cuts, tops, balloon, margin, first + 1)
+  }
+
+  taken_column_fits(slots[first], galley, cuts[first], cuts[first + 1], balloon, margin)
+  prove fits_from(galley, cuts[first + 1], count - 1, left, balloon, margin)
+}
+
+proof fn taken_column_fits(
+  slot: Slot,
+  galley: Galley,
+  from: Int,
+  to: Int,
+  balloon: Balloon,
+  margin: Length,
+) {
+  require are_slots_in([slot], galley, balloon, margin), slot.takes(galley, from, to)
+  claim column_fits(galley, from, to, slot.left, balloon, margin)
+
+  if slot.room_that_fits(galley, from, to) is some(room) {
+    right = slot.left
+      + galley.text_width
+      + if galley.is_guided(from, to) { galley.guide_width } else { 0 }
+    height = max(galley.blocks[to - 1].bottom - galley.blocks[from].top, 1)
+    prove balloon.contains(
+      slot.left - margin,
+      right + margin,
+      room.top - margin,
+      room.top + height + margin,
+    )
+  }
 }
