@@ -37,20 +37,14 @@ pub fn best_breakings(galley: Galley, slots: [Slot], budget: Budget) -> List<Bre
 
   proof if must_find { finishing_needs_room(galley, slots, 0, 0) }
   total_room = slots.sum(slot => slot.plain.height())
-  prove total_room == room_in(slots)
   if total_room < galley.height() { return [] }
 
   var layers: List<List<Path>> = [[Path { end: 0, cost: 0.0, previous: 0 }]], room_left = total_room
   for done, slot in slots {
     invariant layers.size == done + 1 and are_linked(layers, galley, slots)
-    invariant are_in_order(layers[done])
     invariant room_left == room_in(slots[done..])
-    invariant if must_find {
-      any path in layers[done] { can_finish(galley, slots, done, path.end) }
-    }
 
     room_left -= slot.plain.height()
-    prove room_left == room_in(slots[done + 1..])
     room_share = F64(slot.plain.height()) / F64(total_room)
     stage = Stage { slot, room_left, room_share, count: slots.size, budget }
     paths = stage.extend(galley, layers[layers.size - 1])
@@ -64,7 +58,6 @@ pub fn best_breakings(galley: Galley, slots: [Slot], budget: Budget) -> List<Bre
 
   var breakings = List<Breaking>()
   for index, path in layers[slots.size] {
-    invariant every breaking in breakings { fills(breaking.cuts, galley, slots) }
     invariant not breakings.is_empty()
       or not has_end(layers[slots.size][..index], galley.blocks.size)
 
@@ -90,7 +83,6 @@ fn Stage.extend(self, galley: Galley, paths: [Path]) -> List<Path> {
 
   var extended = List<Path>(), best = List<Path>()
   for end in paths[0].end + 1..=galley.blocks.size {
-    invariant all_extend(extended, paths, galley, @slot)
     invariant are_in_order(extended) and every path in extended { path.end < end }
     invariant every before in 1..end {
       if @must_reach(before, galley, paths) { has_end(extended, before) }
@@ -128,10 +120,7 @@ fn Stage.extend(self, galley: Galley, paths: [Path]) -> List<Path> {
     }
 
     prove if @must_reach(end, galley, paths) { not best.is_empty() and best[0].end == end }
-    spec earlier = extended
     extended.extend(best)
-    prove if not best.is_empty() { extended[earlier.size].end == end }
-    prove every i, path in earlier { extended[i].end == path.end }
   }
 
   extended
@@ -161,7 +150,6 @@ fn cuts_of(layers: [List<Path>], index: Int) -> List<Int> {
 
   var cuts = List.filled(layers.size, 0), at = index
   for i in reverse 0..layers.size {
-    invariant cuts.size == layers.size
     invariant if i == layers.size {
       at == index
     } else {
@@ -171,8 +159,6 @@ fn cuts_of(layers: [List<Path>], index: Int) -> List<Int> {
     invariant if i < layers.size {
       any path in layers[i] { path.end == cuts[i] and path.previous == at }
     }
-
-    invariant every k in i + 1..layers.size { has_step(layers, cuts, k) }
 
     cuts[i] = layers[i][at].end
     at = layers[i][at].previous

@@ -111,8 +111,6 @@ pub fn set_galley(
   var blocks = List<Block>(), text_width = 1, guide_width = 0, top = 0, guides_so_far = 0
   for done, piece in pieces {
     invariant are_set_from(blocks, pieces[..done]), form_a_strip(blocks)
-    invariant have_measured_boxes(blocks, size, guide_size, measure)
-    invariant every block in blocks { block.is_tight() }
     invariant fill_bands(blocks, text_width, guide_width), text_width >= 1, guide_width >= 0
     invariant top == if done == 0 { 0 } else { blocks[done - 1].bottom }
     invariant guides_so_far == if done == 0 { 0 } else { blocks[done - 1].guides_so_far }
@@ -121,7 +119,6 @@ pub fn set_galley(
     var guide = glyphs_of(piece.guide, piece.word, guide_size, :guide, measure)
 
     // The shorter of a word and its guide is spread to match the longer, so neither overhangs.
-    spec (measured_glyphs, measured_guide) = (glyphs, guide)
     height = max(total_height(glyphs), total_height(guide))
     spread(edit glyphs, top, height)
     spread(edit guide, top, height)
@@ -139,20 +136,13 @@ pub fn set_galley(
       guides_so_far,
     }
 
-    prove block.is_stacked()
-    prove block.is_tight() by {
-      alike_are_as_tall(block.glyphs, measured_glyphs)
-      alike_are_as_tall(block.guide, measured_guide)
-    }
-
+    prove block.is_tight()
     blocks.push(block)
     top = bottom
   }
 
   spec uncentered = blocks
   for i in 0..blocks.size {
-    invariant blocks.size == uncentered.size
-    invariant every k in i..blocks.size { blocks[k] == uncentered[k] }
     invariant every k in 0..i { blocks[k].is_slid_from(uncentered[k]) }
     invariant every k in 0..i {
       are_between(blocks[k].glyphs, 0, text_width)
@@ -221,7 +211,6 @@ fn spread(edit glyphs: [Glyph], top: Int, height: Int) {
   count = glyphs.size
   var used = 0
   for i in 0..count {
-    invariant are_alike(glyphs, old glyphs)
     invariant used == (old glyphs)[..i].sum(glyph => glyph.height)
     invariant if i > 0 { glyphs[0].top == top + share(spare, 0, count) }
     invariant if i > 0 {
@@ -232,7 +221,6 @@ fn spread(edit glyphs: [Glyph], top: Int, height: Int) {
       are_stacked(glyphs[..i], top, top + used + share(spare, i - 1, count))
     }
 
-    proof shares_grow(spare, i, count)
     glyphs[i].top = top + used + Int(i128(spare) * (2 * i + 1) / (2 * count))
     used += glyphs[i].height
   }

@@ -21,15 +21,17 @@ export fn fit(
   style: Style,
   measure: fn(Str, Int, Role) -> GlyphSize?,
 ) -> List<Layout> fails Refusal {
+  // Every layout keeps rules 1 to 5.
   claim if succeeds {
     not result.is_empty() and every layout in result { keeps_rules(layout, words, balloon, style) }
   }
 
+  // A claim that calls `measure` is only about a font whose answers never change.
   claim if succeeds {
     every layout in result { has_measured_boxes(layout, measure) }
   }
 
-  // So the check below never stops a call.
+  // The check below never finds a fault.
   claim is_sound never returned false
 
   // Dialogue that fits at the minimum size isn't refused, and only that is lettered at that size.

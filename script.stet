@@ -49,8 +49,6 @@ pub fn cut_into_pieces(words: [Word], style: Style) -> List<Piece> fails Refusal
   pieces[pieces.size - 1].break_after = :between_phrases
   for i in 1..pieces.size {
     invariant differ_only_in_breaks(pieces, marked)
-    invariant pieces[pieces.size - 1].break_after is :between_phrases
-    invariant every k in i..pieces.size { pieces[k - 1].break_after == marked[k - 1].break_after }
     invariant every k in 1..i {
       if pieces[k - 1].break_after is :forbidden {
         is_forbidden_between(marked[k - 1], marked[k], words, style)
@@ -89,14 +87,10 @@ fn pieces_of(words: [Word]) -> List<Piece> fails Refusal {
   var pieces = List<Piece>()
   for index, word in words {
     invariant spell(pieces, words, index)
-    invariant has_guided_words_whole(pieces)
     invariant every piece in pieces { piece.word < index }
-    invariant are_no_longer_than_needed(pieces) and have_the_marks(pieces, words, index)
 
     pieces.extend(pieces_of_word(word, index))
-    spec unmarked = pieces
     if word.ends_phrase and edit pieces.last() is some(last) { last.break_after = :between_phrases }
-    proof breaks_spell_nothing(pieces, unmarked)
   }
 
   pieces
@@ -147,8 +141,6 @@ pub fn characters_of(text: Str) -> List<Text> {
 
   var characters = List<Text>(), rest = text
   while not rest.is_empty() {
-    invariant characters.join("") + rest == text
-
     size = unicode.first_graphemes(rest, 1).size
     characters.push(rest[..size])
     rest = rest[size..]

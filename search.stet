@@ -5,7 +5,9 @@ part proofs/search
 import ./balloon { Balloon, Body, Room, middle }
 import ./breaking { Slot, best_breakings, can_finish, fills }
 import ./cost { Budget }
-import ./galley { Galley, GlyphSize, Role, height_from, set_galley }
+import ./galley {
+  Galley, GlyphSize, Role, are_set_from, have_measured_boxes, height_from, set_galley,
+}
 import ./layout { Layout, are_placed, hang, hang_inside, nearest, place }
 import ./meaning { fits, fits_from, has_measured_boxes, is_fault_in, is_lacking, keeps_rules }
 import ./proofs/fitting {
@@ -14,7 +16,7 @@ import ./proofs/fitting {
 }
 import ./proofs/soundness { cut_keeps_boxes, cut_keeps_rules }
 import ./refusal { Refusal }
-import ./script { Word, cut_into_pieces }
+import ./script { Piece, Word, cut_into_pieces, has_guided_words_whole, has_safe_breaks, spell }
 import ./style { Style }
 
 data Choice { cuts: List<Int>, cost: F64, layout: Layout }
@@ -40,12 +42,13 @@ pub fn best_layouts(
 
   claim if cut_into_pieces(words, style) returns pieces
       and set_galley(pieces, style.min_size, style, measure) returns galley {
-    if fits(galley, balloon, style.margin) { succeeds and not result.is_empty() }
-      and if succeeds {
-        every layout in result {
-          layout.size > style.min_size or fits(galley, balloon, style.margin)
-        }
+    if fits(galley, balloon, style.margin) {
+      succeeds and not result.is_empty()
+    } else {
+      if succeeds {
+        every layout in result { layout.size > style.min_size }
       }
+    }
   }
 
   claim if fails refusal {
@@ -61,33 +64,16 @@ pub fn best_layouts(
   while search.can_afford(cost.of_size(size, style.max_size)) {
     invariant style.min_size <= size <= style.max_size
     invariant every choice in search.choices { choice.layout.size > style.min_size }
+
+    // What's promised of the result holds of the choices after each size.
     invariant every choice in search.choices { keeps_rules(choice.layout, words, balloon, style) }
     invariant every choice in search.choices { has_measured_boxes(choice.layout, measure) }
 
     {
       galley = set_galley(pieces, size, style, measure)
       search.try_size(galley)
-      prove every choice in search.choices {
-        keeps_rules(choice.layout, words, balloon, style)
-      } by {
-        if is_cut_from(choice.layout, galley, balloon, style.margin) {
-          cut_keeps_rules(choice.layout, galley, pieces, words, balloon, style)
-        }
-      }
-
-      prove every choice in search.choices { has_measured_boxes(choice.layout, measure) } by {
-        if is_cut_from(choice.layout, galley, balloon, style.margin) {
-          cut_keeps_boxes(choice.layout, galley, balloon, style.margin, measure)
-        }
-      }
-
-      prove every choice in search.choices {
-        choice.layout.size > style.min_size or fits(galley, balloon, style.margin)
-      } by {
-        if is_cut_from(choice.layout, galley, balloon, style.margin) {
-          cut_fits(choice.layout, galley, balloon, style.margin)
-        }
-      }
+      proof new_choices_keep_rules(search, galley, pieces, words)
+      proof new_choices_keep_boxes(search, galley, measure)
     } catch refusal {
       // A font may lack a character at only some sizes, so it's the last size that decides.
       if size == style.min_size and search.choices.is_empty() { fail refusal }
@@ -130,30 +116,13 @@ fn Search.try_galley(edit self, galley: Galley, step: Int) {
   claim @gains_only_from(galley, old @choices)
   claim if step == 1 and fits(galley, @balloon, @style.margin) { not @choices.is_empty() }
 
-  prove every count in 1..=galley.blocks.size {
-    if @has_place_for(galley, count) {
-      galley.text_width + (count - 1) * galley.pitch
-          <= @balloon.right - @balloon.left - 2 * @style.margin
-        and @body.tallest > 2 * @style.margin
-        and height_from(galley, 0) <= count * (@body.tallest - 2 * @style.margin)
-    }
-  } by {
-    prove every left in @balloon.left..@balloon.right {
-      if fits_from(galley, 0, count, left, @balloon, @style.margin) {
-        is_within_limits(galley, 0, count, left, @balloon, @style.margin, @body.tallest)
-      }
-    } by {
-      fit_has_limits(galley, 0, count, left, @balloon, @style.margin, @body.tallest)
-    }
-  }
-
+  proof counts_have_limits(self, galley)
   width = @balloon.right - @balloon.left - 2 * @style.margin
   tallest = @body.tallest - 2 * @style.margin
   if tallest <= 0 { return }
 
   marks = galley.blocks.count(block => block.break_after is :between_phrases)
   for count in max(galley.height().ceil_div(tallest), 1)..=galley.most_columns_in(width) {
-    invariant @gains_only_from(galley, old @choices)
     invariant if step == 1 and @choices.is_empty() {
       every fewer in 1..min(count, galley.blocks.size + 1) { not @has_place_for(galley, fewer) }
     }
@@ -171,14 +140,7 @@ fn Search.try_count(edit self, galley: Galley, count: Int, step: Int) {
   claim @gains_only_from(galley, old @choices)
   claim if step == 1 and count >= 1 and @has_place_for(galley, count) { not @choices.is_empty() }
 
-  prove every left in @balloon.left..@balloon.right {
-    if count >= 1 and fits_from(galley, 0, count, left, @balloon, @style.margin) {
-      is_within_limits(galley, 0, count, left, @balloon, @style.margin, @body.tallest)
-    }
-  } by {
-    fit_has_limits(galley, 0, count, left, @balloon, @style.margin, @body.tallest)
-  }
-
+  proof if count >= 1 { places_have_limits(self, galley, count) }
   width = galley.width_of(count)
   mean_height = F64(max(galley.height(), 1)) / F64(count)
   fixed_cost =
@@ -189,7 +151,6 @@ fn Search.try_count(edit self, galley: Galley, count: Int, step: Int) {
   centered = nearest(@body.x - F64(width) / 2.0).clamp(leftmost, rightmost)
   var distance = 0
   while distance <= max(centered - leftmost, rightmost - centered) {
-    invariant @gains_only_from(galley, old @choices)
     invariant if step == 1 and count >= 1 and @choices.is_empty() {
       distance >= 0 and every left in leftmost..=rightmost {
         if centered - distance < left < centered + distance {
@@ -223,15 +184,10 @@ fn Search.try_position(edit self, galley: Galley, count: Int, left: Int, fixed_c
 
   slots = @slots_at(galley, count, left) else return
   for breaking in best_breakings(galley, slots, @budget().map(limit => limit - spent)) {
-    invariant @gains_only_from(galley, old @choices)
-
     hanging = hang(galley, slots, breaking.cuts, @body)
     total = spent + breaking.cost + hanging.cost
     if @can_afford(total) {
       layout = place(galley, slots, breaking.cuts, hanging.tops)
-      proof name_the_plan(
-        layout, galley, slots, breaking.cuts, hanging.tops, @balloon, @style.margin,
-      )
       @offer(Choice { cuts: breaking.cuts, cost: total, layout })
     }
   }
@@ -248,7 +204,6 @@ fn Search.slots_at(self, galley: Galley, count: Int, last_left: Int) -> List<Slo
   for i in reverse 0..count {
     invariant are_slots_in(slots, galley, @balloon, @style.margin)
     invariant every slot in slots { slot.left >= last_left + i * galley.pitch }
-    invariant if slots.last() is some(slot) { slot.left == last_left + i * galley.pitch }
     invariant if count >= 1 { slots.size == count - i }
     invariant have_all_the_room(slots, galley, count, last_left, @balloon, @style.margin)
 

@@ -24,8 +24,6 @@ proof fn finishing_needs_room(galley: Galley, slots: [Slot], first: Int, from: I
   claim 0 <= from <= galley.blocks.size and height_from(galley, from) <= room_in(slots[first..])
 
   if first < slots.size {
-    prove room_in(slots[first..])
-      == max(slots[first].plain.bottom - slots[first].plain.top, 0) + room_in(slots[first + 1..])
     prove every to in from + 1..=galley.blocks.size {
       if can_finish(galley, slots, first + 1, to) {
         0 <= to and height_from(galley, to) <= room_in(slots[first + 1..])

@@ -106,16 +106,12 @@ pub proof fn runs_join(blocks: [Block], from: Int, middle: Int, to: Int) {
     == strip_glyphs(blocks[from..middle]) + strip_glyphs(blocks[middle..to])
   claim strip_guides(blocks[from..to])
     == strip_guides(blocks[from..middle]) + strip_guides(blocks[middle..to])
-
-  prove blocks[from..to] == blocks[from..middle] + blocks[middle..to]
 }
 
 proof fn run_grows(blocks: [Block], from: Int, to: Int) {
   require 0 <= from < to <= blocks.size
   claim strip_glyphs(blocks[from..to]) == strip_glyphs(blocks[from..to - 1]) + blocks[to - 1].glyphs
   claim strip_guides(blocks[from..to]) == strip_guides(blocks[from..to - 1]) + blocks[to - 1].guide
-
-  runs_join(blocks, from, to - 1, to)
 }
 
 proof fn run_is_stacked(galley: Galley, from: Int, to: Int) {
@@ -128,20 +124,7 @@ proof fn run_is_stacked(galley: Galley, from: Int, to: Int) {
   claim are_stacked(strip_glyphs(galley.blocks[from..to]), top, bottom)
   claim are_stacked(strip_guides(galley.blocks[from..to]), top, bottom)
 
-  run_grows(galley.blocks, from, to)
-  last = galley.blocks[to - 1]
-  if from < to - 1 {
-    run_is_stacked(galley, from, to - 1)
-    stacks_join(strip_glyphs(galley.blocks[from..to - 1]), last.glyphs, top, last.top, bottom)
-    stacks_join(strip_guides(galley.blocks[from..to - 1]), last.guide, top, last.top, bottom)
-  }
-}
-
-proof fn stacks_join(above: [Glyph], below: [Glyph], top: Int, middle: Int, bottom: Int) {
-  require top <= middle <= bottom,
-    are_stacked(above, top, middle),
-    are_stacked(below, middle, bottom)
-  claim are_stacked(above + below, top, bottom)
+  if from < to - 1 { run_is_stacked(galley, from, to - 1) }
 }
 
 proof fn run_is_in_its_bands(galley: Galley, from: Int, to: Int) {
@@ -154,10 +137,7 @@ proof fn run_is_in_its_bands(galley: Galley, from: Int, to: Int) {
     galley.text_width + galley.guide_width,
   )
 
-  if from < to {
-    run_grows(galley.blocks, from, to)
-    run_is_in_its_bands(galley, from, to - 1)
-  }
+  if from < to { run_is_in_its_bands(galley, from, to - 1) }
 }
 
 proof fn run_has_its_words(galley: Galley, from: Int, to: Int) {
@@ -167,10 +147,7 @@ proof fn run_has_its_words(galley: Galley, from: Int, to: Int) {
   spec run = galley.blocks[from..to]
   claim has_words_of(strip_glyphs(run), strip_guides(run), galley.blocks, from, to)
 
-  if from < to {
-    run_grows(galley.blocks, from, to)
-    run_has_its_words(galley, from, to - 1)
-  }
+  if from < to { run_has_its_words(galley, from, to - 1) }
 }
 
 proof fn run_has_its_ends(galley: Galley, from: Int, to: Int) {
@@ -181,9 +158,7 @@ proof fn run_has_its_ends(galley: Galley, from: Int, to: Int) {
   claim glyphs.first() == galley.blocks[from].glyphs.first()
   claim glyphs.last() == galley.blocks[to - 1].glyphs.last()
 
-  run_grows(galley.blocks, from, to)
   run_grows(galley.blocks, from, from + 1)
-  runs_join(galley.blocks, from, from + 1, to)
 }
 
 proof fn run_has_guides_beside(galley: Galley, from: Int, to: Int) {
@@ -198,7 +173,6 @@ proof fn run_has_guides_beside(galley: Galley, from: Int, to: Int) {
   )
 
   last = galley.blocks[to - 1]
-  run_grows(galley.blocks, from, to)
   block_has_guide_beside(last, galley.text_width, galley.guide_width)
   if from < to - 1 {
     glyphs = strip_glyphs(galley.blocks[from..to - 1])
@@ -206,8 +180,6 @@ proof fn run_has_guides_beside(galley: Galley, from: Int, to: Int) {
     run_has_guides_beside(galley, from, to - 1)
     run_is_stacked(galley, from, to - 1)
     run_has_its_words(galley, from, to - 1)
-    prove share_no_word(guides, last.glyphs) and share_no_word(guides, last.guide)
-    prove share_no_word(last.guide, glyphs)
     joining_keeps_guides_beside(glyphs, guides, last, galley.blocks[from].top, reach)
   }
 }
@@ -216,9 +188,6 @@ proof fn block_has_guide_beside(block: Block, text_width: Int, guide_width: Int)
   require block.is_stacked(), are_between(block.glyphs, 0, text_width)
   require are_between(block.guide, text_width, text_width + guide_width)
   claim are_beside(block.guide, block.glyphs, text_width + guide_width)
-
-  middle_of_one_word(block.glyphs, block.word)
-  if not block.guide.is_empty() { middle_of_one_word(block.guide, block.word) }
 }
 
 proof fn joining_keeps_guides_beside(
@@ -239,9 +208,6 @@ proof fn joining_keeps_guides_beside(
 
   prove every guide in guides + last.guide {
     is_centered(guides + last.guide, glyphs + last.glyphs, guide.word)
-  } by {
-    middle_in_one_part(glyphs, last.glyphs, guide.word)
-    middle_in_one_part(guides, last.guide, guide.word)
   }
 }
 
@@ -257,33 +223,4 @@ proof fn moving_keeps_guides_beside(
     are_moved(column.guides, guides, across, down)
   require are_beside(guides, glyphs, reach)
   claim are_beside(column.guides, column.glyphs, reach)
-
-  prove every i in 0..guides.size {
-    is_centered(column.guides, column.glyphs, column.guides[i].word)
-  } by {
-    middle_moves(column.glyphs, glyphs, across, down, guides[i].word)
-    middle_moves(column.guides, guides, across, down, guides[i].word)
-  }
-}
-
-proof fn middle_of_one_word(glyphs: [Glyph], word: Int) {
-  require not glyphs.is_empty(), every glyph in glyphs { glyph.word == word }
-  claim twice_middle(glyphs, word) == twice_middle_of(glyphs)
-}
-
-proof fn middle_in_one_part(above: [Glyph], below: [Glyph], word: Int) {
-  claim if every glyph in below { glyph.word != word } {
-    twice_middle(above + below, word) == twice_middle(above, word)
-  }
-
-  claim if every glyph in above { glyph.word != word } {
-    twice_middle(above + below, word) == twice_middle(below, word)
-  }
-}
-
-proof fn middle_moves(these: [Glyph], those: [Glyph], across: Int, down: Int, word: Int) {
-  require are_moved(these, those, across, down)
-  claim if twice_middle(those, word) is some(middle) {
-    twice_middle(these, word) == middle + 2 * down
-  }
 }

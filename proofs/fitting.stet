@@ -189,12 +189,6 @@ proof fn guides_narrow_a_slot(slot: Slot, galley: Galley, balloon: Balloon, marg
       room.top - margin,
       room.bottom + margin,
     )
-    prove balloon.contains(
-      slot.left - margin,
-      right + margin,
-      room.top - margin,
-      room.bottom + margin,
-    )
   }
 }
 
@@ -220,12 +214,8 @@ pub proof fn cut_fits(layout: Layout, galley: Galley, balloon: Balloon, margin: 
       fits(galley, balloon, margin)
     }
   } by {
-    prove slots.size > 0
     plan_fits(layout, galley, slots, cuts, tops, balloon, margin, 0)
-    prove balloon.left <= slots[slots.size - 1].left < balloon.right
   }
-
-  unfold is_cut_from(layout, galley, balloon, margin)
 }
 
 proof fn plan_fits(
@@ -265,17 +255,4 @@ proof fn taken_column_fits(
 ) {
   require are_slots_in([slot], galley, balloon, margin), slot.takes(galley, from, to)
   claim column_fits(galley, from, to, slot.left, balloon, margin)
-
-  if slot.room_that_fits(galley, from, to) is some(room) {
-    right = slot.left
-      + galley.text_width
-      + if galley.is_guided(from, to) { galley.guide_width } else { 0 }
-    height = max(galley.blocks[to - 1].bottom - galley.blocks[from].top, 1)
-    prove balloon.contains(
-      slot.left - margin,
-      right + margin,
-      room.top - margin,
-      room.top + height + margin,
-    )
-  }
 }

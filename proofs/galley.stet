@@ -36,12 +36,6 @@ spec fn share(spare: Int, i: Int, count: Int) -> Int {
   spare * (2 * i + 1) / (2 * count)
 }
 
-proof fn shares_grow(spare: Int, i: Int, count: Int) {
-  require spare >= 0, 0 <= i < count
-  claim 0 <= share(spare, i, count) <= spare
-  claim if i > 0 { share(spare, i - 1, count) <= share(spare, i, count) }
-}
-
 proof fn outer_shares_match(spare: Int, count: Int) {
   require spare >= 0, count > 0
   claim 0 <= share(spare, 0, count)
