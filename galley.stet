@@ -136,13 +136,13 @@ pub fn set_galley(
       guides_so_far,
     }
 
-    prove block.is_tight()
     blocks.push(block)
     top = bottom
   }
 
   spec uncentered = blocks
   for i in 0..blocks.size {
+    // Centering only slides glyphs across, into their bands.
     invariant every k in 0..i { blocks[k].is_slid_from(uncentered[k]) }
     invariant every k in 0..i {
       are_between(blocks[k].glyphs, 0, text_width)

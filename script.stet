@@ -48,6 +48,7 @@ pub fn cut_into_pieces(words: [Word], style: Style) -> List<Piece> fails Refusal
   spec marked = pieces
   pieces[pieces.size - 1].break_after = :between_phrases
   for i in 1..pieces.size {
+    // Only breaks change, and each one so far is forbidden just if it has to be.
     invariant differ_only_in_breaks(pieces, marked)
     invariant every k in 1..i {
       if pieces[k - 1].break_after is :forbidden {

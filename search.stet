@@ -32,12 +32,23 @@ pub fn best_layouts(
   style: Style,
   measure: fn(Str, Int, Role) -> GlyphSize?,
 ) -> List<Layout> fails Refusal {
+  best_choices(words, balloon, style, measure).map(choice => choice.layout)
+}
+
+// No step or invariant here may call `measure`. A release for C takes that to have effects, and
+// then can't prove one, though `stet prove` can. slow/release.sh would show that.
+fn best_choices(
+  words: [Word],
+  balloon: Balloon,
+  style: Style,
+  measure: fn(Str, Int, Role) -> GlyphSize?,
+) -> List<Choice> fails Refusal {
   claim if succeeds {
-    every layout in result { keeps_rules(layout, words, balloon, style) }
+    every choice in result { keeps_rules(choice.layout, words, balloon, style) }
   }
 
   claim if succeeds {
-    every layout in result { has_measured_boxes(layout, measure) }
+    every choice in result { has_measured_boxes(choice.layout, measure) }
   }
 
   claim if cut_into_pieces(words, style) returns pieces
@@ -46,7 +57,7 @@ pub fn best_layouts(
       succeeds and not result.is_empty()
     } else {
       if succeeds {
-        every layout in result { layout.size > style.min_size }
+        every choice in result { choice.layout.size > style.min_size }
       }
     }
   }
@@ -65,9 +76,8 @@ pub fn best_layouts(
     invariant style.min_size <= size <= style.max_size
     invariant every choice in search.choices { choice.layout.size > style.min_size }
 
-    // What's promised of the result holds of the choices after each size.
+    // The choices keep the rules after each size.
     invariant every choice in search.choices { keeps_rules(choice.layout, words, balloon, style) }
-    invariant every choice in search.choices { has_measured_boxes(choice.layout, measure) }
 
     {
       galley = set_galley(pieces, size, style, measure)
@@ -83,7 +93,7 @@ pub fn best_layouts(
     size = max(size - style.size_step, style.min_size)
   }
 
-  search.choices.map(choice => choice.layout)
+  search.choices
 }
 
 // A layout has to cost less than this to be kept. It only falls, and no flaw has a negative cost,
@@ -202,6 +212,7 @@ fn Search.slots_at(self, galley: Galley, count: Int, last_left: Int) -> List<Slo
 
   var slots = List<Slot>()
   for i in reverse 0..count {
+    // The slots so far keep the margin, are clear of those to come, and give up no room.
     invariant are_slots_in(slots, galley, @balloon, @style.margin)
     invariant every slot in slots { slot.left >= last_left + i * galley.pitch }
     invariant if count >= 1 { slots.size == count - i }
@@ -298,7 +309,7 @@ pub spec fn are_slots_in(slots: [Slot], galley: Galley, balloon: Balloon, margin
   }
 }
 
-pub spec fn is_clear(room: Room, left: Int, width: Int, balloon: Balloon, margin: Int) -> Bool {
+spec fn is_clear(room: Room, left: Int, width: Int, balloon: Balloon, margin: Int) -> Bool {
   room.top < room.bottom
     and balloon.contains(
       left - margin,

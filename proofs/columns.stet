@@ -1,11 +1,8 @@
 // Lemmas about a column: what's true of a run of a galley's blocks, wherever it's moved to.
 
-import /galley {
-  Block, Galley, Glyph, are_alike, are_between, are_stacked, strip_glyphs, strip_guides,
-  twice_middle_of,
-}
+import /galley { Block, Galley, Glyph, are_between, are_stacked, strip_glyphs, strip_guides }
 import /layout { Column, are_moved }
-import /meaning { are_beside, is_centered, is_in_order, runs_down, share_no_word, twice_middle }
+import /meaning { are_beside, is_centered, share_no_word }
 
 // No other block has any of a word that has a guide.
 pub spec fn has_own_words(blocks: [Block]) -> Bool {
@@ -100,20 +97,6 @@ pub proof fn column_has_guides_beside(
   )
 }
 
-pub proof fn runs_join(blocks: [Block], from: Int, middle: Int, to: Int) {
-  require 0 <= from <= middle <= to <= blocks.size
-  claim strip_glyphs(blocks[from..to])
-    == strip_glyphs(blocks[from..middle]) + strip_glyphs(blocks[middle..to])
-  claim strip_guides(blocks[from..to])
-    == strip_guides(blocks[from..middle]) + strip_guides(blocks[middle..to])
-}
-
-proof fn run_grows(blocks: [Block], from: Int, to: Int) {
-  require 0 <= from < to <= blocks.size
-  claim strip_glyphs(blocks[from..to]) == strip_glyphs(blocks[from..to - 1]) + blocks[to - 1].glyphs
-  claim strip_guides(blocks[from..to]) == strip_guides(blocks[from..to - 1]) + blocks[to - 1].guide
-}
-
 proof fn run_is_stacked(galley: Galley, from: Int, to: Int) {
   require 0 <= from < to <= galley.blocks.size
   decreases to
@@ -157,8 +140,6 @@ proof fn run_has_its_ends(galley: Galley, from: Int, to: Int) {
   claim not glyphs.is_empty()
   claim glyphs.first() == galley.blocks[from].glyphs.first()
   claim glyphs.last() == galley.blocks[to - 1].glyphs.last()
-
-  run_grows(galley.blocks, from, from + 1)
 }
 
 proof fn run_has_guides_beside(galley: Galley, from: Int, to: Int) {

@@ -1,7 +1,7 @@
 // Lemmas for rule 6: if a galley fits, then it does so among the places that the search tries.
 // And if the search has cut a layout from a galley, then that galley fits.
 
-import /balloon { Balloon, Coordinate, Length, Room }
+import /balloon { Balloon, Coordinate, Length }
 import /breaking { Slot, can_finish }
 import /galley { Galley, height_from }
 import /meaning { column_fits, fits, fits_from }

@@ -1,24 +1,23 @@
 // The proof that a layout which is cut from the dialogue's galley keeps rules 1 to 5.
 
-import /balloon { Balloon, Room }
+import /balloon { Balloon }
 import /breaking { Slot }
 import /galley {
-  Block, Galley, Glyph, GlyphSize, Role, are_alike, are_between, are_set_from, are_stacked,
-  has_width, have_measured_boxes, have_texts, strip_glyphs, strip_guides,
+  Block, Galley, Glyph, GlyphSize, Role, are_alike, are_between, are_set_from, has_width,
+  have_measured_boxes, strip_glyphs, strip_guides,
 }
 import /layout { Column, Layout, are_placed }
 import /meaning {
-  are_beside, are_inside, are_measured, avoids_forbidden_ends, follows, glyphs_in, guides_in,
-  has_every_character, has_measured_boxes, is_in_order, is_in_reading_order, is_one_of,
-  keeps_guided_words_whole, keeps_guides_beside_words, keeps_margin, keeps_rules, share_no_word,
-  spelling, tagged, widest,
+  are_beside, are_inside, avoids_forbidden_ends, glyphs_in, guides_in, has_measured_boxes,
+  is_in_order, is_in_reading_order, is_one_of, keeps_guided_words_whole, keeps_guides_beside_words,
+  keeps_margin, keeps_rules, spelling, tagged, widest,
 }
 import /script { Piece, Word, has_guided_words_whole, has_safe_breaks, spell }
-import /search { follows_plan, is_clear, is_cut_from }
+import /search { follows_plan, is_cut_from }
 import /style { Style }
 import ./columns {
   column_has_guides_beside, column_has_its_blocks, column_is_in_its_box, has_own_words,
-  has_words_of, runs_join,
+  has_words_of,
 }
 
 pub proof fn cut_keeps_rules(
@@ -36,14 +35,13 @@ pub proof fn cut_keeps_rules(
   require is_cut_from(layout, galley, balloon, style.margin)
   claim keeps_rules(layout, words, balloon, style)
 
+  // The layout spells what the galley does, and so what the pieces and the words do.
   cut_has_the_glyphs(layout, galley, balloon, style.margin)
   blocks_spell_the_pieces(galley.blocks, pieces)
   alike_spell_the_same(glyphs_in(layout.columns), strip_glyphs(galley.blocks))
-  alike_spell_the_same(guides_in(layout.columns), strip_guides(galley.blocks))
-  prove has_every_character(layout.columns, words)
 
+  // The other rules hold whatever slots, cuts and tops it was made from.
   bands_are_no_wider(layout.columns, galley)
-  prove has_own_words(galley.blocks)
   prove every slots: List<Slot>, cuts: List<Int>, tops: List<Int> {
     if follows_plan(layout, galley, slots, cuts, tops, balloon, style.margin) {
       keeps_rules(layout, words, balloon, style)
@@ -54,8 +52,6 @@ pub proof fn cut_keeps_rules(
     plan_avoids_forbidden_ends(layout, galley, slots, cuts, tops, balloon, pieces, style)
     plan_keeps_guides_beside_words(layout, galley, slots, cuts, tops, balloon, style.margin)
   }
-
-  unfold is_cut_from(layout, galley, balloon, style.margin)
 }
 
 pub proof fn cut_keeps_boxes(
@@ -85,11 +81,7 @@ proof fn cut_has_the_glyphs(layout: Layout, galley: Galley, balloon: Balloon, ma
     if follows_plan(layout, galley, slots, cuts, tops, balloon, margin) { has_them }
   } by {
     columns_have_the_glyphs(layout.columns, galley, slots, cuts, tops, slots.size)
-    prove layout.columns[..slots.size] == layout.columns
-    prove galley.blocks[..cuts[slots.size]] == galley.blocks
   }
-
-  unfold is_cut_from(layout, galley, balloon, margin)
 }
 
 // The first `count` columns have the glyphs of the blocks before their last cut.
@@ -112,19 +104,11 @@ proof fn columns_have_the_glyphs(
     from = cuts[count - 1]
     run = galley.blocks[from..cuts[count]]
     columns_have_the_glyphs(columns, galley, slots, cuts, tops, count - 1)
-    runs_join(galley.blocks, 0, from, cuts[count])
-    prove columns[..count] == columns[..count - 1] + [last]
     alike_join(
       glyphs_in(columns[..count - 1]),
       strip_glyphs(galley.blocks[..from]),
       last.glyphs,
       strip_glyphs(run),
-    )
-    alike_join(
-      guides_in(columns[..count - 1]),
-      strip_guides(galley.blocks[..from]),
-      last.guides,
-      strip_guides(run),
     )
   }
 }
@@ -149,10 +133,6 @@ proof fn blocks_spell_the_pieces(blocks: [Block], pieces: [Piece]) {
   if not blocks.is_empty() {
     last = blocks.size - 1
     blocks_spell_the_pieces(blocks[..last], pieces[..last])
-    prove blocks == blocks[..last] + [blocks[last]]
-    prove pieces == pieces[..last] + [pieces[last]]
-    prove spelling(blocks[last].glyphs) == tagged(pieces[last].word, pieces[last].characters)
-    prove spelling(blocks[last].guide) == tagged(pieces[last].word, pieces[last].guide)
   }
 }
 
@@ -163,10 +143,7 @@ proof fn bands_are_no_wider(columns: [Column], galley: Galley) {
   claim galley.text_width <= max(widest(glyphs_in(columns)), 1)
   claim galley.guide_width <= widest(guides_in(columns))
 
-  strip_has_width(galley.blocks, galley.text_width)
   strip_has_width(galley.blocks, galley.guide_width)
-  widest_is_no_less(glyphs_in(columns), strip_glyphs(galley.blocks), galley.text_width)
-  widest_is_no_less(guides_in(columns), strip_guides(galley.blocks), galley.guide_width)
 }
 
 proof fn strip_has_width(blocks: [Block], width: Int) {
@@ -182,13 +159,7 @@ proof fn strip_has_width(blocks: [Block], width: Int) {
   if not blocks.is_empty() {
     last = blocks.size - 1
     strip_has_width(blocks[..last], width)
-    prove blocks == blocks[..last] + [blocks[last]]
   }
-}
-
-proof fn widest_is_no_less(these: [Glyph], those: [Glyph], width: Int) {
-  require are_alike(these, those)
-  claim widest(these) >= 0 and if has_width(those, width) { widest(these) >= width }
 }
 
 proof fn plan_is_in_reading_order(
@@ -231,26 +202,7 @@ proof fn plan_keeps_margin(
   } by {
     column_is_in_its_box(column, galley, cuts[i], cuts[i + 1], slots[i].left, tops[i])
     column_has_its_blocks(column, galley, cuts[i], cuts[i + 1], slots[i].left, tops[i])
-    if slots[i].room_that_fits(galley, cuts[i], cuts[i + 1]) is some(room) {
-      width = galley.text_width
-        + if galley.is_guided(cuts[i], cuts[i + 1]) { galley.guide_width } else { 0 }
-      room_holds_glyphs(column.glyphs, room, slots[i].left, width, balloon, margin)
-      room_holds_glyphs(column.guides, room, slots[i].left, width, balloon, margin)
-    }
   }
-}
-
-proof fn room_holds_glyphs(
-  glyphs: [Glyph],
-  room: Room,
-  left: Int,
-  width: Int,
-  balloon: Balloon,
-  margin: Int,
-) {
-  require is_clear(room, left, width, balloon, margin)
-  require are_between(glyphs, left, left + width), are_stacked(glyphs, room.top, room.bottom)
-  claim are_inside(glyphs, balloon, margin)
 }
 
 proof fn plan_avoids_forbidden_ends(
