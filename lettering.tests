@@ -1,3 +1,4 @@
+import random
 import ./balloon { Room }
 import ./samples { box, oval, square_font, words_of }
 
@@ -142,4 +143,44 @@ test "if nothing fits, the refusal is the one for the minimum size" {
   expect fit_with_sky_in([], box(200, 200)) fails :missing_glyph("空")
   expect fit_with_sky_in([40], box(30, 50)) fails :missing_glyph("空")
   expect fit_with_sky_in([20], box(30, 49)) fails :does_not_fit
+}
+
+// The proofs don't rule out an overflow or a bad index, which would end the caller's process.
+test "no mix of tiny and huge numbers stops a call, even if the font keeps changing" (seed: u64) {
+  var rng = random.new(seed)
+  lengths = [0, 1, 2, 7, 30, largest / 2, largest]
+  edges = [-largest - 1, -40, 0, 1, 40, largest]
+  var refused = 0
+  for _ in 0..300 {
+    left = [-largest - 1, -20, largest - 60][rng.below(3)]
+    var room = Room { top: -largest - 1, bottom: largest }
+    balloon = Balloon.trace(left, left + rng.below(61), _ => {
+      if rng.below(20) == 0 {
+        room = Room { top: edges[rng.below(6)], bottom: edges[rng.below(6)] }
+      }
+
+      room
+    })
+
+    min_size = lengths[1 + rng.below(6)]
+    style = Style {
+      ..Style.usual(
+        min_size,
+        max(min_size, lengths[rng.below(7)]),
+        largest / 3,
+        lengths[rng.below(7)],
+      ),
+      guide_percent: lengths[rng.below(7)],
+      gap_percent: lengths[rng.below(7)],
+    }
+
+    _ = fit(words_of("あ/ 空=そら い"), balloon, style, (_, _, _) => {
+      GlyphSize { width: lengths[rng.below(rng.below(7) + 1)], height: lengths[rng.below(7)] }
+    }) catch refusal {
+      expect refusal == :does_not_fit
+      refused += 1
+    }
+  }
+
+  expect 0 < refused < 300
 }
