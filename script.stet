@@ -34,7 +34,7 @@ pub fn cut_into_pieces(words: [Word], style: Style) -> List<Piece> fails Refusal
   claim if succeeds { has_guided_words_whole(result) }
   claim if succeeds { has_safe_breaks(result, style) }
   claim if succeeds {
-    are_no_longer_than_needed(result) and forbid_only_for_cause(result, words, style)
+    are_no_longer_than_needed(result) and forbid_just_for_cause(result, words, style)
   }
 
   claim if fails refusal { is_fault_in(refusal, words, style) }
@@ -51,19 +51,8 @@ pub fn cut_into_pieces(words: [Word], style: Style) -> List<Piece> fails Refusal
     // Only breaks change, and each one so far is forbidden just if it has to be.
     invariant differ_only_in_breaks(pieces, marked)
     invariant every k in 1..i {
-      if pieces[k - 1].break_after is :forbidden {
-        is_forbidden_between(marked[k - 1], marked[k], words, style)
-      }
-    }
-
-    invariant every k in 1..i {
-      if pieces[k - 1].break_after is not :forbidden {
-        not is_one_of(marked[k].characters[0], style.never_first)
-          and not is_one_of(
-            marked[k - 1].characters[marked[k - 1].characters.size - 1],
-            style.never_last,
-          )
-      }
+      (pieces[k - 1].break_after is :forbidden)
+        == is_forbidden_between(marked[k - 1], marked[k], words, style)
     }
 
     if not may_break(pieces[i - 1], pieces[i], style) { pieces[i - 1].break_after = :forbidden }
@@ -202,11 +191,10 @@ spec fn are_no_longer_than_needed(pieces: [Piece]) -> Bool {
   every piece in pieces { piece.characters.size == 1 or not piece.guide.is_empty() }
 }
 
-spec fn forbid_only_for_cause(pieces: [Piece], words: [Word], style: Style) -> Bool {
+spec fn forbid_just_for_cause(pieces: [Piece], words: [Word], style: Style) -> Bool {
   every i in 1..pieces.size {
-    if pieces[i - 1].break_after is :forbidden {
-      is_forbidden_between(pieces[i - 1], pieces[i], words, style)
-    }
+    (pieces[i - 1].break_after is :forbidden)
+      == is_forbidden_between(pieces[i - 1], pieces[i], words, style)
   }
 }
 
