@@ -100,22 +100,8 @@ proof fn columns_have_the_glyphs(
   claim are_alike(guides_in(columns[..count]), strip_guides(galley.blocks[..cuts[count]]))
 
   if count > 0 {
-    last = columns[count - 1]
-    from = cuts[count - 1]
-    run = galley.blocks[from..cuts[count]]
     columns_have_the_glyphs(columns, galley, slots, cuts, tops, count - 1)
-    alike_join(
-      glyphs_in(columns[..count - 1]),
-      strip_glyphs(galley.blocks[..from]),
-      last.glyphs,
-      strip_glyphs(run),
-    )
   }
-}
-
-proof fn alike_join(a: [Glyph], like_a: [Glyph], b: [Glyph], like_b: [Glyph]) {
-  require are_alike(a, like_a), are_alike(b, like_b)
-  claim are_alike(a + b, like_a + like_b)
 }
 
 proof fn alike_spell_the_same(these: [Glyph], those: [Glyph]) {
