@@ -36,3 +36,10 @@ expect_letter 1 "Word 2 has a guide and no text." oval 200 300 $svg あ =い
 long=$(yes あいうえおかきくけこ | head -n 100 | tr -d '\n')
 timeout 60 dist/letter oval 1300 1500 $svg "$long" >dist/long.txt
 [ "$(head -n 1 dist/long.txt | tr -d 'a-z0-9:| ')" = "$long" ]
+
+# A scream can't be broken, and this one is taller than the balloon. Saying so mustn't take long.
+lines=$(yes あいうえお/ | head -n 70)
+scream=あ$(yes ー | head -n 60 | tr -d '\n')
+code=0
+timeout 10 dist/letter oval 1000 1200 $svg $lines "$scream" 2>dist/scream.txt || code=$?
+[ "$code $(cat dist/scream.txt)" = "1 The text doesn't fit at the minimum size." ]
