@@ -23,6 +23,9 @@ expect_letter() {
 compile test
 dist/test
 
+compile speed
+dist/speed
+
 compile letter
 svg=dist/test.svg
 
