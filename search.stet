@@ -10,6 +10,7 @@ import ./galley {
 }
 import ./layout { Layout, are_placed, hang, hang_inside, nearest, place }
 import ./meaning { fits, fits_from, has_measured_boxes, is_fault_in, is_lacking, keeps_rules }
+import ./places { Places, slot_at }
 import ./proofs/fitting {
   cut_fits, fit_has_limits, fit_has_slots, have_all_the_room, is_within_limits,
   nothing_fits_without_room, slots_can_be_filled,
@@ -116,13 +117,16 @@ fn Search.try_size(edit self, galley: Galley) {
     not @choices.is_empty()
   }
 
-  @try_galley(galley, max(galley.text_width / 4, 1))
+  var places = Places()
+  @try_galley(galley, edit places, max(galley.text_width / 4, 1))
 
   // A tight fit can lie between two steps, so every position is tried before giving up.
-  if galley.size == @style.min_size and @choices.is_empty() { @try_galley(galley, 1) }
+  if galley.size == @style.min_size and @choices.is_empty() { @try_galley(galley, edit places, 1) }
 }
 
-fn Search.try_galley(edit self, galley: Galley, step: Int) {
+fn Search.try_galley(edit self, galley: Galley, edit places: Places, step: Int) {
+  proved require places.miss_none(galley, @balloon, @style.margin)
+  claim places.miss_none(galley, @balloon, @style.margin)
   claim @gains_only_from(galley, old @choices)
   claim if step == 1 and fits(galley, @balloon, @style.margin) { not @choices.is_empty() }
 
@@ -141,12 +145,14 @@ fn Search.try_galley(edit self, galley: Galley, step: Int) {
     // more.
     least_splitting = F64(max(count - marks, 0)) * cost.of_break(:inside_phrase)
     if not @can_afford(cost.of_size(galley.size, @style.max_size) + least_splitting) { break }
-    @try_count(galley, count, step)
+    @try_count(galley, edit places, count, step)
   }
 }
 
 // Slides `count` columns outward from the center, by `step` at a time.
-fn Search.try_count(edit self, galley: Galley, count: Int, step: Int) {
+fn Search.try_count(edit self, galley: Galley, edit places: Places, count: Int, step: Int) {
+  proved require places.miss_none(galley, @balloon, @style.margin)
+  claim places.miss_none(galley, @balloon, @style.margin)
   claim @gains_only_from(galley, old @choices)
   claim if step == 1 and count >= 1 and @has_place_for(galley, count) { not @choices.is_empty() }
 
@@ -170,11 +176,11 @@ fn Search.try_count(edit self, galley: Galley, count: Int, step: Int) {
     }
 
     if centered - distance >= leftmost {
-      @try_position(galley, count, centered - distance, fixed_cost)
+      @try_position(galley, edit places, count, centered - distance, fixed_cost)
     }
 
     if distance > 0 and centered + distance <= rightmost {
-      @try_position(galley, count, centered + distance, fixed_cost)
+      @try_position(galley, edit places, count, centered + distance, fixed_cost)
     }
 
     distance += step
@@ -182,7 +188,16 @@ fn Search.try_count(edit self, galley: Galley, count: Int, step: Int) {
 }
 
 // Tries `count` columns of which the last begins at `left`.
-fn Search.try_position(edit self, galley: Galley, count: Int, left: Int, fixed_cost: F64) {
+fn Search.try_position(
+  edit self,
+  galley: Galley,
+  edit places: Places,
+  count: Int,
+  left: Int,
+  fixed_cost: F64,
+) {
+  proved require places.miss_none(galley, @balloon, @style.margin)
+  claim places.miss_none(galley, @balloon, @style.margin)
   claim @gains_only_from(galley, old @choices)
   claim if count >= 1 and fits_from(galley, 0, count, left, @balloon, @style.margin) {
     not @choices.is_empty()
@@ -190,7 +205,7 @@ fn Search.try_position(edit self, galley: Galley, count: Int, left: Int, fixed_c
 
   offset = middle(left, left + galley.width_of(count)) - @body.x
   spent = fixed_cost + cost.of_offset(offset, @body.width)
-  if not @can_afford(spent) { return }
+  if not @can_afford(spent) or not places.has(galley, left, @balloon, @style.margin) { return }
 
   slots = @slots_at(galley, count, left) else return
   for breaking in best_breakings(galley, slots, @budget().map(limit => limit - spent)) {
@@ -222,13 +237,7 @@ fn Search.slots_at(self, galley: Galley, count: Int, last_left: Int) -> List<Slo
       fit_has_slots(galley, 0, count, last_left, @balloon, @style.margin, i)
     }
 
-    left = last_left + i * galley.pitch
-    right = left + galley.text_width
-    slots.push(Slot {
-      left,
-      plain: try @balloon.room_for_column(left, right, @style.margin),
-      with_guides: @balloon.room_for_column(left, right + galley.guide_width, @style.margin),
-    })
+    slots.push(try slot_at(galley, last_left + i * galley.pitch, @balloon, @style.margin))
   }
 
   proof if count >= 1 and fits_from(galley, 0, count, last_left, @balloon, @style.margin) {

@@ -58,7 +58,7 @@ proof fn some_path_goes_on(
   }
 }
 
-proof fn shorter_column_fits(slot: Slot, galley: Galley, from: Int, later: Int, to: Int) {
+pub proof fn shorter_column_fits(slot: Slot, galley: Galley, from: Int, later: Int, to: Int) {
   require slot.is_narrowed_by_guides(), slot.takes(galley, from, to), from <= later < to
   claim slot.takes(galley, later, to)
 

@@ -177,7 +177,7 @@ pub proof fn slots_can_be_filled(
   }
 }
 
-proof fn guides_narrow_a_slot(slot: Slot, galley: Galley, balloon: Balloon, margin: Length) {
+pub proof fn guides_narrow_a_slot(slot: Slot, galley: Galley, balloon: Balloon, margin: Length) {
   require has_all_the_room(slot, galley, balloon, margin)
   claim slot.is_narrowed_by_guides()
 
@@ -192,7 +192,7 @@ proof fn guides_narrow_a_slot(slot: Slot, galley: Galley, balloon: Balloon, marg
   }
 }
 
-proof fn slot_takes_what_fits(
+pub proof fn slot_takes_what_fits(
   slot: Slot,
   galley: Galley,
   from: Int,

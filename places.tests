@@ -1,0 +1,38 @@
+// It's proved that no place is missed. These test that the others are ruled out.
+
+import ./balloon { Room }
+import ./samples { galley_of }
+
+// Each glyph is 20 across and down, and columns without guides are 24 apart.
+fn places_for(marked: Str, balloon: Balloon) -> List<Int> {
+  galley = galley_of(marked)
+  var places = Places(), found = List<Int>()
+  for left in balloon.left..balloon.right {
+    if places.has(galley, left, balloon, 0) { found.push(left) }
+  }
+
+  found
+}
+
+// Has room for one glyph, except from 30 to 52, where it has room for three.
+fn steeple() -> Balloon {
+  Balloon.trace(0, 100, x => Room { top: 0, bottom: if 30 <= x < 52 { 60 } else { 20 } })
+}
+
+test "a run that can't be broken has to be where the balloon is tall enough" {
+  expect places_for("あーー", steeple()) == [30, 31, 32]
+  expect places_for("えあーーい", steeple()) == [6, 7, 8]
+  expect places_for("あーーー", steeple()).is_empty()
+}
+
+test "there has to be room on each side of a run for the rest" {
+  expect places_for("ええあーー", steeple()) == [30, 31, 32]
+  expect places_for("えええあーー", steeple()).is_empty()
+  expect places_for("あーーいい", steeple()).is_empty()
+}
+
+test "a place can't be reached by leaving a column empty" {
+  waist = Balloon.trace(0, 68, x => Room { top: 0, bottom: if 20 <= x < 48 { 10 } else { 20 } })
+  expect places_for("あ", waist) == [0, 48]
+  expect places_for("あい", waist).is_empty()
+}
