@@ -23,6 +23,13 @@ test "punctuation and small kana stay with their neighbors" {
   expect show_breaks("あ「ちょっと」ね。え") == "あ.「ちょっ.と」.ね。.え/"
 }
 
+test "so do voicing marks that stand alone, and half-width and vertical forms" {
+  expect show_breaks("あ゛あ゜あ") == "あ゛.あ゜.あ/"
+  expect show_breaks("蚊=か \u{3099}あ") == "蚊\u{3099}.あ/"
+  expect show_breaks("ｱ｢ﾁｮｯﾄ｣｡ｱｰ") == "ｱ.｢ﾁｮｯ.ﾄ｣｡.ｱｰ/"
+  expect show_breaks("あ﹁い﹂︒う") == "あ.﹁い﹂︒.う/"
+}
+
 test "a mark doesn't allow a break that the publisher forbids" {
   expect show_breaks("え/ っ「/ あ」") == "えっ.「あ」/"
 }
