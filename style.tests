@@ -1,6 +1,8 @@
 // The usual lists are spelled out here by kind, and by code point, so that neither a lost character
 // nor a look-alike gets by.
 
+import extra/ucd/breaks
+
 const usual = Style.usual(10, 20, 1, 0)
 
 const small_hiragana = [
@@ -57,6 +59,35 @@ test "usually, just small kana, closing brackets and marks that follow may not b
 test "usually, just opening brackets may not end a column" {
   expect code_points_where(character => not usual.may_end_with(character))
     == brackets().map(pair => pair.0).sorted()
+}
+
+// Unicode's blocks of kana, of Japanese punctuation, and of their vertical and half-width forms.
+const japanese_blocks = [
+  (0x3000, 0x3100),
+  (0x31f0, 0x3200),
+  (0xfe10, 0xfe20),
+  (0xfe30, 0xfe50),
+  (0xff00, 0xfff0),
+  (0x1b130, 0x1b170),
+]
+
+// An ellipsis, signs that go with a number, and the tone marks of Chinese and Korean.
+const left_to_the_publisher = "︙％￠＄￡￥￦\u{302a}\u{302b}\u{302c}\u{302d}\u{302e}\u{302f}"
+
+fn is_unbreakable(text: Str) -> Bool { breaks.line_segments(text).count() == 1 }
+
+test "the usual lists have each Japanese character that Unicode keeps from either end of a line" {
+  var missed = ""
+  for (from, to) in japanese_blocks {
+    for code in from..to {
+      c = Char.of(u32(code)) else panic("these blocks have no surrogates")
+      if left_to_the_publisher.contains("{c}") { continue }
+      if is_unbreakable("あ{c}") and usual.may_begin_with("{c}") { missed.push_char(c) }
+      if is_unbreakable("{c}あ") and usual.may_end_with("{c}") { missed.push_char(c) }
+    }
+  }
+
+  expect missed == ""
 }
 
 test "the usual style has the caller's sizes and margin, half-size guides and three choices" {
