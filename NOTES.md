@@ -3,7 +3,6 @@
 ## Open questions
 - **May a column end where no phrase break is marked?** The spec doesn't say. It may, but that costs as much as a far smaller size, and each layout says how often it happened. `may_split_phrases = false` rules it out.
 - **What if the dialogue itself begins or ends with a forbidden character,** as a balloon that holds only "！？" does? The spec makes no exception, so it's refused, with a reason of its own. The tool can pass a shorter list for that balloon.
-- **Should the usual lists have the rarer forms too?** They leave out half-width kana and punctuation (ｯ, ｰ, ｡, ｢), the small katakana for Ainu (ㇰ to ㇿ), and voicing marks that stand alone (゛, ゜). A publisher that uses those has to add them.
 
 ## Rules that must always hold
 1. **Every character appears once, in order:** down each column, the columns from right to left, and none on top of another.

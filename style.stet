@@ -37,8 +37,11 @@ pub type Count = Int where it >= 1
 const usual_never_first =
   "、。，．・：；？！‼⁇⁈⁉）〕］\u{ff5d}〉》」』】〙〗\u{301f}’”ー〜～ゝゞヽヾ々〻"
     + "ぁぃぅぇぉっゃゅょゎゕゖァィゥェォッャュョヮヵヶ,.:;?!)]\} \u{3000}"
+    + "゛゜\u{3099}\u{309a}゠〵〼〛\u{301e}｠ㇰㇱㇲㇳㇴㇵㇶㇷㇸㇹㇺㇻㇼㇽㇾㇿ𛄲𛅐𛅑𛅒𛅕𛅤𛅥𛅦𛅧"
+    + "｡､･｣ｰｧｨｩｪｫｬｭｮｯ\u{ff9e}\u{ff9f}"      // Half-width forms.
+    + "︐︑︒︓︔︕︖︘︶︸︺︼︾﹀﹂﹄﹈"  // Vertical forms.
 
-const usual_never_last = "（〔［\u{ff5b}〈《「『【〘〖\u{301d}‘“([\{"
+const usual_never_last = "（〔［\u{ff5b}〈《「『【〘〖\u{301d}‘“([\{〚｟｢" + "︗︵︷︹︻︽︿﹁﹃﹇"
 
 // Returns a style for the caller to adjust. It has half-size guides, forbids what Japanese
 // publishers usually do, and asks for three choices.

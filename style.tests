@@ -12,24 +12,41 @@ const small_hiragana = [
 const hiragana_to_katakana = 0x60
 const ascii_to_full_width = 0xfee0
 
+fn run_of(first: Int, last: Int) -> List<Int> { List.filled_by(last - first + 1, i => first + i) }
+
+// Those for Ainu, the half-width ones, and the historic ones.
+fn other_small_kana() -> List<Int> {
+  var kana = run_of(0x31f0, 0x31ff) + run_of(0xff67, 0xff6f) + run_of(0x1b164, 0x1b167)
+  kana.extend([0x1b132, 0x1b150, 0x1b151, 0x1b152, 0x1b155])
+  kana
+}
+
 // Each kind of bracket or quotation mark, as the one that opens and the one that closes.
 fn brackets() -> List<(Int, Int)> {
   ascii: List<(Int, Int)> = [(0x28, 0x29), (0x5b, 0x5d), (0x7b, 0x7d)]
-  japanese = [0x3008, 0x300a, 0x300c, 0x300e, 0x3010, 0x3014, 0x3016, 0x3018]
+  japanese = [0x3008, 0x300a, 0x300c, 0x300e, 0x3010, 0x3014, 0x3016, 0x3018, 0x301a]
+  variants = [
+    0xff5f, 0xff62, 0xfe17, 0xfe35, 0xfe37, 0xfe39, 0xfe3b, 0xfe3d, 0xfe3f, 0xfe41, 0xfe43, 0xfe47,
+  ]
   quotes: List<(Int, Int)> = [(0x2018, 0x2019), (0x201c, 0x201d), (0x301d, 0x301f)]
   ascii
     + ascii.map(((open, close)) => (open + ascii_to_full_width, close + ascii_to_full_width))
     + japanese.map(open => (open, open + 1))
+    + variants.map(open => (open, open + 1))
     + quotes
 }
 
 fn marks_that_follow() -> List<Int> {
   ascii_stops = "!,.:;?".chars.map(c => Int(c))
-  japanese_stops = [0x3001, 0x3002, 0x30fb]
+  japanese_stops = [0x3001, 0x3002, 0x30fb, 0xff61, 0xff64, 0xff65]
   doubled_stops = [0x203c, 0x2047, 0x2048, 0x2049]
-  long_vowels = [0x301c, 0x30fc, 0xff5e]
-  repeats = [0x3005, 0x303b, 0x309d, 0x309e, 0x30fd, 0x30fe]
+  long_vowels = [0x301c, 0x30fc, 0xff5e, 0xff70]
+  repeats = [0x3005, 0x3035, 0x303b, 0x309d, 0x309e, 0x30fd, 0x30fe]
   spaces = [0x20, 0x3000]
+  voicing = [0x3099, 0x309a, 0x309b, 0x309c, 0xff9e, 0xff9f]
+
+  // A second closing quote, the sign for masu and a double hyphen.
+  others = [0x301e, 0x303c, 0x30a0]
 
   var marks = ascii_stops + ascii_stops.map(stop => stop + ascii_to_full_width)
   marks.extend(japanese_stops)
@@ -37,13 +54,16 @@ fn marks_that_follow() -> List<Int> {
   marks.extend(long_vowels)
   marks.extend(repeats)
   marks.extend(spaces)
+  marks.extend(voicing)
+  marks.extend(others)
+  marks.extend(run_of(0xfe10, 0xfe16))  // The stops' vertical forms.
   marks
 }
 
-// Tries every code point below the supplementary planes.
+// Tries every code point of the first two planes.
 fn code_points_where(is_wanted: fn(Str) -> Bool) -> List<Int> {
   var found = List<Int>()
-  for code in 0..0x1_0000 {
+  for code in 0..0x2_0000 {
     if Char.of(u32(code)) is some(c) and is_wanted("{c}") { found.push(code) }
   }
 
@@ -52,7 +72,7 @@ fn code_points_where(is_wanted: fn(Str) -> Bool) -> List<Int> {
 
 test "usually, just small kana, closing brackets and marks that follow may not begin a column" {
   small_kana = small_hiragana.flat_map(kana => [kana, kana + hiragana_to_katakana])
-  wanted = small_kana + brackets().map(pair => pair.1) + marks_that_follow()
+  wanted = small_kana + other_small_kana() + brackets().map(pair => pair.1) + marks_that_follow()
   expect code_points_where(character => not usual.may_begin_with(character)) == wanted.sorted()
 }
 
