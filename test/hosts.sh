@@ -35,6 +35,13 @@ expect_letter 1 "The text doesn't fit at the minimum size." oval 50 80 $svg あ�
 expect_letter 1 "The first character may not begin a column." oval 200 300 $svg ！？
 expect_letter 1 "Word 2 has a guide and no text." oval 200 300 $svg あ =い
 
+# A list of choices that couldn't be written is a failure.
+if [ -w /dev/full ]; then
+  code=0
+  dist/letter oval 200 300 $svg はい >/dev/full 2>/dev/null || code=$?
+  [ $code = 1 ]
+fi
+
 # A thousand characters with no marks have the most ways to break.
 long=$(yes あいうえおかきくけこ | head -n 100 | tr -d '\n')
 timeout 60 dist/letter oval 1300 1500 $svg "$long" >dist/long.txt
