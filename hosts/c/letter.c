@@ -120,6 +120,11 @@ static bool letter(lettering_Heap *heap, Outline *outline, lettering_WordSlice w
   }
 
   for (size_t i = 0; i < result.ok.size; i++) list_choice(&result.ok.data[i]);
+  if (fflush(stdout) != 0 || ferror(stdout)) {
+    perror("standard output");
+    return false;
+  }
+
   if (draw_choices(path, outline, result.ok)) return true;
   perror(path);
   return false;
