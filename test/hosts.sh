@@ -35,6 +35,12 @@ expect_letter 1 "The text doesn't fit at the minimum size." oval 50 80 $svg あ�
 expect_letter 1 "The first character may not begin a column." oval 200 300 $svg ！？
 expect_letter 1 "Word 2 has a guide and no text." oval 200 300 $svg あ =い
 
+# No character that XML rules out gets into the drawing: the controls, U+FFFE and U+FFFF.
+for octal in $(printf '%03o ' $(seq 1 8) 11 12 $(seq 14 31)) '357\277\276' '357\277\277'; do
+  character=$(printf "\\$octal")
+  expect_letter 1 "The font lacks \"$character\"." oval 200 300 $svg "あ$character"
+done
+
 # A list of choices that couldn't be written is a failure.
 if [ -w /dev/full ]; then
   code=0
