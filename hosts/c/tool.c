@@ -24,11 +24,19 @@ lettering_Room outline_room_at(void *context, int64_t x) {
   return (lettering_Room){.top = ceil(fmax(left_top, right_top)), .bottom = floor(fmin(left_bottom, right_bottom))};
 }
 
+// Whether the text has U+FFFE or U+FFFF.
+static bool has_noncharacter(lettering_Str text) {
+  for (size_t i = 0; i + 3 <= text.size; i++) {
+    if (memcmp(text.data + i, "\xef\xbf\xbe", 3) == 0 || memcmp(text.data + i, "\xef\xbf\xbf", 3) == 0) return true;
+  }
+  return false;
+}
+
 lettering_GlyphSizeOrNone font_measure(void *context, lettering_Str character, int64_t size, lettering_Role role) {
   (void)context;
   (void)role;
   unsigned char first = character.data[0];
-  if (first < ' ') return (lettering_GlyphSizeOrNone){.is_some = false};
+  if (first < ' ' || has_noncharacter(character)) return (lettering_GlyphSizeOrNone){.is_some = false};
   return (lettering_GlyphSizeOrNone){.is_some = true, .value = {.width = first < 128 ? size / 2 : size, .height = size}};
 }
 
