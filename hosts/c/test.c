@@ -140,6 +140,26 @@ static void test_a_missing_glyph_is_named(const lettering_Balloon *balloon, cons
   lettering_drop_Refusal(&result.failed);
 }
 
+// The usual lists belong to the library, so each is freed before it's replaced.
+static void test_the_publishers_lists_replace_the_usual_ones(const lettering_Balloon *balloon) {
+  lettering_Style style = lettering_Style_usual(20, 40, 2, 10);
+  lettering_drop_Text(&style.never_first);
+  lettering_drop_Text(&style.never_last);
+  style.never_first = text_of("あ");
+  style.never_last = text_of("い");
+
+  lettering_Word words[] = {{.text = TEXT("あ")}, {.text = TEXT("い")}, {.text = TEXT("！「")}};
+  lettering_LayoutListOrRefusal results[COUNT(words)];
+  for (size_t i = 0; i < COUNT(words); i++) {
+    results[i] = lettering_fit((lettering_WordSlice){&words[i], 1}, balloon, &style, font_measure, NULL);
+  }
+
+  EXPECT(results[0].kind == lettering_LayoutListOrRefusal_failed && results[0].failed.kind == lettering_Refusal_forbidden_opening);
+  EXPECT(results[1].kind == lettering_LayoutListOrRefusal_failed && results[1].failed.kind == lettering_Refusal_forbidden_closing);
+  EXPECT(results[2].kind == lettering_LayoutListOrRefusal_ok);
+  lettering_drop_LayoutList(&results[2].ok);
+}
+
 static lettering_GlyphSizeOrNone measure_negative(void *context, lettering_Str character, int64_t size, lettering_Role role) {
   return font_measure(context, character, -size, role);
 }
@@ -174,6 +194,7 @@ int main(void) {
   test_large_jobs(&style);
   test_threads_share_a_balloon(&balloon, &style);
   test_a_missing_glyph_is_named(&balloon, &style);
+  test_the_publishers_lists_replace_the_usual_ones(&balloon);
   test_bad_arguments_stop_only_the_call(&balloon, &style);
 
   lettering_drop_Balloon(&balloon);
