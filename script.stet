@@ -33,6 +33,7 @@ pub fn cut_into_pieces(words: [Word], style: Style) -> List<Piece> fails Refusal
   claim if succeeds { spell(result, words, words.size) }
   claim if succeeds { has_guided_words_whole(result) }
   claim if succeeds { has_safe_breaks(result, style) }
+  claim terminates
   claim if succeeds {
     are_no_longer_than_needed(result) and forbid_just_for_cause(result, words, style)
   }

@@ -112,6 +112,7 @@ fn Search.budget(self) -> Budget {
 fn Search.can_afford(self, total: F64) -> Bool { cost.is_within(total, @budget()) }
 
 fn Search.try_size(edit self, galley: Galley) {
+  claim terminates
   claim @gains_only_from(galley, old @choices)
   claim if galley.size == @style.min_size and fits(galley, @balloon, @style.margin) {
     not @choices.is_empty()
@@ -128,6 +129,7 @@ fn Search.try_galley(edit self, galley: Galley, edit places: Places, step: Int) 
   proved require places.miss_none(galley, @balloon, @style.margin)
   claim places.miss_none(galley, @balloon, @style.margin)
   claim @gains_only_from(galley, old @choices)
+  proved require step >= 1
   claim if step == 1 and fits(galley, @balloon, @style.margin) { not @choices.is_empty() }
 
   proof counts_have_limits(self, galley)
@@ -154,6 +156,7 @@ fn Search.try_count(edit self, galley: Galley, edit places: Places, count: Int, 
   proved require places.miss_none(galley, @balloon, @style.margin)
   claim places.miss_none(galley, @balloon, @style.margin)
   claim @gains_only_from(galley, old @choices)
+  proved require step >= 1
   claim if step == 1 and count >= 1 and @has_place_for(galley, count) { not @choices.is_empty() }
 
   proof if count >= 1 { places_have_limits(self, galley, count) }
