@@ -3,7 +3,7 @@
 import ./balloon { Balloon }
 import ./galley { GlyphSize, Role, set_galley }
 import ./layout { Layout }
-import ./meaning { fits, has_measured_boxes, is_fault_in, is_lacking, keeps_rules }
+import ./meaning { fits, guide_size_for, has_measured_boxes, is_fault_in, is_lacking, keeps_rules }
 import ./refusal { Refusal }
 import ./rules { is_sound }
 import ./script { Word, cut_into_pieces }
@@ -29,6 +29,11 @@ export fn fit(
   // A claim that calls `measure` is only about a font whose answers never change.
   claim if succeeds {
     every layout in result { has_measured_boxes(layout, measure) }
+  }
+
+  // So a guide's box is the one for the size that the style asks for.
+  claim if succeeds {
+    every layout in result { layout.guide_size == guide_size_for(layout.size, style) }
   }
 
   // The check below never finds a fault.

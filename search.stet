@@ -9,7 +9,9 @@ import ./galley {
   Galley, GlyphSize, Role, are_set_from, have_measured_boxes, height_from, set_galley,
 }
 import ./layout { Layout, are_placed, hang, hang_inside, nearest, place }
-import ./meaning { fits, fits_from, has_measured_boxes, is_fault_in, is_lacking, keeps_rules }
+import ./meaning {
+  fits, fits_from, guide_size_for, has_measured_boxes, is_fault_in, is_lacking, keeps_rules,
+}
 import ./places { Places, slot_at }
 import ./proofs/fitting {
   cut_fits, fit_has_limits, fit_has_slots, have_all_the_room, is_within_limits,
@@ -52,6 +54,8 @@ fn best_choices(
     every choice in result { has_measured_boxes(choice.layout, measure) }
   }
 
+  claim if succeeds { have_guide_sizes(result, style) }
+
   claim if cut_into_pieces(words, style) returns pieces
       and set_galley(pieces, style.min_size, style, measure) returns galley {
     if fits(galley, balloon, style.margin) {
@@ -76,6 +80,7 @@ fn best_choices(
   while search.can_afford(cost.of_size(size, style.max_size)) {
     invariant style.min_size <= size <= style.max_size
     invariant every choice in search.choices { choice.layout.size > style.min_size }
+    invariant have_guide_sizes(search.choices, style)
 
     // The choices keep the rules after each size.
     invariant every choice in search.choices { keeps_rules(choice.layout, words, balloon, style) }
@@ -279,6 +284,12 @@ spec fn Search.gains_only_from(self, galley: Galley, before: [Choice]) -> Bool {
 spec fn Search.has_place_for(self, galley: Galley, count: Int) -> Bool {
   any left in @balloon.left..@balloon.right {
     fits_from(galley, 0, count, left, @balloon, @style.margin)
+  }
+}
+
+spec fn have_guide_sizes(choices: [Choice], style: Style) -> Bool {
+  every choice in choices {
+    choice.layout.guide_size == guide_size_for(choice.layout.size, style)
   }
 }
 
