@@ -1,6 +1,10 @@
 # Notes
 
 ## Open questions
+- **Should text be refused if it won't fit at the minimum size, but does at a larger one?** Read to the letter, the spec says so. It's lettered if the search finds that larger layout, which keeps every other rule. That can happen with any font, when wider spacing carries the columns over a balloon's narrow waist.
+- **May columns be spaced unevenly to avoid a refusal?** They aren't. Three columns of size 20, with a guide beside only the first, need a width of 98, though 78 would hold them. Nor does text leave a wider gap at the waist of a double balloon, so letter each half by itself.
+- **Should a guide move in toward a narrow word?** A column's guides stay in one line, beside room for the dialogue's widest glyph. So the guide of a half-width "SOS" at size 40 is 10 from its word, and only 8 from the column before. Moving it in would make that line uneven.
+- **May "……" or "――" be split between columns?** It may, like any other place in a phrase. Putting … or ― in `never_first` prevents that, but also refuses dialogue that opens with one.
 - **May a column end where no phrase break is marked?** The spec doesn't say. It may, but that costs as much as a far smaller size, and each layout says how often it happened. `may_split_phrases = false` rules it out.
 - **What if the dialogue itself begins or ends with a forbidden character,** as a balloon that holds only "！？" does? The spec makes no exception, so it's refused, with a reason of its own. The tool can pass a shorter list for that balloon.
 
@@ -9,12 +13,13 @@
 2. **Nothing enters the balloon's margin,** neither a character nor a guide.
 3. **No column begins or ends with a character that the publisher forbids there.**
 4. **A guide stays beside its word:** whole, on its right, centered on it, and never level with another word.
-5. **Type is never smaller than the minimum size.** Text that won't fit at that size is refused.
+5. **Type is never smaller than the minimum size.** Text that would need a smaller size is refused.
 6. **Text that fits at the minimum size isn't refused.**
 
 ## Other rules that a user would notice
 - The margin is square: a glyph's box, grown by the margin on all four sides, is inside the outline. So a slanted edge gets up to 1.4 times the margin.
-- A character is a grapheme cluster within one Word, so a voicing mark has to be in the same Word as its kana. It is matched against the forbidden lists by its first code point. Spaces are characters like any other. There's no hanging punctuation, and no horizontal run inside a column.
+- A character is a grapheme cluster within one Word, so a voicing mark has to be in the same Word as its kana. It is matched against the forbidden lists by its first code point, with no normalizing, and each code point in a list counts by itself. Spaces are characters like any other. There's no hanging punctuation, and no horizontal run inside a column.
+- The usual lists include half-width and vertical forms. They leave ellipses, dashes and signs such as ％ and ￥ to the publisher.
 - A phrase mark at a forbidden place is ignored. A mark allows a break, and never forces one.
 - A word that has a guide is never split. The shorter of the two is spread out to match the longer, so a guide never overhangs a neighbor.
 - Columns are evenly spaced, by the widest glyph plus the gap. If the dialogue has any guide, every gap also has room for the widest one.
@@ -22,4 +27,4 @@
 - Text is centered on the balloon's area, so a tail hardly moves it. Down the balloon, its center is taken as halfway between those of its box and its ink. Guides don't count in centering.
 - Choices differ in where they break. One that's much worse than the best is left out, so there may be fewer than were asked for.
 - A size at which the font lacks a character is passed over. The dialogue is refused for that only if it's the minimum size, and no larger one fits.
-- "Fits" means under these rules, at some whole-unit position. If an odd font or outline lets text fit only at a size above the minimum, that layout may be returned.
+- "Fits" means under these rules, at some whole-unit position.
