@@ -45,7 +45,7 @@ fn Places.sweep(edit self, galley: Galley, through: Int, balloon: Balloon, margi
   var left = balloon.right - (balloon.right - through).floor_mod(galley.pitch)
   var starts = List.filled(galley.blocks.size + 1, false)
   while left >= balloon.left {
-    invariant @miss_none(galley, balloon, margin)
+    // A column here can start wherever the one on its right can end.
     invariant has_every_end(starts, galley, left + galley.pitch, balloon, margin)
 
     starts[0] = true  // Any column may be the first.

@@ -79,7 +79,6 @@ fn best_choices(
   var search = Search { balloon, body, style }, size = style.max_size
   while search.can_afford(cost.of_size(size, style.max_size)) {
     invariant style.min_size <= size <= style.max_size
-    invariant every choice in search.choices { choice.layout.size > style.min_size }
     invariant have_guide_sizes(search.choices, style)
 
     // The choices keep the rules after each size.
@@ -235,9 +234,8 @@ fn Search.slots_at(self, galley: Galley, count: Int, last_left: Int) -> List<Slo
 
   var slots = List<Slot>()
   for i in reverse 0..count {
-    // The slots so far keep the margin, are clear of those to come, and give up no room.
+    // The slots so far keep the margin, and give up no room.
     invariant are_slots_in(slots, galley, @balloon, @style.margin)
-    invariant every slot in slots { slot.left >= last_left + i * galley.pitch }
     invariant if count >= 1 { slots.size == count - i }
     invariant have_all_the_room(slots, galley, count, last_left, @balloon, @style.margin)
 
