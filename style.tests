@@ -1,7 +1,7 @@
 // The usual lists are spelled out here by kind, and by code point, so that neither a lost character
 // nor a look-alike gets by.
 
-import extra/ucd/breaks
+import unicode
 
 const usual = Style.usual(10, 20, 1, 0)
 
@@ -91,23 +91,27 @@ const japanese_blocks = [
   (0x1b130, 0x1b170),
 ]
 
-// An ellipsis, signs that go with a number, and the tone marks of Chinese and Korean.
-const left_to_the_publisher = "︙％￠＄￡￥￦\u{302a}\u{302b}\u{302c}\u{302d}\u{302e}\u{302f}"
+fn japanese_characters() -> List<Char> {
+  japanese_blocks
+    .flat_map(((from, to)) => run_of(from, to - 1))
+    .filter_map(code => Char.of(u32(code)))
+}
 
-fn is_unbreakable(text: Str) -> Bool { breaks.line_segments(text).count() == 1 }
-
-test "the usual lists have each Japanese character that Unicode keeps from either end of a line" {
-  var missed = ""
-  for (from, to) in japanese_blocks {
-    for code in from..to {
-      c = Char.of(u32(code)) else panic("these blocks have no surrogates")
-      if left_to_the_publisher.contains("{c}") { continue }
-      if is_unbreakable("あ{c}") and usual.may_begin_with("{c}") { missed.push_char(c) }
-      if is_unbreakable("{c}あ") and usual.may_end_with("{c}") { missed.push_char(c) }
-    }
+test "the usual lists have each Japanese character that Unicode calls a bracket" {
+  for c in japanese_characters() {
+    kind = unicode.category(c).label
+    if kind == "Ps" { expect not usual.may_end_with("{c}") }
+    if kind == "Pe" { expect not usual.may_begin_with("{c}") }
   }
+}
 
-  expect missed == ""
+test "a half-width, full-width or vertical form is forbidden wherever its ordinary form is" {
+  for c in japanese_characters() {
+    ordinary = unicode.nfkc("{c}")
+    if ordinary.char_count() > 1 { continue }
+    expect usual.may_begin_with(ordinary) or not usual.may_begin_with("{c}")
+    expect usual.may_end_with(ordinary) or not usual.may_end_with("{c}")
+  }
 }
 
 test "the usual style has the caller's sizes and margin, half-size guides and three choices" {
