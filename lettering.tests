@@ -184,3 +184,16 @@ test "no mix of tiny and huge numbers stops a call, even if the font keeps chang
 
   expect 0 < refused < 300
 }
+
+const house = Style.usual(20, 40, 2, 10)
+
+fn choices(marked: Str, balloon: Balloon, style: Style = house) -> List<Text> {
+  fit_marked(marked, balloon, style).map(layout => layout.show())
+}
+
+test "no choice cuts an ellipsis or a long dash in half" {
+  expect choices("それは――/ 違=ちが う", oval(100, 140)) == ["20 それは|――違う"]
+
+  offered = choices("いや……/ でも", box(90, 80))
+  expect offered[0] == "20 いや|……|でも" and not offered.has("20 いや…|…でも")
+}
