@@ -4,7 +4,6 @@
 - **Should text be refused if it won't fit at the minimum size, but does at a larger one?** Read to the letter, the spec says so. It's lettered if the search finds that larger layout, which keeps every other rule. That can happen with any font, when wider spacing carries the columns over a balloon's narrow waist.
 - **May columns be spaced unevenly to avoid a refusal?** They aren't. Three columns of size 20, with a guide beside only the first, need a width of 98, though 78 would hold them. Nor does text leave a wider gap at the waist of a double balloon, so letter each half by itself.
 - **Should a guide move in toward a narrow word?** A column's guides stay in one line, beside room for the dialogue's widest glyph. So the guide of a half-width "SOS" at size 40 is 10 from its word, and only 8 from the column before. Moving it in would make that line uneven.
-- **May "……" or "――" be split between columns?** It may, like any other place in a phrase. Putting … or ― in `never_first` prevents that, but also refuses dialogue that opens with one.
 - **May a column end where no phrase break is marked?** The spec doesn't say. It may, but that costs as much as a far smaller size, and each layout says how often it happened. `may_split_phrases = false` rules it out.
 - **What if the dialogue itself begins or ends with a forbidden character,** as a balloon that holds only "！？" does? The spec makes no exception, so it's refused, with a reason of its own. The tool can pass a shorter list for that balloon.
 
@@ -15,12 +14,15 @@
 4. **A guide stays beside its word:** whole, on its right, centered on it, and never level with another word.
 5. **Type is never smaller than the minimum size.** Text that would need a smaller size is refused.
 6. **Text that fits at the minimum size isn't refused.**
+7. **No column ends inside a run, except between two whole pairs.** A run is two or more in a row of the same character from the style's `paired` list, such as "……", and its pairs are counted from its start.
 
 ## Other rules that a user would notice
 - The margin is square: a glyph's box, grown by the margin on all four sides, is inside the outline. So a slanted edge gets up to 1.4 times the margin.
-- A character is a grapheme cluster within one Word, so a voicing mark has to be in the same Word as its kana. It is matched against the forbidden lists by its first code point, with no normalizing, and each code point in a list counts by itself. Spaces are characters like any other. There's no hanging punctuation, and no horizontal run inside a column.
-- The usual lists include half-width and vertical forms. They leave ellipses, dashes and signs such as ％ and ￥ to the publisher.
-- A phrase mark at a forbidden place is ignored. A mark allows a break, and never forces one.
+- A character is a grapheme cluster within one Word, so a voicing mark has to be in the same Word as its kana. It is matched against the style's lists, and against its neighbors in a run, by its first code point, with no normalizing, and each code point in a list counts by itself. Spaces are characters like any other. There's no hanging punctuation, and no horizontal run inside a column.
+- The usual forbidden lists include half-width and vertical forms. They leave ellipses, dashes and signs such as ％ and ￥ to the publisher.
+- The usual characters that go in pairs are … ‥ ― — ─ ︙ ︰ ︱. A run carries on across Words, with guides or without, and the guides aren't part of it. Different characters, as in "…―", aren't a run.
+- A run of two or three stays whole, and one of four or five may be cut only after its second character. Dialogue that would fit only by cutting a pair is refused as not fitting. Going in pairs never stops a run from beginning or ending a column.
+- A phrase mark at a forbidden place, or where it would cut a pair, is ignored. A mark allows a break, and never forces one.
 - A word that has a guide is never split. The shorter of the two is spread out to match the longer, so a guide never overhangs a neighbor.
 - Columns are evenly spaced, by the widest glyph plus the gap. If the dialogue has any guide, every gap also has room for the widest one.
 - Columns hang from one line, and one leaves that line only if the outline is in its way.

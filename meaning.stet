@@ -19,6 +19,7 @@ pub spec fn is_well_placed(columns: [Column], balloon: Balloon, style: Style) ->
     and keeps_margin(columns, balloon, style.margin)
     and avoids_forbidden_ends(columns, style)
     and keeps_guides_beside_words(columns)
+    and keeps_pairs_whole(columns, style.paired)
 }
 
 pub spec fn glyphs_in(columns: [Column]) -> [Glyph] { columns.flat_map(column => column.glyphs) }
@@ -230,6 +231,37 @@ pub spec fn column_fits(
   galley.blocks[to - 1].break_after is not :forbidden and any top: Coordinate {
     balloon.contains(left - margin, right + margin, top - margin, top + height + margin)
   }
+}
+
+// Rule 7. Guides aren't part of the text, and it makes no difference where a Word ends.
+pub spec fn keeps_pairs_whole(columns: [Column], paired: Str) -> Bool {
+  text = texts_of(glyphs_in(columns))
+  every i in 0..columns.size { not cuts_a_pair(text, glyphs_in(columns[..i]).size, paired) }
+}
+
+pub spec fn texts_of(glyphs: [Glyph]) -> [Text] { glyphs.map(glyph => glyph.text) }
+
+// The place before `text[at]` is inside a run, and isn't between two of its whole pairs.
+pub spec fn cuts_a_pair(text: [Text], at: Int, paired: Str) -> Bool {
+  any from in 0..at {
+    any to in at + 1..=text.size {
+      is_run(text, from, to, paired) and not ((at - from) % 2 == 0 and to - at >= 2)
+    }
+  }
+}
+
+// The characters from `from` to `to` are the whole of a run.
+pub spec fn is_run(text: [Text], from: Int, to: Int, paired: Str) -> Bool {
+  not continues_run(text, from, paired)
+    and (every at in from + 1..to { continues_run(text, at, paired) })
+    and not continues_run(text, to, paired)
+}
+
+// The character at `at` goes in pairs, and is the same as the one before it.
+pub spec fn continues_run(text: [Text], at: Int, paired: Str) -> Bool {
+  0 < at < text.size
+    and is_one_of(text[at], paired)
+    and text[at].chars.first() == text[at - 1].chars.first()
 }
 
 // What the refusal says is wrong with the words is so.

@@ -23,10 +23,16 @@ const alphabet: List<Text> = [
   "‼\u{fe0f}",
   "「",
   "〈\u{fe00}",
+  "…",
+  "…\u{fe0f}",
+  "―",
 ]
 
 const never_first: List<Text> = ["っ", "‼\u{fe0f}"]
 const never_last: List<Text> = ["「", "〈\u{fe00}"]
+
+// Each inner list has the ways to write one character that goes in pairs.
+const paired: List<List<Text>> = [["…", "…\u{fe0f}"], ["―"]]
 
 // A Word whose characters are known, so that the model needn't find them.
 data Spelling { text: List<Text>, guide: List<Text>, ends_phrase: Bool }
@@ -41,18 +47,21 @@ data World {
   stretch: Map<(Text, Role), (Int, Int)>,
 }
 
-fn random_text(edit rng: random.Rng, size: Int) -> List<Text> {
-  List.filled_by(size, _ => alphabet[rng.below(alphabet.size)])
+fn random_text(edit rng: random.Rng, size: Int, characters: [Text]) -> List<Text> {
+  List.filled_by(size, _ => characters[rng.below(characters.size)])
 }
 
 fn random_words(edit rng: random.Rng) -> List<Spelling> {
+  // Runs would be rare, so a third of the dialogues have little else.
+  run_heavy: List<Text> = ["…", "…", "…", "…", "…\u{fe0f}", "―", "―", "あ"]
+  characters = if rng.below(3) == 0 { run_heavy } else { alphabet }
   var words = List<Spelling>()
   for _ in 0..1 + rng.below(4) {
     size = if rng.below(20) == 0 { 0 } else { 1 + rng.below(3) }
     guide_size = if rng.below(3) == 0 { 1 + rng.below(5) } else { 0 }
     words.push(Spelling {
-      text: random_text(edit rng, size),
-      guide: random_text(edit rng, guide_size),
+      text: random_text(edit rng, size, characters),
+      guide: random_text(edit rng, guide_size, characters),
       ends_phrase: rng.below(2) == 0,
     })
   }
@@ -85,6 +94,7 @@ fn random_world(edit rng: random.Rng) -> World {
     never_last: "「〈",
     may_split_phrases: rng.below(3) > 0,
     max_choices: 1 + rng.below(4),
+    paired: if rng.below(8) == 0 { "" } else { "…―" },
   }
 
   var stretch = Map<(Text, Role), (Int, Int)>()
@@ -118,6 +128,30 @@ fn World.layouts(self) -> List<Layout> fails Refusal {
 fn World.refusal(self) -> Refusal? {
   _ = @layouts() catch refusal { return refusal }
   none
+}
+
+// Returns the lengths of the stretches of text that the pairs hold together, in order. A run is
+// dealt out two at a time, and one that's left over stays with the last two.
+fn World.marks(self) -> List<Int> {
+  var runs = List<Int>(), previous: Int? = none
+  for character in @words.flat_map(word => word.text) {
+    kind = if @style.paired.is_empty() {
+      none
+    } else {
+      paired.find_where(ways => ways.has(character))
+    }
+
+    if kind is not none and kind == previous { runs[runs.size - 1] += 1 } else { runs.push(1) }
+    previous = kind
+  }
+
+  runs.flat_map(run => if run < 4 { [run] } else { List.filled(run / 2 - 1, 2) + [2 + run % 2] })
+}
+
+// Whether a mark ends after this many of the dialogue's characters.
+fn World.is_between_marks(self, count: Int) -> Bool {
+  marks = @marks()
+  any i in 0..=marks.size { marks[..i].sum() == count }
 }
 
 // What the model never splits.
@@ -166,7 +200,10 @@ fn Model.fits_from(self, first: Int, left: Int) -> Bool {
   pitch = @text_width + @guide_width + style.min_size * style.gap_percent / 100
   for end in first + 1..=@units.size {
     may_end = end == @units.size or @units[end - 1].ends_phrase or style.may_split_phrases
-    if may_end and @column_fits(@units[first..end], left) and @fits_from(end, left - pitch) {
+    if may_end
+        and @column_fits(@units[first..end], left)
+        and @world.is_between_marks(@units[..end].sum(unit => unit.text.size))
+        and @fits_from(end, left - pitch) {
       return true
     }
   }
@@ -294,6 +331,20 @@ test "the choices differ, and have each character whole, in one of the style's s
         == world.words.flat_map(word => word.text)
       expect layout.columns.flat_map(column => column.guides.map(guide => guide.text))
         == world.words.flat_map(word => word.guide)
+    }
+  }
+}
+
+test "each column ends between two marks" (seed: u64) {
+  var rng = random.new(seed)
+  for _ in 0..20 {
+    world = world_that_fits(edit rng)
+    for layout in world.layouts() {
+      var count = 0
+      for column in layout.columns {
+        count += column.glyphs.size
+        expect world.is_between_marks(count)
+      }
     }
   }
 }

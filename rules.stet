@@ -5,6 +5,7 @@ import ./balloon { Balloon }
 import ./galley { Glyph }
 import ./layout { Column, Layout }
 import ./meaning
+import ./proofs/pairs { beginning_decides }
 import ./script { Word, characters_of }
 import ./style { Style }
 
@@ -17,6 +18,7 @@ pub fn is_sound(layout: Layout, words: [Word], balloon: Balloon, style: Style) -
     and keeps_margin(layout, balloon, style.margin)
     and avoids_forbidden_ends(layout, style)
     and keeps_guides_beside_words(layout)
+    and keeps_pairs_whole(layout.columns, style.paired)
 }
 
 // The glyphs spell out the words, and the guides their guides, a whole character to each.
@@ -96,16 +98,16 @@ fn avoids_forbidden_ends(layout: Layout, style: Style) -> Bool {
 
   layout.columns.all(column => {
     column.glyphs.first() is some(first)
-      and not is_one_of(first, style.never_first)
+      and not is_one_of(first.text, style.never_first)
       and column.glyphs.last() is some(last)
-      and not is_one_of(last, style.never_last)
+      and not is_one_of(last.text, style.never_last)
   })
 }
 
-fn is_one_of(glyph: Glyph, list: Str) -> Bool {
-  claim result == meaning.is_one_of(glyph.text, list)
+fn is_one_of(character: Str, list: Str) -> Bool {
+  claim result == meaning.is_one_of(character, list)
 
-  list.chars.any(listed => glyph.text.starts_with("{listed}"))
+  list.chars.any(listed => character.starts_with("{listed}"))
 }
 
 fn keeps_guides_beside_words(layout: Layout) -> Bool {
@@ -164,4 +166,40 @@ fn keeps_guided_words_whole(columns: [Column]) -> Bool {
         or columns[i].guides.all(guide => columns[j].glyphs.all(glyph => glyph.word != guide.word))
     }
   }
+}
+
+fn keeps_pairs_whole(columns: [Column], paired: Str) -> Bool {
+  claim result == meaning.keeps_pairs_whole(columns, paired)
+
+  text = columns.flat_map(column => column.glyphs).map(glyph => glyph.text)
+  var at = 0
+  for done, column in columns {
+    invariant at == meaning.glyphs_in(columns[..done]).size
+    invariant every i in 0..done {
+      not meaning.cuts_a_pair(text, meaning.glyphs_in(columns[..i]).size, paired)
+    }
+
+    if cuts_a_pair(text, at, paired) { return false }
+    at += column.glyphs.size
+  }
+
+  true
+}
+
+fn cuts_a_pair(text: [Text], at: Int, paired: Str) -> Bool {
+  claim result == meaning.cuts_a_pair(text, at, paired)
+
+  if not continues_run(text, at, paired) { return false }
+  var from = at
+  while continues_run(text, from, paired) { from -= 1 }
+  proof beginning_decides(text, from, at, paired)
+  (at - from) % 2 == 1 or not continues_run(text, at + 1, paired)
+}
+
+fn continues_run(text: [Text], at: Int, paired: Str) -> Bool {
+  claim result == meaning.continues_run(text, at, paired)
+
+  0 < at < text.size
+    and text[at].chars.first() == text[at - 1].chars.first()
+    and is_one_of(text[at], paired)
 }

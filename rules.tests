@@ -109,6 +109,25 @@ test "a forbidden character at either end of any column is caught" {
   expect passes(sample(), Style { ..house, never_first: "い日は", never_last: "あ今日" })
 }
 
+// Whether these columns, each a Word with no guide, pass.
+fn passes_in_columns(marked: Str, style: Style = house) -> Bool {
+  words = words_of(marked)
+  columns = List.filled_by(words.size, i => {
+    text = characters_of(words[i].text)
+    glyphs = List.filled_by(text.size, k => glyph(text[k], i, 75 - 25 * i, 5 + 20 * k))
+    Column { glyphs, guides: [] }
+  })
+
+  balloon = Balloon.trace(0, 100, _ => Room { top: 0, bottom: 100 })
+  is_sound(Layout { ..sample(), columns }, words, balloon, style)
+}
+
+test "a column that ends inside a run is caught, unless it's between two whole pairs" {
+  expect not passes_in_columns(each("あ… …い", "…… …", "… ……", "……… ……", "…… …… …", "…\u{fe0f} …"))
+  expect passes_in_columns(each("あ …… い", "…… ……", "あ…… ………", "―…… ……", "… ―", "あ あ"))
+  expect passes_in_columns("… …", Style { ..house, paired: "" })
+}
+
 test "a guide that strays from its word is caught" {
   expect not passes_after(columns => { columns[1].guides[0].left = 24 })
   expect not passes_after(columns => { columns[1].guides[0].left = 26 })

@@ -29,6 +29,10 @@ pub data Style {
 
   // The most layouts to return.
   max_choices: Count = 3,
+
+  // The characters that go in pairs, as in "……". A column may end inside a run of one of them only
+  // between two whole pairs.
+  paired: Text = usual_paired,
 } where min_size <= max_size
 
 pub type Count = Int where it >= 1
@@ -42,6 +46,8 @@ const usual_never_first =
     + "︐︑︒︓︔︕︖︘︶︸︺︼︾﹀﹂﹄﹈"  // Vertical forms.
 
 const usual_never_last = "（〔［\u{ff5b}〈《「『【〘〖\u{301d}‘“([\{〚｟｢" + "︗︵︷︹︻︽︿﹁﹃﹇"
+
+const usual_paired = "…‥―—─" + "︙︰︱"
 
 // Returns a style for the caller to adjust. It has half-size guides, forbids what Japanese
 // publishers usually do, and asks for three choices.

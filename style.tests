@@ -81,6 +81,11 @@ test "usually, just opening brackets may not end a column" {
     == brackets().map(pair => pair.0).sorted()
 }
 
+test "usually, just ellipses, long dashes and their vertical forms go in pairs" {
+  expect usual.paired.chars.map(c => Int(c)).sorted()
+    == [0x2014, 0x2015, 0x2025, 0x2026, 0x2500, 0xfe19, 0xfe30, 0xfe31]
+}
+
 // Unicode's blocks of kana, of Japanese punctuation, and of their vertical and half-width forms.
 const japanese_blocks = [
   (0x3000, 0x3100),

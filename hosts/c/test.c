@@ -145,8 +145,10 @@ static void test_the_publishers_lists_replace_the_usual_ones(const lettering_Bal
   lettering_Style style = lettering_Style_usual(20, 40, 2, 10);
   lettering_drop_Text(&style.never_first);
   lettering_drop_Text(&style.never_last);
+  lettering_drop_Text(&style.paired);
   style.never_first = text_of("あ");
   style.never_last = text_of("い");
+  style.paired = text_of("う");
 
   lettering_Word words[] = {{.text = TEXT("あ")}, {.text = TEXT("い")}, {.text = TEXT("！「")}};
   lettering_LayoutListOrRefusal results[COUNT(words)];

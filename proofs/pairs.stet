@@ -1,0 +1,34 @@
+// Lemmas for rule 7.
+
+import /meaning { continues_run, cuts_a_pair, is_run }
+
+// The run that has `text[at]` begins at `from`. A character that's in no run is its own beginning.
+pub spec fn begins_run(text: [Text], from: Int, at: Int, paired: Str) -> Bool {
+  0 <= from <= at
+    and not continues_run(text, from, paired)
+    and every later in from + 1..=at { continues_run(text, later, paired) }
+}
+
+// To judge a place, it's enough to know where its run begins, and to look one character ahead.
+pub proof fn beginning_decides(text: [Text], from: Int, at: Int, paired: Str) {
+  require begins_run(text, from, at, paired), at < text.size
+  claim cuts_a_pair(text, at, paired)
+    == (from < at and ((at - from) % 2 == 1 or not continues_run(text, at + 1, paired)))
+
+  to = end_of_run(text, at + 1, paired)
+  prove is_run(text, from, to, paired)
+  prove every other_from in 0..at {
+    every other_to in at + 1..=text.size {
+      if is_run(text, other_from, other_to, paired) { other_from == from and other_to == to }
+    }
+  }
+}
+
+spec fn end_of_run(text: [Text], at: Int, paired: Str) -> Int {
+  require at <= text.size
+  decreases text.size - at
+  claim at <= result <= text.size and not continues_run(text, result, paired)
+  claim every earlier in at..result { continues_run(text, earlier, paired) }
+
+  if continues_run(text, at, paired) { end_of_run(text, at + 1, paired) } else { at }
+}
