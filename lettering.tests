@@ -197,3 +197,16 @@ test "no choice cuts an ellipsis or a long dash in half" {
   offered = choices("いや……/ でも", box(90, 80))
   expect offered[0] == "20 いや|……|でも" and not offered.has("20 いや…|…でも")
 }
+
+test "dialogue that would fit only by cutting a pair is refused" {
+  expect choices("いや……/ でも", box(70, 80)) fails :does_not_fit
+  expect choices("いや……/ でも", box(70, 80), Style { ..house, paired: "" })[0] == "20 いや…|…でも"
+  expect choices("あ…/ …い", box(70, 60)) fails :does_not_fit
+  expect choices("あ…/ ―い", box(70, 60))[0] == "20 あ…|―い"
+}
+
+test "a long run is cut between its pairs" {
+  expect choices("………", box(200, 80)) == ["20 ………"]
+  expect choices("…………", box(200, 80)) == ["30 ……|……"]
+  expect choices("……………", box(200, 80)) == ["20 ……|………"]
+}

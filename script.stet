@@ -3,7 +3,11 @@
 part proofs/script
 
 import unicode
-import ./meaning { guides_of, is_fault_in, is_guide_without_text, is_one_of, tagged, text_of }
+import ./meaning {
+  continues_run, cuts_a_pair, guides_of, is_fault_in, is_guide_without_text, is_one_of, tagged,
+  text_of,
+}
+import ./proofs/pairs { beginning_decides, begins_run }
 import ./refusal { Refusal }
 import ./style { Style }
 
@@ -47,16 +51,21 @@ pub fn cut_into_pieces(words: [Word], style: Style) -> List<Piece> fails Refusal
   if not pieces[pieces.size - 1].may_end_column(style) { fail :forbidden_closing }
 
   spec marked = pieces
+  is_in_pair = places_in_pairs(pieces.flat_map(piece => piece.characters), style)
   pieces[pieces.size - 1].break_after = :between_phrases
+  var at = 0
   for i in 1..pieces.size {
     // Only breaks change, and each one so far is forbidden just if it has to be.
     invariant differ_only_in_breaks(pieces, marked)
+    invariant at == characters_in(marked[..i - 1]).size
     invariant every k in 1..i {
-      (pieces[k - 1].break_after is :forbidden)
-        == is_forbidden_between(marked[k - 1], marked[k], words, style)
+      (pieces[k - 1].break_after is :forbidden) == is_forbidden_before(marked, k, words, style)
     }
 
-    if not may_break(pieces[i - 1], pieces[i], style) { pieces[i - 1].break_after = :forbidden }
+    at += pieces[i - 1].characters.size
+    if is_in_pair[at] or not may_break(pieces[i - 1], pieces[i], style) {
+      pieces[i - 1].break_after = :forbidden
+    }
   }
 
   proof breaks_spell_nothing(pieces, marked)
@@ -140,6 +149,36 @@ pub fn characters_of(text: Str) -> List<Text> {
   characters
 }
 
+// Returns whether the place before each character is inside a pair. A run is counted in pairs from
+// its start, and a character that's left over belongs to the last of them.
+fn places_in_pairs(text: [Text], style: Style) -> List<Bool> {
+  claim result.size == text.size
+  claim every at in 0..text.size { result[at] == cuts_a_pair(text, at, style.paired) }
+
+  // A run is never cut so as to leave one character alone on either side.
+  claim every at in 0..text.size {
+    if continues_run(text, at, style.paired) and not result[at] {
+      continues_run(text, at - 1, style.paired) and continues_run(text, at + 1, style.paired)
+    }
+  }
+
+  var is_in_pair = List.filled(text.size, false), from = 0
+  for at in 1..text.size {
+    invariant begins_run(text, from, at - 1, style.paired)
+
+    if style.pairs_up(text[at - 1], text[at]) {
+      is_last = at + 1 == text.size or not style.pairs_up(text[at], text[at + 1])
+      is_in_pair[at] = (at - from) % 2 == 1 or is_last
+    } else {
+      from = at
+    }
+
+    proof beginning_decides(text, from, at, style.paired)
+  }
+
+  is_in_pair
+}
+
 // The publisher's rules come before the letterer's marks.
 fn may_break(before: Piece, after: Piece, style: Style) -> Bool {
   (before.break_after is :between_phrases or style.may_split_phrases)
@@ -173,13 +212,14 @@ pub spec fn has_guided_words_whole(pieces: [Piece]) -> Bool {
 }
 
 // A column may begin with the first piece and end with the last, and no break that's allowed puts a
-// forbidden character at the end of one.
+// forbidden character at the end of one, or cuts a pair.
 pub spec fn has_safe_breaks(pieces: [Piece], style: Style) -> Bool {
   not pieces.is_empty()
     and pieces[pieces.size - 1].break_after is not :forbidden
     and every i, piece in pieces {
       (if i == 0 or pieces[i - 1].break_after is not :forbidden {
         not is_one_of(piece.characters[0], style.never_first)
+          and not begins_inside_pair(pieces, i, style)
       })
         and if piece.break_after is not :forbidden {
           not is_one_of(piece.characters[piece.characters.size - 1], style.never_last)
@@ -194,16 +234,27 @@ spec fn are_no_longer_than_needed(pieces: [Piece]) -> Bool {
 
 spec fn forbid_just_for_cause(pieces: [Piece], words: [Word], style: Style) -> Bool {
   every i in 1..pieces.size {
-    (pieces[i - 1].break_after is :forbidden)
-      == is_forbidden_between(pieces[i - 1], pieces[i], words, style)
+    (pieces[i - 1].break_after is :forbidden) == is_forbidden_before(pieces, i, words, style)
   }
 }
 
-spec fn is_forbidden_between(before: Piece, after: Piece, words: [Word], style: Style) -> Bool {
+spec fn is_forbidden_before(pieces: [Piece], i: Int, words: [Word], style: Style) -> Bool {
+  require 0 < i < pieces.size
+
+  (before, after) = (pieces[i - 1], pieces[i])
   is_one_of(before.characters[before.characters.size - 1], style.never_last)
     or is_one_of(after.characters[0], style.never_first)
+    or begins_inside_pair(pieces, i, style)
     or not (style.may_split_phrases or has_mark(words, before.word, after.word))
 }
+
+pub spec fn begins_inside_pair(pieces: [Piece], i: Int, style: Style) -> Bool {
+  require 0 <= i <= pieces.size
+
+  cuts_a_pair(characters_in(pieces), characters_in(pieces[..i]).size, style.paired)
+}
+
+pub spec fn characters_in(pieces: [Piece]) -> [Text] { pieces.flat_map(piece => piece.characters) }
 
 // One of the words from `from` to `to` ends a phrase.
 spec fn has_mark(words: [Word], from: Int, to: Int) -> Bool {

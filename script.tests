@@ -48,6 +48,38 @@ test "a mark or a selector stays on its character, and doesn't disguise it" {
   expect show_breaks("か\u{3099}葛\u{e0100}‼\u{fe0f}𠮷") == "か\u{3099}.葛\u{e0100}‼\u{fe0f}.𠮷/"
 }
 
+test "a column may end inside a run only between two whole pairs" {
+  expect show_breaks("あ…い……う………え") == "あ.….い.…….う.……….え/"
+  expect show_breaks("…………あ……………") == "…….…….あ.…….………/"
+  expect show_breaks("―――――――") == "――.――.―――/"
+}
+
+test "different characters aren't a run, and each run is counted from its own start" {
+  expect show_breaks("…―—…") == "….―.—.…/"
+  expect show_breaks("…――――………") == "….――.――.………/"
+}
+
+test "a run carries on across words, and a mark inside one of its pairs is ignored" {
+  expect show_breaks("…/ …/ …/ …/ あ") == "……/……/あ/"
+  expect show_breaks("… / …\u{fe0f}") == "……\u{fe0f}/"
+}
+
+test "a run counts the characters of a word that has a guide, and not those of the guide" {
+  expect show_breaks("あ…=てん ………") == "あ…….……/"
+  expect show_breaks("…… ……あ=てん") == "…….……あ/"
+  expect show_breaks("あ=… …… あ=…") == "あ.…….あ/"
+}
+
+test "the other rules still hold between two pairs" {
+  usual = Style.usual(10, 20, 1, 0)
+  expect show_breaks("あ…………", Style { ..usual, never_first: "…" }) == "あ…………/"
+  expect show_breaks("…………/ ……", Style { ..usual, may_split_phrases: false }) == "…………/……/"
+}
+
+test "the publisher's own list of pairs replaces the usual one" {
+  expect show_breaks("ああ……", Style { ..Style.usual(10, 20, 1, 0), paired: "あ" }) == "ああ.….…/"
+}
+
 test "an empty word can mark a phrase break" { expect show_breaks("/ あ / い") == "あ/い/" }
 
 test "dialogue that no balloon could take is refused" {

@@ -66,6 +66,11 @@ pub fn Style.may_begin_with(self, character: Str) -> Bool { not is_listed(charac
 
 pub fn Style.may_end_with(self, character: Str) -> Bool { not is_listed(character, @never_last) }
 
+// Whether two characters in a row are part of one run.
+pub fn Style.pairs_up(self, before: Str, after: Str) -> Bool {
+  before.chars.first() == after.chars.first() and is_listed(after, @paired)
+}
+
 // A character is known by its first code point, so a variation selector doesn't disguise it.
 fn is_listed(character: Str, list: Str) -> Bool {
   character.chars.first() is some(base) and list.chars.any(listed => listed == base)

@@ -16,6 +16,8 @@ proof fn breaks_spell_nothing(these: [Piece], those: [Piece]) {
     == those.flat_map(piece => tagged(piece.word, piece.characters))
   claim these.flat_map(piece => tagged(piece.word, piece.guide))
     == those.flat_map(piece => tagged(piece.word, piece.guide))
+  claim characters_in(these) == characters_in(those)
+  claim every i in 0..=these.size { characters_in(these[..i]) == characters_in(those[..i]) }
 }
 
 // Each piece has a phrase break after it just if one of the first `count` words marks one there.

@@ -1,4 +1,4 @@
-// The proof that a layout which is cut from the dialogue's galley keeps rules 1 to 5.
+// The proof that a layout which is cut from the dialogue's galley keeps rules 1 to 5, and rule 7.
 
 import /balloon { Balloon }
 import /breaking { Slot }
@@ -8,11 +8,14 @@ import /galley {
 }
 import /layout { Column, Layout, are_placed }
 import /meaning {
-  are_beside, are_inside, avoids_forbidden_ends, glyphs_in, guides_in, has_measured_boxes,
-  is_in_order, is_in_reading_order, is_one_of, keeps_guided_words_whole, keeps_guides_beside_words,
-  keeps_margin, keeps_rules, spelling, tagged, widest,
+  are_beside, are_inside, avoids_forbidden_ends, cuts_a_pair, glyphs_in, guides_in,
+  has_measured_boxes, is_in_order, is_in_reading_order, is_one_of, keeps_guided_words_whole,
+  keeps_guides_beside_words, keeps_margin, keeps_pairs_whole, keeps_rules, spelling, tagged,
+  texts_of, widest,
 }
-import /script { Piece, Word, has_guided_words_whole, has_safe_breaks, spell }
+import /script {
+  Piece, Word, begins_inside_pair, characters_in, has_guided_words_whole, has_safe_breaks, spell,
+}
 import /search { follows_plan, is_cut_from }
 import /style { Style }
 import ./columns {
@@ -51,6 +54,7 @@ pub proof fn cut_keeps_rules(
     plan_keeps_margin(layout, galley, slots, cuts, tops, balloon, style.margin)
     plan_avoids_forbidden_ends(layout, galley, slots, cuts, tops, balloon, pieces, style)
     plan_keeps_guides_beside_words(layout, galley, slots, cuts, tops, balloon, style.margin)
+    plan_keeps_pairs_whole(layout, galley, slots, cuts, tops, balloon, pieces, style)
   }
 }
 
@@ -246,6 +250,61 @@ proof fn plan_keeps_guides_beside_words(
 
   cuts_rise(cuts)
   prove keeps_guided_words_whole(layout.columns)
+}
+
+proof fn plan_keeps_pairs_whole(
+  layout: Layout,
+  galley: Galley,
+  slots: [Slot],
+  cuts: [Int],
+  tops: [Int],
+  balloon: Balloon,
+  pieces: [Piece],
+  style: Style,
+) {
+  require follows_plan(layout, galley, slots, cuts, tops, balloon, style.margin)
+  require are_set_from(galley.blocks, pieces), has_safe_breaks(pieces, style)
+  claim keeps_pairs_whole(layout.columns, style.paired)
+
+  columns_have_the_characters(layout.columns, galley, slots, cuts, tops, pieces, slots.size)
+  prove texts_of(glyphs_in(layout.columns)) == characters_in(pieces)
+  prove every i in 0..layout.columns.size {
+    not cuts_a_pair(characters_in(pieces), glyphs_in(layout.columns[..i]).size, style.paired)
+  } by {
+    columns_have_the_characters(layout.columns, galley, slots, cuts, tops, pieces, i)
+    prove i == 0 or slots[i - 1].takes(galley, cuts[i - 1], cuts[i])
+    prove not begins_inside_pair(pieces, cuts[i], style)
+  }
+}
+
+// The first `count` columns have the characters of the pieces before their last cut.
+proof fn columns_have_the_characters(
+  columns: [Column],
+  galley: Galley,
+  slots: [Slot],
+  cuts: [Int],
+  tops: [Int],
+  pieces: [Piece],
+  count: Int,
+) {
+  require are_placed(columns, galley, slots, cuts, tops), cuts[0] == 0, 0 <= count <= columns.size
+  require are_set_from(galley.blocks, pieces)
+  claim 0 <= cuts[count] <= pieces.size
+  claim texts_of(glyphs_in(columns[..count])) == characters_in(pieces[..cuts[count]])
+
+  columns_have_the_glyphs(columns, galley, slots, cuts, tops, count)
+  blocks_have_the_characters(galley.blocks[..cuts[count]], pieces[..cuts[count]])
+}
+
+proof fn blocks_have_the_characters(blocks: [Block], pieces: [Piece]) {
+  require are_set_from(blocks, pieces)
+  decreases blocks.size
+  claim texts_of(strip_glyphs(blocks)) == characters_in(pieces)
+
+  if not blocks.is_empty() {
+    last = blocks.size - 1
+    blocks_have_the_characters(blocks[..last], pieces[..last])
+  }
 }
 
 proof fn cuts_rise(cuts: [Int]) {

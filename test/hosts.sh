@@ -33,6 +33,7 @@ expect_letter 0 "size 40: はい" oval 200 300 $svg はい
 grep -q "<text x='100.0' y='110' font-size='40'><!\[CDATA\[は\]\]>" $svg
 expect_letter 1 "The text doesn't fit at the minimum size." oval 50 80 $svg ありがとう
 expect_letter 1 "The first character may not begin a column." oval 200 300 $svg ！？
+expect_letter 0 "size 20: それは | ――違う" oval 100 140 $svg それは――/ 違=ちが う
 expect_letter 1 "Word 2 has a guide and no text." oval 200 300 $svg あ =い
 
 # No character that XML rules out gets into the drawing: the controls, U+FFFE and U+FFFF.
@@ -52,6 +53,11 @@ fi
 long=$(yes あいうえおかきくけこ | head -n 100 | tr -d '\n')
 timeout 60 dist/letter oval 1300 1500 $svg "$long" >dist/long.txt
 [ "$(head -n 1 dist/long.txt | tr -d 'a-z0-9:| ')" = "$long" ]
+
+# Every column of a long run is whole pairs, and the last has the character that's left over.
+dots=$(yes … | head -n 1001 | tr -d '\n')
+timeout 60 dist/letter oval 1300 1500 $svg "$dots" >dist/dots.txt
+[ "$(head -n 1 dist/dots.txt | sed 's/……//g; s/[a-z0-9:| ]*//')" = … ]
 
 # A scream can't be broken, and this one is taller than the balloon. Saying so mustn't take long.
 lines=$(yes あいうえお/ | head -n 70)

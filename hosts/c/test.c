@@ -160,6 +160,18 @@ static void test_the_publishers_lists_replace_the_usual_ones(const lettering_Bal
   EXPECT(results[1].kind == lettering_LayoutListOrRefusal_failed && results[1].failed.kind == lettering_Refusal_forbidden_closing);
   EXPECT(results[2].kind == lettering_LayoutListOrRefusal_ok);
   lettering_drop_LayoutList(&results[2].ok);
+
+  // This balloon has room for only one character in each column.
+  Outline outline = {OVAL, 400, 55};
+  lettering_Balloon low;
+  lettering_Balloon_trace(0, outline.width, outline_room_at, &outline, &low);
+  lettering_Word pair = {.text = TEXT("うう")}, dots = {.text = TEXT("……")};
+  lettering_LayoutListOrRefusal result = lettering_fit((lettering_WordSlice){&pair, 1}, &low, &style, font_measure, NULL);
+  EXPECT(result.kind == lettering_LayoutListOrRefusal_failed && result.failed.kind == lettering_Refusal_does_not_fit);
+  result = lettering_fit((lettering_WordSlice){&dots, 1}, &low, &style, font_measure, NULL);
+  EXPECT(result.kind == lettering_LayoutListOrRefusal_ok && result.ok.data[0].columns.size == 2);
+  lettering_drop_LayoutList(&result.ok);
+  lettering_drop_Balloon(&low);
 }
 
 static lettering_GlyphSizeOrNone measure_negative(void *context, lettering_Str character, int64_t size, lettering_Role role) {
