@@ -1,16 +1,12 @@
 # Notes
 
 ## Open questions
-- **Should text be refused if it won't fit at the minimum size, but does at a larger one?** Read to the letter, the spec says so. It's lettered if the search finds that larger layout, which keeps every other rule. That can happen with any font, when wider spacing carries the columns over a balloon's narrow waist.
-- **May columns be spaced unevenly to avoid a refusal?** They aren't. Three columns of size 20, with a guide beside only the first, need a width of 98, though 78 would hold them. Nor does text leave a wider gap at the waist of a double balloon, so letter each half by itself.
-- **Should a guide move in toward a narrow word?** A column's guides stay in one line, beside room for the dialogue's widest glyph. So the guide of a half-width "SOS" at size 40 is 10 from its word, and only 8 from the column before. Moving it in would make that line uneven.
-- **May a column end where no phrase break is marked?** The spec doesn't say. It may, but that costs as much as a far smaller size, and each layout says how often it happened. `may_split_phrases = false` rules it out.
-- **What if the dialogue itself begins or ends with a forbidden character,** as a balloon that holds only "！？" does? The spec makes no exception, so it's refused, with a reason of its own. The tool can pass a shorter list for that balloon.
+None.
 
 ## Rules that must always hold
 1. **Every character appears once, in order:** down each column, the columns from right to left, and none on top of another.
 2. **Nothing enters the balloon's margin,** neither a character nor a guide.
-3. **No column begins or ends with a character that the publisher forbids there.**
+3. **No column begins or ends with a character that the publisher forbids there,** apart from the dialogue's own first and last when the publisher has exempted them.
 4. **A guide stays beside its word:** whole, on its right, centered on it, and never level with another word.
 5. **Type is never smaller than the minimum size.** Text that would need a smaller size is refused.
 6. **Text that fits at the minimum size isn't refused.**
@@ -23,10 +19,15 @@
 - The usual characters that go in pairs are … ‥ ― — ─ ︙ ︰ ︱. A run carries on across Words, with guides or without, and the guides aren't part of it. Different characters, as in "…―", aren't a run.
 - A run of two or three stays whole, and one of four or five may be cut only after its second character. Dialogue that would fit only by cutting a pair is refused as not fitting. Going in pairs never stops a run from beginning or ending a column.
 - A phrase mark at a forbidden place, or where it would cut a pair, is ignored. A mark allows a break, and never forces one.
+- A column may end where no phrase break is marked, unless the style rules that out. It costs as much as a far smaller size, and each layout says how often it happened.
+- Dialogue that opens or closes with a forbidden character, as "！？" does, is refused with a reason of its own, unless the style exempts the dialogue's ends. The usual style doesn't.
+- The exemption lets the dialogue's first character begin a column, and its last end one. Every break between two columns still obeys all the lists, and dialogue that needs no exemption gets the same answer either way.
 - A word that has a guide is never split. The shorter of the two is spread out to match the longer, so a guide never overhangs a neighbor.
-- Columns are evenly spaced, by the widest glyph plus the gap. If the dialogue has any guide, every gap also has room for the widest one.
+- Columns are evenly spaced, by the widest glyph plus the gap. If the dialogue has any guide, every gap also has room for the widest one. That holds even where uneven columns would avoid a refusal, and at the waist of a double balloon, so letter each half of one by itself.
+- A column's guides stay in one line, beside room for the dialogue's widest glyph. So the guide of a narrow word, such as a half-width "SOS", may be nearer the column before than its own word.
 - Columns hang from one line, and one leaves that line only if the outline is in its way.
 - Text is centered on the balloon's area, so a tail hardly moves it. Down the balloon, its center is taken as halfway between those of its box and its ink. Guides don't count in centering.
 - Choices differ in where they break. One that's much worse than the best is left out, so there may be fewer than were asked for.
+- Text that fits only at a size above the minimum is lettered, if the search finds that layout. It can happen when wider spacing carries the columns over a balloon's narrow waist.
 - A size at which the font lacks a character is passed over. The dialogue is refused for that only if it's the minimum size, and no larger one fits.
 - "Fits" means under these rules, at some whole-unit position.
