@@ -210,3 +210,24 @@ test "a long run is cut between its pairs" {
   expect choices("…………", box(200, 80)) == ["30 ……|……"]
   expect choices("……………", box(200, 80)) == ["20 ……|………"]
 }
+
+const exempt = Style { ..house, exempts_dialogue_ends: true }
+
+test "dialogue may open or close with a forbidden character only if its ends are exempt" {
+  expect choices("！？", box(100, 140)) fails :forbidden_opening
+  expect choices("！？", box(100, 140), exempt) == ["40 ！？"]
+  expect choices("あ「", box(40, 60)) fails :forbidden_closing
+  expect choices("あ「", box(40, 60), exempt) == ["20 あ「"]
+}
+
+test "the breaks between columns obey every list, even if the ends are exempt" {
+  expect choices("ーーっ！", box(200, 100), exempt) == ["20 ーーっ！"]
+  expect choices("ーーっ！", box(200, 99), exempt) fails :does_not_fit
+  expect choices("っあいっう", box(70, 80), exempt) == ["20 っあ|いっう"]
+  expect choices("あ「いう", box(70, 60), exempt) fails :does_not_fit
+  expect choices("っ……", box(70, 60), exempt) == ["20 っ|……"]
+}
+
+test "an exempt first character still can't end a column, nor an exempt last one begin one" {
+  expect choices(each("「あ", "あ！"), box(200, 40), exempt) fails :does_not_fit
+}

@@ -102,13 +102,14 @@ pub spec fn are_inside(glyphs: [Glyph], balloon: Balloon, margin: Int) -> Bool {
   }
 }
 
-// Rule 3.
+// Rule 3. Only the top of the first column and the bottom of the last can be exempt.
 pub spec fn avoids_forbidden_ends(columns: [Column], style: Style) -> Bool {
-  every column in columns {
+  is_exempt = style.exempts_dialogue_ends
+  every i, column in columns {
     column.glyphs.first() is some(first)
-      and not is_one_of(first.text, style.never_first)
+      and ((is_exempt and i == 0) or not is_one_of(first.text, style.never_first))
       and column.glyphs.last() is some(last)
-      and not is_one_of(last.text, style.never_last)
+      and ((is_exempt and i == columns.size - 1) or not is_one_of(last.text, style.never_last))
   }
 }
 
@@ -270,8 +271,12 @@ pub spec fn is_fault_in(refusal: Refusal, words: [Word], style: Style) -> Bool {
   match refusal {
     :no_text => text.is_empty()
     :guide_without_text(index) => is_guide_without_text(words, index)
-    :forbidden_opening => text.first() is some((_, first)) and is_one_of(first, style.never_first)
-    :forbidden_closing => text.last() is some((_, last)) and is_one_of(last, style.never_last)
+    :forbidden_opening => not style.exempts_dialogue_ends
+      and text.first() is some((_, first))
+      and is_one_of(first, style.never_first)
+    :forbidden_closing => not style.exempts_dialogue_ends
+      and text.last() is some((_, last))
+      and is_one_of(last, style.never_last)
     :missing_glyph(_) | :does_not_fit => false
   }
 }

@@ -95,6 +95,7 @@ fn random_world(edit rng: random.Rng) -> World {
     may_split_phrases: rng.below(3) > 0,
     max_choices: 1 + rng.below(4),
     paired: if rng.below(8) == 0 { "" } else { "…―" },
+    exempts_dialogue_ends: rng.below(2) == 0,
   }
 
   var stretch = Map<(Text, Role), (Int, Int)>()
@@ -201,7 +202,7 @@ fn Model.fits_from(self, first: Int, left: Int) -> Bool {
   for end in first + 1..=@units.size {
     may_end = end == @units.size or @units[end - 1].ends_phrase or style.may_split_phrases
     if may_end
-        and @column_fits(@units[first..end], left)
+        and @column_fits(first, end, left)
         and @world.is_between_marks(@units[..end].sum(unit => unit.text.size))
         and @fits_from(end, left - pitch) {
       return true
@@ -211,9 +212,12 @@ fn Model.fits_from(self, first: Int, left: Int) -> Bool {
   false
 }
 
-fn Model.column_fits(self, units: [Unit], left: Int) -> Bool {
+// The dialogue's own two ends are judged before it gets here, so this looks only at the others.
+fn Model.column_fits(self, first: Int, end: Int, left: Int) -> Bool {
+  units = @units[first..end]
   last = units[units.size - 1].text
-  if never_first.has(units[0].text[0]) or never_last.has(last[last.size - 1]) { return false }
+  if first > 0 and never_first.has(units[0].text[0]) { return false }
+  if end < @units.size and never_last.has(last[last.size - 1]) { return false }
 
   margin = @world.style.margin
   right = left + @text_width + if units.any(unit => unit.is_guided) { @guide_width } else { 0 }
@@ -237,8 +241,11 @@ fn refusal_at_minimum(world: World) -> Refusal? {
 
   text = world.words.flat_map(word => word.text)
   if text.is_empty() { return :no_text }
-  if never_first.has(text[0]) { return :forbidden_opening }
-  if never_last.has(text[text.size - 1]) { return :forbidden_closing }
+  if not world.style.exempts_dialogue_ends {
+    if never_first.has(text[0]) { return :forbidden_opening }
+    if never_last.has(text[text.size - 1]) { return :forbidden_closing }
+  }
+
   if world.slices.all(slice => slice.bottom <= slice.top) { return :does_not_fit }
 
   model = model_at_minimum(world) catch refusal { return refusal }
@@ -270,6 +277,22 @@ test "at one size, dialogue is refused just when the model refuses it, and for i
 test "allowing larger sizes never gets dialogue refused" (seed: u64) {
   var rng = random.new(seed)
   for _ in 0..20 { expect world_that_fits(edit rng).refusal() is none }
+}
+
+test "exempting the ends changes no answer but a refusal for one of them" (seed: u64) {
+  var rng = random.new(seed)
+  for _ in 0..40 {
+    var strict = random_world(edit rng)
+    strict.style.exempts_dialogue_ends = false
+    exempt = World { ..strict, style: Style { ..strict.style, exempts_dialogue_ends: true } }
+    match strict.refusal() {
+      none => expect exempt.layouts() == strict.layouts()
+      some(:forbidden_opening | :forbidden_closing) => {
+        expect exempt.refusal() is not some(:forbidden_opening | :forbidden_closing)
+      }
+      some(refusal) => expect exempt.refusal() == refusal
+    }
+  }
 }
 
 // Few random balloons are a tight fit, so this takes a unit at a time from one side.
@@ -335,15 +358,18 @@ test "the choices differ, and have each character whole, in one of the style's s
   }
 }
 
-test "each column ends between two marks" (seed: u64) {
+test "each break is between two marks, and beside no character that forbids it" (seed: u64) {
   var rng = random.new(seed)
   for _ in 0..20 {
     world = world_that_fits(edit rng)
     for layout in world.layouts() {
       var count = 0
-      for column in layout.columns {
-        count += column.glyphs.size
+      for i in 1..layout.columns.size {
+        before = layout.columns[i - 1].glyphs
+        count += before.size
         expect world.is_between_marks(count)
+        expect not never_last.has(before[before.size - 1].text)
+        expect not never_first.has(layout.columns[i].glyphs[0].text)
       }
     }
   }

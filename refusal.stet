@@ -4,9 +4,11 @@ pub type Refusal =
   | no_text
   // The word at this index has a guide and no text.
   | guide_without_text(Size)
-  // The dialogue opens with a character that may not begin a column.
+  // The dialogue opens with a character that may not begin a column, and the style doesn't exempt
+  // it.
   | forbidden_opening
-  // The dialogue closes with a character that may not end a column.
+  // The dialogue closes with a character that may not end a column, and the style doesn't exempt
+  // it.
   | forbidden_closing
   // The caller had no box for this character at the minimum size, and no larger size would do.
   | missing_glyph(Text)

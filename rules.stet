@@ -96,12 +96,14 @@ fn is_inside(glyph: Glyph, balloon: Balloon, margin: Int) -> Bool {
 fn avoids_forbidden_ends(layout: Layout, style: Style) -> Bool {
   claim result == meaning.avoids_forbidden_ends(layout.columns, style)
 
-  layout.columns.all(column => {
+  columns = layout.columns
+  is_exempt = style.exempts_dialogue_ends
+  every i, column in columns {
     column.glyphs.first() is some(first)
-      and not is_one_of(first.text, style.never_first)
+      and ((is_exempt and i == 0) or not is_one_of(first.text, style.never_first))
       and column.glyphs.last() is some(last)
-      and not is_one_of(last.text, style.never_last)
-  })
+      and ((is_exempt and i == columns.size - 1) or not is_one_of(last.text, style.never_last))
+  }
 }
 
 fn is_one_of(character: Str, list: Str) -> Bool {

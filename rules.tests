@@ -128,6 +128,12 @@ test "a column that ends inside a run is caught, unless it's between two whole p
   expect passes_in_columns("… …", Style { ..house, paired: "" })
 }
 
+test "an exemption covers the dialogue's own two ends, and no others" {
+  exempt = Style { ..house, exempts_dialogue_ends: true }
+  expect passes_in_columns(each("っあ い「", "っ「", "っ", "「"), exempt)
+  expect not passes_in_columns(each("あ っ", "あ っい う", "「 あ", "あ い「 う"), exempt)
+}
+
 test "a guide that strays from its word is caught" {
   expect not passes_after(columns => { columns[1].guides[0].left = 24 })
   expect not passes_after(columns => { columns[1].guides[0].left = 26 })

@@ -47,8 +47,10 @@ pub fn cut_into_pieces(words: [Word], style: Style) -> List<Piece> fails Refusal
   var pieces = pieces_of(words)
   proof ends_of_the_text(pieces)
   if pieces.is_empty() { fail :no_text }
-  if not pieces[0].may_begin_column(style) { fail :forbidden_opening }
-  if not pieces[pieces.size - 1].may_end_column(style) { fail :forbidden_closing }
+  if not style.exempts_dialogue_ends {
+    if not pieces[0].may_begin_column(style) { fail :forbidden_opening }
+    if not pieces[pieces.size - 1].may_end_column(style) { fail :forbidden_closing }
+  }
 
   spec marked = pieces
   is_in_pair = places_in_pairs(pieces.flat_map(piece => piece.characters), style)
@@ -218,11 +220,13 @@ pub spec fn has_safe_breaks(pieces: [Piece], style: Style) -> Bool {
     and pieces[pieces.size - 1].break_after is not :forbidden
     and every i, piece in pieces {
       (if i == 0 or pieces[i - 1].break_after is not :forbidden {
-        not is_one_of(piece.characters[0], style.never_first)
+        ((i == 0 and style.exempts_dialogue_ends)
+            or not is_one_of(piece.characters[0], style.never_first))
           and not begins_inside_pair(pieces, i, style)
       })
         and if piece.break_after is not :forbidden {
-          not is_one_of(piece.characters[piece.characters.size - 1], style.never_last)
+          (i == pieces.size - 1 and style.exempts_dialogue_ends)
+            or not is_one_of(piece.characters[piece.characters.size - 1], style.never_last)
         }
     }
 }

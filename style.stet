@@ -33,6 +33,10 @@ pub data Style {
   // The characters that go in pairs, as in "……". A column may end inside a run of one of them only
   // between two whole pairs.
   paired: Text = usual_paired,
+
+  // Whether the dialogue may open with a character from `never_first`, as "！？" does, and close
+  // with one from `never_last`. Every break between two columns still obeys the lists.
+  exempts_dialogue_ends: Bool = false,
 } where min_size <= max_size
 
 pub type Count = Int where it >= 1

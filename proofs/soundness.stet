@@ -209,11 +209,12 @@ proof fn plan_avoids_forbidden_ends(
   require are_set_from(galley.blocks, pieces), has_safe_breaks(pieces, style)
   claim avoids_forbidden_ends(layout.columns, style)
 
+  is_exempt = style.exempts_dialogue_ends
   prove every i, column in layout.columns {
     column.glyphs.first() is some(first)
-      and not is_one_of(first.text, style.never_first)
+      and ((is_exempt and i == 0) or not is_one_of(first.text, style.never_first))
       and column.glyphs.last() is some(last)
-      and not is_one_of(last.text, style.never_last)
+      and ((is_exempt and i == slots.size - 1) or not is_one_of(last.text, style.never_last))
   } by {
     column_has_its_blocks(column, galley, cuts[i], cuts[i + 1], slots[i].left, tops[i])
     prove i == 0 or slots[i - 1].takes(galley, cuts[i - 1], cuts[i])
