@@ -33,6 +33,9 @@ expect_letter 0 "size 40: はい" oval 200 300 $svg はい
 grep -q "<text x='100.0' y='110' font-size='40'><!\[CDATA\[は\]\]>" $svg
 expect_letter 1 "The text doesn't fit at the minimum size." oval 50 80 $svg ありがとう
 expect_letter 1 "The first character may not begin a column." oval 200 300 $svg ！？
+expect_letter 0 "size 40: ！？" --exempt-ends oval 200 300 $svg ！？
+expect_letter 1 "The last character may not end a column." oval 200 300 $svg あ「
+expect_letter 0 "size 40: あ「" --exempt-ends oval 200 300 $svg あ「
 expect_letter 0 "size 20: それは | ――違う" oval 100 140 $svg それは――/ 違=ちが う
 expect_letter 1 "Word 2 has a guide and no text." oval 200 300 $svg あ =い
 

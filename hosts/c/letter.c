@@ -8,8 +8,9 @@
 enum { MIN_SIZE = 20, MAX_SIZE = 40, SIZE_STEP = 2, MARGIN = 10, SPACING = 20 };
 
 static int usage(void) {
-  fputs("usage: letter oval|cloud|leaning WIDTH HEIGHT FILE.svg WORD...\n"
-        "A word is TEXT or TEXT=GUIDE, and a / at its end marks a phrase break.\n", stderr);
+  fputs("usage: letter [--exempt-ends] oval|cloud|leaning WIDTH HEIGHT FILE.svg WORD...\n"
+        "A word is TEXT or TEXT=GUIDE, and a / at its end marks a phrase break.\n"
+        "--exempt-ends lets the dialogue open or close with a forbidden character.\n", stderr);
   return 2;
 }
 
@@ -101,14 +102,20 @@ static bool draw_choices(const char *path, Outline *outline, lettering_LayoutLis
   return fclose(svg) == 0 && is_written;
 }
 
+static lettering_Style house_style(bool exempts_ends) {
+  lettering_Style style = lettering_Style_usual(MIN_SIZE, MAX_SIZE, SIZE_STEP, MARGIN);
+  style.exempts_dialogue_ends = exempts_ends;
+  return style;
+}
+
 // Everything that the library makes here is in `heap`. A bad argument, such as text that isn't
 // UTF-8, stops a call, which outside lettering_TRY would end the process.
-static bool letter(lettering_Heap *heap, Outline *outline, lettering_WordSlice words, const char *path) {
+static bool letter(lettering_Heap *heap, Outline *outline, lettering_WordSlice words, bool exempts_ends, const char *path) {
   lettering_Balloon balloon;
   lettering_Style style;
   lettering_LayoutListOrRefusal result;
   if (lettering_TRY(heap, lettering_Balloon_trace(0, outline->width, outline_room_at, outline, &balloon)) != lettering_RETURNED
-      || lettering_TRY(heap, style = lettering_Style_usual(MIN_SIZE, MAX_SIZE, SIZE_STEP, MARGIN)) != lettering_RETURNED
+      || lettering_TRY(heap, style = house_style(exempts_ends)) != lettering_RETURNED
       || lettering_TRY(heap, result = lettering_fit(words, &balloon, &style, font_measure, NULL)) != lettering_RETURNED) {
     fprintf(stderr, "%s\n", lettering_stopped());
     return false;
@@ -131,6 +138,9 @@ static bool letter(lettering_Heap *heap, Outline *outline, lettering_WordSlice w
 }
 
 int main(int argc, char **argv) {
+  bool exempts_ends = argc > 1 && strcmp(argv[1], "--exempt-ends") == 0;
+  if (exempts_ends) argc--, argv++;
+
   Outline outline;
   if (argc < 6 || !read_shape(argv[1], &outline.shape) || !read_length(argv[2], &outline.width)
       || !read_length(argv[3], &outline.height)) {
@@ -146,7 +156,7 @@ int main(int argc, char **argv) {
   for (size_t i = 0; i < count; i++) words[i] = read_word(argv[5 + i]);
 
   lettering_Heap heap = {0};
-  bool is_lettered = letter(&heap, &outline, (lettering_WordSlice){words, count}, argv[4]);
+  bool is_lettered = letter(&heap, &outline, (lettering_WordSlice){words, count}, exempts_ends, argv[4]);
   lettering_free_heap(&heap);
   free(words);
   return is_lettered ? 0 : 1;
