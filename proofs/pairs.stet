@@ -14,21 +14,4 @@ pub proof fn beginning_decides(text: [Text], from: Int, at: Int, paired: Str) {
   require begins_run(text, from, at, paired), at < text.size
   claim cuts_a_pair(text, at, paired)
     == (from < at and ((at - from) % 2 == 1 or not continues_run(text, at + 1, paired)))
-
-  to = end_of_run(text, at + 1, paired)
-  prove is_run(text, from, to, paired)
-  prove every other_from in 0..at {
-    every other_to in at + 1..=text.size {
-      if is_run(text, other_from, other_to, paired) { other_from == from and other_to == to }
-    }
-  }
-}
-
-spec fn end_of_run(text: [Text], at: Int, paired: Str) -> Int {
-  require at <= text.size
-  decreases text.size - at
-  claim at <= result <= text.size and not continues_run(text, result, paired)
-  claim every earlier in at..result { continues_run(text, earlier, paired) }
-
-  if continues_run(text, at, paired) { end_of_run(text, at + 1, paired) } else { at }
 }
