@@ -1,6 +1,6 @@
 // Lemmas for rule 7.
 
-import /meaning { continues_run, cuts_a_pair, is_run }
+import /meaning { continues_run, cuts_a_pair }
 
 // The run that has `text[at]` begins at `from`. A character that's in no run is its own beginning.
 pub spec fn begins_run(text: [Text], from: Int, at: Int, paired: Str) -> Bool {
