@@ -5,6 +5,7 @@ part proofs/galley
 import ./balloon { Length }
 import ./meaning { are_measured, guide_size_for, runs_down }
 import ./refusal { Refusal }
+import ./rows { Character }
 import ./script { Break, Piece }
 import ./style { Style }
 
@@ -99,8 +100,8 @@ pub fn set_galley(
   claim if fails refusal { refusal is :missing_glyph(_) }
   claim if fails :missing_glyph(character) {
     any piece in pieces {
-      (piece.characters.has(character) and measure(character, size, :text) is none)
-        or (piece.guide.has(character)
+      (piece.characters.any(it => it.text == character) and measure(character, size, :text) is none)
+        or (piece.guide.any(it => it.text == character)
           and measure(character, guide_size_for(size, style), :guide) is none)
     }
   }
@@ -165,7 +166,7 @@ pub fn set_galley(
 }
 
 fn glyphs_of(
-  characters: [Text],
+  characters: [Character],
   word: Size,
   size: Int,
   role: Role,
@@ -177,10 +178,13 @@ fn glyphs_of(
 
   claim if succeeds { are_measured(result, size, role, measure) }
   claim if fails refusal { refusal is :missing_glyph(_) }
-  claim if fails :missing_glyph(text) { characters.has(text) and measure(text, size, role) is none }
+  claim if fails :missing_glyph(text) {
+    characters.any(it => it.text == text) and measure(text, size, role) is none
+  }
 
   var glyphs = List<Glyph>()
-  for text in characters {
+  for character in characters {
+    text = character.text
     box = measure(text, size, role) else fail :missing_glyph(text)
     glyphs.push(Glyph { text, word, left: 0, top: 0, width: box.width, height: box.height })
   }
@@ -336,8 +340,8 @@ pub spec fn are_set_from(blocks: [Block], pieces: [Piece]) -> Bool {
   }
 }
 
-pub spec fn have_texts(glyphs: [Glyph], characters: [Text]) -> Bool {
-  glyphs.size == characters.size and every i, glyph in glyphs { glyph.text == characters[i] }
+pub spec fn have_texts(glyphs: [Glyph], characters: [Character]) -> Bool {
+  glyphs.size == characters.size and every i, glyph in glyphs { glyph.text == characters[i].text }
 }
 
 pub spec fn have_measured_boxes(

@@ -5,6 +5,7 @@ import ./balloon { Balloon, Coordinate }
 import ./galley { Galley, Glyph, GlyphSize, Role }
 import ./layout { Column, Layout }
 import ./refusal { Refusal }
+import ./rows { Character, stacked, with_rows }
 import ./script { Word, characters_of }
 import ./style { Style }
 
@@ -40,17 +41,17 @@ pub spec fn spelling(glyphs: [Glyph]) -> [(Int, Text)] {
 pub spec fn text_of(words: [Word], count: Int) -> [(Int, Text)] {
   require 0 <= count <= words.size
 
-  range_list(0, count).flat_map(i => tagged(i, characters_of(words[i].text)))
+  range_list(0, count).flat_map(i => tagged(i, with_rows(words[i])))
 }
 
 pub spec fn guides_of(words: [Word], count: Int) -> [(Int, Text)] {
   require 0 <= count <= words.size
 
-  range_list(0, count).flat_map(i => tagged(i, characters_of(words[i].guide)))
+  range_list(0, count).flat_map(i => tagged(i, stacked(words[i].guide)))
 }
 
-pub spec fn tagged(word: Int, characters: [Text]) -> [(Int, Text)] {
-  characters.map(character => (word, character))
+pub spec fn tagged(word: Int, characters: [Character]) -> [(Int, Text)] {
+  characters.map(character => (word, character.text))
 }
 
 // Rule 1. Each column runs down, with its guides on its right, and is wholly to the left of every
@@ -271,6 +272,7 @@ pub spec fn is_fault_in(refusal: Refusal, words: [Word], style: Style) -> Bool {
   match refusal {
     :no_text => text.is_empty()
     :guide_without_text(index) => is_guide_without_text(words, index)
+    :row_too_long(index) => is_too_long_for_a_row(words, index)
     :forbidden_opening => not style.exempts_dialogue_ends
       and text.first() is some((_, first))
       and is_one_of(first, style.never_first)
@@ -283,6 +285,10 @@ pub spec fn is_fault_in(refusal: Refusal, words: [Word], style: Style) -> Bool {
 
 pub spec fn is_guide_without_text(words: [Word], index: Int) -> Bool {
   words.get(index) is some(word) and word.text.is_empty() and not word.guide.is_empty()
+}
+
+pub spec fn is_too_long_for_a_row(words: [Word], index: Int) -> Bool {
+  words.get(index) is some(word) and word.is_row and characters_of(word.text).size > 4
 }
 
 // The font has no box for this character at the minimum size, as text or else as a guide.

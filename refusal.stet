@@ -14,3 +14,5 @@ pub type Refusal =
   | missing_glyph(Text)
   // There's no room for the dialogue, even at the minimum size.
   | does_not_fit
+  // The word at this index is marked as a row, and has more than four characters.
+  | row_too_long(Size)

@@ -4,15 +4,16 @@ part proofs/script
 
 import unicode
 import ./meaning {
-  continues_run, cuts_a_pair, guides_of, is_fault_in, is_guide_without_text, is_one_of, tagged,
-  text_of,
+  continues_run, cuts_a_pair, guides_of, is_fault_in, is_guide_without_text, is_one_of,
+  is_too_long_for_a_row, tagged, text_of,
 }
 import ./proofs/pairs { beginning_decides, begins_run }
 import ./refusal { Refusal }
+import ./rows { Character, longest_row, stacked, with_rows }
 import ./style { Style }
 
-// A stretch of dialogue, in UTF-8. Only text that has a guide needs a Word to itself, so the rest
-// of a phrase can be one Word.
+// A stretch of dialogue, in UTF-8. Only text that has a guide, or is marked as a row, needs a Word
+// to itself, so the rest of a phrase can be one Word.
 pub data Word {
   text: Text,
 
@@ -21,15 +22,22 @@ pub data Word {
 
   // Marks a phrase break after the text.
   ends_phrase: Bool = false,
+
+  // Sets the text as a row: side by side in one cell. It can have up to four characters.
+  is_row: Bool = false,
 }
 
 // What it would mean to end a column at some place.
 pub type Break = forbidden | inside_phrase | between_phrases
 
-// A word with its guide, or else a single character. A character is what a reader would call one,
-// so it includes any voicing mark or variation selector.
-pub data Piece { word: Size, characters: List<Text>, guide: List<Text>, break_after: Break }
-  where not characters.is_empty()
+// A word with its guide, or else a row or a single character. A character is what a reader would
+// call one, so it includes any voicing mark or variation selector.
+pub data Piece {
+  word: Size,
+  characters: List<Character>,
+  guide: List<Character>,
+  break_after: Break,
+} where not characters.is_empty()
 
 // Returns the dialogue's pieces, in order. There's at least one, and a column may end after the
 // last.
@@ -53,7 +61,10 @@ pub fn cut_into_pieces(words: [Word], style: Style) -> List<Piece> fails Refusal
   }
 
   spec marked = pieces
-  is_in_pair = places_in_pairs(pieces.flat_map(piece => piece.characters), style)
+  is_in_pair = places_in_pairs(
+    pieces.flat_map(piece => piece.characters.map(character => character.text)),
+    style,
+  )
   pieces[pieces.size - 1].break_after = :between_phrases
   var at = 0
   for i in 1..pieces.size {
@@ -83,7 +94,8 @@ fn pieces_of(words: [Word]) -> List<Piece> fails Refusal {
   }
 
   claim if fails refusal {
-    refusal is :guide_without_text(index) and is_guide_without_text(words, index)
+    (refusal is :guide_without_text(index) and is_guide_without_text(words, index))
+      or (refusal is :row_too_long(index) and is_too_long_for_a_row(words, index))
   }
 
   var pieces = List<Piece>()
@@ -100,13 +112,11 @@ fn pieces_of(words: [Word]) -> List<Piece> fails Refusal {
 
 fn pieces_of_word(word: Word, index: Size) -> List<Piece> fails Refusal {
   claim if succeeds {
-    result.flat_map(piece => tagged(piece.word, piece.characters))
-      == tagged(index, characters_of(word.text))
+    result.flat_map(piece => tagged(piece.word, piece.characters)) == tagged(index, with_rows(word))
   }
 
   claim if succeeds {
-    result.flat_map(piece => tagged(piece.word, piece.guide))
-      == tagged(index, characters_of(word.guide))
+    result.flat_map(piece => tagged(piece.word, piece.guide)) == tagged(index, stacked(word.guide))
   }
 
   claim if succeeds {
@@ -121,19 +131,33 @@ fn pieces_of_word(word: Word, index: Size) -> List<Piece> fails Refusal {
   }
 
   claim if fails refusal {
-    refusal == :guide_without_text(index) and word.text.is_empty() and not word.guide.is_empty()
+    (refusal == :guide_without_text(index) and word.text.is_empty() and not word.guide.is_empty())
+      or (refusal == :row_too_long(index) and word.is_row and characters_of(word.text).size > 4)
   }
 
-  characters = characters_of(word.text)
-  guide = characters_of(word.guide)
-  if guide.is_empty() {
-    return characters.map(character => {
-      Piece { word: index, characters: [character], guide: [], break_after: :inside_phrase }
+  characters = with_rows(word)
+  if word.is_row and characters.size > longest_row { fail :row_too_long(index) }
+  if not word.guide.is_empty() {
+    if characters.is_empty() { fail :guide_without_text(index) }
+    return [
+      Piece { word: index, characters, guide: stacked(word.guide), break_after: :inside_phrase },
+    ]
+  }
+
+  var pieces = List<Piece>(), from = 0
+  while from < characters.size {
+    to = from + max(characters[from].row_count, 1)
+    pieces.push(Piece {
+      word: index,
+      characters: characters[from..to],
+      guide: [],
+      break_after: :inside_phrase,
     })
+
+    from = to
   }
 
-  if characters.is_empty() { fail :guide_without_text(index) }
-  [Piece { word: index, characters, guide, break_after: :inside_phrase }]
+  pieces
 }
 
 pub fn characters_of(text: Str) -> List<Text> {
@@ -188,10 +212,10 @@ fn may_break(before: Piece, after: Piece, style: Style) -> Bool {
     and after.may_begin_column(style)
 }
 
-fn Piece.may_begin_column(self, style: Style) -> Bool { style.may_begin_with(@characters[0]) }
+fn Piece.may_begin_column(self, style: Style) -> Bool { style.may_begin_with(@characters[0].text) }
 
 fn Piece.may_end_column(self, style: Style) -> Bool {
-  style.may_end_with(@characters[@characters.size - 1])
+  style.may_end_with(@characters[@characters.size - 1].text)
 }
 
 // The rest is only for claims.
@@ -221,19 +245,21 @@ pub spec fn has_safe_breaks(pieces: [Piece], style: Style) -> Bool {
     and every i, piece in pieces {
       (if i == 0 or pieces[i - 1].break_after is not :forbidden {
         ((i == 0 and style.exempts_dialogue_ends)
-            or not is_one_of(piece.characters[0], style.never_first))
+            or not is_one_of(piece.characters[0].text, style.never_first))
           and not begins_inside_pair(pieces, i, style)
       })
         and if piece.break_after is not :forbidden {
           (i == pieces.size - 1 and style.exempts_dialogue_ends)
-            or not is_one_of(piece.characters[piece.characters.size - 1], style.never_last)
+            or not is_one_of(piece.characters[piece.characters.size - 1].text, style.never_last)
         }
     }
 }
 
-// Only a guide holds several characters together.
+// Only a guide or a row holds several characters together.
 spec fn are_no_longer_than_needed(pieces: [Piece]) -> Bool {
-  every piece in pieces { piece.characters.size == 1 or not piece.guide.is_empty() }
+  every piece in pieces {
+    piece.characters.size == max(piece.characters[0].row_count, 1) or not piece.guide.is_empty()
+  }
 }
 
 spec fn forbid_just_for_cause(pieces: [Piece], words: [Word], style: Style) -> Bool {
@@ -246,8 +272,8 @@ spec fn is_forbidden_before(pieces: [Piece], i: Int, words: [Word], style: Style
   require 0 < i < pieces.size
 
   (before, after) = (pieces[i - 1], pieces[i])
-  is_one_of(before.characters[before.characters.size - 1], style.never_last)
-    or is_one_of(after.characters[0], style.never_first)
+  is_one_of(before.characters[before.characters.size - 1].text, style.never_last)
+    or is_one_of(after.characters[0].text, style.never_first)
     or begins_inside_pair(pieces, i, style)
     or not (style.may_split_phrases or has_mark(words, before.word, after.word))
 }
@@ -258,7 +284,9 @@ pub spec fn begins_inside_pair(pieces: [Piece], i: Int, style: Style) -> Bool {
   cuts_a_pair(characters_in(pieces), characters_in(pieces[..i]).size, style.paired)
 }
 
-pub spec fn characters_in(pieces: [Piece]) -> [Text] { pieces.flat_map(piece => piece.characters) }
+pub spec fn characters_in(pieces: [Piece]) -> [Text] {
+  pieces.flat_map(piece => piece.characters.map(character => character.text))
+}
 
 // One of the words from `from` to `to` ends a phrase.
 spec fn has_mark(words: [Word], from: Int, to: Int) -> Bool {

@@ -4,7 +4,7 @@ import ./samples { words_of }
 fn show_breaks(marked: Str, style: Style = Style.usual(10, 20, 1, 0)) -> Text {
   var shown = ""
   for piece in cut_into_pieces(words_of(marked), style) {
-    shown.add(piece.characters.join(""))
+    shown.add(piece.characters.map(character => character.text).join(""))
     shown.add(match piece.break_after {
       :forbidden => ""
       :inside_phrase => "."
@@ -88,4 +88,27 @@ test "dialogue that no balloon could take is refused" {
   expect show_breaks("あ =い") fails :guide_without_text(1)
   expect show_breaks("！？") fails :forbidden_opening
   expect show_breaks("あ「") fails :forbidden_closing
+}
+
+test "no column ends inside a Word that's marked as a row" {
+  expect show_breaks("あ [ABCD] [いう]/ [え] お") == "あ.ABCD.いう/え.お/"
+}
+
+test "around a row, the lists and the pairs go by characters" {
+  expect show_breaks("あ [!?] い [A(] う [(っ)] え") == "あ!?.い.A(う.(っ).え/"
+  expect show_breaks("[A…] …… [……] ……") == "A…….……………/"
+  expect show_breaks("[!?]") fails :forbidden_opening
+  expect show_breaks("[A(]") fails :forbidden_closing
+}
+
+test "a marked Word of more than four characters is refused, and is named" {
+  expect show_breaks(each("だ [ABCDE]", "[] [ABCDE]=え", "！ [ABCDE] =い")) fails :row_too_long(1)
+  expect show_breaks("=い [ABCDE]") fails :guide_without_text(0)
+  expect show_breaks("[か\u{3099}葛\u{e0100}𠮷A]=ながいよみ") == "か\u{3099}葛\u{e0100}𠮷A/"
+}
+
+test "an empty marked Word is like any empty Word" {
+  expect show_breaks("あ []/ い [] う") == "あ/い.う/"
+  expect show_breaks("[]") fails :no_text
+  expect show_breaks("あ []=い") fails :guide_without_text(1)
 }

@@ -50,6 +50,9 @@ static void explain(const lettering_Refusal *refusal) {
       fprintf(stderr, "The font lacks \"%.*s\".\n", (int)refusal->missing_glyph.size, refusal->missing_glyph.data);
       break;
     case lettering_Refusal_does_not_fit: fputs("The text doesn't fit at the minimum size.\n", stderr); break;
+    case lettering_Refusal_row_too_long:
+      fprintf(stderr, "Word %" PRId64 " is too long for a row.\n", refusal->row_too_long + 1);
+      break;
   }
 }
 
