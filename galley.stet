@@ -3,24 +3,59 @@
 part proofs/galley
 
 import ./balloon { Length }
-import ./meaning { are_measured, guide_size_for, runs_down }
+import ./meaning {
+  are_measured, cell_bottom, cell_height, cell_top, cell_width, guide_size_for, row_index,
+  runs_down,
+}
 import ./refusal { Refusal }
 import ./rows { Character }
 import ./script { Break, Piece }
 import ./style { Style }
 
-// Whether a character belongs to the dialogue or to a guide, which may have a font of its own.
-pub type Role = text | guide
+// Whether a character belongs to the dialogue or to a guide, which may have a font of its own. One
+// in a row belongs to the dialogue too, and is wanted in its horizontal form.
+pub type Role = text | guide | row
 
-// The box that holds a character's vertical form. Its height is the advance down the column.
+// The box that holds a character's vertical form, whose height is the advance down the column. For
+// a row it holds the horizontal form, whose width is the advance across.
 pub data GlyphSize { width: Length, height: Length }
 
 // A character and its box. `word` is the index of the Word that it came from.
-pub data Glyph { text: Text, word: Size, left: Int, top: Int, width: Length, height: Length }
+pub data Glyph {
+  text: Text,
+  word: Size,
+  left: Int,
+  top: Int,
+  width: Length,
+  height: Length,
+
+  // This is none unless the character is in a row, where it's drawn in its horizontal form.
+  in_row: InRow? = none,
+}
+
+// A glyph's part in a row of `count`, in which it's at `index` from the left.
+pub data InRow {
+  index: Size,
+  count: Size,
+
+  // The width that the font gave. To draw the glyph, squeeze it from this to its own width.
+  measured_width: Length,
+
+  // The whole row's box, after any squeezing.
+  row_width: Length,
+  row_height: Length,
+}
 
 pub fn Glyph.right(self) -> Int { @left + @width }
 
 pub fn Glyph.bottom(self) -> Int { @top + @height }
+
+// A cell is a whole row, or else one glyph.
+fn Glyph.begins_cell(self) -> Bool { (@in_row?.index else 0) == 0 }
+
+fn Glyph.cell_width(self) -> Length { @in_row?.row_width else @width }
+
+fn Glyph.cell_height(self) -> Length { @in_row?.row_height else @height }
 
 // A piece that has been set. Its glyphs are placed from the column's left and the strip's top.
 pub data Block {
@@ -183,13 +218,46 @@ fn glyphs_of(
   }
 
   var glyphs = List<Glyph>()
-  for character in characters {
-    text = character.text
-    box = measure(text, size, role) else fail :missing_glyph(text)
-    glyphs.push(Glyph { text, word, left: 0, top: 0, width: box.width, height: box.height })
+  while glyphs.size < characters.size {
+    from = glyphs.size
+    count = characters[from].row_count
+    if count == 0 {
+      glyphs.push(glyph_of(characters[from].text, word, size, role, measure))
+    } else {
+      row = characters[from..from + count].map(it => glyph_of(it.text, word, size, :row, measure))
+      glyphs.extend(set_row(row, size))
+    }
   }
 
   glyphs
+}
+
+fn glyph_of(
+  text: Str,
+  word: Size,
+  size: Int,
+  role: Role,
+  measure: fn(Str, Int, Role) -> GlyphSize?,
+) -> Glyph fails Refusal {
+  box = measure(text, size, role) else fail :missing_glyph(text)
+  Glyph { text, word, left: 0, top: 0, width: box.width, height: box.height }
+}
+
+// Puts glyphs side by side, from a left of 0, and squeezes them if they're wider than `size`.
+fn set_row(glyphs: [Glyph], size: Int) -> List<Glyph> {
+  total = glyphs.sum(glyph => glyph.width)
+  row_width = min(total, size)
+  row_height = glyphs.map(glyph => glyph.height).max() else 0
+  var row = List<Glyph>(), measured = 0, left = 0
+  for index, glyph in glyphs {
+    measured += glyph.width
+    right = if total > size { Int(i128(size) * measured / total) } else { measured }
+    in_row = InRow { index, count: glyphs.size, measured_width: glyph.width, row_width, row_height }
+    row.push(Glyph { ..glyph, left, width: right - left, in_row })
+    left = right
+  }
+
+  row
 }
 
 // Returns the width of a band once it has these glyphs too.
@@ -198,45 +266,43 @@ fn widened(width: Int, glyphs: [Glyph]) -> Int {
   claim result == width or has_width(glyphs, result)
 
   var widest = width
-  for glyph in glyphs { widest = max(widest, glyph.width) }
+  for glyph in glyphs { widest = max(widest, glyph.cell_width()) }
   widest
 }
 
-fn total_height(glyphs: [Glyph]) -> Int { glyphs.sum(glyph => glyph.height) }
+fn total_height(glyphs: [Glyph]) -> Int {
+  glyphs.sum(glyph => if glyph.begins_cell() { glyph.cell_height() } else { 0 })
+}
 
-// Stacks glyphs so that they fill `height`. Each gets an equal share of the spare room, with half
-// of it above and half below.
+// Stacks cells so that they fill `height`. Each gets an equal share of the spare room, with half of
+// it above and half below. A glyph is centered down its cell.
 fn spread(edit glyphs: [Glyph], top: Int, height: Int) {
-  proved require glyphs.sum(glyph => glyph.height) <= height
+  proved require height_of_cells(glyphs) <= height
   claim are_alike(glyphs, old glyphs) and are_stacked(glyphs, top, top + height)
   claim if not glyphs.is_empty() { 0 <= 2 * top + height - twice_middle_of(glyphs) <= 1 }
 
   spare = height - total_height(glyphs)
-  count = glyphs.size
-  var used = 0
-  for i in 0..count {
-    invariant used == (old glyphs)[..i].sum(glyph => glyph.height)
-    invariant if i > 0 { glyphs[0].top == top + share(spare, 0, count) }
-    invariant if i > 0 {
-      glyphs[i - 1].top + glyphs[i - 1].height == top + used + share(spare, i - 1, count)
+  count = glyphs.count(glyph => glyph.begins_cell())
+  var used = 0, cells = 0, line = top
+  for i in 0..glyphs.size {
+    if glyphs[i].begins_cell() {
+      line = top + used + Int(i128(spare) * (2 * cells + 1) / (2 * count))
+      used += glyphs[i].cell_height()
+      cells += 1
     }
 
-    invariant if i > 0 {
-      are_stacked(glyphs[..i], top, top + used + share(spare, i - 1, count))
-    }
-
-    glyphs[i].top = top + used + Int(i128(spare) * (2 * i + 1) / (2 * count))
-    used += glyphs[i].height
+    glyphs[i].top = line + (glyphs[i].cell_height() - glyphs[i].height) / 2
   }
 
   proof if count > 0 { outer_shares_match(spare, count) }
 }
 
+// Centers each cell in a band. A glyph keeps its place in its row.
 fn center(edit glyphs: [Glyph], left: Int, width: Int) {
   proved require are_no_wider(glyphs, width)
   claim are_slid_from(glyphs, old glyphs) and are_between(glyphs, left, left + width)
 
-  for edit glyph in glyphs { glyph.left = left + (width - glyph.width) / 2 }
+  for edit glyph in glyphs { glyph.left += left + (width - glyph.cell_width()) / 2 }
 }
 
 // The rest is only for claims.
@@ -285,21 +351,26 @@ pub spec fn Block.is_stacked(self) -> Bool {
 
 // The block is as tall as the longer of its word and its guide.
 spec fn Block.is_tight(self) -> Bool {
-  @bottom - @top == max(@glyphs.sum(glyph => glyph.height), @guide.sum(glyph => glyph.height))
+  @bottom - @top == max(height_of_cells(@glyphs), height_of_cells(@guide))
+}
+
+// A row's height counts once.
+spec fn height_of_cells(glyphs: [Glyph]) -> Int {
+  glyphs.sum(glyph => if row_index(glyph) == 0 { cell_height(glyph) } else { 0 })
 }
 
 pub spec fn are_stacked(glyphs: [Glyph], top: Int, bottom: Int) -> Bool {
   runs_down(glyphs)
-    and every glyph in glyphs { top <= glyph.top and glyph.top + glyph.height <= bottom }
+    and every glyph in glyphs { top <= cell_top(glyph) and cell_bottom(glyph) <= bottom }
 }
 
 pub spec fn twice_middle_of(glyphs: [Glyph]) -> Int {
   require not glyphs.is_empty()
 
-  glyphs[0].top + glyphs[glyphs.size - 1].top + glyphs[glyphs.size - 1].height
+  cell_top(glyphs[0]) + cell_bottom(glyphs[glyphs.size - 1])
 }
 
-// Each band is just wide enough for its widest glyph.
+// Each band is just wide enough for its widest cell.
 pub spec fn fill_bands(blocks: [Block], text_width: Int, guide_width: Int) -> Bool {
   (every block in blocks {
     are_no_wider(block.glyphs, text_width) and are_no_wider(block.guide, guide_width)
@@ -309,11 +380,11 @@ pub spec fn fill_bands(blocks: [Block], text_width: Int, guide_width: Int) -> Bo
 }
 
 pub spec fn are_no_wider(glyphs: [Glyph], width: Int) -> Bool {
-  every glyph in glyphs { glyph.width <= width }
+  every glyph in glyphs { cell_width(glyph) <= width }
 }
 
 pub spec fn has_width(glyphs: [Glyph], width: Int) -> Bool {
-  any glyph in glyphs { glyph.width == width }
+  any glyph in glyphs { cell_width(glyph) == width }
 }
 
 pub spec fn are_between(glyphs: [Glyph], left: Int, right: Int) -> Bool {
@@ -327,6 +398,7 @@ pub spec fn are_alike(these: [Glyph], those: [Glyph]) -> Bool {
       and this.word == those[i].word
       and this.width == those[i].width
       and this.height == those[i].height
+      and this.in_row == those[i].in_row
   }
 }
 

@@ -5,7 +5,8 @@ import ./breaking { Slot, fills }
 import ./cost
 import ./galley { Galley, Glyph, are_alike, strip_glyphs, strip_guides }
 
-// A column's characters and their guides, each from top to bottom.
+// A column's characters and their guides, each from top to bottom, and from left to right in a
+// row.
 pub data Column { glyphs: List<Glyph>, guides: List<Glyph> }
 
 // One way to letter a balloon.

@@ -14,7 +14,7 @@ import ./style { Style }
 //
 // `measure(character, size, role)` gives the box of one character at a type size, or none if the
 // font lacks it. A character may be several code points, such as a kanji and its variation
-// selector.
+// selector. The role `row` asks for its horizontal form.
 export fn fit(
   words: [Word],
   balloon: Balloon,

@@ -231,3 +231,24 @@ test "the breaks between columns obey every list, even if the ends are exempt" {
 test "an exempt first character still can't end a column, nor an exempt last one begin one" {
   expect choices(each("「あ", "あ！"), box(200, 40), exempt) fails :does_not_fit
 }
+
+// This balloon has its top left corner at the origin.
+fn rectangle(width: Int, height: Int) -> Balloon {
+  Balloon.trace(0, width, _ => Room { top: 0, bottom: height })
+}
+
+// Shows the size of the only choice, and each glyph's corner and width. Guides follow their column.
+fn only_choice(layouts: [Layout]) -> Text {
+  [layout] = layouts else panic("expected one choice")
+  columns = layout.columns.map(column => {
+    (column.glyphs + column.guides).map(it => "{it.text}({it.left},{it.top}){it.width}").join(" ")
+  })
+
+  "{layout.size}: " + columns.join(" | ")
+}
+
+test "a marked Word is a row, unless it's too long" {
+  expect only_choice(fit_marked("[ABCD] だ", rectangle(40, 60), house))
+    == "20: A(10,10)5 B(15,10)5 C(20,10)5 D(25,10)5 だ(10,30)20"
+  expect choices("だ [ABCDE]", rectangle(400, 400)) fails :row_too_long(1)
+}

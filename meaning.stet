@@ -74,10 +74,29 @@ pub spec fn follows(later: Column, earlier: Column) -> Bool {
 }
 
 pub spec fn runs_down(glyphs: [Glyph]) -> Bool {
-  every j in 0..glyphs.size {
-    every i in 0..j { glyphs[i].top + glyphs[i].height <= glyphs[j].top }
-  }
+  (every glyph in glyphs { glyph.height <= cell_height(glyph) })
+    and every i in 1..glyphs.size { comes_next(glyphs[i], glyphs[i - 1]) }
 }
+
+// A glyph is in a lower cell than the one before it, or else goes on with its row, and touches it.
+pub spec fn comes_next(glyph: Glyph, before: Glyph) -> Bool {
+  if row_index(glyph) == 0 { return cell_bottom(before) <= cell_top(glyph) }
+  glyph.left == before.left + before.width
+    and cell_top(glyph) == cell_top(before)
+    and cell_bottom(glyph) == cell_bottom(before)
+}
+
+// A glyph's cell is its row's box, or its own if it's in no row.
+pub spec fn cell_width(glyph: Glyph) -> Int { glyph.in_row?.row_width else glyph.width }
+
+pub spec fn cell_height(glyph: Glyph) -> Int { glyph.in_row?.row_height else glyph.height }
+
+// A glyph is centered down its cell, rounding toward the top.
+pub spec fn cell_top(glyph: Glyph) -> Int { glyph.top - (cell_height(glyph) - glyph.height) / 2 }
+
+pub spec fn cell_bottom(glyph: Glyph) -> Int { cell_top(glyph) + cell_height(glyph) }
+
+pub spec fn row_index(glyph: Glyph) -> Int { glyph.in_row?.index else 0 }
 
 pub spec fn is_left_of(these: [Glyph], those: [Glyph]) -> Bool {
   every this in these {
@@ -118,7 +137,8 @@ pub spec fn is_one_of(character: Str, list: Str) -> Bool {
   any listed in list.chars { character.chars.first() == listed }
 }
 
-// Rule 4. A guide and a character of its word span no more than the widest of each would.
+// Rule 4. A guide and a character of its word span no more than the widest of each would. A row
+// counts as one character.
 pub spec fn keeps_guides_beside_words(columns: [Column]) -> Bool {
   reach = max(widest(glyphs_in(columns)), 1) + widest(guides_in(columns))
   (every column in columns { are_beside(column.guides, column.glyphs, reach) })
@@ -126,11 +146,11 @@ pub spec fn keeps_guides_beside_words(columns: [Column]) -> Bool {
 }
 
 pub spec fn widest(glyphs: [Glyph]) -> Int {
-  claim result >= 0 and every glyph in glyphs { glyph.width <= result }
-  claim result == 0 or any glyph in glyphs { glyph.width == result }
+  claim result >= 0 and every glyph in glyphs { cell_width(glyph) <= result }
+  claim result == 0 or any glyph in glyphs { cell_width(glyph) == result }
 
   last = glyphs.last() else return 0
-  max(widest(glyphs[..glyphs.size - 1]), Int(last.width))
+  max(widest(glyphs[..glyphs.size - 1]), cell_width(last))
 }
 
 pub spec fn are_beside(guides: [Glyph], glyphs: [Glyph], reach: Int) -> Bool {
@@ -155,7 +175,7 @@ pub spec fn is_centered(guides: [Glyph], glyphs: [Glyph], word: Int) -> Bool {
 pub spec fn twice_middle(glyphs: [Glyph], word: Int) -> Int? {
   first = try glyphs.find_where(glyph => glyph.word == word)
   last = try glyphs.find_last_where(glyph => glyph.word == word)
-  glyphs[first].top + glyphs[last].top + glyphs[last].height
+  cell_top(glyphs[first]) + cell_bottom(glyphs[last])
 }
 
 // No part of a word is in another column than any part of its guide.
@@ -173,7 +193,8 @@ pub spec fn share_no_word(these: [Glyph], those: [Glyph]) -> Bool {
   }
 }
 
-// Each glyph has the box that the font gives for its character. The rules above go by those boxes.
+// Each glyph has the box that the font gives for its character, apart from the squeezing of a row.
+// The rules above go by those boxes.
 pub spec fn has_measured_boxes(layout: Layout, measure: fn(Str, Int, Role) -> GlyphSize?) -> Bool {
   are_measured(glyphs_in(layout.columns), layout.size, :text, measure)
     and are_measured(guides_in(layout.columns), layout.guide_size, :guide, measure)
@@ -186,11 +207,13 @@ pub spec fn are_measured(
   measure: fn(Str, Int, Role) -> GlyphSize?,
 ) -> Bool {
   every glyph in glyphs {
-    measure(glyph.text, size, role) is some(box)
-      and glyph.width == box.width
+    measure(glyph.text, size, if glyph.in_row is none { role } else { :row }) is some(box)
+      and measured_width(glyph) == box.width
       and glyph.height == box.height
   }
 }
+
+pub spec fn measured_width(glyph: Glyph) -> Int { glyph.in_row?.measured_width else glyph.width }
 
 // Rule 6. The galley can be cut into some number of evenly spaced columns that keep the margin.
 pub spec fn fits(galley: Galley, balloon: Balloon, margin: Int) -> Bool {

@@ -65,7 +65,29 @@ fn is_in_order(column: Column) -> Bool {
 fn runs_down(glyphs: [Glyph]) -> Bool {
   claim result == meaning.runs_down(glyphs)
 
-  every i in 1..glyphs.size { glyphs[i - 1].bottom() <= glyphs[i].top }
+  glyphs.all(glyph => glyph.height <= cell_of(glyph).height)
+    and every i in 1..glyphs.size { comes_next(glyphs[i], glyphs[i - 1]) }
+}
+
+fn comes_next(glyph: Glyph, before: Glyph) -> Bool {
+  claim result == meaning.comes_next(glyph, before)
+
+  (cell, last) = (cell_of(glyph), cell_of(before))
+  if glyph.in_row is some(place) and place.index > 0 {
+    glyph.left == before.right() and cell.top == last.top and cell.height == last.height
+  } else {
+    last.bottom() <= cell.top
+  }
+}
+
+data Cell { top: Int, width: Int, height: Int }
+
+fn Cell.bottom(self) -> Int { @top + @height }
+
+fn cell_of(glyph: Glyph) -> Cell {
+  place = glyph.in_row else return Cell { top: glyph.top, width: glyph.width, height: glyph.height }
+  top = glyph.top - (place.row_height - glyph.height) / 2
+  Cell { top, width: place.row_width, height: place.row_height }
 }
 
 fn is_left_of(these: [Glyph], those: [Glyph]) -> Bool {
@@ -125,7 +147,7 @@ fn keeps_guides_beside_words(layout: Layout) -> Bool {
 fn widest(glyphs: [Glyph]) -> Int {
   claim result == meaning.widest(glyphs)
 
-  glyphs.map(glyph => glyph.width).max() else 0
+  glyphs.map(glyph => cell_of(glyph).width).max() else 0
 }
 
 // `reach` is the most that a character and a guide may span together.
@@ -156,7 +178,7 @@ fn twice_middle(glyphs: [Glyph], word: Int) -> Int? {
 
   first = try glyphs.first_where(glyph => glyph.word == word)
   last = try glyphs.last_where(glyph => glyph.word == word)
-  first.top + last.bottom()
+  cell_of(first).top + cell_of(last).bottom()
 }
 
 fn keeps_guided_words_whole(columns: [Column]) -> Bool {
