@@ -4,8 +4,8 @@ part proofs/galley
 
 import ./balloon { Length }
 import ./meaning {
-  are_measured, cell_bottom, cell_height, cell_top, cell_width, guide_size_for, row_index,
-  runs_down,
+  are_measured, cell_bottom, cell_height, cell_top, cell_width, character_in, guide_size_for,
+  row_index, runs_down,
 }
 import ./refusal { Refusal }
 import ./rows { Character }
@@ -44,7 +44,7 @@ pub data InRow {
   // The whole row's box, after any squeezing.
   row_width: Length,
   row_height: Length,
-}
+} where index < count
 
 pub fn Glyph.right(self) -> Int { @left + @width }
 
@@ -208,7 +208,7 @@ fn glyphs_of(
   measure: fn(Str, Int, Role) -> GlyphSize?,
 ) -> List<Glyph> fails Refusal {
   claim if succeeds {
-    have_texts(result, characters) and every glyph in result { glyph.word == word }
+    have_characters(result, characters) and every glyph in result { glyph.word == word }
   }
 
   claim if succeeds { are_measured(result, size, role, measure) }
@@ -407,13 +407,14 @@ pub spec fn are_set_from(blocks: [Block], pieces: [Piece]) -> Bool {
   blocks.size == pieces.size and every i, block in blocks {
     block.word == pieces[i].word
       and block.break_after == pieces[i].break_after
-      and have_texts(block.glyphs, pieces[i].characters)
-      and have_texts(block.guide, pieces[i].guide)
+      and have_characters(block.glyphs, pieces[i].characters)
+      and have_characters(block.guide, pieces[i].guide)
   }
 }
 
-pub spec fn have_texts(glyphs: [Glyph], characters: [Character]) -> Bool {
-  glyphs.size == characters.size and every i, glyph in glyphs { glyph.text == characters[i].text }
+pub spec fn have_characters(glyphs: [Glyph], characters: [Character]) -> Bool {
+  glyphs.size == characters.size
+    and every i, glyph in glyphs { character_in(glyph) == characters[i] }
 }
 
 pub spec fn have_measured_boxes(

@@ -12,6 +12,7 @@ import ./style { Style }
 pub spec fn keeps_rules(layout: Layout, words: [Word], balloon: Balloon, style: Style) -> Bool {
   style.min_size <= layout.size <= style.max_size
     and has_every_character(layout.columns, words)
+    and (every column in layout.columns { has_whole_rows(column.glyphs, layout.size) })
     and is_well_placed(layout.columns, balloon, style)
 }
 
@@ -27,31 +28,37 @@ pub spec fn glyphs_in(columns: [Column]) -> [Glyph] { columns.flat_map(column =>
 
 pub spec fn guides_in(columns: [Column]) -> [Glyph] { columns.flat_map(column => column.guides) }
 
-// Rule 1. The glyphs are the words' characters, one each and in order, and so are the guides.
+// Rules 1 and 8. The glyphs are the words' characters, one each and in order, and so are the
+// guides. Each has the place in a row that `with_rows` gives it, and no guide has one.
 pub spec fn has_every_character(columns: [Column], words: [Word]) -> Bool {
   spelling(glyphs_in(columns)) == text_of(words, words.size)
     and spelling(guides_in(columns)) == guides_of(words, words.size)
 }
 
 // These list characters, each with the index of its word. `count` is how many words to list.
-pub spec fn spelling(glyphs: [Glyph]) -> [(Int, Text)] {
-  glyphs.map(glyph => (glyph.word, glyph.text))
+pub spec fn spelling(glyphs: [Glyph]) -> [(Int, Character)] {
+  glyphs.map(glyph => (glyph.word, character_in(glyph)))
 }
 
-pub spec fn text_of(words: [Word], count: Int) -> [(Int, Text)] {
+pub spec fn character_in(glyph: Glyph) -> Character {
+  place = glyph.in_row else return Character { text: glyph.text }
+  Character { text: glyph.text, row_index: place.index, row_count: place.count }
+}
+
+pub spec fn text_of(words: [Word], count: Int) -> [(Int, Character)] {
   require 0 <= count <= words.size
 
   range_list(0, count).flat_map(i => tagged(i, with_rows(words[i])))
 }
 
-pub spec fn guides_of(words: [Word], count: Int) -> [(Int, Text)] {
+pub spec fn guides_of(words: [Word], count: Int) -> [(Int, Character)] {
   require 0 <= count <= words.size
 
   range_list(0, count).flat_map(i => tagged(i, stacked(words[i].guide)))
 }
 
-pub spec fn tagged(word: Int, characters: [Character]) -> [(Int, Text)] {
-  characters.map(character => (word, character.text))
+pub spec fn tagged(word: Int, characters: [Character]) -> [(Int, Character)] {
+  characters.map(character => (word, character))
 }
 
 // Rule 1. Each column runs down, with its guides on its right, and is wholly to the left of every
@@ -289,6 +296,43 @@ pub spec fn continues_run(text: [Text], at: Int, paired: Str) -> Bool {
     and text[at].chars.first() == text[at - 1].chars.first()
 }
 
+// Rule 8. All of each glyph's row is among these glyphs. `runs_down` says that its boxes touch,
+// from left to right, in one cell.
+pub spec fn has_whole_rows(glyphs: [Glyph], size: Int) -> Bool {
+  every i, glyph in glyphs {
+    if glyph.in_row is some(place) {
+      from = i - place.index
+      0 <= from
+        and from + place.count <= glyphs.size
+        and is_set_as_row(glyphs[from..from + place.count], size)
+    }
+  }
+}
+
+// The glyphs are one row, which is no wider than `size`, and each tells the truth about it.
+pub spec fn is_set_as_row(row: [Glyph], size: Int) -> Bool {
+  width = row.sum(glyph => glyph.width)
+  row.size <= 4
+    and width <= size
+    and (any glyph in row { glyph.height == cell_height(glyph) })
+    and every i, glyph in row {
+      glyph.in_row is some(place)
+        and place.index == i
+        and place.count == row.size
+        and place.row_width == width
+        and row[..i + 1].sum(it => it.width) == squeezed_end(row, i + 1, size)
+    }
+}
+
+// Where the first `count` boxes of a row should end, from its left.
+pub spec fn squeezed_end(row: [Glyph], count: Int, size: Int) -> Int {
+  require 0 <= count <= row.size
+
+  total = row.sum(glyph => measured_width(glyph))
+  end = row[..count].sum(glyph => measured_width(glyph))
+  if total > max(size, 0) { size * end / total } else { end }
+}
+
 // What the refusal says is wrong with the words is so.
 pub spec fn is_fault_in(refusal: Refusal, words: [Word], style: Style) -> Bool {
   text = text_of(words, words.size)
@@ -298,10 +342,10 @@ pub spec fn is_fault_in(refusal: Refusal, words: [Word], style: Style) -> Bool {
     :row_too_long(index) => is_too_long_for_a_row(words, index)
     :forbidden_opening => not style.exempts_dialogue_ends
       and text.first() is some((_, first))
-      and is_one_of(first, style.never_first)
+      and is_one_of(first.text, style.never_first)
     :forbidden_closing => not style.exempts_dialogue_ends
       and text.last() is some((_, last))
-      and is_one_of(last, style.never_last)
+      and is_one_of(last.text, style.never_last)
     :missing_glyph(_) | :does_not_fit => false
   }
 }

@@ -6,7 +6,8 @@ import ./galley { Glyph }
 import ./layout { Column, Layout }
 import ./meaning
 import ./proofs/pairs { beginning_decides }
-import ./script { Word, characters_of }
+import ./rows { Character, stacked, with_rows }
+import ./script { Word }
 import ./style { Style }
 
 pub fn is_sound(layout: Layout, words: [Word], balloon: Balloon, style: Style) -> Bool {
@@ -14,6 +15,7 @@ pub fn is_sound(layout: Layout, words: [Word], balloon: Balloon, style: Style) -
 
   style.min_size <= layout.size <= style.max_size
     and has_every_character(layout, words)
+    and layout.columns.all(column => has_whole_rows(column.glyphs, layout.size))
     and is_in_reading_order(layout)
     and keeps_margin(layout, balloon, style.margin)
     and avoids_forbidden_ends(layout, style)
@@ -21,26 +23,66 @@ pub fn is_sound(layout: Layout, words: [Word], balloon: Balloon, style: Style) -
     and keeps_pairs_whole(layout.columns, style.paired)
 }
 
-// The glyphs spell out the words, and the guides their guides, a whole character to each.
+// The glyphs spell out the words, and the guides their guides, a whole character to each, and
+// are in rows just where they should be.
 fn has_every_character(layout: Layout, words: [Word]) -> Bool {
   claim result == meaning.has_every_character(layout.columns, words)
 
-  var text = List<(Int, Text)>(), guides = List<(Int, Text)>()
+  var text = List<(Int, Character)>(), guides = List<(Int, Character)>()
   for index, word in words {
     invariant text == meaning.text_of(words, index), guides == meaning.guides_of(words, index)
 
-    text.extend(characters_of(word.text).map(character => (index, character)))
-    guides.extend(characters_of(word.guide).map(character => (index, character)))
+    text.extend(with_rows(word).map(character => (index, character)))
+    guides.extend(stacked(word.guide).map(character => (index, character)))
   }
 
   spelling(layout.columns.flat_map(column => column.glyphs)) == text
     and spelling(layout.columns.flat_map(column => column.guides)) == guides
 }
 
-fn spelling(glyphs: [Glyph]) -> List<(Int, Text)> {
+fn spelling(glyphs: [Glyph]) -> List<(Int, Character)> {
   claim result == meaning.spelling(glyphs)
 
-  glyphs.map(glyph => (Int(glyph.word), glyph.text))
+  glyphs.map(glyph => {
+    (row_index, row_count) = (glyph.in_row?.index else 0, glyph.in_row?.count else 0)
+    (Int(glyph.word), Character { text: glyph.text, row_index, row_count })
+  })
+}
+
+fn has_whole_rows(glyphs: [Glyph], size: Int) -> Bool {
+  claim result == meaning.has_whole_rows(glyphs, size)
+
+  every i, glyph in glyphs {
+    place = glyph.in_row
+    from = i - (place?.index else 0)
+    to = from + (place?.count else 0)
+    place is none or (0 <= from and to <= glyphs.size and is_set_as_row(glyphs[from..to], size))
+  }
+}
+
+fn is_set_as_row(row: [Glyph], size: Int) -> Bool {
+  claim result == meaning.is_set_as_row(row, size)
+
+  width = row.sum(glyph => glyph.width)
+  row.size <= 4
+    and width <= size
+    and row.any(glyph => glyph.height == cell_of(glyph).height)
+    and every i, glyph in row {
+      glyph.in_row is some(place)
+        and place.index == i
+        and place.count == row.size
+        and place.row_width == width
+        and row[..i + 1].sum(it => it.width) == squeezed_end(row, i + 1, size)
+    }
+}
+
+fn squeezed_end(row: [Glyph], count: Int, size: Int) -> Int {
+  require 0 <= count <= row.size
+  claim result == meaning.squeezed_end(row, count, size)
+
+  total = row.sum(glyph => glyph.in_row?.measured_width else glyph.width)
+  end = row[..count].sum(glyph => glyph.in_row?.measured_width else glyph.width)
+  if total > max(size, 0) { Int(i128(size) * end / total) } else { end }
 }
 
 fn is_in_reading_order(layout: Layout) -> Bool {

@@ -1,7 +1,9 @@
 // Each test spoils a sound layout in one way.
 
 import ./balloon { Room }
+import ./galley { InRow }
 import ./samples { words_of }
+import ./script { characters_of }
 
 const house = Style { ..Style.usual(20, 40, 1, 5), never_first: "っ", never_last: "「" }
 
@@ -156,4 +158,68 @@ test "a guided word that's split between columns is caught" {
     columns[0].glyphs.push(glyph("今", 1, 60, 45))
     columns[1].glyphs = [glyph("日", 1, 5, 15), glyph("は", 2, 5, 45)]
   })
+}
+
+// "ABC" as a row that was 30 wide, in which B is shorter than the others.
+fn row_at(left: Int, top: Int) -> List<Glyph> {
+  List.filled_by(3, index => {
+    Glyph {
+      text: ["A", "B", "C"][index],
+      word: 0,
+      left: left + [0, 6, 13][index],
+      top: top + [0, 2, 0][index],
+      width: [6, 7, 7][index],
+      height: [20, 15, 20][index],
+      in_row: InRow { index, count: 3, measured_width: 10, row_width: 20, row_height: 20 },
+    }
+  })
+}
+
+fn row_passes_after(spoil: fn(edit List<Column>), marked: Str = "[ABC] だ") -> Bool {
+  var columns: List<Column> = [
+    Column { glyphs: row_at(60, 10) + [glyph("だ", 1, 60, 30)], guides: [] },
+  ]
+  spoil(edit columns)
+  balloon = Balloon.trace(0, 100, _ => Room { top: 0, bottom: 100 })
+  is_sound(Layout { ..sample(), columns }, words_of(marked), balloon, house)
+}
+
+expect row_passes_after(_ => {})
+
+test "a row where there should be none, or none where there should be one, is caught" {
+  expect not row_passes_after(_ => {}, each("ABC だ", "[ABC] [だ]"))
+  expect passes_as("AB", ["A", "B"]) and not passes_as("[AB]", ["A", "B"])
+}
+
+test "a row whose boxes don't touch in order, in one cell, is caught" {
+  expect not row_passes_after(columns => { columns[0].glyphs[2].left += each(-1, 1, -20) })
+  expect not row_passes_after(columns => { columns[0].glyphs[1].top += each(-1, 1) })
+  expect not row_passes_after(columns => { columns[0].glyphs[3].top = 29 })
+  expect not row_passes_after(columns => {
+    columns.push(Column { glyphs: row_at(10, 10)[2..] + [glyph("だ", 1, 10, 30)], guides: [] })
+    columns[0].glyphs.truncate(2)
+  })
+}
+
+test "a row that's too wide, is squeezed wrongly or misreports its box is caught" {
+  expect not row_passes_after(columns => { columns[0].glyphs[2].width += each(-1, 1) })
+  expect not row_passes_after(columns => {
+    columns[0].glyphs[0].width = 7
+    columns[0].glyphs[1] = Glyph { ..columns[0].glyphs[1], left: 67, width: 6 }
+  })
+
+  expect not row_passes_after(columns => {
+    if edit columns[0].glyphs[1].in_row is some(place) { place.row_width = 21 }
+  })
+
+  expect not row_passes_after(columns => {
+    for edit it in columns[0].glyphs[..3] { it.height = min(it.height, 19) }
+  })
+}
+
+test "a guide has to be centered on a row, and right of all of it" {
+  for (left, top, is_right) in [(80, 15, true), (79, 15, false), (80, 16, false)] {
+    beside = Glyph { ..guide("え", left, top), word: 0 }
+    expect row_passes_after(columns => columns[0].guides.push(beside), "[ABC]=え だ") == is_right
+  }
 }

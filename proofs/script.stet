@@ -32,9 +32,9 @@ spec fn have_the_marks(pieces: [Piece], words: [Word], count: Int) -> Bool {
 proof fn ends_of_the_text(pieces: [Piece]) {
   spec text = pieces.flat_map(piece => tagged(piece.word, piece.characters))
   claim text.is_empty() == pieces.is_empty()
-  claim if pieces.first() is some(piece) { text[0].1 == piece.characters[0].text }
+  claim if pieces.first() is some(piece) { text[0].1 == piece.characters[0] }
   claim if pieces.last() is some(piece) {
-    text[text.size - 1].1 == piece.characters[piece.characters.size - 1].text
+    text[text.size - 1].1 == piece.characters[piece.characters.size - 1]
   }
 
   if not pieces.is_empty() {
