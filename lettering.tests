@@ -1,6 +1,7 @@
 import random
 import ./balloon { Room }
 import ./samples { box, oval, square_font, words_of }
+import ./style { JoinLimit }
 
 const usual = Style.usual(20, 40, 2, 5)
 const speech = "今日=きょう は/ 本当=ほんとう に/ いい/ 天気=てんき ですね。"
@@ -151,7 +152,7 @@ test "no mix of tiny and huge numbers stops a call, even if the font keeps chang
   lengths = [0, 1, 2, 7, 30, largest / 2, largest]
   edges = [-largest - 1, -40, 0, 1, 40, largest]
   var refused = 0
-  for _ in 0..300 {
+  for _ in 0..600 {
     left = [-largest - 1, -20, largest - 60][rng.below(3)]
     var room = Room { top: -largest - 1, bottom: largest }
     balloon = Balloon.trace(left, left + rng.below(61), _ => {
@@ -172,9 +173,11 @@ test "no mix of tiny and huge numbers stops a call, even if the font keeps chang
       ),
       guide_percent: lengths[rng.below(7)],
       gap_percent: lengths[rng.below(7)],
+      join_limit: rng.below(5),
     }
 
-    _ = fit(words_of("あ/ 空=そら い"), balloon, style, (_, _, _) => {
+    words = words_of(["あ/ 空=そら い", "[ABCD]/ 12空=そら !?"][rng.below(2)])
+    _ = fit(words, balloon, style, (_, _, _) => {
       GlyphSize { width: lengths[rng.below(rng.below(7) + 1)], height: lengths[rng.below(7)] }
     }) catch refusal {
       expect refusal == :does_not_fit
@@ -182,7 +185,7 @@ test "no mix of tiny and huge numbers stops a call, even if the font keeps chang
     }
   }
 
-  expect 0 < refused < 300
+  expect 0 < refused < 600
 }
 
 const house = Style.usual(20, 40, 2, 10)
@@ -251,4 +254,63 @@ test "a marked Word is a row, unless it's too long" {
   expect only_choice(fit_marked("[ABCD] だ", rectangle(40, 60), house))
     == "20: A(10,10)5 B(15,10)5 C(20,10)5 D(25,10)5 だ(10,30)20"
   expect choices("だ [ABCDE]", rectangle(400, 400)) fails :row_too_long(1)
+}
+
+fn joined(marked: Str, width: Int, height: Int, join_limit: JoinLimit) -> Text {
+  only_choice(fit_marked(marked, rectangle(width, height), Style { ..house, join_limit }))
+}
+
+test "a number within the join limit takes one cell" {
+  expect joined("第12話", 40, 80, 2) == "20: 第(10,10)20 1(10,30)10 2(20,30)10 話(10,50)20"
+  expect joined("第12話", 40, 80, 0) fails :does_not_fit
+  expect joined("あ100", 40, 60, 3) == "20: あ(10,10)20 1(10,30)6 0(16,30)7 0(23,30)7"
+  expect joined("あ100", 40, 60, 2) fails :does_not_fit
+}
+
+test "a line with three rows takes 13 cells, and not 16" {
+  line = "第12話は3月25日に発売だ!?"
+  style = Style { ..house, join_limit: 2 }
+  expect choices(line, rectangle(40, 20 + 13 * 20), style) == ["20 {line}"]
+  expect choices(line, rectangle(40, 19 + 13 * 20), style) fails :does_not_fit
+}
+
+test "a longer number stays stacked, and so does one with a point" {
+  expect joined("2027年", 40, 120, 3)
+    == "20: 2(15,10)10 0(15,30)10 2(15,50)10 7(15,70)10 年(10,90)20"
+  expect joined("3.14だ", 40, 120, 3)
+    == "20: 3(15,10)10 .(15,30)10 1(15,50)10 4(15,70)10 だ(10,90)20"
+  expect joined(each("2027年", "3.14だ"), 40, 119, 3) fails :does_not_fit
+}
+
+test "digits and marks make rows of their own, within one Word" {
+  expect joined("25！？", 40, 60, 4) == "20: 2(10,10)10 5(20,10)10 ！(10,30)10 ？(20,30)10"
+  expect joined("2 5だ", 40, 60, 4) fails :does_not_fit
+}
+
+test "a row of marks can't begin a column, unless it opens dialogue whose ends are exempt" {
+  expect choices("あい!?", rectangle(64, 60), Style { ..house, join_limit: 2 }) == ["20 あ|い!?"]
+  expect joined("!?", 60, 60, 2) fails :forbidden_opening
+  expect only_choice(fit_marked("!?", rectangle(60, 60), Style { ..exempt, join_limit: 2 }))
+    == "40: !(10,10)20 ?(30,10)20"
+}
+
+test "a word with a guide may be a row or hold one, and its guide never does" {
+  expect joined("12=じゅうに", 50, 60, 2)
+    == "20: 1(10,20)10 2(20,20)10 じ(30,10)10 ゅ(30,20)10 う(30,30)10 に(30,40)10"
+  expect joined("20歳=はたち", 50, 60, 2)
+    == "20: 2(10,10)10 0(20,10)10 歳(10,30)20 は(30,11)10 た(30,25)10 ち(30,38)10"
+  expect joined("歳=20", 45, 40, 2) == "20: 歳(10,10)20 2(30,10)5 0(30,20)5"
+}
+
+// Letters "え!?" in a font that has its own box for a horizontal "!".
+fn fit_with_mark(mark: GlyphSize?) -> List<Layout> {
+  fit(words_of("え!?"), rectangle(40, 60), Style { ..house, join_limit: 2 }, (text, size, role) => {
+    if text == "!" and role is :row { mark } else { square_font(text, size, role) }
+  })
+}
+
+test "a row is set from the horizontal forms, and is refused if one is missing" {
+  expect only_choice(fit_with_mark(GlyphSize { width: 6, height: 15 }))
+    == "20: え(10,10)20 !(12,32)6 ?(18,30)10"
+  expect fit_with_mark(none) fails :missing_glyph("!")
 }

@@ -7,11 +7,11 @@ import ./layout { Column, Layout }
 import ./refusal { Refusal }
 import ./rows { Character, stacked, with_rows }
 import ./script { Word, characters_of }
-import ./style { Style }
+import ./style { JoinLimit, Style }
 
 pub spec fn keeps_rules(layout: Layout, words: [Word], balloon: Balloon, style: Style) -> Bool {
   style.min_size <= layout.size <= style.max_size
-    and has_every_character(layout.columns, words)
+    and has_every_character(layout.columns, words, style.join_limit)
     and (every column in layout.columns { has_whole_rows(column.glyphs, layout.size) })
     and is_well_placed(layout.columns, balloon, style)
 }
@@ -30,8 +30,8 @@ pub spec fn guides_in(columns: [Column]) -> [Glyph] { columns.flat_map(column =>
 
 // Rules 1 and 8. The glyphs are the words' characters, one each and in order, and so are the
 // guides. Each has the place in a row that `with_rows` gives it, and no guide has one.
-pub spec fn has_every_character(columns: [Column], words: [Word]) -> Bool {
-  spelling(glyphs_in(columns)) == text_of(words, words.size)
+pub spec fn has_every_character(columns: [Column], words: [Word], limit: JoinLimit) -> Bool {
+  spelling(glyphs_in(columns)) == text_of(words, words.size, limit)
     and spelling(guides_in(columns)) == guides_of(words, words.size)
 }
 
@@ -45,10 +45,10 @@ pub spec fn character_in(glyph: Glyph) -> Character {
   Character { text: glyph.text, row_index: place.index, row_count: place.count }
 }
 
-pub spec fn text_of(words: [Word], count: Int) -> [(Int, Character)] {
+pub spec fn text_of(words: [Word], count: Int, limit: JoinLimit) -> [(Int, Character)] {
   require 0 <= count <= words.size
 
-  range_list(0, count).flat_map(i => tagged(i, with_rows(words[i])))
+  range_list(0, count).flat_map(i => tagged(i, with_rows(words[i], limit)))
 }
 
 pub spec fn guides_of(words: [Word], count: Int) -> [(Int, Character)] {
@@ -296,6 +296,56 @@ pub spec fn continues_run(text: [Text], at: Int, paired: Str) -> Bool {
     and text[at].chars.first() == text[at - 1].chars.first()
 }
 
+// Rule 8. These are the Word's characters. Those in a place that forms a row are numbered along it,
+// and the rest are in no row. `with_rows` is proved to keep this.
+pub spec fn has_just_its_rows(characters: [Character], word: Word, limit: Int) -> Bool {
+  text = characters_of(word.text)
+  characters.size == text.size and every at, character in characters {
+    start = at - character.row_index
+    character.text == text[at]
+      and (if character.row_count == 0 {
+        character.row_index == 0
+      } else {
+        character.row_index < character.row_count
+          and forms_row(text, start, start + character.row_count, word.is_row, limit)
+      })
+      and every from in 0..=at {
+        every to in at + 1..=text.size {
+          if forms_row(text, from, to, word.is_row, limit) {
+            from == start and to == start + character.row_count
+          }
+        }
+      }
+  }
+}
+
+// The characters of a Word's text from `from` to `to` should be a row.
+pub spec fn forms_row(text: [Text], from: Int, to: Int, is_marked: Bool, limit: Int) -> Bool {
+  if is_marked { return from == 0 and to == text.size }
+  are_digits = (every at in from..to { is_digit(text, at) })
+    and not is_digit(text, from - 1)
+    and not is_digit(text, to)
+  are_marks = (every at in from..to { is_mark(text, at) })
+    and not is_mark(text, from - 1)
+    and not is_mark(text, to)
+  is_linked = (is_point(text, from - 1) and is_digit(text, from - 2))
+    or (is_point(text, to) and is_digit(text, to + 1))
+  2 <= to - from <= limit and (are_marks or (are_digits and not is_linked))
+}
+
+// These are false beyond either end of the text.
+pub spec fn is_digit(text: [Text], at: Int) -> Bool {
+  0 <= at < text.size and text[at].chars.first() is some('0'..='9' | '０'..='９')
+}
+
+pub spec fn is_mark(text: [Text], at: Int) -> Bool {
+  0 <= at < text.size and text[at].chars.first() is some('!' | '?' | '！' | '？')
+}
+
+pub spec fn is_point(text: [Text], at: Int) -> Bool {
+  0 <= at < text.size and text[at].chars.first() is some('.' | ',' | '．' | '，')
+}
+
 // Rule 8. All of each glyph's row is among these glyphs. `runs_down` says that its boxes touch,
 // from left to right, in one cell.
 pub spec fn has_whole_rows(glyphs: [Glyph], size: Int) -> Bool {
@@ -335,7 +385,7 @@ pub spec fn squeezed_end(row: [Glyph], count: Int, size: Int) -> Int {
 
 // What the refusal says is wrong with the words is so.
 pub spec fn is_fault_in(refusal: Refusal, words: [Word], style: Style) -> Bool {
-  text = text_of(words, words.size)
+  text = text_of(words, words.size, style.join_limit)
   match refusal {
     :no_text => text.is_empty()
     :guide_without_text(index) => is_guide_without_text(words, index)

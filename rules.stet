@@ -8,13 +8,13 @@ import ./meaning
 import ./proofs/pairs { beginning_decides }
 import ./rows { Character, stacked, with_rows }
 import ./script { Word }
-import ./style { Style }
+import ./style { JoinLimit, Style }
 
 pub fn is_sound(layout: Layout, words: [Word], balloon: Balloon, style: Style) -> Bool {
   claim result == meaning.keeps_rules(layout, words, balloon, style)
 
   style.min_size <= layout.size <= style.max_size
-    and has_every_character(layout, words)
+    and has_every_character(layout, words, style.join_limit)
     and layout.columns.all(column => has_whole_rows(column.glyphs, layout.size))
     and is_in_reading_order(layout)
     and keeps_margin(layout, balloon, style.margin)
@@ -25,14 +25,15 @@ pub fn is_sound(layout: Layout, words: [Word], balloon: Balloon, style: Style) -
 
 // The glyphs spell out the words, and the guides their guides, a whole character to each, and
 // are in rows just where they should be.
-fn has_every_character(layout: Layout, words: [Word]) -> Bool {
-  claim result == meaning.has_every_character(layout.columns, words)
+fn has_every_character(layout: Layout, words: [Word], limit: JoinLimit) -> Bool {
+  claim result == meaning.has_every_character(layout.columns, words, limit)
 
   var text = List<(Int, Character)>(), guides = List<(Int, Character)>()
   for index, word in words {
-    invariant text == meaning.text_of(words, index), guides == meaning.guides_of(words, index)
+    invariant text == meaning.text_of(words, index, limit),
+      guides == meaning.guides_of(words, index)
 
-    text.extend(with_rows(word).map(character => (index, character)))
+    text.extend(with_rows(word, limit).map(character => (index, character)))
     guides.extend(stacked(word.guide).map(character => (index, character)))
   }
 

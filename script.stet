@@ -10,7 +10,7 @@ import ./meaning {
 import ./proofs/pairs { beginning_decides, begins_run }
 import ./refusal { Refusal }
 import ./rows { Character, longest_row, stacked, with_rows }
-import ./style { Style }
+import ./style { JoinLimit, Style }
 
 // A stretch of dialogue, in UTF-8. Only text that has a guide, or is marked as a row, needs a Word
 // to itself, so the rest of a phrase can be one Word.
@@ -42,7 +42,7 @@ pub data Piece {
 // Returns the dialogue's pieces, in order. There's at least one, and a column may end after the
 // last.
 pub fn cut_into_pieces(words: [Word], style: Style) -> List<Piece> fails Refusal {
-  claim if succeeds { spell(result, words, words.size) }
+  claim if succeeds { spell(result, words, words.size, style.join_limit) }
   claim if succeeds { has_guided_words_whole(result) }
   claim if succeeds { has_safe_breaks(result, style) }
   claim terminates
@@ -52,7 +52,7 @@ pub fn cut_into_pieces(words: [Word], style: Style) -> List<Piece> fails Refusal
 
   claim if fails refusal { is_fault_in(refusal, words, style) }
 
-  var pieces = pieces_of(words)
+  var pieces = pieces_of(words, style.join_limit)
   proof ends_of_the_text(pieces)
   if pieces.is_empty() { fail :no_text }
   if not style.exempts_dialogue_ends {
@@ -86,8 +86,8 @@ pub fn cut_into_pieces(words: [Word], style: Style) -> List<Piece> fails Refusal
 }
 
 // Returns the pieces with the letterer's marks, and no break forbidden yet.
-fn pieces_of(words: [Word]) -> List<Piece> fails Refusal {
-  claim if succeeds { spell(result, words, words.size) }
+fn pieces_of(words: [Word], limit: JoinLimit) -> List<Piece> fails Refusal {
+  claim if succeeds { spell(result, words, words.size, limit) }
   claim if succeeds { has_guided_words_whole(result) }
   claim if succeeds {
     are_no_longer_than_needed(result) and have_the_marks(result, words, words.size)
@@ -100,19 +100,20 @@ fn pieces_of(words: [Word]) -> List<Piece> fails Refusal {
 
   var pieces = List<Piece>()
   for index, word in words {
-    invariant spell(pieces, words, index)
+    invariant spell(pieces, words, index, limit)
     invariant every piece in pieces { piece.word < index }
 
-    pieces.extend(pieces_of_word(word, index))
+    pieces.extend(pieces_of_word(word, index, limit))
     if word.ends_phrase and edit pieces.last() is some(last) { last.break_after = :between_phrases }
   }
 
   pieces
 }
 
-fn pieces_of_word(word: Word, index: Size) -> List<Piece> fails Refusal {
+fn pieces_of_word(word: Word, index: Size, limit: JoinLimit) -> List<Piece> fails Refusal {
   claim if succeeds {
-    result.flat_map(piece => tagged(piece.word, piece.characters)) == tagged(index, with_rows(word))
+    result.flat_map(piece => tagged(piece.word, piece.characters))
+      == tagged(index, with_rows(word, limit))
   }
 
   claim if succeeds {
@@ -135,7 +136,7 @@ fn pieces_of_word(word: Word, index: Size) -> List<Piece> fails Refusal {
       or (refusal == :row_too_long(index) and word.is_row and characters_of(word.text).size > 4)
   }
 
-  characters = with_rows(word)
+  characters = with_rows(word, limit)
   if word.is_row and characters.size > longest_row { fail :row_too_long(index) }
   if not word.guide.is_empty() {
     if characters.is_empty() { fail :guide_without_text(index) }
@@ -221,10 +222,10 @@ fn Piece.may_end_column(self, style: Style) -> Bool {
 // The rest is only for claims.
 
 // The pieces have the words' characters and guides, in order.
-pub spec fn spell(pieces: [Piece], words: [Word], count: Int) -> Bool {
+pub spec fn spell(pieces: [Piece], words: [Word], count: Int, limit: JoinLimit) -> Bool {
   require 0 <= count <= words.size
 
-  pieces.flat_map(piece => tagged(piece.word, piece.characters)) == text_of(words, count)
+  pieces.flat_map(piece => tagged(piece.word, piece.characters)) == text_of(words, count, limit)
     and pieces.flat_map(piece => tagged(piece.word, piece.guide)) == guides_of(words, count)
 }
 

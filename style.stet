@@ -37,9 +37,14 @@ pub data Style {
   // Whether the dialogue may open with a character from `never_first`, as "！？" does, and close
   // with one from `never_last`. Every break between two columns still obeys the lists.
   exempts_dialogue_ends: Bool = false,
+
+  // A stretch of digits, or of marks such as "!?", becomes a row if it has from two to this many
+  // characters. Digits that are linked to another by a point or a comma, as in "3.14", never do.
+  join_limit: JoinLimit = 0,
 } where min_size <= max_size
 
 pub type Count = Int where it >= 1
+pub type JoinLimit = Int where 0 <= it <= 4
 
 // Ellipses and dashes aren't here, since dialogue often opens with them.
 const usual_never_first =

@@ -123,5 +123,5 @@ test "the usual style has the caller's sizes and margin, half-size guides and th
   style = Style.usual(11, 23, 3, 5)
   expect (style.min_size, style.max_size, style.size_step, style.margin) == (11, 23, 3, 5)
   expect style.guide_percent == 50 and style.max_choices == 3 and style.may_split_phrases
-  expect not style.exempts_dialogue_ends
+  expect not style.exempts_dialogue_ends and style.join_limit == 0
 }

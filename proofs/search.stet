@@ -5,7 +5,7 @@ part of search
 proof fn new_choices_keep_rules(search: Search, galley: Galley, pieces: [Piece], words: [Word]) {
   spec (balloon, style) = (search.balloon, search.style)
 
-  require spell(pieces, words, words.size),
+  require spell(pieces, words, words.size, style.join_limit),
     has_guided_words_whole(pieces),
     has_safe_breaks(pieces, style)
   require are_set_from(galley.blocks, pieces), style.min_size <= galley.size <= style.max_size

@@ -31,7 +31,7 @@ pub proof fn cut_keeps_rules(
   balloon: Balloon,
   style: Style,
 ) {
-  require spell(pieces, words, words.size),
+  require spell(pieces, words, words.size, style.join_limit),
     has_guided_words_whole(pieces),
     has_safe_breaks(pieces, style)
   require are_set_from(galley.blocks, pieces), style.min_size <= galley.size <= style.max_size
