@@ -28,14 +28,18 @@ const alphabet: List<Text> = [
   "―",
 ]
 
-const never_first: List<Text> = ["っ", "‼\u{fe0f}"]
+const digits: List<Text> = ["1", "２", "3\u{fe0f}\u{20e3}"]
+const stops: List<Text> = ["!", "？"]
+const points: List<Text> = [".", "，"]
+
+const never_first: List<Text> = ["っ", "‼\u{fe0f}", "!"]
 const never_last: List<Text> = ["「", "〈\u{fe00}"]
 
 // Each inner list has the ways to write one character that goes in pairs.
 const paired: List<List<Text>> = [["…", "…\u{fe0f}"], ["―"]]
 
 // A Word whose characters are known, so that the model needn't find them.
-data Spelling { text: List<Text>, guide: List<Text>, ends_phrase: Bool }
+data Spelling { text: List<Text>, guide: List<Text>, ends_phrase: Bool, is_row: Bool }
 
 // `stretch` has how much wider and taller than the type size each character is, in each role. The
 // font lacks one that it leaves out.
@@ -63,6 +67,18 @@ fn random_words(edit rng: random.Rng) -> List<Spelling> {
       text: random_text(edit rng, size, characters),
       guide: random_text(edit rng, guide_size, characters),
       ends_phrase: rng.below(2) == 0,
+      is_row: rng.below(8) == 0,
+    })
+  }
+
+  // Half of the dialogues also have a Word of numbers and stops, which may be too long for a row.
+  if rng.below(2) == 0 {
+    row_heavy = digits + digits + digits + stops + stops + points + ["あ"]
+    words.insert(rng.below(words.size + 1), Spelling {
+      text: random_text(edit rng, 2 + rng.below(5), row_heavy),
+      guide: random_text(edit rng, max(rng.below(12) - 6, 0), row_heavy),
+      ends_phrase: rng.below(2) == 0,
+      is_row: rng.below(8) == 0,
     })
   }
 
@@ -90,19 +106,22 @@ fn random_world(edit rng: random.Rng) -> World {
     margin: rng.below(3),
     guide_percent: rng.below(130),
     gap_percent: rng.below(40),
-    never_first: "っ‼",
+    never_first: "っ‼!",
     never_last: "「〈",
     may_split_phrases: rng.below(3) > 0,
     max_choices: 1 + rng.below(4),
     paired: if rng.below(8) == 0 { "" } else { "…―" },
     exempts_dialogue_ends: rng.below(2) == 0,
+    join_limit: rng.below(5),
   }
 
   var stretch = Map<(Text, Role), (Int, Int)>()
-  for character in alphabet {
+  for character in alphabet + digits + stops + points {
     for role in Role.all {
       if rng.below(100) > 0 {
-        stretch[(character, role)] = (rng.below(4) - 2, rng.below(4) - 2)
+        // Horizontal forms are often narrow, so that not every row is squeezed.
+        narrowing = if role is :row { rng.below(min_size) } else { 0 }
+        stretch[(character, role)] = (rng.below(4) - 2 - narrowing, rng.below(4) - 2)
       }
     }
   }
@@ -119,7 +138,12 @@ fn World.guide_size(self, size: Int) -> Int { max(size * @style.guide_percent / 
 
 fn World.layouts(self) -> List<Layout> fails Refusal {
   words = @words.map(word => {
-    Word { text: word.text.join(""), guide: word.guide.join(""), ends_phrase: word.ends_phrase }
+    Word {
+      text: word.text.join(""),
+      guide: word.guide.join(""),
+      ends_phrase: word.ends_phrase,
+      is_row: word.is_row,
+    }
   })
 
   balloon = Balloon.trace(@left, @left + @slices.size, x => @slices[x - @left])
@@ -155,6 +179,57 @@ fn World.is_between_marks(self, count: Int) -> Bool {
   any i in 0..=marks.size { marks[..i].sum() == count }
 }
 
+// One character, or the characters of a row.
+data Cell { text: List<Text>, is_row: Bool }
+
+fn World.cells(self, word: Spelling) -> List<Cell> {
+  if word.is_row and not word.text.is_empty() { return [Cell { text: word.text, is_row: true }] }
+
+  // The Word is drawn as a pattern, such as "9.99x!!", with room to look past its ends.
+  classes = word.text.map(it => {
+    if digits.has(it) {
+      "9"
+    } else if stops.has(it) {
+      "!"
+    } else if points.has(it) {
+      "."
+    } else {
+      "x"
+    }
+  })
+
+  pattern = "xx" + classes.join("") + "xx"
+  var cells = List<Cell>(), from = 0
+  for stretch in classes.chunks_by(class => class) {
+    to = from + stretch.size
+    is_linked = pattern[from..from + 2] == "9." or pattern[to + 2..to + 4] == ".9"
+    joins = stretch[0] == "!" or (stretch[0] == "9" and not is_linked)
+    if joins and 2 <= stretch.size <= @style.join_limit {
+      cells.push(Cell { text: word.text[from..to], is_row: true })
+    } else {
+      cells.extend(word.text[from..to].map(it => Cell { text: [it], is_row: false }))
+    }
+
+    from = to
+  }
+
+  cells
+}
+
+fn World.parts_of(self, cell: Cell, size: Int) -> List<GlyphSize> fails Refusal {
+  @boxes(cell.text, size, if cell.is_row { :row } else { :text })
+}
+
+// The box of the one glyph that a cell counts as.
+fn World.box_of(self, cell: Cell, size: Int) -> GlyphSize fails Refusal {
+  parts = @parts_of(cell, size)
+  if not cell.is_row { return parts[0] }
+  GlyphSize {
+    width: min(parts.sum(part => part.width), size),
+    height: parts.map(part => part.height).max() else panic("a row has a character"),
+  }
+}
+
 // What the model never splits.
 data Unit { text: List<Text>, height: Int, is_guided: Bool, ends_phrase: Bool }
 
@@ -168,15 +243,16 @@ fn model_at_minimum(world: World) -> Model fails Refusal {
   size = world.style.min_size
   var units = List<Unit>(), text_width = 1, guide_width = 0
   for word in world.words {
-    boxes = world.boxes(word.text, size, :text)
+    cells = world.cells(word)
+    boxes = cells.map(cell => world.box_of(cell, size))
     guide_boxes = world.boxes(word.guide, world.guide_size(size), :guide)
     for box in boxes { text_width = max(text_width, box.width) }
     for box in guide_boxes { guide_width = max(guide_width, box.width) }
 
     if word.guide.is_empty() {
-      for i, character in word.text {
+      for i, cell in cells {
         units.push(Unit {
-          text: [character],
+          text: cell.text,
           height: boxes[i].height,
           is_guided: false,
           ends_phrase: false,
@@ -234,9 +310,9 @@ fn Model.column_fits(self, first: Int, end: Int, left: Int) -> Bool {
 
 // Returns why the dialogue can't be lettered at the minimum size, or none if it can.
 fn refusal_at_minimum(world: World) -> Refusal? {
-  if world.words.find_where(word => word.text.is_empty() and not word.guide.is_empty())
-      is some(index) {
-    return :guide_without_text(index)
+  for index, word in world.words {
+    if word.text.is_empty() and not word.guide.is_empty() { return :guide_without_text(index) }
+    if word.is_row and word.text.size > 4 { return :row_too_long(index) }
   }
 
   text = world.words.flat_map(word => word.text)
@@ -387,7 +463,8 @@ test "no glyph covers another, leaves the outline or has the wrong box" (seed: u
 
       for i, (a, size, role) in sized {
         expect world.has_inside(a)
-        expect world.measure(a.text, size, role) == GlyphSize { width: a.width, height: a.height }
+        measured = GlyphSize { width: a.in_row?.measured_width else a.width, height: a.height }
+        expect world.measure(a.text, size, if a.in_row is none { role } else { :row }) == measured
         for (b, _, _) in sized[..i] {
           expect a.left + a.width <= b.left
             or b.left + b.width <= a.left
@@ -397,4 +474,52 @@ test "no glyph covers another, leaves the outline or has the wrong box" (seed: u
       }
     }
   }
+}
+
+// Expects these glyphs to be the cell's, and returns the left of the band that it's centered in.
+fn World.expect_cell(self, glyphs: [Glyph], cell: Cell, size: Int, band: Int) -> Int {
+  parts = @parts_of(cell, size)
+  box = @box_of(cell, size)
+  total = parts.sum(part => part.width)
+  ends = List.filled_by(
+    parts.size + 1,
+    i => parts[..i].sum(part => part.width) * box.width / max(total, 1),
+  )
+  top = glyphs.map(glyph => glyph.top).min() else panic("a cell has a glyph")
+  for i, glyph in glyphs {
+    expect glyph.text == cell.text[i] and (glyph.in_row is not none) == cell.is_row
+    expect glyph.left == glyphs[0].left + ends[i] and glyph.width == ends[i + 1] - ends[i]
+    expect glyph.top == top + (box.height - parts[i].height) / 2
+  }
+
+  glyphs[0].left - (band - box.width) / 2
+}
+
+test "rows form and are set as in the model, and each cell is centered on its column" (seed: u64) {
+  var rng = random.new(seed), rows = 0
+  for _ in 0..40 {
+    world = world_that_fits(edit rng)
+    cells = world.words.flat_map(word => world.cells(word))
+    rows += cells.count(cell => cell.is_row)
+    for layout in world.layouts() {
+      band = max(cells.map(cell => world.box_of(cell, layout.size).width).max() else 0, 1)
+      var next = 0
+      for column in layout.columns {
+        expect column.guides.all(guide => guide.in_row is none)
+        var from = 0, lefts = Set<Int>()
+        while from < column.glyphs.size {
+          to = from + cells[next].text.size
+          lefts.add(world.expect_cell(column.glyphs[from..to], cells[next], layout.size, band))
+          from = to
+          next += 1
+        }
+
+        expect lefts.size == 1
+      }
+
+      expect next == cells.size
+    }
+  }
+
+  expect rows > 0
 }
