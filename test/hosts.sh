@@ -39,6 +39,21 @@ expect_letter 0 "size 40: あ「" --exempt-ends oval 200 300 $svg あ「
 expect_letter 0 "size 20: それは | ――違う" oval 100 140 $svg それは――/ 違=ちが う
 expect_letter 1 "Word 2 has a guide and no text." oval 200 300 $svg あ =い
 
+# Rows are drawn in their horizontal forms, each glyph squeezed into its own box.
+expect_letter 0 "size 40: 100だ" --join 3 oval 200 300 $svg 100だ
+grep -q "translate(86.5 130.0) scale(0.65 1).*horizontal-tb'><!\[CDATA\[1\]\]>" $svg
+grep -q "translate(113.0 130.0) scale(0.7 1).*horizontal-tb'><!\[CDATA\[0\]\]>" $svg
+grep -q "<text x='100.0' y='150' font-size='40'><!\[CDATA\[だ\]\]>" $svg
+expect_letter 0 "size 40: OKだ" oval 200 300 $svg '[OK]=おう/' だ
+[ "$(grep -c 'scale(1 1)' $svg)" = 2 ]
+expect_letter 0 "size 40: !?" --join 2 --exempt-ends oval 200 300 $svg '!?'
+[ "$(grep -c horizontal-tb $svg)" = 2 ]
+expect_letter 0 "size 40: [あ]" oval 200 300 $svg '[あ' ']'
+expect_letter 1 "Word 2 is too long for a row." oval 400 400 $svg だ '[ABCDE]'
+for limit in -1 5 22 x ''; do
+  expect_letter 2 "$(dist/letter 2>&1)" --join "$limit" oval 200 300 $svg 12
+done
+
 # No character that XML rules out gets into the drawing: the controls, U+FFFE and U+FFFF.
 for octal in $(printf '%03o ' $(seq 1 8) 11 12 $(seq 14 31)) '357\277\276' '357\277\277'; do
   character=$(printf "\\$octal")
@@ -61,6 +76,12 @@ timeout 60 dist/letter oval 1300 1500 $svg "$long" >dist/long.txt
 dots=$(yes … | head -n 1001 | tr -d '\n')
 timeout 60 dist/letter oval 1300 1500 $svg "$dots" >dist/dots.txt
 [ "$(head -n 1 dist/dots.txt | sed 's/……//g; s/[a-z0-9:| ]*//')" = … ]
+
+# Nearly a thousand cells, half of them rows, and no column ends inside one.
+numbers=$(yes 1234あ | head -n 490 | tr -d '\n')
+timeout 60 dist/letter --join 4 oval 1300 1500 $svg "$numbers" >dist/numbers.txt
+[ "$(head -n 1 dist/numbers.txt | sed 's/^size [0-9]*://; s/[| ]//g')" = "$numbers" ]
+if grep -q '[123] |' dist/numbers.txt; then exit 1; fi
 
 # A scream can't be broken, and this one is taller than the balloon. Saying so mustn't take long.
 lines=$(yes あいうえお/ | head -n 70)

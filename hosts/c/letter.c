@@ -7,10 +7,17 @@
 
 enum { MIN_SIZE = 20, MAX_SIZE = 40, SIZE_STEP = 2, MARGIN = 10, SPACING = 20 };
 
+typedef struct {
+  bool exempts_ends;
+  int64_t join_limit;
+} Options;
+
 static int usage(void) {
-  fputs("usage: letter [--exempt-ends] oval|cloud|leaning WIDTH HEIGHT FILE.svg WORD...\n"
+  fputs("usage: letter [--exempt-ends] [--join LIMIT] oval|cloud|leaning WIDTH HEIGHT FILE.svg WORD...\n"
         "A word is TEXT or TEXT=GUIDE, and a / at its end marks a phrase break.\n"
-        "--exempt-ends lets the dialogue open or close with a forbidden character.\n", stderr);
+        "Write its text as [TEXT] to set it as a row, side by side in one cell.\n"
+        "--exempt-ends lets the dialogue open or close with a forbidden character.\n"
+        "--join makes rows of numbers, and of marks such as !?, of up to LIMIT characters (0 to 4).\n", stderr);
   return 2;
 }
 
@@ -28,6 +35,11 @@ static bool read_length(const char *digits, int64_t *length) {
   return *end == 0 && 1 <= *length && *length <= INT32_MAX;
 }
 
+static bool read_join_limit(const char *digit, int64_t *limit) {
+  *limit = digit[0] - '0';
+  return 0 <= *limit && *limit <= 4 && digit[1] == 0;
+}
+
 // Cuts the argument up in place.
 static lettering_Word read_word(char *argument) {
   size_t size = strlen(argument);
@@ -35,7 +47,11 @@ static lettering_Word read_word(char *argument) {
   if (ends_phrase) argument[size - 1] = 0;
   char *guide = strchr(argument, '=');
   if (guide) *guide++ = 0;
-  return (lettering_Word){.text = text_of(argument), .guide = text_of(guide ? guide : ""), .ends_phrase = ends_phrase};
+  size = strlen(argument);
+  bool is_row = argument[0] == '[' && argument[size - 1] == ']';
+  if (is_row) argument[size - 1] = 0, argument++;
+  return (lettering_Word){
+      .text = text_of(argument), .guide = text_of(guide ? guide : ""), .ends_phrase = ends_phrase, .is_row = is_row};
 }
 
 static void explain(const lettering_Refusal *refusal) {
@@ -73,9 +89,23 @@ static void draw_outline(FILE *svg, Outline *outline) {
   fputs("'/>\n", svg);
 }
 
+// Draws the horizontal form, squeezed about the center of its box.
+static void draw_in_row(FILE *svg, const lettering_Glyph *glyph, int64_t size) {
+  int64_t measured = glyph->in_row.value.measured_width;
+  fprintf(svg, "<text transform='translate(%.1f %.1f) scale(%.4g 1)' font-size='%" PRId64 "' text-anchor='middle'"
+               " dominant-baseline='central' style='writing-mode: horizontal-tb'><![CDATA[%.*s]]></text>\n",
+          glyph->left + glyph->width / 2.0, glyph->top + glyph->height / 2.0,
+          measured > 0 ? (double)glyph->width / measured : 1, size, (int)glyph->text.size, glyph->text.data);
+}
+
 static void draw_glyphs(FILE *svg, lettering_GlyphList glyphs, int64_t size) {
   for (size_t g = 0; g < glyphs.size; g++) {
     const lettering_Glyph *glyph = &glyphs.data[g];
+    if (glyph->in_row.is_some) {
+      draw_in_row(svg, glyph, size);
+      continue;
+    }
+
     fprintf(svg, "<text x='%.1f' y='%" PRId64 "' font-size='%" PRId64 "'><![CDATA[%.*s]]></text>\n",
             glyph->left + glyph->width / 2.0, glyph->top, size, (int)glyph->text.size, glyph->text.data);
   }
@@ -105,20 +135,21 @@ static bool draw_choices(const char *path, Outline *outline, lettering_LayoutLis
   return fclose(svg) == 0 && is_written;
 }
 
-static lettering_Style house_style(bool exempts_ends) {
+static lettering_Style house_style(Options options) {
   lettering_Style style = lettering_Style_usual(MIN_SIZE, MAX_SIZE, SIZE_STEP, MARGIN);
-  style.exempts_dialogue_ends = exempts_ends;
+  style.exempts_dialogue_ends = options.exempts_ends;
+  style.join_limit = options.join_limit;
   return style;
 }
 
 // Everything that the library makes here is in `heap`. A bad argument, such as text that isn't
 // UTF-8, stops a call, which outside lettering_TRY would end the process.
-static bool letter(lettering_Heap *heap, Outline *outline, lettering_WordSlice words, bool exempts_ends, const char *path) {
+static bool letter(lettering_Heap *heap, Outline *outline, lettering_WordSlice words, Options options, const char *path) {
   lettering_Balloon balloon;
   lettering_Style style;
   lettering_LayoutListOrRefusal result;
   if (lettering_TRY(heap, lettering_Balloon_trace(0, outline->width, outline_room_at, outline, &balloon)) != lettering_RETURNED
-      || lettering_TRY(heap, style = house_style(exempts_ends)) != lettering_RETURNED
+      || lettering_TRY(heap, style = house_style(options)) != lettering_RETURNED
       || lettering_TRY(heap, result = lettering_fit(words, &balloon, &style, font_measure, NULL)) != lettering_RETURNED) {
     fprintf(stderr, "%s\n", lettering_stopped());
     return false;
@@ -141,8 +172,16 @@ static bool letter(lettering_Heap *heap, Outline *outline, lettering_WordSlice w
 }
 
 int main(int argc, char **argv) {
-  bool exempts_ends = argc > 1 && strcmp(argv[1], "--exempt-ends") == 0;
-  if (exempts_ends) argc--, argv++;
+  Options options = {0};
+  for (; argc > 1 && argv[1][0] == '-'; argc--, argv++) {
+    if (strcmp(argv[1], "--exempt-ends") == 0) {
+      options.exempts_ends = true;
+    } else if (strcmp(argv[1], "--join") == 0 && argc > 2 && read_join_limit(argv[2], &options.join_limit)) {
+      argc--, argv++;
+    } else {
+      return usage();
+    }
+  }
 
   Outline outline;
   if (argc < 6 || !read_shape(argv[1], &outline.shape) || !read_length(argv[2], &outline.width)
@@ -159,7 +198,7 @@ int main(int argc, char **argv) {
   for (size_t i = 0; i < count; i++) words[i] = read_word(argv[5 + i]);
 
   lettering_Heap heap = {0};
-  bool is_lettered = letter(&heap, &outline, (lettering_WordSlice){words, count}, exempts_ends, argv[4]);
+  bool is_lettered = letter(&heap, &outline, (lettering_WordSlice){words, count}, options, argv[4]);
   lettering_free_heap(&heap);
   free(words);
   return is_lettered ? 0 : 1;

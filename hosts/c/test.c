@@ -174,6 +174,27 @@ static void test_the_publishers_lists_replace_the_usual_ones(const lettering_Bal
   lettering_drop_Balloon(&low);
 }
 
+// Horizontal forms are twice as wide as vertical ones.
+static lettering_GlyphSizeOrNone measure_wide_rows(void *context, lettering_Str character, int64_t size, lettering_Role role) {
+  lettering_GlyphSizeOrNone box = font_measure(context, character, size, role);
+  if (role == lettering_Role_row) box.value.width *= 2;
+  return box;
+}
+
+static void test_a_glyph_tells_of_its_row(const lettering_Balloon *balloon, const lettering_Style *style) {
+  lettering_Word words[] = {{.text = TEXT("OK"), .is_row = true}, {.text = TEXT("だ")}};
+  lettering_LayoutListOrRefusal result = lettering_fit((lettering_WordSlice){words, 2}, balloon, style, measure_wide_rows, NULL);
+  EXPECT(result.kind == lettering_LayoutListOrRefusal_ok && result.ok.data[0].size == 40);
+  lettering_GlyphList glyphs = result.ok.data[0].columns.data[0].glyphs;
+  EXPECT(glyphs.size == 3 && !glyphs.data[2].in_row.is_some);
+  for (int64_t i = 0; i < 2; i++) {
+    lettering_InRow place = glyphs.data[i].in_row.value;
+    EXPECT(glyphs.data[i].in_row.is_some && place.index == i && place.count == 2);
+    EXPECT(place.measured_width == 40 && glyphs.data[i].width == 20 && place.row_width == 40 && place.row_height == 40);
+  }
+  lettering_drop_LayoutList(&result.ok);
+}
+
 static lettering_GlyphSizeOrNone measure_negative(void *context, lettering_Str character, int64_t size, lettering_Role role) {
   return font_measure(context, character, -size, role);
 }
@@ -191,6 +212,11 @@ static void test_bad_arguments_stop_only_the_call(const lettering_Balloon *ballo
   lettering_Style upside_down = *style, no_step = *style;
   upside_down.min_size = style->max_size + 1;
   no_step.size_step = 0;
+  for (int64_t limit = -1; limit <= 5; limit++) {
+    lettering_Style joining = *style;
+    joining.join_limit = limit;
+    EXPECT(try_fit(text_of("12"), balloon, joining, font_measure) == (0 <= limit && limit <= 4 ? lettering_RETURNED : lettering_PANICKED));
+  }
   EXPECT(try_fit(text_of("\xe3\x81"), balloon, *style, font_measure) == lettering_PANICKED);
   EXPECT(try_fit(text_of("あ"), balloon, upside_down, font_measure) == lettering_PANICKED);
   EXPECT(try_fit(text_of("あ"), balloon, no_step, font_measure) == lettering_PANICKED);
@@ -209,6 +235,7 @@ int main(void) {
   test_threads_share_a_balloon(&balloon, &style);
   test_a_missing_glyph_is_named(&balloon, &style);
   test_the_publishers_lists_replace_the_usual_ones(&balloon);
+  test_a_glyph_tells_of_its_row(&balloon, &style);
   test_bad_arguments_stop_only_the_call(&balloon, &style);
 
   lettering_drop_Balloon(&balloon);

@@ -14,8 +14,8 @@ typedef struct {
 // The callback for lettering_Balloon_trace. Its context is an Outline.
 lettering_Room outline_room_at(void *context, int64_t x);
 
-// The callback for lettering_fit. Glyphs are square, except that ASCII is half as wide, and the
-// font lacks what an SVG file can't hold: control characters, U+FFFE and U+FFFF.
+// The callback for lettering_fit. Glyphs are square in either form, except that ASCII is half as
+// wide, and the font lacks what an SVG file can't hold: control characters, U+FFFE and U+FFFF.
 lettering_GlyphSizeOrNone font_measure(void *context, lettering_Str character, int64_t size, lettering_Role role);
 
 // Lends a C string to the library.
