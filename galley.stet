@@ -218,6 +218,7 @@ fn glyphs_of(
   }
 
   var glyphs = List<Glyph>()
+  glyphs.reserve_exact(characters.size)  // Most pieces have one, and spare room would slow us down.
   while glyphs.size < characters.size {
     from = glyphs.size
     count = characters[from].row_count

@@ -113,10 +113,15 @@ pub fn place(galley: Galley, slots: [Slot], cuts: [Int], tops: [Int]) -> Layout 
   Layout { size: galley.size, guide_size: galley.guide_size, columns, split_phrases }
 }
 
-fn moved(glyphs: [Glyph], across: Int, down: Int) -> List<Glyph> {
-  claim are_moved(result, glyphs, across, down)
+fn moved(take glyphs: List<Glyph>, across: Int, down: Int) -> List<Glyph> {
+  claim are_moved(result, old glyphs, across, down)
 
-  glyphs.map(glyph => Glyph { ..glyph, left: glyph.left + across, top: glyph.top + down })
+  for edit glyph in glyphs {
+    glyph.left += across
+    glyph.top += down
+  }
+
+  glyphs
 }
 
 // The rest is only for claims.
