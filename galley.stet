@@ -5,10 +5,11 @@ part proofs/galley
 import ./balloon { Length }
 import ./meaning {
   are_measured, cell_bottom, cell_height, cell_top, cell_width, character_in, guide_size_for,
-  row_index, runs_down,
+  has_whole_rows, is_set_as_row, measured_width, role_of, squeezed_end, row_index, runs_down,
 }
 import ./refusal { Refusal }
-import ./rows { Character }
+import ./proofs/cells { alike_keep_rows, joining_keeps_rows, row_is_whole }
+import ./rows { Character, are_in_whole_rows }
 import ./script { Break, Piece }
 import ./style { Style }
 
@@ -84,6 +85,7 @@ pub type Galley {
   pub readonly blocks: List<Block>,
 } where text_width >= 1 and guide_width >= 0 and pitch >= text_width + guide_width
   claim form_a_strip(@blocks)
+  claim every block in @blocks { has_whole_rows(block.glyphs, @size) }
   claim fill_bands(@blocks, @text_width, @guide_width)
   claim every block in @blocks {
     are_between(block.glyphs, 0, @text_width)
@@ -135,7 +137,9 @@ pub fn set_galley(
   claim if fails refusal { refusal is :missing_glyph(_) }
   claim if fails :missing_glyph(character) {
     any piece in pieces {
-      (piece.characters.any(it => it.text == character) and measure(character, size, :text) is none)
+      (piece.characters.any(
+        it => it.text == character and measure(character, size, role_of(it, :text)) is none
+      ))
         or (piece.guide.any(it => it.text == character)
           and measure(character, guide_size_for(size, style), :guide) is none)
     }
@@ -148,6 +152,8 @@ pub fn set_galley(
   for done, piece in pieces {
     invariant are_set_from(blocks, pieces[..done]), form_a_strip(blocks)
     invariant fill_bands(blocks, text_width, guide_width), text_width >= 1, guide_width >= 0
+    invariant every block in blocks { are_in_cells(block.glyphs) and are_in_cells(block.guide) }
+    invariant every block in blocks { has_whole_rows(block.glyphs, size) }
     invariant top == if done == 0 { 0 } else { blocks[done - 1].bottom }
     invariant guides_so_far == if done == 0 { 0 } else { blocks[done - 1].guides_so_far }
 
@@ -156,8 +162,12 @@ pub fn set_galley(
 
     // The shorter of a word and its guide is spread to match the longer, so neither overhangs.
     height = max(total_height(glyphs), total_height(guide))
+    spec (unspread, unspread_guide) = (glyphs, guide)
     spread(edit glyphs, top, height)
     spread(edit guide, top, height)
+    proof alike_keep_rows(glyphs, unspread, size)
+    proof alike_are_as_tall(glyphs, unspread)
+    proof alike_are_as_tall(guide, unspread_guide)
     text_width = widened(text_width, glyphs)
     guide_width = widened(guide_width, guide)
     if not guide.is_empty() { guides_so_far += 1 }
@@ -194,6 +204,10 @@ pub fn set_galley(
     alike_are_as_tall(block.guide, uncentered[i].guide)
   }
 
+  prove every i, block in blocks { has_whole_rows(block.glyphs, size) } by {
+    alike_keep_rows(block.glyphs, uncentered[i].glyphs, size)
+  }
+
   proof sliding_keeps_the_strip(blocks, uncentered)
   proof sliding_keeps_the_bands(blocks, uncentered, text_width, guide_width)
   pitch = text_width + guide_width + size * style.gap_percent / 100
@@ -207,6 +221,8 @@ fn glyphs_of(
   role: Role,
   measure: fn(Str, Int, Role) -> GlyphSize?,
 ) -> List<Glyph> fails Refusal {
+  proved require are_in_whole_rows(characters)
+  claim if succeeds { are_in_cells(result) and has_whole_rows(result, size) }
   claim if succeeds {
     have_characters(result, characters) and every glyph in result { glyph.word == word }
   }
@@ -214,23 +230,57 @@ fn glyphs_of(
   claim if succeeds { are_measured(result, size, role, measure) }
   claim if fails refusal { refusal is :missing_glyph(_) }
   claim if fails :missing_glyph(text) {
-    characters.any(it => it.text == text) and measure(text, size, role) is none
+    characters.any(it => it.text == text and measure(text, size, role_of(it, role)) is none)
   }
 
   var glyphs = List<Glyph>()
   glyphs.reserve_exact(characters.size)  // Most pieces have one, and spare room would slow us down.
   while glyphs.size < characters.size {
+    invariant glyphs.size <= characters.size and have_characters(glyphs, characters[..glyphs.size])
+    invariant glyphs.size == characters.size or characters[glyphs.size].row_index == 0
+    invariant are_in_cells(glyphs), has_whole_rows(glyphs, size)
+    invariant every glyph in glyphs { glyph.word == word }
+
+    spec before = glyphs
     from = glyphs.size
     count = characters[from].row_count
     if count == 0 {
       glyphs.push(glyph_of(characters[from].text, word, size, role, measure))
     } else {
-      row = characters[from..from + count].map(it => glyph_of(it.text, word, size, :row, measure))
-      glyphs.extend(set_row(row, size))
+      glyphs.extend(row_of(characters[from..from + count], word, size, measure))
     }
+
+    proof joining_keeps_rows(before, glyphs[from..], size)
   }
 
   glyphs
+}
+
+fn row_of(
+  characters: [Character],
+  word: Size,
+  size: Int,
+  measure: fn(Str, Int, Role) -> GlyphSize?,
+) -> List<Glyph> fails Refusal {
+  proved require 1 <= characters.size <= 4
+  proved require every i, it in characters { it.row_index == i and it.row_count == characters.size }
+  claim if succeeds { are_in_cells(result) and has_whole_rows(result, size) }
+  claim if succeeds {
+    have_characters(result, characters) and every glyph in result { glyph.word == word }
+  }
+
+  claim if succeeds { are_measured(result, size, :row, measure) }
+  claim if fails refusal { refusal is :missing_glyph(_) }
+  claim if fails :missing_glyph(text) {
+    characters.any(it => it.text == text) and measure(text, size, :row) is none
+  }
+
+  var glyphs = List<Glyph>()
+  for character in characters {
+    glyphs.push(glyph_of(character.text, word, size, :row, measure))
+  }
+
+  set_row(glyphs, size)
 }
 
 fn glyph_of(
@@ -246,11 +296,27 @@ fn glyph_of(
 
 // Puts glyphs side by side, from a left of 0, and squeezes them if they're wider than `size`.
 fn set_row(glyphs: [Glyph], size: Int) -> List<Glyph> {
+  proved require 1 <= glyphs.size <= 4
+  claim are_in_cells(result) and has_whole_rows(result, size)
+  claim result.size == glyphs.size and every i, glyph in result { glyph.is_joined_from(glyphs, i) }
+
   total = glyphs.sum(glyph => glyph.width)
   row_width = min(total, size)
   row_height = glyphs.map(glyph => glyph.height).max() else 0
   var row = List<Glyph>(), measured = 0, left = 0
   for index, glyph in glyphs {
+    invariant row.size == index and every i, done in row { done.is_joined_from(glyphs, i) }
+    invariant measured == glyphs[..index].sum(it => it.width), left == row.sum(it => it.width)
+    invariant left == squeezed(measured, total, size), are_in_cells(row)
+    invariant index == 0 or row[index - 1].left + row[index - 1].width == left
+    invariant every done in row {
+      cell_width(done) == row_width and cell_height(done) == row_height
+    }
+
+    invariant every i in 0..index {
+      row[..i + 1].sum(it => it.width) == squeezed(glyphs[..i + 1].sum(it => it.width), total, size)
+    }
+
     measured += glyph.width
     right = if total > size { Int(i128(size) * measured / total) } else { measured }
     in_row = InRow { index, count: glyphs.size, measured_width: glyph.width, row_width, row_height }
@@ -258,6 +324,11 @@ fn set_row(glyphs: [Glyph], size: Int) -> List<Glyph> {
     left = right
   }
 
+  prove every i in 0..=row.size {
+    row[..i].sum(it => measured_width(it)) == glyphs[..i].sum(it => it.width)
+  }
+
+  proof row_is_whole(row, size)
   row
 }
 
@@ -272,13 +343,16 @@ fn widened(width: Int, glyphs: [Glyph]) -> Int {
 }
 
 fn total_height(glyphs: [Glyph]) -> Int {
+  claim result == height_of_cells(glyphs)
+
   glyphs.sum(glyph => if glyph.begins_cell() { glyph.cell_height() } else { 0 })
 }
 
 // Stacks cells so that they fill `height`. Each gets an equal share of the spare room, with half of
 // it above and half below. A glyph is centered down its cell.
 fn spread(edit glyphs: [Glyph], top: Int, height: Int) {
-  proved require height_of_cells(glyphs) <= height
+  proved require are_in_cells(glyphs) and height_of_cells(glyphs) <= height
+  claim are_in_cells(glyphs)
   claim are_alike(glyphs, old glyphs) and are_stacked(glyphs, top, top + height)
   claim if not glyphs.is_empty() { 0 <= 2 * top + height - twice_middle_of(glyphs) <= 1 }
 
@@ -286,6 +360,23 @@ fn spread(edit glyphs: [Glyph], top: Int, height: Int) {
   count = glyphs.count(glyph => glyph.begins_cell())
   var used = 0, cells = 0, line = top
   for i in 0..glyphs.size {
+    invariant are_alike(glyphs, old glyphs),
+      every k, glyph in glyphs { glyph.left == (old glyphs)[k].left }
+    invariant used == height_of_cells((old glyphs)[..i])
+    invariant cells == (old glyphs)[..i].count(glyph => row_index(glyph) == 0)
+    invariant if i > 0 {
+      1 <= cells <= count and cell_top(glyphs[0]) == top + share(spare, 0, count)
+    }
+
+    invariant if i > 0 {
+      cell_top(glyphs[i - 1]) == line
+        and cell_bottom(glyphs[i - 1]) == top + used + share(spare, cells - 1, count)
+    }
+
+    invariant if i > 0 {
+      are_stacked(glyphs[..i], top, top + used + share(spare, cells - 1, count))
+    }
+
     if glyphs[i].begins_cell() {
       line = top + used + Int(i128(spare) * (2 * cells + 1) / (2 * count))
       used += glyphs[i].cell_height()
@@ -300,7 +391,7 @@ fn spread(edit glyphs: [Glyph], top: Int, height: Int) {
 
 // Centers each cell in a band. A glyph keeps its place in its row.
 fn center(edit glyphs: [Glyph], left: Int, width: Int) {
-  proved require are_no_wider(glyphs, width)
+  proved require are_in_cells(glyphs) and are_no_wider(glyphs, width)
   claim are_slid_from(glyphs, old glyphs) and are_between(glyphs, left, left + width)
 
   for edit glyph in glyphs { glyph.left += left + (width - glyph.cell_width()) / 2 }
@@ -362,6 +453,7 @@ spec fn height_of_cells(glyphs: [Glyph]) -> Int {
 
 pub spec fn are_stacked(glyphs: [Glyph], top: Int, bottom: Int) -> Bool {
   runs_down(glyphs)
+    and (glyphs.is_empty() or row_index(glyphs[0]) == 0)
     and every glyph in glyphs { top <= cell_top(glyph) and cell_bottom(glyph) <= bottom }
 }
 

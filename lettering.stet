@@ -3,7 +3,10 @@
 import ./balloon { Balloon }
 import ./galley { GlyphSize, Role, set_galley }
 import ./layout { Layout }
-import ./meaning { fits, guide_size_for, has_measured_boxes, is_fault_in, is_lacking, keeps_rules }
+import ./meaning {
+  fits, guide_size_for, has_measured_boxes, has_no_overlap, is_fault_in, is_lacking, keeps_rules,
+}
+import ./proofs/overlap { reading_order_has_no_overlap }
 import ./refusal { Refusal }
 import ./rules { is_sound }
 import ./script { Word, cut_into_pieces }
@@ -21,9 +24,14 @@ export fn fit(
   style: Style,
   measure: fn(Str, Int, Role) -> GlyphSize?,
 ) -> List<Layout> fails Refusal {
-  // Every layout keeps rules 1 to 5, and rule 7.
+  // Every layout keeps rules 1 to 5, 7 and 8.
   claim if succeeds {
     not result.is_empty() and every layout in result { keeps_rules(layout, words, balloon, style) }
+  }
+
+  // No glyph covers another, in a row or out of one.
+  claim if succeeds {
+    every layout in result { has_no_overlap(layout.columns) }
   }
 
   // A claim that calls `measure` is only about a font whose answers never change.
@@ -56,12 +64,16 @@ export fn fit(
     refusal is :does_not_fit | :missing_glyph(_) or is_fault_in(refusal, words, style)
   }
 
-  claim if fails :missing_glyph(character) { is_lacking(character, style, measure) }
+  claim if fails :missing_glyph(character) { is_lacking(character, words, style, measure) }
 
   layouts = best_layouts(words, balloon, style, measure)
   if layouts.is_empty() { fail :does_not_fit }
   if not layouts.all(layout => is_sound(layout, words, balloon, style)) {
     panic("the search made a layout that breaks a rule")
+  }
+
+  prove every layout in layouts { has_no_overlap(layout.columns) } by {
+    reading_order_has_no_overlap(layout.columns)
   }
 
   layouts

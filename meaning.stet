@@ -62,7 +62,7 @@ pub spec fn tagged(word: Int, characters: [Character]) -> [(Int, Character)] {
 }
 
 // Rule 1. Each column runs down, with its guides on its right, and is wholly to the left of every
-// column before it. So no two boxes overlap.
+// column before it.
 pub spec fn is_in_reading_order(columns: [Column]) -> Bool {
   (every column in columns { is_in_order(column) }) and every j in 0..columns.size {
     every i in 0..j { follows(columns[j], columns[i]) }
@@ -90,7 +90,8 @@ pub spec fn comes_next(glyph: Glyph, before: Glyph) -> Bool {
   if row_index(glyph) == 0 { return cell_bottom(before) <= cell_top(glyph) }
   glyph.left == before.left + before.width
     and cell_top(glyph) == cell_top(before)
-    and cell_bottom(glyph) == cell_bottom(before)
+    and cell_width(glyph) == cell_width(before)
+    and cell_height(glyph) == cell_height(before)
 }
 
 // A glyph's cell is its row's box, or its own if it's in no row.
@@ -108,6 +109,28 @@ pub spec fn row_index(glyph: Glyph) -> Int { glyph.in_row?.index else 0 }
 pub spec fn is_left_of(these: [Glyph], those: [Glyph]) -> Bool {
   every this in these {
     every that in those { this.left + this.width <= that.left }
+  }
+}
+
+// Rule 1. No two boxes overlap. This looks only at the boxes, and not at what they say of their
+// rows.
+pub spec fn has_no_overlap(columns: [Column]) -> Bool {
+  every j, column in columns {
+    are_apart(column.glyphs)
+      and are_apart(column.guides)
+      and is_left_of(column.glyphs, column.guides)
+      and every i in 0..j {
+        is_left_of(column.glyphs + column.guides, columns[i].glyphs + columns[i].guides)
+      }
+  }
+}
+
+// Each glyph is above or to the left of every later one.
+pub spec fn are_apart(glyphs: [Glyph]) -> Bool {
+  every j, later in glyphs {
+    every glyph in glyphs[..j] {
+      glyph.top + glyph.height <= later.top or glyph.left + glyph.width <= later.left
+    }
   }
 }
 
@@ -214,7 +237,7 @@ pub spec fn are_measured(
   measure: fn(Str, Int, Role) -> GlyphSize?,
 ) -> Bool {
   every glyph in glyphs {
-    measure(glyph.text, size, if glyph.in_row is none { role } else { :row }) is some(box)
+    measure(glyph.text, size, role_of(character_in(glyph), role)) is some(box)
       and measured_width(glyph) == box.width
       and glyph.height == box.height
   }
@@ -296,27 +319,30 @@ pub spec fn continues_run(text: [Text], at: Int, paired: Str) -> Bool {
     and text[at].chars.first() == text[at - 1].chars.first()
 }
 
-// Rule 8. These are the Word's characters. Those in a place that forms a row are numbered along it,
-// and the rest are in no row. `with_rows` is proved to keep this.
+// Rule 8. These are the Word's characters, each in its place. `with_rows` is proved to keep this.
 pub spec fn has_just_its_rows(characters: [Character], word: Word, limit: Int) -> Bool {
   text = characters_of(word.text)
   characters.size == text.size and every at, character in characters {
-    start = at - character.row_index
-    character.text == text[at]
-      and (if character.row_count == 0 {
-        character.row_index == 0
-      } else {
-        character.row_index < character.row_count
-          and forms_row(text, start, start + character.row_count, word.is_row, limit)
-      })
-      and every from in 0..=at {
-        every to in at + 1..=text.size {
-          if forms_row(text, from, to, word.is_row, limit) {
-            from == start and to == start + character.row_count
-          }
-        }
-      }
+    character.text == text[at] and has_its_place(character, text, at, word.is_row, limit)
   }
+}
+
+// The character at `at` is in a row just if one should form around it, and then it's in that row.
+pub spec fn has_its_place(
+  character: Character,
+  text: [Text],
+  at: Int,
+  is_marked: Bool,
+  limit: Int,
+) -> Bool {
+  start = at - character.row_index
+  end = start + character.row_count
+  (start == end == at or (at < end and forms_row(text, start, end, is_marked, limit)))
+    and every from in 0..=at {
+      every to in at + 1..=text.size {
+        if forms_row(text, from, to, is_marked, limit) { from == start and to == end }
+      }
+    }
 }
 
 // The characters of a Word's text from `from` to `to` should be a row.
@@ -361,6 +387,7 @@ pub spec fn has_whole_rows(glyphs: [Glyph], size: Int) -> Bool {
 
 // The glyphs are one row, which is no wider than `size`, and each tells the truth about it.
 pub spec fn is_set_as_row(row: [Glyph], size: Int) -> Bool {
+  opaque
   width = row.sum(glyph => glyph.width)
   row.size <= 4
     and width <= size
@@ -408,14 +435,21 @@ pub spec fn is_too_long_for_a_row(words: [Word], index: Int) -> Bool {
   words.get(index) is some(word) and word.is_row and characters_of(word.text).size > 4
 }
 
-// The font has no box for this character at the minimum size, as text or else as a guide.
+// The font has no box for this character at the minimum size, in a form that the dialogue's text
+// has it in, or else as a guide.
 pub spec fn is_lacking(
   character: Str,
+  words: [Word],
   style: Style,
   measure: fn(Str, Int, Role) -> GlyphSize?,
 ) -> Bool {
-  measure(character, style.min_size, :text) is none
-    or measure(character, guide_size_for(style.min_size, style), :guide) is none
+  (any (_, used) in text_of(words, words.size, style.join_limit) {
+    used.text == character and measure(character, style.min_size, role_of(used, :text)) is none
+  }) or measure(character, guide_size_for(style.min_size, style), :guide) is none
+}
+
+pub spec fn role_of(character: Character, stacked_role: Role) -> Role {
+  if character.row_count == 0 { stacked_role } else { :row }
 }
 
 pub spec fn guide_size_for(size: Int, style: Style) -> Int {

@@ -117,7 +117,7 @@ fn comes_next(glyph: Glyph, before: Glyph) -> Bool {
 
   (cell, last) = (cell_of(glyph), cell_of(before))
   if glyph.in_row is some(place) and place.index > 0 {
-    glyph.left == before.right() and cell.top == last.top and cell.height == last.height
+    glyph.left == before.right() and cell == last
   } else {
     last.bottom() <= cell.top
   }

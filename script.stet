@@ -9,7 +9,7 @@ import ./meaning {
 }
 import ./proofs/pairs { beginning_decides, begins_run }
 import ./refusal { Refusal }
-import ./rows { Character, longest_row, stacked, with_rows }
+import ./rows { Character, are_in_whole_rows, longest_row, stacked, with_rows }
 import ./style { JoinLimit, Style }
 
 // A stretch of dialogue, in UTF-8. Only text that has a guide, or is marked as a row, needs a Word
@@ -32,12 +32,14 @@ pub type Break = forbidden | inside_phrase | between_phrases
 
 // A word with its guide, or else a row or a single character. A character is what a reader would
 // call one, so it includes any voicing mark or variation selector.
-pub data Piece {
-  word: Size,
-  characters: List<Character>,
-  guide: List<Character>,
-  break_after: Break,
+pub type Piece {
+  pub readonly word: Size,
+  pub readonly characters: List<Character>,
+  pub readonly guide: List<Character>,
+  pub readonly break_after: Break,
 } where not characters.is_empty()
+  claim are_in_whole_rows(@characters)
+  claim every character in @guide { character.row_index == 0 and character.row_count == 0 }
 
 // Returns the dialogue's pieces, in order. There's at least one, and a column may end after the
 // last.
@@ -147,6 +149,12 @@ fn pieces_of_word(word: Word, index: Size, limit: JoinLimit) -> List<Piece> fail
 
   var pieces = List<Piece>(), from = 0
   while from < characters.size {
+    invariant 0 <= from <= characters.size
+    invariant from == characters.size or characters[from].row_index == 0
+    invariant pieces.flat_map(piece => tagged(piece.word, piece.characters))
+      == tagged(index, characters[..from])
+    decreases characters.size - from
+
     to = from + max(characters[from].row_count, 1)
     pieces.push(Piece {
       word: index,

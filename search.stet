@@ -19,7 +19,10 @@ import ./proofs/fitting {
 }
 import ./proofs/soundness { cut_keeps_boxes, cut_keeps_rules }
 import ./refusal { Refusal }
-import ./script { Piece, Word, cut_into_pieces, has_guided_words_whole, has_safe_breaks, spell }
+import ./script {
+  Piece, Word, cut_into_pieces, has_guided_words_whole, has_safe_breaks, pieces_are_of_the_text,
+  spell,
+}
 import ./style { Style }
 
 data Choice { cuts: List<Int>, cost: F64, layout: Layout }
@@ -71,9 +74,10 @@ fn best_choices(
     refusal is :missing_glyph(_) or is_fault_in(refusal, words, style)
   }
 
-  claim if fails :missing_glyph(character) { is_lacking(character, style, measure) }
+  claim if fails :missing_glyph(character) { is_lacking(character, words, style, measure) }
 
   pieces = cut_into_pieces(words, style)
+  proof pieces_are_of_the_text(pieces)
   proof if balloon.is_no_taller_than(0) { nothing_fits_without_room(balloon, style.margin) }
   body = balloon.body() else return []
   var search = Search { balloon, body, style }, size = style.max_size

@@ -2,7 +2,8 @@
 
 import /galley { Block, Galley, Glyph, are_between, are_stacked, strip_glyphs, strip_guides }
 import /layout { Column, are_moved }
-import /meaning { are_beside, is_centered, share_no_word }
+import /meaning { are_beside, has_whole_rows, is_centered, share_no_word }
+import ./cells { alike_keep_rows, joining_keeps_rows }
 
 // No other block has any of a word that has a guide.
 pub spec fn has_own_words(blocks: [Block]) -> Bool {
@@ -95,6 +96,36 @@ pub proof fn column_has_guides_beside(
     top - galley.blocks[from].top,
     galley.text_width + galley.guide_width,
   )
+}
+
+pub proof fn column_has_whole_rows(
+  column: Column,
+  galley: Galley,
+  from: Int,
+  to: Int,
+  left: Int,
+  top: Int,
+) {
+  require column.holds(galley, from, to, left, top)
+  claim has_whole_rows(column.glyphs, galley.size)
+
+  run_has_whole_rows(galley, from, to)
+  alike_keep_rows(column.glyphs, strip_glyphs(galley.blocks[from..to]), galley.size)
+}
+
+proof fn run_has_whole_rows(galley: Galley, from: Int, to: Int) {
+  require 0 <= from <= to <= galley.blocks.size
+  decreases to
+  claim has_whole_rows(strip_glyphs(galley.blocks[from..to]), galley.size)
+
+  if from < to {
+    run_has_whole_rows(galley, from, to - 1)
+    joining_keeps_rows(
+      strip_glyphs(galley.blocks[from..to - 1]),
+      galley.blocks[to - 1].glyphs,
+      galley.size,
+    )
+  }
 }
 
 proof fn run_is_stacked(galley: Galley, from: Int, to: Int) {

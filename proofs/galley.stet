@@ -3,7 +3,41 @@
 part of galley
 
 spec fn are_slid_from(these: [Glyph], those: [Glyph]) -> Bool {
-  are_alike(these, those) and every i, this in these { this.top == those[i].top }
+  are_alike(these, those) and every i, this in these {
+    this.top == those[i].top and (row_index(this) == 0 or (i > 0 and is_joined(this, these[i - 1])))
+  }
+}
+
+// Each glyph fits in its cell, whose left is at 0, and each row's glyphs touch.
+spec fn are_in_cells(glyphs: [Glyph]) -> Bool {
+  every i, glyph in glyphs {
+    0 <= glyph.left
+      and glyph.left + glyph.width <= cell_width(glyph)
+      and glyph.height <= cell_height(glyph)
+      and (row_index(glyph) == 0 or (i > 0 and is_joined(glyph, glyphs[i - 1])))
+  }
+}
+
+spec fn is_joined(glyph: Glyph, before: Glyph) -> Bool {
+  glyph.left == before.left + before.width
+    and cell_width(glyph) == cell_width(before)
+    and cell_height(glyph) == cell_height(before)
+}
+
+// This is the glyph at `index`, once they've been made into a row.
+spec fn Glyph.is_joined_from(self, glyphs: [Glyph], index: Int) -> Bool {
+  glyphs.get(index) is some(measured)
+    and @text == measured.text
+    and @word == measured.word
+    and @height == measured.height
+    and @in_row is some(place)
+    and place.index == index
+    and place.count == glyphs.size
+    and place.measured_width == measured.width
+}
+
+spec fn squeezed(end: Int, total: Int, size: Int) -> Int {
+  if total > max(size, 0) { size * end / total } else { end }
 }
 
 spec fn Block.is_slid_from(self, other: Block) -> Bool {
@@ -29,7 +63,7 @@ proof fn sliding_keeps_the_bands(
   claim fill_bands(these, text_width, guide_width)
 }
 
-// The spare room that's above glyph i.
+// The spare room that's above cell i.
 spec fn share(spare: Int, i: Int, count: Int) -> Int {
   require count > 0
 
@@ -62,5 +96,5 @@ pub proof fn tops_go_down(galley: Galley, from: Int, to: Int) {
 
 proof fn alike_are_as_tall(these: [Glyph], those: [Glyph]) {
   require are_alike(these, those)
-  claim these.sum(glyph => glyph.height) == those.sum(glyph => glyph.height)
+  claim height_of_cells(these) == height_of_cells(those)
 }

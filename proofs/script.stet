@@ -42,3 +42,12 @@ proof fn ends_of_the_text(pieces: [Piece]) {
     prove pieces == pieces[..pieces.size - 1] + [pieces[pieces.size - 1]]
   }
 }
+
+pub proof fn pieces_are_of_the_text(pieces: [Piece]) {
+  spec text = pieces.flat_map(piece => tagged(piece.word, piece.characters))
+  claim every piece in pieces {
+    every character in piece.characters {
+      any (_, used) in text { used == character }
+    }
+  }
+}

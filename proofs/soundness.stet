@@ -1,4 +1,4 @@
-// The proof that a layout which is cut from the dialogue's galley keeps rules 1 to 5, and rule 7.
+// The proof that a layout which is cut from the dialogue's galley keeps rules 1 to 5, 7 and 8.
 
 import /balloon { Balloon }
 import /breaking { Slot }
@@ -9,9 +9,9 @@ import /galley {
 import /layout { Column, Layout, are_placed }
 import /meaning {
   are_beside, are_inside, avoids_forbidden_ends, cuts_a_pair, glyphs_in, guides_in,
-  has_measured_boxes, is_in_order, is_in_reading_order, is_one_of, keeps_guided_words_whole,
-  keeps_guides_beside_words, keeps_margin, keeps_pairs_whole, keeps_rules, spelling, tagged,
-  texts_of, widest,
+  has_measured_boxes, has_whole_rows, is_in_order, is_in_reading_order, is_one_of,
+  keeps_guided_words_whole, keeps_guides_beside_words, keeps_margin, keeps_pairs_whole, keeps_rules,
+  spelling, tagged, texts_of, widest,
 }
 import /script {
   Piece, Word, begins_inside_pair, characters_in, has_guided_words_whole, has_safe_breaks, spell,
@@ -19,8 +19,8 @@ import /script {
 import /search { follows_plan, is_cut_from }
 import /style { Style }
 import ./columns {
-  column_has_guides_beside, column_has_its_blocks, column_is_in_its_box, has_own_words,
-  has_words_of,
+  column_has_guides_beside, column_has_its_blocks, column_has_whole_rows, column_is_in_its_box,
+  has_own_words, has_words_of,
 }
 
 pub proof fn cut_keeps_rules(
@@ -55,6 +55,7 @@ pub proof fn cut_keeps_rules(
     plan_avoids_forbidden_ends(layout, galley, slots, cuts, tops, balloon, pieces, style)
     plan_keeps_guides_beside_words(layout, galley, slots, cuts, tops, balloon, style.margin)
     plan_keeps_pairs_whole(layout, galley, slots, cuts, tops, balloon, pieces, style)
+    plan_keeps_rows_whole(layout, galley, slots, cuts, tops, balloon, style.margin)
   }
 }
 
@@ -275,6 +276,21 @@ proof fn plan_keeps_pairs_whole(
     columns_have_the_characters(layout.columns, galley, slots, cuts, tops, pieces, i)
     prove i == 0 or slots[i - 1].takes(galley, cuts[i - 1], cuts[i])
     prove not begins_inside_pair(pieces, cuts[i], style)
+  }
+}
+
+proof fn plan_keeps_rows_whole(
+  layout: Layout,
+  galley: Galley,
+  slots: [Slot],
+  cuts: [Int],
+  tops: [Int],
+  balloon: Balloon,
+  margin: Int,
+) {
+  require follows_plan(layout, galley, slots, cuts, tops, balloon, margin)
+  claim every i, column in layout.columns { has_whole_rows(column.glyphs, galley.size) } by {
+    column_has_whole_rows(column, galley, cuts[i], cuts[i + 1], slots[i].left, tops[i])
   }
 }
 
