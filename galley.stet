@@ -5,10 +5,10 @@ part proofs/galley
 import ./balloon { Length }
 import ./meaning {
   are_measured, cell_bottom, cell_height, cell_top, cell_width, character_in, guide_size_for,
-  has_whole_rows, is_set_as_row, measured_width, role_of, squeezed_end, row_index, runs_down,
+  has_whole_rows, measured_width, role_of, row_index, runs_down,
 }
+import ./proofs/cells { alike_keep_rows, row_is_whole }
 import ./refusal { Refusal }
-import ./proofs/cells { alike_keep_rows, joining_keeps_rows, row_is_whole }
 import ./rows { Character, are_in_whole_rows }
 import ./script { Break, Piece }
 import ./style { Style }
@@ -153,7 +153,6 @@ pub fn set_galley(
     invariant are_set_from(blocks, pieces[..done]), form_a_strip(blocks)
     invariant fill_bands(blocks, text_width, guide_width), text_width >= 1, guide_width >= 0
     invariant every block in blocks { are_in_cells(block.glyphs) and are_in_cells(block.guide) }
-    invariant every block in blocks { has_whole_rows(block.glyphs, size) }
     invariant top == if done == 0 { 0 } else { blocks[done - 1].bottom }
     invariant guides_so_far == if done == 0 { 0 } else { blocks[done - 1].guides_so_far }
 
@@ -162,12 +161,10 @@ pub fn set_galley(
 
     // The shorter of a word and its guide is spread to match the longer, so neither overhangs.
     height = max(total_height(glyphs), total_height(guide))
-    spec (unspread, unspread_guide) = (glyphs, guide)
+    spec unspread = glyphs
     spread(edit glyphs, top, height)
     spread(edit guide, top, height)
     proof alike_keep_rows(glyphs, unspread, size)
-    proof alike_are_as_tall(glyphs, unspread)
-    proof alike_are_as_tall(guide, unspread_guide)
     text_width = widened(text_width, glyphs)
     guide_width = widened(guide_width, guide)
     if not guide.is_empty() { guides_so_far += 1 }
@@ -204,10 +201,6 @@ pub fn set_galley(
     alike_are_as_tall(block.guide, uncentered[i].guide)
   }
 
-  prove every i, block in blocks { has_whole_rows(block.glyphs, size) } by {
-    alike_keep_rows(block.glyphs, uncentered[i].glyphs, size)
-  }
-
   proof sliding_keeps_the_strip(blocks, uncentered)
   proof sliding_keeps_the_bands(blocks, uncentered, text_width, guide_width)
   pitch = text_width + guide_width + size * style.gap_percent / 100
@@ -236,12 +229,6 @@ fn glyphs_of(
   var glyphs = List<Glyph>()
   glyphs.reserve_exact(characters.size)  // Most pieces have one, and spare room would slow us down.
   while glyphs.size < characters.size {
-    invariant glyphs.size <= characters.size and have_characters(glyphs, characters[..glyphs.size])
-    invariant glyphs.size == characters.size or characters[glyphs.size].row_index == 0
-    invariant are_in_cells(glyphs), has_whole_rows(glyphs, size)
-    invariant every glyph in glyphs { glyph.word == word }
-
-    spec before = glyphs
     from = glyphs.size
     count = characters[from].row_count
     if count == 0 {
@@ -249,8 +236,6 @@ fn glyphs_of(
     } else {
       glyphs.extend(row_of(characters[from..from + count], word, size, measure))
     }
-
-    proof joining_keeps_rows(before, glyphs[from..], size)
   }
 
   glyphs

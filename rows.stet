@@ -30,11 +30,9 @@ pub fn with_rows(word: Word, limit: JoinLimit) -> List<Character> {
     for at in 0..kinds.size {
       // The stretches before `from` are settled, and the rest are as they were.
       invariant 0 <= from <= at and characters.size == text.size
-      invariant from < at or at == kinds.size or at == 0 or kinds[at] != kinds[at - 1]
       invariant from == 0 or from == kinds.size or kinds[from - 1] != kinds[from]
       invariant at < kinds.size or from == at
       invariant every k in from..min(at + 1, kinds.size) { kinds[k] == kinds[from] }
-      invariant every k, character in characters { character.text == text[k] }
       invariant every k in 0..from { has_its_place(characters[k], text, k, false, limit) }
       invariant every k in from..characters.size {
         characters[k].row_index == 0 and characters[k].row_count == 0
@@ -51,7 +49,6 @@ pub fn with_rows(word: Word, limit: JoinLimit) -> List<Character> {
     }
   }
 
-  proof places_make_whole_rows(characters, text, word.is_row, limit)
   characters
 }
 

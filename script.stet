@@ -149,7 +149,6 @@ fn pieces_of_word(word: Word, index: Size, limit: JoinLimit) -> List<Piece> fail
 
   var pieces = List<Piece>(), from = 0
   while from < characters.size {
-    invariant 0 <= from <= characters.size
     invariant from == characters.size or characters[from].row_index == 0
     invariant pieces.flat_map(piece => tagged(piece.word, piece.characters))
       == tagged(index, characters[..from])

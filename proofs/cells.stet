@@ -1,4 +1,4 @@
-// Lemmas for rule 8: rows stay whole as their glyphs are gathered and moved.
+// Lemmas for rule 8: rows stay whole as their glyphs are moved.
 
 import /galley { Glyph, are_alike }
 import /meaning { has_whole_rows, is_set_as_row, measured_width, squeezed_end }
@@ -6,11 +6,6 @@ import /meaning { has_whole_rows, is_set_as_row, measured_width, squeezed_end }
 pub proof fn row_is_whole(row: [Glyph], size: Int) {
   require is_set_as_row(row, size)
   claim has_whole_rows(row, size)
-}
-
-pub proof fn joining_keeps_rows(these: [Glyph], those: [Glyph], size: Int) {
-  require has_whole_rows(these, size), has_whole_rows(those, size)
-  claim has_whole_rows(these + those, size)
 }
 
 pub proof fn alike_keep_rows(these: [Glyph], those: [Glyph], size: Int) {

@@ -3,7 +3,7 @@
 import /galley { Block, Galley, Glyph, are_between, are_stacked, strip_glyphs, strip_guides }
 import /layout { Column, are_moved }
 import /meaning { are_beside, has_whole_rows, is_centered, share_no_word }
-import ./cells { alike_keep_rows, joining_keeps_rows }
+import ./cells { alike_keep_rows }
 
 // No other block has any of a word that has a guide.
 pub spec fn has_own_words(blocks: [Block]) -> Bool {
@@ -118,14 +118,7 @@ proof fn run_has_whole_rows(galley: Galley, from: Int, to: Int) {
   decreases to
   claim has_whole_rows(strip_glyphs(galley.blocks[from..to]), galley.size)
 
-  if from < to {
-    run_has_whole_rows(galley, from, to - 1)
-    joining_keeps_rows(
-      strip_glyphs(galley.blocks[from..to - 1]),
-      galley.blocks[to - 1].glyphs,
-      galley.size,
-    )
-  }
+  if from < to { run_has_whole_rows(galley, from, to - 1) }
 }
 
 proof fn run_is_stacked(galley: Galley, from: Int, to: Int) {

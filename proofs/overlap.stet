@@ -9,6 +9,7 @@ pub proof fn reading_order_has_no_overlap(columns: [Column]) {
   claim has_no_overlap(columns)
 
   prove every column in columns { are_apart(column.glyphs) and are_apart(column.guides) } by {
+    // The same reason covers the glyphs and the guides.
     running_down_keeps_apart(column.glyphs)
     running_down_keeps_apart(column.guides)
   }
@@ -20,8 +21,6 @@ proof fn running_down_keeps_apart(glyphs: [Glyph]) {
 
   prove every j in 0..glyphs.size {
     every i in 0..j { is_before(glyphs[i], glyphs[j]) }
-  } by {
-    earlier_is_before(glyphs, i, j)
   }
 }
 
@@ -30,12 +29,4 @@ spec fn is_before(this: Glyph, that: Glyph) -> Bool {
     or (this.left + this.width <= that.left
       and cell_top(this) == cell_top(that)
       and cell_bottom(this) == cell_bottom(that))
-}
-
-proof fn earlier_is_before(glyphs: [Glyph], i: Int, j: Int) {
-  require runs_down(glyphs), 0 <= i < j < glyphs.size
-  decreases j
-  claim is_before(glyphs[i], glyphs[j])
-
-  if i < j - 1 { earlier_is_before(glyphs, i, j - 1) }
 }

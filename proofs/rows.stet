@@ -31,14 +31,3 @@ proof fn stretch_decides(
 
   claim has_its_place(character, text, at, false, limit)
 }
-
-proof fn places_make_whole_rows(
-  characters: [Character],
-  text: [Text],
-  is_marked: Bool,
-  limit: JoinLimit,
-) {
-  require characters.size == text.size
-  require every at, character in characters { has_its_place(character, text, at, is_marked, limit) }
-  claim (is_marked and characters.size > 4) or are_in_whole_rows(characters)
-}
