@@ -1,7 +1,7 @@
 # Notes
 
 ## Open questions
-None.
+- **What should a forced break do where the publisher forbids a break, or inside a pair,** as in `え// っ` or `…// …`? The ticket doesn't say. Obeying it would break rule 3 or 7, and ignoring it, as a phrase mark there is ignored, would break rule 9. So the dialogue is refused. The reason is one of its own, and not "doesn't fit", since no balloon would help. Should the letterer be able to overrule the publisher instead?
 
 ## Rules that must always hold
 1. **Every character appears once, in order:** down each column, from left to right in a row, the columns from right to left, and none on top of another.
@@ -9,7 +9,7 @@ None.
 3. **No column begins or ends with a character that the publisher forbids there,** apart from the dialogue's own first and last when the publisher has exempted them.
 4. **A guide stays beside its word:** whole, on the right of all of it, rows included, centered on it, and never level with another word.
 5. **Type is never smaller than the minimum size.** Text that would need a smaller size is refused.
-6. **Text that fits at the minimum size, with its rows, isn't refused.**
+6. **Text that fits at the minimum size, with its rows and its forced breaks, isn't refused.**
 7. **No column ends inside a run, except between two whole pairs.** A run is two or more neighbors that are the same character from the style's `paired` list, such as "……", and its pairs are counted from its start.
 8. **A row stays whole in one cell, reads from left to right, and is never wider than the type size.** A row is up to four characters that are set side by side. Rows form in just these places:
    - A Word that the tool marks is one row, whatever its characters are.
@@ -17,6 +17,9 @@ None.
    - Digits and marks never join each other, and a stretch stops at the end of its Word.
    - Digits stay stacked if a point or comma (. , ． ，) links them to another digit in the Word, as in "3.14".
    - A guide's own characters never form a row.
+9. **In every choice, a column ends at each forced break.** The tool marks a Word with one, and what follows that Word begins the next column. It never makes an empty column:
+   - One before the dialogue's first character, or after its last, does nothing.
+   - On an empty Word it falls after the character before, and several at one place count as one.
 
 ## Other rules that a user would notice
 - The margin is square: a glyph's box, grown by the margin on all four sides, is inside the outline. So a slanted edge gets up to 1.4 times the margin.
@@ -24,7 +27,10 @@ None.
 - The usual forbidden lists include half-width and vertical forms. They leave ellipses, dashes and signs such as ％ and ￥ to the publisher.
 - The usual characters that go in pairs are … ‥ ― — ─ ︙ ︰ ︱. A run carries on across Words, with guides or without, and the guides aren't part of it. Different characters, as in "…―", aren't a run.
 - A run of two or three stays whole, and one of four or five may be cut only after its second character. Dialogue that would fit only by cutting a pair is refused as not fitting. Going in pairs never stops a run from beginning or ending a column.
-- A phrase mark at a forbidden place, or where it would cut a pair, is ignored. A mark allows a break, and never forces one.
+- A phrase mark at a forbidden place, or where it would cut a pair, is ignored. A phrase mark allows a break, and never forces one.
+- A forced break counts as a marked phrase break, with or without a phrase mark there. So it isn't a split phrase, and it works when phrases may not be split. A Word that has a guide, or is a row, can have one.
+- Dialogue that doesn't fit with its forced breaks is refused as not fitting, even if it would fit without them.
+- A forced break at a forbidden place, or where it would cut a pair, gets the dialogue refused in any balloon, even if its ends are exempt. A run is still counted from its start, across the break. The refusal names the Word that has the character before the first such break. A fault in a Word, or a forbidden opening or closing, is reported ahead of it.
 - A column may end where no phrase break is marked, unless the style rules that out. It costs as much as a far smaller size, and each layout says how often it happened.
 - Dialogue that opens or closes with a forbidden character, as "！？" does, is refused with a reason of its own, unless the style exempts the dialogue's ends. The usual style doesn't.
 - The exemption lets the dialogue's first character begin a column, and its last end one. Every break between two columns still obeys all the lists, and dialogue that needs no exemption gets the same answer either way.
