@@ -10,10 +10,11 @@ import ./galley { Galley, height_from, tops_go_down }
 pub data Slot { left: Int, plain: Room, with_guides: Room? }
 
 // Returns the room that this slot has for the blocks from `from` to `to`, or none if they don't
-// fit.
+// fit, or a forced break parts them.
 pub fn Slot.room_for(self, galley: Galley, from: Int, to: Int) -> Room? {
   claim if from < to { result == @room_that_fits(galley, from, to) }
 
+  if galley.has_forced_break(from, to) { return none }
   room = if galley.has_guide(from, to) { try @with_guides } else { @plain }
   if galley.height_of(from, to) <= room.height() { room } else { none }
 }

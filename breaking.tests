@@ -54,3 +54,8 @@ test "with no budget, a way is found whatever it costs" {
   start = Path { end: 0, cost: each(F64.infinity(), 0.0 / 0.0), previous: 0 }
   expect stage.extend(galley_of("あいう"), [start]).map(path => path.end) == [3]
 }
+
+test "every way breaks where it's forced to, whatever the shape of the room" {
+  expect cuts_for("あ// いうえおかき/ く", [8, 8]) == [[0, 1, 8]]
+  expect cuts_for("あ// いうえおかき// く", [8, 8]).is_empty()
+}

@@ -69,6 +69,9 @@ pub data Block {
 
   // How many of the blocks up to and including this one have a guide.
   guides_so_far: Int,
+
+  // The earliest block that can be in this one's column, with no forced break between them.
+  earliest_start: Int,
 }
 
 pub type Galley {
@@ -102,6 +105,11 @@ pub fn Galley.has_guide(self, from: Int, to: Int) -> Bool {
 
   proof if 0 <= from < to <= @blocks.size { guides_add_up(self, from, to) }
   not @blocks[from].guide.is_empty() or @blocks[to - 1].guides_so_far > @blocks[from].guides_so_far
+}
+
+// Whether a column that held the blocks from `from` to `to` would run past a forced break.
+pub fn Galley.has_forced_break(self, from: Int, to: Int) -> Bool {
+  from < @blocks[to - 1].earliest_start
 }
 
 pub fn Galley.height(self) -> Int { @height_of(0, @blocks.size) }
@@ -149,6 +157,7 @@ pub fn set_galley(
 
   // Text of no width still needs a place in the balloon, so its band is never empty.
   var blocks = List<Block>(), text_width = 1, guide_width = 0, top = 0, guides_so_far = 0
+  var earliest_start = 0
   for done, piece in pieces {
     invariant are_set_from(blocks, pieces[..done]), form_a_strip(blocks)
     invariant fill_bands(blocks, text_width, guide_width), text_width >= 1, guide_width >= 0
@@ -177,10 +186,12 @@ pub fn set_galley(
       bottom,
       break_after: piece.break_after,
       guides_so_far,
+      earliest_start,
     }
 
     blocks.push(block)
     top = bottom
+    if piece.break_after is :forced { earliest_start = done + 1 }
   }
 
   spec uncentered = blocks

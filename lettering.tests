@@ -314,3 +314,52 @@ test "a row is set from the horizontal forms, and is refused if one is missing" 
     == "20: え(10,10)20 !(12,32)6 ?(18,30)10"
   expect fit_with_mark(none) fails :missing_glyph("!")
 }
+
+// Shows each choice with how many phrases it splits.
+fn splits(marked: Str, width: Int, height: Int, style: Style = house) -> List<(Text, Int)> {
+  fit_marked(marked, rectangle(width, height), style).map(it => (it.show(), Int(it.split_phrases)))
+}
+
+test "a column ends at a forced break, even in a balloon that's tall enough to go on" {
+  expect splits("はい// わかりました", 64, 180) == [("20 はい|わかりました", 0)]
+  expect splits("違う/ 俺じゃない", 120, 600)[0] == ("40 違う俺じゃない", 0)
+  expect splits("違う// 俺じゃない", 120, 600) == [("40 違う|俺じゃない", 0)]
+}
+
+test "dialogue that would fit only without its forced breaks is refused" {
+  expect splits("はい// わかりました", 63, 180) fails :does_not_fit
+  expect splits("はい/ わかりました", 63, 180) == [("20 はいわかりました", 0)]
+  expect splits("あ// い// う", 88, 200) == [("20 あ|い|う", 0)]
+  expect splits("あ// い// う", 87, 200) fails :does_not_fit
+}
+
+test "a phrase mark gives way to a forced break" {
+  expect splits("あい/ う// え", 64, 100) == [("20 あいう|え", 0)]
+}
+
+test "the library chooses any further breaks, and only those can split a phrase" {
+  expect splits("あ// いうえおか", 88, 80).sorted()
+    == [("20 あ|いう|えおか", 1), ("20 あ|いうえ|おか", 1)]
+
+  whole = Style { ..house, may_split_phrases: false }
+  expect splits("あ// いうえおか", 88, 80, whole) fails :does_not_fit
+  expect splits("あ// いうえおか", 64, 120, whole) == [("20 あ|いうえおか", 0)]
+}
+
+test "a forced break never makes an empty column" {
+  expect splits("あい//", 40, 60) == [("20 あい", 0)]
+  expect splits(each("// あ// // い", "あ // い"), 64, 60) == [("20 あ|い", 0)]
+}
+
+test "a word with a guide can force a break before a row" {
+  expect joined("天気=てんき// 12日", 84, 100, 2)
+    == "20: 天(44,30)20 気(44,50)20 て(64,31)10 ん(64,45)10 き(64,58)10"
+      + " | 1(10,30)10 2(20,30)10 日(10,50)20"
+  expect joined("天気=てんき// 12日", 83, 100, 2) fails :does_not_fit
+}
+
+test "forcing the breaks that the best choice has anyway leaves it as it was" {
+  balloon = oval(each(300, 500), 400)
+  forced = fit_marked("今日=きょう は// 本当=ほんとう に/ いい// 天気=てんき ですね。", balloon)
+  expect forced[0] == fit_marked(speech, balloon)[0]
+}

@@ -36,3 +36,9 @@ test "a place can't be reached by leaving a column empty" {
   expect places_for("あ", waist) == [0, 48]
   expect places_for("あい", waist).is_empty()
 }
+
+test "a forced break takes a column, even where there's room to go on" {
+  expect places_for("あ// いーー", steeple()) == [30, 31, 32]
+  expect places_for("あーー// い", steeple()) == [6, 7, 8]
+  expect places_for("あー// いー", steeple()).is_empty()
+}

@@ -5,18 +5,20 @@ import ./galley { Galley, GlyphSize, Role, set_galley }
 import ./script { Word, cut_into_pieces }
 import ./style { Style }
 
-// Reads words such as "今日=きょう は/ [OK] だ", where = gives a guide, / marks a phrase break and
-// brackets mark a row.
+// Reads words such as "今日=きょう は/ [OK] だ", where = gives a guide, / marks a phrase break, //
+// forces a break and brackets mark a row.
 pub fn words_of(marked: Str) -> List<Word> {
   var words = List<Word>()
   for part in marked.words() {
-    (text, guide) = part.trim_suffix("/").cut('=')
+    unforced = part.trim_suffix("//")
+    (text, guide) = unforced.trim_suffix("/").cut('=')
     row = text.strip_prefix("[")?.strip_suffix("]")
     words.push(Word {
       text: row else text,
       guide: guide else "",
-      ends_phrase: part.ends_with("/"),
+      ends_phrase: unforced.ends_with("/"),
       is_row: row is not none,
+      ends_column: part.ends_with("//"),
     })
   }
 

@@ -25,10 +25,14 @@ pub data Word {
 
   // Sets the text as a row: side by side in one cell. It can have up to four characters.
   is_row: Bool = false,
+
+  // Forces a break after the text, so that what follows begins the next column. It counts as a
+  // phrase break, and does nothing before the dialogue's first character or after its last.
+  ends_column: Bool = false,
 }
 
-// What it would mean to end a column at some place.
-pub type Break = forbidden | inside_phrase | between_phrases
+// What it would mean to end a column at some place. One has to end where the break is `forced`.
+pub type Break = forbidden | inside_phrase | between_phrases | forced
 
 // A word with its guide, or else a row or a single character. A character is what a reader would
 // call one, so it includes any voicing mark or variation selector.
@@ -106,7 +110,10 @@ fn pieces_of(words: [Word], limit: JoinLimit) -> List<Piece> fails Refusal {
     invariant every piece in pieces { piece.word < index }
 
     pieces.extend(pieces_of_word(word, index, limit))
-    if word.ends_phrase and edit pieces.last() is some(last) { last.break_after = :between_phrases }
+    if edit pieces.last() is some(last) and last.break_after is not :forced {
+      if word.ends_phrase { last.break_after = :between_phrases }
+      if word.ends_column { last.break_after = :forced }
+    }
   }
 
   pieces
@@ -215,7 +222,7 @@ fn places_in_pairs(text: [Text], style: Style) -> List<Bool> {
 
 // The publisher's rules come before the letterer's marks.
 fn may_break(before: Piece, after: Piece, style: Style) -> Bool {
-  (before.break_after is :between_phrases or style.may_split_phrases)
+  (before.break_after is :between_phrases | :forced or style.may_split_phrases)
     and before.may_end_column(style)
     and after.may_begin_column(style)
 }

@@ -1,6 +1,7 @@
 import ./samples { words_of }
 
-// Shows a phrase break as /, and any other place where a column may end as a dot.
+// Shows a phrase break as /, a forced one as //, and any other place where a column may end as a
+// dot.
 fn show_breaks(marked: Str, style: Style = Style.usual(10, 20, 1, 0)) -> Text {
   var shown = ""
   for piece in cut_into_pieces(words_of(marked), style) {
@@ -9,6 +10,7 @@ fn show_breaks(marked: Str, style: Style = Style.usual(10, 20, 1, 0)) -> Text {
       :forbidden => ""
       :inside_phrase => "."
       :between_phrases => "/"
+      :forced => "//"
     })
   }
 
@@ -111,4 +113,18 @@ test "an empty marked Word is like any empty Word" {
   expect show_breaks("あ []/ い [] う") == "あ/い.う/"
   expect show_breaks("[]") fails :no_text
   expect show_breaks("あ []=い") fails :guide_without_text(1)
+}
+
+test "any Word can force a break, with or without a phrase mark" {
+  expect show_breaks("あい// 天気=てんき// [OK]// う/// え") == "あ.い//天気//OK//う//え/"
+}
+
+test "the marks at one place make one break, which is forced if any of them is" {
+  expect show_breaks(each("あ // い", "あ// // い", "あ// / い", "あ/ // い", "あ [] []// い"))
+    == "あ//い/"
+}
+
+test "a forced break at either end of the dialogue does nothing" {
+  expect show_breaks(each("// あい", "あい//", "// // あい// //")) == "あ.い/"
+  expect show_breaks("//") fails :no_text
 }
