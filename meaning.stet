@@ -423,8 +423,26 @@ pub spec fn is_fault_in(refusal: Refusal, words: [Word], style: Style) -> Bool {
     :forbidden_closing => not style.exempts_dialogue_ends
       and text.last() is some((_, last))
       and is_one_of(last.text, style.never_last)
+    :forbidden_break(index) => any at in 1..text.size {
+      text[at - 1].0 == index
+        and forces_break(words, index, text[at].0)
+        and forbids_break(text.map(it => it.1.text), at, style)
+    }
     :missing_glyph(_) | :does_not_fit => false
   }
+}
+
+// A break is forced after one of the words from `from` to `to`.
+pub spec fn forces_break(words: [Word], from: Int, to: Int) -> Bool {
+  any i in max(from, 0)..min(to, words.size) { words[i].ends_column }
+}
+
+// A break before `text[at]` would go against rule 3 or rule 7.
+pub spec fn forbids_break(text: [Text], at: Int, style: Style) -> Bool {
+  0 < at < text.size
+    and (is_one_of(text[at - 1], style.never_last)
+      or is_one_of(text[at], style.never_first)
+      or cuts_a_pair(text, at, style.paired))
 }
 
 pub spec fn is_guide_without_text(words: [Word], index: Int) -> Bool {

@@ -16,3 +16,6 @@ pub type Refusal =
   | does_not_fit
   // The word at this index is marked as a row, and has more than four characters.
   | row_too_long(Size)
+  // A break is forced after the text of the word at this index, by that word or an empty one after
+  // it. It would cut a pair, or leave a forbidden character at one end of a column.
+  | forbidden_break(Size)

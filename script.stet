@@ -83,6 +83,8 @@ pub fn cut_into_pieces(words: [Word], style: Style) -> List<Piece> fails Refusal
 
     at += pieces[i - 1].characters.size
     if is_in_pair[at] or not may_break(pieces[i - 1], pieces[i], style) {
+      // A phrase mark here is ignored, but a forced break can be neither ignored nor obeyed.
+      if pieces[i - 1].break_after is :forced { fail :forbidden_break(pieces[i - 1].word) }
       pieces[i - 1].break_after = :forbidden
     }
   }

@@ -128,3 +128,25 @@ test "a forced break at either end of the dialogue does nothing" {
   expect show_breaks(each("// あい", "あい//", "// // あい// //")) == "あ.い/"
   expect show_breaks("//") fails :no_text
 }
+
+test "a forced break beside a character that forbids it is refused, even if the ends are exempt" {
+  style = Style { ..Style.usual(10, 20, 1, 0), exempts_dialogue_ends: each(false, true) }
+  marked = each("あ え// っと", "あ 「// い」", "あ 何=なに// [!?]", "あ え // // っと// 。")
+  expect show_breaks(marked, style) fails :forbidden_break(1)
+}
+
+test "an exempt end doesn't excuse a forced break on its other side" {
+  exempt = Style { ..Style.usual(10, 20, 1, 0), exempts_dialogue_ends: true }
+  expect show_breaks(each("「// あ", "あ// ！"), exempt) fails :forbidden_break(0)
+  expect show_breaks("// ！// 「//", exempt) == "！//「/"
+}
+
+test "a break can be forced inside a run only between two whole pairs" {
+  expect show_breaks(each("…// …", "……// …", "…// ……", "………// ………")) fails :forbidden_break(0)
+  expect show_breaks("あ// ……// ………// ―") == "あ//……//………//―/"
+}
+
+test "the dialogue's other faults are reported ahead of a forced break" {
+  expect show_breaks("え// っ [ABCDE]") fails :row_too_long(2)
+  expect show_breaks("え// っ「") fails :forbidden_closing
+}

@@ -69,6 +69,9 @@ static void explain(const lettering_Refusal *refusal) {
     case lettering_Refusal_row_too_long:
       fprintf(stderr, "Word %" PRId64 " is too long for a row.\n", refusal->row_too_long + 1);
       break;
+    case lettering_Refusal_forbidden_break:
+      fprintf(stderr, "A break is forced after word %" PRId64 ", where a column may not end.\n", refusal->forbidden_break + 1);
+      break;
   }
 }
 
