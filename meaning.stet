@@ -13,6 +13,7 @@ pub spec fn keeps_rules(layout: Layout, words: [Word], balloon: Balloon, style: 
   style.min_size <= layout.size <= style.max_size
     and has_every_character(layout.columns, words, style.join_limit)
     and (every column in layout.columns { has_whole_rows(column.glyphs, layout.size) })
+    and (every column in layout.columns { has_no_forced_break(column.glyphs, words) })
     and is_well_placed(layout.columns, balloon, style)
 }
 
@@ -410,6 +411,17 @@ pub spec fn squeezed_end(row: [Glyph], count: Int, size: Int) -> Int {
   if total > max(size, 0) { size * end / total } else { end }
 }
 
+// Rule 9. No break is forced between two neighbors in this column. With rule 1, that leaves each
+// forced break between two columns, or else at an end of the dialogue.
+pub spec fn has_no_forced_break(glyphs: [Glyph], words: [Word]) -> Bool {
+  every i in 1..glyphs.size { not forces_break(words, glyphs[i - 1].word, glyphs[i].word) }
+}
+
+// A break is forced after one of the words from `from` to `to`.
+pub spec fn forces_break(words: [Word], from: Int, to: Int) -> Bool {
+  any i in max(from, 0)..min(to, words.size) { words[i].ends_column }
+}
+
 // What the refusal says is wrong with the words is so.
 pub spec fn is_fault_in(refusal: Refusal, words: [Word], style: Style) -> Bool {
   text = text_of(words, words.size, style.join_limit)
@@ -430,11 +442,6 @@ pub spec fn is_fault_in(refusal: Refusal, words: [Word], style: Style) -> Bool {
     }
     :missing_glyph(_) | :does_not_fit => false
   }
-}
-
-// A break is forced after one of the words from `from` to `to`.
-pub spec fn forces_break(words: [Word], from: Int, to: Int) -> Bool {
-  any i in max(from, 0)..min(to, words.size) { words[i].ends_column }
 }
 
 // A break before `text[at]` would go against rule 3 or rule 7.

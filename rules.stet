@@ -16,6 +16,7 @@ pub fn is_sound(layout: Layout, words: [Word], balloon: Balloon, style: Style) -
   style.min_size <= layout.size <= style.max_size
     and has_every_character(layout, words, style.join_limit)
     and layout.columns.all(column => has_whole_rows(column.glyphs, layout.size))
+    and layout.columns.all(column => has_no_forced_break(column.glyphs, words))
     and is_in_reading_order(layout)
     and keeps_margin(layout, balloon, style.margin)
     and avoids_forbidden_ends(layout, style)
@@ -84,6 +85,14 @@ fn squeezed_end(row: [Glyph], count: Int, size: Int) -> Int {
   total = row.sum(glyph => glyph.in_row?.measured_width else glyph.width)
   end = row[..count].sum(glyph => glyph.in_row?.measured_width else glyph.width)
   if total > max(size, 0) { Int(i128(size) * end / total) } else { end }
+}
+
+fn has_no_forced_break(glyphs: [Glyph], words: [Word]) -> Bool {
+  claim result == meaning.has_no_forced_break(glyphs, words)
+
+  every i in 1..glyphs.size {
+    every word in glyphs[i - 1].word..glyphs[i].word { not words[word].ends_column }
+  }
 }
 
 fn is_in_reading_order(layout: Layout) -> Bool {

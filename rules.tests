@@ -136,6 +136,17 @@ test "an exemption covers the dialogue's own two ends, and no others" {
   expect not passes_in_columns(each("あ っ", "あ っい う", "「 あ", "あ い「 う"), exempt)
 }
 
+test "a column that runs past a forced break is caught" {
+  balloon = Balloon.trace(0, 100, _ => Room { top: 0, bottom: 100 })
+  expect is_sound(sample(), words_of("あい// 今日=きょう は// //"), balloon, house)
+  expect not is_sound(sample(), words_of("あい 今日=きょう// は"), balloon, house)
+
+  var spaced = sample()
+  spaced.columns[1].glyphs[2].word = 3
+  expect is_sound(spaced, words_of("あい 今日=きょう / は"), balloon, house)
+  expect not is_sound(spaced, words_of("あい 今日=きょう // は"), balloon, house)
+}
+
 test "a guide that strays from its word is caught" {
   expect not passes_after(columns => { columns[1].guides[0].left = 24 })
   expect not passes_after(columns => { columns[1].guides[0].left = 26 })
