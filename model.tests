@@ -39,7 +39,13 @@ const never_last: List<Text> = ["「", "〈\u{fe00}"]
 const paired: List<List<Text>> = [["…", "…\u{fe0f}"], ["―"]]
 
 // A Word whose characters are known, so that the model needn't find them.
-data Spelling { text: List<Text>, guide: List<Text>, ends_phrase: Bool, is_row: Bool }
+data Spelling {
+  text: List<Text>,
+  guide: List<Text>,
+  ends_phrase: Bool,
+  is_row: Bool,
+  ends_column: Bool = false,
+}
 
 // `stretch` has how much wider and taller than the type size each character is, in each role. The
 // font lacks one that it leaves out.
@@ -80,6 +86,16 @@ fn random_words(edit rng: random.Rng) -> List<Spelling> {
       ends_phrase: rng.below(2) == 0,
       is_row: rng.below(8) == 0,
     })
+  }
+
+  // A third of the dialogues have forced breaks, and empty Words that may carry them.
+  if rng.below(3) == 0 {
+    for _ in 0..rng.below(3) {
+      empty = Spelling { text: [], guide: [], ends_phrase: rng.below(2) == 0, is_row: false }
+      words.insert(rng.below(words.size + 1), empty)
+    }
+
+    for edit word in words { word.ends_column = rng.below(2) == 0 }
   }
 
   words
@@ -143,6 +159,7 @@ fn World.layouts(self) -> List<Layout> fails Refusal {
       guide: word.guide.join(""),
       ends_phrase: word.ends_phrase,
       is_row: word.is_row,
+      ends_column: word.ends_column,
     }
   })
 
@@ -177,6 +194,18 @@ fn World.marks(self) -> List<Int> {
 fn World.is_between_marks(self, count: Int) -> Bool {
   marks = @marks()
   any i in 0..=marks.size { marks[..i].sum() == count }
+}
+
+// Returns how many characters come before each forced break that does anything, in order.
+fn World.forced_breaks(self) -> List<Int> {
+  total = @words.sum(word => word.text.size)
+  var breaks = List<Int>(), count = 0
+  for word in @words {
+    count += word.text.size
+    if word.ends_column and 0 < count < total { breaks.push_unique(count) }
+  }
+
+  breaks
 }
 
 // One character, or the characters of a row.
@@ -276,13 +305,16 @@ fn Model.fits_from(self, first: Int, left: Int) -> Bool {
   style = @world.style
   pitch = @text_width + @guide_width + style.min_size * style.gap_percent / 100
   for end in first + 1..=@units.size {
-    may_end = end == @units.size or @units[end - 1].ends_phrase or style.may_split_phrases
-    if may_end
+    count = @units[..end].sum(unit => unit.text.size)
+    must_end = end == @units.size or @world.forced_breaks().has(count)
+    if (must_end or @units[end - 1].ends_phrase or style.may_split_phrases)
         and @column_fits(first, end, left)
-        and @world.is_between_marks(@units[..end].sum(unit => unit.text.size))
+        and @world.is_between_marks(count)
         and @fits_from(end, left - pitch) {
       return true
     }
+
+    if must_end { break }
   }
 
   false
@@ -320,6 +352,15 @@ fn refusal_at_minimum(world: World) -> Refusal? {
   if not world.style.exempts_dialogue_ends {
     if never_first.has(text[0]) { return :forbidden_opening }
     if never_last.has(text[text.size - 1]) { return :forbidden_closing }
+  }
+
+  owners = List.filled_by(world.words.size, i => world.words[i].text.map(_ => i)).flat_map(it => it)
+  for count in world.forced_breaks() {
+    if never_last.has(text[count - 1])
+        or never_first.has(text[count])
+        or not world.is_between_marks(count) {
+      return :forbidden_break(owners[count - 1])
+    }
   }
 
   if world.slices.all(slice => slice.bottom <= slice.top) { return :does_not_fit }
@@ -396,7 +437,7 @@ fn unmarked_breaks(layout: Layout, words: [Spelling]) -> Int {
   for i in 1..layout.columns.size {
     before = layout.columns[i - 1].glyphs
     between = words[before[before.size - 1].word..layout.columns[i].glyphs[0].word]
-    if not between.any(word => word.ends_phrase) { count += 1 }
+    if not between.any(word => word.ends_phrase or word.ends_column) { count += 1 }
   }
 
   count
@@ -448,6 +489,38 @@ test "each break is between two marks, and beside no character that forbids it" 
         expect not never_first.has(layout.columns[i].glyphs[0].text)
       }
     }
+  }
+}
+
+fn world_with_forced_breaks(edit rng: random.Rng) -> World {
+  loop {
+    world = random_world(edit rng)
+    if not world.forced_breaks().is_empty() and refusal_at_minimum(world) is none { return world }
+  }
+}
+
+test "in every choice a column ends at each forced break, and that splits no phrase" (seed: u64) {
+  var rng = random.new(seed)
+  for _ in 0..5 {
+    world = world_with_forced_breaks(edit rng)
+    for layout in world.layouts() {
+      sizes = layout.columns.map(column => column.glyphs.size)
+      ends = List.filled_by(sizes.size, i => sizes[..i + 1].sum())
+      expect world.forced_breaks().all(count => ends.has(count))
+      expect layout.split_phrases == unmarked_breaks(layout, world.words)
+    }
+  }
+}
+
+test "forcing a break before and after the whole dialogue changes no answer" (seed: u64) {
+  var rng = random.new(seed)
+  for _ in 0..10 {
+    var plain = world_that_fits(edit rng)
+    plain.words.insert(0, Spelling { text: [], guide: [], ends_phrase: false, is_row: false })
+    var forced = copy plain
+    forced.words[0].ends_column = true
+    forced.words[forced.words.size - 1].ends_column = true
+    expect forced.layouts() == plain.layouts()
   }
 }
 
