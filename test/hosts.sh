@@ -54,6 +54,13 @@ for limit in -1 5 22 x ''; do
   expect_letter 2 "$(dist/letter 2>&1)" --join "$limit" oval 200 300 $svg 12
 done
 
+# A // forces a break, after any kind of word or by itself.
+expect_letter 0 "size 40: 違う | 俺じゃない" oval 200 600 $svg 違う// 俺じゃない
+expect_letter 0 "size 40: 空 | OK | だ | よ" oval 400 400 $svg // 空=そら// '[OK]///' だ // よ//
+expect_letter 0 "size 40: あ//い/" oval 200 400 $svg あ//い/=/
+expect_letter 1 "The text doesn't fit at the minimum size." oval 60 600 $svg 違う// 俺じゃない
+expect_letter 1 "A break is forced after word 2, where a column may not end." oval 400 400 $svg あ え// っ
+
 # No character that XML rules out gets into the drawing: the controls, U+FFFE and U+FFFF.
 for octal in $(printf '%03o ' $(seq 1 8) 11 12 $(seq 14 31)) '357\277\276' '357\277\277'; do
   character=$(printf "\\$octal")

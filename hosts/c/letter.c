@@ -14,7 +14,7 @@ typedef struct {
 
 static int usage(void) {
   fputs("usage: letter [--exempt-ends] [--join LIMIT] oval|cloud|leaning WIDTH HEIGHT FILE.svg WORD...\n"
-        "A word is TEXT or TEXT=GUIDE, and a / at its end marks a phrase break.\n"
+        "A word is TEXT or TEXT=GUIDE. A / at its end marks a phrase break, and // forces a break.\n"
         "Write its text as [TEXT] to set it as a row, side by side in one cell.\n"
         "--exempt-ends lets the dialogue open or close with a forbidden character.\n"
         "--join makes rows of numbers, and of marks such as !?, of up to LIMIT characters (0 to 4).\n", stderr);
@@ -40,18 +40,25 @@ static bool read_join_limit(const char *digit, int64_t *limit) {
   return 0 <= *limit && *limit <= 4 && digit[1] == 0;
 }
 
+// Removes `mark` from the argument's end, and returns whether it was there.
+static bool cut_mark(char *argument, const char *mark) {
+  size_t size = strlen(argument), mark_size = strlen(mark);
+  bool is_marked = size >= mark_size && strcmp(argument + size - mark_size, mark) == 0;
+  if (is_marked) argument[size - mark_size] = 0;
+  return is_marked;
+}
+
 // Cuts the argument up in place.
 static lettering_Word read_word(char *argument) {
-  size_t size = strlen(argument);
-  bool ends_phrase = size > 0 && argument[size - 1] == '/';
-  if (ends_phrase) argument[size - 1] = 0;
+  bool ends_column = cut_mark(argument, "//");
+  bool ends_phrase = cut_mark(argument, "/");
   char *guide = strchr(argument, '=');
   if (guide) *guide++ = 0;
-  size = strlen(argument);
+  size_t size = strlen(argument);
   bool is_row = argument[0] == '[' && argument[size - 1] == ']';
   if (is_row) argument[size - 1] = 0, argument++;
-  return (lettering_Word){
-      .text = text_of(argument), .guide = text_of(guide ? guide : ""), .ends_phrase = ends_phrase, .is_row = is_row};
+  return (lettering_Word){.text = text_of(argument), .guide = text_of(guide ? guide : ""),
+                          .ends_phrase = ends_phrase, .is_row = is_row, .ends_column = ends_column};
 }
 
 static void explain(const lettering_Refusal *refusal) {
