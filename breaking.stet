@@ -133,11 +133,9 @@ fn keep_if_cheap(edit best: List<Path>, path: Path) {
     identical(kept, path) or any other in old best { identical(kept, other) }
   }
 
-  rank = best.count(other => other.cost <= path.cost)
-  if rank < paths_per_end {
-    best.insert(rank, path)
-    best.truncate(paths_per_end)
-  }
+  if best.size == paths_per_end and best[paths_per_end - 1].cost <= path.cost { return }
+  best.insert(best.count(other => other.cost <= path.cost), path)
+  best.truncate(paths_per_end)
 }
 
 // Follows the path at `index` in the last layer back to the start.

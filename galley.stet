@@ -117,6 +117,19 @@ pub fn Galley.height(self) -> Int { @height_of(0, @blocks.size) }
 // Returns how wide `count` columns are, without the first one's guides.
 pub fn Galley.width_of(self, count: Int) -> Int { (count - 1) * @pitch + @text_width }
 
+// Returns how many columns it takes to keep the forced breaks, if each is filled up to `height`.
+pub fn Galley.fewest_columns_of(self, height: Int) -> Int {
+  var count = 1, from = 0
+  for at in 1..@blocks.size {
+    if @has_forced_break(from, at + 1) or @height_of(from, at + 1) > height {
+      count += 1
+      from = at
+    }
+  }
+
+  count
+}
+
 pub fn Galley.most_columns_in(self, width: Int) -> Int {
   if width < @text_width { 0 } else { min((width - @text_width) / @pitch + 1, @blocks.size) }
 }

@@ -14,6 +14,12 @@ test "columns are only spaced for guides if there are some" {
   expect galley_of("空=そら").width_of(3) == 20 + 2 * 34
 }
 
+test "each stretch between forced breaks needs columns of its own" {
+  expect galley_of("あいう/ え/ おか").fewest_columns_of(40) == 3
+  expect galley_of("あいう// え// おか").fewest_columns_of(40) == 4
+  expect galley_of("あいう// え// おか").fewest_columns_of(1000) == 3
+}
+
 test "a short guide is spread along its word" {
   block = galley_of("あ 時計=とけい").blocks[1]
   expect corners(block.glyphs) == [(0, 20), (0, 40)]

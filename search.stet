@@ -146,7 +146,8 @@ fn Search.try_galley(edit self, galley: Galley, edit places: Places, step: Int) 
   if tallest <= 0 { return }
 
   marks = galley.blocks.count(block => block.break_after is :between_phrases | :forced)
-  for count in max(galley.height().ceil_div(tallest), 1)..=galley.most_columns_in(width) {
+  fewest = max(galley.height().ceil_div(tallest), galley.fewest_columns_of(tallest))
+  for count in fewest..=galley.most_columns_in(width) {
     invariant if step == 1 and @choices.is_empty() {
       every fewer in 1..min(count, galley.blocks.size + 1) { not @has_place_for(galley, fewer) }
     }

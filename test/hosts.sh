@@ -90,6 +90,10 @@ timeout 60 dist/letter --join 4 oval 1300 1500 $svg "$numbers" >dist/numbers.txt
 [ "$(head -n 1 dist/numbers.txt | sed 's/^size [0-9]*://; s/[| ]//g')" = "$numbers" ]
 if grep -q '[123] |' dist/numbers.txt; then exit 1; fi
 
+# Forced breaks call for far more columns than this text's length does. Finding that mustn't take long.
+timeout 20 dist/letter oval 6000 1500 $svg $(yes あいうえお// | head -n 200) >dist/forced.txt
+[ "$(sed 's/^size [0-9]*://; s/$/ |/' dist/forced.txt)" = "$(yes ' あいうえお |' | head -n 200 | tr -d '\n')" ]
+
 # A scream can't be broken, and this one is taller than the balloon. Saying so mustn't take long.
 lines=$(yes あいうえお/ | head -n 70)
 scream=あ$(yes ー | head -n 60 | tr -d '\n')
