@@ -204,7 +204,7 @@ pub spec fn Slot.takes(self, galley: Galley, from: Int, to: Int) -> Bool {
 }
 
 pub spec fn Slot.room_that_fits(self, galley: Galley, from: Int, to: Int) -> Room? {
-  if not 0 <= from < to <= galley.blocks.size { return none }
+  if not 0 <= from < to <= galley.blocks.size or galley.is_forced_apart(from, to) { return none }
   room = if galley.is_guided(from, to) { try @with_guides } else { @plain }
   height = galley.blocks[to - 1].bottom - galley.blocks[from].top
   if height <= max(room.bottom - room.top, 0) { room } else { none }

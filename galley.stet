@@ -109,6 +109,9 @@ pub fn Galley.has_guide(self, from: Int, to: Int) -> Bool {
 
 // Whether a column that held the blocks from `from` to `to` would run past a forced break.
 pub fn Galley.has_forced_break(self, from: Int, to: Int) -> Bool {
+  claim if 0 <= from < to { result == @is_forced_apart(from, to) }
+
+  proof if 0 <= from < to <= @blocks.size { earliest_start_decides(self, from, to) }
   from < @blocks[to - 1].earliest_start
 }
 
@@ -119,11 +122,18 @@ pub fn Galley.width_of(self, count: Int) -> Int { (count - 1) * @pitch + @text_w
 
 // Returns how many columns it takes to keep the forced breaks, if each is filled up to `height`.
 pub fn Galley.fewest_columns_of(self, height: Int) -> Int {
+  claim result >= 1 and any firsts: List<Int> { firsts.size == result and @parts(firsts, height) }
+
   var count = 1, from = 0
+  spec var firsts: [Int] = [0]
   for at in 1..@blocks.size {
+    invariant firsts.size == count and count >= 1 and firsts[count - 1] == from and 0 <= from < at
+    invariant @parts(firsts, height)
+
     if @has_forced_break(from, at + 1) or @height_of(from, at + 1) > height {
       count += 1
       from = at
+      spec firsts = firsts + [at]
     }
   }
 
@@ -177,6 +187,7 @@ pub fn set_galley(
     invariant every block in blocks { are_in_cells(block.glyphs) and are_in_cells(block.guide) }
     invariant top == if done == 0 { 0 } else { blocks[done - 1].bottom }
     invariant guides_so_far == if done == 0 { 0 } else { blocks[done - 1].guides_so_far }
+    invariant earliest_start == earliest_start_of(blocks, done)
 
     var glyphs = glyphs_of(piece.characters, piece.word, size, :text, measure)
     var guide = glyphs_of(piece.guide, piece.word, guide_size, :guide, measure)
@@ -425,12 +436,34 @@ pub spec fn Galley.is_guided(self, from: Int, to: Int) -> Bool {
   any i in max(from, 0)..min(to, @blocks.size) { not @blocks[i].guide.is_empty() }
 }
 
-// Each block is stacked, starts where the one before it ends, and counts its guide.
+// A break is forced between two of the blocks from `from` to `to`.
+pub spec fn Galley.is_forced_apart(self, from: Int, to: Int) -> Bool {
+  any i in max(from, 0)..min(to, @blocks.size) - 1 { @blocks[i].break_after is :forced }
+}
+
+// No column of this height can hold one of these blocks and the next of them too.
+pub spec fn Galley.parts(self, firsts: [Int], height: Int) -> Bool {
+  firsts.first() == 0 and every k in 1..firsts.size {
+    0 <= firsts[k - 1] < firsts[k] < @blocks.size
+      and (@is_forced_apart(firsts[k - 1], firsts[k] + 1)
+        or @blocks[firsts[k]].bottom - @blocks[firsts[k - 1]].top > height)
+  }
+}
+
+spec fn earliest_start_of(blocks: [Block], i: Int) -> Int {
+  require 0 <= i <= blocks.size
+
+  if i == 0 or blocks[i - 1].break_after is :forced { i } else { blocks[i - 1].earliest_start }
+}
+
+// Each block is stacked, starts where the one before it ends, counts its guide, and knows the last
+// forced break.
 pub spec fn form_a_strip(blocks: [Block]) -> Bool {
   every i, block in blocks {
     block.is_stacked()
       and block.top <= block.bottom
       and block.top == (if i == 0 { 0 } else { blocks[i - 1].bottom })
+      and block.earliest_start == earliest_start_of(blocks, i)
       and block.guides_so_far
         == (if i == 0 { 0 } else { blocks[i - 1].guides_so_far })
           + (if block.guide.is_empty() { 0 } else { 1 })

@@ -271,8 +271,8 @@ pub spec fn fits_from(
   }
 }
 
-// A column may end after these blocks, and there's some height at which they keep the margin. Even
-// a column of no height needs a unit of room.
+// A column may end after these blocks, no break is forced among them, and there's some height at
+// which they keep the margin. Even a column of no height needs a unit of room.
 pub spec fn column_fits(
   galley: Galley,
   from: Int,
@@ -281,7 +281,7 @@ pub spec fn column_fits(
   balloon: Balloon,
   margin: Int,
 ) -> Bool {
-  if not 0 <= from < to <= galley.blocks.size { return false }
+  if not 0 <= from < to <= galley.blocks.size or galley.is_forced_apart(from, to) { return false }
   right = left + galley.text_width + if galley.is_guided(from, to) { galley.guide_width } else { 0 }
   height = max(galley.blocks[to - 1].bottom - galley.blocks[from].top, 1)
   galley.blocks[to - 1].break_after is not :forbidden and any top: Coordinate {

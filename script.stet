@@ -4,8 +4,8 @@ part proofs/script
 
 import unicode
 import ./meaning {
-  continues_run, cuts_a_pair, guides_of, is_fault_in, is_guide_without_text, is_one_of,
-  is_too_long_for_a_row, tagged, text_of,
+  continues_run, cuts_a_pair, forces_break, guides_of, is_fault_in, is_guide_without_text,
+  is_one_of, is_too_long_for_a_row, tagged, text_of,
 }
 import ./proofs/pairs { beginning_decides, begins_run }
 import ./refusal { Refusal }
@@ -51,6 +51,7 @@ pub fn cut_into_pieces(words: [Word], style: Style) -> List<Piece> fails Refusal
   claim if succeeds { spell(result, words, words.size, style.join_limit) }
   claim if succeeds { has_guided_words_whole(result) }
   claim if succeeds { has_safe_breaks(result, style) }
+  claim if succeeds { force_just_where_asked(result, words) }
   claim terminates
   claim if succeeds {
     are_no_longer_than_needed(result) and forbid_just_for_cause(result, words, style)
@@ -81,8 +82,14 @@ pub fn cut_into_pieces(words: [Word], style: Style) -> List<Piece> fails Refusal
       (pieces[k - 1].break_after is :forbidden) == is_forbidden_before(marked, k, words, style)
     }
 
+    invariant every k in 1..i {
+      (pieces[k - 1].break_after is :forced) == (marked[k - 1].break_after is :forced)
+    }
+
     at += pieces[i - 1].characters.size
     if is_in_pair[at] or not may_break(pieces[i - 1], pieces[i], style) {
+      proof place_in_the_text(marked, i)
+
       // A phrase mark here is ignored, but a forced break can be neither ignored nor obeyed.
       if pieces[i - 1].break_after is :forced { fail :forbidden_break(pieces[i - 1].word) }
       pieces[i - 1].break_after = :forbidden
@@ -279,6 +286,13 @@ spec fn are_no_longer_than_needed(pieces: [Piece]) -> Bool {
   }
 }
 
+pub spec fn force_just_where_asked(pieces: [Piece], words: [Word]) -> Bool {
+  every i in 1..pieces.size {
+    (pieces[i - 1].break_after is :forced)
+      == forces_break(words, pieces[i - 1].word, pieces[i].word)
+  }
+}
+
 spec fn forbid_just_for_cause(pieces: [Piece], words: [Word], style: Style) -> Bool {
   every i in 1..pieces.size {
     (pieces[i - 1].break_after is :forbidden) == is_forbidden_before(pieces, i, words, style)
@@ -305,7 +319,7 @@ pub spec fn characters_in(pieces: [Piece]) -> [Text] {
   pieces.flat_map(piece => piece.characters.map(character => character.text))
 }
 
-// One of the words from `from` to `to` ends a phrase.
+// One of the words from `from` to `to` ends a phrase, as one with a forced break does.
 spec fn has_mark(words: [Word], from: Int, to: Int) -> Bool {
-  any i in max(from, 0)..min(to, words.size) { words[i].ends_phrase }
+  any i in max(from, 0)..min(to, words.size) { words[i].ends_phrase or words[i].ends_column }
 }

@@ -14,14 +14,14 @@ import ./meaning {
 }
 import ./places { Places, slot_at }
 import ./proofs/fitting {
-  cut_fits, fit_has_limits, fit_has_slots, have_all_the_room, is_within_limits,
-  nothing_fits_without_room, slots_can_be_filled,
+  cut_fits, fit_has_enough_columns, fit_has_limits, fit_has_slots, have_all_the_room,
+  is_within_limits, nothing_fits_without_room, slots_can_be_filled,
 }
 import ./proofs/soundness { cut_keeps_boxes, cut_keeps_rules }
 import ./refusal { Refusal }
 import ./script {
-  Piece, Word, cut_into_pieces, has_guided_words_whole, has_safe_breaks, pieces_are_of_the_text,
-  spell,
+  Piece, Word, cut_into_pieces, force_just_where_asked, has_guided_words_whole, has_safe_breaks,
+  pieces_are_of_the_text, spell,
 }
 import ./style { Style }
 
@@ -146,8 +146,9 @@ fn Search.try_galley(edit self, galley: Galley, edit places: Places, step: Int) 
   if tallest <= 0 { return }
 
   marks = galley.blocks.count(block => block.break_after is :between_phrases | :forced)
-  fewest = max(galley.height().ceil_div(tallest), galley.fewest_columns_of(tallest))
-  for count in fewest..=galley.most_columns_in(width) {
+  fewest = galley.fewest_columns_of(tallest)
+  proof counts_are_enough(self, galley, fewest)
+  for count in max(galley.height().ceil_div(tallest), fewest)..=galley.most_columns_in(width) {
     invariant if step == 1 and @choices.is_empty() {
       every fewer in 1..min(count, galley.blocks.size + 1) { not @has_place_for(galley, fewer) }
     }

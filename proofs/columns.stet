@@ -2,7 +2,10 @@
 
 import /galley { Block, Galley, Glyph, are_between, are_stacked, strip_glyphs, strip_guides }
 import /layout { Column, are_moved }
-import /meaning { are_beside, has_whole_rows, is_centered, share_no_word }
+import /meaning {
+  are_beside, forces_break, has_no_forced_break, has_whole_rows, is_centered, share_no_word,
+}
+import /script { Word }
 import ./cells { alike_keep_rows }
 
 // No other block has any of a word that has a guide.
@@ -111,6 +114,40 @@ pub proof fn column_has_whole_rows(
 
   run_has_whole_rows(galley, from, to)
   alike_keep_rows(column.glyphs, strip_glyphs(galley.blocks[from..to]), galley.size)
+}
+
+pub proof fn column_has_no_forced_break(
+  column: Column,
+  galley: Galley,
+  from: Int,
+  to: Int,
+  left: Int,
+  top: Int,
+  words: [Word],
+) {
+  require column.holds(galley, from, to, left, top)
+  require every i in from + 1..to {
+    not forces_break(words, galley.blocks[i - 1].word, galley.blocks[i].word)
+  }
+
+  claim has_no_forced_break(column.glyphs, words)
+
+  run_has_no_forced_break(galley, from, to, words)
+}
+
+proof fn run_has_no_forced_break(galley: Galley, from: Int, to: Int, words: [Word]) {
+  require 0 <= from < to <= galley.blocks.size
+  require every i in from + 1..to {
+    not forces_break(words, galley.blocks[i - 1].word, galley.blocks[i].word)
+  }
+
+  decreases to
+
+  spec glyphs = strip_glyphs(galley.blocks[from..to])
+  claim has_no_forced_break(glyphs, words)
+  claim glyphs.last() is some(last) and last.word == galley.blocks[to - 1].word
+
+  if from < to - 1 { run_has_no_forced_break(galley, from, to - 1, words) }
 }
 
 proof fn run_has_whole_rows(galley: Galley, from: Int, to: Int) {

@@ -3,7 +3,7 @@
 
 import /balloon { Balloon, Coordinate, Length }
 import /breaking { Slot, can_finish }
-import /galley { Galley, height_from }
+import /galley { Galley, height_from, tops_go_down }
 import /meaning { column_fits, fits, fits_from }
 import /layout { Layout }
 import /search { are_slots_in, follows_plan, is_cut_from }
@@ -49,6 +49,41 @@ pub proof fn fit_has_limits(
     column_has_limits(galley, from, to, first_left, balloon, margin, tallest)
     if count > 1 {
       fit_has_limits(galley, to, count - 1, left, balloon, margin, tallest)
+    }
+  }
+}
+
+// The blocks from `from` on need a column for each of `firsts` from `k` on.
+pub proof fn fit_has_enough_columns(
+  galley: Galley,
+  firsts: [Int],
+  k: Int,
+  from: Int,
+  count: Int,
+  left: Int,
+  balloon: Balloon,
+  margin: Length,
+  tallest: Int,
+) {
+  require galley.parts(firsts, tallest - 2 * margin), balloon.is_no_taller_than(tallest)
+  require 0 <= k < firsts.size, from <= firsts[k] < galley.blocks.size
+  require fits_from(galley, from, count, left, balloon, margin)
+  decreases firsts.size - k
+  claim count >= firsts.size - k
+
+  if k + 1 < firsts.size {
+    first_left = left + (count - 1) * galley.pitch
+    prove every to in from + 1..=galley.blocks.size {
+      if column_fits(galley, from, to, first_left, balloon, margin)
+          and fits_from(galley, to, count - 1, left, balloon, margin) {
+        count >= firsts.size - k
+      }
+    } by {
+      column_has_limits(galley, from, to, first_left, balloon, margin, tallest)
+      tops_go_down(galley, from, firsts[k])
+      if firsts[k + 1] + 1 < to { tops_go_down(galley, firsts[k + 1] + 1, to - 1) }
+      prove to <= firsts[k + 1]
+      fit_has_enough_columns(galley, firsts, k + 1, to, count - 1, left, balloon, margin, tallest)
     }
   }
 }

@@ -86,6 +86,14 @@ proof fn guides_add_up(galley: Galley, from: Int, to: Int) {
   if from + 1 < to { guides_add_up(galley, from, to - 1) }
 }
 
+proof fn earliest_start_decides(galley: Galley, from: Int, to: Int) {
+  require 0 <= from, 0 < to <= galley.blocks.size
+  decreases to
+  claim (from < galley.blocks[to - 1].earliest_start) == galley.is_forced_apart(from, to)
+
+  if to > 1 { earliest_start_decides(galley, from, to - 1) }
+}
+
 pub proof fn tops_go_down(galley: Galley, from: Int, to: Int) {
   require 0 <= from <= to < galley.blocks.size
   decreases to

@@ -20,13 +20,47 @@ proof fn breaks_spell_nothing(these: [Piece], those: [Piece]) {
   claim every i in 0..=these.size { characters_in(these[..i]) == characters_in(those[..i]) }
 }
 
-// Each piece has a phrase break after it just if one of the first `count` words marks one there.
+// Each piece has a forced break after it just if one of the first `count` words forces one there,
+// and otherwise a phrase break just if one marks it.
 spec fn have_the_marks(pieces: [Piece], words: [Word], count: Int) -> Bool {
   every i, piece in pieces {
     next = if i + 1 < pieces.size { Int(pieces[i + 1].word) } else { count }
     piece.break_after
-      == if has_mark(words, piece.word, next) { :between_phrases } else { :inside_phrase }
+      == if forces_break(words, piece.word, next) {
+        :forced
+      } else if has_mark(words, piece.word, next) {
+        :between_phrases
+      } else {
+        :inside_phrase
+      }
   }
+}
+
+// The place before piece `i` is one that the dialogue's text has, between the same two characters.
+proof fn place_in_the_text(pieces: [Piece], i: Int) {
+  require 0 < i < pieces.size
+
+  spec text = pieces.flat_map(piece => tagged(piece.word, piece.characters))
+  spec at = characters_in(pieces[..i]).size
+  spec (before, after) = (pieces[i - 1], pieces[i])
+  claim 0 < at < text.size and text.map(it => it.1.text) == characters_in(pieces)
+  claim text[at - 1].0 == before.word
+    and text[at - 1].1 == before.characters[before.characters.size - 1]
+  claim text[at].0 == after.word and text[at].1 == after.characters[0]
+
+  text_has_the_characters(pieces)
+  text_has_the_characters(pieces[..i])
+  ends_of_the_text(pieces[..i])
+  ends_of_the_text(pieces[i..])
+  prove pieces == pieces[..i] + pieces[i..]
+}
+
+proof fn text_has_the_characters(pieces: [Piece]) {
+  decreases pieces.size
+  claim pieces.flat_map(piece => tagged(piece.word, piece.characters)).map(it => it.1.text)
+    == characters_in(pieces)
+
+  if not pieces.is_empty() { text_has_the_characters(pieces[..pieces.size - 1]) }
 }
 
 proof fn ends_of_the_text(pieces: [Piece]) {

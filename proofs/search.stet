@@ -7,7 +7,8 @@ proof fn new_choices_keep_rules(search: Search, galley: Galley, pieces: [Piece],
 
   require spell(pieces, words, words.size, style.join_limit),
     has_guided_words_whole(pieces),
-    has_safe_breaks(pieces, style)
+    has_safe_breaks(pieces, style),
+    force_just_where_asked(pieces, words)
   require are_set_from(galley.blocks, pieces), style.min_size <= galley.size <= style.max_size
 
   claim every choice in search.choices {
@@ -47,6 +48,29 @@ proof fn counts_have_limits(search: Search, galley: Galley) {
     }
   } by {
     places_have_limits(search, galley, count)
+  }
+}
+
+// Nor is it fewer than the forced breaks call for.
+proof fn counts_are_enough(search: Search, galley: Galley, fewest: Int) {
+  spec (balloon, margin, tallest) = (search.balloon, search.style.margin, search.body.tallest)
+
+  require any firsts: List<Int> {
+    firsts.size == fewest and galley.parts(firsts, tallest - 2 * margin)
+  }
+
+  claim every count in 1..=galley.blocks.size {
+    if search.has_place_for(galley, count) { count >= fewest }
+  }
+
+  prove every firsts: List<Int>, count: Int, left: Int {
+    if galley.parts(firsts, tallest - 2 * margin)
+        and 1 <= count <= galley.blocks.size
+        and fits_from(galley, 0, count, left, balloon, margin) {
+      count >= firsts.size
+    }
+  } by {
+    fit_has_enough_columns(galley, firsts, 0, 0, count, left, balloon, margin, tallest)
   }
 }
 

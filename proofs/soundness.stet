@@ -1,4 +1,4 @@
-// The proof that a layout which is cut from the dialogue's galley keeps rules 1 to 5, 7 and 8.
+// The proof that a layout which is cut from the dialogue's galley keeps rules 1 to 5 and 7 to 9.
 
 import /balloon { Balloon }
 import /breaking { Slot }
@@ -9,18 +9,19 @@ import /galley {
 import /layout { Column, Layout, are_placed }
 import /meaning {
   are_beside, are_inside, avoids_forbidden_ends, cuts_a_pair, glyphs_in, guides_in,
-  has_measured_boxes, has_whole_rows, is_in_order, is_in_reading_order, is_one_of,
-  keeps_guided_words_whole, keeps_guides_beside_words, keeps_margin, keeps_pairs_whole, keeps_rules,
-  spelling, tagged, texts_of, widest,
+  has_measured_boxes, has_no_forced_break, has_whole_rows, is_in_order, is_in_reading_order,
+  is_one_of, keeps_guided_words_whole, keeps_guides_beside_words, keeps_margin, keeps_pairs_whole,
+  keeps_rules, spelling, tagged, texts_of, widest,
 }
 import /script {
-  Piece, Word, begins_inside_pair, characters_in, has_guided_words_whole, has_safe_breaks, spell,
+  Piece, Word, begins_inside_pair, characters_in, force_just_where_asked, has_guided_words_whole,
+  has_safe_breaks, spell,
 }
 import /search { follows_plan, is_cut_from }
 import /style { Style }
 import ./columns {
-  column_has_guides_beside, column_has_its_blocks, column_has_whole_rows, column_is_in_its_box,
-  has_own_words, has_words_of,
+  column_has_guides_beside, column_has_its_blocks, column_has_no_forced_break,
+  column_has_whole_rows, column_is_in_its_box, has_own_words, has_words_of,
 }
 
 pub proof fn cut_keeps_rules(
@@ -33,7 +34,8 @@ pub proof fn cut_keeps_rules(
 ) {
   require spell(pieces, words, words.size, style.join_limit),
     has_guided_words_whole(pieces),
-    has_safe_breaks(pieces, style)
+    has_safe_breaks(pieces, style),
+    force_just_where_asked(pieces, words)
   require are_set_from(galley.blocks, pieces), style.min_size <= galley.size <= style.max_size
   require is_cut_from(layout, galley, balloon, style.margin)
   claim keeps_rules(layout, words, balloon, style)
@@ -56,6 +58,9 @@ pub proof fn cut_keeps_rules(
     plan_keeps_guides_beside_words(layout, galley, slots, cuts, tops, balloon, style.margin)
     plan_keeps_pairs_whole(layout, galley, slots, cuts, tops, balloon, pieces, style)
     plan_keeps_rows_whole(layout, galley, slots, cuts, tops, balloon, style.margin)
+    plan_keeps_forced_breaks(
+      layout, galley, slots, cuts, tops, balloon, style.margin, pieces, words,
+    )
   }
 }
 
@@ -291,6 +296,25 @@ proof fn plan_keeps_rows_whole(
   require follows_plan(layout, galley, slots, cuts, tops, balloon, margin)
   claim every i, column in layout.columns { has_whole_rows(column.glyphs, galley.size) } by {
     column_has_whole_rows(column, galley, cuts[i], cuts[i + 1], slots[i].left, tops[i])
+  }
+}
+
+proof fn plan_keeps_forced_breaks(
+  layout: Layout,
+  galley: Galley,
+  slots: [Slot],
+  cuts: [Int],
+  tops: [Int],
+  balloon: Balloon,
+  margin: Int,
+  pieces: [Piece],
+  words: [Word],
+) {
+  require follows_plan(layout, galley, slots, cuts, tops, balloon, margin)
+  require are_set_from(galley.blocks, pieces), force_just_where_asked(pieces, words)
+  claim every i, column in layout.columns { has_no_forced_break(column.glyphs, words) } by {
+    prove slots[i].takes(galley, cuts[i], cuts[i + 1])
+    column_has_no_forced_break(column, galley, cuts[i], cuts[i + 1], slots[i].left, tops[i], words)
   }
 }
 
