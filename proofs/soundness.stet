@@ -313,7 +313,6 @@ proof fn plan_keeps_forced_breaks(
   require follows_plan(layout, galley, slots, cuts, tops, balloon, margin)
   require are_set_from(galley.blocks, pieces), force_just_where_asked(pieces, words)
   claim every i, column in layout.columns { has_no_forced_break(column.glyphs, words) } by {
-    prove slots[i].takes(galley, cuts[i], cuts[i + 1])
     column_has_no_forced_break(column, galley, cuts[i], cuts[i + 1], slots[i].left, tops[i], words)
   }
 }
