@@ -30,3 +30,30 @@ All of this was through the release for C.
 - Voicing marks, variation selectors, half-width kana, emoji, flags, controls, bad UTF-8, and text that looks like XML or like `letter`'s marks.
 - About 35,000 timed jobs that close in on a tight fit, in pixels and micrometers, and refusals of 100,000 characters.
 - Four threads that share a balloon and a style, and README.md's examples, two of them under valgrind.
+
+## 2027-01-07, a second look (38e69f0)
+
+The code is as it was, so the findings above still stand. The style and the font are the same too. I saw both bugs only in fairly tight balloons, and neither breaks a proved rule.
+
+### Bugs
+1. **A column that has a guide leaves the line, though the outline isn't in its way.**
+   - Input: `letter oval 150 190 out.svg お 前=まえ は/ ここは 学校=がっこう だ/ ございます`.
+   - Right answer: all three columns begin at y = 40. NOTES.md says "Columns hang from one line, and one leaves that line only if the outline is in its way". Raised to 40, お前は and its guide keep the whole margin.
+   - What it did: in the only choice, at size 20, the other two columns begin at 40 and お前は at 56. That's most of a character, so it reads as an indent. Of 70,760 random first choices, 7,300 had uneven tops. In 176 of those, all with guides, a column had left the line needlessly.
+2. **Text with guides is off center, though the same layout fits at the center.** Unlike the first review's bug 1, no guide here is longer than its word.
+   - Input: `letter leaning 88 334 out.svg あの 人=ひと が/ お 前=まえ は`, and the same words in `oval 150 119`.
+   - Right answer: the characters are centered on y = 167 in the first, and on x = 75 in the second. NOTES.md says that text is centered on the balloon's area, and that "Guides don't count in centering". Slid there, every character and guide keeps the whole margin.
+   - What it did: at size 20, the first runs down from 81 to 221, which is 16 too high. The second's first choice runs across from 38 to 92, which is 10 too far left. In 260 of 27,857 random first choices, the text was 3 or more to one side and could have been slid to the center. All but two of them had guides.
+
+### For the owner to decide
+1. **Dialogue with a guide is refused, though every glyph would keep the margin.** This is the one that's likeliest to hurt. `letter oval 70 220 out.svg それは 本当=ほんとう ですか` "doesn't fit", and so it goes up to a height of 257. Yet one centered column at size 20 fits in 220, with そ at (25, 30) and ほ at (45, 90). README.md's "fits" makes a column wider along its whole length if it has any guide, so I didn't count this as a bug. But SPEC.md and NOTES.md have no such rule, and NOTES.md says that "fits" means under its own rules. Should a guide need room only where it is?
+2. **The first choice may cut a number in two.** `letter oval 140 140 out.svg 10000円だ` gives `1000 | 0円だ` first, and `10000 | 円だ` only third. `3.14だ` in an oval of 120 x 110 gives only `3.1 | 4だ` and `3. | 14だ`. NOTES.md lets a column end at any unmarked place, but a reader could take these for other numbers.
+3. **A wide balloon splits a phrase that has room to stay whole.** `letter oval 900 450 out.svg どうもすみませんでした` gives `どうもすみま | せんでした` first, and all three choices are split, at size 40. It fits whole at 38. NOTES.md says that a split "costs as much as a far smaller size". This was rare in random jobs, and I saw it only in balloons at least twice as wide as they're tall.
+4. **One bad string frees the earlier results.** README.md's example keeps the balloon, the style and the layouts in one heap, and says that a bad argument "stops the call". If a tool letters a page that way, one Word that isn't UTF-8 frees all of them, and drawing an earlier layout then reads freed memory, as valgrind showed. Only lettering_rt.h warns of this. Should README.md?
+5. **The page's origin can change the answer.** `何=なに を` in an oval of 83 x 322 is first offered at size 38. With the same outline moved to (-83, -322), it's 30. Moving to negative coordinates changed the first choice's size or breaks in about 3% of random jobs, and moving to large positive ones in none. README.md calls the search a heuristic.
+
+### Tried, with nothing else found
+All of this was through the release for C.
+- 10,000 random jobs, changing what shouldn't matter: moving the balloon to each end of the coordinates' range, tracing empty slices around it, giving each unguided character a Word of its own, widening the range of sizes, and asking for one choice. No refusal changed, and only gap 5 changed a choice. A unit ten times finer changed no refusal in 2,000 jobs, and changed 6% of the first choices.
+- Times for up to 370 characters closing in on a tight fit, for balloons over a million units wide, for a step of one micrometer, for roomy balloons and for 100 choices. The slowest took 1.1 s.
+- Under valgrind: README.md's way to replace the style's lists with no heap, freeing the Words before reading a result or a refusal, null empty text, calling `fit` from inside `measure` and having that call stop, a room that's out of range, and about 600 limits on the heap. There was no leak and no bad access.
