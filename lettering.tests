@@ -363,3 +363,21 @@ test "forcing the breaks that the best choice has anyway leaves it as it was" {
   forced = fit_marked("今日=きょう は// 本当=ほんとう に/ いい// 天気=てんき ですね。", balloon)
   expect forced[0] == fit_marked(speech, balloon)[0]
 }
+
+const at_20 = Style.usual(20, 20, 2, 10)
+
+test "a number stays in one column, or else the dialogue is refused" {
+  expect choices("10000円だ", rectangle(64, 120), at_20) == ["20 10000|円だ"]
+  expect choices("10000円だ", rectangle(64, 119), at_20) fails :does_not_fit
+}
+
+test "a letterer can break a long number by making it two Words" {
+  expect choices("100 00円だ", rectangle(64, 119), at_20) == ["20 100|00円だ"]
+}
+
+test "a number may have a point or be full-width, and the style's lists make no difference" {
+  style = each(at_20, Style { ..at_20, never_first: "", never_last: "" })
+  expect choices("3.14だ", rectangle(64, 100), style) == ["20 3.14|だ"]
+  expect choices("２０２７年", rectangle(64, 100), style) == ["20 ２０２７|年"]
+  expect choices(each("3.14だ", "２０２７年"), rectangle(64, 99), style) fails :does_not_fit
+}
