@@ -20,6 +20,7 @@
 9. **In every choice, a column ends at each forced break.** The tool marks a Word with one, and what follows that Word begins the next column. It never makes an empty column:
    - One before the dialogue's first character, or after its last, does nothing.
    - On an empty Word it falls after the character before, and several at one place count as one.
+10. **No column ends inside a number,** whatever the style's lists are. A number is an unbroken stretch of digits within one Word, with any point or comma that links two of them, as rule 8 has it: "10000", "3.14", "1,000".
 
 ## Other rules that a user would notice
 - The margin is square: a glyph's box, grown by the margin on all four sides, is inside the outline. So a slanted edge gets up to 1.4 times the margin.
@@ -27,6 +28,7 @@
 - The usual forbidden lists include half-width and vertical forms. They leave ellipses, dashes and signs such as ％ and ￥ to the publisher.
 - The usual characters that go in pairs are … ‥ ― — ─ ︙ ︰ ︱. A run carries on across Words, with guides or without, and the guides aren't part of it. Different characters, as in "…―", aren't a run.
 - A run of two or three stays whole, and one of four or five may be cut only after its second character. Dialogue that would fit only by cutting a pair is refused as not fitting. Going in pairs never stops a run from beginning or ending a column.
+- Dialogue that would fit only by cutting a number is refused as not fitting. A number stops at the end of its Word, so a letterer can break a long one by making it two Words.
 - A phrase mark at a forbidden place, or where it would cut a pair, is ignored. A phrase mark allows a break, and never forces one.
 - A forced break counts as a marked phrase break, with or without a phrase mark there. So it isn't a split phrase, and it works when phrases may not be split. A Word that has a guide, or is a row, can have one.
 - Dialogue that doesn't fit with its forced breaks is refused as not fitting, even if it would fit without them.

@@ -24,7 +24,7 @@ export fn fit(
   style: Style,
   measure: fn(Str, Int, Role) -> GlyphSize?,
 ) -> List<Layout> fails Refusal {
-  // Every layout keeps rules 1 to 5 and 7 to 9.
+  // Every layout keeps rules 1 to 5 and 7 to 10.
   claim if succeeds {
     not result.is_empty() and every layout in result { keeps_rules(layout, words, balloon, style) }
   }

@@ -23,6 +23,7 @@ pub spec fn is_well_placed(columns: [Column], balloon: Balloon, style: Style) ->
     and avoids_forbidden_ends(columns, style)
     and keeps_guides_beside_words(columns)
     and keeps_pairs_whole(columns, style.paired)
+    and keeps_numbers_whole(columns)
 }
 
 pub spec fn glyphs_in(columns: [Column]) -> [Glyph] { columns.flat_map(column => column.glyphs) }
@@ -420,6 +421,33 @@ pub spec fn has_no_forced_break(glyphs: [Glyph], words: [Word]) -> Bool {
 // A break is forced after one of the words from `from` to `to`.
 pub spec fn forces_break(words: [Word], from: Int, to: Int) -> Bool {
   any i in max(from, 0)..min(to, words.size) { words[i].ends_column }
+}
+
+// Rule 10.
+pub spec fn keeps_numbers_whole(columns: [Column]) -> Bool {
+  text = spelling(glyphs_in(columns))
+  every i in 0..columns.size { not cuts_a_number(text, glyphs_in(columns[..i]).size) }
+}
+
+// Some number has characters on both sides of the place before `text[at]`.
+pub spec fn cuts_a_number(text: [(Int, Character)], at: Int) -> Bool {
+  any from in 0..at {
+    any to in at + 1..=text.size { is_number(text, from, to) }
+  }
+}
+
+// The characters from `from` to `to` are in one Word, and each is a digit or links two of the
+// others that are.
+pub spec fn is_number(text: [(Int, Character)], from: Int, to: Int) -> Bool {
+  characters = text.map(it => it.1.text)
+  0 <= from < to <= text.size and every at in from..to {
+    text[at].0 == text[from].0
+      and (is_digit(characters, at) or (from < at < to - 1 and links_digits(characters, at)))
+  }
+}
+
+pub spec fn links_digits(text: [Text], at: Int) -> Bool {
+  is_digit(text, at - 1) and is_point(text, at) and is_digit(text, at + 1)
 }
 
 // What the refusal says is wrong with the words is so.

@@ -208,14 +208,9 @@ fn World.forced_breaks(self) -> List<Int> {
   breaks
 }
 
-// One character, or the characters of a row.
-data Cell { text: List<Text>, is_row: Bool }
-
-fn World.cells(self, word: Spelling) -> List<Cell> {
-  if word.is_row and not word.text.is_empty() { return [Cell { text: word.text, is_row: true }] }
-
-  // The Word is drawn as a pattern, such as "9.99x!!", with room to look past its ends.
-  classes = word.text.map(it => {
+// Draws a Word as a pattern, such as "9.99x!!".
+fn classes_of(word: Spelling) -> List<Str> {
+  word.text.map(it => {
     if digits.has(it) {
       "9"
     } else if stops.has(it) {
@@ -226,7 +221,32 @@ fn World.cells(self, word: Spelling) -> List<Cell> {
       "x"
     }
   })
+}
 
+// Whether a number goes on after this many of the dialogue's characters.
+fn World.is_inside_number(self, count: Int) -> Bool {
+  var at = count
+  for word in @words {
+    if 0 < at < word.text.size {
+      pattern = classes_of(word).join("")
+      cut = pattern[..at] + "|" + pattern[at..]
+      return cut.contains("9|9") or cut.contains("9|.9") or cut.contains("9.|9")
+    }
+
+    at -= word.text.size
+  }
+
+  false
+}
+
+// One character, or the characters of a row.
+data Cell { text: List<Text>, is_row: Bool }
+
+fn World.cells(self, word: Spelling) -> List<Cell> {
+  if word.is_row and not word.text.is_empty() { return [Cell { text: word.text, is_row: true }] }
+
+  // The pattern has room to look past the Word's ends.
+  classes = classes_of(word)
   pattern = "xx" + classes.join("") + "xx"
   var cells = List<Cell>(), from = 0
   for stretch in classes.chunks_by(class => class) {
@@ -310,6 +330,7 @@ fn Model.fits_from(self, first: Int, left: Int) -> Bool {
     if (must_end or @units[end - 1].ends_phrase or style.may_split_phrases)
         and @column_fits(first, end, left)
         and @world.is_between_marks(count)
+        and not @world.is_inside_number(count)
         and @fits_from(end, left - pitch) {
       return true
     }
@@ -475,7 +496,7 @@ test "the choices differ, and have each character whole, in one of the style's s
   }
 }
 
-test "each break is between two marks, and beside no character that forbids it" (seed: u64) {
+test "no break is inside a mark or a number, or beside a character that forbids it" (seed: u64) {
   var rng = random.new(seed)
   for _ in 0..20 {
     world = world_that_fits(edit rng)
@@ -484,7 +505,7 @@ test "each break is between two marks, and beside no character that forbids it" 
       for i in 1..layout.columns.size {
         before = layout.columns[i - 1].glyphs
         count += before.size
-        expect world.is_between_marks(count)
+        expect world.is_between_marks(count) and not world.is_inside_number(count)
         expect not never_last.has(before[before.size - 1].text)
         expect not never_first.has(layout.columns[i].glyphs[0].text)
       }

@@ -1,4 +1,4 @@
-// The proof that a layout which is cut from the dialogue's galley keeps rules 1 to 5 and 7 to 9.
+// The proof that a layout which is cut from the dialogue's galley keeps rules 1 to 5 and 7 to 10.
 
 import /balloon { Balloon }
 import /breaking { Slot }
