@@ -11,7 +11,7 @@ pub const longest_row = 4
 // A character, and its place in a row of `row_count`. Both numbers are 0 if it's in no row.
 pub data Character { text: Text, row_index: Size = 0, row_count: Size = 0 }
 
-type Kind = digit | mark | point | other
+pub type Kind = digit | mark | point | other
 
 // Returns the characters of a Word's text, each with its place in any row.
 pub fn with_rows(word: Word, limit: JoinLimit) -> List<Character> {
@@ -53,7 +53,7 @@ pub fn with_rows(word: Word, limit: JoinLimit) -> List<Character> {
 }
 
 // A character is known by its first code point, as it is in the style's lists.
-fn kind_of(character: Str) -> Kind {
+pub fn kind_of(character: Str) -> Kind {
   match character.chars.first() {
     some('0'..='9' | '０'..='９') => :digit
     some('!' | '?' | '！' | '？') => :mark
@@ -71,7 +71,8 @@ fn may_join(kinds: [Kind], from: Int, to: Int) -> Bool {
   }
 }
 
-fn is_link(kinds: [Kind], at: Int) -> Bool {
+// Whether the character at `at` is a point or a comma between two digits.
+pub fn is_link(kinds: [Kind], at: Int) -> Bool {
   kinds.get(at) == :point and kinds.get(at - 1) == :digit and kinds.get(at + 1) == :digit
 }
 

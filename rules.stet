@@ -5,8 +5,9 @@ import ./balloon { Balloon }
 import ./galley { Glyph }
 import ./layout { Column, Layout }
 import ./meaning
+import ./proofs/numbers { neighbors_decide }
 import ./proofs/pairs { beginning_decides }
-import ./rows { Character, stacked, with_rows }
+import ./rows { Character, kind_of, stacked, with_rows }
 import ./script { Word }
 import ./style { JoinLimit, Style }
 
@@ -22,6 +23,7 @@ pub fn is_sound(layout: Layout, words: [Word], balloon: Balloon, style: Style) -
     and avoids_forbidden_ends(layout, style)
     and keeps_guides_beside_words(layout)
     and keeps_pairs_whole(layout.columns, style.paired)
+    and keeps_numbers_whole(layout.columns)
 }
 
 // The glyphs spell out the words, and the guides their guides, a whole character to each, and
@@ -278,4 +280,43 @@ fn continues_run(text: [Text], at: Int, paired: Str) -> Bool {
   0 < at < text.size
     and text[at].chars.first() == text[at - 1].chars.first()
     and is_one_of(text[at], paired)
+}
+
+fn keeps_numbers_whole(columns: [Column]) -> Bool {
+  claim result == meaning.keeps_numbers_whole(columns)
+
+  text = spelling(columns.flat_map(column => column.glyphs))
+  var at = 0
+  for done, column in columns {
+    invariant at == meaning.glyphs_in(columns[..done]).size
+    invariant every i in 0..done {
+      not meaning.cuts_a_number(text, meaning.glyphs_in(columns[..i]).size)
+    }
+
+    if cuts_a_number(text, at) { return false }
+    at += column.glyphs.size
+  }
+
+  true
+}
+
+fn cuts_a_number(text: [(Int, Character)], at: Int) -> Bool {
+  claim result == meaning.cuts_a_number(text, at)
+
+  if not 0 < at < text.size { return false }
+  proof neighbors_decide(text, at)
+  is_in_number(text, at - 1, text[at].0) and is_in_number(text, at, text[at - 1].0)
+}
+
+// Whether the character at `at` is part of a number in this word.
+fn is_in_number(text: [(Int, Character)], at: Int, word: Int) -> Bool {
+  is_digit(text, at, word)
+    or (text[at].0 == word
+      and kind_of(text[at].1.text) is :point
+      and is_digit(text, at - 1, word)
+      and is_digit(text, at + 1, word))
+}
+
+fn is_digit(text: [(Int, Character)], at: Int, word: Int) -> Bool {
+  0 <= at < text.size and text[at].0 == word and kind_of(text[at].1.text) is :digit
 }

@@ -130,6 +130,22 @@ test "a column that ends inside a run is caught, unless it's between two whole p
   expect passes_in_columns("… …", Style { ..house, paired: "" })
 }
 
+// Whether one Word passes in two columns, of which the first has `count` characters.
+fn passes_cut_after(word: Str, count: Int) -> Bool {
+  text = characters_of(word)
+  glyphs =
+    List.filled_by(text.size, k => glyph(text[k], 0, if k < count { 30 } else { 5 }, 5 + 20 * k))
+  columns = [glyphs[..count], glyphs[count..]].map(part => Column { glyphs: part, guides: [] })
+  balloon = Balloon.trace(0, 100, _ => Room { top: 0, bottom: 100 })
+  is_sound(Layout { ..sample(), columns }, words_of(word), balloon, house)
+}
+
+test "a column that ends inside a number is caught" {
+  expect not passes_cut_after(each("2027", "３．１４", "1,00"), each(1..4))
+  expect passes_cut_after(each("1あ2", "1..2", "1.あ", "あ.1"), each(1, 2))
+  expect passes_in_columns(each("12 34", "1. 2", "1 .2"))
+}
+
 test "an exemption covers the dialogue's own two ends, and no others" {
   exempt = Style { ..house, exempts_dialogue_ends: true }
   expect passes_in_columns(each("っあ い「", "っ「", "っ", "「"), exempt)

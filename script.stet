@@ -4,12 +4,13 @@ part proofs/script
 
 import unicode
 import ./meaning {
-  continues_run, cuts_a_pair, forces_break, guides_of, is_fault_in, is_guide_without_text,
-  is_one_of, is_too_long_for_a_row, tagged, text_of,
+  continues_run, cuts_a_number, cuts_a_pair, forces_break, guides_of, is_fault_in,
+  is_guide_without_text, is_one_of, is_too_long_for_a_row, tagged, text_of,
 }
+import ./proofs/numbers { neighbors_decide }
 import ./proofs/pairs { beginning_decides, begins_run }
 import ./refusal { Refusal }
-import ./rows { Character, are_in_whole_rows, longest_row, stacked, with_rows }
+import ./rows { Character, are_in_whole_rows, is_link, kind_of, longest_row, stacked, with_rows }
 import ./style { JoinLimit, Style }
 
 // A stretch of dialogue, in UTF-8. Only text that has a guide, or is marked as a row, needs a Word
@@ -72,6 +73,9 @@ pub fn cut_into_pieces(words: [Word], style: Style) -> List<Piece> fails Refusal
     pieces.flat_map(piece => piece.characters.map(character => character.text)),
     style,
   )
+  is_in_number = places_in_numbers(
+    pieces.flat_map(piece => piece.characters.map(character => (Int(piece.word), character)))
+  )
   pieces[pieces.size - 1].break_after = :between_phrases
   var at = 0
   for i in 1..pieces.size {
@@ -87,8 +91,9 @@ pub fn cut_into_pieces(words: [Word], style: Style) -> List<Piece> fails Refusal
     }
 
     at += pieces[i - 1].characters.size
-    if is_in_pair[at] or not may_break(pieces[i - 1], pieces[i], style) {
+    if is_in_pair[at] or is_in_number[at] or not may_break(pieces[i - 1], pieces[i], style) {
       proof place_in_the_text(marked, i)
+      prove if is_in_number[at] { marked[i - 1].word == marked[i].word }
 
       // A phrase mark here is ignored, but a forced break can be neither ignored nor obeyed.
       if pieces[i - 1].break_after is :forced { fail :forbidden_break(pieces[i - 1].word) }
@@ -97,6 +102,7 @@ pub fn cut_into_pieces(words: [Word], style: Style) -> List<Piece> fails Refusal
   }
 
   proof breaks_spell_nothing(pieces, marked)
+  proof breaks_forbid_nothing(pieces, marked, words, style)
   pieces
 }
 
@@ -229,6 +235,25 @@ fn places_in_pairs(text: [Text], style: Style) -> List<Bool> {
   is_in_pair
 }
 
+// Returns whether the place before each character is inside a number. Each comes with the index of
+// its Word.
+fn places_in_numbers(text: [(Int, Character)]) -> List<Bool> {
+  claim result.size == text.size
+  claim every at in 0..text.size { result[at] == cuts_a_number(text, at) }
+
+  kinds = text.map(it => kind_of(it.1.text))
+  var is_in_number = List.filled(text.size, false)
+  for at in 1..text.size {
+    proof neighbors_decide(text, at)
+    if text[at - 1].0 != text[at].0 { continue }
+    is_in_number[at] = (kinds[at - 1] is :digit and kinds[at] is :digit)
+      or (is_link(kinds, at - 1) and text[at - 2].0 == text[at].0)
+      or (is_link(kinds, at) and text[at + 1].0 == text[at].0)
+  }
+
+  is_in_number
+}
+
 // The publisher's rules come before the letterer's marks.
 fn may_break(before: Piece, after: Piece, style: Style) -> Bool {
   (before.break_after is :between_phrases | :forced or style.may_split_phrases)
@@ -262,7 +287,7 @@ pub spec fn has_guided_words_whole(pieces: [Piece]) -> Bool {
 }
 
 // A column may begin with the first piece and end with the last, and no break that's allowed puts a
-// forbidden character at the end of one, or cuts a pair.
+// forbidden character at the end of one, or cuts a pair or a number.
 pub spec fn has_safe_breaks(pieces: [Piece], style: Style) -> Bool {
   not pieces.is_empty()
     and pieces[pieces.size - 1].break_after is not :forbidden
@@ -271,6 +296,7 @@ pub spec fn has_safe_breaks(pieces: [Piece], style: Style) -> Bool {
         ((i == 0 and style.exempts_dialogue_ends)
             or not is_one_of(piece.characters[0].text, style.never_first))
           and not begins_inside_pair(pieces, i, style)
+          and not begins_inside_number(pieces, i)
       })
         and if piece.break_after is not :forbidden {
           (i == pieces.size - 1 and style.exempts_dialogue_ends)
@@ -306,6 +332,7 @@ spec fn is_forbidden_before(pieces: [Piece], i: Int, words: [Word], style: Style
   is_one_of(before.characters[before.characters.size - 1].text, style.never_last)
     or is_one_of(after.characters[0].text, style.never_first)
     or begins_inside_pair(pieces, i, style)
+    or begins_inside_number(pieces, i)
     or not (style.may_split_phrases or has_mark(words, before.word, after.word))
 }
 
@@ -313,6 +340,13 @@ pub spec fn begins_inside_pair(pieces: [Piece], i: Int, style: Style) -> Bool {
   require 0 <= i <= pieces.size
 
   cuts_a_pair(characters_in(pieces), characters_in(pieces[..i]).size, style.paired)
+}
+
+pub spec fn begins_inside_number(pieces: [Piece], i: Int) -> Bool {
+  require 0 <= i <= pieces.size
+
+  text = pieces.flat_map(piece => tagged(piece.word, piece.characters))
+  cuts_a_number(text, characters_in(pieces[..i]).size)
 }
 
 pub spec fn characters_in(pieces: [Piece]) -> [Text] {

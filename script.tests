@@ -82,6 +82,21 @@ test "the publisher's own list of pairs replaces the usual one" {
   expect show_breaks("ああ……", Style { ..Style.usual(10, 20, 1, 0), paired: "あ" }) == "ああ.….…/"
 }
 
+test "no column ends inside a number, whatever the lists are" {
+  style = Style { ..Style.usual(10, 20, 1, 0), never_first: "" }
+  expect show_breaks("あ1,000い２０2７う3．1，4", style) == "あ.1,000.い.２０2７.う.3．1，4/"
+}
+
+test "a point is part of a number only with a digit of the same Word right on each side" {
+  style = Style { ..Style.usual(10, 20, 1, 0), never_first: "" }
+  expect show_breaks(",12,あ12,,34", style) == ",.12.,.あ.12.,.,.34/"
+  expect show_breaks(each("1, 2", "1 ,2", "1 , 2"), style) == "1.,.2/"
+}
+
+test "a number stops at the end of its Word, where a break can be marked or forced" {
+  expect show_breaks("12 34/ 56// 78") == "12.34/56//78/"
+}
+
 test "an empty word can mark a phrase break" { expect show_breaks("/ あ / い") == "あ/い/" }
 
 test "dialogue that no balloon could take is refused" {

@@ -20,6 +20,15 @@ proof fn breaks_spell_nothing(these: [Piece], those: [Piece]) {
   claim every i in 0..=these.size { characters_in(these[..i]) == characters_in(those[..i]) }
 }
 
+proof fn breaks_forbid_nothing(these: [Piece], those: [Piece], words: [Word], style: Style) {
+  require differ_only_in_breaks(these, those)
+  claim every i in 1..these.size {
+    is_forbidden_before(these, i, words, style) == is_forbidden_before(those, i, words, style)
+  }
+
+  breaks_spell_nothing(these, those)
+}
+
 // Each piece has a forced break after it just if one of the first `count` words forces one there,
 // and otherwise a phrase break just if one marks it.
 spec fn have_the_marks(pieces: [Piece], words: [Word], count: Int) -> Bool {

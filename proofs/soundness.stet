@@ -8,14 +8,14 @@ import /galley {
 }
 import /layout { Column, Layout, are_placed }
 import /meaning {
-  are_beside, are_inside, avoids_forbidden_ends, cuts_a_pair, glyphs_in, guides_in,
+  are_beside, are_inside, avoids_forbidden_ends, cuts_a_number, cuts_a_pair, glyphs_in, guides_in,
   has_measured_boxes, has_no_forced_break, has_whole_rows, is_in_order, is_in_reading_order,
-  is_one_of, keeps_guided_words_whole, keeps_guides_beside_words, keeps_margin, keeps_pairs_whole,
-  keeps_rules, spelling, tagged, texts_of, widest,
+  is_one_of, keeps_guided_words_whole, keeps_guides_beside_words, keeps_margin, keeps_numbers_whole,
+  keeps_pairs_whole, keeps_rules, spelling, tagged, texts_of, widest,
 }
 import /script {
-  Piece, Word, begins_inside_pair, characters_in, force_just_where_asked, has_guided_words_whole,
-  has_safe_breaks, spell,
+  Piece, Word, begins_inside_number, begins_inside_pair, characters_in, force_just_where_asked,
+  has_guided_words_whole, has_safe_breaks, spell,
 }
 import /search { follows_plan, is_cut_from }
 import /style { Style }
@@ -57,6 +57,7 @@ pub proof fn cut_keeps_rules(
     plan_avoids_forbidden_ends(layout, galley, slots, cuts, tops, balloon, pieces, style)
     plan_keeps_guides_beside_words(layout, galley, slots, cuts, tops, balloon, style.margin)
     plan_keeps_pairs_whole(layout, galley, slots, cuts, tops, balloon, pieces, style)
+    plan_keeps_numbers_whole(layout, galley, slots, cuts, tops, balloon, pieces, style)
     plan_keeps_rows_whole(layout, galley, slots, cuts, tops, balloon, style.margin)
     plan_keeps_forced_breaks(
       layout, galley, slots, cuts, tops, balloon, style.margin, pieces, words,
@@ -281,6 +282,33 @@ proof fn plan_keeps_pairs_whole(
     columns_have_the_characters(layout.columns, galley, slots, cuts, tops, pieces, i)
     prove i == 0 or slots[i - 1].takes(galley, cuts[i - 1], cuts[i])
     prove not begins_inside_pair(pieces, cuts[i], style)
+  }
+}
+
+proof fn plan_keeps_numbers_whole(
+  layout: Layout,
+  galley: Galley,
+  slots: [Slot],
+  cuts: [Int],
+  tops: [Int],
+  balloon: Balloon,
+  pieces: [Piece],
+  style: Style,
+) {
+  spec text = pieces.flat_map(piece => tagged(piece.word, piece.characters))
+
+  require follows_plan(layout, galley, slots, cuts, tops, balloon, style.margin)
+  require are_set_from(galley.blocks, pieces), has_safe_breaks(pieces, style)
+  require spelling(glyphs_in(layout.columns)) == text
+
+  claim keeps_numbers_whole(layout.columns)
+
+  prove every i in 0..layout.columns.size {
+    not cuts_a_number(text, glyphs_in(layout.columns[..i]).size)
+  } by {
+    columns_have_the_characters(layout.columns, galley, slots, cuts, tops, pieces, i)
+    prove i == 0 or slots[i - 1].takes(galley, cuts[i - 1], cuts[i])
+    prove not begins_inside_number(pieces, cuts[i])
   }
 }
 
