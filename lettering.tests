@@ -1,6 +1,6 @@
 import random
 import ./balloon { Room }
-import ./samples { box, oval, square_font, words_of }
+import ./samples { box, caller_leaning, caller_oval, oval, square_font, words_of }
 import ./style { JoinLimit }
 
 const usual = Style.usual(20, 40, 2, 5)
@@ -380,4 +380,52 @@ test "a number may have a point or be full-width, and the style's lists make no 
   expect choices("3.14だ", rectangle(64, 100), style) == ["20 3.14|だ"]
   expect choices("２０２７年", rectangle(64, 100), style) == ["20 ２０２７|年"]
   expect choices(each("3.14だ", "２０２７年"), rectangle(64, 99), style) fails :does_not_fit
+}
+
+// The corner of each column's first character.
+fn Layout.starts(self) -> List<(Int, Int)> {
+  @columns.map(column => (column.glyphs[0].left, column.glyphs[0].top))
+}
+
+const really = "それは 本当=ほんとう ですか"
+
+test "a column needs room for a guide only level with its word" {
+  [layout] = fit_marked(really, caller_oval(70, 220), at_20) else panic("expected one choice")
+  guide = layout.columns[0].guides[0]
+  expect layout.starts() == [(25, 30)] and (guide.left, guide.top) == (45, 90)
+}
+
+// Has room for a column of eight, and to the right of it from `top` to `bottom`.
+fn with_alcove(top: Int, bottom: Int) -> Balloon {
+  Balloon.trace(0, 50, x => if x < 40 {
+    Room { top: 0, bottom: 180 }
+  } else {
+    Room { top, bottom }
+  })
+}
+
+test "a guide fits an alcove of just its word's height and the margin, and no less" {
+  [layout] = fit_marked(really, with_alcove(60, 120), at_20) else panic("expected one choice")
+  guide = layout.columns[0].guides[0]
+  expect layout.starts() == [(10, 10)] and (guide.left, guide.top) == (30, 70)
+  expect choices(
+    really,
+    each(with_alcove(61, 120), with_alcove(60, 119)),
+    at_20,
+  ) fails :does_not_fit
+}
+
+test "guides that keep the margin at the center don't push the text from it" {
+  line = "あの 人=ひと が/ お 前=まえ は"
+  expect fit_marked(line, caller_leaning(88, 334), at_20)[0].starts() == [(34, 97)]
+
+  layout = fit_marked(line, caller_oval(150, 119), at_20)[0]
+  expect layout.show() == "20 あの人が|お前は" and layout.starts().map(start => start.0) == [82, 48]
+}
+
+test "a column stays on the line if its guide keeps the margin there" {
+  line = "お 前=まえ は/ ここは 学校=がっこう だ/ ございます"
+  layout = fit_marked(line, caller_oval(150, 190), at_20)[0]
+  expect layout.show() == "20 お前は|ここは学校だ|ございます"
+  expect layout.starts() == [(99, 40), (65, 40), (31, 40)]
 }

@@ -52,3 +52,26 @@ pub fn oval(width: Int, height: Int) -> Balloon {
     Room { top: -reach, bottom: reach }
   })
 }
+
+// Two of the small caller's shapes, traced as hosts/c/tool.c does. The top left corner is at the
+// origin.
+pub fn caller_oval(width: Int, height: Int) -> Balloon { caller_shape(width, height, 1.0, 0.0) }
+
+pub fn caller_leaning(width: Int, height: Int) -> Balloon { caller_shape(width, height, 0.9, -0.4) }
+
+fn caller_shape(width: Int, height: Int, fullness: F64, lean: F64) -> Balloon {
+  Balloon.trace(0, width, x => {
+    var top = -F64.infinity(), bottom = F64.infinity()
+    for side in [x, x + 1] {
+      across = 2.0 * F64(side) / F64(width) - 1.0
+      reach = (1.0 - across * across).sqrt() * fullness
+      top = max(top, (1.0 + lean * across - reach) * F64(height) / 2.0)
+      bottom = min(bottom, (1.0 + lean * across + reach) * F64(height) / 2.0)
+    }
+
+    Room {
+      top: top.ceil().to_int() else panic("x is outside the shape"),
+      bottom: bottom.floor().to_int() else panic("x is outside the shape"),
+    }
+  })
+}
