@@ -9,7 +9,7 @@
 3. **No column begins or ends with a character that the publisher forbids there,** apart from the dialogue's own first and last when the publisher has exempted them.
 4. **A guide stays beside its word:** whole, on the right of all of it, rows included, centered on it, and never level with another word.
 5. **Type is never smaller than the minimum size.** Text that would need a smaller size is refused.
-6. **Text that fits at the minimum size, with its rows and its forced breaks, isn't refused.**
+6. **Text that fits at the minimum size, with its rows and its forced breaks, isn't refused.** A column needs room for guides only level with its words that have one. Such a word is as tall as the longer of itself and its guide, and the room is as wide as the dialogue's widest guide.
 7. **No column ends inside a run, except between two whole pairs.** A run is two or more neighbors that are the same character from the style's `paired` list, such as "……", and its pairs are counted from its start.
 8. **A row stays whole in one cell, reads from left to right, and is never wider than the type size.** A row is up to four characters that are set side by side. Rows form in just these places:
    - A Word that the tool marks is one row, whatever its characters are.
@@ -46,7 +46,7 @@
 - A word that has a guide is never split. The shorter of the two is spread out to match the longer, so a guide never overhangs a neighbor.
 - Columns are evenly spaced, by the widest glyph plus the gap. If the dialogue has any guide, every gap also has room for the widest one. That holds even where uneven columns would avoid a refusal, and at the waist of a double balloon, so letter each half of one by itself.
 - A column's guides stay in one line, beside room for the dialogue's widest glyph. So the guide of a narrow word, such as a half-width "SOS", may be nearer the column before than its own word.
-- Columns hang from one line, and one leaves that line only if the outline is in its way.
+- Columns hang from one line, and one leaves that line only if it wouldn't fit there.
 - Text is centered on the balloon's area, so a tail hardly moves it. Down the balloon, its center is taken as halfway between those of its box and its ink. Guides don't count in centering.
 - Choices differ in where they break. One that's much worse than the best is left out, so there may be fewer than were asked for.
 - Text that fits only at a size above the minimum is lettered, if the search finds that layout. It can happen when wider spacing carries the columns over a balloon's narrow waist.

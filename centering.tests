@@ -4,7 +4,7 @@
 import random
 import ./balloon { Balloon, Room }
 import ./galley { Glyph }
-import ./layout { Layout }
+import ./layout { Column, Layout }
 import ./lettering { fit }
 import ./samples { square_font, words_of }
 import ./style { Style }
@@ -103,9 +103,9 @@ test "where there's room, the area's center is halfway between the text's box an
 }
 
 // An egg is an oval that's fuller at one end, and it may lean.
-fn random_egg(edit rng: random.Rng) -> List<Room> {
-  width = 120 + rng.below(80)
-  height = F64(180 + rng.below(80))
+fn random_egg(edit rng: random.Rng, least_width: Int = 120, least_height: Int = 180) -> List<Room> {
+  width = least_width + rng.below(80)
+  height = F64(least_height + rng.below(80))
   fullness = 0.4 * rng.float()
   lean = 0.4 * rng.float() - 0.2
   List.filled_by(width, x => {
@@ -143,4 +143,93 @@ test "text that a dent keeps from the center goes on the nearer side, close to t
   glyph = layout.columns[0].glyphs[0]
   gap = if dent < 100 { glyph.left - (dent + 1) } else { dent - (glyph.left + glyph.width) }
   expect house.margin <= gap < house.margin + layout.size / 4
+}
+
+const phrases: List<Text> = [
+  "はい/",
+  "ここは/",
+  "ございます/",
+  "空=そら/",
+  "お 前=まえ は/",
+  "あの 人=ひと が/",
+  "学校=がっこう だ/",
+  "それは 時計=とけい/",
+]
+
+// A choice in a balloon that has little room to spare. All of its glyphs are square.
+data Snug { outline: Outline, layout: Layout }
+
+fn snug_choices(seed: u64) -> List<Snug> {
+  var rng = random.new(seed), found = List<Snug>()
+  for _ in 0..10 {
+    outline = Outline { left: 0, slices: random_egg(edit rng, 20, 30) }
+    dialogue = List.filled_by(1 + rng.below(4), _ => phrases[rng.below(phrases.size)]).join(" ")
+    layouts = outline.choices(dialogue) catch :does_not_fit { continue }
+    found.extend(layouts.map(layout => Snug { outline, layout }))
+  }
+
+  found
+}
+
+// The room that a Word takes in a column. It's as tall as the longer of its text and its guide.
+data Span { left: Int, right: Int, top: Int, bottom: Int }
+
+fn Snug.spans(self, column: Column) -> List<Span> {
+  var spans = List<Span>()
+  for glyphs in column.glyphs.chunks_by(glyph => glyph.word) {
+    guides = column.guides.count(guide => guide.word == glyphs[0].word)
+    spare = max(guides * @layout.guide_size - glyphs.size * @layout.size, 0)
+    top = glyphs[0].top - spare / (2 * glyphs.size)
+    spans.push(Span {
+      left: glyphs[0].left,
+      right: glyphs[0].right() + if guides > 0 { @layout.guide_size } else { 0 },
+      top,
+      bottom: top + glyphs.size * @layout.size + spare,
+    })
+  }
+
+  spans
+}
+
+fn Snug.can_slide(self, column: Column, across: Int, down: Int) -> Bool {
+  every span in @spans(column) {
+    every x in span.left + across - house.margin..span.right + across + house.margin {
+      @outline.slices.get(x - @outline.left) is some(slice)
+        and slice.top <= span.top + down - house.margin
+        and span.bottom + down + house.margin <= slice.bottom
+    }
+  }
+}
+
+test "in a snug balloon, a column leaves the line only if it wouldn't fit there" (seed: u64) {
+  for snug in snug_choices(seed) {
+    columns = snug.layout.columns
+    tops = columns.map(column => snug.spans(column)[0].top)
+    expect any line in tops {
+      every i, column in columns {
+        tops[i] == line or not snug.can_slide(column, 0, line - tops[i])
+      }
+    }
+  }
+}
+
+test "in a snug balloon, a choice is too high or low only if it can't slide nearer" (seed: u64) {
+  for snug in snug_choices(seed) {
+    glyphs = characters(snug.layout)
+    offset = (center_of_box(glyphs).y + middle_of_ink(glyphs)) / 2.0 - snug.outline.center().y
+    down = if offset < 0.0 { 1 } else { -1 }
+    expect offset.abs() <= 0.501
+      or not snug.layout.columns.all(column => snug.can_slide(column, 0, down))
+  }
+}
+
+test "in a snug balloon, a choice is to one side only if it wouldn't fit at the center" (
+  seed: u64,
+) {
+  for snug in snug_choices(seed) {
+    offset = center_of_box(characters(snug.layout)).x - snug.outline.center().x
+    across = (-offset).round().to_int() else panic("the offset is finite")
+    expect offset.abs() <= 0.501
+      or not snug.layout.columns.all(column => snug.can_slide(column, across, 0))
+  }
 }

@@ -273,7 +273,7 @@ pub spec fn fits_from(
 }
 
 // A column may end after these blocks, no break is forced among them, and there's some height at
-// which they keep the margin. Even a column of no height needs a unit of room.
+// which they keep the margin.
 pub spec fn column_fits(
   galley: Galley,
   from: Int,
@@ -282,11 +282,46 @@ pub spec fn column_fits(
   balloon: Balloon,
   margin: Int,
 ) -> Bool {
-  if not 0 <= from < to <= galley.blocks.size or galley.is_forced_apart(from, to) { return false }
-  right = left + galley.text_width + if galley.is_guided(from, to) { galley.guide_width } else { 0 }
-  height = max(galley.blocks[to - 1].bottom - galley.blocks[from].top, 1)
-  galley.blocks[to - 1].break_after is not :forbidden and any top: Coordinate {
-    balloon.contains(left - margin, right + margin, top - margin, top + height + margin)
+  0 <= from < to <= galley.blocks.size
+    and not galley.is_forced_apart(from, to)
+    and galley.blocks[to - 1].break_after is not :forbidden
+    and any top: Coordinate { column_fits_at(galley, from, to, left, top, balloon, margin) }
+}
+
+// With its corner at `left` and `top`, the column keeps the margin. It's wider just where it has a
+// word with a guide. Even a column or a guide of no height needs a unit of room.
+pub spec fn column_fits_at(
+  galley: Galley,
+  from: Int,
+  to: Int,
+  left: Int,
+  top: Int,
+  balloon: Balloon,
+  margin: Int,
+) -> Bool {
+  require 0 <= from < to <= galley.blocks.size
+
+  down = top - galley.blocks[from].top
+  bottom = max(galley.blocks[to - 1].bottom + down, top + 1)
+  width = galley.text_width + galley.guide_width
+  balloon.contains(left - margin, left + galley.text_width + margin, top - margin, bottom + margin)
+    and every i in from..to {
+      block = galley.blocks[i]
+      if not block.guide.is_empty() {
+        has_room(left, width, balloon, margin)
+          and balloon.contains(
+            left - margin,
+            left + width + margin,
+            block.top + down - margin,
+            block.bottom + down + margin,
+          )
+      }
+    }
+}
+
+pub spec fn has_room(left: Int, width: Int, balloon: Balloon, margin: Int) -> Bool {
+  any top: Coordinate {
+    balloon.contains(left - margin, left + width + margin, top - margin, top + 1 + margin)
   }
 }
 

@@ -348,17 +348,29 @@ fn Model.column_fits(self, first: Int, end: Int, left: Int) -> Bool {
   if first > 0 and never_first.has(units[0].text[0]) { return false }
   if end < @units.size and never_last.has(last[last.size - 1]) { return false }
 
-  margin = @world.style.margin
-  right = left + @text_width + if units.any(unit => unit.is_guided) { @guide_width } else { 0 }
-  if left - margin < 0 or right + margin > @world.slices.size { return false }
+  plain = @world.room_for(left, @text_width) else return false
+  wide = @world.room_for(left, @text_width + @guide_width)
+  any top in plain.top..=plain.bottom - max(units.sum(unit => unit.height), 1) {
+    every i, unit in units {
+      y = top + units[..i].sum(it => it.height)
+      not unit.is_guided
+        or (wide is some(room) and room.top <= y and y + unit.height <= room.bottom)
+    }
+  }
+}
 
-  var top = @world.slices[left].top, bottom = @world.slices[left].bottom
-  for slice in @world.slices[left - margin..right + margin] {
+// Returns the room for something of this width that keeps the margin, or none if there isn't any.
+fn World.room_for(self, left: Int, width: Int) -> Room? {
+  margin = @style.margin
+  if left - margin < 0 or left + width + margin > @slices.size { return none }
+
+  var top = @slices[left].top, bottom = @slices[left].bottom
+  for slice in @slices[left - margin..left + width + margin] {
     top = max(top, slice.top)
     bottom = min(bottom, slice.bottom)
   }
 
-  max(units.sum(unit => unit.height), 1) + 2 * margin <= bottom - top
+  if bottom - top > 2 * margin { Room { top: top + margin, bottom: bottom - margin } } else { none }
 }
 
 // Returns why the dialogue can't be lettered at the minimum size, or none if it can.
@@ -448,6 +460,31 @@ test "in a shrinking balloon, dialogue is refused just when it stops fitting" (s
       }
       else => for edit slice in world.slices { slice.top += 1 }
     }
+  }
+
+  expect world.refusal() == :does_not_fit
+}
+
+// Few random balloons have a step in their outline just where a guide is, so this makes one.
+fn world_with_alcove(edit rng: random.Rng) -> World {
+  loop {
+    var world = random_world(edit rng)
+    world.style.max_size = world.style.min_size
+    model = model_at_minimum(world) catch _ { continue }
+    height = model.units.sum(unit => unit.height) + 2 * world.style.margin + rng.below(4)
+    room = Room { top: 0, bottom: height }
+    world.slices = List.filled(model.text_width + 2 * world.style.margin, room)
+    world.slices.grow_by(model.guide_width, room)
+    if model.guide_width > 0 and refusal_at_minimum(world) is none { return world }
+  }
+}
+
+test "as the room for guides shrinks, dialogue is refused just when it stops fitting" (seed: u64) {
+  var rng = random.new(seed), world = world_with_alcove(edit rng)
+  while refusal_at_minimum(world) is none {
+    expect world.refusal() is none
+    edit alcove = world.slices[world.slices.size - 1]
+    if rng.below(2) == 0 { alcove.top += 1 } else { alcove.bottom -= 1 }
   }
 
   expect world.refusal() == :does_not_fit

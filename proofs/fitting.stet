@@ -4,7 +4,7 @@
 import /balloon { Balloon, Coordinate, Length }
 import /breaking { Slot, can_finish }
 import /galley { Galley, height_from, tops_go_down }
-import /meaning { column_fits, fits, fits_from }
+import /meaning { column_fits, fits, fits_from, has_room }
 import /layout { Layout }
 import /search { are_slots_in, follows_plan, is_cut_from }
 
@@ -140,12 +140,6 @@ pub proof fn fit_has_slots(
     } else {
       column_has_room(galley, from, to, left + i * galley.pitch, balloon, margin)
     }
-  }
-}
-
-pub spec fn has_room(left: Int, width: Int, balloon: Balloon, margin: Int) -> Bool {
-  any top: Coordinate {
-    balloon.contains(left - margin, left + width + margin, top - margin, top + 1 + margin)
   }
 }
 
