@@ -95,10 +95,11 @@ pub spec fn Balloon.contains(self, left: Int, right: Int, top: Int, bottom: Int)
   @left <= left and right <= @right and every x in left..right { holds(@slice(x), top, bottom) }
 }
 
-// Any box in the room is clear of the margin, and any box that's clear of it is in the room.
+// Any box in the room is clear of the margin, and any box that's clear of it is in the room. If
+// there's no room, that leaves out a box of no height.
 pub spec fn Balloon.leaves(self, found: Room?, left: Int, right: Int, margin: Int) -> Bool {
   every top: Int, bottom: Int {
-    if top < bottom {
+    if top < bottom or (top == bottom and found is not none) {
       (found is some(room) and holds(room, top, bottom))
         == @contains(left - margin, right + margin, top - margin, bottom + margin)
     }

@@ -2,21 +2,37 @@
 
 part proofs/breaking
 
-import ./balloon { Room }
+import ./balloon { Coordinate, Room }
 import ./cost { Budget }
-import ./galley { Galley, height_from, tops_go_down }
+import ./galley { Galley, blocks_go_down, height_from }
 
-// A place for a column. One that has guides is wider, so it may have less room, or none.
+// A place for a column. It's wider where it has a guide, so there it may have less room, or none.
 pub data Slot { left: Int, plain: Room, with_guides: Room? }
 
-// Returns the room that this slot has for the blocks from `from` to `to`, or none if they don't
-// fit, or a forced break parts them.
+// Returns the room in which a column of the blocks from `from` to `to` can slide up and down, or
+// none if they don't fit, or a forced break parts them.
 pub fn Slot.room_for(self, galley: Galley, from: Int, to: Int) -> Room? {
-  claim if from < to { result == @room_that_fits(galley, from, to) }
+  require 0 <= from < to <= galley.blocks.size
+  spec height = galley.blocks[to - 1].bottom - galley.blocks[from].top
+  claim if result is some(room) { @holds_at(galley, from, to, room.top) }
+  claim every top: Int {
+    @holds_at(galley, from, to, top)
+      == (result is some(room) and room.top <= top and top + height <= room.bottom)
+  }
 
   if galley.has_forced_break(from, to) { return none }
-  room = if galley.has_guide(from, to) { try @with_guides } else { @plain }
-  if galley.height_of(from, to) <= room.height() { room } else { none }
+  var room = @plain
+  if galley.outer_guided(from, to) is some((first, last)) {
+    // What's above the first guide, or below the last, can reach beyond the room for guides.
+    for_guides = try @with_guides
+    above = galley.blocks[first].top - galley.blocks[from].top
+    below = galley.blocks[to - 1].bottom - galley.blocks[last].bottom
+    proof blocks_go_down(galley)
+    room.top = max(room.top, for_guides.top - above)
+    room.bottom = min(room.bottom, for_guides.bottom + below)
+  }
+
+  if galley.height_of(from, to) <= room.bottom - room.top { room } else { none }
 }
 
 // A way to fill every slot. Column i holds the blocks from `cuts[i]` to `cuts[i + 1]`.
@@ -101,9 +117,7 @@ fn Stage.extend(self, galley: Galley, paths: [Path]) -> List<Path> {
 
       path = paths[previous]
       prove every k in 0..=previous {
-        if @slot.is_narrowed_by_guides() and @slot.takes(galley, paths[k].end, end) {
-          @slot.takes(galley, path.end, end)
-        }
+        if @slot.takes(galley, paths[k].end, end) { @slot.takes(galley, path.end, end) }
       } by {
         shorter_column_fits(@slot, galley, paths[k].end, path.end, end)
       }
@@ -182,30 +196,31 @@ pub spec fn can_finish(galley: Galley, slots: [Slot], first: Int, from: Int) -> 
   decreases slots.size - first
 
   if first == slots.size { return from == galley.blocks.size }
-  slots[first].is_narrowed_by_guides() and any to in from + 1..=galley.blocks.size {
+  any to in from + 1..=galley.blocks.size {
     slots[first].takes(galley, from, to) and can_finish(galley, slots, first + 1, to)
-  }
-}
-
-// Guides never give a column more room.
-pub spec fn Slot.is_narrowed_by_guides(self) -> Bool {
-  if @with_guides is some(room) {
-    room.bottom - room.top <= @plain.bottom - @plain.top
-  } else {
-    true
   }
 }
 
 // There are some blocks from `from` to `to`, they fit, and a column may end after them.
 pub spec fn Slot.takes(self, galley: Galley, from: Int, to: Int) -> Bool {
-  @room_that_fits(galley, from, to) is not none
-    and 0 < to <= galley.blocks.size
+  0 <= from < to <= galley.blocks.size
     and galley.blocks[to - 1].break_after is not :forbidden
+    and any top: Coordinate { @holds_at(galley, from, to, top) }
 }
 
-pub spec fn Slot.room_that_fits(self, galley: Galley, from: Int, to: Int) -> Room? {
-  if not 0 <= from < to <= galley.blocks.size or galley.is_forced_apart(from, to) { return none }
-  room = if galley.is_guided(from, to) { try @with_guides } else { @plain }
-  height = galley.blocks[to - 1].bottom - galley.blocks[from].top
-  if height <= max(room.bottom - room.top, 0) { room } else { none }
+// Hung from `top`, the blocks are in the plain room, and each that has a guide is in the room for
+// guides too.
+pub spec fn Slot.holds_at(self, galley: Galley, from: Int, to: Int, top: Int) -> Bool {
+  if not 0 <= from < to <= galley.blocks.size or galley.is_forced_apart(from, to) { return false }
+  down = top - galley.blocks[from].top
+  @plain.top <= top
+    and galley.blocks[to - 1].bottom + down <= @plain.bottom
+    and every i in from..to {
+      block = galley.blocks[i]
+      if not block.guide.is_empty() {
+        @with_guides is some(room)
+          and room.top <= block.top + down
+          and block.bottom + down <= room.bottom
+      }
+    }
 }

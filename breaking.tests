@@ -45,6 +45,15 @@ test "a guided word goes where there's room for its guide" {
     == [[0, 2, 3]]
 }
 
+test "a column can slide as far as its outer guides allow" {
+  galley = galley_of("あ 空=そら い 海=うみ うえ")
+  slot = Slot { ..slot_of(300, 0), with_guides: Room { top: 100, bottom: 170 } }
+  expect slot.room_for(galley, 0, 6) == Room { top: 80, bottom: 210 }
+  expect slot.room_for(galley, 2, 4) == Room { top: 80, bottom: 170 }
+  expect slot.room_for(galley, 4, 6) == slot.plain
+  expect Slot { ..slot, with_guides: Room { top: 100, bottom: 159 } }.room_for(galley, 0, 6) is none
+}
+
 test "a column stops short if filling it would strand the next word" {
   expect cuts_for("あい 東京都=とうきょうと", [2, 1, 3]) == [[0, 1, 2, 3]]
 }

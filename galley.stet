@@ -67,12 +67,12 @@ pub data Block {
   bottom: Int,
   break_after: Break,
 
-  // How many of the blocks up to and including this one have a guide.
-  guides_so_far: Int,
-
   // The earliest block that can be in this one's column, with no forced break between them.
   earliest_start: Int,
 }
+
+// The indexes of two blocks. If one doesn't exist, it's just beyond that end of the galley.
+data Nearest { before: Int, after: Int }
 
 pub type Galley {
   pub readonly size: Int,
@@ -86,8 +86,12 @@ pub type Galley {
   // has them, since uneven columns would look like a mistake.
   pub readonly pitch: Int,
   pub readonly blocks: List<Block>,
+
+  // For each block, the nearest one on each side that has a guide, which may be itself.
+  nearest_guided: List<Nearest>,
 } where text_width >= 1 and guide_width >= 0 and pitch >= text_width + guide_width
   claim form_a_strip(@blocks)
+  claim are_nearest_guided(@nearest_guided, @blocks)
   claim every block in @blocks { has_whole_rows(block.glyphs, @size) }
   claim fill_bands(@blocks, @text_width, @guide_width)
   claim every block in @blocks {
@@ -100,11 +104,19 @@ pub fn Galley.height_of(self, from: Int, to: Int) -> Int {
   @blocks[to - 1].bottom - @blocks[from].top
 }
 
-pub fn Galley.has_guide(self, from: Int, to: Int) -> Bool {
-  claim if from < to { result == @is_guided(from, to) }
+// Returns the first and the last of the blocks from `from` to `to` that have a guide, if any does.
+pub fn Galley.outer_guided(self, from: Int, to: Int) -> (Int, Int)? {
+  claim if from < to { (result is not none) == @is_guided(from, to) }
+  claim if result is some((first, last)) {
+    from <= first <= last < to
+      and @is_guided(first, first + 1)
+      and @is_guided(last, last + 1)
+      and not @is_guided(from, first)
+      and not @is_guided(last + 1, to)
+  }
 
-  proof if 0 <= from < to <= @blocks.size { guides_add_up(self, from, to) }
-  not @blocks[from].guide.is_empty() or @blocks[to - 1].guides_so_far > @blocks[from].guides_so_far
+  first = @nearest_guided[from].after
+  if first < to { (first, @nearest_guided[to - 1].before) } else { none }
 }
 
 // Whether a column that held the blocks from `from` to `to` would run past a forced break.
@@ -179,14 +191,12 @@ pub fn set_galley(
   guide_size = max(size * style.guide_percent / 100, 1)
 
   // Text of no width still needs a place in the balloon, so its band is never empty.
-  var blocks = List<Block>(), text_width = 1, guide_width = 0, top = 0, guides_so_far = 0
-  var earliest_start = 0
+  var blocks = List<Block>(), text_width = 1, guide_width = 0, top = 0, earliest_start = 0
   for done, piece in pieces {
     invariant are_set_from(blocks, pieces[..done]), form_a_strip(blocks)
     invariant fill_bands(blocks, text_width, guide_width), text_width >= 1, guide_width >= 0
     invariant every block in blocks { are_in_cells(block.glyphs) and are_in_cells(block.guide) }
     invariant top == if done == 0 { 0 } else { blocks[done - 1].bottom }
-    invariant guides_so_far == if done == 0 { 0 } else { blocks[done - 1].guides_so_far }
     invariant earliest_start == earliest_start_of(blocks, done)
 
     var glyphs = glyphs_of(piece.characters, piece.word, size, :text, measure)
@@ -200,7 +210,6 @@ pub fn set_galley(
     proof alike_keep_rows(glyphs, unspread, size)
     text_width = widened(text_width, glyphs)
     guide_width = widened(guide_width, guide)
-    if not guide.is_empty() { guides_so_far += 1 }
     bottom = top + height
     block = Block {
       word: piece.word,
@@ -209,7 +218,6 @@ pub fn set_galley(
       top,
       bottom,
       break_after: piece.break_after,
-      guides_so_far,
       earliest_start,
     }
 
@@ -239,7 +247,31 @@ pub fn set_galley(
   proof sliding_keeps_the_strip(blocks, uncentered)
   proof sliding_keeps_the_bands(blocks, uncentered, text_width, guide_width)
   pitch = text_width + guide_width + size * style.gap_percent / 100
-  Galley { size, guide_size, text_width, guide_width, pitch, blocks }
+  nearest_guided = find_nearest_guided(blocks)
+  Galley { size, guide_size, text_width, guide_width, pitch, blocks, nearest_guided }
+}
+
+fn find_nearest_guided(blocks: [Block]) -> List<Nearest> {
+  claim are_nearest_guided(result, blocks)
+
+  var nearest = List<Nearest>(), before = -1, after = blocks.size
+  for i, block in blocks {
+    invariant nearest.size == i and is_last_guided(before, i - 1, blocks)
+    invariant every k, it in nearest { is_last_guided(it.before, k, blocks) }
+
+    if not block.guide.is_empty() { before = i }
+    nearest.push(Nearest { before, after })
+  }
+
+  for i in reverse 0..blocks.size {
+    invariant is_next_guided(after, i, blocks)
+    invariant every k in i..blocks.size { is_next_guided(nearest[k].after, k, blocks) }
+
+    if not blocks[i].guide.is_empty() { after = i }
+    nearest[i].after = after
+  }
+
+  nearest
 }
 
 fn glyphs_of(
@@ -436,6 +468,24 @@ pub spec fn Galley.is_guided(self, from: Int, to: Int) -> Bool {
   any i in max(from, 0)..min(to, @blocks.size) { not @blocks[i].guide.is_empty() }
 }
 
+spec fn are_nearest_guided(nearest: [Nearest], blocks: [Block]) -> Bool {
+  nearest.size == blocks.size and every i, it in nearest {
+    is_last_guided(it.before, i, blocks) and is_next_guided(it.after, i, blocks)
+  }
+}
+
+spec fn is_last_guided(found: Int, at: Int, blocks: [Block]) -> Bool {
+  -1 <= found <= at < blocks.size
+    and (found == -1 or not blocks[found].guide.is_empty())
+    and every i in found + 1..=at { blocks[i].guide.is_empty() }
+}
+
+spec fn is_next_guided(found: Int, at: Int, blocks: [Block]) -> Bool {
+  0 <= at <= found <= blocks.size
+    and (found == blocks.size or not blocks[found].guide.is_empty())
+    and every i in at..found { blocks[i].guide.is_empty() }
+}
+
 // A break is forced between two of the blocks from `from` to `to`.
 pub spec fn Galley.is_forced_apart(self, from: Int, to: Int) -> Bool {
   any i in max(from, 0)..min(to, @blocks.size) - 1 { @blocks[i].break_after is :forced }
@@ -456,17 +506,13 @@ spec fn earliest_start_of(blocks: [Block], i: Int) -> Int {
   if i == 0 or blocks[i - 1].break_after is :forced { i } else { blocks[i - 1].earliest_start }
 }
 
-// Each block is stacked, starts where the one before it ends, counts its guide, and knows the last
-// forced break.
+// Each block is stacked, starts where the one before it ends, and knows the last forced break.
 pub spec fn form_a_strip(blocks: [Block]) -> Bool {
   every i, block in blocks {
     block.is_stacked()
       and block.top <= block.bottom
       and block.top == (if i == 0 { 0 } else { blocks[i - 1].bottom })
       and block.earliest_start == earliest_start_of(blocks, i)
-      and block.guides_so_far
-        == (if i == 0 { 0 } else { blocks[i - 1].guides_so_far })
-          + (if block.guide.is_empty() { 0 } else { 1 })
   }
 }
 

@@ -38,10 +38,9 @@ pub fn hang(galley: Galley, slots: [Slot], cuts: [Int], body: Body) -> Hanging {
   for i, slot in slots {
     invariant travels.size == i
     invariant every k, travel in travels {
-      slots[k].room_that_fits(galley, cuts[k], cuts[k + 1]) is some(room)
-        and travel.highest == room.top
-        and travel.lowest
-          == room.bottom - (galley.blocks[cuts[k + 1] - 1].bottom - galley.blocks[cuts[k]].top)
+      every top in travel.highest..=travel.lowest {
+        slots[k].holds_at(galley, cuts[k], cuts[k + 1], top)
+      }
     }
 
     room =
@@ -128,12 +127,9 @@ fn moved(take glyphs: List<Glyph>, across: Int, down: Int) -> List<Glyph> {
 
 // Each column, hung from its top, is inside the room that its slot has for it.
 pub spec fn hang_inside(tops: [Int], galley: Galley, slots: [Slot], cuts: [Int]) -> Bool {
-  tops.size == slots.size and cuts.size == slots.size + 1 and every i, slot in slots {
-    slot.room_that_fits(galley, cuts[i], cuts[i + 1]) is some(room)
-      and room.top <= tops[i]
-      and tops[i] + galley.blocks[cuts[i + 1] - 1].bottom - galley.blocks[cuts[i]].top
-        <= room.bottom
-  }
+  tops.size == slots.size
+    and cuts.size == slots.size + 1
+    and every i, slot in slots { slot.holds_at(galley, cuts[i], cuts[i + 1], tops[i]) }
 }
 
 pub spec fn are_placed(

@@ -23,8 +23,8 @@ test "a short line takes the largest size, at the center" {
 test "the choices break at different phrases" {
   expect fit_marked(speech, oval(300, 400)).map(layout => layout.show()) == [
     "40 今日は|本当にいい|天気ですね。",
-    "40 今日は本当に|いい天気ですね。",
     "40 今日は本当にいい|天気ですね。",
+    "40 今日は本当に|いい天気ですね。",
   ]
 }
 

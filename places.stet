@@ -7,7 +7,7 @@ import ./balloon { Balloon, Length }
 import ./breaking { Slot, shorter_column_fits }
 import ./galley { Galley }
 import ./meaning { column_fits, fits_from }
-import ./proofs/fitting { guides_narrow_a_slot, has_all_the_room, slot_takes_what_fits }
+import ./proofs/fitting { has_all_the_room, slot_takes_what_fits }
 
 // What has been found out about one galley, in one balloon. For each position so far, it says
 // whether the last column can begin there.

@@ -9,7 +9,6 @@ spec fn has_end(paths: [Path], end: Int) -> Bool {
 // Some path can go on to `end` in this slot, and the later slots have room for what's left.
 spec fn Stage.must_reach(self, end: Int, galley: Galley, paths: [Path]) -> Bool {
   @budget is none
-    and @slot.is_narrowed_by_guides()
     and height_from(galley, end) <= @room_left
     and any path in paths { @slot.takes(galley, path.end, end) }
 }
@@ -59,10 +58,15 @@ proof fn some_path_goes_on(
 }
 
 pub proof fn shorter_column_fits(slot: Slot, galley: Galley, from: Int, later: Int, to: Int) {
-  require slot.is_narrowed_by_guides(), slot.takes(galley, from, to), from <= later < to
+  require slot.takes(galley, from, to), from <= later < to
   claim slot.takes(galley, later, to)
 
-  tops_go_down(galley, from, later)
+  blocks_go_down(galley)
+  prove every top: Coordinate {
+    if slot.holds_at(galley, from, to, top) { slot.takes(galley, later, to) }
+  } by {
+    prove slot.holds_at(galley, later, to, top + galley.blocks[later].top - galley.blocks[from].top)
+  }
 }
 
 spec fn are_in_order(paths: [Path]) -> Bool {

@@ -56,6 +56,31 @@ pub proof fn column_is_in_its_box(
   run_is_in_its_bands(galley, from, to)
 }
 
+// Each guide is level with one of the column's blocks that has a guide.
+pub proof fn column_has_guides_level(
+  column: Column,
+  galley: Galley,
+  from: Int,
+  to: Int,
+  left: Int,
+  top: Int,
+) {
+  require column.holds(galley, from, to, left, top)
+  claim are_level(column.guides, galley.blocks, from, to, top - galley.blocks[from].top)
+
+  run_has_guides_level(galley, from, to)
+}
+
+pub spec fn are_level(guides: [Glyph], blocks: [Block], from: Int, to: Int, down: Int) -> Bool {
+  0 <= from <= to <= blocks.size and every guide in guides {
+    any i in from..to {
+      not blocks[i].guide.is_empty()
+        and blocks[i].top + down <= guide.top
+        and guide.top + guide.height <= blocks[i].bottom + down
+    }
+  }
+}
+
 pub proof fn column_has_its_blocks(
   column: Column,
   galley: Galley,
@@ -182,6 +207,14 @@ proof fn run_is_in_its_bands(galley: Galley, from: Int, to: Int) {
   )
 
   if from < to { run_is_in_its_bands(galley, from, to - 1) }
+}
+
+proof fn run_has_guides_level(galley: Galley, from: Int, to: Int) {
+  require 0 <= from <= to <= galley.blocks.size
+  decreases to
+  claim are_level(strip_guides(galley.blocks[from..to]), galley.blocks, from, to, 0)
+
+  if from < to { run_has_guides_level(galley, from, to - 1) }
 }
 
 proof fn run_has_its_words(galley: Galley, from: Int, to: Int) {

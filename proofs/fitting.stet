@@ -3,8 +3,8 @@
 
 import /balloon { Balloon, Coordinate, Length }
 import /breaking { Slot, can_finish }
-import /galley { Galley, height_from, tops_go_down }
-import /meaning { column_fits, fits, fits_from, has_room }
+import /galley { Galley, blocks_go_down, height_from, tops_go_down }
+import /meaning { column_fits, column_fits_at, fits, fits_from, has_room }
 import /layout { Layout }
 import /search { are_slots_in, follows_plan, is_cut_from }
 
@@ -193,7 +193,6 @@ pub proof fn slots_can_be_filled(
   claim can_finish(galley, slots, first, from)
 
   if first < slots.size {
-    guides_narrow_a_slot(slots[first], galley, balloon, margin)
     prove every to in from + 1..=galley.blocks.size {
       if column_fits(galley, from, to, slots[first].left, balloon, margin)
           and fits_from(galley, to, slots.size - first - 1, left, balloon, margin) {
@@ -203,21 +202,6 @@ pub proof fn slots_can_be_filled(
       slot_takes_what_fits(slots[first], galley, from, to, balloon, margin)
       slots_can_be_filled(galley, slots, first + 1, to, left, balloon, margin)
     }
-  }
-}
-
-pub proof fn guides_narrow_a_slot(slot: Slot, galley: Galley, balloon: Balloon, margin: Length) {
-  require has_all_the_room(slot, galley, balloon, margin)
-  claim slot.is_narrowed_by_guides()
-
-  if slot.with_guides is some(room) and room.top < room.bottom {
-    right = slot.left + galley.text_width
-    prove balloon.contains(
-      slot.left - margin,
-      right + galley.guide_width + margin,
-      room.top - margin,
-      room.bottom + margin,
-    )
   }
 }
 
@@ -232,6 +216,12 @@ pub proof fn slot_takes_what_fits(
   require has_all_the_room(slot, galley, balloon, margin),
     column_fits(galley, from, to, slot.left, balloon, margin)
   claim slot.takes(galley, from, to)
+
+  prove every top: Coordinate {
+    if column_fits_at(galley, from, to, slot.left, top, balloon, margin) {
+      slot.holds_at(galley, from, to, top)
+    }
+  }
 }
 
 pub proof fn cut_fits(layout: Layout, galley: Galley, balloon: Balloon, margin: Length) {
@@ -284,4 +274,18 @@ proof fn taken_column_fits(
 ) {
   require are_slots_in([slot], galley, balloon, margin), slot.takes(galley, from, to)
   claim column_fits(galley, from, to, slot.left, balloon, margin)
+
+  blocks_go_down(galley)
+  if galley.blocks[from].top < galley.blocks[to - 1].bottom {
+    prove every top: Coordinate {
+      if slot.holds_at(galley, from, to, top) {
+        column_fits_at(galley, from, to, slot.left, top, balloon, margin)
+      }
+    }
+  } else if slot.with_guides is some(room) {
+    // A column of no height may hang from the very bottom, but it has its unit of room at the top.
+    prove column_fits_at(galley, from, to, slot.left, room.top, balloon, margin)
+  } else {
+    prove column_fits_at(galley, from, to, slot.left, slot.plain.top, balloon, margin)
+  }
 }

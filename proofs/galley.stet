@@ -76,16 +76,6 @@ proof fn outer_shares_match(spare: Int, count: Int) {
   claim spare - 1 <= share(spare, 0, count) + share(spare, count - 1, count) <= spare
 }
 
-proof fn guides_add_up(galley: Galley, from: Int, to: Int) {
-  require 0 <= from < to <= galley.blocks.size
-  decreases to
-  claim galley.blocks[to - 1].guides_so_far >= galley.blocks[from].guides_so_far
-  claim (galley.blocks[to - 1].guides_so_far > galley.blocks[from].guides_so_far)
-    == galley.is_guided(from + 1, to)
-
-  if from + 1 < to { guides_add_up(galley, from, to - 1) }
-}
-
 proof fn earliest_start_decides(galley: Galley, from: Int, to: Int) {
   require 0 <= from, 0 < to <= galley.blocks.size
   decreases to
@@ -100,6 +90,14 @@ pub proof fn tops_go_down(galley: Galley, from: Int, to: Int) {
   claim galley.blocks[from].top <= galley.blocks[to].top
 
   if from < to { tops_go_down(galley, from, to - 1) }
+}
+
+pub proof fn blocks_go_down(galley: Galley) {
+  claim every j, later in galley.blocks {
+    every i in 0..j { galley.blocks[i].bottom <= later.top }
+  } by {
+    tops_go_down(galley, i + 1, j)
+  }
 }
 
 proof fn alike_are_as_tall(these: [Glyph], those: [Glyph]) {

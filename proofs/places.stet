@@ -53,7 +53,6 @@ proof fn latest_start_fits(
   require 0 <= latest < to < starts.size, every later in latest + 1..to { not starts[later] }
   claim if ends_at(galley, to, slot.left, balloon, margin) { slot.takes(galley, latest, to) }
 
-  guides_narrow_a_slot(slot, galley, balloon, margin)
   prove every from in 0..=latest {
     if column_fits(galley, from, to, slot.left, balloon, margin) { slot.takes(galley, latest, to) }
   } by {

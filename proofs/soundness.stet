@@ -20,8 +20,9 @@ import /script {
 import /search { follows_plan, is_cut_from }
 import /style { Style }
 import ./columns {
-  column_has_guides_beside, column_has_its_blocks, column_has_no_forced_break,
-  column_has_whole_rows, column_is_in_its_box, has_own_words, has_words_of,
+  column_has_guides_beside, column_has_guides_level, column_has_its_blocks,
+  column_has_no_forced_break, column_has_whole_rows, column_is_in_its_box, has_own_words,
+  has_words_of,
 }
 
 pub proof fn cut_keeps_rules(
@@ -198,7 +199,7 @@ proof fn plan_keeps_margin(
     are_inside(column.glyphs, balloon, margin) and are_inside(column.guides, balloon, margin)
   } by {
     column_is_in_its_box(column, galley, cuts[i], cuts[i + 1], slots[i].left, tops[i])
-    column_has_its_blocks(column, galley, cuts[i], cuts[i + 1], slots[i].left, tops[i])
+    column_has_guides_level(column, galley, cuts[i], cuts[i + 1], slots[i].left, tops[i])
   }
 }
 
