@@ -429,3 +429,9 @@ test "a column stays on the line if its guide keeps the margin there" {
   expect layout.show() == "20 お前は|ここは学校だ|ございます"
   expect layout.starts() == [(99, 40), (65, 40), (31, 40)]
 }
+
+test "a guide that's longer than its word doesn't count in centering" {
+  layout = fit_marked("志=こころざし だ", caller_oval(200, 300), house)[0]
+  expect layout.show() == "40 志だ"
+  expect layout.columns[0].glyphs.map(glyph => (glyph.left, glyph.top)) == [(80, 95), (80, 165)]
+}
