@@ -18,6 +18,27 @@ const dialogues: List<Text> = [
   "今日=きょう は/ 本当=ほんとう に/ いい/ 天気=てんき ですね。",
 ]
 
+const phrases: List<Text> = [
+  "はい/",
+  "ここは/",
+  "ございます/",
+  "空=そら/",
+  "お 前=まえ は/",
+  "あの 人=ひと が/",
+  "学校=がっこう だ/",
+  "それは 時計=とけい/",
+
+  // These have a guide that's longer than its word.
+  "志=こころざし だ/",
+  "その 力=ちから/",
+  "お 承=うけたまわ り/",
+  "京都=きょうのみやこ/",
+]
+
+fn random_dialogue(edit rng: random.Rng) -> Text {
+  List.filled_by(1 + rng.below(4), _ => phrases[rng.below(phrases.size)]).join(" ")
+}
+
 data Outline { left: Int, slices: List<Room> }
 
 data Point { x: F64, y: F64 }
@@ -96,7 +117,8 @@ test "where there's room, the area's center is halfway between the text's box an
   body = List.filled(120 + rng.below(80), Room { top: -120, bottom: 120 + rng.below(40) })
   outline = with_tail(edit rng, body)
   center = outline.center()
-  for layout in outline.choices("ええ、/ それは/ ぜんぶわたしが/ やりました。") {
+  plain = outline.choices("ええ、/ それは/ ぜんぶわたしが/ やりました。")
+  for layout in plain + outline.choices(random_dialogue(edit rng)) {
     glyphs = characters(layout)
     expect ((center_of_box(glyphs).y + middle_of_ink(glyphs)) / 2.0 - center.y).abs() <= 0.501
   }
@@ -145,17 +167,6 @@ test "text that a dent keeps from the center goes on the nearer side, close to t
   expect house.margin <= gap < house.margin + layout.size / 4
 }
 
-const phrases: List<Text> = [
-  "はい/",
-  "ここは/",
-  "ございます/",
-  "空=そら/",
-  "お 前=まえ は/",
-  "あの 人=ひと が/",
-  "学校=がっこう だ/",
-  "それは 時計=とけい/",
-]
-
 // A choice in a balloon that has little room to spare. All of its glyphs are square.
 data Snug { outline: Outline, layout: Layout }
 
@@ -163,8 +174,7 @@ fn snug_choices(seed: u64) -> List<Snug> {
   var rng = random.new(seed), found = List<Snug>()
   for _ in 0..10 {
     outline = Outline { left: 0, slices: random_egg(edit rng, 20, 30) }
-    dialogue = List.filled_by(1 + rng.below(4), _ => phrases[rng.below(phrases.size)]).join(" ")
-    layouts = outline.choices(dialogue) catch :does_not_fit { continue }
+    layouts = outline.choices(random_dialogue(edit rng)) catch :does_not_fit { continue }
     found.extend(layouts.map(layout => Snug { outline, layout }))
   }
 
