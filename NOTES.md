@@ -47,7 +47,7 @@
 - Columns are evenly spaced, by the widest glyph plus the gap. If the dialogue has any guide, every gap also has room for the widest one. That holds even where uneven columns would avoid a refusal, and at the waist of a double balloon, so letter each half of one by itself.
 - A column's guides stay in one line, beside room for the dialogue's widest glyph. So the guide of a narrow word, such as a half-width "SOS", may be nearer the column before than its own word.
 - Columns hang from one line, and one leaves that line only if it wouldn't fit there.
-- Text is centered on the balloon's area, so a tail hardly moves it. Down the balloon, its center is taken as halfway between those of its box and its ink. Guides don't count in centering.
+- Text is centered on the balloon's area, so a tail hardly moves it. Down the balloon, its center is taken as halfway between those of its box and its ink. Guides don't count in centering, across or down, even where one is longer than its word.
 - Choices differ in where they break. One that's much worse than the best is left out, so there may be fewer than were asked for.
 - Text that fits only at a size above the minimum is lettered, if the search finds that layout. It can happen when wider spacing carries the columns over a balloon's narrow waist.
 - A size at which the font lacks a character is passed over. The dialogue is refused for that only if it's the minimum size, and no larger one fits.

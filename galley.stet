@@ -2,7 +2,7 @@
 
 part proofs/galley
 
-import ./balloon { Length }
+import ./balloon { Length, middle }
 import ./meaning {
   are_measured, cell_bottom, cell_height, cell_top, cell_width, character_in, guide_size_for,
   has_whole_rows, measured_width, role_of, row_index, runs_down,
@@ -58,6 +58,8 @@ fn Glyph.cell_width(self) -> Length { @in_row?.row_width else @width }
 
 fn Glyph.cell_height(self) -> Length { @in_row?.row_height else @height }
 
+fn Glyph.cell_top(self) -> Int { @top - (@cell_height() - @height) / 2 }
+
 // A piece that has been set. Its glyphs are placed from the column's left and the strip's top.
 pub data Block {
   word: Size,
@@ -102,6 +104,26 @@ pub type Galley {
 // Returns the height of a column that holds the blocks from `from` to `to`.
 pub fn Galley.height_of(self, from: Int, to: Int) -> Int {
   @blocks[to - 1].bottom - @blocks[from].top
+}
+
+// Where a column's characters are, down from its top. That leaves out the room that a long guide
+// adds around its word. `amount` is their total height, and `center` is where they'd balance.
+pub data Ink { top: Int, bottom: Int, amount: Int, center: F64 }
+
+pub fn Galley.ink_of(self, from: Int, to: Int) -> Ink {
+  var top = Int.max_value(), bottom = 0, amount = 0, moment = 0.0
+  for block in @blocks[from..to] {
+    for glyph in block.glyphs {
+      if not glyph.begins_cell() { continue }
+      line = glyph.cell_top() - @blocks[from].top
+      top = min(top, line)
+      bottom = line + glyph.cell_height()
+      amount += glyph.cell_height()
+      moment += F64(glyph.cell_height()) * middle(line, bottom)
+    }
+  }
+
+  Ink { top, bottom, amount, center: moment / F64(max(amount, 1)) }
 }
 
 // Returns the first and the last of the blocks from `from` to `to` that have a guide, if any does.

@@ -102,3 +102,9 @@ test "a row may have boxes of no size, or of the largest" {
   expect row_of_boxes(most, [(most, most), (most, most), (most, most)])
     == [(0, 0, 715_827_882), (715_827_882, 0, 715_827_882), (1_431_655_764, 0, 715_827_883)]
 }
+
+test "a column's ink is its characters alone, and a row counts once" {
+  galley = galley_of("あ 志=こころざし [AB] 力=ちから")
+  expect galley.ink_of(1, 3) == Ink { top: 15, bottom: 70, amount: 40, center: 42.5 }
+  expect galley.ink_of(2, 4) == Ink { top: 0, bottom: 45, amount: 40, center: 22.5 }
+}

@@ -3,7 +3,7 @@
 import ./balloon { Body, Room, middle }
 import ./breaking { Slot, fills }
 import ./cost
-import ./galley { Galley, Glyph, are_alike, strip_glyphs, strip_guides }
+import ./galley { Galley, Glyph, Ink, are_alike, strip_glyphs, strip_guides }
 
 // A column's characters and their guides, each from top to bottom, and from left to right in a
 // row.
@@ -24,8 +24,8 @@ pub data Layout {
 // The top of each column, and what it costs that they're uneven or off center.
 pub data Hanging { tops: List<Int>, cost: F64 }
 
-// A column's height, and the lines that its top has to be between.
-data Travel { height: Int, highest: Int, lowest: Int } where highest <= lowest
+// A column's characters, and the lines that its top has to be between.
+data Travel { ink: Ink, highest: Int, lowest: Int } where highest <= lowest
 
 // Hangs the columns from one line. If the line that would center them isn't open to them all,
 // either the line moves or some columns leave it, whichever looks better.
@@ -46,7 +46,8 @@ pub fn hang(galley: Galley, slots: [Slot], cuts: [Int], body: Body) -> Hanging {
     room =
       slot.room_for(galley, cuts[i], cuts[i + 1]) else panic("a column was chosen that doesn't fit")
     height = galley.height_of(cuts[i], cuts[i + 1])
-    travels.push(Travel { height, highest: room.top, lowest: room.bottom - height })
+    ink = galley.ink_of(cuts[i], cuts[i + 1])
+    travels.push(Travel { ink, highest: room.top, lowest: room.bottom - height })
     highest = max(highest, room.top)
     lowest = min(lowest, room.bottom - height)
   }
@@ -70,14 +71,14 @@ fn hang_from(line: Int, travels: [Travel], size: Int, body: Body) -> Hanging {
 }
 
 // Columns with ragged bottoms look top-heavy if their bounding box is centered, and low if their
-// ink is. This is halfway between the two.
+// ink is. This is halfway between the two. Guides don't count in either.
 fn apparent_middle(tops: [Int], travels: [Travel]) -> F64 {
   var top = Int.max_value(), bottom = Int.min_value(), ink = 0.0, moment = 0.0
   for i, travel in travels {
-    top = min(top, tops[i])
-    bottom = max(bottom, tops[i] + travel.height)
-    ink += F64(travel.height)
-    moment += F64(travel.height) * middle(tops[i], tops[i] + travel.height)
+    top = min(top, tops[i] + travel.ink.top)
+    bottom = max(bottom, tops[i] + travel.ink.bottom)
+    ink += F64(travel.ink.amount)
+    moment += F64(travel.ink.amount) * (F64(tops[i]) + travel.ink.center)
   }
 
   if ink == 0.0 { middle(top, bottom) } else { (middle(top, bottom) + moment / ink) / 2.0 }
