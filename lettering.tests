@@ -435,3 +435,8 @@ test "a guide that's longer than its word doesn't count in centering" {
   expect layout.show() == "40 志だ"
   expect layout.columns[0].glyphs.map(glyph => (glyph.left, glyph.top)) == [(80, 95), (80, 165)]
 }
+
+test "a later choice that fits at the center is there too" {
+  layout = fit_marked(really, caller_leaning(211, 206), house)[2]
+  expect layout.show() == "22 それ|は本当ですか" and layout.starts() == [(113, 43), (76, 43)]
+}
