@@ -43,9 +43,9 @@ data Outline { left: Int, slices: List<Room> }
 
 data Point { x: F64, y: F64 }
 
-fn Outline.choices(self, dialogue: Str) -> List<Layout> {
+fn Outline.choices(self, dialogue: Str, style: Style = house) -> List<Layout> {
   balloon = Balloon.trace(@left, @left + @slices.size, x => @slices[x - @left])
-  fit(words_of(dialogue), balloon, house, square_font)
+  fit(words_of(dialogue), balloon, style, square_font)
 }
 
 fn Outline.center(self) -> Point {
@@ -233,13 +233,25 @@ test "in a snug balloon, a choice is too high or low only if it can't slide near
   }
 }
 
+fn Snug.is_centered_if_it_can_be(self) -> Bool {
+  offset = center_of_box(characters(@layout)).x - @outline.center().x
+  across = (-offset).round().to_int() else panic("the offset is finite")
+  offset.abs() <= 0.501 or not @layout.columns.all(column => @can_slide(column, across, 0))
+}
+
 test "in a snug balloon, a choice is to one side only if it wouldn't fit at the center" (
   seed: u64,
 ) {
-  for snug in snug_choices(seed) {
-    offset = center_of_box(characters(snug.layout)).x - snug.outline.center().x
-    across = (-offset).round().to_int() else panic("the offset is finite")
-    expect offset.abs() <= 0.501
-      or not snug.layout.columns.all(column => snug.can_slide(column, across, 0))
+  for snug in snug_choices(seed) { expect snug.is_centered_if_it_can_be() }
+}
+
+test "of many ways to split a phrase, each is at the center if it fits there" (seed: u64) {
+  var rng = random.new(seed)
+  outline = Outline { left: 0, slices: random_egg(edit rng, 50, 60) }
+  dialogue = "あ".repeat(10 + rng.below(10)) + " " + phrases[rng.below(phrases.size)]
+  layouts = outline.choices(dialogue, Style { ..house, max_choices: 20 }) catch :does_not_fit {
+    return
   }
+
+  for layout in layouts { expect Snug { outline, layout }.is_centered_if_it_can_be() }
 }
