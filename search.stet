@@ -177,7 +177,7 @@ fn Search.try_count(edit self, galley: Galley, edit places: Places, count: Int, 
 
   leftmost = @balloon.left + @style.margin
   rightmost = @balloon.right - @style.margin - width
-  centered = nearest(@body.x - F64(width) / 2.0).clamp(leftmost, rightmost)
+  centered = @left_that_centers(width).clamp(leftmost, rightmost)
   var distance = 0
   while distance <= max(centered - leftmost, rightmost - centered) {
     invariant if step == 1 and count >= 1 and @choices.is_empty() {
@@ -199,6 +199,8 @@ fn Search.try_count(edit self, galley: Galley, edit places: Places, count: Int, 
     distance += step
   }
 }
+
+fn Search.left_that_centers(self, width: Int) -> Int { nearest(@body.x - F64(width) / 2.0) }
 
 // Tries `count` columns of which the last begins at `left`.
 fn Search.try_position(
@@ -225,15 +227,38 @@ fn Search.try_position(
     hanging = hang(galley, slots, breaking.cuts, @body)
     total = spent + breaking.cost + hanging.cost
     if @can_afford(total) {
-      layout = place(galley, slots, breaking.cuts, hanging.tops)
+      // Each position has only its best few breakings, so the center may have passed this one over.
+      layout = @slid_to_center(galley, breaking.cuts, hanging.tops)
+        else place(galley, slots, breaking.cuts, hanging.tops)
       @offer(Choice { cuts: breaking.cuts, cost: total, layout })
     }
   }
 }
 
+// Returns none unless columns that hang from `tops` would keep the margin at the center.
+fn Search.slid_to_center(self, galley: Galley, cuts: [Int], tops: [Int]) -> Layout? {
+  proved require any slots: List<Slot> { slots.size == tops.size and fills(cuts, galley, slots) }
+  claim if result is some(layout) { is_cut_from(layout, galley, @balloon, @style.margin) }
+
+  slots = try @slots_at(galley, tops.size, @left_that_centers(galley.width_of(tops.size)))
+  for i, slot in slots {
+    invariant every k in 0..i { slots[k].takes(galley, cuts[k], cuts[k + 1]) }
+
+    room = try slot.room_for(galley, cuts[i], cuts[i + 1])
+    if not room.top <= tops[i] <= room.bottom - galley.height_of(cuts[i], cuts[i + 1]) {
+      return none
+    }
+  }
+
+  place(galley, slots, cuts, hang(galley, slots, cuts, @body).tops)
+}
+
 // Returns the slots from right to left, or none if one of them has no room.
 fn Search.slots_at(self, galley: Galley, count: Int, last_left: Int) -> List<Slot>? {
-  claim if result is some(slots) { are_slots_in(slots, galley, @balloon, @style.margin) }
+  claim if result is some(slots) {
+    slots.size == max(count, 0) and are_slots_in(slots, galley, @balloon, @style.margin)
+  }
+
   claim if count >= 1 and fits_from(galley, 0, count, last_left, @balloon, @style.margin) {
     result is some(slots) and can_finish(galley, slots, 0, 0)
   }
