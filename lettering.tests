@@ -440,3 +440,25 @@ test "a later choice that fits at the center is there too" {
   layout = fit_marked(really, caller_leaning(211, 206), house)[2]
   expect layout.show() == "22 それ|は本当ですか" and layout.starts() == [(113, 43), (76, 43)]
 }
+
+test "the first choice keeps its phrases whole if they fit at its size, however tightly" {
+  expect choices("どうして/ ちょっと待って", caller_oval(each(82, 83, 84), 227), at_20)
+    == ["20 どうして|ちょっと待って"]
+}
+
+test "whole phrases that fit tightly come first when they have guides too" {
+  expect choices("これが/ 超電磁砲=レールガン の/ 力=ちから よ", caller_oval(120, 183), at_20)[0]
+    == "20 これが|超電磁砲の|力よ"
+}
+
+test "whole phrases come first even if they suit the balloon less, and later choices may split" {
+  expect splits("どうもすみませんでした", 900, 240, at_20) == [
+    ("20 どうもすみませんでした", 0),
+    ("20 どうもすみま|せんでした", 1),
+    ("20 どうもすみ|ませんでした", 1),
+  ]
+}
+
+test "a split phrase may still come first by allowing larger type" {
+  expect splits("どうもすみませんでした", 300, 260)[0] == ("40 どうもすみま|せんでした", 1)
+}
