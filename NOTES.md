@@ -21,6 +21,7 @@
    - One before the dialogue's first character, or after its last, does nothing.
    - On an empty Word it falls after the character before, and several at one place count as one.
 10. **No column ends inside a number,** whatever the style's lists are. A number is an unbroken stretch of digits within one Word, with any point or comma that links two of them, as rule 8 has it: "10000", "3.14", "1,000".
+11. **The first choice splits a phrase only if the dialogue doesn't fit at that choice's size with its phrases whole.** Later choices may split one, and a split may come first by allowing larger type.
 
 ## Other rules that a user would notice
 - The margin is square: a glyph's box, grown by the margin on all four sides, is inside the outline. So a slanted edge gets up to 1.4 times the margin.

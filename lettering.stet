@@ -4,7 +4,8 @@ import ./balloon { Balloon }
 import ./galley { GlyphSize, Role, set_galley }
 import ./layout { Layout }
 import ./meaning {
-  fits, guide_size_for, has_measured_boxes, has_no_overlap, is_fault_in, is_lacking, keeps_rules,
+  fits, guide_size_for, has_measured_boxes, has_no_overlap, is_fault_in, is_lacking,
+  keeps_phrases_whole, keeps_rules,
 }
 import ./proofs/overlap { reading_order_has_no_overlap }
 import ./refusal { Refusal }
@@ -56,6 +57,23 @@ export fn fit(
       if succeeds {
         every layout in result { layout.size > style.min_size }
       }
+    }
+  }
+
+  // Rule 11. The first choice splits a phrase only if whole phrases don't fit at its size.
+  claim if succeeds and not keeps_phrases_whole(result[0].columns, words) {
+    size = result[0].size
+    whole = Style {
+      ..style,
+      min_size: size,
+      max_size: size,
+      may_split_phrases: false,
+      max_choices: 1,
+    }
+
+    if cut_into_pieces(words, whole) returns pieces
+        and set_galley(pieces, size, whole, measure) returns galley {
+      not fits(galley, balloon, style.margin)
     }
   }
 

@@ -485,6 +485,20 @@ pub spec fn links_digits(text: [Text], at: Int) -> Bool {
   is_digit(text, at - 1) and is_point(text, at) and is_digit(text, at + 1)
 }
 
+// Rule 11. A phrase ends between each column and the next.
+pub spec fn keeps_phrases_whole(columns: [Column], words: [Word]) -> Bool {
+  every i in 1..columns.size {
+    columns[i - 1].glyphs.last() is some(last)
+      and columns[i].glyphs.first() is some(first)
+      and has_mark(words, last.word, first.word)
+  }
+}
+
+// One of the words from `from` to `to` ends a phrase, as one with a forced break does.
+pub spec fn has_mark(words: [Word], from: Int, to: Int) -> Bool {
+  any i in max(from, 0)..min(to, words.size) { words[i].ends_phrase or words[i].ends_column }
+}
+
 // What the refusal says is wrong with the words is so.
 pub spec fn is_fault_in(refusal: Refusal, words: [Word], style: Style) -> Bool {
   text = text_of(words, words.size, style.join_limit)

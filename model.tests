@@ -501,6 +501,21 @@ fn unmarked_breaks(layout: Layout, words: [Spelling]) -> Int {
   count
 }
 
+// Whole phrases are likeliest to be missed where they only just fit, so this shrinks the balloon.
+test "the first choice splits a phrase only if whole phrases don't fit at its size" (seed: u64) {
+  var rng = random.new(seed), world = world_that_fits(edit rng)
+  world.style.may_split_phrases = true
+  while world.refusal() is none {
+    first = world.layouts()[0]
+    if unmarked_breaks(first, world.words) > 0 {
+      style = Style { ..world.style, min_size: first.size, may_split_phrases: false }
+      expect refusal_at_minimum(World { ..world, style }) == :does_not_fit
+    }
+
+    for edit slice in world.slices { slice.top += 1 }
+  }
+}
+
 // Reads the outline that was traced, and not the library's copy of it.
 fn World.has_inside(self, glyph: Glyph) -> Bool {
   margin = @style.margin

@@ -4,7 +4,7 @@ part proofs/script
 
 import unicode
 import ./meaning {
-  continues_run, cuts_a_number, cuts_a_pair, forces_break, guides_of, is_fault_in,
+  continues_run, cuts_a_number, cuts_a_pair, forces_break, guides_of, has_mark, is_fault_in,
   is_guide_without_text, is_one_of, is_too_long_for_a_row, tagged, text_of,
 }
 import ./proofs/numbers { neighbors_decide }
@@ -351,9 +351,4 @@ pub spec fn begins_inside_number(pieces: [Piece], i: Int) -> Bool {
 
 pub spec fn characters_in(pieces: [Piece]) -> [Text] {
   pieces.flat_map(piece => piece.characters.map(character => character.text))
-}
-
-// One of the words from `from` to `to` ends a phrase, as one with a forced break does.
-spec fn has_mark(words: [Word], from: Int, to: Int) -> Bool {
-  any i in max(from, 0)..min(to, words.size) { words[i].ends_phrase or words[i].ends_column }
 }
