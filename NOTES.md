@@ -35,6 +35,7 @@
 - Dialogue that doesn't fit with its forced breaks is refused as not fitting, even if it would fit without them.
 - A forced break at a forbidden place, or where it would cut a pair, gets the dialogue refused in any balloon, even if its ends are exempt. A run is still counted from its start, across the break. The refusal names the Word that has the character before the first such break. A fault in a Word, or a forbidden opening or closing, is reported ahead of it.
 - A column may end where no phrase break is marked, unless the style rules that out. It costs as much as a far smaller size, and each layout says how often it happened.
+- Where rule 11 keeps a split phrase from coming first, the best layout with whole phrases at that size comes before it, even if it's off center or suits the balloon less.
 - Dialogue that opens or closes with a forbidden character, as "！？" does, is refused with a reason of its own, unless the style exempts the dialogue's ends. The usual style doesn't.
 - The exemption lets the dialogue's first character begin a column, and its last end one. Every break between two columns still obeys all the lists, and dialogue that needs no exemption gets the same answer either way.
 - The join limit is from 0 to 4, and is 0 in the usual style. Anything else is a bad argument. It has no effect on a marked Word.

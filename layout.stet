@@ -92,10 +92,13 @@ pub fn place(galley: Galley, slots: [Slot], cuts: [Int], tops: [Int]) -> Layout 
   proved require fills(cuts, galley, slots) and tops.size == slots.size
   claim result.size == galley.size and result.guide_size == galley.guide_size
   claim are_placed(result.columns, galley, slots, cuts, tops)
+  claim (result.split_phrases > 0) == splits_a_phrase(cuts, galley)
 
   var columns = List<Column>(), split_phrases = 0
   for i, slot in slots {
     invariant columns.size == i
+    invariant split_phrases >= 0
+      and (split_phrases > 0) == any k in 1..=i { is_inside_phrase(cuts[k], galley) }
     invariant every k, column in columns {
       column.holds(galley, cuts[k], cuts[k + 1], slots[k].left, tops[k])
     }
@@ -145,6 +148,14 @@ pub spec fn are_placed(
     and every i, column in columns {
       column.holds(galley, cuts[i], cuts[i + 1], slots[i].left, tops[i])
     }
+}
+
+pub spec fn splits_a_phrase(cuts: [Int], galley: Galley) -> Bool {
+  any i in 1..cuts.size { is_inside_phrase(cuts[i], galley) }
+}
+
+pub spec fn is_inside_phrase(cut: Int, galley: Galley) -> Bool {
+  0 < cut <= galley.blocks.size and galley.blocks[cut - 1].break_after is :inside_phrase
 }
 
 // The column is the blocks from `from` to `to`, with its corner at `left` and `top`.

@@ -53,6 +53,7 @@ pub fn cut_into_pieces(words: [Word], style: Style) -> List<Piece> fails Refusal
   claim if succeeds { has_guided_words_whole(result) }
   claim if succeeds { has_safe_breaks(result, style) }
   claim if succeeds { force_just_where_asked(result, words) }
+  claim if succeeds { end_phrases_where_marked(result, words, style) }
   claim terminates
   claim if succeeds {
     are_no_longer_than_needed(result) and forbid_just_for_cause(result, words, style)
@@ -88,6 +89,12 @@ pub fn cut_into_pieces(words: [Word], style: Style) -> List<Piece> fails Refusal
 
     invariant every k in 1..i {
       (pieces[k - 1].break_after is :forced) == (marked[k - 1].break_after is :forced)
+    }
+
+    invariant every k, piece in pieces {
+      k + 1 == pieces.size
+        or piece.break_after is :forbidden
+        or piece.break_after == marked[k].break_after
     }
 
     at += pieces[i - 1].characters.size
@@ -316,6 +323,17 @@ pub spec fn force_just_where_asked(pieces: [Piece], words: [Word]) -> Bool {
   every i in 1..pieces.size {
     (pieces[i - 1].break_after is :forced)
       == forces_break(words, pieces[i - 1].word, pieces[i].word)
+  }
+}
+
+// A column may end only where a phrase does, or else where it's known to split one.
+pub spec fn end_phrases_where_marked(pieces: [Piece], words: [Word], style: Style) -> Bool {
+  every i in 1..pieces.size {
+    match pieces[i - 1].break_after {
+      :forbidden => true
+      :inside_phrase => style.may_split_phrases
+      :between_phrases | :forced => has_mark(words, pieces[i - 1].word, pieces[i].word)
+    }
   }
 }
 

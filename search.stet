@@ -8,20 +8,21 @@ import ./cost { Budget }
 import ./galley {
   Galley, GlyphSize, Role, are_set_from, have_measured_boxes, height_from, set_galley,
 }
-import ./layout { Layout, are_placed, hang, hang_inside, nearest, place }
+import ./layout { Layout, are_placed, hang, hang_inside, nearest, place, splits_a_phrase }
 import ./meaning {
-  fits, fits_from, guide_size_for, has_measured_boxes, is_fault_in, is_lacking, keeps_rules,
+  fits, fits_from, guide_size_for, has_measured_boxes, is_fault_in, is_lacking, keeps_phrases_whole,
+  keeps_rules,
 }
 import ./places { Places, slot_at }
 import ./proofs/fitting {
   cut_fits, fit_has_enough_columns, fit_has_limits, fit_has_slots, have_all_the_room,
   is_within_limits, nothing_fits_without_room, slots_can_be_filled,
 }
-import ./proofs/soundness { cut_keeps_boxes, cut_keeps_rules }
+import ./proofs/soundness { cut_keeps_boxes, cut_keeps_rules, cut_owns_up_to_splits }
 import ./refusal { Refusal }
 import ./script {
-  Piece, Word, cut_into_pieces, force_just_where_asked, has_guided_words_whole, has_safe_breaks,
-  pieces_are_of_the_text, spell,
+  Piece, Word, cut_into_pieces, end_phrases_where_marked, force_just_where_asked,
+  has_guided_words_whole, has_safe_breaks, pieces_are_of_the_text, spell,
 }
 import ./style { Style }
 
@@ -38,7 +39,30 @@ pub fn best_layouts(
   style: Style,
   measure: fn(Str, Int, Role) -> GlyphSize?,
 ) -> List<Layout> fails Refusal {
-  best_choices(words, balloon, style, measure).map(choice => choice.layout)
+  var choices = best_choices(words, balloon, style, measure)
+  if choices.first() is some(first) and first.layout.split_phrases > 0 {
+    // The search may have stepped over a tight fit with whole phrases, or found it too dear. One
+    // that has only this size and can't split a phrase does neither.
+    size = first.layout.size
+    whole = Style {
+      ..style,
+      min_size: size,
+      max_size: size,
+      may_split_phrases: false,
+      max_choices: 1,
+    }
+
+    // This fails only if the font has lost a character that it just had.
+    found = best_choices(words, balloon, whole, measure) catch _ { List<Choice>() }
+    if found.first() is some(choice) {
+      limit = choice.cost + cost.of_size(size, style.max_size) + cost.tolerance
+      choices.retain(other => other.cuts != choice.cuts and other.cost < limit)
+      choices.insert(0, choice)
+      choices.truncate(style.max_choices)
+    }
+  }
+
+  choices.map(choice => choice.layout)
 }
 
 // No step or invariant here may call `measure`. A release for C takes that to have effects, and
@@ -58,6 +82,9 @@ fn best_choices(
   }
 
   claim if succeeds { have_guide_sizes(result, style) }
+  claim if succeeds {
+    every choice in result { owns_up_to_splits(choice.layout, words, style) }
+  }
 
   claim if cut_into_pieces(words, style) returns pieces
       and set_galley(pieces, style.min_size, style, measure) returns galley {
@@ -84,6 +111,7 @@ fn best_choices(
   while search.can_afford(cost.of_size(size, style.max_size)) {
     invariant style.min_size <= size <= style.max_size
     invariant have_guide_sizes(search.choices, style)
+    invariant every choice in search.choices { owns_up_to_splits(choice.layout, words, style) }
 
     // The choices keep the rules after each size.
     invariant every choice in search.choices { keeps_rules(choice.layout, words, balloon, style) }
@@ -322,6 +350,12 @@ spec fn have_guide_sizes(choices: [Choice], style: Style) -> Bool {
   }
 }
 
+// If the layout splits a phrase, then the style allows that, and the layout says so.
+pub spec fn owns_up_to_splits(layout: Layout, words: [Word], style: Style) -> Bool {
+  keeps_phrases_whole(layout.columns, words)
+    or (style.may_split_phrases and layout.split_phrases > 0)
+}
+
 spec fn has_layout(choices: [Choice], layout: Layout) -> Bool {
   any choice in choices { choice.layout == layout }
 }
@@ -348,6 +382,7 @@ pub spec fn follows_plan(
     and fills(cuts, galley, slots)
     and hang_inside(tops, galley, slots, cuts)
     and are_placed(layout.columns, galley, slots, cuts, tops)
+    and (layout.split_phrases > 0) == splits_a_phrase(cuts, galley)
 }
 
 // The slots go from right to left, evenly spaced, and their rooms keep the margin.

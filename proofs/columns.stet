@@ -94,9 +94,11 @@ pub proof fn column_has_its_blocks(
   claim column.glyphs.first() is some(first)
     and galley.blocks[from].glyphs.first() is some(set)
     and first.text == set.text
+    and first.word == set.word
   claim column.glyphs.last() is some(last)
     and galley.blocks[to - 1].glyphs.last() is some(set)
     and last.text == set.text
+    and last.word == set.word
 
   run_has_its_words(galley, from, to)
   run_has_its_ends(galley, from, to)

@@ -8,14 +8,18 @@ proof fn new_choices_keep_rules(search: Search, galley: Galley, pieces: [Piece],
   require spell(pieces, words, words.size, style.join_limit),
     has_guided_words_whole(pieces),
     has_safe_breaks(pieces, style),
-    force_just_where_asked(pieces, words)
+    force_just_where_asked(pieces, words),
+    end_phrases_where_marked(pieces, words, style)
   require are_set_from(galley.blocks, pieces), style.min_size <= galley.size <= style.max_size
 
   claim every choice in search.choices {
     if is_cut_from(choice.layout, galley, balloon, style.margin) {
-      keeps_rules(choice.layout, words, balloon, style) and fits(galley, balloon, style.margin)
+      keeps_rules(choice.layout, words, balloon, style)
+        and fits(galley, balloon, style.margin)
+        and owns_up_to_splits(choice.layout, words, style)
     }
   } by {
+    cut_owns_up_to_splits(choice.layout, galley, pieces, words, balloon, style)
     cut_keeps_rules(choice.layout, galley, pieces, words, balloon, style)
     cut_fits(choice.layout, galley, balloon, style.margin)
   }

@@ -6,18 +6,18 @@ import /galley {
   Block, Galley, Glyph, GlyphSize, Role, are_alike, are_between, are_set_from, has_width,
   have_measured_boxes, strip_glyphs, strip_guides,
 }
-import /layout { Column, Layout, are_placed }
+import /layout { Column, Layout, are_placed, is_inside_phrase }
 import /meaning {
   are_beside, are_inside, avoids_forbidden_ends, cuts_a_number, cuts_a_pair, glyphs_in, guides_in,
-  has_measured_boxes, has_no_forced_break, has_whole_rows, is_in_order, is_in_reading_order,
-  is_one_of, keeps_guided_words_whole, keeps_guides_beside_words, keeps_margin, keeps_numbers_whole,
-  keeps_pairs_whole, keeps_rules, spelling, tagged, texts_of, widest,
+  has_mark, has_measured_boxes, has_no_forced_break, has_whole_rows, is_in_order,
+  is_in_reading_order, is_one_of, keeps_guided_words_whole, keeps_guides_beside_words, keeps_margin,
+  keeps_numbers_whole, keeps_pairs_whole, keeps_rules, spelling, tagged, texts_of, widest,
 }
 import /script {
-  Piece, Word, begins_inside_number, begins_inside_pair, characters_in, force_just_where_asked,
-  has_guided_words_whole, has_safe_breaks, spell,
+  Piece, Word, begins_inside_number, begins_inside_pair, characters_in, end_phrases_where_marked,
+  force_just_where_asked, has_guided_words_whole, has_safe_breaks, spell,
 }
-import /search { follows_plan, is_cut_from }
+import /search { follows_plan, is_cut_from, owns_up_to_splits }
 import /style { Style }
 import ./columns {
   column_has_guides_beside, column_has_guides_level, column_has_its_blocks,
@@ -63,6 +63,27 @@ pub proof fn cut_keeps_rules(
     plan_keeps_forced_breaks(
       layout, galley, slots, cuts, tops, balloon, style.margin, pieces, words,
     )
+  }
+}
+
+pub proof fn cut_owns_up_to_splits(
+  layout: Layout,
+  galley: Galley,
+  pieces: [Piece],
+  words: [Word],
+  balloon: Balloon,
+  style: Style,
+) {
+  require end_phrases_where_marked(pieces, words, style), are_set_from(galley.blocks, pieces)
+  require is_cut_from(layout, galley, balloon, style.margin)
+  claim owns_up_to_splits(layout, words, style)
+
+  prove every slots: List<Slot>, cuts: List<Int>, tops: List<Int> {
+    if follows_plan(layout, galley, slots, cuts, tops, balloon, style.margin) {
+      owns_up_to_splits(layout, words, style)
+    }
+  } by {
+    plan_owns_up_to_splits(layout, galley, slots, cuts, tops, balloon, pieces, words, style)
   }
 }
 
@@ -343,6 +364,41 @@ proof fn plan_keeps_forced_breaks(
   require are_set_from(galley.blocks, pieces), force_just_where_asked(pieces, words)
   claim every i, column in layout.columns { has_no_forced_break(column.glyphs, words) } by {
     column_has_no_forced_break(column, galley, cuts[i], cuts[i + 1], slots[i].left, tops[i], words)
+  }
+}
+
+proof fn plan_owns_up_to_splits(
+  layout: Layout,
+  galley: Galley,
+  slots: [Slot],
+  cuts: [Int],
+  tops: [Int],
+  balloon: Balloon,
+  pieces: [Piece],
+  words: [Word],
+  style: Style,
+) {
+  require follows_plan(layout, galley, slots, cuts, tops, balloon, style.margin)
+  require are_set_from(galley.blocks, pieces), end_phrases_where_marked(pieces, words, style)
+  claim owns_up_to_splits(layout, words, style)
+
+  columns = layout.columns
+  prove every i in 1..columns.size {
+    columns[i - 1].glyphs.last() is some(last)
+      and columns[i].glyphs.first() is some(first)
+      and (has_mark(words, last.word, first.word)
+        or (style.may_split_phrases and is_inside_phrase(cuts[i], galley)))
+  } by {
+    column_has_its_blocks(
+      columns[i - 1],
+      galley,
+      cuts[i - 1],
+      cuts[i],
+      slots[i - 1].left,
+      tops[i - 1],
+    )
+    column_has_its_blocks(columns[i], galley, cuts[i], cuts[i + 1], slots[i].left, tops[i])
+    prove slots[i - 1].takes(galley, cuts[i - 1], cuts[i])
   }
 }
 
