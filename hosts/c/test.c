@@ -95,7 +95,8 @@ static void test_every_shape_from_too_small_to_roomy(const lettering_Style *styl
 
 static void test_large_jobs(const lettering_Style *style) {
   EXPECT(letter_speech((Outline){CLOUD, 1800, 2000}, 70, style) > 0);
-  EXPECT(letter_speech((Outline){CLOUD, 1000, 1200}, 70, style) == 0);
+  EXPECT(letter_speech((Outline){CLOUD, 1000, 1200}, 70, style) > 0);
+  EXPECT(letter_speech((Outline){CLOUD, 1000, 1180}, 70, style) == 0);
 
   // A balloon of 6 by 8 cm, in micrometers.
   lettering_Style fine = *style;
