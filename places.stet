@@ -6,8 +6,8 @@ part proofs/places
 import ./balloon { Balloon, Length }
 import ./breaking { Slot, shorter_column_fits }
 import ./galley { Galley }
-import ./meaning { column_fits, fits_from }
-import ./proofs/fitting { has_all_the_room, slot_takes_what_fits }
+import ./meaning { column_fits, fits, fits_from, has_room }
+import ./proofs/fitting { column_has_room, has_all_the_room, slot_takes_what_fits }
 
 // What has been found out about one galley, in one balloon. For each position so far, it says
 // whether the last column can begin there.
@@ -46,35 +46,99 @@ fn Places.sweep(edit self, galley: Galley, through: Int, balloon: Balloon, margi
   var starts = List.filled(galley.blocks.size + 1, false)
   while left >= balloon.left {
     // A column here can start wherever the one on its right can end.
-    invariant has_every_end(starts, galley, left + galley.pitch, balloon, margin)
+    invariant has_every_end(starts, galley, left + galley.pitch, 0, balloon, margin)
 
     starts[0] = true  // Any column may be the first.
-    starts = ends_of_column(galley, starts, left, balloon, margin)
+    starts = ends_of_column(galley, starts, left, 0, balloon, margin)
     @known[left] = starts[galley.blocks.size]
     left -= galley.pitch
   }
 }
 
-// Returns the cuts at which a column at `left` can end, given those at which it can start.
+// Whether the galley fits at any position. It rules out many at a time, and narrows down only where
+// it can't, so it takes little longer in a fine unit than in a coarse one.
+pub fn fits_anywhere(galley: Galley, balloon: Balloon, margin: Length) -> Bool {
+  claim result or not fits(galley, balloon, margin)
+
+  // Every position is in step with one of those from `first` on.
+  first = max(balloon.right - galley.pitch, balloon.left)
+  var through = first, slack = galley.text_width / 4
+  while through < balloon.right {
+    invariant 0 <= slack < galley.text_width
+    invariant every done in first..through { not fits_in_step(galley, done, balloon, margin) }
+    decreases (balloon.right - through) * galley.text_width + slack
+
+    if not may_fit_in_step(galley, through, slack, balloon, margin) {
+      through += slack + 1
+      slack = min(2 * slack + 1, galley.text_width / 4)
+    } else if slack > 0 {
+      slack /= 2
+    } else {
+      return true
+    }
+  }
+
+  proof fit_is_in_step(galley, balloon, margin)
+  false
+}
+
+// Sweeps as `Places.sweep` does, for all the positions from `through` to `through + slack` at once.
+// If there's any slack, it may find a fit that none of them has.
+fn may_fit_in_step(
+  galley: Galley,
+  through: Int,
+  slack: Int,
+  balloon: Balloon,
+  margin: Length,
+) -> Bool {
+  proved require 0 <= slack < galley.text_width and through + galley.pitch >= balloon.right
+  claim result
+    or every at in through..=through + slack { not fits_in_step(galley, at, balloon, margin) }
+
+  var left = through, starts = List.filled(galley.blocks.size + 1, false)
+  while left + slack >= balloon.left {
+    invariant has_every_end(starts, galley, left + galley.pitch, slack, balloon, margin)
+    invariant every shift in 0..=slack {
+      fits_in_step(galley, through + shift, balloon, margin)
+        == fits_in_step(galley, left + shift, balloon, margin)
+    }
+
+    starts[0] = true
+    starts = ends_of_column(galley, starts, left, slack, balloon, margin)
+    if starts[galley.blocks.size] { return true }
+    left -= galley.pitch
+  }
+
+  false
+}
+
+// Returns the cuts at which a column at `left`, or up to `slack` right of it, may end, given those
+// at which it can start.
 fn ends_of_column(
   galley: Galley,
   starts: [Bool],
   left: Int,
+  slack: Int,
   balloon: Balloon,
   margin: Length,
 ) -> List<Bool> {
-  proved require has_every_end(starts, galley, left + galley.pitch, balloon, margin) and starts[0]
-  claim has_every_end(result, galley, left, balloon, margin)
+  proved require 0 <= slack < galley.text_width
+  proved require has_every_end(starts, galley, left + galley.pitch, slack, balloon, margin)
+    and starts[0]
+  claim has_every_end(result, galley, left, slack, balloon, margin)
 
   var ends = List.filled(starts.size, false), latest = 0
-  slot = slot_at(galley, left, balloon, margin) else return ends
+  proof no_slot_no_end(galley, left, slack, balloon, margin)
+  slot = slot_at(galley, left, balloon, margin, slack) else return ends
   for i, block in galley.blocks {
     invariant 0 <= latest <= i and every later in latest + 1..i { not starts[later] }
-    invariant every to in 0..=i { ends[to] or not ends_at(galley, to, left, balloon, margin) }
+    invariant every to in 0..=i {
+      ends[to] or not ends_near(galley, to, left, slack, balloon, margin)
+    }
 
     // A column that starts any earlier is no shorter, and has no more room.
     if starts[i] { latest = i }
-    proof latest_start_fits(slot, galley, starts, latest, i + 1, balloon, margin)
+    proof latest_start_fits(slot, galley, starts, latest, i + 1, slack, balloon, margin)
     ends[i + 1] =
       block.break_after is not :forbidden and slot.room_for(galley, latest, i + 1) is not none
   }
@@ -82,13 +146,20 @@ fn ends_of_column(
   ends
 }
 
-// Returns none if there's no room for a column that begins at `left`.
-pub fn slot_at(galley: Galley, left: Int, balloon: Balloon, margin: Length) -> Slot? {
+// Returns none if there's no room for a column that begins at `left`. With some `slack`, the slot
+// is just the part that it would still cover if it moved that far to the right.
+pub fn slot_at(
+  galley: Galley,
+  left: Int,
+  balloon: Balloon,
+  margin: Length,
+  slack: Int = 0,
+) -> Slot? {
   right = left + galley.text_width
   Slot {
     left,
-    plain: try balloon.room_for_column(left, right, margin),
-    with_guides: balloon.room_for_column(left, right + galley.guide_width, margin),
+    plain: try balloon.room_for_column(left + slack, right, margin),
+    with_guides: balloon.room_for_column(left + slack, right + galley.guide_width, margin),
   }
 }
 
@@ -109,4 +180,13 @@ spec fn ends_at(galley: Galley, to: Int, left: Int, balloon: Balloon, margin: In
     column_fits(galley, from, to, left, balloon, margin)
       and (from == 0 or ends_at(galley, from, left + galley.pitch, balloon, margin))
   }
+}
+
+// The galley fits with its last column at `left`, or a whole number of columns to the left of that.
+spec fn fits_in_step(galley: Galley, left: Int, balloon: Balloon, margin: Int) -> Bool {
+  decreases left - balloon.left + 1
+
+  left >= balloon.left
+    and (ends_at(galley, galley.blocks.size, left, balloon, margin)
+      or fits_in_step(galley, left - galley.pitch, balloon, margin))
 }

@@ -42,3 +42,17 @@ test "a forced break takes a column, even where there's room to go on" {
   expect places_for("あーー// い", steeple()) == [6, 7, 8]
   expect places_for("あー// いー", steeple()).is_empty()
 }
+
+test "a galley fits anywhere just if it has a place, however narrow that is" {
+  galley = galley_of(each("あーー", "えあーーい", "あ 空=そら ー"), 80)
+  from = each(0..9) * 37
+  to = from + each(79, 80, 119, 120)
+  balloon =
+    Balloon.trace(-50, 500, x => Room { top: 0, bottom: if from <= x < to { 240 } else { 80 } })
+  var places = Places(), has_place = false
+  for left in balloon.left..balloon.right {
+    if places.has(galley, left, balloon, 0) { has_place = true }
+  }
+
+  expect fits_anywhere(galley, balloon, 0) == has_place
+}

@@ -13,7 +13,7 @@ import ./meaning {
   fits, fits_from, guide_size_for, has_measured_boxes, is_fault_in, is_lacking, keeps_phrases_whole,
   keeps_rules,
 }
-import ./places { Places, slot_at }
+import ./places { Places, fits_anywhere, slot_at }
 import ./proofs/fitting {
   cut_fits, fit_has_enough_columns, fit_has_limits, fit_has_slots, have_all_the_room,
   is_within_limits, nothing_fits_without_room, slots_can_be_filled,
@@ -157,8 +157,12 @@ fn Search.try_size(edit self, galley: Galley) {
   var places = Places()
   @try_galley(galley, edit places, max(galley.text_width / 4, 1))
 
-  // A tight fit can lie between two steps, so every position is tried before giving up.
-  if galley.size == @style.min_size and @choices.is_empty() { @try_galley(galley, edit places, 1) }
+  // A tight fit can lie between two steps, so every position is tried if there is one.
+  if galley.size == @style.min_size
+      and @choices.is_empty()
+      and fits_anywhere(galley, @balloon, @style.margin) {
+    @try_galley(galley, edit places, 1)
+  }
 }
 
 fn Search.try_galley(edit self, galley: Galley, edit places: Places, step: Int) {

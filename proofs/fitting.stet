@@ -143,7 +143,7 @@ pub proof fn fit_has_slots(
   }
 }
 
-proof fn column_has_room(
+pub proof fn column_has_room(
   galley: Galley,
   from: Int,
   to: Int,
@@ -166,15 +166,21 @@ pub spec fn have_all_the_room(
 ) -> Bool {
   every i, slot in slots {
     slot.left == left + (count - 1 - i) * galley.pitch
-      and has_all_the_room(slot, galley, balloon, margin)
+      and has_all_the_room(slot, galley, 0, balloon, margin)
   }
 }
 
-pub spec fn has_all_the_room(slot: Slot, galley: Galley, balloon: Balloon, margin: Int) -> Bool {
+pub spec fn has_all_the_room(
+  slot: Slot,
+  galley: Galley,
+  slack: Int,
+  balloon: Balloon,
+  margin: Int,
+) -> Bool {
   right = slot.left + galley.text_width
   slot.plain.top < slot.plain.bottom
-    and balloon.leaves(slot.plain, slot.left, right, margin)
-    and balloon.leaves(slot.with_guides, slot.left, right + galley.guide_width, margin)
+    and balloon.leaves(slot.plain, slot.left + slack, right, margin)
+    and balloon.leaves(slot.with_guides, slot.left + slack, right + galley.guide_width, margin)
 }
 
 pub proof fn slots_can_be_filled(
@@ -199,7 +205,7 @@ pub proof fn slots_can_be_filled(
         slots[first].takes(galley, from, to) and can_finish(galley, slots, first + 1, to)
       }
     } by {
-      slot_takes_what_fits(slots[first], galley, from, to, balloon, margin)
+      slot_takes_what_fits(slots[first], galley, from, to, slots[first].left, 0, balloon, margin)
       slots_can_be_filled(galley, slots, first + 1, to, left, balloon, margin)
     }
   }
@@ -210,16 +216,39 @@ pub proof fn slot_takes_what_fits(
   galley: Galley,
   from: Int,
   to: Int,
+  left: Int,
+  slack: Int,
   balloon: Balloon,
   margin: Length,
 ) {
-  require has_all_the_room(slot, galley, balloon, margin),
-    column_fits(galley, from, to, slot.left, balloon, margin)
+  require has_all_the_room(slot, galley, slack, balloon, margin),
+    slot.left <= left <= slot.left + slack
+  require column_fits(galley, from, to, left, balloon, margin)
   claim slot.takes(galley, from, to)
 
   prove every top: Coordinate {
-    if column_fits_at(galley, from, to, slot.left, top, balloon, margin) {
+    if column_fits_at(galley, from, to, left, top, balloon, margin) {
       slot.holds_at(galley, from, to, top)
+    }
+  } by {
+    down = top - galley.blocks[from].top
+    prove every i in from..to {
+      block = galley.blocks[i]
+      if not block.guide.is_empty() {
+        slot.with_guides is some(room)
+          and room.top <= block.top + down
+          and block.bottom + down <= room.bottom
+      }
+    } by {
+      width = galley.text_width + galley.guide_width
+      prove has_room(slot.left + slack, width - slack, balloon, margin)
+      prove slot.with_guides is not none
+      prove balloon.contains(
+        slot.left + slack - margin,
+        slot.left + width + margin,
+        galley.blocks[i].top + down - margin,
+        galley.blocks[i].bottom + down + margin,
+      )
     }
   }
 }

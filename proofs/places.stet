@@ -2,16 +2,76 @@
 
 part of places
 
-// `ends` marks each cut at which a column at `left` can end.
+// `ends` marks each cut at which a column at `left`, or up to `slack` right of it, can end.
 spec fn has_every_end(
   ends: [Bool],
   galley: Galley,
   left: Int,
+  slack: Int,
   balloon: Balloon,
   margin: Int,
 ) -> Bool {
-  ends.size == galley.blocks.size + 1
-    and every to in 0..ends.size { ends[to] or not ends_at(galley, to, left, balloon, margin) }
+  ends.size == galley.blocks.size + 1 and every to in 0..ends.size {
+    ends[to] or not ends_near(galley, to, left, slack, balloon, margin)
+  }
+}
+
+spec fn ends_near(
+  galley: Galley,
+  to: Int,
+  left: Int,
+  slack: Int,
+  balloon: Balloon,
+  margin: Int,
+) -> Bool {
+  any at in left..=left + slack { ends_at(galley, to, at, balloon, margin) }
+}
+
+proof fn no_slot_no_end(galley: Galley, left: Int, slack: Int, balloon: Balloon, margin: Length) {
+  claim every to in 0..=galley.blocks.size {
+    if ends_near(galley, to, left, slack, balloon, margin) {
+      has_room(left + slack, galley.text_width - slack, balloon, margin)
+    }
+  }
+
+  prove every from: Int, to: Int, at: Int {
+    if left <= at <= left + slack and column_fits(galley, from, to, at, balloon, margin) {
+      has_room(left + slack, galley.text_width - slack, balloon, margin)
+    }
+  } by {
+    column_has_room(galley, from, to, at, balloon, margin)
+  }
+}
+
+proof fn fit_is_in_step(galley: Galley, balloon: Balloon, margin: Int) {
+  spec is_in_step = any through in max(balloon.right - galley.pitch, balloon.left)..balloon.right {
+    fits_in_step(galley, through, balloon, margin)
+  }
+
+  claim if fits(galley, balloon, margin) { is_in_step }
+
+  prove every count: Int, left: Int {
+    if count >= 1
+        and balloon.left <= left < balloon.right
+        and fits_from(galley, 0, count, left, balloon, margin) {
+      is_in_step
+    }
+  } by {
+    fit_ends_at(galley, 0, count, left, balloon, margin)
+    steps_reach_the_right(galley, left, balloon, margin)
+  }
+}
+
+proof fn steps_reach_the_right(galley: Galley, left: Int, balloon: Balloon, margin: Int) {
+  require fits_in_step(galley, left, balloon, margin), left < balloon.right
+  decreases balloon.right - left
+  claim any through in max(balloon.right - galley.pitch, balloon.left)..balloon.right {
+    fits_in_step(galley, through, balloon, margin)
+  }
+
+  if left + galley.pitch < balloon.right {
+    steps_reach_the_right(galley, left + galley.pitch, balloon, margin)
+  }
 }
 
 proof fn fit_ends_at(
@@ -45,18 +105,25 @@ proof fn latest_start_fits(
   starts: [Bool],
   latest: Int,
   to: Int,
+  slack: Int,
   balloon: Balloon,
   margin: Length,
 ) {
-  require has_all_the_room(slot, galley, balloon, margin)
-  require has_every_end(starts, galley, slot.left + galley.pitch, balloon, margin), starts[0]
+  require has_all_the_room(slot, galley, slack, balloon, margin), 0 <= slack < galley.text_width
+  require has_every_end(starts, galley, slot.left + galley.pitch, slack, balloon, margin), starts[0]
   require 0 <= latest < to < starts.size, every later in latest + 1..to { not starts[later] }
-  claim if ends_at(galley, to, slot.left, balloon, margin) { slot.takes(galley, latest, to) }
+  claim if ends_near(galley, to, slot.left, slack, balloon, margin) {
+    slot.takes(galley, latest, to)
+  }
 
-  prove every from in 0..=latest {
-    if column_fits(galley, from, to, slot.left, balloon, margin) { slot.takes(galley, latest, to) }
+  prove every from: Int, at: Int {
+    if from <= latest
+        and slot.left <= at <= slot.left + slack
+        and column_fits(galley, from, to, at, balloon, margin) {
+      slot.takes(galley, latest, to)
+    }
   } by {
-    slot_takes_what_fits(slot, galley, from, to, balloon, margin)
+    slot_takes_what_fits(slot, galley, from, to, at, slack, balloon, margin)
     shorter_column_fits(slot, galley, from, latest, to)
   }
 }

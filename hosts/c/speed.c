@@ -72,8 +72,36 @@ static bool fits_in_time(Job *job, int number, int64_t height) {
   return true;
 }
 
+// Before a split phrase comes first, every position has to be ruled out for whole ones. In a fine
+// unit, trying them one at a time would take ten times as long as the rest of the call.
+static void letter_split_phrases_in_time(void) {
+  enum { UNIT = 500, CALLS = 200 };
+  lettering_Word words[] = {{.text = text_of("どうして"), .ends_phrase = true}, {.text = text_of("ちょっと待って"), .ends_phrase = true},
+                            {.text = text_of("ありがとうございました")}};
+  lettering_Style style = lettering_Style_usual(20 * UNIT, 40 * UNIT, 2 * UNIT, 10 * UNIT);
+  Outline outline = {OVAL, 300 * UNIT, 230 * UNIT};
+  lettering_Balloon balloon;
+  lettering_Balloon_trace(0, outline.width, outline_room_at, &outline, &balloon);
+
+  complaint_size = sprintf(complaint, "%d ordinary calls took over %d s\n", CALLS, SECONDS_PER_CALL);
+  setitimer(ITIMER_VIRTUAL, &(struct itimerval){.it_value.tv_sec = SECONDS_PER_CALL}, NULL);
+  for (int call = 0; call < CALLS; call++) {
+    lettering_LayoutListOrRefusal result = lettering_fit((lettering_WordSlice){words, 3}, &balloon, &style, font_measure, NULL);
+    if (result.kind == lettering_LayoutListOrRefusal_failed || result.ok.data[0].split_phrases == 0) {
+      puts("the first choice should have split a phrase");
+      exit(1);
+    }
+    lettering_drop_LayoutList(&result.ok);
+  }
+  setitimer(ITIMER_VIRTUAL, &(struct itimerval){0}, NULL);
+
+  lettering_drop_Balloon(&balloon);
+  lettering_drop_Style(&style);
+}
+
 int main(void) {
   signal(SIGVTALRM, complain);
+  letter_split_phrases_in_time();
   for (int number = 0; number < JOBS; number++) {
     // A pixel is about 150 micrometers.
     int64_t unit = number % 2 == 0 ? 1 : 150, too_low = 200 * unit, enough = 1000 * unit;
