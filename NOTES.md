@@ -1,8 +1,5 @@
 # Notes
 
-## Open questions
-- **What should a forced break do where the publisher forbids a break, or inside a pair,** as in `え// っ` or `…// …`? The ticket doesn't say. Obeying it would break rule 3 or 7, and ignoring it, as a phrase mark there is ignored, would break rule 9. So the dialogue is refused. The reason is one of its own, and not "doesn't fit", since no balloon would help. Should the letterer be able to overrule the publisher instead?
-
 ## Rules that must always hold
 1. **Every character appears once, in order:** down each column, from left to right in a row, the columns from right to left, and none on top of another.
 2. **Nothing enters the balloon's margin,** neither a character nor a guide.
@@ -33,7 +30,7 @@
 - A phrase mark at a forbidden place, or where it would cut a pair, is ignored. A phrase mark allows a break, and never forces one.
 - A forced break counts as a marked phrase break, with or without a phrase mark there. So it isn't a split phrase, and it works when phrases may not be split. A Word that has a guide, or is a row, can have one.
 - Dialogue that doesn't fit with its forced breaks is refused as not fitting, even if it would fit without them.
-- A forced break at a forbidden place, or where it would cut a pair, gets the dialogue refused in any balloon, even if its ends are exempt. A run is still counted from its start, across the break. The refusal names the Word that has the character before the first such break. A fault in a Word, or a forbidden opening or closing, is reported ahead of it.
+- A forced break at a forbidden place, or where it would cut a pair, gets the dialogue refused in any balloon, even if its ends are exempt, since it may not overrule the publisher. A run is still counted from its start, across the break. The refusal names the Word that has the character before the first such break. A fault in a Word, or a forbidden opening or closing, is reported ahead of it.
 - A column may end where no phrase break is marked, unless the style rules that out. It costs as much as a far smaller size, and each layout says how often it happened.
 - Where rule 11 keeps a split phrase from coming first, the best layout with whole phrases at that size comes before it, even if it's off center or suits the balloon less.
 - Dialogue that opens or closes with a forbidden character, as "！？" does, is refused with a reason of its own, unless the style exempts the dialogue's ends. The usual style doesn't.
@@ -52,5 +49,5 @@
 - Text is centered on the balloon's area, so a tail hardly moves it. Down the balloon, its center is taken as halfway between those of its box and its ink. Guides don't count in centering, across or down, even where one is longer than its word.
 - Choices differ in where they break. One that's much worse than the best is left out, so there may be fewer than were asked for.
 - Text that fits only at a size above the minimum is lettered, if the search finds that layout. It can happen when wider spacing carries the columns over a balloon's narrow waist.
-- A size at which the font lacks a character is passed over. The dialogue is refused for that only if it's the minimum size, and no larger one fits.
+- A size at which the font lacks a character is passed over. The dialogue is refused for that only if it's the minimum size, and the search found no layout at a larger one. It may miss a tight fit there.
 - "Fits" means under these rules, at some whole-unit position.

@@ -10,7 +10,8 @@ pub type Refusal =
   // The dialogue closes with a character that may not end a column, and the style doesn't exempt
   // it.
   | forbidden_closing
-  // The caller had no box for this character at the minimum size, and no larger size would do.
+  // The caller had no box for this character at the minimum size, and no layout was found at a
+  // larger one. A tight fit there may have been missed.
   | missing_glyph(Text)
   // There's no room for the dialogue, even at the minimum size.
   | does_not_fit
