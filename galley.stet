@@ -252,10 +252,6 @@ pub fn set_galley(
   for i in 0..blocks.size {
     // Centering only slides glyphs across, into their bands.
     invariant every k in 0..i { blocks[k].is_slid_from(uncentered[k]) }
-    invariant every k in 0..i {
-      are_between(blocks[k].glyphs, 0, text_width)
-        and are_between(blocks[k].guide, text_width, text_width + guide_width)
-    }
 
     center(edit blocks[i].glyphs, 0, text_width)
     center(edit blocks[i].guide, text_width, guide_width)
@@ -287,7 +283,6 @@ fn find_nearest_guided(blocks: [Block]) -> List<Nearest> {
 
   for i in reverse 0..blocks.size {
     invariant is_next_guided(after, i, blocks)
-    invariant every k in i..blocks.size { is_next_guided(nearest[k].after, k, blocks) }
 
     if not blocks[i].guide.is_empty() { after = i }
     nearest[i].after = after

@@ -36,8 +36,8 @@ pub fn hang(galley: Galley, slots: [Slot], cuts: [Int], body: Body) -> Hanging {
   var travels = List<Travel>()
   var highest = Int.min_value(), lowest = Int.max_value()
   for i, slot in slots {
-    invariant travels.size == i
-    invariant every k, travel in travels {
+    // Each column so far fits anywhere along its travel.
+    invariant travels.size == i and every k, travel in travels {
       every top in travel.highest..=travel.lowest {
         slots[k].holds_at(galley, cuts[k], cuts[k + 1], top)
       }
@@ -97,8 +97,6 @@ pub fn place(galley: Galley, slots: [Slot], cuts: [Int], tops: [Int]) -> Layout 
   var columns = List<Column>(), split_phrases = 0
   for i, slot in slots {
     invariant columns.size == i
-    invariant split_phrases >= 0
-      and (split_phrases > 0) == any k in 1..=i { is_inside_phrase(cuts[k], galley) }
     invariant every k, column in columns {
       column.holds(galley, cuts[k], cuts[k + 1], slots[k].left, tops[k])
     }

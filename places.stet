@@ -7,7 +7,7 @@ import ./balloon { Balloon, Length }
 import ./breaking { Slot, shorter_column_fits }
 import ./galley { Galley }
 import ./meaning { column_fits, fits, fits_from, has_room }
-import ./proofs/fitting { column_has_room, has_all_the_room, slot_takes_what_fits }
+import ./proofs/fitting { has_all_the_room, slot_takes_what_fits }
 
 // What has been found out about one galley, in one balloon. For each position so far, it says
 // whether the last column can begin there.
@@ -64,7 +64,7 @@ pub fn fits_anywhere(galley: Galley, balloon: Balloon, margin: Length) -> Bool {
   first = max(balloon.right - galley.pitch, balloon.left)
   var through = first, slack = galley.text_width / 4
   while through < balloon.right {
-    invariant 0 <= slack < galley.text_width
+    // The positions so far are ruled out, with all that are in step with them.
     invariant every done in first..through { not fits_in_step(galley, done, balloon, margin) }
     decreases (balloon.right - through) * galley.text_width + slack
 
@@ -97,7 +97,6 @@ fn may_fit_in_step(
 
   var left = through, starts = List.filled(galley.blocks.size + 1, false)
   while left + slack >= balloon.left {
-    invariant has_every_end(starts, galley, left + galley.pitch, slack, balloon, margin)
     invariant every shift in 0..=slack {
       fits_in_step(galley, through + shift, balloon, margin)
         == fits_in_step(galley, left + shift, balloon, margin)

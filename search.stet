@@ -111,7 +111,6 @@ fn best_choices(
   while search.can_afford(cost.of_size(size, style.max_size)) {
     invariant style.min_size <= size <= style.max_size
     invariant have_guide_sizes(search.choices, style)
-    invariant every choice in search.choices { owns_up_to_splits(choice.layout, words, style) }
 
     // The choices keep the rules after each size.
     invariant every choice in search.choices { keeps_rules(choice.layout, words, balloon, style) }
@@ -274,8 +273,6 @@ fn Search.slid_to_center(self, galley: Galley, cuts: [Int], tops: [Int]) -> Layo
 
   slots = try @slots_at(galley, tops.size, @left_that_centers(galley.width_of(tops.size)))
   for i, slot in slots {
-    invariant every k in 0..i { slots[k].takes(galley, cuts[k], cuts[k + 1]) }
-
     room = try slot.room_for(galley, cuts[i], cuts[i + 1])
     if not room.top <= tops[i] <= room.bottom - galley.height_of(cuts[i], cuts[i + 1]) {
       return none

@@ -46,7 +46,6 @@ pub proof fn fit_has_limits(
       is_within_limits(galley, from, count, left, balloon, margin, tallest)
     }
   } by {
-    column_has_limits(galley, from, to, first_left, balloon, margin, tallest)
     if count > 1 {
       fit_has_limits(galley, to, count - 1, left, balloon, margin, tallest)
     }
@@ -82,7 +81,6 @@ pub proof fn fit_has_enough_columns(
       column_has_limits(galley, from, to, first_left, balloon, margin, tallest)
       tops_go_down(galley, from, firsts[k])
       if firsts[k + 1] + 1 < to { tops_go_down(galley, firsts[k + 1] + 1, to - 1) }
-      prove to <= firsts[k + 1]
       fit_has_enough_columns(galley, firsts, k + 1, to, count - 1, left, balloon, margin, tallest)
     }
   }
@@ -137,22 +135,8 @@ pub proof fn fit_has_slots(
   } by {
     if i < count - 1 {
       fit_has_slots(galley, to, count - 1, left, balloon, margin, i)
-    } else {
-      column_has_room(galley, from, to, left + i * galley.pitch, balloon, margin)
     }
   }
-}
-
-pub proof fn column_has_room(
-  galley: Galley,
-  from: Int,
-  to: Int,
-  left: Int,
-  balloon: Balloon,
-  margin: Length,
-) {
-  require column_fits(galley, from, to, left, balloon, margin)
-  claim has_room(left, galley.text_width, balloon, margin)
 }
 
 // These are the first of `count` slots, of which the last begins at `left`.
@@ -290,7 +274,6 @@ proof fn plan_fits(
   }
 
   taken_column_fits(slots[first], galley, cuts[first], cuts[first + 1], balloon, margin)
-  prove fits_from(galley, cuts[first + 1], count - 1, left, balloon, margin)
 }
 
 proof fn taken_column_fits(

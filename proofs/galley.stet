@@ -95,8 +95,6 @@ pub proof fn tops_go_down(galley: Galley, from: Int, to: Int) {
 pub proof fn blocks_go_down(galley: Galley) {
   claim every j, later in galley.blocks {
     every i in 0..j { galley.blocks[i].bottom <= later.top }
-  } by {
-    tops_go_down(galley, i + 1, j)
   }
 }
 

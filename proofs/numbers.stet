@@ -16,6 +16,7 @@ pub proof fn neighbors_decide(text: [(Int, Character)], at: Int) {
     == (text[at - 1].0 == word and (has_digits or has_link_before or has_link_after))
 
   if text[at - 1].0 == word {
+    // Each case has a short number that spans the place.
     prove if has_digits { is_number(text, at - 1, at + 1) }
     prove if has_link_before { is_number(text, at - 2, at + 1) }
     prove if has_link_after { is_number(text, at - 1, at + 2) }

@@ -33,14 +33,6 @@ proof fn no_slot_no_end(galley: Galley, left: Int, slack: Int, balloon: Balloon,
       has_room(left + slack, galley.text_width - slack, balloon, margin)
     }
   }
-
-  prove every from: Int, to: Int, at: Int {
-    if left <= at <= left + slack and column_fits(galley, from, to, at, balloon, margin) {
-      has_room(left + slack, galley.text_width - slack, balloon, margin)
-    }
-  } by {
-    column_has_room(galley, from, to, at, balloon, margin)
-  }
 }
 
 proof fn fit_is_in_step(galley: Galley, balloon: Balloon, margin: Int) {
@@ -94,7 +86,6 @@ proof fn fit_ends_at(
       ends_at(galley, galley.blocks.size, left, balloon, margin)
     }
   } by {
-    prove ends_at(galley, to, first_left, balloon, margin)
     if count > 1 { fit_ends_at(galley, to, count - 1, left, balloon, margin) }
   }
 }

@@ -330,7 +330,6 @@ proof fn plan_keeps_numbers_whole(
   } by {
     columns_have_the_characters(layout.columns, galley, slots, cuts, tops, pieces, i)
     prove i == 0 or slots[i - 1].takes(galley, cuts[i - 1], cuts[i])
-    prove not begins_inside_number(pieces, cuts[i])
   }
 }
 
