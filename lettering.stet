@@ -14,7 +14,8 @@ import ./script { Word, cut_into_pieces }
 import ./search { best_layouts }
 import ./style { Style }
 
-// Returns the best few ways to letter a balloon, best first. Each breaks the text differently.
+// Returns the best few ways to letter a balloon, best first. Each breaks the text differently. The
+// first splits a phrase only if the dialogue doesn't fit at its size with the phrases whole.
 //
 // `measure(character, size, role)` gives the box of one character at a type size, or none if the
 // font lacks it. A character may be several code points, such as a kanji and its variation
