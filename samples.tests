@@ -36,15 +36,15 @@ pub fn galley_of(marked: Str, size: Int = 20) -> Galley {
   set_galley(cut_into_pieces(words_of(marked), style), size, style, square_font)
 }
 
-// These balloons are centered on the origin.
-pub fn box(width: Int, height: Int) -> Balloon {
+// A `centered_` balloon has its center at the origin.
+pub fn centered_rectangle(width: Int, height: Int) -> Balloon {
   Balloon.trace(-width / 2, width - width / 2, _ => Room {
     top: -height / 2,
     bottom: height - height / 2,
   })
 }
 
-pub fn oval(width: Int, height: Int) -> Balloon {
+pub fn centered_oval(width: Int, height: Int) -> Balloon {
   Balloon.trace(-width / 2, width / 2, x => {
     across = F64(2 * x + 1) / F64(width)
     reach = (F64(height / 2) * (1.0 - across * across).sqrt()).to_int()
@@ -53,13 +53,19 @@ pub fn oval(width: Int, height: Int) -> Balloon {
   })
 }
 
-// Two of the small caller's shapes, traced as hosts/c/tool.c does. The top left corner is at the
-// origin.
-pub fn caller_oval(width: Int, height: Int) -> Balloon { caller_shape(width, height, 1.0, 0.0) }
+// A `corner_` balloon has the top left corner of its bounding box at the origin.
+pub fn corner_rectangle(width: Int, height: Int) -> Balloon {
+  Balloon.trace(0, width, _ => Room { top: 0, bottom: height })
+}
 
-pub fn caller_leaning(width: Int, height: Int) -> Balloon { caller_shape(width, height, 0.9, -0.4) }
+// These two are traced as hosts/c/tool.c traces them, so they get the small caller's answers.
+pub fn corner_oval(width: Int, height: Int) -> Balloon { corner_shape(width, height, 1.0, 0.0) }
 
-fn caller_shape(width: Int, height: Int, fullness: F64, lean: F64) -> Balloon {
+pub fn corner_leaning_oval(width: Int, height: Int) -> Balloon {
+  corner_shape(width, height, 0.9, -0.4)
+}
+
+fn corner_shape(width: Int, height: Int, fullness: F64, lean: F64) -> Balloon {
   Balloon.trace(0, width, x => {
     var top = -F64.infinity(), bottom = F64.infinity()
     for side in [x, x + 1] {
