@@ -1,4 +1,4 @@
-// Examples of what `fit` answers. samples.tests says how their dialogue is written.
+// Examples of what `fit` answers, by topic. samples.tests says how their dialogue is written.
 
 import random
 import ./balloon { Room }
@@ -56,62 +56,18 @@ fn Layout.starts(self) -> List<(Int, Int)> {
   @columns.map(column => (column.glyphs[0].left, column.glyphs[0].top))
 }
 
+// Sizes, and what fits (rules 5 and 6).
+
 test "a short line takes the largest size, at the center" {
   layout = only(letter("はい", centered_oval(210, 310)))
   expect layout.summary() == "40 はい"
   expect layout.columns[0].glyphs.map(glyph => (glyph.left, glyph.top)) == [(-20, -40), (-20, 0)]
 }
 
-test "the choices break at different phrases" {
-  expect choices(speech, centered_oval(310, 410)) == [
-    "40 今日は|本当にいい|天気ですね。",
-    "40 今日は本当にいい|天気ですね。",
-    "40 今日は本当に|いい天気ですね。",
-  ]
-}
-
-test "each choice is centered, to within half a character" {
-  width = each(270, 310, 370, 510)
-  for layout in letter(speech, centered_oval(width, each(330, 410, 610))) {
-    glyphs = layout.columns.flat_map(column => column.glyphs)
-    right = glyphs[0].right()
-    left = glyphs[glyphs.size - 1].left
-    top = glyphs.map(glyph => glyph.top).min() else panic("no glyphs")
-    bottom = glyphs.map(glyph => glyph.bottom()).max() else panic("no glyphs")
-    expect (left + right).abs() <= layout.size and (top + bottom).abs() <= layout.size
-  }
-}
-
-test "asking for fewer choices gives the best of them" {
-  one = letter(speech, centered_oval(310, 410), Style { ..usual, max_choices: 1 })
-  expect one == letter(speech, centered_oval(310, 410))[..1]
-}
-
-test "a wide balloon gets more columns than a tall one" {
-  expect letter(speech, centered_oval(510, 310))[0].columns.size == 3
-  expect letter(speech, centered_oval(210, 610))[0].columns.size == 2
-}
-
-test "type shrinks a little to keep a phrase whole" {
-  expect choices("ありがとう", centered_rectangle(140, 190))[0] == "34 ありがとう"
-}
-
-test "a phrase that can't stay whole is split, unless the style forbids it" {
-  layout = letter("ありがとう", centered_rectangle(70, 90))[0]
-  expect layout.columns.size == 2 and layout.split_phrases == 1
-  whole = Style { ..usual, may_split_phrases: false }
-  expect choices("ありがとう", centered_rectangle(70, 90), whole) fails :does_not_fit
-}
-
 test "an exact fit at the minimum size is found, and one unit less is refused" {
   expect choices("あいう", centered_rectangle(40, 80))[0] == "20 あいう"
   expect choices("あいう", centered_rectangle(39, 80)) fails :does_not_fit
   expect choices("あいう", centered_rectangle(40, 79)) fails :does_not_fit
-}
-
-test "a guide needs room too" {
-  expect choices("空=そら", centered_rectangle(50, 40))[0] == "20 空"
-  expect choices("空=そら", centered_rectangle(49, 40)) fails :does_not_fit
 }
 
 test "the minimum size is tried even if the steps pass over it" {
@@ -131,104 +87,61 @@ test "a balloon with no room is refused" {
   expect choices("あ", centered_rectangle(width, height)) fails :does_not_fit
 }
 
-const largest = 2_147_483_647
+// Guides (rules 4 and 6).
 
-// Has the most room that coordinates allow, at their right-hand limit.
-fn tallest_balloon() -> Balloon {
-  Balloon.trace(largest - 50, largest, _ => Room { top: -largest - 1, bottom: largest })
+test "a guide needs room too" {
+  expect choices("空=そら", centered_rectangle(50, 40))[0] == "20 空"
+  expect choices("空=そら", centered_rectangle(49, 40)) fails :does_not_fit
 }
 
-test "the largest sizes and gaps don't overflow" {
-  style = Style {
-    ..Style.usual(largest, largest, 1, 0),
-    gap_percent: largest,
-    guide_percent: largest,
-  }
-
-  glyph_size = GlyphSize { width: 10, height: largest }
-  expect fit(
-    words_of("あ 空=そら"),
-    tallest_balloon(),
-    style,
-    (_, _, _) => glyph_size,
-  ) fails :does_not_fit
-  expect fit(
-    words_of("あ".repeat(600)),
-    tallest_balloon(),
-    style,
-    (_, _, _) => glyph_size,
-  ) fails :does_not_fit
-  expect fit(words_of("あい"), tallest_balloon(), style, (_, _, _) => glyph_size)[0].columns.size
-    == 1
+test "a column needs room for a guide only level with its word" {
+  layout = only(letter(really, corner_oval(70, 220), at_20))
+  guide = layout.columns[0].guides[0]
+  expect layout.starts() == [(25, 30)] and (guide.left, guide.top) == (45, 90)
 }
 
-test "a huge word with a huge number of guide characters doesn't overflow" {
-  words = [Word { text: "a".repeat(50_000), guide: "b".repeat(50_000) }]
-  expect fit(words, tallest_balloon(), Style.usual(20, 20, 1, 0), (_, _, role) => {
-    GlyphSize { width: 10, height: if role is :text { largest } else { 1 } }
-  }) fails :does_not_fit
-}
-
-// A bitmap font may have a character in only some sizes.
-fn letter_with_sky_in(sizes: [Int], balloon: Balloon) -> List<Layout> {
-  fit(words_of("青空"), balloon, usual, (text, size, role) => {
-    if text == "空" and not sizes.has(size) { none } else { square_font(text, size, role) }
+// Has room for a column of eight, and to the right of it from `top` to `bottom`.
+fn with_alcove(top: Int, bottom: Int) -> Balloon {
+  Balloon.trace(0, 50, x => if x < 40 {
+    Room { top: 0, bottom: 180 }
+  } else {
+    Room { top, bottom }
   })
 }
 
-test "a size at which the font lacks a character is passed over" {
-  expect letter_with_sky_in([20], centered_rectangle(210, 210))[0].summary() == "20 青空"
-  expect letter_with_sky_in([38], centered_rectangle(210, 210))[0].summary() == "38 青空"
-  expect letter_with_sky_in([22], centered_rectangle(42, 64))[0].summary() == "22 青空"
+test "a guide fits an alcove of just its word's height and the margin, and no less" {
+  layout = only(letter(really, with_alcove(60, 120), at_20))
+  guide = layout.columns[0].guides[0]
+  expect layout.starts() == [(10, 10)] and (guide.left, guide.top) == (30, 70)
+  expect choices(
+    really,
+    each(with_alcove(61, 120), with_alcove(60, 119)),
+    at_20,
+  ) fails :does_not_fit
 }
 
-test "if nothing fits, the refusal is the one for the minimum size" {
-  expect letter_with_sky_in([], centered_rectangle(210, 210)) fails :missing_glyph("空")
-  expect letter_with_sky_in([40], centered_rectangle(40, 60)) fails :missing_glyph("空")
-  expect letter_with_sky_in([20], centered_rectangle(40, 59)) fails :does_not_fit
+// Forbidden characters (rule 3).
+
+test "dialogue may open or close with a forbidden character only if its ends are exempt" {
+  expect choices("！？", centered_rectangle(100, 140)) fails :forbidden_opening
+  expect choices("！？", centered_rectangle(100, 140), exempt) == ["40 ！？"]
+  expect choices("あ「", centered_rectangle(40, 60)) fails :forbidden_closing
+  expect choices("あ「", centered_rectangle(40, 60), exempt) == ["20 あ「"]
 }
 
-// The proofs don't rule out an overflow or a bad index, which would end the caller's process.
-test "no mix of tiny and huge numbers stops a call, even if the font keeps changing" (seed: u64) {
-  var rng = random.new(seed)
-  lengths = [0, 1, 2, 7, 30, largest / 2, largest]
-  edges = [-largest - 1, -40, 0, 1, 40, largest]
-  var refused = 0
-  for _ in 0..600 {
-    left = [-largest - 1, -20, largest - 60][rng.below(3)]
-    var room = Room { top: -largest - 1, bottom: largest }
-    balloon = Balloon.trace(left, left + rng.below(61), _ => {
-      if rng.below(20) == 0 {
-        room = Room { top: edges[rng.below(6)], bottom: edges[rng.below(6)] }
-      }
-
-      room
-    })
-
-    min_size = lengths[1 + rng.below(6)]
-    style = Style {
-      ..Style.usual(
-        min_size,
-        max(min_size, lengths[rng.below(7)]),
-        largest / 3,
-        lengths[rng.below(7)],
-      ),
-      guide_percent: lengths[rng.below(7)],
-      gap_percent: lengths[rng.below(7)],
-      join_limit: rng.below(5),
-    }
-
-    words = words_of(["あ/ 空=そら い", "[ABCD]/ 12空=そら !?"][rng.below(2)])
-    _ = fit(words, balloon, style, (_, _, _) => {
-      GlyphSize { width: lengths[rng.below(rng.below(7) + 1)], height: lengths[rng.below(7)] }
-    }) catch refusal {
-      expect refusal == :does_not_fit
-      refused += 1
-    }
-  }
-
-  expect 0 < refused < 600
+test "the breaks between columns obey every list, even if the ends are exempt" {
+  expect choices("ーーっ！", centered_rectangle(200, 100), exempt) == ["20 ーーっ！"]
+  expect choices("ーーっ！", centered_rectangle(200, 99), exempt) fails :does_not_fit
+  expect choices("っあいっう", centered_rectangle(70, 80), exempt) == ["20 っあ|いっう (1 split)"]
+  expect choices("あ「いう", centered_rectangle(70, 60), exempt) fails :does_not_fit
+  expect choices("っ……", centered_rectangle(70, 60), exempt) == ["20 っ|…… (1 split)"]
 }
+
+test "an exempt first character still can't end a column, nor an exempt last one begin one" {
+  expect choices(each("「あ", "あ！"), centered_rectangle(200, 40), exempt) fails :does_not_fit
+}
+
+// Pairs (rule 7).
 
 test "no choice cuts an ellipsis or a long dash in half" {
   expect choices("それは――/ 違=ちが う", centered_oval(100, 140)) == ["20 それは|――違う (1 split)"]
@@ -252,24 +165,7 @@ test "a long run is cut between its pairs" {
   expect choices("……………", centered_rectangle(200, 80)) == ["20 ……|……… (1 split)"]
 }
 
-test "dialogue may open or close with a forbidden character only if its ends are exempt" {
-  expect choices("！？", centered_rectangle(100, 140)) fails :forbidden_opening
-  expect choices("！？", centered_rectangle(100, 140), exempt) == ["40 ！？"]
-  expect choices("あ「", centered_rectangle(40, 60)) fails :forbidden_closing
-  expect choices("あ「", centered_rectangle(40, 60), exempt) == ["20 あ「"]
-}
-
-test "the breaks between columns obey every list, even if the ends are exempt" {
-  expect choices("ーーっ！", centered_rectangle(200, 100), exempt) == ["20 ーーっ！"]
-  expect choices("ーーっ！", centered_rectangle(200, 99), exempt) fails :does_not_fit
-  expect choices("っあいっう", centered_rectangle(70, 80), exempt) == ["20 っあ|いっう (1 split)"]
-  expect choices("あ「いう", centered_rectangle(70, 60), exempt) fails :does_not_fit
-  expect choices("っ……", centered_rectangle(70, 60), exempt) == ["20 っ|…… (1 split)"]
-}
-
-test "an exempt first character still can't end a column, nor an exempt last one begin one" {
-  expect choices(each("「あ", "あ！"), centered_rectangle(200, 40), exempt) fails :does_not_fit
-}
+// Rows (rule 8).
 
 test "a marked Word is a row, unless it's too long" {
   expect only(letter("[ABCD] だ", corner_rectangle(40, 60))).positions()
@@ -340,6 +236,8 @@ test "a row is set from the horizontal forms, and is refused if one is missing" 
   expect letter_with_exclamation(none) fails :missing_glyph("!")
 }
 
+// Forced breaks (rule 9).
+
 test "a column ends at a forced break, even in a balloon that's tall enough to go on" {
   expect choices("はい// わかりました", corner_rectangle(64, 180)) == ["20 はい|わかりました"]
   expect choices("違う/ 俺じゃない", corner_rectangle(120, 600))[0] == "40 違う俺じゃない"
@@ -384,6 +282,8 @@ test "forcing the breaks that the best choice has anyway leaves it as it was" {
   expect forced[0] == letter(speech, balloon)[0]
 }
 
+// Numbers (rule 10).
+
 test "a number stays in one column, or else the dialogue is refused" {
   expect choices("10000円だ", corner_rectangle(64, 120), at_20) == ["20 10000|円だ (1 split)"]
   expect choices("10000円だ", corner_rectangle(64, 119), at_20) fails :does_not_fit
@@ -400,30 +300,74 @@ test "a number may have a point or be full-width, and the style's lists make no 
   expect choices(each("3.14だ", "２０２７年"), corner_rectangle(64, 99), style) fails :does_not_fit
 }
 
-test "a column needs room for a guide only level with its word" {
-  layout = only(letter(really, corner_oval(70, 220), at_20))
-  guide = layout.columns[0].guides[0]
-  expect layout.starts() == [(25, 30)] and (guide.left, guide.top) == (45, 90)
+// Whole phrases (rule 11).
+
+test "type shrinks a little to keep a phrase whole" {
+  expect choices("ありがとう", centered_rectangle(140, 190))[0] == "34 ありがとう"
 }
 
-// Has room for a column of eight, and to the right of it from `top` to `bottom`.
-fn with_alcove(top: Int, bottom: Int) -> Balloon {
-  Balloon.trace(0, 50, x => if x < 40 {
-    Room { top: 0, bottom: 180 }
-  } else {
-    Room { top, bottom }
-  })
+test "a phrase that can't stay whole is split, unless the style forbids it" {
+  layout = letter("ありがとう", centered_rectangle(70, 90))[0]
+  expect layout.columns.size == 2 and layout.split_phrases == 1
+  whole = Style { ..usual, may_split_phrases: false }
+  expect choices("ありがとう", centered_rectangle(70, 90), whole) fails :does_not_fit
 }
 
-test "a guide fits an alcove of just its word's height and the margin, and no less" {
-  layout = only(letter(really, with_alcove(60, 120), at_20))
-  guide = layout.columns[0].guides[0]
-  expect layout.starts() == [(10, 10)] and (guide.left, guide.top) == (30, 70)
-  expect choices(
-    really,
-    each(with_alcove(61, 120), with_alcove(60, 119)),
-    at_20,
-  ) fails :does_not_fit
+test "the first choice keeps its phrases whole if they fit at its size, however tightly" {
+  expect choices("どうして/ ちょっと待って", corner_oval(each(82, 83, 84), 227), at_20)
+    == ["20 どうして|ちょっと待って"]
+}
+
+test "whole phrases that fit tightly come first when they have guides too" {
+  expect choices("これが/ 超電磁砲=レールガン の/ 力=ちから よ", corner_oval(120, 183), at_20)[0]
+    == "20 これが|超電磁砲の|力よ"
+}
+
+test "whole phrases come first even if they suit the balloon less, and later choices may split" {
+  expect choices("どうもすみませんでした", corner_rectangle(900, 240), at_20) == [
+    "20 どうもすみませんでした",
+    "20 どうもすみま|せんでした (1 split)",
+    "20 どうもすみ|ませんでした (1 split)",
+  ]
+}
+
+test "a split phrase may still come first by allowing larger type" {
+  expect choices("どうもすみませんでした", corner_rectangle(300, 260))[0]
+    == "40 どうもすみま|せんでした (1 split)"
+}
+
+// Ranking.
+
+test "the choices break at different phrases" {
+  expect choices(speech, centered_oval(310, 410)) == [
+    "40 今日は|本当にいい|天気ですね。",
+    "40 今日は本当にいい|天気ですね。",
+    "40 今日は本当に|いい天気ですね。",
+  ]
+}
+
+test "asking for fewer choices gives the best of them" {
+  one = letter(speech, centered_oval(310, 410), Style { ..usual, max_choices: 1 })
+  expect one == letter(speech, centered_oval(310, 410))[..1]
+}
+
+test "a wide balloon gets more columns than a tall one" {
+  expect letter(speech, centered_oval(510, 310))[0].columns.size == 3
+  expect letter(speech, centered_oval(210, 610))[0].columns.size == 2
+}
+
+// Centering.
+
+test "each choice is centered, to within half a character" {
+  width = each(270, 310, 370, 510)
+  for layout in letter(speech, centered_oval(width, each(330, 410, 610))) {
+    glyphs = layout.columns.flat_map(column => column.glyphs)
+    right = glyphs[0].right()
+    left = glyphs[glyphs.size - 1].left
+    top = glyphs.map(glyph => glyph.top).min() else panic("no glyphs")
+    bottom = glyphs.map(glyph => glyph.bottom()).max() else panic("no glyphs")
+    expect (left + right).abs() <= layout.size and (top + bottom).abs() <= layout.size
+  }
 }
 
 test "guides that keep the margin at the center don't push the text from it" {
@@ -454,25 +398,105 @@ test "a later choice that fits at the center is there too" {
   expect layout.starts() == [(113, 43), (76, 43)]
 }
 
-test "the first choice keeps its phrases whole if they fit at its size, however tightly" {
-  expect choices("どうして/ ちょっと待って", corner_oval(each(82, 83, 84), 227), at_20)
-    == ["20 どうして|ちょっと待って"]
+// Fonts that lack a character.
+
+// A bitmap font may have a character in only some sizes.
+fn letter_with_sky_in(sizes: [Int], balloon: Balloon) -> List<Layout> {
+  fit(words_of("青空"), balloon, usual, (text, size, role) => {
+    if text == "空" and not sizes.has(size) { none } else { square_font(text, size, role) }
+  })
 }
 
-test "whole phrases that fit tightly come first when they have guides too" {
-  expect choices("これが/ 超電磁砲=レールガン の/ 力=ちから よ", corner_oval(120, 183), at_20)[0]
-    == "20 これが|超電磁砲の|力よ"
+test "a size at which the font lacks a character is passed over" {
+  expect letter_with_sky_in([20], centered_rectangle(210, 210))[0].summary() == "20 青空"
+  expect letter_with_sky_in([38], centered_rectangle(210, 210))[0].summary() == "38 青空"
+  expect letter_with_sky_in([22], centered_rectangle(42, 64))[0].summary() == "22 青空"
 }
 
-test "whole phrases come first even if they suit the balloon less, and later choices may split" {
-  expect choices("どうもすみませんでした", corner_rectangle(900, 240), at_20) == [
-    "20 どうもすみませんでした",
-    "20 どうもすみま|せんでした (1 split)",
-    "20 どうもすみ|ませんでした (1 split)",
-  ]
+test "if nothing fits, the refusal is the one for the minimum size" {
+  expect letter_with_sky_in([], centered_rectangle(210, 210)) fails :missing_glyph("空")
+  expect letter_with_sky_in([40], centered_rectangle(40, 60)) fails :missing_glyph("空")
+  expect letter_with_sky_in([20], centered_rectangle(40, 59)) fails :does_not_fit
 }
 
-test "a split phrase may still come first by allowing larger type" {
-  expect choices("どうもすみませんでした", corner_rectangle(300, 260))[0]
-    == "40 どうもすみま|せんでした (1 split)"
+// The extremes of each number.
+
+const largest = 2_147_483_647
+
+// Has the most room that coordinates allow, at their right-hand limit.
+fn tallest_balloon() -> Balloon {
+  Balloon.trace(largest - 50, largest, _ => Room { top: -largest - 1, bottom: largest })
+}
+
+test "the largest sizes and gaps don't overflow" {
+  style = Style {
+    ..Style.usual(largest, largest, 1, 0),
+    gap_percent: largest,
+    guide_percent: largest,
+  }
+
+  glyph_size = GlyphSize { width: 10, height: largest }
+  expect fit(
+    words_of("あ 空=そら"),
+    tallest_balloon(),
+    style,
+    (_, _, _) => glyph_size,
+  ) fails :does_not_fit
+  expect fit(
+    words_of("あ".repeat(600)),
+    tallest_balloon(),
+    style,
+    (_, _, _) => glyph_size,
+  ) fails :does_not_fit
+  expect fit(words_of("あい"), tallest_balloon(), style, (_, _, _) => glyph_size)[0].columns.size
+    == 1
+}
+
+test "a huge word with a huge number of guide characters doesn't overflow" {
+  words = [Word { text: "a".repeat(50_000), guide: "b".repeat(50_000) }]
+  expect fit(words, tallest_balloon(), Style.usual(20, 20, 1, 0), (_, _, role) => {
+    GlyphSize { width: 10, height: if role is :text { largest } else { 1 } }
+  }) fails :does_not_fit
+}
+
+// The proofs don't rule out an overflow or a bad index, which would end the caller's process.
+test "no mix of tiny and huge numbers stops a call, even if the font keeps changing" (seed: u64) {
+  var rng = random.new(seed)
+  lengths = [0, 1, 2, 7, 30, largest / 2, largest]
+  edges = [-largest - 1, -40, 0, 1, 40, largest]
+  var refused = 0
+  for _ in 0..600 {
+    left = [-largest - 1, -20, largest - 60][rng.below(3)]
+    var room = Room { top: -largest - 1, bottom: largest }
+    balloon = Balloon.trace(left, left + rng.below(61), _ => {
+      if rng.below(20) == 0 {
+        room = Room { top: edges[rng.below(6)], bottom: edges[rng.below(6)] }
+      }
+
+      room
+    })
+
+    min_size = lengths[1 + rng.below(6)]
+    style = Style {
+      ..Style.usual(
+        min_size,
+        max(min_size, lengths[rng.below(7)]),
+        largest / 3,
+        lengths[rng.below(7)],
+      ),
+      guide_percent: lengths[rng.below(7)],
+      gap_percent: lengths[rng.below(7)],
+      join_limit: rng.below(5),
+    }
+
+    words = words_of(["あ/ 空=そら い", "[ABCD]/ 12空=そら !?"][rng.below(2)])
+    _ = fit(words, balloon, style, (_, _, _) => {
+      GlyphSize { width: lengths[rng.below(rng.below(7) + 1)], height: lengths[rng.below(7)] }
+    }) catch refusal {
+      expect refusal == :does_not_fit
+      refused += 1
+    }
+  }
+
+  expect 0 < refused < 600
 }
