@@ -87,11 +87,53 @@ test "a balloon with no room is refused" {
   expect choices("あ", centered_rectangle(width, height)) fails :does_not_fit
 }
 
+test "the style's gap spaces the columns, and they fit in no less" {
+  line = "あ// い// う"
+  touching = Style { ..at_20, gap_percent: 0 }
+  expect only(letter(line, corner_rectangle(80, 40), touching)).starts()
+    == [(50, 10), (30, 10), (10, 10)]
+  expect choices(line, corner_rectangle(79, 40), touching) fails :does_not_fit
+
+  loose = Style { ..at_20, gap_percent: 75 }
+  expect only(letter(line, corner_rectangle(110, 40), loose)).starts()
+    == [(80, 10), (45, 10), (10, 10)]
+  expect choices(line, corner_rectangle(109, 40), loose) fails :does_not_fit
+}
+
+test "wider spacing can carry the columns over a waist that stops them at the minimum size" {
+  double = Balloon.trace(0, 85, x => Room { top: 0, bottom: if 40 <= x < 45 { 0 } else { 44 } })
+  expect choices("あ// い", double, Style { ..at_20, margin: 0 }) fails :does_not_fit
+  expect only(letter("あ// い", double, Style { ..usual, margin: 0 })).positions()
+    == "38: あ(46,3)38 | い(1,3)38"
+}
+
 // Guides (rules 4 and 6).
 
 test "a guide needs room too" {
   expect choices("空=そら", centered_rectangle(50, 40))[0] == "20 空"
   expect choices("空=そら", centered_rectangle(49, 40)) fails :does_not_fit
+}
+
+test "guides may be larger than the type" {
+  style = Style { ..at_20, guide_percent: 120 }
+  expect only(letter("空=そら", corner_rectangle(64, 68), style)).positions()
+    == "20: 空(10,24)20 そ(30,10)24 ら(30,34)24"
+  expect choices("空=そら", corner_rectangle(63, 68), style) fails :does_not_fit
+  expect choices("空=そら", corner_rectangle(64, 67), style) fails :does_not_fit
+}
+
+test "guides at 0% have a size of 1, and need that room" {
+  style = Style { ..at_20, guide_percent: 0 }
+  layout = only(letter("空=そら", corner_rectangle(41, 40), style))
+  expect layout.guide_size == 1 and layout.positions() == "20: 空(10,10)20 そ(30,14)1 ら(30,24)1"
+  expect choices("空=そら", corner_rectangle(40, 40), style) fails :does_not_fit
+}
+
+test "a narrow word's guide stays beside the room for the widest glyph" {
+  layout = only(letter("はい// SOS=エスオーエス", corner_rectangle(74, 80), at_20))
+  guide = layout.columns[1].guides[0]
+  expect layout.summary() == "20 はい|SOS"
+  expect layout.starts() == [(44, 10), (15, 10)] and (guide.left, guide.top) == (30, 10)
 }
 
 test "a column needs room for a guide only level with its word" {
@@ -300,6 +342,14 @@ test "a number may have a point or be full-width, and the style's lists make no 
   expect choices(each("3.14だ", "２０２７年"), corner_rectangle(64, 99), style) fails :does_not_fit
 }
 
+test "a number with a comma stays stacked in one column, beside one that's a row" {
+  style = Style { ..at_20, join_limit: 4 }
+  expect only(letter("1,000と12", corner_rectangle(64, 120), style)).positions()
+    == "20: 1(39,10)10 ,(39,30)10 0(39,50)10 0(39,70)10 0(39,90)10"
+      + " | と(10,10)20 1(10,30)10 2(20,30)10"
+  expect choices("1,000と12", corner_rectangle(64, 119), style) fails :does_not_fit
+}
+
 // Whole phrases (rule 11).
 
 test "type shrinks a little to keep a phrase whole" {
@@ -329,6 +379,12 @@ test "whole phrases come first even if they suit the balloon less, and later cho
     "20 どうもすみま|せんでした (1 split)",
     "20 どうもすみ|ませんでした (1 split)",
   ]
+}
+
+test "whole phrases come first when only one choice is asked for" {
+  style = Style { ..at_20, max_choices: 1 }
+  layout = only(letter("どうもすみませんでした", corner_rectangle(900, 240), style))
+  expect layout.summary() == "20 どうもすみませんでした" and layout.starts() == [(440, 10)]
 }
 
 test "a split phrase may still come first by allowing larger type" {

@@ -225,6 +225,50 @@ static void test_bad_arguments_stop_only_the_call(const lettering_Balloon *ballo
   EXPECT(try_fit(text_of("あ"), balloon, *style, font_measure) == lettering_RETURNED);
 }
 
+static lettering_Room room_of_60(void *context, int64_t x) {
+  (void)context;
+  (void)x;
+  return (lettering_Room){.top = 0, .bottom = 60};
+}
+
+static lettering_TryStatus fit_in_heap(lettering_Heap *heap, const char *text, const lettering_Balloon *balloon,
+                                       const lettering_Style *style, lettering_LayoutListOrRefusal *result) {
+  lettering_Word word = {.text = text_of(text)};
+  return lettering_TRY(heap, *result = lettering_fit((lettering_WordSlice){&word, 1}, balloon, style, font_measure, NULL));
+}
+
+static bool begins_with(const lettering_LayoutListOrRefusal *result, const char *text, int64_t left, int64_t top) {
+  if (result->kind != lettering_LayoutListOrRefusal_ok) return false;
+  const lettering_Glyph *first = &result->ok.data[0].columns.data[0].glyphs.data[0];
+  return is_text(first->text, text) && first->left == left && first->top == top;
+}
+
+static void test_a_call_that_stops_loses_only_its_own_heap(void) {
+  lettering_Heap first = {0}, second = {0}, fresh = {0};
+  lettering_Balloon balloon;
+  lettering_Style style;
+  lettering_LayoutListOrRefusal earlier, later;
+  EXPECT(lettering_TRY(&first, lettering_Balloon_trace(0, 40, room_of_60, NULL, &balloon)) == lettering_RETURNED);
+  EXPECT(lettering_TRY(&first, style = lettering_Style_usual(20, 20, 2, 10)) == lettering_RETURNED);
+  EXPECT(fit_in_heap(&first, "はい", &balloon, &style, &earlier) == lettering_RETURNED);
+
+  EXPECT(fit_in_heap(&second, "\xe3\x81", &balloon, &style, &later) == lettering_PANICKED);
+  EXPECT(fit_in_heap(&second, "はい", &balloon, &style, &later) == lettering_HEAP_LOST);
+
+  EXPECT(begins_with(&earlier, "は", 10, 10));
+  EXPECT(fit_in_heap(&fresh, "はい", &balloon, &style, &later) == lettering_RETURNED);
+  EXPECT(begins_with(&later, "は", 10, 10));
+
+  // A stop also frees the layouts that were already in its heap.
+  EXPECT(fresh.size > 0);
+  EXPECT(fit_in_heap(&fresh, "\xe3\x81", &balloon, &style, &later) == lettering_PANICKED);
+  EXPECT(fresh.size == 0);
+
+  lettering_free_heap(&fresh);
+  lettering_free_heap(&second);
+  lettering_free_heap(&first);
+}
+
 int main(void) {
   lettering_Style style = lettering_Style_usual(20, 40, 2, 10);
   Outline outline = {OVAL, 300, 400};
@@ -238,6 +282,7 @@ int main(void) {
   test_the_publishers_lists_replace_the_usual_ones(&balloon);
   test_a_glyph_tells_of_its_row(&balloon, &style);
   test_bad_arguments_stop_only_the_call(&balloon, &style);
+  test_a_call_that_stops_loses_only_its_own_heap();
 
   lettering_drop_Balloon(&balloon);
   lettering_drop_Style(&style);
