@@ -25,10 +25,15 @@ fn sample() -> Layout {
   Layout { size: 20, guide_size: 10, columns: [first, second], split_phrases: 0 }
 }
 
-// The balloon has a dent that comes down to 1 at `dent`.
-fn passes(layout: Layout, style: Style = house, dent: Int = -1) -> Bool {
+// The balloon is 100 x 100, and has a dent that comes down to 1 at `dent`.
+fn passes(
+  layout: Layout,
+  dialogue: Str = "あい/ 今日=きょう は",
+  style: Style = house,
+  dent: Int = -1,
+) -> Bool {
   balloon = Balloon.trace(0, 100, x => Room { top: if x == dent { 1 } else { 0 }, bottom: 100 })
-  is_sound(layout, words_of("あい/ 今日=きょう は"), balloon, style)
+  is_sound(layout, words_of(dialogue), balloon, style)
 }
 
 fn passes_after(spoil: fn(edit List<Column>)) -> Bool {
@@ -52,7 +57,7 @@ test "a lost, repeated or changed character is caught" {
 }
 
 // Whether one column of these glyphs passes for this word.
-fn passes_as(marked: Str, glyphs: [Text], guides: [Text] = []) -> Bool {
+fn passes_as(dialogue: Str, glyphs: [Text], guides: [Text] = []) -> Bool {
   column = Column {
     glyphs: List.filled_by(glyphs.size, i => glyph(glyphs[i], 0, 5, 5 + 20 * i)),
     guides: List.filled_by(guides.size, i => {
@@ -60,8 +65,7 @@ fn passes_as(marked: Str, glyphs: [Text], guides: [Text] = []) -> Bool {
     }),
   }
 
-  balloon = Balloon.trace(0, 100, _ => Room { top: 0, bottom: 100 })
-  is_sound(Layout { ..sample(), columns: [column] }, words_of(marked), balloon, house)
+  passes(Layout { ..sample(), columns: [column] }, dialogue)
 }
 
 test "a character that's cut from its voicing mark or its selector is caught" {
@@ -106,22 +110,21 @@ test "a guide in the margin is caught" {
 }
 
 test "a forbidden character at either end of any column is caught" {
-  expect not passes(sample(), Style { ..house, never_first: each("あ", "っ今") })
-  expect not passes(sample(), Style { ..house, never_last: each("い", "「は") })
-  expect passes(sample(), Style { ..house, never_first: "い日は", never_last: "あ今日" })
+  expect not passes(sample(), style: Style { ..house, never_first: each("あ", "っ今") })
+  expect not passes(sample(), style: Style { ..house, never_last: each("い", "「は") })
+  expect passes(sample(), style: Style { ..house, never_first: "い日は", never_last: "あ今日" })
 }
 
 // Whether these columns, each a Word with no guide, pass.
-fn passes_in_columns(marked: Str, style: Style = house) -> Bool {
-  words = words_of(marked)
+fn passes_in_columns(dialogue: Str, style: Style = house) -> Bool {
+  words = words_of(dialogue)
   columns = List.filled_by(words.size, i => {
     text = characters_of(words[i].text)
     glyphs = List.filled_by(text.size, k => glyph(text[k], i, 75 - 25 * i, 5 + 20 * k))
     Column { glyphs, guides: [] }
   })
 
-  balloon = Balloon.trace(0, 100, _ => Room { top: 0, bottom: 100 })
-  is_sound(Layout { ..sample(), columns }, words, balloon, style)
+  passes(Layout { ..sample(), columns }, dialogue, style)
 }
 
 test "a column that ends inside a run is caught, unless it's between two whole pairs" {
@@ -136,8 +139,7 @@ fn passes_cut_after(word: Str, count: Int) -> Bool {
   glyphs =
     List.filled_by(text.size, k => glyph(text[k], 0, if k < count { 30 } else { 5 }, 5 + 20 * k))
   columns = [glyphs[..count], glyphs[count..]].map(part => Column { glyphs: part, guides: [] })
-  balloon = Balloon.trace(0, 100, _ => Room { top: 0, bottom: 100 })
-  is_sound(Layout { ..sample(), columns }, words_of(word), balloon, house)
+  passes(Layout { ..sample(), columns }, word)
 }
 
 test "a column that ends inside a number is caught" {
@@ -153,14 +155,13 @@ test "an exemption covers the dialogue's own two ends, and no others" {
 }
 
 test "a column that runs past a forced break is caught" {
-  balloon = Balloon.trace(0, 100, _ => Room { top: 0, bottom: 100 })
-  expect is_sound(sample(), words_of("あい// 今日=きょう は// //"), balloon, house)
-  expect not is_sound(sample(), words_of("あい 今日=きょう// は"), balloon, house)
+  expect passes(sample(), "あい// 今日=きょう は// //")
+  expect not passes(sample(), "あい 今日=きょう// は")
 
   var spaced = sample()
   spaced.columns[1].glyphs[2].word = 3
-  expect is_sound(spaced, words_of("あい 今日=きょう / は"), balloon, house)
-  expect not is_sound(spaced, words_of("あい 今日=きょう // は"), balloon, house)
+  expect passes(spaced, "あい 今日=きょう / は")
+  expect not passes(spaced, "あい 今日=きょう // は")
 }
 
 test "a guide that strays from its word is caught" {
@@ -202,13 +203,12 @@ fn row_at(left: Int, top: Int) -> List<Glyph> {
   })
 }
 
-fn row_passes_after(spoil: fn(edit List<Column>), marked: Str = "[ABC] だ") -> Bool {
+fn row_passes_after(spoil: fn(edit List<Column>), dialogue: Str = "[ABC] だ") -> Bool {
   var columns: List<Column> = [
     Column { glyphs: row_at(60, 10) + [glyph("だ", 1, 60, 30)], guides: [] },
   ]
   spoil(edit columns)
-  balloon = Balloon.trace(0, 100, _ => Room { top: 0, bottom: 100 })
-  is_sound(Layout { ..sample(), columns }, words_of(marked), balloon, house)
+  passes(Layout { ..sample(), columns }, dialogue)
 }
 
 expect row_passes_after(_ => {})
