@@ -4,7 +4,7 @@ part proofs/search
 
 import ./balloon { Balloon, Body, Room, middle }
 import ./breaking { Slot, best_breakings, can_finish, fills }
-import ./cost { Budget }
+import ./cost
 import ./galley {
   Galley, GlyphSize, Role, are_set_from, have_measured_boxes, height_from, set_galley,
 }
@@ -24,12 +24,10 @@ import ./script {
   Piece, Word, cut_into_pieces, end_phrases_where_marked, force_just_where_asked,
   has_guided_words_whole, has_safe_breaks, pieces_are_of_the_text, spell,
 }
+import ./shortlist { Choice, Shortlist, has_layout }
 import ./style { Style }
 
-data Choice { cuts: List<Int>, cost: F64, layout: Layout }
-
-// `choices` has the cheapest first, and no two of them break the text at the same places.
-type Search { balloon: read Balloon, body: Body, style: Style, choices: List<Choice> = [] }
+type Search { balloon: read Balloon, body: Body, style: Style, shortlist: Shortlist }
   claim @balloon.is_no_taller_than(@body.tallest)
 
 // Returns the best layouts, best first, or an empty list if nothing fits.
@@ -39,51 +37,71 @@ pub fn best_layouts(
   style: Style,
   measure: fn(Str, Int, Role) -> GlyphSize?,
 ) -> List<Layout> fails Refusal {
-  var choices = best_choices(words, balloon, style, measure)
-  if choices.first() is some(first) and first.layout.split_phrases > 0 {
-    // The search may have stepped over a tight fit with whole phrases, or found it too dear. One
-    // that has only this size and can't split a phrase does neither.
-    size = first.layout.size
-    whole = Style {
-      ..style,
-      min_size: size,
-      max_size: size,
-      may_split_phrases: false,
-      max_choices: 1,
-    }
+  claim if succeeds {
+    every layout in result { keeps_rules(layout, words, balloon, style) }
+  }
 
-    // This fails only if the font has lost a character that it just had.
-    found = best_choices(words, balloon, whole, measure) catch _ { List<Choice>() }
-    if found.first() is some(choice) {
-      limit = choice.cost + cost.of_size(size, style.max_size) + cost.tolerance
-      choices.retain(other => other.cuts != choice.cuts and other.cost < limit)
-      choices.insert(0, choice)
-      choices.truncate(style.max_choices)
+  var shortlist = search_by_cost(words, balloon, style, measure)
+
+  // Rule 11 outranks cost.
+  if shortlist.choices.first() is some(cheapest) and cheapest.layout.split_phrases > 0 {
+    size = cheapest.layout.size
+    if choice_with_whole_phrases(words, balloon, style, size, measure) is some(whole) {
+      shortlist.put_first(whole)
     }
   }
 
-  choices.map(choice => choice.layout)
+  shortlist.choices.map(choice => choice.layout)
 }
 
+// Returns the cheapest choice at `size` that splits no phrase, or none if whole phrases don't fit.
+// A search that has other choices may step over a tight fit, or find it too dear. So this is a
+// search of its own, which has no other size and can't split a phrase.
+fn choice_with_whole_phrases(
+  words: [Word],
+  balloon: Balloon,
+  style: Style,
+  size: Int,
+  measure: fn(Str, Int, Role) -> GlyphSize?,
+) -> Choice? {
+  strict = Style {
+    ..style,
+    min_size: size,
+    max_size: size,
+    may_split_phrases: false,
+    max_choices: 1,
+  }
+
+  // This fails only if the font has lost a character that it just had.
+  found = search_by_cost(words, balloon, strict, measure) catch _ { return none }
+  choice = try found.choices.first()
+
+  // That search had no larger size, so it charged nothing for this one. The choices that this is
+  // compared with were all charged for theirs.
+  Choice { ..choice, cost: choice.cost + cost.of_size(size, style.max_size) }
+}
+
+// Goes down through the style's sizes, and returns the cheapest choices that it finds.
+//
 // No step or invariant here may call `measure`. A release for C takes that to have effects, and
 // then can't prove one, though `stet prove` can. slow/release.sh would show that.
-fn best_choices(
+fn search_by_cost(
   words: [Word],
   balloon: Balloon,
   style: Style,
   measure: fn(Str, Int, Role) -> GlyphSize?,
-) -> List<Choice> fails Refusal {
+) -> Shortlist fails Refusal {
   claim if succeeds {
-    every choice in result { keeps_rules(choice.layout, words, balloon, style) }
+    every choice in result.choices { keeps_rules(choice.layout, words, balloon, style) }
   }
 
   claim if succeeds {
-    every choice in result { has_measured_boxes(choice.layout, measure) }
+    every choice in result.choices { has_measured_boxes(choice.layout, measure) }
   }
 
-  claim if succeeds { have_guide_sizes(result, style) }
+  claim if succeeds { have_guide_sizes(result.choices, style) }
   claim if succeeds {
-    every choice in result { owns_up_to_splits(choice.layout, words, style) }
+    every choice in result.choices { owns_up_to_splits(choice.layout, words, style) }
   }
 
   claim if cut_into_pieces(words, style) returns pieces
@@ -92,7 +110,7 @@ fn best_choices(
       succeeds and not result.is_empty()
     } else {
       if succeeds {
-        every choice in result { choice.layout.size > style.min_size }
+        every choice in result.choices { choice.layout.size > style.min_size }
       }
     }
   }
@@ -106,14 +124,17 @@ fn best_choices(
   pieces = cut_into_pieces(words, style)
   proof pieces_are_of_the_text(pieces)
   proof if balloon.is_no_taller_than(0) { nothing_fits_without_room(balloon, style.margin) }
-  body = balloon.body() else return []
-  var search = Search { balloon, body, style }, size = style.max_size
-  while search.can_afford(cost.of_size(size, style.max_size)) {
+  shortlist = Shortlist(style.max_choices)
+  body = balloon.body() else return shortlist
+  var search = Search { balloon, body, style, shortlist }, size = style.max_size
+  while search.shortlist.can_afford(cost.of_size(size, style.max_size)) {
     invariant style.min_size <= size <= style.max_size
-    invariant have_guide_sizes(search.choices, style)
+    invariant have_guide_sizes(search.shortlist.choices, style)
 
     // The choices keep the rules after each size.
-    invariant every choice in search.choices { keeps_rules(choice.layout, words, balloon, style) }
+    invariant every choice in search.shortlist.choices {
+      keeps_rules(choice.layout, words, balloon, style)
+    }
 
     {
       galley = set_galley(pieces, size, style, measure)
@@ -122,35 +143,21 @@ fn best_choices(
       proof new_choices_keep_boxes(search, galley, measure)
     } catch refusal {
       // A font may lack a character at only some sizes, so it's the last size that decides.
-      if size == style.min_size and search.choices.is_empty() { fail refusal }
+      if size == style.min_size and search.shortlist.is_empty() { fail refusal }
     }
 
     if size == style.min_size { break }
     size = max(size - style.size_step, style.min_size)
   }
 
-  search.choices
+  search.shortlist
 }
-
-// A layout has to cost less than this to be kept. It only falls, and no flaw has a negative cost,
-// so a trial can be dropped as soon as its flaws add up to this.
-fn Search.budget(self) -> Budget {
-  best = try @choices.first()
-  limit = best.cost + cost.tolerance
-  if @choices.size < @style.max_choices {
-    limit
-  } else {
-    min(limit, @choices[@choices.size - 1].cost)
-  }
-}
-
-fn Search.can_afford(self, total: F64) -> Bool { cost.is_within(total, @budget()) }
 
 fn Search.try_size(edit self, galley: Galley) {
   claim terminates
-  claim @gains_only_from(galley, old @choices)
+  claim @gains_only_from(galley, old @shortlist.choices)
   claim if galley.size == @style.min_size and fits(galley, @balloon, @style.margin) {
-    not @choices.is_empty()
+    not @shortlist.is_empty()
   }
 
   var places = Places()
@@ -158,7 +165,7 @@ fn Search.try_size(edit self, galley: Galley) {
 
   // A tight fit can lie between two steps, so every position is tried if there is one.
   if galley.size == @style.min_size
-      and @choices.is_empty()
+      and @shortlist.is_empty()
       and fits_anywhere(galley, @balloon, @style.margin) {
     @try_galley(galley, edit places, 1)
   }
@@ -167,9 +174,9 @@ fn Search.try_size(edit self, galley: Galley) {
 fn Search.try_galley(edit self, galley: Galley, edit places: Places, step: Int) {
   proved require places.miss_none(galley, @balloon, @style.margin)
   claim places.miss_none(galley, @balloon, @style.margin)
-  claim @gains_only_from(galley, old @choices)
+  claim @gains_only_from(galley, old @shortlist.choices)
   proved require step >= 1
-  claim if step == 1 and fits(galley, @balloon, @style.margin) { not @choices.is_empty() }
+  claim if step == 1 and fits(galley, @balloon, @style.margin) { not @shortlist.is_empty() }
 
   proof counts_have_limits(self, galley)
   width = @balloon.right - @balloon.left - 2 * @style.margin
@@ -180,14 +187,17 @@ fn Search.try_galley(edit self, galley: Galley, edit places: Places, step: Int) 
   fewest = galley.fewest_columns_of(tallest)
   proof counts_are_enough(self, galley, fewest)
   for count in max(galley.height().ceil_div(tallest), fewest)..=galley.most_columns_in(width) {
-    invariant if step == 1 and @choices.is_empty() {
+    invariant if step == 1 and @shortlist.is_empty() {
       every fewer in 1..min(count, galley.blocks.size + 1) { not @has_place_for(galley, fewer) }
     }
 
     // Each column for which there's no mark has to split a phrase, and more columns only split
     // more.
     least_splitting = F64(max(count - marks, 0)) * cost.of_break(:inside_phrase)
-    if not @can_afford(cost.of_size(galley.size, @style.max_size) + least_splitting) { break }
+    if not @shortlist.can_afford(cost.of_size(galley.size, @style.max_size) + least_splitting) {
+      break
+    }
+
     @try_count(galley, edit places, count, step)
   }
 }
@@ -196,9 +206,9 @@ fn Search.try_galley(edit self, galley: Galley, edit places: Places, step: Int) 
 fn Search.try_count(edit self, galley: Galley, edit places: Places, count: Int, step: Int) {
   proved require places.miss_none(galley, @balloon, @style.margin)
   claim places.miss_none(galley, @balloon, @style.margin)
-  claim @gains_only_from(galley, old @choices)
+  claim @gains_only_from(galley, old @shortlist.choices)
   proved require step >= 1
-  claim if step == 1 and count >= 1 and @has_place_for(galley, count) { not @choices.is_empty() }
+  claim if step == 1 and count >= 1 and @has_place_for(galley, count) { not @shortlist.is_empty() }
 
   proof if count >= 1 { places_have_limits(self, galley, count) }
   width = galley.width_of(count)
@@ -211,7 +221,7 @@ fn Search.try_count(edit self, galley: Galley, edit places: Places, count: Int, 
   centered = @left_that_centers(width).clamp(leftmost, rightmost)
   var distance = 0
   while distance <= max(centered - leftmost, rightmost - centered) {
-    invariant if step == 1 and count >= 1 and @choices.is_empty() {
+    invariant if step == 1 and count >= 1 and @shortlist.is_empty() {
       distance >= 0 and every left in leftmost..=rightmost {
         if centered - distance < left < centered + distance {
           not fits_from(galley, 0, count, left, @balloon, @style.margin)
@@ -244,24 +254,28 @@ fn Search.try_position(
 ) {
   proved require places.miss_none(galley, @balloon, @style.margin)
   claim places.miss_none(galley, @balloon, @style.margin)
-  claim @gains_only_from(galley, old @choices)
+  claim @gains_only_from(galley, old @shortlist.choices)
   claim if count >= 1 and fits_from(galley, 0, count, left, @balloon, @style.margin) {
-    not @choices.is_empty()
+    not @shortlist.is_empty()
   }
 
   offset = middle(left, left + galley.width_of(count)) - @body.x
   spent = fixed_cost + cost.of_offset(offset, @body.width)
-  if not @can_afford(spent) or not places.has(galley, left, @balloon, @style.margin) { return }
+  if not @shortlist.can_afford(spent) or not places.has(galley, left, @balloon, @style.margin) {
+    return
+  }
 
   slots = @slots_at(galley, count, left) else return
-  for breaking in best_breakings(galley, slots, @budget().map(limit => limit - spent)) {
+  for breaking in best_breakings(galley, slots, @shortlist.budget().map(limit => limit - spent)) {
     hanging = hang(galley, slots, breaking.cuts, @body)
     total = spent + breaking.cost + hanging.cost
-    if @can_afford(total) {
+    if @shortlist.can_afford(total) {
       // Each position has only its best few breakings, so the center may have passed this one over.
+      // If it slides there, it's meant to keep the cost of this position. Sliding then changes
+      // where a choice is, and never which choices are offered, or their order.
       layout = @slid_to_center(galley, breaking.cuts, hanging.tops)
         else place(galley, slots, breaking.cuts, hanging.tops)
-      @offer(Choice { cuts: breaking.cuts, cost: total, layout })
+      @shortlist.offer(Choice { cuts: breaking.cuts, cost: total, layout })
     }
   }
 }
@@ -313,28 +327,12 @@ fn Search.slots_at(self, galley: Galley, count: Int, last_left: Int) -> List<Slo
   slots
 }
 
-fn Search.offer(edit self, take choice: Choice) {
-  claim not @choices.is_empty()
-  claim every kept in @choices {
-    kept.layout == choice.layout or has_layout(old @choices, kept.layout)
-  }
-
-  if @choices.any(other => other.cuts == choice.cuts and other.cost <= choice.cost) { return }
-  @choices.retain(other => other.cuts != choice.cuts)
-  rank = @choices.count(other => other.cost <= choice.cost)
-  @choices.insert(rank, choice)
-
-  limit = @choices[0].cost + cost.tolerance
-  worth_offering = 1 + @choices[1..].count(other => other.cost < limit)
-  @choices.truncate(min(worth_offering, @style.max_choices))
-}
-
 // The rest is only for claims.
 
 // Each choice was already among those `before`, or else was cut from this galley. If there
 // were any before, there still are.
 spec fn Search.gains_only_from(self, galley: Galley, before: [Choice]) -> Bool {
-  (before.is_empty() or not @choices.is_empty()) and every choice in @choices {
+  (before.is_empty() or not @shortlist.is_empty()) and every choice in @shortlist.choices {
     has_layout(before, choice.layout) or is_cut_from(choice.layout, galley, @balloon, @style.margin)
   }
 }
@@ -355,10 +353,6 @@ spec fn have_guide_sizes(choices: [Choice], style: Style) -> Bool {
 pub spec fn owns_up_to_splits(layout: Layout, words: [Word], style: Style) -> Bool {
   keeps_phrases_whole(layout.columns, words)
     or (style.may_split_phrases and layout.split_phrases > 0)
-}
-
-spec fn has_layout(choices: [Choice], layout: Layout) -> Bool {
-  any choice in choices { choice.layout == layout }
 }
 
 pub spec fn is_cut_from(layout: Layout, galley: Galley, balloon: Balloon, margin: Int) -> Bool {

@@ -12,7 +12,7 @@ proof fn new_choices_keep_rules(search: Search, galley: Galley, pieces: [Piece],
     end_phrases_where_marked(pieces, words, style)
   require are_set_from(galley.blocks, pieces), style.min_size <= galley.size <= style.max_size
 
-  claim every choice in search.choices {
+  claim every choice in search.shortlist.choices {
     if is_cut_from(choice.layout, galley, balloon, style.margin) {
       keeps_rules(choice.layout, words, balloon, style)
         and fits(galley, balloon, style.margin)
@@ -30,7 +30,7 @@ proof fn new_choices_keep_boxes(
   galley: Galley,
   measure: fn(Str, Int, Role) -> GlyphSize?,
 ) {
-  claim every choice in search.choices {
+  claim every choice in search.shortlist.choices {
     if is_cut_from(choice.layout, galley, search.balloon, search.style.margin)
         and have_measured_boxes(galley.blocks, galley.size, galley.guide_size, measure) {
       has_measured_boxes(choice.layout, measure)
