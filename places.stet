@@ -128,7 +128,10 @@ fn ends_of_column(
 
   var ends = List.filled(starts.size, false), latest = 0
   proof no_slot_no_end(galley, left, slack, balloon, margin)
-  slot = slot_at(galley, left, balloon, margin, slack) else return ends
+
+  // This is the part that the column covers at all of those positions.
+  slot = slot_at(left + slack, galley.text_width - slack, galley.guide_width, balloon, margin)
+    else return ends
   for i, block in galley.blocks {
     invariant 0 <= latest <= i and every later in latest + 1..i { not starts[later] }
     invariant every to in 0..=i {
@@ -145,20 +148,19 @@ fn ends_of_column(
   ends
 }
 
-// Returns none if there's no room for a column that begins at `left`. With some `slack`, the slot
-// is just the part that it would still cover if it moved that far to the right.
+// Returns the slot for a column whose bands have these widths, or none if it has no room at `left`.
 pub fn slot_at(
-  galley: Galley,
   left: Int,
+  text_width: Int,
+  guide_width: Int,
   balloon: Balloon,
   margin: Length,
-  slack: Int = 0,
 ) -> Slot? {
-  right = left + galley.text_width
+  right = left + text_width
   Slot {
     left,
-    plain: try balloon.room_for_column(left + slack, right, margin),
-    with_guides: balloon.room_for_column(left + slack, right + galley.guide_width, margin),
+    plain: try balloon.room_for_column(left, right, margin),
+    with_guides: balloon.room_for_column(left, right + guide_width, margin),
   }
 }
 

@@ -317,7 +317,8 @@ fn Search.slots_at(self, galley: Galley, count: Int, last_left: Int) -> List<Slo
       fit_has_slots(galley, 0, count, last_left, @balloon, @style.margin, i)
     }
 
-    slots.push(try slot_at(galley, last_left + i * galley.pitch, @balloon, @style.margin))
+    left = last_left + i * galley.pitch
+    slots.push(try slot_at(left, galley.text_width, galley.guide_width, @balloon, @style.margin))
   }
 
   proof if count >= 1 and fits_from(galley, 0, count, last_left, @balloon, @style.margin) {

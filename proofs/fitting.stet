@@ -150,21 +150,21 @@ pub spec fn have_all_the_room(
 ) -> Bool {
   every i, slot in slots {
     slot.left == left + (count - 1 - i) * galley.pitch
-      and has_all_the_room(slot, galley, 0, balloon, margin)
+      and has_all_the_room(slot, galley.text_width, galley.guide_width, balloon, margin)
   }
 }
 
 pub spec fn has_all_the_room(
   slot: Slot,
-  galley: Galley,
-  slack: Int,
+  text_width: Int,
+  guide_width: Int,
   balloon: Balloon,
   margin: Int,
 ) -> Bool {
-  right = slot.left + galley.text_width
+  right = slot.left + text_width
   slot.plain.top < slot.plain.bottom
-    and balloon.leaves(slot.plain, slot.left + slack, right, margin)
-    and balloon.leaves(slot.with_guides, slot.left + slack, right + galley.guide_width, margin)
+    and balloon.leaves(slot.plain, slot.left, right, margin)
+    and balloon.leaves(slot.with_guides, slot.left, right + guide_width, margin)
 }
 
 pub proof fn slots_can_be_filled(
@@ -195,6 +195,8 @@ pub proof fn slots_can_be_filled(
   }
 }
 
+// The slot takes what fits at `left`, even if it's for only a part of that column, `slack`
+// narrower.
 pub proof fn slot_takes_what_fits(
   slot: Slot,
   galley: Galley,
@@ -205,8 +207,8 @@ pub proof fn slot_takes_what_fits(
   balloon: Balloon,
   margin: Length,
 ) {
-  require has_all_the_room(slot, galley, slack, balloon, margin),
-    slot.left <= left <= slot.left + slack
+  require has_all_the_room(slot, galley.text_width - slack, galley.guide_width, balloon, margin)
+  require left <= slot.left <= left + slack
   require column_fits(galley, from, to, left, balloon, margin)
   claim slot.takes(galley, from, to)
 
@@ -224,11 +226,11 @@ pub proof fn slot_takes_what_fits(
           and block.bottom + down <= room.bottom
       }
     } by {
-      width = galley.text_width + galley.guide_width
-      prove has_room(slot.left + slack, width - slack, balloon, margin)
+      width = galley.text_width - slack + galley.guide_width
+      prove has_room(slot.left, width, balloon, margin)
       prove slot.with_guides is not none
       prove balloon.contains(
-        slot.left + slack - margin,
+        slot.left - margin,
         slot.left + width + margin,
         galley.blocks[i].top + down - margin,
         galley.blocks[i].bottom + down + margin,

@@ -100,16 +100,18 @@ proof fn latest_start_fits(
   balloon: Balloon,
   margin: Length,
 ) {
-  require has_all_the_room(slot, galley, slack, balloon, margin), 0 <= slack < galley.text_width
-  require has_every_end(starts, galley, slot.left + galley.pitch, slack, balloon, margin), starts[0]
+  spec left = slot.left - slack
+
+  require has_all_the_room(slot, galley.text_width - slack, galley.guide_width, balloon, margin)
+  require 0 <= slack < galley.text_width
+  require has_every_end(starts, galley, left + galley.pitch, slack, balloon, margin), starts[0]
   require 0 <= latest < to < starts.size, every later in latest + 1..to { not starts[later] }
-  claim if ends_near(galley, to, slot.left, slack, balloon, margin) {
-    slot.takes(galley, latest, to)
-  }
+
+  claim if ends_near(galley, to, left, slack, balloon, margin) { slot.takes(galley, latest, to) }
 
   prove every from: Int, at: Int {
     if from <= latest
-        and slot.left <= at <= slot.left + slack
+        and left <= at <= left + slack
         and column_fits(galley, from, to, at, balloon, margin) {
       slot.takes(galley, latest, to)
     }
