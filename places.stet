@@ -1,5 +1,8 @@
 // Finds the places at which a galley fits at all, whatever it would cost. That's far quicker than
 // looking for its best breakings, which the search then needn't do anywhere else.
+//
+// A grid is the positions that are a whole number of pitches apart, so all of a layout's columns
+// are on one grid.
 
 part proofs/places
 
@@ -32,45 +35,41 @@ pub fn Places.has(edit self, galley: Galley, left: Int, balloon: Balloon, margin
     fit_ends_at(galley, 0, count, left, balloon, margin)
   }
 
-  if not @known.has(left) { @sweep(galley, left, balloon, margin) }
-  @known.get(left) else panic("a sweep settles the position that it goes through")
+  if not @known.has(left) { @settle_grid(galley, left, balloon, margin) }
+  @known.get(left) else panic("a position is on its own grid")
 }
 
-// Crosses the balloon from right to left, a column at a time, in step with `through`. That settles
-// each position on the way, for every number of columns at once.
-fn Places.sweep(edit self, galley: Galley, through: Int, balloon: Balloon, margin: Length) {
+// Settles every position on the grid that has `left`.
+fn Places.settle_grid(edit self, galley: Galley, left: Int, balloon: Balloon, margin: Length) {
   proved require @miss_none(galley, balloon, margin)
   claim @miss_none(galley, balloon, margin)
 
-  var left = balloon.right - (balloon.right - through).floor_mod(galley.pitch)
-  var starts = List.filled(galley.blocks.size + 1, false)
-  while left >= balloon.left {
-    // A column here can start wherever the one on its right can end.
-    invariant has_every_end(starts, galley, left + galley.pitch, 0, balloon, margin)
-
-    starts[0] = true  // Any column may be the first.
-    starts = ends_of_column(galley, starts, left, 0, balloon, margin)
-    @known[left] = starts[galley.blocks.size]
-    left -= galley.pitch
-  }
+  start = balloon.right - (balloon.right - left).floor_mod(galley.pitch)
+  var sweep = Sweep(galley, start, 0, balloon, margin)
+  while sweep.advance() { @known[sweep.left] = sweep.may_be_last() }
 }
 
-// Whether the galley fits at any position. It rules out many at a time, and narrows down only where
-// it can't, so it takes little longer in a fine unit than in a coarse one.
+// Whether the galley fits at any position. It rules out many grids at a time, and narrows down only
+// where it can't, so it takes little longer in a fine unit than in a coarse one.
 pub fn fits_anywhere(galley: Galley, balloon: Balloon, margin: Length) -> Bool {
   claim result or not fits(galley, balloon, margin)
 
-  // Every position is in step with one of those from `first` on.
-  first = max(balloon.right - galley.pitch, balloon.left)
-  var through = first, slack = galley.text_width / 4
-  while through < balloon.right {
-    // The positions so far are ruled out, with all that are in step with them.
-    invariant every done in first..through { not fits_in_step(galley, done, balloon, margin) }
-    decreases (balloon.right - through) * galley.text_width + slack
+  // Slack comes off a column's width, so it has to leave some. And the narrower the column is, the
+  // more often it fits where a real one doesn't, which wastes a sweep. A quarter is a compromise,
+  // and affects only the speed.
+  most_slack = galley.text_width / 4
 
-    if not may_fit_in_step(galley, through, slack, balloon, margin) {
-      through += slack + 1
-      slack = min(2 * slack + 1, galley.text_width / 4)
+  // Every grid starts at one of the positions from `first` on.
+  first = max(balloon.right - galley.pitch, balloon.left)
+  var start = first, slack = most_slack
+  while start < balloon.right {
+    // The grids so far are ruled out.
+    invariant every done in first..start { not fits_on_grid(galley, done, balloon, margin) }
+    decreases (balloon.right - start) * galley.text_width + slack
+
+    if not may_fit_on_grids(galley, start, slack, balloon, margin) {
+      start += slack + 1
+      slack = min(2 * slack + 1, most_slack)
     } else if slack > 0 {
       slack /= 2
     } else {
@@ -78,38 +77,73 @@ pub fn fits_anywhere(galley: Galley, balloon: Balloon, margin: Length) -> Bool {
     }
   }
 
-  proof fit_is_in_step(galley, balloon, margin)
+  proof fit_is_on_a_grid(galley, balloon, margin)
   false
 }
 
-// Sweeps as `Places.sweep` does, for all the positions from `through` to `through + slack` at once.
-// If there's any slack, it may find a fit that none of them has.
-fn may_fit_in_step(
+// Returns false only if the galley fits on none of the grids from `start` to `start + slack`.
+fn may_fit_on_grids(
   galley: Galley,
-  through: Int,
+  start: Int,
   slack: Int,
   balloon: Balloon,
   margin: Length,
 ) -> Bool {
-  proved require 0 <= slack < galley.text_width and through + galley.pitch >= balloon.right
+  proved require 0 <= slack < galley.text_width and start + galley.pitch >= balloon.right
   claim result
-    or every at in through..=through + slack { not fits_in_step(galley, at, balloon, margin) }
+    or every at in start..=start + slack { not fits_on_grid(galley, at, balloon, margin) }
 
-  var left = through, starts = List.filled(galley.blocks.size + 1, false)
-  while left + slack >= balloon.left {
+  var sweep = Sweep(galley, start, slack, balloon, margin)
+  while sweep.advance() {
+    // Any fit is on the part of its grid that's still to come.
     invariant every shift in 0..=slack {
-      fits_in_step(galley, through + shift, balloon, margin)
-        == fits_in_step(galley, left + shift, balloon, margin)
+      fits_on_grid(galley, start + shift, balloon, margin)
+        == fits_on_grid(galley, sweep.left - galley.pitch + shift, balloon, margin)
     }
 
-    starts[0] = true
-    starts = ends_of_column(galley, starts, left, slack, balloon, margin)
-    if starts[galley.blocks.size] { return true }
-    left -= galley.pitch
+    if sweep.may_be_last() { return true }
   }
 
   false
 }
+
+// A column that crosses the balloon on a grid, from right to left. `ends` has the cuts at which it
+// may end, after any number of columns on its right.
+//
+// With some `slack`, it stands for every position from `left` to `left + slack` at once. It then
+// misses no fit that one of them has, but may find one that none has.
+type Sweep {
+  galley: read Galley,
+  balloon: read Balloon,
+  margin: Length,
+  slack: Int,
+  left: Int,
+  ends: List<Bool>,
+}
+  claim 0 <= @slack < @galley.text_width
+  claim has_every_end(@ends, @galley, @left, @slack, @balloon, @margin)
+
+// The column begins outside the balloon, and its first advance takes it to `start`.
+fn Sweep.new(galley: Galley, start: Int, slack: Int, balloon: Balloon, margin: Length) -> Sweep {
+  proved require 0 <= slack < galley.text_width and start + galley.pitch >= balloon.right
+
+  ends = List.filled(galley.blocks.size + 1, false)
+  Sweep { galley, balloon, margin, slack, left: start + galley.pitch, ends }
+}
+
+// Moves one column to the left, or returns false if that would leave the balloon.
+fn Sweep.advance(edit self) -> Bool {
+  left = @left - @galley.pitch
+  if left + @slack < @balloon.left { return false }
+
+  // A column can start wherever the one on its right can end, or else be the first.
+  @ends[0] = true
+  @ends = ends_of_column(@galley, @ends, left, @slack, @balloon, @margin)
+  @left = left
+  true
+}
+
+fn Sweep.may_be_last(self) -> Bool { @ends[@galley.blocks.size] }
 
 // Returns the cuts at which a column at `left`, or up to `slack` right of it, may end, given those
 // at which it can start.
@@ -183,11 +217,11 @@ spec fn ends_at(galley: Galley, to: Int, left: Int, balloon: Balloon, margin: In
   }
 }
 
-// The galley fits with its last column at `left`, or a whole number of columns to the left of that.
-spec fn fits_in_step(galley: Galley, left: Int, balloon: Balloon, margin: Int) -> Bool {
+// The galley fits with its last column at `left`, or further left on the same grid.
+spec fn fits_on_grid(galley: Galley, left: Int, balloon: Balloon, margin: Int) -> Bool {
   decreases left - balloon.left + 1
 
   left >= balloon.left
     and (ends_at(galley, galley.blocks.size, left, balloon, margin)
-      or fits_in_step(galley, left - galley.pitch, balloon, margin))
+      or fits_on_grid(galley, left - galley.pitch, balloon, margin))
 }

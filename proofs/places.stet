@@ -35,34 +35,37 @@ proof fn no_slot_no_end(galley: Galley, left: Int, slack: Int, balloon: Balloon,
   }
 }
 
-proof fn fit_is_in_step(galley: Galley, balloon: Balloon, margin: Int) {
-  spec is_in_step = any through in max(balloon.right - galley.pitch, balloon.left)..balloon.right {
-    fits_in_step(galley, through, balloon, margin)
+proof fn fit_is_on_a_grid(galley: Galley, balloon: Balloon, margin: Int) {
+  spec is_on_a_grid = any through in max(
+    balloon.right - galley.pitch,
+    balloon.left,
+  )..balloon.right {
+    fits_on_grid(galley, through, balloon, margin)
   }
 
-  claim if fits(galley, balloon, margin) { is_in_step }
+  claim if fits(galley, balloon, margin) { is_on_a_grid }
 
   prove every count: Int, left: Int {
     if count >= 1
         and balloon.left <= left < balloon.right
         and fits_from(galley, 0, count, left, balloon, margin) {
-      is_in_step
+      is_on_a_grid
     }
   } by {
     fit_ends_at(galley, 0, count, left, balloon, margin)
-    steps_reach_the_right(galley, left, balloon, margin)
+    grid_reaches_the_right(galley, left, balloon, margin)
   }
 }
 
-proof fn steps_reach_the_right(galley: Galley, left: Int, balloon: Balloon, margin: Int) {
-  require fits_in_step(galley, left, balloon, margin), left < balloon.right
+proof fn grid_reaches_the_right(galley: Galley, left: Int, balloon: Balloon, margin: Int) {
+  require fits_on_grid(galley, left, balloon, margin), left < balloon.right
   decreases balloon.right - left
   claim any through in max(balloon.right - galley.pitch, balloon.left)..balloon.right {
-    fits_in_step(galley, through, balloon, margin)
+    fits_on_grid(galley, through, balloon, margin)
   }
 
   if left + galley.pitch < balloon.right {
-    steps_reach_the_right(galley, left + galley.pitch, balloon, margin)
+    grid_reaches_the_right(galley, left + galley.pitch, balloon, margin)
   }
 }
 
