@@ -68,13 +68,18 @@ pub data Block {
   top: Int,
   bottom: Int,
   break_after: Break,
-
-  // The earliest block that can be in this one's column, with no forced break between them.
-  earliest_start: Int,
 }
 
-// The indexes of two blocks. If one doesn't exist, it's just beyond that end of the galley.
-data Nearest { before: Int, after: Int }
+// The indexes of the blocks that are nearest to one, so that a question about a column needn't
+// look through it. If there's no such block, the index is just beyond that end of the galley.
+data Nearest {
+  // These have a guide, and may be the block itself.
+  guided_before: Int,
+  guided_after: Int,
+
+  // This is an earlier block, with a forced break after it.
+  forced_before: Int,
+}
 
 pub type Galley {
   pub readonly size: Int,
@@ -89,11 +94,11 @@ pub type Galley {
   pub readonly pitch: Int,
   pub readonly blocks: List<Block>,
 
-  // For each block, the nearest one on each side that has a guide, which may be itself.
-  nearest_guided: List<Nearest>,
+  // This has an entry for each block.
+  nearest: List<Nearest>,
 } where text_width >= 1 and guide_width >= 0 and pitch >= text_width + guide_width
   claim form_a_strip(@blocks)
-  claim are_nearest_guided(@nearest_guided, @blocks)
+  claim are_nearest(@nearest, @blocks)
   claim every block in @blocks { has_whole_rows(block.glyphs, @size) }
   claim fill_bands(@blocks, @text_width, @guide_width)
   claim every block in @blocks {
@@ -137,16 +142,15 @@ pub fn Galley.outer_guided(self, from: Int, to: Int) -> (Int, Int)? {
       and not @is_guided(last + 1, to)
   }
 
-  first = @nearest_guided[from].after
-  if first < to { (first, @nearest_guided[to - 1].before) } else { none }
+  first = @nearest[from].guided_after
+  if first < to { (first, @nearest[to - 1].guided_before) } else { none }
 }
 
 // Whether a column that held the blocks from `from` to `to` would run past a forced break.
 pub fn Galley.has_forced_break(self, from: Int, to: Int) -> Bool {
   claim if 0 <= from < to { result == @is_forced_apart(from, to) }
 
-  proof if 0 <= from < to <= @blocks.size { earliest_start_decides(self, from, to) }
-  from < @blocks[to - 1].earliest_start
+  from <= @nearest[to - 1].forced_before
 }
 
 pub fn Galley.height(self) -> Int { @height_of(0, @blocks.size) }
@@ -213,13 +217,12 @@ pub fn set_galley(
   guide_size = max(size * style.guide_percent / 100, 1)
 
   // Text of no width still needs a place in the balloon, so its band is never empty.
-  var blocks = List<Block>(), text_width = 1, guide_width = 0, top = 0, earliest_start = 0
+  var blocks = List<Block>(), text_width = 1, guide_width = 0, top = 0
   for done, piece in pieces {
     invariant are_set_from(blocks, pieces[..done]), form_a_strip(blocks)
     invariant fill_bands(blocks, text_width, guide_width), text_width >= 1, guide_width >= 0
     invariant every block in blocks { are_in_cells(block.glyphs) and are_in_cells(block.guide) }
     invariant top == if done == 0 { 0 } else { blocks[done - 1].bottom }
-    invariant earliest_start == earliest_start_of(blocks, done)
 
     var glyphs = glyphs_of(piece.characters, piece.word, size, :text, measure)
     var guide = glyphs_of(piece.guide, piece.word, guide_size, :guide, measure)
@@ -233,19 +236,10 @@ pub fn set_galley(
     text_width = widened(text_width, glyphs)
     guide_width = widened(guide_width, guide)
     bottom = top + height
-    block = Block {
-      word: piece.word,
-      glyphs,
-      guide,
-      top,
-      bottom,
-      break_after: piece.break_after,
-      earliest_start,
-    }
+    block = Block { word: piece.word, glyphs, guide, top, bottom, break_after: piece.break_after }
 
     blocks.push(block)
     top = bottom
-    if piece.break_after is :forced { earliest_start = done + 1 }
   }
 
   spec uncentered = blocks
@@ -265,27 +259,34 @@ pub fn set_galley(
   proof sliding_keeps_the_strip(blocks, uncentered)
   proof sliding_keeps_the_bands(blocks, uncentered, text_width, guide_width)
   pitch = text_width + guide_width + size * style.gap_percent / 100
-  nearest_guided = find_nearest_guided(blocks)
-  Galley { size, guide_size, text_width, guide_width, pitch, blocks, nearest_guided }
+  nearest = find_nearest(blocks)
+  Galley { size, guide_size, text_width, guide_width, pitch, blocks, nearest }
 }
 
-fn find_nearest_guided(blocks: [Block]) -> List<Nearest> {
-  claim are_nearest_guided(result, blocks)
+fn find_nearest(blocks: [Block]) -> List<Nearest> {
+  claim are_nearest(result, blocks)
 
-  var nearest = List<Nearest>(), before = -1, after = blocks.size
+  var nearest = List<Nearest>(), guided_before = -1, guided_after = blocks.size, forced_before = -1
+  nearest.reserve_exact(blocks.size)
   for i, block in blocks {
-    invariant nearest.size == i and is_last_guided(before, i - 1, blocks)
-    invariant every k, it in nearest { is_last_guided(it.before, k, blocks) }
+    invariant nearest.size == i
+    invariant is_last_guided(guided_before, i - 1, blocks),
+      is_last_forced(forced_before, i - 1, blocks)
+    invariant every k, it in nearest {
+      is_last_guided(it.guided_before, k, blocks)
+        and is_last_forced(it.forced_before, k - 1, blocks)
+    }
 
-    if not block.guide.is_empty() { before = i }
-    nearest.push(Nearest { before, after })
+    if not block.guide.is_empty() { guided_before = i }
+    nearest.push(Nearest { guided_before, guided_after, forced_before })
+    if block.break_after is :forced { forced_before = i }
   }
 
   for i in reverse 0..blocks.size {
-    invariant is_next_guided(after, i, blocks)
+    invariant is_next_guided(guided_after, i, blocks)
 
-    if not blocks[i].guide.is_empty() { after = i }
-    nearest[i].after = after
+    if not blocks[i].guide.is_empty() { guided_after = i }
+    nearest[i].guided_after = guided_after
   }
 
   nearest
@@ -485,9 +486,11 @@ pub spec fn Galley.is_guided(self, from: Int, to: Int) -> Bool {
   any i in max(from, 0)..min(to, @blocks.size) { not @blocks[i].guide.is_empty() }
 }
 
-spec fn are_nearest_guided(nearest: [Nearest], blocks: [Block]) -> Bool {
+spec fn are_nearest(nearest: [Nearest], blocks: [Block]) -> Bool {
   nearest.size == blocks.size and every i, it in nearest {
-    is_last_guided(it.before, i, blocks) and is_next_guided(it.after, i, blocks)
+    is_last_guided(it.guided_before, i, blocks)
+      and is_next_guided(it.guided_after, i, blocks)
+      and is_last_forced(it.forced_before, i - 1, blocks)
   }
 }
 
@@ -501,6 +504,12 @@ spec fn is_next_guided(found: Int, at: Int, blocks: [Block]) -> Bool {
   0 <= at <= found <= blocks.size
     and (found == blocks.size or not blocks[found].guide.is_empty())
     and every i in at..found { blocks[i].guide.is_empty() }
+}
+
+spec fn is_last_forced(found: Int, at: Int, blocks: [Block]) -> Bool {
+  -1 <= found <= at < blocks.size
+    and (found == -1 or blocks[found].break_after is :forced)
+    and every i in found + 1..=at { blocks[i].break_after is not :forced }
 }
 
 // A break is forced between two of the blocks from `from` to `to`.
@@ -517,19 +526,12 @@ pub spec fn Galley.parts(self, firsts: [Int], height: Int) -> Bool {
   }
 }
 
-spec fn earliest_start_of(blocks: [Block], i: Int) -> Int {
-  require 0 <= i <= blocks.size
-
-  if i == 0 or blocks[i - 1].break_after is :forced { i } else { blocks[i - 1].earliest_start }
-}
-
-// Each block is stacked, starts where the one before it ends, and knows the last forced break.
+// Each block is stacked, and starts where the one before it ends.
 pub spec fn form_a_strip(blocks: [Block]) -> Bool {
   every i, block in blocks {
     block.is_stacked()
       and block.top <= block.bottom
       and block.top == (if i == 0 { 0 } else { blocks[i - 1].bottom })
-      and block.earliest_start == earliest_start_of(blocks, i)
   }
 }
 

@@ -76,14 +76,6 @@ proof fn outer_shares_match(spare: Int, count: Int) {
   claim spare - 1 <= share(spare, 0, count) + share(spare, count - 1, count) <= spare
 }
 
-proof fn earliest_start_decides(galley: Galley, from: Int, to: Int) {
-  require 0 <= from, 0 < to <= galley.blocks.size
-  decreases to
-  claim (from < galley.blocks[to - 1].earliest_start) == galley.is_forced_apart(from, to)
-
-  if to > 1 { earliest_start_decides(galley, from, to - 1) }
-}
-
 pub proof fn tops_go_down(galley: Galley, from: Int, to: Int) {
   require 0 <= from <= to < galley.blocks.size
   decreases to
