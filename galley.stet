@@ -101,10 +101,52 @@ pub type Galley {
   claim are_nearest(@nearest, @blocks)
   claim every block in @blocks { has_whole_rows(block.glyphs, @size) }
   claim fill_bands(@blocks, @text_width, @guide_width)
-  claim every block in @blocks {
-    are_between(block.glyphs, 0, @text_width)
-      and are_between(block.guide, @text_width, @text_width + @guide_width)
+  claim are_in_bands(@blocks, @text_width, @guide_width)
+
+pub fn Galley.new(
+  size: Int,
+  guide_size: Int,
+  text_width: Int,
+  guide_width: Int,
+  pitch: Int,
+  take blocks: List<Block>,
+) -> Galley {
+  proved require form_a_strip(blocks), every block in blocks { has_whole_rows(block.glyphs, size) }
+  proved require fill_bands(blocks, text_width, guide_width)
+  proved require are_in_bands(blocks, text_width, guide_width)
+
+  nearest = find_nearest(blocks)
+  Galley { size, guide_size, text_width, guide_width, pitch, blocks, nearest }
+}
+
+fn find_nearest(blocks: [Block]) -> List<Nearest> {
+  claim are_nearest(result, blocks)
+
+  var nearest = List<Nearest>(), guided_before = -1, guided_after = blocks.size, forced_before = -1
+  nearest.reserve_exact(blocks.size)
+  for i, block in blocks {
+    invariant nearest.size == i
+    invariant is_last_guided(guided_before, i - 1, blocks),
+      is_last_forced(forced_before, i - 1, blocks)
+    invariant every k, it in nearest {
+      is_last_guided(it.guided_before, k, blocks)
+        and is_last_forced(it.forced_before, k - 1, blocks)
+    }
+
+    if not block.guide.is_empty() { guided_before = i }
+    nearest.push(Nearest { guided_before, guided_after, forced_before })
+    if block.break_after is :forced { forced_before = i }
   }
+
+  for i in reverse 0..blocks.size {
+    invariant is_next_guided(guided_after, i, blocks)
+
+    if not blocks[i].guide.is_empty() { guided_after = i }
+    nearest[i].guided_after = guided_after
+  }
+
+  nearest
+}
 
 // Returns the height of a column that holds the blocks from `from` to `to`.
 pub fn Galley.height_of(self, from: Int, to: Int) -> Int {
@@ -224,72 +266,70 @@ pub fn set_galley(
     invariant every block in blocks { are_in_cells(block.glyphs) and are_in_cells(block.guide) }
     invariant top == if done == 0 { 0 } else { blocks[done - 1].bottom }
 
-    var glyphs = glyphs_of(piece.characters, piece.word, size, :text, measure)
-    var guide = glyphs_of(piece.guide, piece.word, guide_size, :guide, measure)
-
-    // The shorter of a word and its guide is spread to match the longer, so neither overhangs.
-    height = max(total_height(glyphs), total_height(guide))
-    spec unspread = glyphs
-    spread(edit glyphs, top, height)
-    spread(edit guide, top, height)
-    proof alike_keep_rows(glyphs, unspread, size)
-    text_width = widened(text_width, glyphs)
-    guide_width = widened(guide_width, guide)
-    bottom = top + height
-    block = Block { word: piece.word, glyphs, guide, top, bottom, break_after: piece.break_after }
-
+    block = set_block(piece, top, size, guide_size, measure)
+    text_width = widened(text_width, block.glyphs)
+    guide_width = widened(guide_width, block.guide)
+    top = block.bottom
     blocks.push(block)
-    top = bottom
   }
 
   spec uncentered = blocks
+  center_in_bands(edit blocks, text_width, guide_width)
+  proof sliding_keeps_blocks_tight(blocks, uncentered)
+  proof sliding_keeps_rows_whole(blocks, uncentered, size)
+  proof sliding_keeps_the_boxes(blocks, uncentered, size, guide_size, measure)
+  proof sliding_keeps_the_strip(blocks, uncentered)
+  proof sliding_keeps_the_bands(blocks, uncentered, text_width, guide_width)
+  pitch = text_width + guide_width + size * style.gap_percent / 100
+  Galley(size, guide_size, text_width, guide_width, pitch, blocks)
+}
+
+// Stacks a piece and its guide from `top` down. Each cell's left is at 0 until it's centered.
+fn set_block(
+  piece: Piece,
+  top: Int,
+  size: Int,
+  guide_size: Int,
+  measure: fn(Str, Int, Role) -> GlyphSize?,
+) -> Block fails Refusal {
+  claim if succeeds {
+    are_measured(result.glyphs, size, :text, measure)
+      and are_measured(result.guide, guide_size, :guide, measure)
+  }
+
+  var glyphs = glyphs_of(piece.characters, piece.word, size, :text, measure)
+  var guide = glyphs_of(piece.guide, piece.word, guide_size, :guide, measure)
+
+  // The shorter of a word and its guide is spread to match the longer, so neither overhangs.
+  height = max(total_height(glyphs), total_height(guide))
+  spec unspread = glyphs
+  spread(edit glyphs, top, height)
+  spread(edit guide, top, height)
+  proof alike_keep_rows(glyphs, unspread, size)
+  Block {
+    word: piece.word,
+    glyphs,
+    guide,
+    top,
+    bottom: top + height,
+    break_after: piece.break_after,
+  }
+}
+
+fn center_in_bands(edit blocks: [Block], text_width: Int, guide_width: Int) {
+  proved require fill_bands(blocks, text_width, guide_width)
+  proved require every block in blocks { are_in_cells(block.glyphs) and are_in_cells(block.guide) }
+
+  // Centering only slides glyphs across, into their bands.
+  claim are_all_slid_from(blocks, old blocks)
+  claim are_in_bands(blocks, text_width, guide_width)
+
   for i in 0..blocks.size {
-    // Centering only slides glyphs across, into their bands.
-    invariant every k in 0..i { blocks[k].is_slid_from(uncentered[k]) }
+    invariant every k in 0..i { blocks[k].is_slid_from((old blocks)[k]) }
 
     center(edit blocks[i].glyphs, 0, text_width)
     center(edit blocks[i].guide, text_width, guide_width)
   }
-
-  prove every i, block in blocks { block.is_tight() } by {
-    alike_are_as_tall(block.glyphs, uncentered[i].glyphs)
-    alike_are_as_tall(block.guide, uncentered[i].guide)
-  }
-
-  proof sliding_keeps_the_strip(blocks, uncentered)
-  proof sliding_keeps_the_bands(blocks, uncentered, text_width, guide_width)
-  pitch = text_width + guide_width + size * style.gap_percent / 100
-  nearest = find_nearest(blocks)
-  Galley { size, guide_size, text_width, guide_width, pitch, blocks, nearest }
-}
-
-fn find_nearest(blocks: [Block]) -> List<Nearest> {
-  claim are_nearest(result, blocks)
-
-  var nearest = List<Nearest>(), guided_before = -1, guided_after = blocks.size, forced_before = -1
-  nearest.reserve_exact(blocks.size)
-  for i, block in blocks {
-    invariant nearest.size == i
-    invariant is_last_guided(guided_before, i - 1, blocks),
-      is_last_forced(forced_before, i - 1, blocks)
-    invariant every k, it in nearest {
-      is_last_guided(it.guided_before, k, blocks)
-        and is_last_forced(it.forced_before, k - 1, blocks)
-    }
-
-    if not block.guide.is_empty() { guided_before = i }
-    nearest.push(Nearest { guided_before, guided_after, forced_before })
-    if block.break_after is :forced { forced_before = i }
-  }
-
-  for i in reverse 0..blocks.size {
-    invariant is_next_guided(guided_after, i, blocks)
-
-    if not blocks[i].guide.is_empty() { guided_after = i }
-    nearest[i].guided_after = guided_after
-  }
-
-  nearest
 }
 
 fn glyphs_of(
@@ -577,6 +617,13 @@ pub spec fn fill_bands(blocks: [Block], text_width: Int, guide_width: Int) -> Bo
   })
     and (text_width == 1 or any block in blocks { has_width(block.glyphs, text_width) })
     and (guide_width == 0 or any block in blocks { has_width(block.guide, guide_width) })
+}
+
+pub spec fn are_in_bands(blocks: [Block], text_width: Int, guide_width: Int) -> Bool {
+  every block in blocks {
+    are_between(block.glyphs, 0, text_width)
+      and are_between(block.guide, text_width, text_width + guide_width)
+  }
 }
 
 pub spec fn are_no_wider(glyphs: [Glyph], width: Int) -> Bool {
