@@ -70,16 +70,10 @@ pub data Block {
   break_after: Break,
 }
 
-// The indexes of the blocks that are nearest to one, so that a question about a column needn't
-// look through it. If there's no such block, the index is just beyond that end of the galley.
-data Nearest {
-  // These have a guide, and may be the block itself.
-  guided_before: Int,
-  guided_after: Int,
-
-  // This is an earlier block, with a forced break after it.
-  forced_before: Int,
-}
+// The indexes of the nearest blocks that have a guide, or end in a forced break, so that a question
+// about a column needn't look through it. A block may be its own nearest. If there's no such block,
+// the index is just beyond that end of the galley.
+data Nearest { guided_before: Int, guided_after: Int, forced_after: Int }
 
 pub type Galley {
   pub readonly size: Int,
@@ -122,27 +116,24 @@ pub fn Galley.new(
 fn find_nearest(blocks: [Block]) -> List<Nearest> {
   claim are_nearest(result, blocks)
 
-  var nearest = List<Nearest>(), guided_before = -1, guided_after = blocks.size, forced_before = -1
+  var nearest = List<Nearest>()
   nearest.reserve_exact(blocks.size)
+  var guided_before = -1, guided_after = blocks.size, forced_after = blocks.size
   for i, block in blocks {
-    invariant nearest.size == i
-    invariant is_last_guided(guided_before, i - 1, blocks),
-      is_last_forced(forced_before, i - 1, blocks)
-    invariant every k, it in nearest {
-      is_last_guided(it.guided_before, k, blocks)
-        and is_last_forced(it.forced_before, k - 1, blocks)
-    }
+    invariant nearest.size == i and is_last_guided(guided_before, i - 1, blocks)
+    invariant every k, it in nearest { is_last_guided(it.guided_before, k, blocks) }
 
     if not block.guide.is_empty() { guided_before = i }
-    nearest.push(Nearest { guided_before, guided_after, forced_before })
-    if block.break_after is :forced { forced_before = i }
+    nearest.push(Nearest { guided_before, guided_after, forced_after })
   }
 
   for i in reverse 0..blocks.size {
-    invariant is_next_guided(guided_after, i, blocks)
+    invariant is_next_guided(guided_after, i, blocks), is_next_forced(forced_after, i, blocks)
 
     if not blocks[i].guide.is_empty() { guided_after = i }
+    if blocks[i].break_after is :forced { forced_after = i }
     nearest[i].guided_after = guided_after
+    nearest[i].forced_after = forced_after
   }
 
   nearest
@@ -190,9 +181,10 @@ pub fn Galley.outer_guided(self, from: Int, to: Int) -> (Int, Int)? {
 
 // Whether a column that held the blocks from `from` to `to` would run past a forced break.
 pub fn Galley.has_forced_break(self, from: Int, to: Int) -> Bool {
+  require to <= @blocks.size
   claim if 0 <= from < to { result == @is_forced_apart(from, to) }
 
-  from <= @nearest[to - 1].forced_before
+  @nearest[from].forced_after < to - 1
 }
 
 pub fn Galley.height(self) -> Int { @height_of(0, @blocks.size) }
@@ -530,7 +522,7 @@ spec fn are_nearest(nearest: [Nearest], blocks: [Block]) -> Bool {
   nearest.size == blocks.size and every i, it in nearest {
     is_last_guided(it.guided_before, i, blocks)
       and is_next_guided(it.guided_after, i, blocks)
-      and is_last_forced(it.forced_before, i - 1, blocks)
+      and is_next_forced(it.forced_after, i, blocks)
   }
 }
 
@@ -546,10 +538,10 @@ spec fn is_next_guided(found: Int, at: Int, blocks: [Block]) -> Bool {
     and every i in at..found { blocks[i].guide.is_empty() }
 }
 
-spec fn is_last_forced(found: Int, at: Int, blocks: [Block]) -> Bool {
-  -1 <= found <= at < blocks.size
-    and (found == -1 or blocks[found].break_after is :forced)
-    and every i in found + 1..=at { blocks[i].break_after is not :forced }
+spec fn is_next_forced(found: Int, at: Int, blocks: [Block]) -> Bool {
+  0 <= at <= found <= blocks.size
+    and (found == blocks.size or blocks[found].break_after is :forced)
+    and every i in at..found { blocks[i].break_after is not :forced }
 }
 
 // A break is forced between two of the blocks from `from` to `to`.
