@@ -3,7 +3,7 @@
 
 import random
 import ./balloon { Balloon, Room }
-import ./galley { Glyph }
+import ./glyph { Glyph }
 import ./layout { Column, Layout }
 import ./lettering { fit }
 import ./samples { square_font, words_of }

@@ -2,7 +2,8 @@
 
 part proofs/galley
 
-import ./balloon { Length, middle }
+import ./balloon { middle }
+import ./glyph { Glyph, GlyphSize, InRow, Role, are_alike }
 import ./meaning {
   are_measured, cell_bottom, cell_height, cell_top, cell_width, character_in, guide_size_for,
   has_whole_rows, measured_width, role_of, row_index, runs_down,
@@ -12,53 +13,6 @@ import ./refusal { Refusal }
 import ./rows { Character, are_in_whole_rows }
 import ./script { Break, Piece }
 import ./style { Style }
-
-// Whether a character belongs to the dialogue or to a guide, which may have a font of its own. One
-// in a row belongs to the dialogue too, and is wanted in its horizontal form.
-pub type Role = text | guide | row
-
-// The box that holds a character's vertical form, whose height is the advance down the column. For
-// a row it holds the horizontal form, whose width is the advance across.
-pub data GlyphSize { width: Length, height: Length }
-
-// A character and its box. `word` is the index of the Word that it came from.
-pub data Glyph {
-  text: Text,
-  word: Size,
-  left: Int,
-  top: Int,
-  width: Length,
-  height: Length,
-
-  // This is none unless the character is in a row, where it's drawn in its horizontal form.
-  in_row: InRow? = none,
-}
-
-// A glyph's part in a row of `count`, in which it's at `index` from the left.
-pub data InRow {
-  index: Size,
-  count: Size,
-
-  // The width that the font gave. To draw the glyph, squeeze it from this to its own width.
-  measured_width: Length,
-
-  // The whole row's box, after any squeezing.
-  row_width: Length,
-  row_height: Length,
-} where index < count
-
-pub fn Glyph.right(self) -> Int { @left + @width }
-
-pub fn Glyph.bottom(self) -> Int { @top + @height }
-
-// A cell is a whole row, or else one glyph.
-fn Glyph.begins_cell(self) -> Bool { (@in_row?.index else 0) == 0 }
-
-fn Glyph.cell_width(self) -> Length { @in_row?.row_width else @width }
-
-fn Glyph.cell_height(self) -> Length { @in_row?.row_height else @height }
-
-fn Glyph.cell_top(self) -> Int { @top - (@cell_height() - @height) / 2 }
 
 // A piece that has been set. Its glyphs are placed from the column's left and the strip's top.
 pub data Block {
@@ -400,14 +354,14 @@ fn glyph_of(
 fn set_row(glyphs: [Glyph], size: Int) -> List<Glyph> {
   proved require 1 <= glyphs.size <= 4
   claim are_in_cells(result) and has_whole_rows(result, size)
-  claim result.size == glyphs.size and every i, glyph in result { glyph.is_joined_from(glyphs, i) }
+  claim result.size == glyphs.size and every i, glyph in result { is_joined_from(glyph, glyphs, i) }
 
   total = glyphs.sum(glyph => glyph.width)
   row_width = min(total, size)
   row_height = glyphs.map(glyph => glyph.height).max() else 0
   var row = List<Glyph>(), measured = 0, left = 0
   for index, glyph in glyphs {
-    invariant row.size == index and every i, done in row { done.is_joined_from(glyphs, i) }
+    invariant row.size == index and every i, done in row { is_joined_from(done, glyphs, i) }
     invariant measured == glyphs[..index].sum(it => it.width), left == row.sum(it => it.width)
     invariant left == squeezed(measured, total, size), are_in_cells(row)
     invariant index == 0 or row[index - 1].left + row[index - 1].width == left
@@ -628,17 +582,6 @@ pub spec fn has_width(glyphs: [Glyph], width: Int) -> Bool {
 
 pub spec fn are_between(glyphs: [Glyph], left: Int, right: Int) -> Bool {
   every glyph in glyphs { left <= glyph.left and glyph.left + glyph.width <= right }
-}
-
-// These are the same glyphs as those, wherever they've been put.
-pub spec fn are_alike(these: [Glyph], those: [Glyph]) -> Bool {
-  these.size == those.size and every i, this in these {
-    this.text == those[i].text
-      and this.word == those[i].word
-      and this.width == those[i].width
-      and this.height == those[i].height
-      and this.in_row == those[i].in_row
-  }
 }
 
 // There's a block for each piece, with its characters and its break.

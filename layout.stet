@@ -3,7 +3,8 @@
 import ./balloon { Body, Room, middle }
 import ./breaking { Slot, fills }
 import ./cost
-import ./galley { Galley, Glyph, Ink, are_alike, strip_glyphs, strip_guides }
+import ./galley { Galley, Ink, strip_glyphs, strip_guides }
+import ./glyph { Glyph, are_alike }
 
 // A column's characters and their guides, each from top to bottom, and from left to right in a
 // row.

@@ -1,7 +1,8 @@
 // Fits Japanese dialogue into a speech balloon, in columns that run from right to left.
 
 import ./balloon { Balloon }
-import ./galley { GlyphSize, Role, set_galley }
+import ./galley { set_galley }
+import ./glyph { GlyphSize, Role }
 import ./layout { Layout }
 import ./meaning {
   fits, guide_size_for, has_measured_boxes, has_no_overlap, is_fault_in, is_lacking,

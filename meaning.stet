@@ -2,7 +2,8 @@
 // is only for claims, and never runs.
 
 import ./balloon { Balloon, Coordinate }
-import ./galley { Galley, Glyph, GlyphSize, Role }
+import ./galley { Galley }
+import ./glyph { Glyph, GlyphSize, Role }
 import ./layout { Column, Layout }
 import ./refusal { Refusal }
 import ./rows { Character, stacked, with_rows }

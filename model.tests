@@ -3,7 +3,7 @@
 
 import random
 import ./balloon { Balloon, Room }
-import ./galley { Glyph, GlyphSize, Role }
+import ./glyph { Glyph, GlyphSize, Role }
 import ./layout { Layout }
 import ./lettering { fit }
 import ./refusal { Refusal }

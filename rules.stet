@@ -2,7 +2,7 @@
 // looks only at what the caller gave and what it gets back, and uses none of the search's code.
 
 import ./balloon { Balloon }
-import ./galley { Glyph }
+import ./glyph { Glyph }
 import ./layout { Column, Layout }
 import ./meaning
 import ./proofs/numbers { neighbors_decide }

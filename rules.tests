@@ -1,7 +1,7 @@
 // Each test spoils a sound layout in one way.
 
 import ./balloon { Room }
-import ./galley { InRow }
+import ./glyph { InRow }
 import ./samples { words_of }
 import ./script { characters_of }
 

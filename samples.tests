@@ -1,7 +1,8 @@
 // What the tests share.
 
 import ./balloon { Balloon, Room }
-import ./galley { Galley, GlyphSize, Role, set_galley }
+import ./galley { Galley, set_galley }
+import ./glyph { GlyphSize, Role }
 import ./script { Word, cut_into_pieces }
 import ./style { Style }
 

@@ -5,9 +5,8 @@ part proofs/search
 import ./balloon { Balloon, Body, Room, middle }
 import ./breaking { Slot, best_breakings, can_finish, fills }
 import ./cost
-import ./galley {
-  Galley, GlyphSize, Role, are_set_from, have_measured_boxes, height_from, set_galley,
-}
+import ./galley { Galley, are_set_from, have_measured_boxes, height_from, set_galley }
+import ./glyph { GlyphSize, Role }
 import ./layout { Layout, are_placed, hang, hang_inside, nearest, place, splits_a_phrase }
 import ./meaning {
   fits, fits_from, guide_size_for, has_measured_boxes, is_fault_in, is_lacking, keeps_phrases_whole,

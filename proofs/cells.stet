@@ -1,6 +1,6 @@
 // Lemmas for rule 8: rows stay whole as their glyphs are moved.
 
-import /galley { Glyph, are_alike }
+import /glyph { Glyph, are_alike }
 import /meaning { has_whole_rows, is_set_as_row, measured_width, squeezed_end }
 
 pub proof fn row_is_whole(row: [Glyph], size: Int) {

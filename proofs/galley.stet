@@ -25,12 +25,12 @@ spec fn is_joined(glyph: Glyph, before: Glyph) -> Bool {
 }
 
 // This is the glyph at `index`, once they've been made into a row.
-spec fn Glyph.is_joined_from(self, glyphs: [Glyph], index: Int) -> Bool {
+spec fn is_joined_from(glyph: Glyph, glyphs: [Glyph], index: Int) -> Bool {
   glyphs.get(index) is some(measured)
-    and @text == measured.text
-    and @word == measured.word
-    and @height == measured.height
-    and @in_row is some(place)
+    and glyph.text == measured.text
+    and glyph.word == measured.word
+    and glyph.height == measured.height
+    and glyph.in_row is some(place)
     and place.index == index
     and place.count == glyphs.size
     and place.measured_width == measured.width

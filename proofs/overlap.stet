@@ -1,6 +1,6 @@
 // The proof that glyphs which are in reading order never cover one another.
 
-import /galley { Glyph }
+import /glyph { Glyph }
 import /layout { Column }
 import /meaning { are_apart, cell_bottom, cell_top, has_no_overlap, is_in_reading_order, runs_down }
 

@@ -3,9 +3,10 @@
 import /balloon { Balloon }
 import /breaking { Slot }
 import /galley {
-  Block, Galley, Glyph, GlyphSize, Role, are_alike, are_between, are_set_from, has_width,
-  have_measured_boxes, strip_glyphs, strip_guides,
+  Block, Galley, are_between, are_set_from, has_width, have_measured_boxes, strip_glyphs,
+  strip_guides,
 }
+import /glyph { Glyph, GlyphSize, Role, are_alike }
 import /layout { Column, Layout, are_placed, is_inside_phrase }
 import /meaning {
   are_beside, are_inside, avoids_forbidden_ends, cuts_a_number, cuts_a_pair, glyphs_in, guides_in,
