@@ -70,8 +70,8 @@ test "a glyph says where it is in its row, and how wide it was" {
   glyphs = galley_of("あ [Aい]").blocks.flat_map(block => block.glyphs)
   expect glyphs.map(glyph => glyph.in_row) == [
     none,
-    InRow { index: 0, count: 2, measured_width: 10, row_width: 20, row_height: 20 },
-    InRow { index: 1, count: 2, measured_width: 20, row_width: 20, row_height: 20 },
+    glyph.InRow { index: 0, count: 2, measured_width: 10, row_width: 20, row_height: 20 },
+    glyph.InRow { index: 1, count: 2, measured_width: 20, row_width: 20, row_height: 20 },
   ]
 }
 

@@ -8,38 +8,6 @@ spec fn are_slid_from(these: [Glyph], those: [Glyph]) -> Bool {
   }
 }
 
-// Each glyph fits in its cell, whose left is at 0, and each row's glyphs touch.
-spec fn are_in_cells(glyphs: [Glyph]) -> Bool {
-  every i, glyph in glyphs {
-    0 <= glyph.left
-      and glyph.left + glyph.width <= cell_width(glyph)
-      and glyph.height <= cell_height(glyph)
-      and (row_index(glyph) == 0 or (i > 0 and is_joined(glyph, glyphs[i - 1])))
-  }
-}
-
-spec fn is_joined(glyph: Glyph, before: Glyph) -> Bool {
-  glyph.left == before.left + before.width
-    and cell_width(glyph) == cell_width(before)
-    and cell_height(glyph) == cell_height(before)
-}
-
-// This is the glyph at `index`, once they've been made into a row.
-spec fn is_joined_from(glyph: Glyph, glyphs: [Glyph], index: Int) -> Bool {
-  glyphs.get(index) is some(measured)
-    and glyph.text == measured.text
-    and glyph.word == measured.word
-    and glyph.height == measured.height
-    and glyph.in_row is some(place)
-    and place.index == index
-    and place.count == glyphs.size
-    and place.measured_width == measured.width
-}
-
-spec fn squeezed(end: Int, total: Int, size: Int) -> Int {
-  if total > max(size, 0) { size * end / total } else { end }
-}
-
 spec fn Block.is_slid_from(self, other: Block) -> Bool {
   self == Block { ..other, glyphs: @glyphs, guide: @guide }
     and are_slid_from(@glyphs, other.glyphs)
