@@ -1,12 +1,13 @@
 // Lemmas about a column: what's true of a run of a galley's blocks, wherever it's moved to.
 
-import /galley { Block, Galley, are_between, are_stacked, strip_glyphs, strip_guides }
+import /galley { Block, Galley, strip_glyphs, strip_guides }
 import /glyph { Glyph }
 import /layout { Column, are_moved }
 import /meaning {
   are_beside, forces_break, has_no_forced_break, has_whole_rows, is_centered, share_no_word,
 }
 import /script { Word }
+import /stacking { are_between, are_stacked }
 import ./cells { alike_keep_rows }
 
 // No other block has any of a word that has a guide.

@@ -2,12 +2,6 @@
 
 part of galley
 
-spec fn are_slid_from(these: [Glyph], those: [Glyph]) -> Bool {
-  are_alike(these, those) and every i, this in these {
-    this.top == those[i].top and (row_index(this) == 0 or (i > 0 and is_joined(this, these[i - 1])))
-  }
-}
-
 spec fn Block.is_slid_from(self, other: Block) -> Bool {
   self == Block { ..other, glyphs: @glyphs, guide: @guide }
     and are_slid_from(@glyphs, other.glyphs)
@@ -65,19 +59,6 @@ proof fn sliding_keeps_the_bands(
   claim fill_bands(these, text_width, guide_width)
 }
 
-// The spare room that's above cell i.
-spec fn share(spare: Int, i: Int, count: Int) -> Int {
-  require count > 0
-
-  spare * (2 * i + 1) / (2 * count)
-}
-
-proof fn outer_shares_match(spare: Int, count: Int) {
-  require spare >= 0, count > 0
-  claim 0 <= share(spare, 0, count)
-  claim spare - 1 <= share(spare, 0, count) + share(spare, count - 1, count) <= spare
-}
-
 pub proof fn tops_go_down(galley: Galley, from: Int, to: Int) {
   require 0 <= from <= to < galley.blocks.size
   decreases to
@@ -90,9 +71,4 @@ pub proof fn blocks_go_down(galley: Galley) {
   claim every j, later in galley.blocks {
     every i in 0..j { galley.blocks[i].bottom <= later.top }
   }
-}
-
-proof fn alike_are_as_tall(these: [Glyph], those: [Glyph]) {
-  require are_alike(these, those)
-  claim height_of_cells(these) == height_of_cells(those)
 }
