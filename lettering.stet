@@ -1,7 +1,6 @@
 // Fits Japanese dialogue into a speech balloon, in columns that run from right to left.
 
 import ./balloon { Balloon }
-import ./galley { set_galley }
 import ./glyph { GlyphSize, Role }
 import ./layout { Layout }
 import ./meaning {
@@ -13,6 +12,7 @@ import ./refusal { Refusal }
 import ./rules { is_sound }
 import ./script { Word, cut_into_pieces }
 import ./search { best_layouts }
+import ./setting { set_galley }
 import ./style { Style }
 
 // Returns the best few ways to letter a balloon, best first. Each breaks the text differently. The

@@ -1,9 +1,10 @@
 // What the tests share.
 
 import ./balloon { Balloon, Room }
-import ./galley { Galley, set_galley }
+import ./galley { Galley }
 import ./glyph { GlyphSize, Role }
 import ./script { Word, cut_into_pieces }
+import ./setting { set_galley }
 import ./style { Style }
 
 // Reads words such as "今日=きょう は/ [OK] だ", where = gives a guide, / marks a phrase break, //

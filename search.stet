@@ -5,7 +5,7 @@ part proofs/search
 import ./balloon { Balloon, Body, Room, middle }
 import ./breaking { Slot, best_breakings, can_finish, fills }
 import ./cost
-import ./galley { Galley, are_set_from, have_measured_boxes, height_from, set_galley }
+import ./galley { Galley, height_from }
 import ./glyph { GlyphSize, Role }
 import ./layout { Layout, are_placed, hang, hang_inside, nearest, place, splits_a_phrase }
 import ./meaning {
@@ -23,6 +23,7 @@ import ./script {
   Piece, Word, cut_into_pieces, end_phrases_where_marked, force_just_where_asked,
   has_guided_words_whole, has_safe_breaks, pieces_are_of_the_text, spell,
 }
+import ./setting { are_set_from, have_measured_boxes, set_galley }
 import ./shortlist { Choice, Shortlist, has_layout }
 import ./style { Style }
 

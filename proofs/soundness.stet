@@ -2,7 +2,7 @@
 
 import /balloon { Balloon }
 import /breaking { Slot }
-import /galley { Block, Galley, are_set_from, have_measured_boxes, strip_glyphs, strip_guides }
+import /galley { Block, Galley, strip_glyphs, strip_guides }
 import /glyph { Glyph, GlyphSize, Role, are_alike }
 import /layout { Column, Layout, are_placed, is_inside_phrase }
 import /meaning {
@@ -16,6 +16,7 @@ import /script {
   force_just_where_asked, has_guided_words_whole, has_safe_breaks, spell,
 }
 import /search { follows_plan, is_cut_from, owns_up_to_splits }
+import /setting { are_set_from, have_measured_boxes }
 import /stacking { are_between, has_width }
 import /style { Style }
 import ./columns {
