@@ -7,7 +7,7 @@ import ./glyph { Glyph, GlyphSize, Role }
 import ./layout { Column, Layout }
 import ./refusal { Refusal }
 import ./rows { Character, stacked, with_rows }
-import ./script { Word, characters_of }
+import ./script { TaggedCharacter, Word, characters_of }
 import ./style { JoinLimit, Style }
 
 pub spec fn keeps_rules(layout: Layout, words: [Word], balloon: Balloon, style: Style) -> Bool {
@@ -39,8 +39,8 @@ pub spec fn has_every_character(columns: [Column], words: [Word], limit: JoinLim
 }
 
 // These list characters, each with the index of its word. `count` is how many words to list.
-pub spec fn spelling(glyphs: [Glyph]) -> [(Int, Character)] {
-  glyphs.map(glyph => (glyph.word, character_in(glyph)))
+pub spec fn spelling(glyphs: [Glyph]) -> [TaggedCharacter] {
+  glyphs.map(glyph => TaggedCharacter { word: glyph.word, character: character_in(glyph) })
 }
 
 pub spec fn character_in(glyph: Glyph) -> Character {
@@ -48,20 +48,20 @@ pub spec fn character_in(glyph: Glyph) -> Character {
   Character { text: glyph.text, row_index: place.index, row_count: place.count }
 }
 
-pub spec fn text_of(words: [Word], count: Int, limit: JoinLimit) -> [(Int, Character)] {
+pub spec fn text_of(words: [Word], count: Int, limit: JoinLimit) -> [TaggedCharacter] {
   require 0 <= count <= words.size
 
   range_list(0, count).flat_map(i => tagged(i, with_rows(words[i], limit)))
 }
 
-pub spec fn guides_of(words: [Word], count: Int) -> [(Int, Character)] {
+pub spec fn guides_of(words: [Word], count: Int) -> [TaggedCharacter] {
   require 0 <= count <= words.size
 
   range_list(0, count).flat_map(i => tagged(i, stacked(words[i].guide)))
 }
 
-pub spec fn tagged(word: Int, characters: [Character]) -> [(Int, Character)] {
-  characters.map(character => (word, character))
+pub spec fn tagged(word: Int, characters: [Character]) -> [TaggedCharacter] {
+  characters.map(character => TaggedCharacter { word, character })
 }
 
 // Rule 1. Each column runs down, with its guides on its right, and is wholly to the left of every
@@ -466,7 +466,7 @@ pub spec fn keeps_numbers_whole(columns: [Column]) -> Bool {
 }
 
 // Some number has characters on both sides of the place before `text[at]`.
-pub spec fn cuts_a_number(text: [(Int, Character)], at: Int) -> Bool {
+pub spec fn cuts_a_number(text: [TaggedCharacter], at: Int) -> Bool {
   any from in 0..at {
     any to in at + 1..=text.size { is_number(text, from, to) }
   }
@@ -474,10 +474,10 @@ pub spec fn cuts_a_number(text: [(Int, Character)], at: Int) -> Bool {
 
 // The characters from `from` to `to` are in one Word, and each is a digit or links two of the
 // others that are.
-pub spec fn is_number(text: [(Int, Character)], from: Int, to: Int) -> Bool {
-  characters = text.map(it => it.1.text)
+pub spec fn is_number(text: [TaggedCharacter], from: Int, to: Int) -> Bool {
+  characters = text.map(it => it.character.text)
   0 <= from < to <= text.size and every at in from..to {
-    text[at].0 == text[from].0
+    text[at].word == text[from].word
       and (is_digit(characters, at) or (from < at < to - 1 and links_digits(characters, at)))
   }
 }
@@ -508,15 +508,15 @@ pub spec fn is_fault_in(refusal: Refusal, words: [Word], style: Style) -> Bool {
     :guide_without_text(index) => is_guide_without_text(words, index)
     :row_too_long(index) => is_too_long_for_a_row(words, index)
     :forbidden_opening => not style.exempts_dialogue_ends
-      and text.first() is some((_, first))
-      and is_one_of(first.text, style.never_first)
+      and text.first() is some(first)
+      and is_one_of(first.character.text, style.never_first)
     :forbidden_closing => not style.exempts_dialogue_ends
-      and text.last() is some((_, last))
-      and is_one_of(last.text, style.never_last)
+      and text.last() is some(last)
+      and is_one_of(last.character.text, style.never_last)
     :forbidden_break(index) => any at in 1..text.size {
-      text[at - 1].0 == index
-        and forces_break(words, index, text[at].0)
-        and forbids_break(text.map(it => it.1.text), at, style)
+      text[at - 1].word == index
+        and forces_break(words, index, text[at].word)
+        and forbids_break(text.map(it => it.character.text), at, style)
     }
     :missing_glyph(_) | :does_not_fit => false
   }
@@ -546,8 +546,9 @@ pub spec fn is_lacking(
   style: Style,
   measure: fn(Str, Int, Role) -> GlyphSize?,
 ) -> Bool {
-  (any (_, used) in text_of(words, words.size, style.join_limit) {
-    used.text == character and measure(character, style.min_size, role_of(used, :text)) is none
+  (any used in text_of(words, words.size, style.join_limit) {
+    used.character.text == character
+      and measure(character, style.min_size, role_of(used.character, :text)) is none
   }) or measure(character, guide_size_for(style.min_size, style), :guide) is none
 }
 

@@ -8,7 +8,7 @@ import ./meaning
 import ./proofs/numbers { neighbors_decide }
 import ./proofs/pairs { beginning_decides }
 import ./rows { Character, kind_of, stacked, with_rows }
-import ./script { Word }
+import ./script { TaggedCharacter, Word }
 import ./style { JoinLimit, Style }
 
 pub fn is_sound(layout: Layout, words: [Word], balloon: Balloon, style: Style) -> Bool {
@@ -31,25 +31,26 @@ pub fn is_sound(layout: Layout, words: [Word], balloon: Balloon, style: Style) -
 fn has_every_character(layout: Layout, words: [Word], limit: JoinLimit) -> Bool {
   claim result == meaning.has_every_character(layout.columns, words, limit)
 
-  var text = List<(Int, Character)>(), guides = List<(Int, Character)>()
+  var text = List<TaggedCharacter>(), guides = List<TaggedCharacter>()
   for index, word in words {
     invariant text == meaning.text_of(words, index, limit),
       guides == meaning.guides_of(words, index)
 
-    text.extend(with_rows(word, limit).map(character => (index, character)))
-    guides.extend(stacked(word.guide).map(character => (index, character)))
+    text.extend(with_rows(word, limit).map(character => TaggedCharacter { word: index, character }))
+    guides.extend(stacked(word.guide).map(character => TaggedCharacter { word: index, character }))
   }
 
   spelling(layout.columns.flat_map(column => column.glyphs)) == text
     and spelling(layout.columns.flat_map(column => column.guides)) == guides
 }
 
-fn spelling(glyphs: [Glyph]) -> List<(Int, Character)> {
+fn spelling(glyphs: [Glyph]) -> List<TaggedCharacter> {
   claim result == meaning.spelling(glyphs)
 
   glyphs.map(glyph => {
     (row_index, row_count) = (glyph.in_row?.index else 0, glyph.in_row?.count else 0)
-    (Int(glyph.word), Character { text: glyph.text, row_index, row_count })
+    character = Character { text: glyph.text, row_index, row_count }
+    TaggedCharacter { word: glyph.word, character }
   })
 }
 
@@ -300,23 +301,23 @@ fn keeps_numbers_whole(columns: [Column]) -> Bool {
   true
 }
 
-fn cuts_a_number(text: [(Int, Character)], at: Int) -> Bool {
+fn cuts_a_number(text: [TaggedCharacter], at: Int) -> Bool {
   claim result == meaning.cuts_a_number(text, at)
 
   if not 0 < at < text.size { return false }
   proof neighbors_decide(text, at)
-  is_in_number(text, at - 1, text[at].0) and is_in_number(text, at, text[at - 1].0)
+  is_in_number(text, at - 1, text[at].word) and is_in_number(text, at, text[at - 1].word)
 }
 
 // Whether the character at `at` is part of a number in this word.
-fn is_in_number(text: [(Int, Character)], at: Int, word: Int) -> Bool {
+fn is_in_number(text: [TaggedCharacter], at: Int, word: Int) -> Bool {
   is_digit(text, at, word)
-    or (text[at].0 == word
-      and kind_of(text[at].1.text) is :point
+    or (text[at].word == word
+      and kind_of(text[at].character.text) is :point
       and is_digit(text, at - 1, word)
       and is_digit(text, at + 1, word))
 }
 
-fn is_digit(text: [(Int, Character)], at: Int, word: Int) -> Bool {
-  0 <= at < text.size and text[at].0 == word and kind_of(text[at].1.text) is :digit
+fn is_digit(text: [TaggedCharacter], at: Int, word: Int) -> Bool {
+  0 <= at < text.size and text[at].word == word and kind_of(text[at].character.text) is :digit
 }

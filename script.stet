@@ -32,6 +32,9 @@ pub data Word {
   ends_column: Bool = false,
 }
 
+// A character of the dialogue, and the index of the Word that it's in.
+pub data TaggedCharacter { word: Int, character: Character }
+
 // What it would mean to end a column at some place. One has to end where the break is `forced`.
 pub type Break = forbidden | inside_phrase | between_phrases | forced
 
@@ -75,7 +78,10 @@ pub fn cut_into_pieces(words: [Word], style: Style) -> List<Piece> fails Refusal
     style,
   )
   is_in_number = places_in_numbers(
-    pieces.flat_map(piece => piece.characters.map(character => (Int(piece.word), character)))
+    pieces.flat_map(piece => piece.characters.map(character => TaggedCharacter {
+      word: piece.word,
+      character,
+    }))
   )
   pieces[pieces.size - 1].break_after = :between_phrases
   var at = 0
@@ -143,12 +149,11 @@ fn pieces_of(words: [Word], limit: JoinLimit) -> List<Piece> fails Refusal {
 
 fn pieces_of_word(word: Word, index: Size, limit: JoinLimit) -> List<Piece> fails Refusal {
   claim if succeeds {
-    result.flat_map(piece => tagged(piece.word, piece.characters))
-      == tagged(index, with_rows(word, limit))
+    text_of_pieces(result) == tagged(index, with_rows(word, limit))
   }
 
   claim if succeeds {
-    result.flat_map(piece => tagged(piece.word, piece.guide)) == tagged(index, stacked(word.guide))
+    guides_of_pieces(result) == tagged(index, stacked(word.guide))
   }
 
   claim if succeeds {
@@ -179,8 +184,7 @@ fn pieces_of_word(word: Word, index: Size, limit: JoinLimit) -> List<Piece> fail
   var pieces = List<Piece>(), from = 0
   while from < characters.size {
     invariant from == characters.size or characters[from].row_index == 0
-    invariant pieces.flat_map(piece => tagged(piece.word, piece.characters))
-      == tagged(index, characters[..from])
+    invariant text_of_pieces(pieces) == tagged(index, characters[..from])
     decreases characters.size - from
 
     to = from + max(characters[from].row_count, 1)
@@ -244,18 +248,18 @@ fn places_in_pairs(text: [Text], style: Style) -> List<Bool> {
 
 // Returns whether the place before each character is inside a number. Each comes with the index of
 // its Word.
-fn places_in_numbers(text: [(Int, Character)]) -> List<Bool> {
+fn places_in_numbers(text: [TaggedCharacter]) -> List<Bool> {
   claim result.size == text.size
   claim every at in 0..text.size { result[at] == cuts_a_number(text, at) }
 
-  kinds = text.map(it => kind_of(it.1.text))
+  kinds = text.map(it => kind_of(it.character.text))
   var is_in_number = List.filled(text.size, false)
   for at in 1..text.size {
     proof neighbors_decide(text, at)
-    if text[at - 1].0 != text[at].0 { continue }
+    if text[at - 1].word != text[at].word { continue }
     is_in_number[at] = (kinds[at - 1] is :digit and kinds[at] is :digit)
-      or (is_link(kinds, at - 1) and text[at - 2].0 == text[at].0)
-      or (is_link(kinds, at) and text[at + 1].0 == text[at].0)
+      or (is_link(kinds, at - 1) and text[at - 2].word == text[at].word)
+      or (is_link(kinds, at) and text[at + 1].word == text[at].word)
   }
 
   is_in_number
@@ -276,12 +280,20 @@ fn Piece.may_end_column(self, style: Style) -> Bool {
 
 // The rest is only for claims.
 
+pub spec fn text_of_pieces(pieces: [Piece]) -> [TaggedCharacter] {
+  pieces.flat_map(piece => tagged(piece.word, piece.characters))
+}
+
+pub spec fn guides_of_pieces(pieces: [Piece]) -> [TaggedCharacter] {
+  pieces.flat_map(piece => tagged(piece.word, piece.guide))
+}
+
 // The pieces have the words' characters and guides, in order.
 pub spec fn spell(pieces: [Piece], words: [Word], count: Int, limit: JoinLimit) -> Bool {
   require 0 <= count <= words.size
 
-  pieces.flat_map(piece => tagged(piece.word, piece.characters)) == text_of(words, count, limit)
-    and pieces.flat_map(piece => tagged(piece.word, piece.guide)) == guides_of(words, count)
+  text_of_pieces(pieces) == text_of(words, count, limit)
+    and guides_of_pieces(pieces) == guides_of(words, count)
 }
 
 // No other piece has any of a word that has a guide.
@@ -363,7 +375,7 @@ pub spec fn begins_inside_pair(pieces: [Piece], i: Int, style: Style) -> Bool {
 pub spec fn begins_inside_number(pieces: [Piece], i: Int) -> Bool {
   require 0 <= i <= pieces.size
 
-  text = pieces.flat_map(piece => tagged(piece.word, piece.characters))
+  text = text_of_pieces(pieces)
   cuts_a_number(text, characters_in(pieces[..i]).size)
 }
 

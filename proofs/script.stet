@@ -12,10 +12,8 @@ spec fn differ_only_in_breaks(these: [Piece], those: [Piece]) -> Bool {
 
 proof fn breaks_spell_nothing(these: [Piece], those: [Piece]) {
   require differ_only_in_breaks(these, those)
-  claim these.flat_map(piece => tagged(piece.word, piece.characters))
-    == those.flat_map(piece => tagged(piece.word, piece.characters))
-  claim these.flat_map(piece => tagged(piece.word, piece.guide))
-    == those.flat_map(piece => tagged(piece.word, piece.guide))
+  claim text_of_pieces(these) == text_of_pieces(those)
+  claim guides_of_pieces(these) == guides_of_pieces(those)
   claim characters_in(these) == characters_in(those)
   claim every i in 0..=these.size { characters_in(these[..i]) == characters_in(those[..i]) }
 }
@@ -49,13 +47,13 @@ spec fn have_the_marks(pieces: [Piece], words: [Word], count: Int) -> Bool {
 proof fn place_in_the_text(pieces: [Piece], i: Int) {
   require 0 < i < pieces.size
 
-  spec text = pieces.flat_map(piece => tagged(piece.word, piece.characters))
+  spec text = text_of_pieces(pieces)
   spec at = characters_in(pieces[..i]).size
   spec (before, after) = (pieces[i - 1], pieces[i])
-  claim 0 < at < text.size and text.map(it => it.1.text) == characters_in(pieces)
-  claim text[at - 1].0 == before.word
-    and text[at - 1].1 == before.characters[before.characters.size - 1]
-  claim text[at].0 == after.word and text[at].1 == after.characters[0]
+  claim 0 < at < text.size and text.map(it => it.character.text) == characters_in(pieces)
+  claim text[at - 1].word == before.word
+    and text[at - 1].character == before.characters[before.characters.size - 1]
+  claim text[at].word == after.word and text[at].character == after.characters[0]
 
   text_has_the_characters(pieces)
   text_has_the_characters(pieces[..i])
@@ -66,18 +64,17 @@ proof fn place_in_the_text(pieces: [Piece], i: Int) {
 
 proof fn text_has_the_characters(pieces: [Piece]) {
   decreases pieces.size
-  claim pieces.flat_map(piece => tagged(piece.word, piece.characters)).map(it => it.1.text)
-    == characters_in(pieces)
+  claim text_of_pieces(pieces).map(it => it.character.text) == characters_in(pieces)
 
   if not pieces.is_empty() { text_has_the_characters(pieces[..pieces.size - 1]) }
 }
 
 proof fn ends_of_the_text(pieces: [Piece]) {
-  spec text = pieces.flat_map(piece => tagged(piece.word, piece.characters))
+  spec text = text_of_pieces(pieces)
   claim text.is_empty() == pieces.is_empty()
-  claim if pieces.first() is some(piece) { text[0].1 == piece.characters[0] }
+  claim if pieces.first() is some(piece) { text[0].character == piece.characters[0] }
   claim if pieces.last() is some(piece) {
-    text[text.size - 1].1 == piece.characters[piece.characters.size - 1]
+    text[text.size - 1].character == piece.characters[piece.characters.size - 1]
   }
 
   if not pieces.is_empty() {
@@ -87,10 +84,10 @@ proof fn ends_of_the_text(pieces: [Piece]) {
 }
 
 pub proof fn pieces_are_of_the_text(pieces: [Piece]) {
-  spec text = pieces.flat_map(piece => tagged(piece.word, piece.characters))
+  spec text = text_of_pieces(pieces)
   claim every piece in pieces {
     every character in piece.characters {
-      any (_, used) in text { used == character }
+      any used in text { used.character == character }
     }
   }
 }

@@ -9,11 +9,11 @@ import /meaning {
   are_beside, are_inside, avoids_forbidden_ends, cuts_a_number, cuts_a_pair, glyphs_in, guides_in,
   has_mark, has_measured_boxes, has_no_forced_break, has_whole_rows, is_in_order,
   is_in_reading_order, is_one_of, keeps_guided_words_whole, keeps_guides_beside_words, keeps_margin,
-  keeps_numbers_whole, keeps_pairs_whole, keeps_rules, spelling, tagged, texts_of, widest,
+  keeps_numbers_whole, keeps_pairs_whole, keeps_rules, spelling, texts_of, widest,
 }
 import /script {
-  Piece, Word, begins_inside_number, begins_inside_pair, characters_in, end_phrases_where_marked,
-  force_just_where_asked, has_guided_words_whole, has_safe_breaks, spell,
+  Piece, Word, begins_inside_pair, characters_in, end_phrases_where_marked, force_just_where_asked,
+  guides_of_pieces, has_guided_words_whole, has_safe_breaks, spell, text_of_pieces,
 }
 import /search { follows_plan, is_cut_from, owns_up_to_splits }
 import /setting { are_set_from, have_measured_boxes }
@@ -145,9 +145,8 @@ proof fn alike_spell_the_same(these: [Glyph], those: [Glyph]) {
 proof fn blocks_spell_the_pieces(blocks: [Block], pieces: [Piece]) {
   require are_set_from(blocks, pieces), every block in blocks { block.is_stacked() }
   decreases blocks.size
-  claim spelling(strip_glyphs(blocks))
-    == pieces.flat_map(piece => tagged(piece.word, piece.characters))
-  claim spelling(strip_guides(blocks)) == pieces.flat_map(piece => tagged(piece.word, piece.guide))
+  claim spelling(strip_glyphs(blocks)) == text_of_pieces(pieces)
+  claim spelling(strip_guides(blocks)) == guides_of_pieces(pieces)
 
   if not blocks.is_empty() {
     last = blocks.size - 1
@@ -317,7 +316,7 @@ proof fn plan_keeps_numbers_whole(
   pieces: [Piece],
   style: Style,
 ) {
-  spec text = pieces.flat_map(piece => tagged(piece.word, piece.characters))
+  spec text = text_of_pieces(pieces)
 
   require follows_plan(layout, galley, slots, cuts, tops, balloon, style.margin)
   require are_set_from(galley.blocks, pieces), has_safe_breaks(pieces, style)
