@@ -328,14 +328,12 @@ pub spec fn has_room(left: Int, width: Int, balloon: Balloon, margin: Int) -> Bo
 
 // Rule 7. Guides aren't part of the text, and it makes no difference where a Word ends.
 pub spec fn keeps_pairs_whole(columns: [Column], paired: Str) -> Bool {
-  text = texts_of(glyphs_in(columns))
+  text = spelling(glyphs_in(columns))
   every i in 0..columns.size { not cuts_a_pair(text, glyphs_in(columns[..i]).size, paired) }
 }
 
-pub spec fn texts_of(glyphs: [Glyph]) -> [Text] { glyphs.map(glyph => glyph.text) }
-
 // The place before `text[at]` is inside a run, and isn't between two of its whole pairs.
-pub spec fn cuts_a_pair(text: [Text], at: Int, paired: Str) -> Bool {
+pub spec fn cuts_a_pair(text: [TaggedCharacter], at: Int, paired: Str) -> Bool {
   any from in 0..at {
     any to in at + 1..=text.size {
       is_run(text, from, to, paired) and not ((at - from) % 2 == 0 and to - at >= 2)
@@ -344,17 +342,17 @@ pub spec fn cuts_a_pair(text: [Text], at: Int, paired: Str) -> Bool {
 }
 
 // The characters from `from` to `to` are the whole of a run.
-pub spec fn is_run(text: [Text], from: Int, to: Int, paired: Str) -> Bool {
+pub spec fn is_run(text: [TaggedCharacter], from: Int, to: Int, paired: Str) -> Bool {
   not continues_run(text, from, paired)
     and (every at in from + 1..to { continues_run(text, at, paired) })
     and not continues_run(text, to, paired)
 }
 
 // The character at `at` goes in pairs, and is the same as the one before it.
-pub spec fn continues_run(text: [Text], at: Int, paired: Str) -> Bool {
+pub spec fn continues_run(text: [TaggedCharacter], at: Int, paired: Str) -> Bool {
   0 < at < text.size
-    and is_one_of(text[at], paired)
-    and text[at].chars.first() == text[at - 1].chars.first()
+    and is_one_of(text[at].character.text, paired)
+    and text[at].character.text.chars.first() == text[at - 1].character.text.chars.first()
 }
 
 // Rule 8. These are the Word's characters, each in its place. `with_rows` is proved to keep this.
@@ -516,17 +514,17 @@ pub spec fn is_fault_in(refusal: Refusal, words: [Word], style: Style) -> Bool {
     :forbidden_break(index) => any at in 1..text.size {
       text[at - 1].word == index
         and forces_break(words, index, text[at].word)
-        and forbids_break(text.map(it => it.character.text), at, style)
+        and forbids_break(text, at, style)
     }
     :missing_glyph(_) | :does_not_fit => false
   }
 }
 
 // A break before `text[at]` would go against rule 3 or rule 7.
-pub spec fn forbids_break(text: [Text], at: Int, style: Style) -> Bool {
+pub spec fn forbids_break(text: [TaggedCharacter], at: Int, style: Style) -> Bool {
   0 < at < text.size
-    and (is_one_of(text[at - 1], style.never_last)
-      or is_one_of(text[at], style.never_first)
+    and (is_one_of(text[at - 1].character.text, style.never_last)
+      or is_one_of(text[at].character.text, style.never_first)
       or cuts_a_pair(text, at, style.paired))
 }
 

@@ -250,7 +250,7 @@ fn keeps_guided_words_whole(columns: [Column]) -> Bool {
 fn keeps_pairs_whole(columns: [Column], paired: Str) -> Bool {
   claim result == meaning.keeps_pairs_whole(columns, paired)
 
-  text = columns.flat_map(column => column.glyphs).map(glyph => glyph.text)
+  text = spelling(columns.flat_map(column => column.glyphs))
   var at = 0
   for done, column in columns {
     invariant at == meaning.glyphs_in(columns[..done]).size
@@ -265,7 +265,7 @@ fn keeps_pairs_whole(columns: [Column], paired: Str) -> Bool {
   true
 }
 
-fn cuts_a_pair(text: [Text], at: Int, paired: Str) -> Bool {
+fn cuts_a_pair(text: [TaggedCharacter], at: Int, paired: Str) -> Bool {
   claim result == meaning.cuts_a_pair(text, at, paired)
 
   if not continues_run(text, at, paired) { return false }
@@ -275,12 +275,12 @@ fn cuts_a_pair(text: [Text], at: Int, paired: Str) -> Bool {
   (at - from) % 2 == 1 or not continues_run(text, at + 1, paired)
 }
 
-fn continues_run(text: [Text], at: Int, paired: Str) -> Bool {
+fn continues_run(text: [TaggedCharacter], at: Int, paired: Str) -> Bool {
   claim result == meaning.continues_run(text, at, paired)
 
   0 < at < text.size
-    and text[at].chars.first() == text[at - 1].chars.first()
-    and is_one_of(text[at], paired)
+    and text[at].character.text.chars.first() == text[at - 1].character.text.chars.first()
+    and is_one_of(text[at].character.text, paired)
 }
 
 fn keeps_numbers_whole(columns: [Column]) -> Bool {

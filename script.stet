@@ -73,22 +73,15 @@ pub fn cut_into_pieces(words: [Word], style: Style) -> List<Piece> fails Refusal
   }
 
   spec marked = pieces
-  is_in_pair = places_in_pairs(
-    pieces.flat_map(piece => piece.characters.map(character => character.text)),
-    style,
-  )
-  is_in_number = places_in_numbers(
-    pieces.flat_map(piece => piece.characters.map(character => TaggedCharacter {
-      word: piece.word,
-      character,
-    }))
-  )
+  text = flattened(pieces)
+  is_in_pair = places_in_pairs(text, style)
+  is_in_number = places_in_numbers(text)
   pieces[pieces.size - 1].break_after = :between_phrases
   var at = 0
   for i in 1..pieces.size {
     // Only breaks change, and each one so far is forbidden just if it has to be.
     invariant differ_only_in_breaks(pieces, marked)
-    invariant at == characters_in(marked[..i - 1]).size
+    invariant at == text_of_pieces(marked[..i - 1]).size
     invariant every k in 1..i {
       (pieces[k - 1].break_after is :forbidden) == is_forbidden_before(marked, k, words, style)
     }
@@ -216,9 +209,17 @@ pub fn characters_of(text: Str) -> List<Text> {
   characters
 }
 
+fn flattened(pieces: [Piece]) -> List<TaggedCharacter> {
+  claim result == text_of_pieces(pieces)
+
+  pieces.flat_map(piece => {
+    piece.characters.map(character => TaggedCharacter { word: piece.word, character })
+  })
+}
+
 // Returns whether the place before each character is inside a pair. A run is counted in pairs from
 // its start, and a character that's left over belongs to the last of them.
-fn places_in_pairs(text: [Text], style: Style) -> List<Bool> {
+fn places_in_pairs(text: [TaggedCharacter], style: Style) -> List<Bool> {
   claim result.size == text.size
   claim every at in 0..text.size { result[at] == cuts_a_pair(text, at, style.paired) }
 
@@ -233,8 +234,8 @@ fn places_in_pairs(text: [Text], style: Style) -> List<Bool> {
   for at in 1..text.size {
     invariant begins_run(text, from, at - 1, style.paired)
 
-    if style.pairs_up(text[at - 1], text[at]) {
-      is_last = at + 1 == text.size or not style.pairs_up(text[at], text[at + 1])
+    if is_inside_run(text, at, style) {
+      is_last = at + 1 == text.size or not is_inside_run(text, at + 1, style)
       is_in_pair[at] = (at - from) % 2 == 1 or is_last
     } else {
       from = at
@@ -246,8 +247,11 @@ fn places_in_pairs(text: [Text], style: Style) -> List<Bool> {
   is_in_pair
 }
 
-// Returns whether the place before each character is inside a number. Each comes with the index of
-// its Word.
+fn is_inside_run(text: [TaggedCharacter], at: Int, style: Style) -> Bool {
+  style.pairs_up(text[at - 1].character.text, text[at].character.text)
+}
+
+// Returns whether the place before each character is inside a number.
 fn places_in_numbers(text: [TaggedCharacter]) -> List<Bool> {
   claim result.size == text.size
   claim every at in 0..text.size { result[at] == cuts_a_number(text, at) }
@@ -369,16 +373,11 @@ spec fn is_forbidden_before(pieces: [Piece], i: Int, words: [Word], style: Style
 pub spec fn begins_inside_pair(pieces: [Piece], i: Int, style: Style) -> Bool {
   require 0 <= i <= pieces.size
 
-  cuts_a_pair(characters_in(pieces), characters_in(pieces[..i]).size, style.paired)
+  cuts_a_pair(text_of_pieces(pieces), text_of_pieces(pieces[..i]).size, style.paired)
 }
 
 pub spec fn begins_inside_number(pieces: [Piece], i: Int) -> Bool {
   require 0 <= i <= pieces.size
 
-  text = text_of_pieces(pieces)
-  cuts_a_number(text, characters_in(pieces[..i]).size)
-}
-
-pub spec fn characters_in(pieces: [Piece]) -> [Text] {
-  pieces.flat_map(piece => piece.characters.map(character => character.text))
+  cuts_a_number(text_of_pieces(pieces), text_of_pieces(pieces[..i]).size)
 }

@@ -14,8 +14,7 @@ proof fn breaks_spell_nothing(these: [Piece], those: [Piece]) {
   require differ_only_in_breaks(these, those)
   claim text_of_pieces(these) == text_of_pieces(those)
   claim guides_of_pieces(these) == guides_of_pieces(those)
-  claim characters_in(these) == characters_in(those)
-  claim every i in 0..=these.size { characters_in(these[..i]) == characters_in(those[..i]) }
+  claim every i in 0..=these.size { text_of_pieces(these[..i]) == text_of_pieces(those[..i]) }
 }
 
 proof fn breaks_forbid_nothing(these: [Piece], those: [Piece], words: [Word], style: Style) {
@@ -48,25 +47,16 @@ proof fn place_in_the_text(pieces: [Piece], i: Int) {
   require 0 < i < pieces.size
 
   spec text = text_of_pieces(pieces)
-  spec at = characters_in(pieces[..i]).size
+  spec at = text_of_pieces(pieces[..i]).size
   spec (before, after) = (pieces[i - 1], pieces[i])
-  claim 0 < at < text.size and text.map(it => it.character.text) == characters_in(pieces)
+  claim 0 < at < text.size
   claim text[at - 1].word == before.word
     and text[at - 1].character == before.characters[before.characters.size - 1]
   claim text[at].word == after.word and text[at].character == after.characters[0]
 
-  text_has_the_characters(pieces)
-  text_has_the_characters(pieces[..i])
   ends_of_the_text(pieces[..i])
   ends_of_the_text(pieces[i..])
   prove pieces == pieces[..i] + pieces[i..]
-}
-
-proof fn text_has_the_characters(pieces: [Piece]) {
-  decreases pieces.size
-  claim text_of_pieces(pieces).map(it => it.character.text) == characters_in(pieces)
-
-  if not pieces.is_empty() { text_has_the_characters(pieces[..pieces.size - 1]) }
 }
 
 proof fn ends_of_the_text(pieces: [Piece]) {

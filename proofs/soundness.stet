@@ -9,10 +9,10 @@ import /meaning {
   are_beside, are_inside, avoids_forbidden_ends, cuts_a_number, cuts_a_pair, glyphs_in, guides_in,
   has_mark, has_measured_boxes, has_no_forced_break, has_whole_rows, is_in_order,
   is_in_reading_order, is_one_of, keeps_guided_words_whole, keeps_guides_beside_words, keeps_margin,
-  keeps_numbers_whole, keeps_pairs_whole, keeps_rules, spelling, texts_of, widest,
+  keeps_numbers_whole, keeps_pairs_whole, keeps_rules, spelling, widest,
 }
 import /script {
-  Piece, Word, begins_inside_pair, characters_in, end_phrases_where_marked, force_just_where_asked,
+  Piece, Word, begins_inside_pair, end_phrases_where_marked, force_just_where_asked,
   guides_of_pieces, has_guided_words_whole, has_safe_breaks, spell, text_of_pieces,
 }
 import /search { follows_plan, is_cut_from, owns_up_to_splits }
@@ -296,9 +296,9 @@ proof fn plan_keeps_pairs_whole(
   claim keeps_pairs_whole(layout.columns, style.paired)
 
   columns_have_the_characters(layout.columns, galley, slots, cuts, tops, pieces, slots.size)
-  prove texts_of(glyphs_in(layout.columns)) == characters_in(pieces)
+  prove spelling(glyphs_in(layout.columns)) == text_of_pieces(pieces)
   prove every i in 0..layout.columns.size {
-    not cuts_a_pair(characters_in(pieces), glyphs_in(layout.columns[..i]).size, style.paired)
+    not cuts_a_pair(text_of_pieces(pieces), glyphs_in(layout.columns[..i]).size, style.paired)
   } by {
     columns_have_the_characters(layout.columns, galley, slots, cuts, tops, pieces, i)
     prove i == 0 or slots[i - 1].takes(galley, cuts[i - 1], cuts[i])
@@ -413,21 +413,11 @@ proof fn columns_have_the_characters(
   require are_placed(columns, galley, slots, cuts, tops), cuts[0] == 0, 0 <= count <= columns.size
   require are_set_from(galley.blocks, pieces)
   claim 0 <= cuts[count] <= pieces.size
-  claim texts_of(glyphs_in(columns[..count])) == characters_in(pieces[..cuts[count]])
+  claim spelling(glyphs_in(columns[..count])) == text_of_pieces(pieces[..cuts[count]])
 
   columns_have_the_glyphs(columns, galley, slots, cuts, tops, count)
-  blocks_have_the_characters(galley.blocks[..cuts[count]], pieces[..cuts[count]])
-}
-
-proof fn blocks_have_the_characters(blocks: [Block], pieces: [Piece]) {
-  require are_set_from(blocks, pieces)
-  decreases blocks.size
-  claim texts_of(strip_glyphs(blocks)) == characters_in(pieces)
-
-  if not blocks.is_empty() {
-    last = blocks.size - 1
-    blocks_have_the_characters(blocks[..last], pieces[..last])
-  }
+  alike_spell_the_same(glyphs_in(columns[..count]), strip_glyphs(galley.blocks[..cuts[count]]))
+  blocks_spell_the_pieces(galley.blocks[..cuts[count]], pieces[..cuts[count]])
 }
 
 proof fn cuts_rise(cuts: [Int]) {
