@@ -72,43 +72,29 @@ pub fn cut_into_pieces(words: [Word], style: Style) -> List<Piece> fails Refusal
     if not pieces[pieces.size - 1].may_end_column(style) { fail :forbidden_closing }
   }
 
-  spec marked = pieces
-  text = flattened(pieces)
-  is_in_pair = places_in_pairs(text, style)
-  is_in_number = places_in_numbers(text)
+  spec asked = pieces
+  is_forbidden = forbidden_breaks(pieces, style)
   pieces[pieces.size - 1].break_after = :between_phrases
-  var at = 0
   for i in 1..pieces.size {
     // Only breaks change, and each one so far is forbidden just if it has to be.
-    invariant differ_only_in_breaks(pieces, marked)
-    invariant at == text_of_pieces(marked[..i - 1]).size
-    invariant every k in 1..i {
-      (pieces[k - 1].break_after is :forbidden) == is_forbidden_before(marked, k, words, style)
+    invariant differ_only_in_breaks(pieces, asked)
+    invariant every k in 1..pieces.size {
+      pieces[k - 1].break_after
+        == if k < i and is_forbidden[k] { :forbidden } else { asked[k - 1].break_after }
     }
 
-    invariant every k in 1..i {
-      (pieces[k - 1].break_after is :forced) == (marked[k - 1].break_after is :forced)
-    }
+    if is_forbidden[i] {
+      proof place_in_the_text(asked, i)
+      prove if begins_inside_number(asked, i) { asked[i - 1].word == asked[i].word }
 
-    invariant every k, piece in pieces {
-      k + 1 == pieces.size
-        or piece.break_after is :forbidden
-        or piece.break_after == marked[k].break_after
-    }
-
-    at += pieces[i - 1].characters.size
-    if is_in_pair[at] or is_in_number[at] or not may_break(pieces[i - 1], pieces[i], style) {
-      proof place_in_the_text(marked, i)
-      prove if is_in_number[at] { marked[i - 1].word == marked[i].word }
-
-      // A phrase mark here is ignored, but a forced break can be neither ignored nor obeyed.
+      // A phrase break here is ignored, but a forced one can be neither ignored nor obeyed.
       if pieces[i - 1].break_after is :forced { fail :forbidden_break(pieces[i - 1].word) }
       pieces[i - 1].break_after = :forbidden
     }
   }
 
-  proof breaks_spell_nothing(pieces, marked)
-  proof breaks_forbid_nothing(pieces, marked, words, style)
+  proof breaks_spell_nothing(pieces, asked)
+  proof breaks_forbid_nothing(pieces, asked, style)
   pieces
 }
 
@@ -209,6 +195,34 @@ pub fn characters_of(text: Str) -> List<Text> {
   characters
 }
 
+// Returns whether a break is forbidden between each piece and the one before it, for any reason.
+fn forbidden_breaks(pieces: [Piece], style: Style) -> List<Bool> {
+  claim result.size == pieces.size
+  claim every i in 1..pieces.size {
+    result[i]
+      == (goes_against_a_rule(pieces, i, style)
+        or (pieces[i - 1].break_after is :inside_phrase and not style.may_split_phrases))
+  }
+
+  text = flattened(pieces)
+  is_in_pair = places_in_pairs(text, style)
+  is_in_number = places_in_numbers(text)
+  var is_forbidden = List.filled(pieces.size, false), at = 0
+  for i in 1..pieces.size {
+    invariant at == text_of_pieces(pieces[..i - 1]).size
+
+    before = pieces[i - 1]
+    at += before.characters.size
+    is_forbidden[i] = is_in_pair[at]
+      or is_in_number[at]
+      or (before.break_after is :inside_phrase and not style.may_split_phrases)
+      or not before.may_end_column(style)
+      or not pieces[i].may_begin_column(style)
+  }
+
+  is_forbidden
+}
+
 fn flattened(pieces: [Piece]) -> List<TaggedCharacter> {
   claim result == text_of_pieces(pieces)
 
@@ -267,13 +281,6 @@ fn places_in_numbers(text: [TaggedCharacter]) -> List<Bool> {
   }
 
   is_in_number
-}
-
-// The publisher's rules come before the letterer's marks.
-fn may_break(before: Piece, after: Piece, style: Style) -> Bool {
-  (before.break_after is :between_phrases | :forced or style.may_split_phrases)
-    and before.may_end_column(style)
-    and after.may_begin_column(style)
 }
 
 fn Piece.may_begin_column(self, style: Style) -> Bool { style.may_begin_with(@characters[0].text) }
@@ -355,11 +362,14 @@ pub spec fn end_phrases_where_marked(pieces: [Piece], words: [Word], style: Styl
 
 spec fn forbid_just_for_cause(pieces: [Piece], words: [Word], style: Style) -> Bool {
   every i in 1..pieces.size {
-    (pieces[i - 1].break_after is :forbidden) == is_forbidden_before(pieces, i, words, style)
+    (pieces[i - 1].break_after is :forbidden)
+      == (goes_against_a_rule(pieces, i, style)
+        or not (style.may_split_phrases or has_mark(words, pieces[i - 1].word, pieces[i].word)))
   }
 }
 
-spec fn is_forbidden_before(pieces: [Piece], i: Int, words: [Word], style: Style) -> Bool {
+// A break before piece `i` would go against rule 3, 7 or 10.
+spec fn goes_against_a_rule(pieces: [Piece], i: Int, style: Style) -> Bool {
   require 0 < i < pieces.size
 
   (before, after) = (pieces[i - 1], pieces[i])
@@ -367,7 +377,6 @@ spec fn is_forbidden_before(pieces: [Piece], i: Int, words: [Word], style: Style
     or is_one_of(after.characters[0].text, style.never_first)
     or begins_inside_pair(pieces, i, style)
     or begins_inside_number(pieces, i)
-    or not (style.may_split_phrases or has_mark(words, before.word, after.word))
 }
 
 pub spec fn begins_inside_pair(pieces: [Piece], i: Int, style: Style) -> Bool {

@@ -17,10 +17,10 @@ proof fn breaks_spell_nothing(these: [Piece], those: [Piece]) {
   claim every i in 0..=these.size { text_of_pieces(these[..i]) == text_of_pieces(those[..i]) }
 }
 
-proof fn breaks_forbid_nothing(these: [Piece], those: [Piece], words: [Word], style: Style) {
+proof fn breaks_forbid_nothing(these: [Piece], those: [Piece], style: Style) {
   require differ_only_in_breaks(these, those)
   claim every i in 1..these.size {
-    is_forbidden_before(these, i, words, style) == is_forbidden_before(those, i, words, style)
+    goes_against_a_rule(these, i, style) == goes_against_a_rule(those, i, style)
   }
 
   breaks_spell_nothing(these, those)
