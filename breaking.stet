@@ -20,7 +20,10 @@ pub fn Slot.room_for(self, galley: Galley, from: Int, to: Int) -> Room? {
       == (result is some(room) and room.top <= top and top + height <= room.bottom)
   }
 
+  // Most columns that don't fit are simply too tall, which is quicker to see than the rest.
+  if galley.height_of(from, to) > @plain.bottom - @plain.top { return none }
   if galley.has_forced_break(from, to) { return none }
+
   var room = @plain
   if galley.outer_guided(from, to) is some((first, last)) {
     // What's above the first guide, or below the last, can reach beyond the room for guides.
