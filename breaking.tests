@@ -9,9 +9,9 @@ fn slot_of(plain: Int, with_guides: Int) -> Slot {
 }
 
 // The slots' heights are in characters.
-fn cuts_for(marked: Str, heights: [Int], budget: F64 = 100.0) -> List<List<Int>> {
+fn cuts_for(dialogue: Str, heights: [Int], budget: F64 = 100.0) -> List<List<Int>> {
   slots = heights.map(height => slot_of(20 * height, 20 * height))
-  best_breakings(galley_of(marked), slots, budget).map(breaking => breaking.cuts)
+  best_breakings(galley_of(dialogue), slots, budget).map(breaking => breaking.cuts)
 }
 
 test "columns follow the shape of the room" {

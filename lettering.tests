@@ -243,13 +243,13 @@ test "a longer number stays stacked, and so does one with a point" {
   ) fails :does_not_fit
 }
 
-test "digits and marks make rows of their own, within one Word" {
+test "digits and exclamations make rows of their own, within one Word" {
   expect only(letter("25！？", corner_rectangle(40, 60), joining(4))).positions()
     == "20: 2(10,10)10 5(20,10)10 ！(10,30)10 ？(20,30)10"
   expect choices("2 5だ", corner_rectangle(40, 60), joining(4)) fails :does_not_fit
 }
 
-test "a row of marks can't begin a column, unless it opens dialogue whose ends are exempt" {
+test "a row of exclamations can't begin a column, unless it opens dialogue whose ends are exempt" {
   expect choices("あい!?", corner_rectangle(64, 60), joining(2)) == ["20 あ|い!? (1 split)"]
   expect choices("!?", corner_rectangle(60, 60), joining(2)) fails :forbidden_opening
   expect only(letter("!?", corner_rectangle(60, 60), Style { ..exempt, join_limit: 2 })).positions()
@@ -293,7 +293,7 @@ test "dialogue that would fit only without its forced breaks is refused" {
   expect choices("あ// い// う", corner_rectangle(87, 200)) fails :does_not_fit
 }
 
-test "a phrase mark gives way to a forced break" {
+test "a phrase break gives way to a forced one" {
   expect choices("あい/ う// え", corner_rectangle(64, 100)) == ["20 あいう|え"]
 }
 

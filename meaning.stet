@@ -368,31 +368,31 @@ pub spec fn has_its_place(
   character: Character,
   text: [Text],
   at: Int,
-  is_marked: Bool,
+  is_row: Bool,
   limit: Int,
 ) -> Bool {
   start = at - character.row_index
   end = start + character.row_count
-  (start == end == at or (at < end and forms_row(text, start, end, is_marked, limit)))
+  (start == end == at or (at < end and forms_row(text, start, end, is_row, limit)))
     and every from in 0..=at {
       every to in at + 1..=text.size {
-        if forms_row(text, from, to, is_marked, limit) { from == start and to == end }
+        if forms_row(text, from, to, is_row, limit) { from == start and to == end }
       }
     }
 }
 
 // The characters of a Word's text from `from` to `to` should be a row.
-pub spec fn forms_row(text: [Text], from: Int, to: Int, is_marked: Bool, limit: Int) -> Bool {
-  if is_marked { return from == 0 and to == text.size }
+pub spec fn forms_row(text: [Text], from: Int, to: Int, is_row: Bool, limit: Int) -> Bool {
+  if is_row { return from == 0 and to == text.size }
   are_digits = (every at in from..to { is_digit(text, at) })
     and not is_digit(text, from - 1)
     and not is_digit(text, to)
-  are_marks = (every at in from..to { is_mark(text, at) })
-    and not is_mark(text, from - 1)
-    and not is_mark(text, to)
+  are_exclamations = (every at in from..to { is_exclamation(text, at) })
+    and not is_exclamation(text, from - 1)
+    and not is_exclamation(text, to)
   is_linked = (is_point(text, from - 1) and is_digit(text, from - 2))
     or (is_point(text, to) and is_digit(text, to + 1))
-  2 <= to - from <= limit and (are_marks or (are_digits and not is_linked))
+  2 <= to - from <= limit and (are_exclamations or (are_digits and not is_linked))
 }
 
 // These are false beyond either end of the text.
@@ -400,7 +400,8 @@ pub spec fn is_digit(text: [Text], at: Int) -> Bool {
   0 <= at < text.size and text[at].chars.first() is some('0'..='9' | '０'..='９')
 }
 
-pub spec fn is_mark(text: [Text], at: Int) -> Bool {
+// A "?" counts too.
+pub spec fn is_exclamation(text: [Text], at: Int) -> Bool {
   0 <= at < text.size and text[at].chars.first() is some('!' | '?' | '！' | '？')
 }
 
@@ -489,12 +490,12 @@ pub spec fn keeps_phrases_whole(columns: [Column], words: [Word]) -> Bool {
   every i in 1..columns.size {
     columns[i - 1].glyphs.last() is some(last)
       and columns[i].glyphs.first() is some(first)
-      and has_mark(words, last.word, first.word)
+      and has_phrase_break(words, last.word, first.word)
   }
 }
 
 // One of the words from `from` to `to` ends a phrase, as one with a forced break does.
-pub spec fn has_mark(words: [Word], from: Int, to: Int) -> Bool {
+pub spec fn has_phrase_break(words: [Word], from: Int, to: Int) -> Bool {
   any i in max(from, 0)..min(to, words.size) { words[i].ends_phrase or words[i].ends_column }
 }
 

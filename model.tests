@@ -29,7 +29,7 @@ const alphabet: List<Text> = [
 ]
 
 const digits: List<Text> = ["1", "２", "3\u{fe0f}\u{20e3}"]
-const stops: List<Text> = ["!", "？"]
+const exclamations: List<Text> = ["!", "？"]
 const points: List<Text> = [".", "，"]
 
 const never_first: List<Text> = ["っ", "‼\u{fe0f}", "!"]
@@ -77,9 +77,10 @@ fn random_words(edit rng: random.Rng) -> List<Spelling> {
     })
   }
 
-  // Half of the dialogues also have a Word of numbers and stops, which may be too long for a row.
+  // Half of the dialogues also have a Word of numbers and exclamations, which may be too long for a
+  // row.
   if rng.below(2) == 0 {
-    row_heavy = digits + digits + digits + stops + stops + points + ["あ"]
+    row_heavy = digits + digits + digits + exclamations + exclamations + points + ["あ"]
     words.insert(rng.below(words.size + 1), Spelling {
       text: random_text(edit rng, 2 + rng.below(5), row_heavy),
       guide: random_text(edit rng, max(rng.below(12) - 6, 0), row_heavy),
@@ -132,7 +133,7 @@ fn random_world(edit rng: random.Rng) -> World {
   }
 
   var stretch = Map<(Text, Role), (Int, Int)>()
-  for character in alphabet + digits + stops + points {
+  for character in alphabet + digits + exclamations + points {
     for role in Role.all {
       if rng.below(100) > 0 {
         // Horizontal forms are often narrow, so that not every row is squeezed.
@@ -172,9 +173,9 @@ fn World.refusal(self) -> Refusal? {
   none
 }
 
-// Returns the lengths of the stretches of text that the pairs hold together, in order. A run is
+// Returns the lengths of the groups of characters that the pairs hold together, in order. A run is
 // dealt out two at a time, and one that's left over stays with the last two.
-fn World.marks(self) -> List<Int> {
+fn World.pair_groups(self) -> List<Int> {
   var runs = List<Int>(), previous: Int? = none
   for character in @words.flat_map(word => word.text) {
     kind = if @style.paired.is_empty() {
@@ -190,10 +191,10 @@ fn World.marks(self) -> List<Int> {
   runs.flat_map(run => if run < 4 { [run] } else { List.filled(run / 2 - 1, 2) + [2 + run % 2] })
 }
 
-// Whether a mark ends after this many of the dialogue's characters.
-fn World.is_between_marks(self, count: Int) -> Bool {
-  marks = @marks()
-  any i in 0..=marks.size { marks[..i].sum() == count }
+// Whether one of those groups ends after this many of the dialogue's characters.
+fn World.keeps_pairs_whole_at(self, count: Int) -> Bool {
+  groups = @pair_groups()
+  any i in 0..=groups.size { groups[..i].sum() == count }
 }
 
 // Returns how many characters come before each forced break that does anything, in order.
@@ -213,7 +214,7 @@ fn classes_of(word: Spelling) -> List<Str> {
   word.text.map(it => {
     if digits.has(it) {
       "9"
-    } else if stops.has(it) {
+    } else if exclamations.has(it) {
       "!"
     } else if points.has(it) {
       "."
@@ -329,7 +330,7 @@ fn Model.fits_from(self, first: Int, left: Int) -> Bool {
     must_end = end == @units.size or @world.forced_breaks().has(count)
     if (must_end or @units[end - 1].ends_phrase or style.may_split_phrases)
         and @column_fits(first, end, left)
-        and @world.is_between_marks(count)
+        and @world.keeps_pairs_whole_at(count)
         and not @world.is_inside_number(count)
         and @fits_from(end, left - pitch) {
       return true
@@ -391,7 +392,7 @@ fn refusal_at_minimum(world: World) -> Refusal? {
   for count in world.forced_breaks() {
     if never_last.has(text[count - 1])
         or never_first.has(text[count])
-        or not world.is_between_marks(count) {
+        or not world.keeps_pairs_whole_at(count) {
       return :forbidden_break(owners[count - 1])
     }
   }
@@ -446,7 +447,7 @@ test "exempting the ends changes no answer but a refusal for one of them" (seed:
 }
 
 // Few random balloons are a tight fit, so this takes a unit at a time from one side.
-test "in a shrinking balloon, dialogue is refused just when it stops fitting" (seed: u64) {
+test "in a shrinking balloon, dialogue is refused just when it exclamations fitting" (seed: u64) {
   var rng = random.new(seed), world = world_that_fits(edit rng)
   world.style.max_size = world.style.min_size
   side = rng.below(3)
@@ -479,7 +480,9 @@ fn world_with_alcove(edit rng: random.Rng) -> World {
   }
 }
 
-test "as the room for guides shrinks, dialogue is refused just when it stops fitting" (seed: u64) {
+test "as the room for guides shrinks, dialogue is refused just when it exclamations fitting" (
+  seed: u64,
+) {
   var rng = random.new(seed), world = world_with_alcove(edit rng)
   while refusal_at_minimum(world) is none {
     expect world.refusal() is none
@@ -548,7 +551,7 @@ test "the choices differ, and have each character whole, in one of the style's s
   }
 }
 
-test "no break is inside a mark or a number, or beside a character that forbids it" (seed: u64) {
+test "no break is inside a pair or a number, or beside a character that forbids it" (seed: u64) {
   var rng = random.new(seed)
   for _ in 0..20 {
     world = world_that_fits(edit rng)
@@ -557,7 +560,7 @@ test "no break is inside a mark or a number, or beside a character that forbids 
       for i in 1..layout.columns.size {
         before = layout.columns[i - 1].glyphs
         count += before.size
-        expect world.is_between_marks(count) and not world.is_inside_number(count)
+        expect world.keeps_pairs_whole_at(count) and not world.is_inside_number(count)
         expect not never_last.has(before[before.size - 1].text)
         expect not never_first.has(layout.columns[i].glyphs[0].text)
       }

@@ -4,8 +4,8 @@ import ./balloon { Room }
 import ./samples { galley_of }
 
 // Each glyph is 20 across and down, and columns without guides are 24 apart.
-fn places_for(marked: Str, balloon: Balloon) -> List<Int> {
-  galley = galley_of(marked)
+fn places_for(dialogue: Str, balloon: Balloon) -> List<Int> {
+  galley = galley_of(dialogue)
   var places = Places(), found = List<Int>()
   for left in balloon.left..balloon.right {
     if places.has(galley, left, balloon, 0) { found.push(left) }
@@ -19,13 +19,13 @@ fn steeple() -> Balloon {
   Balloon.trace(0, 100, x => Room { top: 0, bottom: if 30 <= x < 52 { 60 } else { 20 } })
 }
 
-test "a run that can't be broken has to be where the balloon is tall enough" {
+test "a stretch that can't be broken has to be where the balloon is tall enough" {
   expect places_for("あーー", steeple()) == [30, 31, 32]
   expect places_for("えあーーい", steeple()) == [6, 7, 8]
   expect places_for("あーーー", steeple()).is_empty()
 }
 
-test "there has to be room on each side of a run for the rest" {
+test "there has to be room on each side of that stretch for the rest" {
   expect places_for("ええあーー", steeple()) == [30, 31, 32]
   expect places_for("えええあーー", steeple()).is_empty()
   expect places_for("あーーいい", steeple()).is_empty()

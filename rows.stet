@@ -2,7 +2,7 @@
 
 part proofs/rows
 
-import ./meaning { forms_row, has_its_place, has_just_its_rows, is_digit, is_mark, is_point }
+import ./meaning { forms_row, has_its_place, has_just_its_rows, is_digit, is_exclamation, is_point }
 import ./script { Word, characters_of }
 import ./style { JoinLimit }
 
@@ -11,7 +11,8 @@ pub const longest_row = 4
 // A character, and its place in a row of `row_count`. Both numbers are 0 if it's in no row.
 pub data Character { text: Text, row_index: Size = 0, row_count: Size = 0 }
 
-pub type Kind = digit | mark | point | other
+// An `exclamation` is a "!" or a "?", and a `point` is a "." or a ",", of either width.
+pub type Kind = digit | exclamation | point | other
 
 // Returns the characters of a Word's text, each with its place in any row.
 pub fn with_rows(word: Word, limit: JoinLimit) -> List<Character> {
@@ -56,7 +57,7 @@ pub fn with_rows(word: Word, limit: JoinLimit) -> List<Character> {
 pub fn kind_of(character: Str) -> Kind {
   match character.chars.first() {
     some('0'..='9' | '０'..='９') => :digit
-    some('!' | '?' | '！' | '？') => :mark
+    some('!' | '?' | '！' | '？') => :exclamation
     some('.' | ',' | '．' | '，') => :point
     else => :other
   }
@@ -66,7 +67,7 @@ pub fn kind_of(character: Str) -> Kind {
 fn may_join(kinds: [Kind], from: Int, to: Int) -> Bool {
   match kinds[from] {
     :digit => not is_link(kinds, from - 1) and not is_link(kinds, to)
-    :mark => true
+    :exclamation => true
     :point | :other => false
   }
 }

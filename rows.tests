@@ -1,9 +1,9 @@
 import ./samples { words_of }
 
 // Shows the words with each row in brackets.
-fn show_rows(marked: Str, limit: JoinLimit) -> Text {
+fn show_rows(dialogue: Str, limit: JoinLimit) -> Text {
   var shown = ""
-  for character in words_of(marked).flat_map(word => with_rows(word, limit)) {
+  for character in words_of(dialogue).flat_map(word => with_rows(word, limit)) {
     if character.row_count > 0 and character.row_index == 0 { shown.add("[") }
     shown.add(character.text)
     if character.row_index + 1 == character.row_count { shown.add("]") }
@@ -19,7 +19,7 @@ test "a stretch is a row if it has from two characters to the limit" {
   expect show_rows("!あ??あ!?!あ!!!!あ!!!!!", 4) == "!あ[??]あ[!?!]あ[!!!!]あ!!!!!"
 }
 
-test "digits and marks never join each other, and a stretch stops at the end of its Word" {
+test "digits and exclamations never join each other, and a stretch stops at the end of its Word" {
   expect show_rows("25！？1!", 4) == "[25][！？]1!"
   expect show_rows("2 5だ 12 34 5", 4) == "25だ[12][34]5"
 }
@@ -41,17 +41,19 @@ test "a character joins by its first code point, and the two widths mix" {
   expect show_rows("1\u{fe0f}\u{20e3}２!\u{fe0f}？", 2) == "[1\u{fe0f}\u{20e3}２][!\u{fe0f}？]"
 }
 
-test "no other character counts as a digit, a mark or a point" {
-  var digits = "", marks = "", points = ""
+test "no other character counts as a digit, an exclamation or a point" {
+  var digits = "", exclamations = "", points = ""
   for code in 0..0x2_0000 {
     c = Char.of(u32(code)) else continue
     match kind_of("{c}") {
       :digit => digits.push_char(c)
-      :mark => marks.push_char(c)
+      :exclamation => exclamations.push_char(c)
       :point => points.push_char(c)
       :other => {}
     }
   }
 
-  expect digits == "0123456789０１２３４５６７８９" and marks == "!?！？" and points == ",.，．"
+  expect digits == "0123456789０１２３４５６７８９"
+    and exclamations == "!?！？"
+    and points == ",.，．"
 }

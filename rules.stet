@@ -1,5 +1,8 @@
 // Checks that a layout keeps the rules. Each part is proved to answer as meaning.stet does. It
-// looks only at what the caller gave and what it gets back, and uses none of the search's code.
+// looks only at what the caller gave and what it gets back, and never at a piece or a galley.
+//
+// It does read the Words as the search does, with `with_rows`, `stacked` and `kind_of`, so it can't
+// catch a mistake in those. The claims in rows.stet are what check them.
 
 import ./balloon { Balloon }
 import ./glyph { Glyph }

@@ -9,9 +9,9 @@ import ./style { Style }
 
 // Reads words such as "今日=きょう は/ [OK] だ", where = gives a guide, / marks a phrase break, //
 // forces a break and brackets mark a row.
-pub fn words_of(marked: Str) -> List<Word> {
+pub fn words_of(dialogue: Str) -> List<Word> {
   var words = List<Word>()
-  for part in marked.words() {
+  for part in dialogue.words() {
     unforced = part.trim_suffix("//")
     (text, guide) = unforced.trim_suffix("/").cut('=')
     row = text.strip_prefix("[")?.strip_suffix("]")
@@ -33,9 +33,9 @@ pub fn square_font(text: Str, size: Int, _role: Role) -> GlyphSize? {
   GlyphSize { width: if text.is_ascii() { size / 2 } else { size }, height: size }
 }
 
-pub fn galley_of(marked: Str, size: Int = 20) -> Galley {
+pub fn galley_of(dialogue: Str, size: Int = 20) -> Galley {
   style = Style.usual(1, 100, 1, 0)
-  set_galley(cut_into_pieces(words_of(marked), style), size, style, square_font)
+  set_galley(cut_into_pieces(words_of(dialogue), style), size, style, square_font)
 }
 
 // A `centered_` balloon has its center at the origin.

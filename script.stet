@@ -4,7 +4,7 @@ part proofs/script
 
 import unicode
 import ./meaning {
-  continues_run, cuts_a_number, cuts_a_pair, forces_break, guides_of, has_mark, is_fault_in,
+  continues_run, cuts_a_number, cuts_a_pair, forces_break, guides_of, has_phrase_break, is_fault_in,
   is_guide_without_text, is_one_of, is_too_long_for_a_row, tagged, text_of,
 }
 import ./proofs/numbers { neighbors_decide }
@@ -98,12 +98,12 @@ pub fn cut_into_pieces(words: [Word], style: Style) -> List<Piece> fails Refusal
   pieces
 }
 
-// Returns the pieces with the letterer's marks, and no break forbidden yet.
+// Returns the pieces with the breaks that the letterer asked for, and none forbidden yet.
 fn pieces_of(words: [Word], limit: JoinLimit) -> List<Piece> fails Refusal {
   claim if succeeds { spell(result, words, words.size, limit) }
   claim if succeeds { has_guided_words_whole(result) }
   claim if succeeds {
-    are_no_longer_than_needed(result) and have_the_marks(result, words, words.size)
+    are_no_longer_than_needed(result) and break_as_asked(result, words, words.size)
   }
 
   claim if fails refusal {
@@ -355,7 +355,7 @@ pub spec fn end_phrases_where_marked(pieces: [Piece], words: [Word], style: Styl
     match pieces[i - 1].break_after {
       :forbidden => true
       :inside_phrase => style.may_split_phrases
-      :between_phrases | :forced => has_mark(words, pieces[i - 1].word, pieces[i].word)
+      :between_phrases | :forced => has_phrase_break(words, pieces[i - 1].word, pieces[i].word)
     }
   }
 }
@@ -364,7 +364,8 @@ spec fn forbid_just_for_cause(pieces: [Piece], words: [Word], style: Style) -> B
   every i in 1..pieces.size {
     (pieces[i - 1].break_after is :forbidden)
       == (goes_against_a_rule(pieces, i, style)
-        or not (style.may_split_phrases or has_mark(words, pieces[i - 1].word, pieces[i].word)))
+        or not (style.may_split_phrases
+          or has_phrase_break(words, pieces[i - 1].word, pieces[i].word)))
   }
 }
 

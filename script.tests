@@ -2,9 +2,9 @@ import ./samples { words_of }
 
 // Shows a phrase break as /, a forced one as //, and any other place where a column may end as a
 // dot.
-fn show_breaks(marked: Str, style: Style = Style.usual(10, 20, 1, 0)) -> Text {
+fn show_breaks(dialogue: Str, style: Style = Style.usual(10, 20, 1, 0)) -> Text {
   var shown = ""
-  for piece in cut_into_pieces(words_of(marked), style) {
+  for piece in cut_into_pieces(words_of(dialogue), style) {
     shown.add(piece.characters.map(character => character.text).join(""))
     shown.add(match piece.break_after {
       :forbidden => ""
@@ -32,7 +32,7 @@ test "so do voicing marks that stand alone, and half-width and vertical forms" {
   expect show_breaks("あ﹁い﹂︒う") == "あ.﹁い﹂︒.う/"
 }
 
-test "a mark doesn't allow a break that the publisher forbids" {
+test "a phrase break is ignored where the publisher forbids a break" {
   expect show_breaks("え/ っ「/ あ」") == "えっ.「あ」/"
 }
 
@@ -46,7 +46,7 @@ test "a style may keep phrases whole" {
   expect show_breaks("今日=きょう は/ 晴れ", style) == "今日は/晴れ/"
 }
 
-test "a mark or a selector stays on its character, and doesn't disguise it" {
+test "a voicing mark or a selector stays on its character, and doesn't disguise it" {
   expect show_breaks("か\u{3099}葛\u{e0100}‼\u{fe0f}𠮷") == "か\u{3099}.葛\u{e0100}‼\u{fe0f}.𠮷/"
 }
 
@@ -61,7 +61,7 @@ test "different characters aren't a run, and each run is counted from its own st
   expect show_breaks("…――――………") == "….――.――.………/"
 }
 
-test "a run carries on across words, and a mark inside one of its pairs is ignored" {
+test "a run carries on across words, and a phrase break inside one of its pairs is ignored" {
   expect show_breaks("…/ …/ …/ …/ あ") == "……/……/あ/"
   expect show_breaks("… / …\u{fe0f}") == "……\u{fe0f}/"
 }
@@ -134,7 +134,7 @@ test "any Word can force a break, with or without a phrase mark" {
   expect show_breaks("あい// 天気=てんき// [OK]// う/// え") == "あ.い//天気//OK//う//え/"
 }
 
-test "the marks at one place make one break, which is forced if any of them is" {
+test "the breaks at one place count as one, which is forced if any of them is" {
   expect show_breaks(each("あ // い", "あ// // い", "あ// / い", "あ/ // い", "あ [] []// い"))
     == "あ//い/"
 }
@@ -146,8 +146,8 @@ test "a forced break at either end of the dialogue does nothing" {
 
 test "a forced break beside a character that forbids it is refused, even if the ends are exempt" {
   style = Style { ..Style.usual(10, 20, 1, 0), exempts_dialogue_ends: each(false, true) }
-  marked = each("あ え// っと", "あ 「// い」", "あ 何=なに// [!?]", "あ え // // っと// 。")
-  expect show_breaks(marked, style) fails :forbidden_break(1)
+  dialogue = each("あ え// っと", "あ 「// い」", "あ 何=なに// [!?]", "あ え // // っと// 。")
+  expect show_breaks(dialogue, style) fails :forbidden_break(1)
 }
 
 test "an exempt end doesn't excuse a forced break on its other side" {

@@ -183,7 +183,7 @@ fn Search.try_galley(edit self, galley: Galley, edit places: Places, step: Int) 
   tallest = @body.tallest - 2 * @style.margin
   if tallest <= 0 { return }
 
-  marks = galley.blocks.count(block => block.break_after is :between_phrases | :forced)
+  phrases = galley.blocks.count(block => block.break_after is :between_phrases | :forced)
   fewest = galley.fewest_columns_of(tallest)
   proof counts_are_enough(self, galley, fewest)
   for count in max(galley.height().ceil_div(tallest), fewest)..=galley.most_columns_in(width) {
@@ -191,9 +191,8 @@ fn Search.try_galley(edit self, galley: Galley, edit places: Places, step: Int) 
       every fewer in 1..min(count, galley.blocks.size + 1) { not @has_place_for(galley, fewer) }
     }
 
-    // Each column for which there's no mark has to split a phrase, and more columns only split
-    // more.
-    least_splitting = F64(max(count - marks, 0)) * cost.of_break(:inside_phrase)
+    // Each column beyond one for each phrase has to split one, and more columns only split more.
+    least_splitting = F64(max(count - phrases, 0)) * cost.of_break(:inside_phrase)
     if not @shortlist.can_afford(cost.of_size(galley.size, @style.max_size) + least_splitting) {
       break
     }

@@ -38,7 +38,7 @@ pub data Style {
   // with one from `never_last`. Every break between two columns still obeys the lists.
   exempts_dialogue_ends: Bool = false,
 
-  // A stretch of digits, or of marks such as "!?", becomes a row if it has from two to this many
+  // A stretch of digits, or of "!" and "?", becomes a row if it has from two to this many
   // characters. Digits that are linked to another by a point or a comma, as in "3.14", never do.
   join_limit: JoinLimit = 0,
 } where min_size <= max_size
@@ -75,7 +75,7 @@ pub fn Style.may_begin_with(self, character: Str) -> Bool { not is_listed(charac
 
 pub fn Style.may_end_with(self, character: Str) -> Bool { not is_listed(character, @never_last) }
 
-// Whether two characters in a row are part of one run.
+// Whether two neighbors in the dialogue are part of one run, as rule 7 has it.
 pub fn Style.pairs_up(self, before: Str, after: Str) -> Bool {
   before.chars.first() == after.chars.first() and is_listed(after, @paired)
 }

@@ -12,11 +12,11 @@ const small_hiragana = [
 const hiragana_to_katakana = 0x60
 const ascii_to_full_width = 0xfee0
 
-fn run_of(first: Int, last: Int) -> List<Int> { List.filled_by(last - first + 1, i => first + i) }
+fn range_of(first: Int, last: Int) -> List<Int> { List.filled_by(last - first + 1, i => first + i) }
 
 // Those for Ainu, the half-width ones, and the historic ones.
 fn other_small_kana() -> List<Int> {
-  var kana = run_of(0x31f0, 0x31ff) + run_of(0xff67, 0xff6f) + run_of(0x1b164, 0x1b167)
+  var kana = range_of(0x31f0, 0x31ff) + range_of(0xff67, 0xff6f) + range_of(0x1b164, 0x1b167)
   kana.extend([0x1b132, 0x1b150, 0x1b151, 0x1b152, 0x1b155])
   kana
 }
@@ -36,7 +36,7 @@ fn brackets() -> List<(Int, Int)> {
     + quotes
 }
 
-fn marks_that_follow() -> List<Int> {
+fn trailing_punctuation() -> List<Int> {
   ascii_stops = "!,.:;?".chars.map(c => Int(c))
   japanese_stops = [0x3001, 0x3002, 0x30fb, 0xff61, 0xff64, 0xff65]
   doubled_stops = [0x203c, 0x2047, 0x2048, 0x2049]
@@ -48,16 +48,16 @@ fn marks_that_follow() -> List<Int> {
   // A second closing quote, the sign for masu and a double hyphen.
   others = [0x301e, 0x303c, 0x30a0]
 
-  var marks = ascii_stops + ascii_stops.map(stop => stop + ascii_to_full_width)
-  marks.extend(japanese_stops)
-  marks.extend(doubled_stops)
-  marks.extend(long_vowels)
-  marks.extend(repeats)
-  marks.extend(spaces)
-  marks.extend(voicing)
-  marks.extend(others)
-  marks.extend(run_of(0xfe10, 0xfe16))  // The stops' vertical forms.
-  marks
+  var codes = ascii_stops + ascii_stops.map(stop => stop + ascii_to_full_width)
+  codes.extend(japanese_stops)
+  codes.extend(doubled_stops)
+  codes.extend(long_vowels)
+  codes.extend(repeats)
+  codes.extend(spaces)
+  codes.extend(voicing)
+  codes.extend(others)
+  codes.extend(range_of(0xfe10, 0xfe16))  // The stops' vertical forms.
+  codes
 }
 
 // Tries every code point of the first two planes.
@@ -70,9 +70,9 @@ fn code_points_where(is_wanted: fn(Str) -> Bool) -> List<Int> {
   found
 }
 
-test "usually, just small kana, closing brackets and marks that follow may not begin a column" {
+test "usually, just small kana, closing brackets and trailing punctuation may not begin a column" {
   small_kana = small_hiragana.flat_map(kana => [kana, kana + hiragana_to_katakana])
-  wanted = small_kana + other_small_kana() + brackets().map(pair => pair.1) + marks_that_follow()
+  wanted = small_kana + other_small_kana() + brackets().map(pair => pair.1) + trailing_punctuation()
   expect code_points_where(character => not usual.may_begin_with(character)) == wanted.sorted()
 }
 
@@ -98,7 +98,7 @@ const japanese_blocks = [
 
 fn japanese_characters() -> List<Char> {
   japanese_blocks
-    .flat_map(((from, to)) => run_of(from, to - 1))
+    .flat_map(((from, to)) => range_of(from, to - 1))
     .filter_map(code => Char.of(u32(code)))
 }
 

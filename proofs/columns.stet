@@ -1,4 +1,4 @@
-// Lemmas about a column: what's true of a run of a galley's blocks, wherever it's moved to.
+// Lemmas about a column: what's true of a stretch of a galley's blocks, wherever it's moved to.
 
 import /galley { Block, Galley, strip_glyphs, strip_guides }
 import /glyph { Glyph }
@@ -54,8 +54,8 @@ pub proof fn column_is_in_its_box(
   claim are_between(column.glyphs, left, right)
   claim are_between(column.guides, right, right + galley.guide_width)
 
-  run_is_stacked(galley, from, to)
-  run_is_in_its_bands(galley, from, to)
+  stretch_is_stacked(galley, from, to)
+  stretch_is_in_its_bands(galley, from, to)
 }
 
 // Each guide is level with one of the column's blocks that has a guide.
@@ -70,7 +70,7 @@ pub proof fn column_has_guides_level(
   require column.holds(galley, from, to, left, top)
   claim are_level(column.guides, galley.blocks, from, to, top - galley.blocks[from].top)
 
-  run_has_guides_level(galley, from, to)
+  stretch_has_guides_level(galley, from, to)
 }
 
 pub spec fn are_level(guides: [Glyph], blocks: [Block], from: Int, to: Int, down: Int) -> Bool {
@@ -102,8 +102,8 @@ pub proof fn column_has_its_blocks(
     and last.text == set.text
     and last.word == set.word
 
-  run_has_its_words(galley, from, to)
-  run_has_its_ends(galley, from, to)
+  stretch_has_its_words(galley, from, to)
+  stretch_has_its_ends(galley, from, to)
 }
 
 pub proof fn column_has_guides_beside(
@@ -119,7 +119,7 @@ pub proof fn column_has_guides_beside(
 
   glyphs = strip_glyphs(galley.blocks[from..to])
   guides = strip_guides(galley.blocks[from..to])
-  run_has_guides_beside(galley, from, to)
+  stretch_has_guides_beside(galley, from, to)
   moving_keeps_guides_beside(
     column,
     glyphs,
@@ -141,7 +141,7 @@ pub proof fn column_has_whole_rows(
   require column.holds(galley, from, to, left, top)
   claim has_whole_rows(column.glyphs, galley.size)
 
-  run_has_whole_rows(galley, from, to)
+  stretch_has_whole_rows(galley, from, to)
   alike_keep_rows(column.glyphs, strip_glyphs(galley.blocks[from..to]), galley.size)
 }
 
@@ -161,10 +161,10 @@ pub proof fn column_has_no_forced_break(
 
   claim has_no_forced_break(column.glyphs, words)
 
-  run_has_no_forced_break(galley, from, to, words)
+  stretch_has_no_forced_break(galley, from, to, words)
 }
 
-proof fn run_has_no_forced_break(galley: Galley, from: Int, to: Int, words: [Word]) {
+proof fn stretch_has_no_forced_break(galley: Galley, from: Int, to: Int, words: [Word]) {
   require 0 <= from < to <= galley.blocks.size
   require every i in from + 1..to {
     not forces_break(words, galley.blocks[i - 1].word, galley.blocks[i].word)
@@ -176,18 +176,18 @@ proof fn run_has_no_forced_break(galley: Galley, from: Int, to: Int, words: [Wor
   claim has_no_forced_break(glyphs, words)
   claim glyphs.last() is some(last) and last.word == galley.blocks[to - 1].word
 
-  if from < to - 1 { run_has_no_forced_break(galley, from, to - 1, words) }
+  if from < to - 1 { stretch_has_no_forced_break(galley, from, to - 1, words) }
 }
 
-proof fn run_has_whole_rows(galley: Galley, from: Int, to: Int) {
+proof fn stretch_has_whole_rows(galley: Galley, from: Int, to: Int) {
   require 0 <= from <= to <= galley.blocks.size
   decreases to
   claim has_whole_rows(strip_glyphs(galley.blocks[from..to]), galley.size)
 
-  if from < to { run_has_whole_rows(galley, from, to - 1) }
+  if from < to { stretch_has_whole_rows(galley, from, to - 1) }
 }
 
-proof fn run_is_stacked(galley: Galley, from: Int, to: Int) {
+proof fn stretch_is_stacked(galley: Galley, from: Int, to: Int) {
   require 0 <= from < to <= galley.blocks.size
   decreases to
 
@@ -197,10 +197,10 @@ proof fn run_is_stacked(galley: Galley, from: Int, to: Int) {
   claim are_stacked(strip_glyphs(galley.blocks[from..to]), top, bottom)
   claim are_stacked(strip_guides(galley.blocks[from..to]), top, bottom)
 
-  if from < to - 1 { run_is_stacked(galley, from, to - 1) }
+  if from < to - 1 { stretch_is_stacked(galley, from, to - 1) }
 }
 
-proof fn run_is_in_its_bands(galley: Galley, from: Int, to: Int) {
+proof fn stretch_is_in_its_bands(galley: Galley, from: Int, to: Int) {
   require 0 <= from <= to <= galley.blocks.size
   decreases to
   claim are_between(strip_glyphs(galley.blocks[from..to]), 0, galley.text_width)
@@ -210,28 +210,28 @@ proof fn run_is_in_its_bands(galley: Galley, from: Int, to: Int) {
     galley.text_width + galley.guide_width,
   )
 
-  if from < to { run_is_in_its_bands(galley, from, to - 1) }
+  if from < to { stretch_is_in_its_bands(galley, from, to - 1) }
 }
 
-proof fn run_has_guides_level(galley: Galley, from: Int, to: Int) {
+proof fn stretch_has_guides_level(galley: Galley, from: Int, to: Int) {
   require 0 <= from <= to <= galley.blocks.size
   decreases to
   claim are_level(strip_guides(galley.blocks[from..to]), galley.blocks, from, to, 0)
 
-  if from < to { run_has_guides_level(galley, from, to - 1) }
+  if from < to { stretch_has_guides_level(galley, from, to - 1) }
 }
 
-proof fn run_has_its_words(galley: Galley, from: Int, to: Int) {
+proof fn stretch_has_its_words(galley: Galley, from: Int, to: Int) {
   require 0 <= from <= to <= galley.blocks.size
   decreases to
 
-  spec run = galley.blocks[from..to]
-  claim has_words_of(strip_glyphs(run), strip_guides(run), galley.blocks, from, to)
+  spec stretch = galley.blocks[from..to]
+  claim has_words_of(strip_glyphs(stretch), strip_guides(stretch), galley.blocks, from, to)
 
-  if from < to { run_has_its_words(galley, from, to - 1) }
+  if from < to { stretch_has_its_words(galley, from, to - 1) }
 }
 
-proof fn run_has_its_ends(galley: Galley, from: Int, to: Int) {
+proof fn stretch_has_its_ends(galley: Galley, from: Int, to: Int) {
   require 0 <= from < to <= galley.blocks.size
 
   spec glyphs = strip_glyphs(galley.blocks[from..to])
@@ -240,7 +240,7 @@ proof fn run_has_its_ends(galley: Galley, from: Int, to: Int) {
   claim glyphs.last() == galley.blocks[to - 1].glyphs.last()
 }
 
-proof fn run_has_guides_beside(galley: Galley, from: Int, to: Int) {
+proof fn stretch_has_guides_beside(galley: Galley, from: Int, to: Int) {
   require 0 <= from < to <= galley.blocks.size, has_own_words(galley.blocks)
   decreases to
 
@@ -256,9 +256,9 @@ proof fn run_has_guides_beside(galley: Galley, from: Int, to: Int) {
   if from < to - 1 {
     glyphs = strip_glyphs(galley.blocks[from..to - 1])
     guides = strip_guides(galley.blocks[from..to - 1])
-    run_has_guides_beside(galley, from, to - 1)
-    run_is_stacked(galley, from, to - 1)
-    run_has_its_words(galley, from, to - 1)
+    stretch_has_guides_beside(galley, from, to - 1)
+    stretch_is_stacked(galley, from, to - 1)
+    stretch_has_its_words(galley, from, to - 1)
     joining_keeps_guides_beside(glyphs, guides, last, galley.blocks[from].top, reach)
   }
 }

@@ -2,7 +2,7 @@
 
 part of places
 
-// `ends` marks each cut at which a column at `left`, or up to `slack` right of it, can end.
+// `ends` has each cut at which a column at `left`, or up to `slack` right of it, can end.
 spec fn has_every_end(
   ends: [Bool],
   galley: Galley,

@@ -5,7 +5,7 @@ part of rows
 spec fn are_kinds_of(kinds: [Kind], text: [Text]) -> Bool {
   kinds.size == text.size and every at, kind in kinds {
     (kind is :digit) == is_digit(text, at)
-      and (kind is :mark) == is_mark(text, at)
+      and (kind is :exclamation) == is_exclamation(text, at)
       and (kind is :point) == is_point(text, at)
   }
 }

@@ -28,13 +28,13 @@ proof fn breaks_forbid_nothing(these: [Piece], those: [Piece], style: Style) {
 
 // Each piece has a forced break after it just if one of the first `count` words forces one there,
 // and otherwise a phrase break just if one marks it.
-spec fn have_the_marks(pieces: [Piece], words: [Word], count: Int) -> Bool {
+spec fn break_as_asked(pieces: [Piece], words: [Word], count: Int) -> Bool {
   every i, piece in pieces {
     next = if i + 1 < pieces.size { Int(pieces[i + 1].word) } else { count }
     piece.break_after
       == if forces_break(words, piece.word, next) {
         :forced
-      } else if has_mark(words, piece.word, next) {
+      } else if has_phrase_break(words, piece.word, next) {
         :between_phrases
       } else {
         :inside_phrase

@@ -7,7 +7,7 @@ import /glyph { Glyph, GlyphSize, Role, are_alike }
 import /layout { Column, Layout, are_placed, is_inside_phrase }
 import /meaning {
   are_beside, are_inside, avoids_forbidden_ends, cuts_a_number, cuts_a_pair, glyphs_in, guides_in,
-  has_mark, has_measured_boxes, has_no_forced_break, has_whole_rows, is_in_order,
+  has_phrase_break, has_measured_boxes, has_no_forced_break, has_whole_rows, is_in_order,
   is_in_reading_order, is_one_of, keeps_guided_words_whole, keeps_guides_beside_words, keeps_margin,
   keeps_numbers_whole, keeps_pairs_whole, keeps_rules, spelling, widest,
 }
@@ -384,7 +384,7 @@ proof fn plan_owns_up_to_splits(
   prove every i in 1..columns.size {
     columns[i - 1].glyphs.last() is some(last)
       and columns[i].glyphs.first() is some(first)
-      and (has_mark(words, last.word, first.word)
+      and (has_phrase_break(words, last.word, first.word)
         or (style.may_split_phrases and is_inside_phrase(cuts[i], galley)))
   } by {
     column_has_its_blocks(

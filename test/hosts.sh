@@ -74,7 +74,7 @@ if [ -w /dev/full ]; then
   [ $code = 1 ]
 fi
 
-# A thousand characters with no marks have the most ways to break.
+# A thousand characters with no phrase breaks have the most ways to break.
 long=$(yes あいうえおかきくけこ | head -n 100 | tr -d '\n')
 timeout 60 dist/letter oval 1300 1500 $svg "$long" >dist/long.txt
 [ "$(head -n 1 dist/long.txt | tr -d 'a-z0-9:| ')" = "$long" ]

@@ -40,18 +40,18 @@ static bool read_join_limit(const char *digit, int64_t *limit) {
   return 0 <= *limit && *limit <= 4 && digit[1] == 0;
 }
 
-// Removes `mark` from the argument's end, and returns whether it was there.
-static bool cut_mark(char *argument, const char *mark) {
-  size_t size = strlen(argument), mark_size = strlen(mark);
-  bool is_marked = size >= mark_size && strcmp(argument + size - mark_size, mark) == 0;
-  if (is_marked) argument[size - mark_size] = 0;
-  return is_marked;
+// Removes `suffix` from the argument's end, and returns whether it was there.
+static bool cut_suffix(char *argument, const char *suffix) {
+  size_t size = strlen(argument), suffix_size = strlen(suffix);
+  bool has_suffix = size >= suffix_size && strcmp(argument + size - suffix_size, suffix) == 0;
+  if (has_suffix) argument[size - suffix_size] = 0;
+  return has_suffix;
 }
 
 // Cuts the argument up in place.
 static lettering_Word read_word(char *argument) {
-  bool ends_column = cut_mark(argument, "//");
-  bool ends_phrase = cut_mark(argument, "/");
+  bool ends_column = cut_suffix(argument, "//");
+  bool ends_phrase = cut_suffix(argument, "/");
   char *guide = strchr(argument, '=');
   if (guide) *guide++ = 0;
   size_t size = strlen(argument);

@@ -9,17 +9,17 @@
 #include "tool.h"
 
 // The time is the processor's, so a busy machine doesn't use it up.
-enum { SECONDS_PER_CALL = 3, JOBS = 18, MOST_PHRASES = 24, MOST_IN_RUN = 24 };
+enum { SECONDS_PER_CALL = 3, JOBS = 18, MOST_PHRASES = 24, MOST_IN_STRETCH = 24 };
 
 // The ways in which characters can be held together in one column.
-typedef enum { SCREAM, GUIDED_WORD, WHOLE_PHRASES, RUN_KINDS } RunKind;
+typedef enum { SCREAM, GUIDED_WORD, WHOLE_PHRASES, STRETCH_KINDS } StretchKind;
 
 typedef struct {
   Outline outline;
   lettering_Style style;
   lettering_Word words[MOST_PHRASES + 1];
   size_t count;
-  char run[3 * MOST_IN_RUN + 1];
+  char stretch[3 * MOST_IN_STRETCH + 1];
 } Job;
 
 static char complaint[100];
@@ -36,9 +36,9 @@ static int64_t below(int64_t limit) {
   return (state >> 33) % limit;
 }
 
-// Makes some short phrases, with a long run that can't be broken anywhere among them. `unit` is
+// Makes some short phrases, with a long stretch that can't be broken anywhere among them. `unit` is
 // how many units there are to a pixel.
-static void make_job(Job *job, RunKind kind, int64_t unit) {
+static void make_job(Job *job, StretchKind kind, int64_t unit) {
   static const char *phrases[] = {"ねえ、", "それは", "ほんとうに", "「あれ」が", "ちょっと"};
   job->outline = (Outline){.shape = below(LEANING + 1), .width = (400 + below(300)) * unit};
   job->style = lettering_Style_usual(20 * unit, 40 * unit, 2 * unit, 10 * unit);
@@ -48,11 +48,11 @@ static void make_job(Job *job, RunKind kind, int64_t unit) {
     job->words[i] = (lettering_Word){.text = text_of(phrases[below(5)]), .ends_phrase = true};
   }
 
-  char *end = job->run + sprintf(job->run, "あ");
-  for (int64_t i = MOST_IN_RUN / 2 + below(MOST_IN_RUN / 2); i > 0; i--) end += sprintf(end, kind == SCREAM ? "ー" : "あ");
-  lettering_Word *run = &job->words[below(2) ? job->count - 1 : (size_t)below(job->count)];
-  run->text = text_of(job->run);
-  if (kind == GUIDED_WORD) run->guide = text_of("よみかた");
+  char *end = job->stretch + sprintf(job->stretch, "あ");
+  for (int64_t i = MOST_IN_STRETCH / 2 + below(MOST_IN_STRETCH / 2); i > 0; i--) end += sprintf(end, kind == SCREAM ? "ー" : "あ");
+  lettering_Word *stretch = &job->words[below(2) ? job->count - 1 : (size_t)below(job->count)];
+  stretch->text = text_of(job->stretch);
+  if (kind == GUIDED_WORD) stretch->guide = text_of("よみかた");
 }
 
 static bool fits_in_time(Job *job, int number, int64_t height) {
@@ -106,7 +106,7 @@ int main(void) {
     // A pixel is about 150 micrometers.
     int64_t unit = number % 2 == 0 ? 1 : 150, too_low = 200 * unit, enough = 1000 * unit;
     Job job;
-    make_job(&job, number % RUN_KINDS, unit);
+    make_job(&job, number % STRETCH_KINDS, unit);
     if (fits_in_time(&job, number, too_low) || !fits_in_time(&job, number, enough)) {
       printf("job %d doesn't begin to fit between the two heights\n", number);
       return 1;
