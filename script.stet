@@ -163,7 +163,6 @@ fn pieces_of_word(word: Word, index: Size, limit: JoinLimit) -> List<Piece> fail
   var pieces = List<Piece>(), from = 0
   while from < characters.size {
     invariant from == characters.size or characters[from].row_index == 0
-    invariant text_of_pieces(pieces) == tagged(index, characters[..from])
     decreases characters.size - from
 
     to = from + max(characters[from].row_count, 1)

@@ -128,7 +128,6 @@ fn search_by_cost(
   body = balloon.body() else return shortlist
   var search = Search { balloon, body, style, shortlist }, size = style.max_size
   while search.shortlist.can_afford(cost.of_size(size, style.max_size)) {
-    invariant style.min_size <= size <= style.max_size
     invariant have_guide_sizes(search.shortlist.choices, style)
 
     // The choices keep the rules after each size.

@@ -52,9 +52,10 @@ pub fn set_galley(
   var blocks = List<Block>(), text_width = 1, guide_width = 0, top = 0
   for done, piece in pieces {
     invariant are_set_from(blocks, pieces[..done]), form_a_strip(blocks)
-    invariant fill_bands(blocks, text_width, guide_width), text_width >= 1, guide_width >= 0
-    invariant every block in blocks { are_in_cells(block.glyphs) and are_in_cells(block.guide) }
     invariant top == if done == 0 { 0 } else { blocks[done - 1].bottom }
+
+    // The bands are just wide enough for the blocks so far.
+    invariant fill_bands(blocks, text_width, guide_width), text_width >= 1, guide_width >= 0
 
     block = set_block(piece, top, size, guide_size, measure)
     text_width = widened(text_width, block.glyphs)
@@ -115,8 +116,6 @@ fn center_in_bands(edit blocks: [Block], text_width: Int, guide_width: Int) {
   claim are_in_bands(blocks, text_width, guide_width)
 
   for i in 0..blocks.size {
-    invariant every k in 0..i { is_slid_from(blocks[k], (old blocks)[k]) }
-
     center(edit blocks[i].glyphs, 0, text_width)
     center(edit blocks[i].guide, text_width, guide_width)
   }

@@ -16,6 +16,7 @@ proof fn sliding_keeps_blocks_tight(these: [Block], those: [Block]) {
   require are_all_slid_from(these, those)
   require every block in those { is_tight(block) }
   claim every i, block in these { is_tight(block) } by {
+    // Neither the word nor its guide has changed its height.
     alike_are_as_tall(block.glyphs, those[i].glyphs)
     alike_are_as_tall(block.guide, those[i].guide)
   }

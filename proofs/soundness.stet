@@ -296,13 +296,11 @@ proof fn plan_keeps_pairs_whole(
   claim keeps_pairs_whole(layout.columns, style.paired)
 
   columns_have_the_characters(layout.columns, galley, slots, cuts, tops, pieces, slots.size)
-  prove spelling(glyphs_in(layout.columns)) == text_of_pieces(pieces)
   prove every i in 0..layout.columns.size {
     not cuts_a_pair(text_of_pieces(pieces), glyphs_in(layout.columns[..i]).size, style.paired)
   } by {
     columns_have_the_characters(layout.columns, galley, slots, cuts, tops, pieces, i)
     prove i == 0 or slots[i - 1].takes(galley, cuts[i - 1], cuts[i])
-    prove not begins_inside_pair(pieces, cuts[i], style)
   }
 }
 
@@ -416,7 +414,6 @@ proof fn columns_have_the_characters(
   claim spelling(glyphs_in(columns[..count])) == text_of_pieces(pieces[..cuts[count]])
 
   columns_have_the_glyphs(columns, galley, slots, cuts, tops, count)
-  alike_spell_the_same(glyphs_in(columns[..count]), strip_glyphs(galley.blocks[..cuts[count]]))
   blocks_spell_the_pieces(galley.blocks[..cuts[count]], pieces[..cuts[count]])
 }
 
