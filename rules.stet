@@ -17,34 +17,41 @@ import ./style { JoinLimit, Style }
 pub fn is_sound(layout: Layout, words: [Word], balloon: Balloon, style: Style) -> Bool {
   claim result == meaning.keeps_rules(layout, words, balloon, style)
 
+  text = spelling(layout.columns.flat_map(column => column.glyphs))
   style.min_size <= layout.size <= style.max_size
-    and has_every_character(layout, words, style.join_limit)
+    and has_every_character(layout, text, words, style.join_limit)
     and layout.columns.all(column => has_whole_rows(column.glyphs, layout.size))
     and layout.columns.all(column => has_no_forced_break(column.glyphs, words))
     and is_in_reading_order(layout)
     and keeps_margin(layout, balloon, style.margin)
     and avoids_forbidden_ends(layout, style)
     and keeps_guides_beside_words(layout)
-    and keeps_pairs_whole(layout.columns, style.paired)
-    and keeps_numbers_whole(layout.columns)
+    and keeps_pairs_whole(layout.columns, text, style.paired)
+    and keeps_numbers_whole(layout.columns, text)
 }
 
 // The glyphs spell out the words, and the guides their guides, a whole character to each, and
 // are in rows just where they should be.
-fn has_every_character(layout: Layout, words: [Word], limit: JoinLimit) -> Bool {
+fn has_every_character(
+  layout: Layout,
+  text: [TaggedCharacter],
+  words: [Word],
+  limit: JoinLimit,
+) -> Bool {
+  proved require text == meaning.spelling(meaning.glyphs_in(layout.columns))
   claim result == meaning.has_every_character(layout.columns, words, limit)
 
-  var text = List<TaggedCharacter>(), guides = List<TaggedCharacter>()
+  var dialogue = List<TaggedCharacter>(), guides = List<TaggedCharacter>()
   for index, word in words {
-    invariant text == meaning.text_of(words, index, limit),
+    invariant dialogue == meaning.text_of(words, index, limit),
       guides == meaning.guides_of(words, index)
 
-    text.extend(with_rows(word, limit).map(character => TaggedCharacter { word: index, character }))
+    dialogue.extend(with_rows(word, limit)
+      .map(character => TaggedCharacter { word: index, character }))
     guides.extend(stacked(word.guide).map(character => TaggedCharacter { word: index, character }))
   }
 
-  spelling(layout.columns.flat_map(column => column.glyphs)) == text
-    and spelling(layout.columns.flat_map(column => column.guides)) == guides
+  text == dialogue and spelling(layout.columns.flat_map(column => column.guides)) == guides
 }
 
 fn spelling(glyphs: [Glyph]) -> List<TaggedCharacter> {
@@ -250,10 +257,10 @@ fn keeps_guided_words_whole(columns: [Column]) -> Bool {
   }
 }
 
-fn keeps_pairs_whole(columns: [Column], paired: Str) -> Bool {
+fn keeps_pairs_whole(columns: [Column], text: [TaggedCharacter], paired: Str) -> Bool {
+  proved require text == meaning.spelling(meaning.glyphs_in(columns))
   claim result == meaning.keeps_pairs_whole(columns, paired)
 
-  text = spelling(columns.flat_map(column => column.glyphs))
   var at = 0
   for done, column in columns {
     invariant at == meaning.glyphs_in(columns[..done]).size
@@ -286,10 +293,10 @@ fn continues_run(text: [TaggedCharacter], at: Int, paired: Str) -> Bool {
     and is_one_of(text[at].character.text, paired)
 }
 
-fn keeps_numbers_whole(columns: [Column]) -> Bool {
+fn keeps_numbers_whole(columns: [Column], text: [TaggedCharacter]) -> Bool {
+  proved require text == meaning.spelling(meaning.glyphs_in(columns))
   claim result == meaning.keeps_numbers_whole(columns)
 
-  text = spelling(columns.flat_map(column => column.glyphs))
   var at = 0
   for done, column in columns {
     invariant at == meaning.glyphs_in(columns[..done]).size
